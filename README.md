@@ -1,0 +1,2 @@
+# settrie
+A map keyed by sets, which finds the stored subsets or supersets of a query.
