@@ -1,0 +1,13 @@
+// Sets, as the trie keeps them: lists whose elements are in ascending order, with no repeats.
+
+// Whether every element has a place in the order. Only a NaN, or a value that holds one, doesn't.
+pub fn can_order<T: Ordered>(elements: [T]) -> Bool { elements.all(element => element == element) }
+
+pub fn to_set<T: Ordered + Copy>(elements: [T]) -> List<T> {
+  // A NaN would send searches down the wrong branches, and so hide other keys too.
+  require can_order(elements)
+
+  var set = elements.sorted()
+  set.dedup()
+  set
+}

@@ -1,0 +1,58 @@
+import sim
+import tasks
+
+test "the order and repeats of a key's elements make no difference" {
+  var map = SetTrie<Text, Int>.new()
+  expect map.put(["egg", "milk", "egg"], 1) is none
+  expect map.put(["milk", "egg"], 2) == 1
+  expect map.get(["milk", "milk", "egg"]) == 2 and map.size == 1
+}
+
+test "the empty set is a key like any other" {
+  var map = SetTrie<Int, Text>.new()
+  expect map.is_empty() and not map.has([])
+  map.put([], "nothing")
+  expect map.get([]) == "nothing" and not map.is_empty()
+}
+
+test "a part of a key isn't a key, and nor is the place where two keys part" {
+  var map = SetTrie<Int, Text>.new()
+  map.put([1, 2, 3, 4], "a")
+  map.put([1, 2, 5], "b")
+  expect not map.has(each([1].list(), [1, 2], [1, 2, 3], [1, 3, 5], [1, 2, 3, 4, 5]))
+  expect map.get([1, 2, 3, 4]) == "a" and map.get([1, 2, 5]) == "b"
+}
+
+test "floats are elements, and their two zeros are one element" {
+  var map = SetTrie<F64, Int>.new()
+  map.put([0.0, 1.5, -0.0], 1)
+  expect map.get([1.5, -0.0]) == 1
+}
+
+test "a NaN is refused" {
+  sim.allow_panics(1)
+  expect tasks.isolated(() => {
+    var map = SetTrie<F64, Int>.new()
+    map.put([1.0, 0.0 / 0.0], 1)
+  }) fails tasks.StopReport { .. }
+}
+
+data Version { major: Int, minor: Int }
+Version is Ordered
+
+unique type Ticket { number: Int }
+
+test "an element can be a record, and a value can be impossible to copy" {
+  var map = SetTrie<Version, Ticket>.new()
+  key = [Version { major: 2, minor: 0 }, Version { major: 1, minor: 9 }]
+  expect map.put(key, Ticket { number: 7 }) is none
+  expect map.get(key.reversed())?.number == 7
+}
+
+test "a value can be a borrow, or none" {
+  text: Text = "one two"
+  var words = SetTrie<Text, Str>.new(), optionals = SetTrie<Int, Int?>.new()
+  words.put(["one"], text[4..])
+  optionals.put([1], none)
+  expect words.get(["one"]) == "two" and optionals.has([1]) and optionals.size == 1
+}

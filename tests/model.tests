@@ -1,0 +1,49 @@
+// Compares the map with a list that's scanned from end to end. The model is written from SPEC.md,
+// and calls nothing of the package's.
+import ../settrie { SetTrie }
+
+// With so few elements, generated keys often overlap.
+type Element = Int where 0 <= it < 6
+type Elements = List<Element> where it.size <= 8
+
+type Step = put(Elements)
+
+data Row { key: Set<Int>, value: Int }
+type Model { rows: List<Row> = [] }
+
+fn Model.get(self, key: [Int]) -> Int? { @rows.first_where(row => row.key == Set.of(key))?.value }
+
+fn Model.remove(edit self, key: [Int]) -> Int? {
+  at = try @rows.find_where(row => row.key == Set.of(key))
+  @rows.remove(at).value
+}
+
+fn Model.put(edit self, key: [Int], value: Int) -> Int? {
+  replaced = @remove(key)
+  @rows.push(Row { key: Set.of(key), value })
+  replaced
+}
+
+// The set that has an element for each bit of a number.
+fn set_of_bits(bits: Int) -> List<Int> {
+  List.filled_by(6, n => n).filter(n => (bits >> n) & 1 == 1)
+}
+
+fn ints(elements: Elements) -> List<Int> { elements.map(element => Int(element)) }
+
+fn expect_same_answers(map: SetTrie<Int, Int>, model: Model, query: [Int]) {
+  expect map.get(query) == model.get(query)
+}
+
+test "it agrees with a plain list, for every query" (steps: List<Step>) {
+  var map = SetTrie<Int, Int>.new(), model = Model {}
+  for value, step in steps {
+    match step {
+      :put(key) => expect map.put(ints(key), value) == model.put(ints(key), value)
+    }
+
+    expect map.size == model.rows.size
+  }
+
+  for bits in 0..64 { expect_same_answers(map, model, set_of_bits(bits)) }
+}
