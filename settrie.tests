@@ -56,3 +56,12 @@ test "a value can be a borrow, or none" {
   optionals.put([1], none)
   expect words.get(["one"]) == "two" and optionals.has([1]) and optionals.size == 1
 }
+
+test "removing a key leaves the keys that it's a part of, and those that are a part of it" {
+  var map = SetTrie<Int, Text>.new()
+  map.put([1], "a")
+  map.put([1, 2], "b")
+  map.put([1, 2, 3], "c")
+  expect map.remove([2, 1, 2]) == "b" and map.remove([1, 2]) is none
+  expect map.get([1]) == "a" and map.get([1, 2, 3]) == "c" and map.size == 2
+}

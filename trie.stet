@@ -68,3 +68,24 @@ fn Node.fork_at(edit self, depth: Size) {
   node = replace(edit self, fork)
   @branches.push(Branch { label, node })
 }
+
+// Removes a key that starts with this node's path, and returns its value.
+pub fn Node.remove(edit self, key: [T]) -> V? {
+  if key.size == @path.size { return @value.take() }
+
+  at = @find_branch(key[@path.size])
+  if at == @branches.size or not key.starts_with(@branches[at].node.path) { return none }
+  edit child = @branches[at].node
+  removed = try child.remove(key)
+  child.skip_needless_fork()
+  if child.value is none and child.branches.is_empty() { _ = @branches.remove(at) }
+  some(removed)
+}
+
+// If no key ends here and no keys part here, the node below takes this one's place.
+fn Node.skip_needless_fork(edit self) {
+  if @value is none and @branches.size == 1 {
+    only = @branches.remove(0)
+    self = take only.node
+  }
+}

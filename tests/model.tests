@@ -6,7 +6,8 @@ import ../settrie { SetTrie }
 type Element = Int where 0 <= it < 6
 type Elements = List<Element> where it.size <= 8
 
-type Step = put(Elements)
+// `remove_stored` picks one of the keys in the map, which a generated key seldom is.
+type Step = put(Elements) | remove(Elements) | remove_stored(u8)
 
 data Row { key: Set<Int>, value: Int }
 type Model { rows: List<Row> = [] }
@@ -40,6 +41,11 @@ test "it agrees with a plain list, for every query" (steps: List<Step>) {
   for value, step in steps {
     match step {
       :put(key) => expect map.put(ints(key), value) == model.put(ints(key), value)
+      :remove(key) => expect map.remove(ints(key)) == model.remove(ints(key))
+      :remove_stored(pick) => if not model.rows.is_empty() {
+        key = model.rows[Int(pick) % model.rows.size].key.keys()
+        expect map.remove(key) == model.remove(key)
+      }
     }
 
     expect map.size == model.rows.size
