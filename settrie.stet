@@ -2,11 +2,21 @@
 //
 // A key is given as a list of elements, whose order and repeats make no difference. An element can
 // be of any type that has `<`, but passing a NaN is a panic.
+//
+// Every query gives its keys in ascending order, compared as lists of ascending elements. So {1}
+// comes before {1, 2}, then {1, 3}, and then {2}.
 
 pub module
 
+import ./search
 import ./sets { to_set }
 import ./trie { Node }
+
+// A key and its value, both borrowed from the map. The key is in ascending order, with no repeats.
+pub type Entry<T, V> = search.Entry<T, V>
+
+// An iterator over entries, which borrows the map. It finds each one only when it's asked for.
+pub type Search<T: Ordered + Copy + Owned, V> = search.Search<T, V>
 
 pub type SetTrie<T: Ordered + Copy + Owned, V> {
   root: Node<T, V>,
@@ -38,4 +48,18 @@ pub fn SetTrie.remove(edit self, key: [T]) -> ignorable V? {
   removed = @root.remove(to_set(key))
   if removed is not none { @size -= 1 }
   removed
+}
+
+pub fn SetTrie.entries(self) -> Search<T, V> { Search.new(@root, []) }
+
+// Finds the keys that have every element of the query, including the query itself.
+pub fn SetTrie.supersets_of(self, query: [T]) -> Search<T, V> {
+  from self
+
+  Search.new(@root, to_set(query))
+}
+
+// Stops at the first match.
+pub fn SetTrie.has_superset_of(self, query: [T]) -> Bool {
+  @supersets_of(query).first() is not none
 }

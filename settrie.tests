@@ -65,3 +65,22 @@ test "removing a key leaves the keys that it's a part of, and those that are a p
   expect map.remove([2, 1, 2]) == "b" and map.remove([1, 2]) is none
   expect map.get([1]) == "a" and map.get([1, 2, 3]) == "c" and map.size == 2
 }
+
+fn map_of(keys: [List<Int>]) -> SetTrie<Int, ()> {
+  var map = SetTrie<Int, ()>.new()
+  for key in keys { map.put(key, ()) }
+  map
+}
+
+fn keys_of(entries: [Entry<Int, ()>]) -> List<List<Int>> { entries.map(entry => entry.key.list()) }
+
+test "entries come in ascending order of key" {
+  map = map_of([[2], [3, 1], [], [2, 1], [1]])
+  expect keys_of(map.entries().list()) == [[], [1], [1, 2], [1, 3], [2]]
+}
+
+test "a set is its own superset" {
+  map = map_of([[1, 2, 4], [2], [2, 3, 4], [2, 4], [4]])
+  expect keys_of(map.supersets_of([4, 2, 4]).list()) == [[1, 2, 4], [2, 3, 4], [2, 4]]
+  expect map.has_superset_of([]) and not map.has_superset_of([1, 3])
+}

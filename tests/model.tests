@@ -1,6 +1,6 @@
 // Compares the map with a list that's scanned from end to end. The model is written from SPEC.md,
 // and calls nothing of the package's.
-import ../settrie { SetTrie }
+import ../settrie { Entry, SetTrie }
 
 // With so few elements, generated keys often overlap.
 type Element = Int where 0 <= it < 6
@@ -25,6 +25,15 @@ fn Model.put(edit self, key: [Int], value: Int) -> Int? {
   replaced
 }
 
+// Returns the rows whose keys pass a test, in the order that the package promises.
+fn Model.scan(self, matches: fn(Set<Int>) -> Bool) -> List<(List<Int>, Int)> {
+  @rows.filter(row => matches(row.key)).map(row => (row.key.keys().sorted(), row.value)).sorted()
+}
+
+fn pairs(entries: [Entry<Int, Int>]) -> List<(List<Int>, Int)> {
+  entries.map(entry => (entry.key.list(), Int(entry.value)))
+}
+
 // The set that has an element for each bit of a number.
 fn set_of_bits(bits: Int) -> List<Int> {
   List.filled_by(6, n => n).filter(n => (bits >> n) & 1 == 1)
@@ -34,9 +43,14 @@ fn ints(elements: Elements) -> List<Int> { elements.map(element => Int(element))
 
 fn expect_same_answers(map: SetTrie<Int, Int>, model: Model, query: [Int]) {
   expect map.get(query) == model.get(query)
+
+  set = Set.of(query)
+  supersets = model.scan(key => key.has_all(set))
+  expect pairs(map.supersets_of(query).list()) == supersets
+  expect map.has_superset_of(query) == not supersets.is_empty()
 }
 
-test "it agrees with a plain list, for every query" (steps: List<Step>) {
+test "it agrees with a plain list, for every query" (steps: List<Step>, query: Elements) {
   var map = SetTrie<Int, Int>.new(), model = Model {}
   for value, step in steps {
     match step {
@@ -51,5 +65,7 @@ test "it agrees with a plain list, for every query" (steps: List<Step>) {
     expect map.size == model.rows.size
   }
 
+  expect pairs(map.entries().list()) == model.scan(_ => true)
+  expect_same_answers(map, model, ints(query))  // This one may be out of order, and have repeats.
   for bits in 0..64 { expect_same_answers(map, model, set_of_bits(bits)) }
 }

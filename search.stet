@@ -1,0 +1,64 @@
+// Walks the trie in ascending order of key, leaving out the branches that can't hold a match.
+import ./trie { Node }
+
+// A key and its value, both borrowed from the map. The key is in ascending order, with no repeats.
+pub data Entry<T, V> { key: [T], value: read V }
+
+// An iterator over the entries that match a query. It does only the work that its next match needs,
+// so a caller stops a search just by asking for no more.
+pub type Search<T: Ordered + Copy + Owned, V> {
+  query: List<T>,
+  // The nodes that are still to be visited, with the next one last.
+  pending: List<Visit<T, V>>,
+}
+
+// The first `depth` elements of the node's path have already been compared with the query, which
+// used up the query's first `used` elements.
+type Visit<T: Ordered + Copy + Owned, V> { node: read Node<T, V>, depth: Size, used: Size }
+
+// The query has to be in ascending order, with no repeats.
+internal fn Search.new(root: Node<T, V>, take query: List<T>) -> Search<T, V> {
+  Search { query, pending: [Visit { node: root, depth: 0, used: 0 }] }
+}
+
+pub Search<T, V> is Iterator {
+  fn next(edit self) -> Entry<T, V>? {
+    while @pending.pop() is some(visit) {
+      if visit_for_supersets(visit, @query, edit @pending) and visit.node.value is some(value) {
+        return Entry { key: visit.node.path, value }
+      }
+    }
+
+    none
+  }
+}
+
+// Adds the node's branches that could hold a superset, and returns whether its own path is one.
+fn visit_for_supersets<T: Ordered + Copy + Owned, V>(
+  visit: Visit<T, V>,
+  query: [T],
+  edit pending: List<Visit<T, V>>,
+) -> Bool {
+  from visit
+
+  node = visit.node
+  var used = visit.used
+  for element in node.path[visit.depth..] {
+    if used == query.size { break }
+    if query[used] < element { return false }  // The path has gone past one that it needed.
+    if query[used] == element { used += 1 }
+  }
+
+  // Later branches would go past the next element that's needed.
+  branches = if used == query.size {
+    node.branches[..]
+  } else {
+    node.branches.first_items(node.find_branch(query[used]) + 1)
+  }
+
+  for branch in reverse branches {
+    pending.push(Visit { node: branch.node, depth: node.path.size, used })
+  }
+
+  used == query.size
+}
