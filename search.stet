@@ -4,9 +4,13 @@ import ./trie { Node }
 // A key and its value, both borrowed from the map. The key is in ascending order, with no repeats.
 pub data Entry<T, V> { key: [T], value: read V }
 
+// The keys that a search is for, in relation to its query.
+internal type Goal = subsets | supersets
+
 // An iterator over the entries that match a query. It does only the work that its next match needs,
 // so a caller stops a search just by asking for no more.
 pub type Search<T: Ordered + Copy + Owned, V> {
+  goal: Goal,
   query: List<T>,
   // The nodes that are still to be visited, with the next one last.
   pending: List<Visit<T, V>>,
@@ -17,20 +21,57 @@ pub type Search<T: Ordered + Copy + Owned, V> {
 type Visit<T: Ordered + Copy + Owned, V> { node: read Node<T, V>, depth: Size, used: Size }
 
 // The query has to be in ascending order, with no repeats.
-internal fn Search.new(root: Node<T, V>, take query: List<T>) -> Search<T, V> {
-  Search { query, pending: [Visit { node: root, depth: 0, used: 0 }] }
+internal fn Search.new(root: Node<T, V>, goal: Goal, take query: List<T>) -> Search<T, V> {
+  Search { goal, query, pending: [Visit { node: root, depth: 0, used: 0 }] }
 }
 
 pub Search<T, V> is Iterator {
   fn next(edit self) -> Entry<T, V>? {
     while @pending.pop() is some(visit) {
-      if visit_for_supersets(visit, @query, edit @pending) and visit.node.value is some(value) {
+      is_match = match @goal {
+        :subsets => visit_for_subsets(visit, @query, edit @pending)
+        :supersets => visit_for_supersets(visit, @query, edit @pending)
+      }
+
+      if is_match and visit.node.value is some(value) {
         return Entry { key: visit.node.path, value }
       }
     }
 
     none
   }
+}
+
+// Adds the node's branches that could hold a subset, and returns whether its own path is one.
+fn visit_for_subsets<T: Ordered + Copy + Owned, V>(
+  visit: Visit<T, V>,
+  query: [T],
+  edit pending: List<Visit<T, V>>,
+) -> Bool {
+  from visit
+
+  node = visit.node
+  var used = visit.used
+  for element in node.path[visit.depth..] {
+    used += query[used..].partition_point(other => other < element)
+    if used == query.size or query[used] != element { return false }
+    used += 1
+  }
+
+  // Only a branch whose label is in the query can hold a subset.
+  var end = query.size
+  for branch in reverse node.branches {
+    if end > used and branch.label < query[end - 1] {
+      end = query[..end].partition_point(element => element <= branch.label)
+    }
+
+    if end == used { break }
+    if query[end - 1] == branch.label {
+      pending.push(Visit { node: branch.node, depth: node.path.size + 1, used: end })
+    }
+  }
+
+  true
 }
 
 // Adds the node's branches that could hold a superset, and returns whether its own path is one.

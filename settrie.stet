@@ -50,13 +50,23 @@ pub fn SetTrie.remove(edit self, key: [T]) -> ignorable V? {
   removed
 }
 
-pub fn SetTrie.entries(self) -> Search<T, V> { Search.new(@root, []) }
+pub fn SetTrie.entries(self) -> Search<T, V> { Search.new(@root, :supersets, []) }
+
+// Finds the keys that have no element outside the query, including the query itself.
+pub fn SetTrie.subsets_of(self, query: [T]) -> Search<T, V> {
+  from self
+
+  Search.new(@root, :subsets, to_set(query))
+}
+
+// Stops at the first match.
+pub fn SetTrie.has_subset_of(self, query: [T]) -> Bool { @subsets_of(query).first() is not none }
 
 // Finds the keys that have every element of the query, including the query itself.
 pub fn SetTrie.supersets_of(self, query: [T]) -> Search<T, V> {
   from self
 
-  Search.new(@root, to_set(query))
+  Search.new(@root, :supersets, to_set(query))
 }
 
 // Stops at the first match.

@@ -84,3 +84,22 @@ test "a set is its own superset" {
   expect keys_of(map.supersets_of([4, 2, 4]).list()) == [[1, 2, 4], [2, 3, 4], [2, 4]]
   expect map.has_superset_of([]) and not map.has_superset_of([1, 3])
 }
+
+test "a set is its own subset" {
+  map = map_of([[1, 2, 4], [2], [2, 3], [2, 4], [4]])
+  expect keys_of(map.subsets_of([4, 2, 4]).list()) == [[2], [2, 4], [4]]
+  expect map.has_subset_of([2, 9]) and not map.has_subset_of([1, 3])
+}
+
+test "the empty key is a subset of every query, but an empty map has no matches" {
+  query = each(List<Int>(), [1, 2])
+  expect keys_of(map_of([[]]).subsets_of(query).list()) == [[]]
+  expect not map_of([]).has_subset_of(query) and not map_of([]).has_superset_of(query)
+}
+
+test "a search can be left, and taken up again where it stopped" {
+  map = map_of([[1], [1, 2], [2]])
+  var found = map.subsets_of([1, 2])
+  expect (try found.next()).key == [1]
+  expect keys_of((take found).list()) == [[1, 2], [2]]
+}

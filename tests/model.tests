@@ -45,6 +45,10 @@ fn expect_same_answers(map: SetTrie<Int, Int>, model: Model, query: [Int]) {
   expect map.get(query) == model.get(query)
 
   set = Set.of(query)
+  subsets = model.scan(key => set.has_all(key))
+  expect pairs(map.subsets_of(query).list()) == subsets
+  expect map.has_subset_of(query) == not subsets.is_empty()
+
   supersets = model.scan(key => key.has_all(set))
   expect pairs(map.supersets_of(query).list()) == supersets
   expect map.has_superset_of(query) == not supersets.is_empty()
