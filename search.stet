@@ -58,15 +58,19 @@ fn visit_for_subsets<T: Ordered + Copy + Owned, V>(
     used += 1
   }
 
-  // Only a branch whose label is in the query can hold a subset.
+  // Only a branch that's for an element of the query can hold a subset.
   var end = query.size
-  for branch in reverse node.branches {
+  for at, branch in reverse node.branches {
     if end > used and branch.label < query[end - 1] {
       end = query[..end].partition_point(element => element <= branch.label)
     }
 
     if end == used { break }
-    if query[end - 1] == branch.label {
+    if node.has_group_at(at) {
+      if at == 0 or node.branches[at - 1].label < query[end - 1] {
+        pending.push(Visit { node: branch.node, depth: node.path.size, used })
+      }
+    } else if query[end - 1] == branch.label {
       pending.push(Visit { node: branch.node, depth: node.path.size + 1, used: end })
     }
   }

@@ -10,7 +10,9 @@ pub module
 
 import ./search
 import ./sets { to_set }
-import ./trie { Node }
+import ./trie { Node, Width }
+
+const default_width = 32
 
 // A key and its value, both borrowed from the map. The key is in ascending order, with no repeats.
 pub type Entry<T, V> = search.Entry<T, V>
@@ -20,16 +22,22 @@ pub type Search<T: Ordered + Copy + Owned, V> = search.Search<T, V>
 
 pub type SetTrie<T: Ordered + Copy + Owned, V> {
   root: Node<T, V>,
+  width: Width,
   pub readonly size: Size,  // The number of keys.
 }
 
-pub fn SetTrie.new() -> SetTrie<T, V> { SetTrie { root: Node.root(), size: 0 } }
+pub fn SetTrie.new() -> SetTrie<T, V> { SetTrie.with_width(default_width) }
+
+// Tests use narrow nodes, so that a few keys are enough to divide them.
+internal fn SetTrie.with_width(width: Width) -> SetTrie<T, V> {
+  SetTrie { root: Node.root(), width, size: 0 }
+}
 
 pub fn SetTrie.is_empty(self) -> Bool { @size == 0 }
 
 // Stores a value under a key. Returns the value that it replaces, or none if the key is new.
 pub fn SetTrie.put(edit self, key: [T], take value: V) -> ignorable V? {
-  replaced = @root.put(to_set(key), value)
+  replaced = @root.put(to_set(key), value, @width)
   if replaced is none { @size += 1 }
   replaced
 }

@@ -2,6 +2,13 @@
 //
 // A key is a set in ascending order, and keys that start alike share a branch. There's a node only
 // where a key ends or where keys part, so a step down the trie may pass several elements.
+//
+// A node may need a million branches, and one list of them would be too slow to edit. So, as in a
+// B-tree, a list that grows too long is divided among *groups*. A group is a node that has the same
+// path as its parent, and no value.
+
+// How many branches a node can have before they're divided.
+pub type Width = Int where it >= 2
 
 pub type Node<T: Ordered + Copy + Owned, V> {
   // What every key here or below starts with. It's the whole path from the root, so that a search
@@ -13,7 +20,8 @@ pub type Node<T: Ordered + Copy + Owned, V> {
   pub readonly branches: List<Branch<T, V>>,
 }
 
-// The label is the element that follows the parent's path, in each of the branch's keys.
+// The label is the element that follows the parent's path, in each of the branch's keys. In a
+// group's keys, that element is at most the label, and is above the label of the branch before.
 pub type Branch<T: Ordered + Copy + Owned, V> {
   pub readonly label: T,
   pub readonly node: Node<T, V>,
@@ -30,6 +38,8 @@ pub fn Node.find_branch(self, element: T) -> Size {
   @branches.partition_point(branch => branch.label < element)
 }
 
+pub fn Node.has_group_at(self, at: Size) -> Bool { @branches[at].node.path.size == @path.size }
+
 pub fn Node.get(self, key: [T]) -> read V? {
   from self
 
@@ -43,14 +53,27 @@ pub fn Node.get(self, key: [T]) -> read V? {
   if node.path == key { try node.value } else { none }
 }
 
-// Stores a value under a key that starts with this node's path, and returns the one it replaces.
-pub fn Node.put(edit self, take key: List<T>, take value: V) -> V? {
+// Stores a value under a key, and returns the one it replaces. This node has to be the root.
+pub fn Node.put(edit self, take key: List<T>, take value: V, width: Width) -> V? {
+  replaced = @put_within(key, value, width)
+  if @branches.size > width { @divide_branches() }
+  replaced
+}
+
+// The key has to start with this node's path. This may leave the node too wide, since the cure
+// depends on whether it's a group, which only its parent knows.
+fn Node.put_within(edit self, take key: List<T>, take value: V, width: Width) -> V? {
   depth = @path.size
   if key.size == depth { return replace(edit @value, some(value)) }
 
-  at = @find_branch(key[depth])
-  if at == @branches.size or @branches[at].label != key[depth] {
-    label = key[depth]
+  label = key[depth]
+  var at = @find_branch(label)
+  if at == @branches.size and at > 0 and @has_group_at(at - 1) {
+    at -= 1
+    @branches[at].label = label  // The last group stretches to take the key.
+  }
+
+  if at == @branches.size or not (@has_group_at(at) or @branches[at].label == label) {
     @branches.insert(at, Branch { label, node: Node.leaf(key, value) })
     return none
   }
@@ -58,7 +81,29 @@ pub fn Node.put(edit self, take key: List<T>, take value: V) -> V? {
   edit child = @branches[at].node
   shared = depth + child.path[depth..].common_prefix(key[depth..]).size
   if shared < child.path.size { child.fork_at(shared) }
-  child.put(key, value)
+  replaced = child.put_within(key, value, width)
+  if child.branches.size > width {
+    if shared == depth { @split_group(at) } else { child.divide_branches() }
+  }
+
+  replaced
+}
+
+// Moves this node's branches into two new groups.
+fn Node.divide_branches(edit self) {
+  label = @branches[@branches.size - 1].label
+  group = Node<T, V> { path: @path, value: none, branches: @branches.take() }
+  @branches.push(Branch { label, node: group })
+  @split_group(0)
+}
+
+// Moves the later half of a group's branches into a new group beside it.
+fn Node.split_group(edit self, at: Size) {
+  edit first = @branches[at]
+  half = first.node.branches.size / 2
+  second = Node<T, V> { path: @path, value: none, branches: first.node.branches.split_off(half) }
+  label = replace(edit first.label, first.node.branches[half - 1].label)
+  @branches.insert(at + 1, Branch { label, node: second })
 }
 
 // Cuts this node's path short, and moves all that the node held into a branch below it.
@@ -71,20 +116,22 @@ fn Node.fork_at(edit self, depth: Size) {
 
 // Removes a key that starts with this node's path, and returns its value.
 pub fn Node.remove(edit self, key: [T]) -> V? {
-  if key.size == @path.size { return @value.take() }
+  depth = @path.size
+  if key.size == depth { return @value.take() }
 
-  at = @find_branch(key[@path.size])
+  at = @find_branch(key[depth])
   if at == @branches.size or not key.starts_with(@branches[at].node.path) { return none }
   edit child = @branches[at].node
   removed = try child.remove(key)
-  child.skip_needless_fork()
+  if child.path.size > depth { child.skip_needless_fork() }
   if child.value is none and child.branches.is_empty() { _ = @branches.remove(at) }
   some(removed)
 }
 
-// If no key ends here and no keys part here, the node below takes this one's place.
+// If no key ends here and no keys part here, the node below takes this one's place. It isn't for
+// groups, which have to stay level with each other so that they never nest deeply.
 fn Node.skip_needless_fork(edit self) {
-  if @value is none and @branches.size == 1 {
+  while @value is none and @branches.size == 1 {
     only = @branches.remove(0)
     self = take only.node
   }

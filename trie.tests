@@ -5,25 +5,43 @@ type Elements = List<Element> where it.size <= 8
 
 fn key_of(elements: Elements) -> List<Int> { to_set(elements.map(element => Int(element))) }
 
-// A node that's left behind changes no answer, so only a look inside can find one.
-fn expect_tidy(node: Node<Int, Int>) {
-  for branch in node.branches {
-    expect branch.node.value is not none or branch.node.branches.size >= 2
-    expect_tidy(branch.node)
+// A node that's too wide or is left behind changes no answer, so only a look inside can find one.
+fn expect_tidy(node: Node<Int, Int>, width: Width) {
+  expect node.branches.size <= width
+  for at, branch in node.branches {
+    fewest_branches = if node.has_group_at(at) { 1 } else { 2 }
+    expect branch.node.value is not none or branch.node.branches.size >= fewest_branches
+    expect_tidy(branch.node, width)
   }
 }
 
-test "removing keys leaves no needless nodes behind" (keys: List<Elements>) {
+test "no node gets too wide, and removing keys leaves none behind" (keys: List<Elements>) {
+  width = each(2, 3, 32)
   var root = Node<Int, Int>.root()
   for key in keys {
-    _ = root.put(key_of(key), 0)
-    expect_tidy(root)
+    _ = root.put(key_of(key), 0, width)
+    expect_tidy(root, width)
   }
 
   for key in keys {
     _ = root.remove(key_of(key))
-    expect_tidy(root)
+    expect_tidy(root, width)
   }
 
   expect root.value is none and root.branches.is_empty()
+}
+
+fn height(node: Node<Int, Int>) -> Int {
+  1 + (node.branches.map(branch => height(branch.node)).max() else 0)
+}
+
+test "groups stay shallow while keys pass through in either order" {
+  step = each(1, -1)
+  var root = Node<Int, Int>.root()
+  for n in 0..4000 {
+    _ = root.put([n * step], 0, 8)
+    if n >= 1000 { expect root.remove([(n - 1000) * step]) is not none }
+  }
+
+  expect height(root) <= 7
 }

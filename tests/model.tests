@@ -1,5 +1,6 @@
 // Compares the map with a list that's scanned from end to end. The model is written from SPEC.md,
 // and calls nothing of the package's.
+import random
 import ../settrie { Entry, SetTrie }
 
 // With so few elements, generated keys often overlap.
@@ -55,7 +56,7 @@ fn expect_same_answers(map: SetTrie<Int, Int>, model: Model, query: [Int]) {
 }
 
 test "it agrees with a plain list, for every query" (steps: List<Step>, query: Elements) {
-  var map = SetTrie<Int, Int>.new(), model = Model {}
+  var map = SetTrie<Int, Int>.with_width(each(2, 3, 32)), model = Model {}
   for value, step in steps {
     match step {
       :put(key) => expect map.put(ints(key), value) == model.put(ints(key), value)
@@ -72,4 +73,33 @@ test "it agrees with a plain list, for every query" (steps: List<Step>, query: E
   expect pairs(map.entries().list()) == model.scan(_ => true)
   expect_same_answers(map, model, ints(query))  // This one may be out of order, and have repeats.
   for bits in 0..64 { expect_same_answers(map, model, set_of_bits(bits)) }
+}
+
+fn random_list(edit rng: random.Rng, most: Size, universe: Size) -> List<Int> {
+  List.filled_by(rng.below(most + 1), _ => rng.below(universe))
+}
+
+// Generated steps are too few to nest groups deeply, or to empty them again.
+test "it agrees with a plain list while it grows large and shrinks to nothing" (seed: u64) {
+  var rng = random.new(seed), model = Model {}
+  var map = SetTrie<Int, Int>.with_width(try rng.choice([2, 3, 4, 32]))
+  universe = try rng.choice([8, 20, 100])
+  for value in 0..240 {
+    if value < 120 and rng.below(5) > 0 {
+      key = random_list(edit rng, 5, universe)
+      expect map.put(key, value) == model.put(key, value)
+    } else if not model.rows.is_empty() {
+      key = model.rows[rng.below(model.rows.size)].key.keys()
+      expect map.remove(key) == model.remove(key)
+    }
+
+    if value % 20 == 0 {
+      expect pairs(map.entries().list()) == model.scan(_ => true)
+      for most in [2, universe] {
+        expect_same_answers(map, model, random_list(edit rng, most, universe))
+      }
+    }
+  }
+
+  expect map.is_empty() and map.entries().count() == 0
 }
