@@ -1,4 +1,6 @@
 // Walks the trie in ascending order of key, leaving out the branches that can't hold a match.
+import ./sets { count_up_to }
+import ./summaries { Summary }
 import ./trie { Node }
 
 // A key and its value, both borrowed from the map. The key is in ascending order, with no repeats.
@@ -12,6 +14,7 @@ internal type Goal = subsets | supersets
 pub type Search<T: Ordered + Copy + Owned, V> {
   goal: Goal,
   query: List<T>,
+  summary: Summary,  // The query's.
   // The nodes that are still to be visited, with the next one last.
   pending: List<Visit<T, V>>,
 }
@@ -22,18 +25,14 @@ type Visit<T: Ordered + Copy + Owned, V> { node: read Node<T, V>, depth: Size, u
 
 // The query has to be in ascending order, with no repeats.
 internal fn Search.new(root: Node<T, V>, goal: Goal, take query: List<T>) -> Search<T, V> {
-  Search { goal, query, pending: [Visit { node: root, depth: 0, used: 0 }] }
+  summary = Summary.of_set(query)
+  Search { goal, query, summary, pending: [Visit { node: root, depth: 0, used: 0 }] }
 }
 
 pub Search<T, V> is Iterator {
   fn next(edit self) -> Entry<T, V>? {
     while @pending.pop() is some(visit) {
-      is_match = match @goal {
-        :subsets => visit_for_subsets(visit, @query, edit @pending)
-        :supersets => visit_for_supersets(visit, @query, edit @pending)
-      }
-
-      if is_match and visit.node.value is some(value) {
+      if @enter(visit) and visit.node.value is some(value) {
         return Entry { key: visit.node.path, value }
       }
     }
@@ -42,10 +41,21 @@ pub Search<T, V> is Iterator {
   }
 }
 
+// Adds the node's branches that could hold a match, and returns whether its own path is one.
+fn Search.enter(edit self, visit: Visit<T, V>) -> Bool {
+  from visit
+
+  match @goal {
+    :subsets => visit_for_subsets(visit, @query, @summary, edit @pending)
+    :supersets => visit_for_supersets(visit, @query, @summary, edit @pending)
+  }
+}
+
 // Adds the node's branches that could hold a subset, and returns whether its own path is one.
 fn visit_for_subsets<T: Ordered + Copy + Owned, V>(
   visit: Visit<T, V>,
   query: [T],
+  summary: Summary,
   edit pending: List<Visit<T, V>>,
 ) -> Bool {
   from visit
@@ -61,14 +71,16 @@ fn visit_for_subsets<T: Ordered + Copy + Owned, V>(
   // Only a branch that's for an element of the query can hold a subset.
   var end = query.size
   for at, branch in reverse node.branches {
+    if not branch.node.summary.may_fit_in(summary) { continue }
     if end > used and branch.label < query[end - 1] {
-      end = query[..end].partition_point(element => element <= branch.label)
+      end = count_up_to(query[..end], branch.label)
     }
 
     if end == used { break }
     if node.has_group_at(at) {
-      if at == 0 or node.branches[at - 1].label < query[end - 1] {
-        pending.push(Visit { node: branch.node, depth: node.path.size, used })
+      start = if at == 0 { used } else { count_up_to(query, node.branches[at - 1].label) }
+      if start < end {
+        pending.push(Visit { node: branch.node, depth: node.path.size, used: start })
       }
     } else if query[end - 1] == branch.label {
       pending.push(Visit { node: branch.node, depth: node.path.size + 1, used: end })
@@ -82,6 +94,7 @@ fn visit_for_subsets<T: Ordered + Copy + Owned, V>(
 fn visit_for_supersets<T: Ordered + Copy + Owned, V>(
   visit: Visit<T, V>,
   query: [T],
+  summary: Summary,
   edit pending: List<Visit<T, V>>,
 ) -> Bool {
   from visit
@@ -102,7 +115,9 @@ fn visit_for_supersets<T: Ordered + Copy + Owned, V>(
   }
 
   for branch in reverse branches {
-    pending.push(Visit { node: branch.node, depth: node.path.size, used })
+    if summary.may_fit_in(branch.node.summary) {
+      pending.push(Visit { node: branch.node, depth: node.path.size, used })
+    }
   }
 
   used == query.size

@@ -11,3 +11,8 @@ pub fn to_set<T: Ordered + Copy>(elements: [T]) -> List<T> {
   set.dedup()
   set
 }
+
+// Returns how many of a set's elements are at most `limit`.
+pub fn count_up_to<T: Ordered>(set: [T], limit: T) -> Size {
+  set.partition_point(element => element <= limit)
+}

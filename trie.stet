@@ -6,6 +6,7 @@
 // A node may need a million branches, and one list of them would be too slow to edit. So, as in a
 // B-tree, a list that grows too long is divided among *groups*. A group is a node that has the same
 // path as its parent, and no value.
+import ./summaries { Summary }
 
 // How many branches a node can have before they're divided.
 pub type Width = Int where it >= 2
@@ -18,6 +19,7 @@ pub type Node<T: Ordered + Copy + Owned, V> {
   pub readonly value: V?,
   // In ascending order of label.
   pub readonly branches: List<Branch<T, V>>,
+  pub readonly summary: Summary,
 }
 
 // The label is the element that follows the parent's path, in each of the branch's keys. In a
@@ -27,10 +29,27 @@ pub type Branch<T: Ordered + Copy + Owned, V> {
   pub readonly node: Node<T, V>,
 }
 
-pub fn Node.root() -> Node<T, V> { Node { path: [], value: none, branches: [] } }
+pub fn Node.root() -> Node<T, V> { Node.fork([], []) }
 
-fn Node.leaf(take key: List<T>, take value: V) -> Node<T, V> {
-  Node { path: key, value: some(value), branches: [] }
+fn Node.leaf(take key: List<T>, take value: V, summary: Summary) -> Node<T, V> {
+  Node { path: key, value: some(value), branches: [], summary }
+}
+
+fn Node.fork(take path: List<T>, take branches: List<Branch<T, V>>) -> Node<T, V> {
+  summary = summary_of(branches)
+  Node { path, value: none, branches, summary }
+}
+
+fn summary_of<T: Ordered + Copy + Owned, V>(branches: [Branch<T, V>]) -> Summary {
+  var summary = Summary.empty()
+  for branch in branches { summary = summary.merged(branch.node.summary) }
+  summary
+}
+
+// Works the summary out afresh, from the node's own key and its branches' summaries.
+fn Node.summarize(edit self) {
+  own = if @value is none { Summary.empty() } else { Summary.of_set(@path) }
+  @summary = own.merged(summary_of(@branches))
 }
 
 // Returns the position of the only branch that could hold keys that go on with this element.
@@ -55,14 +74,22 @@ pub fn Node.get(self, key: [T]) -> read V? {
 
 // Stores a value under a key, and returns the one it replaces. This node has to be the root.
 pub fn Node.put(edit self, take key: List<T>, take value: V, width: Width) -> V? {
-  replaced = @put_within(key, value, width)
+  summary = Summary.of_set(key)
+  replaced = @put_within(key, value, summary, width)
   if @branches.size > width { @divide_branches() }
   replaced
 }
 
 // The key has to start with this node's path. This may leave the node too wide, since the cure
 // depends on whether it's a group, which only its parent knows.
-fn Node.put_within(edit self, take key: List<T>, take value: V, width: Width) -> V? {
+fn Node.put_within(
+  edit self,
+  take key: List<T>,
+  take value: V,
+  summary: Summary,
+  width: Width,
+) -> V? {
+  @summary = @summary.merged(summary)
   depth = @path.size
   if key.size == depth { return replace(edit @value, some(value)) }
 
@@ -74,14 +101,14 @@ fn Node.put_within(edit self, take key: List<T>, take value: V, width: Width) ->
   }
 
   if at == @branches.size or not (@has_group_at(at) or @branches[at].label == label) {
-    @branches.insert(at, Branch { label, node: Node.leaf(key, value) })
+    @branches.insert(at, Branch { label, node: Node.leaf(key, value, summary) })
     return none
   }
 
   edit child = @branches[at].node
   shared = depth + child.path[depth..].common_prefix(key[depth..]).size
   if shared < child.path.size { child.fork_at(shared) }
-  replaced = child.put_within(key, value, width)
+  replaced = child.put_within(key, value, summary, width)
   if child.branches.size > width {
     if shared == depth { @split_group(at) } else { child.divide_branches() }
   }
@@ -92,7 +119,7 @@ fn Node.put_within(edit self, take key: List<T>, take value: V, width: Width) ->
 // Moves this node's branches into two new groups.
 fn Node.divide_branches(edit self) {
   label = @branches[@branches.size - 1].label
-  group = Node<T, V> { path: @path, value: none, branches: @branches.take() }
+  group = Node.fork(@path, @branches.take())
   @branches.push(Branch { label, node: group })
   @split_group(0)
 }
@@ -101,7 +128,8 @@ fn Node.divide_branches(edit self) {
 fn Node.split_group(edit self, at: Size) {
   edit first = @branches[at]
   half = first.node.branches.size / 2
-  second = Node<T, V> { path: @path, value: none, branches: first.node.branches.split_off(half) }
+  second = Node.fork(@path, first.node.branches.split_off(half))
+  first.node.summary = summary_of(first.node.branches)
   label = replace(edit first.label, first.node.branches[half - 1].label)
   @branches.insert(at + 1, Branch { label, node: second })
 }
@@ -109,16 +137,20 @@ fn Node.split_group(edit self, at: Size) {
 // Cuts this node's path short, and moves all that the node held into a branch below it.
 fn Node.fork_at(edit self, depth: Size) {
   label = @path[depth]
-  fork = Node<T, V> { path: copy @path[..depth], value: none, branches: [] }
+  fork = Node<T, V> { path: copy @path[..depth], value: none, branches: [], summary: @summary }
   node = replace(edit self, fork)
   @branches.push(Branch { label, node })
 }
 
 // Removes a key that starts with this node's path, and returns its value.
 pub fn Node.remove(edit self, key: [T]) -> V? {
-  depth = @path.size
-  if key.size == depth { return @value.take() }
+  removed = try if key.size == @path.size { @value.take() } else { @remove_from_branch(key) }
+  @summarize()
+  some(removed)
+}
 
+fn Node.remove_from_branch(edit self, key: [T]) -> V? {
+  depth = @path.size
   at = @find_branch(key[depth])
   if at == @branches.size or not key.starts_with(@branches[at].node.path) { return none }
   edit child = @branches[at].node

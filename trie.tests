@@ -5,9 +5,17 @@ type Elements = List<Element> where it.size <= 8
 
 fn key_of(elements: Elements) -> List<Int> { to_set(elements.map(element => Int(element))) }
 
-// A node that's too wide or is left behind changes no answer, so only a look inside can find one.
+fn keys_within(node: Node<Int, Int>) -> List<List<Int>> {
+  below = node.branches.flat_map(branch => keys_within(branch.node))
+  if node.value is none { below } else { below + [node.path] }
+}
+
+// A node that's too wide, is left behind or has a stale summary changes no answer. It only makes
+// the map slower, so it takes a look inside to find one.
 fn expect_tidy(node: Node<Int, Int>, width: Width) {
-  expect node.branches.size <= width
+  var summary = Summary.empty()
+  for key in keys_within(node) { summary = summary.merged(Summary.of_set(key)) }
+  expect node.summary == summary and node.branches.size <= width
   for at, branch in node.branches {
     fewest_branches = if node.has_group_at(at) { 1 } else { 2 }
     expect branch.node.value is not none or branch.node.branches.size >= fewest_branches
@@ -15,7 +23,7 @@ fn expect_tidy(node: Node<Int, Int>, width: Width) {
   }
 }
 
-test "no node gets too wide, and removing keys leaves none behind" (keys: List<Elements>) {
+test "the nodes stay tidy as keys are stored and removed" (keys: List<Elements>) {
   width = each(2, 3, 32)
   var root = Node<Int, Int>.root()
   for key in keys {
