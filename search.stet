@@ -1,6 +1,6 @@
 // Walks the trie in ascending order of key, leaving out the branches that can't hold a match.
 import ./sets { count_up_to }
-import ./summaries { Summary }
+import ./summaries { Buckets, Summary }
 import ./trie { Node }
 
 // A key and its value, both borrowed from the map. The key is in ascending order, with no repeats.
@@ -24,8 +24,15 @@ pub type Search<T: Ordered + Copy + Owned, V> {
 type Visit<T: Ordered + Copy + Owned, V> { node: read Node<T, V>, depth: Size, used: Size }
 
 // The query has to be in ascending order, with no repeats.
-internal fn Search.new(root: Node<T, V>, goal: Goal, take query: List<T>) -> Search<T, V> {
-  summary = Summary.of_set(query)
+internal fn Search.new(
+  root: Node<T, V>,
+  buckets: Buckets<T>,
+  goal: Goal,
+  take query: List<T>,
+) -> Search<T, V> {
+  from root
+
+  summary = buckets.summarize(query)
   Search { goal, query, summary, pending: [Visit { node: root, depth: 0, used: 0 }] }
 }
 

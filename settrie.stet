@@ -10,9 +10,11 @@ pub module
 
 import ./search
 import ./sets { to_set }
+import ./summaries { Buckets }
 import ./trie { Node, Width }
 
 const default_width = 32
+const keys_to_sample = 256
 
 // A key and its value, both borrowed from the map. The key is in ascending order, with no repeats.
 pub type Entry<T, V> = search.Entry<T, V>
@@ -23,6 +25,9 @@ pub type Search<T: Ordered + Copy + Owned, V> = search.Search<T, V>
 pub type SetTrie<T: Ordered + Copy + Owned, V> {
   root: Node<T, V>,
   width: Width,
+  buckets: Buckets<T>,
+  // How many more elements can be stored before the buckets are chosen again.
+  until_sampling: Int,
   pub readonly size: Size,  // The number of keys.
 }
 
@@ -30,16 +35,39 @@ pub fn SetTrie.new() -> SetTrie<T, V> { SetTrie.with_width(default_width) }
 
 // Tests use narrow nodes, so that a few keys are enough to divide them.
 internal fn SetTrie.with_width(width: Width) -> SetTrie<T, V> {
-  SetTrie { root: Node.root(), width, size: 0 }
+  SetTrie { root: Node.root(), width, buckets: Buckets.new([]), until_sampling: 0, size: 0 }
 }
 
 pub fn SetTrie.is_empty(self) -> Bool { @size == 0 }
 
 // Stores a value under a key. Returns the value that it replaces, or none if the key is new.
 pub fn SetTrie.put(edit self, key: [T], take value: V) -> ignorable V? {
-  replaced = @root.put(to_set(key), value, @width)
-  if replaced is none { @size += 1 }
+  set = to_set(key)
+  element_count = set.size
+  replaced = @root.put(set, value, @buckets, @width)
+  if replaced is none {
+    @size += 1
+    @until_sampling -= element_count
+    if @until_sampling < 0 { @choose_buckets() }
+  }
+
   replaced
+}
+
+// Fits the buckets to the keys that the map now has. That takes time in proportion to all of their
+// elements, so it isn't done again until as many more have been stored.
+fn SetTrie.choose_buckets(edit self) {
+  stride = @size / keys_to_sample + 1
+  var sample = List<T>(), key_count = 0, element_count = 0
+  for entry in @entries() {
+    if key_count % stride == 0 { sample.extend(entry.key) }
+    key_count += 1
+    element_count += entry.key.size
+  }
+
+  @buckets = Buckets.new(to_set(sample))
+  @root.summarize_all(@buckets)
+  @until_sampling = element_count
 }
 
 // Returns the value of exactly this key, without copying it.
@@ -53,18 +81,18 @@ pub fn SetTrie.has(self, key: [T]) -> Bool { @get(key) is not none }
 
 // Removes a key and returns its value, or returns none if the key isn't in the map.
 pub fn SetTrie.remove(edit self, key: [T]) -> ignorable V? {
-  removed = @root.remove(to_set(key))
+  removed = @root.remove(to_set(key), @buckets)
   if removed is not none { @size -= 1 }
   removed
 }
 
-pub fn SetTrie.entries(self) -> Search<T, V> { Search.new(@root, :supersets, []) }
+pub fn SetTrie.entries(self) -> Search<T, V> { Search.new(@root, @buckets, :supersets, []) }
 
 // Finds the keys that have no element outside the query, including the query itself.
 pub fn SetTrie.subsets_of(self, query: [T]) -> Search<T, V> {
   from self
 
-  Search.new(@root, :subsets, to_set(query))
+  Search.new(@root, @buckets, :subsets, to_set(query))
 }
 
 // Stops at the first match.
@@ -74,7 +102,7 @@ pub fn SetTrie.has_subset_of(self, query: [T]) -> Bool { @subsets_of(query).firs
 pub fn SetTrie.supersets_of(self, query: [T]) -> Search<T, V> {
   from self
 
-  Search.new(@root, :supersets, to_set(query))
+  Search.new(@root, @buckets, :supersets, to_set(query))
 }
 
 // Stops at the first match.

@@ -103,3 +103,13 @@ test "a search can be left, and taken up again where it stopped" {
   expect (try found.next()).key == [1]
   expect keys_of((take found).list()) == [[1, 2], [2]]
 }
+
+test "the buckets follow the keys, even if the map stays the same size" {
+  var map = SetTrie<Int, ()>.new()
+  for n in 0..2000 {
+    map.put([n], ())
+    map.remove([n - 100])
+  }
+
+  expect map.buckets.bit(1700) == 1
+}

@@ -6,7 +6,7 @@
 // A node may need a million branches, and one list of them would be too slow to edit. So, as in a
 // B-tree, a list that grows too long is divided among *groups*. A group is a node that has the same
 // path as its parent, and no value.
-import ./summaries { Summary }
+import ./summaries { Buckets, Summary }
 
 // How many branches a node can have before they're divided.
 pub type Width = Int where it >= 2
@@ -47,9 +47,15 @@ fn summary_of<T: Ordered + Copy + Owned, V>(branches: [Branch<T, V>]) -> Summary
 }
 
 // Works the summary out afresh, from the node's own key and its branches' summaries.
-fn Node.summarize(edit self) {
-  own = if @value is none { Summary.empty() } else { Summary.of_set(@path) }
+fn Node.summarize(edit self, buckets: Buckets<T>) {
+  own = if @value is none { Summary.empty() } else { buckets.summarize(@path) }
   @summary = own.merged(summary_of(@branches))
+}
+
+// Works out every summary afresh, for new buckets.
+pub fn Node.summarize_all(edit self, buckets: Buckets<T>) {
+  for edit branch in @branches { branch.node.summarize_all(buckets) }
+  @summarize(buckets)
 }
 
 // Returns the position of the only branch that could hold keys that go on with this element.
@@ -73,8 +79,14 @@ pub fn Node.get(self, key: [T]) -> read V? {
 }
 
 // Stores a value under a key, and returns the one it replaces. This node has to be the root.
-pub fn Node.put(edit self, take key: List<T>, take value: V, width: Width) -> V? {
-  summary = Summary.of_set(key)
+pub fn Node.put(
+  edit self,
+  take key: List<T>,
+  take value: V,
+  buckets: Buckets<T>,
+  width: Width,
+) -> V? {
+  summary = buckets.summarize(key)
   replaced = @put_within(key, value, summary, width)
   if @branches.size > width { @divide_branches() }
   replaced
@@ -143,18 +155,23 @@ fn Node.fork_at(edit self, depth: Size) {
 }
 
 // Removes a key that starts with this node's path, and returns its value.
-pub fn Node.remove(edit self, key: [T]) -> V? {
-  removed = try if key.size == @path.size { @value.take() } else { @remove_from_branch(key) }
-  @summarize()
+pub fn Node.remove(edit self, key: [T], buckets: Buckets<T>) -> V? {
+  removed = try if key.size == @path.size {
+    @value.take()
+  } else {
+    @remove_from_branch(key, buckets)
+  }
+
+  @summarize(buckets)
   some(removed)
 }
 
-fn Node.remove_from_branch(edit self, key: [T]) -> V? {
+fn Node.remove_from_branch(edit self, key: [T], buckets: Buckets<T>) -> V? {
   depth = @path.size
   at = @find_branch(key[depth])
   if at == @branches.size or not key.starts_with(@branches[at].node.path) { return none }
   edit child = @branches[at].node
-  removed = try child.remove(key)
+  removed = try child.remove(key, buckets)
   if child.path.size > depth { child.skip_needless_fork() }
   if child.value is none and child.branches.is_empty() { _ = @branches.remove(at) }
   some(removed)
