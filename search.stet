@@ -87,10 +87,10 @@ fn visit_for_subsets<T: Ordered + Copy + Owned, V>(
     if node.has_group_at(at) {
       start = if at == 0 { used } else { count_up_to(query, node.branches[at - 1].label) }
       if start < end {
-        pending.push(Visit { node: branch.node, depth: node.path.size, used: start })
+        postpone(edit pending, Visit { node: branch.node, depth: node.path.size, used: start })
       }
     } else if query[end - 1] == branch.label {
-      pending.push(Visit { node: branch.node, depth: node.path.size + 1, used: end })
+      postpone(edit pending, Visit { node: branch.node, depth: node.path.size + 1, used: end })
     }
   }
 
@@ -123,9 +123,21 @@ fn visit_for_supersets<T: Ordered + Copy + Owned, V>(
 
   for branch in reverse branches {
     if summary.may_fit_in(branch.node.summary) {
-      pending.push(Visit { node: branch.node, depth: node.path.size, used })
+      postpone(edit pending, Visit { node: branch.node, depth: node.path.size, used })
     }
   }
 
   used == query.size
+}
+
+// A search spends most of its time waiting for memory, so this starts to load what the visit reads.
+fn postpone<T: Ordered + Copy + Owned, V>(
+  edit pending: List<Visit<T, V>>,
+  take visit: Visit<T, V>,
+) {
+  from visit
+
+  visit.node.path.prefetch(visit.depth)
+  visit.node.branches.prefetch(0)
+  pending.push(visit)
 }
