@@ -7,7 +7,7 @@ import ./trie { Node }
 pub data Entry<T, V> { key: [T], value: read V }
 
 // The keys that a search is for, in relation to its query.
-internal type Goal = subsets | supersets
+internal type Goal = subsets | proper_subsets | supersets
 
 // An iterator over the entries that match a query. It does only the work that its next match needs,
 // so a caller stops a search just by asking for no more.
@@ -32,7 +32,10 @@ internal fn Search.new(
 ) -> Search<T, V> {
   from root
 
-  summary = buckets.summarize(query)
+  var summary = buckets.summarize(query)
+
+  // A proper subset has to fit in a set that's one element smaller.
+  if goal is :proper_subsets and query.size > 0 { summary.longest = query.size - 1 }
   Search { goal, query, summary, pending: [Visit { node: root, depth: 0, used: 0 }] }
 }
 
@@ -54,6 +57,10 @@ fn Search.enter(edit self, visit: Visit<T, V>) -> Bool {
 
   match @goal {
     :subsets => visit_for_subsets(visit, @query, @summary, edit @pending)
+    :proper_subsets => {
+      visit_for_subsets(visit, @query, @summary, edit @pending)
+        and visit.node.path.size < @query.size
+    }
     :supersets => visit_for_supersets(visit, @query, @summary, edit @pending)
   }
 }

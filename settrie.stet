@@ -109,3 +109,25 @@ pub fn SetTrie.supersets_of(self, query: [T]) -> Search<T, V> {
 pub fn SetTrie.has_superset_of(self, query: [T]) -> Bool {
   @supersets_of(query).first() is not none
 }
+
+// Returns the entries whose keys contain no other key.
+pub fn SetTrie.minimal(self) -> List<Entry<T, V>> {
+  var found = List<Entry<T, V>>()
+  @add_minimal(@root, edit found)
+  found
+}
+
+fn SetTrie.add_minimal(self, node: Node<T, V>, edit found: List<Entry<T, V>>) {
+  from node
+
+  // Every key below a node contains its path, and so contains any key that the path does.
+  if @proper_subsets_of(node.path).first() is not none { return }
+  if node.value is some(value) { return found.push(Entry { key: node.path, value }) }
+  for branch in node.branches { @add_minimal(branch.node, edit found) }
+}
+
+fn SetTrie.proper_subsets_of(self, set: [T]) -> Search<T, V> {
+  from self
+
+  Search.new(@root, @buckets, :proper_subsets, set)
+}

@@ -113,3 +113,9 @@ test "the buckets follow the keys, even if the map stays the same size" {
 
   expect map.buckets.bit(1700) == 1
 }
+
+test "a minimal key contains no other, at its start or anywhere else" {
+  map = map_of([[1, 2], [1, 2, 3], [1, 3, 4], [2, 3], [4]])
+  expect keys_of(map.minimal()) == [[1, 2], [2, 3], [4]]
+  expect keys_of(map_of([[], [1]]).minimal()) == [[]] and map_of([]).minimal().is_empty()
+}

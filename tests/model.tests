@@ -31,6 +31,10 @@ fn Model.scan(self, matches: fn(Set<Int>) -> Bool) -> List<(List<Int>, Int)> {
   @rows.filter(row => matches(row.key)).map(row => (row.key.keys().sorted(), row.value)).sorted()
 }
 
+fn Model.is_minimal(self, key: Set<Int>) -> Bool {
+  not @rows.any(other => other.key != key and key.has_all(other.key))
+}
+
 fn pairs(entries: [Entry<Int, Int>]) -> List<(List<Int>, Int)> {
   entries.map(entry => (entry.key.list(), Int(entry.value)))
 }
@@ -41,6 +45,11 @@ fn set_of_bits(bits: Int) -> List<Int> {
 }
 
 fn ints(elements: Elements) -> List<Int> { elements.map(element => Int(element)) }
+
+fn expect_same_keys(map: SetTrie<Int, Int>, model: Model) {
+  expect pairs(map.entries().list()) == model.scan(_ => true)
+  expect pairs(map.minimal()) == model.scan(key => model.is_minimal(key))
+}
 
 fn expect_same_answers(map: SetTrie<Int, Int>, model: Model, query: [Int]) {
   expect map.get(query) == model.get(query)
@@ -68,9 +77,9 @@ test "it agrees with a plain list, for every query" (steps: List<Step>, query: E
     }
 
     expect map.size == model.rows.size
+    expect_same_keys(map, model)
   }
 
-  expect pairs(map.entries().list()) == model.scan(_ => true)
   expect_same_answers(map, model, ints(query))  // This one may be out of order, and have repeats.
   for bits in 0..64 { expect_same_answers(map, model, set_of_bits(bits)) }
 }
@@ -94,7 +103,7 @@ test "it agrees with a plain list while it grows large and shrinks to nothing" (
     }
 
     if value % 20 == 0 {
-      expect pairs(map.entries().list()) == model.scan(_ => true)
+      expect_same_keys(map, model)
       for most in [2, universe] {
         expect_same_answers(map, model, random_list(edit rng, most, universe))
       }
