@@ -126,6 +126,27 @@ fn SetTrie.add_minimal(self, node: Node<T, V>, edit found: List<Entry<T, V>>) {
   for branch in node.branches { @add_minimal(branch.node, edit found) }
 }
 
+// Returns the entries whose keys no other key contains. It copies the keys while it works.
+pub fn SetTrie.maximal(self) -> List<Entry<T, V>> {
+  // On sparse keys, a trie finds subsets far faster than supersets. So this doesn't ask which keys
+  // contain each one, but has each one strike out those that it contains.
+  entries = @entries().list()
+  var standing = SetTrie<T, ()>.new()
+  for entry in entries { standing.put(entry.key, ()) }
+
+  // The largest go first, so that only the maximal keys are left to search.
+  for entry in entries.sorted_by(entry => -entry.key.size) {
+    if standing.has(entry.key) { standing.remove_proper_subsets_of(entry.key) }
+  }
+
+  entries.filter(entry => standing.has(entry.key))
+}
+
+fn SetTrie.remove_proper_subsets_of(edit self, set: [T]) {
+  keys = @proper_subsets_of(set).map(entry => entry.key.list())
+  for key in keys { _ = @remove(key) }
+}
+
 fn SetTrie.proper_subsets_of(self, set: [T]) -> Search<T, V> {
   from self
 

@@ -119,3 +119,9 @@ test "a minimal key contains no other, at its start or anywhere else" {
   expect keys_of(map.minimal()) == [[1, 2], [2, 3], [4]]
   expect keys_of(map_of([[], [1]]).minimal()) == [[]] and map_of([]).minimal().is_empty()
 }
+
+test "no other key contains a maximal key" {
+  map = map_of([[], [1, 2], [1, 2, 3], [1, 3, 4], [2, 3], [4], [5]])
+  expect keys_of(map.maximal()) == [[1, 2, 3], [1, 3, 4], [5]]
+  expect keys_of(map_of([[]]).maximal()) == [[]] and map_of([]).maximal().is_empty()
+}

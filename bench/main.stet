@@ -49,6 +49,7 @@ fn run(title: Str, keys: [List<Int>], large: [List<Int>], small: [List<Int>]) {
   timed("{small.size} superset searches", () => small.sum(query => map.supersets_of(query).count()))
   timed("  by a scan", () => small.sum(query => stored.count(key => is_subset(query, key))))
   timed("minimal keys", () => map.minimal().size)
+  timed("maximal keys", () => map.maximal().size)
   timed("remove each key", () => keys.count(key => map.remove(key) is not none))
 }
 

@@ -35,6 +35,10 @@ fn Model.is_minimal(self, key: Set<Int>) -> Bool {
   not @rows.any(other => other.key != key and key.has_all(other.key))
 }
 
+fn Model.is_maximal(self, key: Set<Int>) -> Bool {
+  not @rows.any(other => other.key != key and other.key.has_all(key))
+}
+
 fn pairs(entries: [Entry<Int, Int>]) -> List<(List<Int>, Int)> {
   entries.map(entry => (entry.key.list(), Int(entry.value)))
 }
@@ -49,6 +53,7 @@ fn ints(elements: Elements) -> List<Int> { elements.map(element => Int(element))
 fn expect_same_keys(map: SetTrie<Int, Int>, model: Model) {
   expect pairs(map.entries().list()) == model.scan(_ => true)
   expect pairs(map.minimal()) == model.scan(key => model.is_minimal(key))
+  expect pairs(map.maximal()) == model.scan(key => model.is_maximal(key))
 }
 
 fn expect_same_answers(map: SetTrie<Int, Int>, model: Model, query: [Int]) {
