@@ -1,0 +1,16 @@
+import system { FakeStdout }
+
+test "the demo finds its recipes, and learns only the conflicts that are new" {
+  var stdout = FakeStdout.new()
+  with Console = edit stdout { main() }
+  expect stdout.out.utf8_lossy() == """
+    From the pantry: omelette, pancakes
+    To use up the sugar: pound cake, shortbread
+    Simplest: omelette, shortbread, pancakes
+    Richest: pound cake, pancakes
+    Learned [1, 4, 7], which replaces 0 conflicts
+    Learned [7, 4], which replaces 1 conflict
+    [2, 4, 7] is already covered by [4, 7]
+
+    """
+}
