@@ -81,7 +81,7 @@ pub fn SetTrie.has(self, key: [T]) -> Bool { @get(key) is not none }
 
 // Removes a key and returns its value, or returns none if the key isn't in the map.
 pub fn SetTrie.remove(edit self, key: [T]) -> ignorable V? {
-  removed = @root.remove(to_set(key), @buckets)
+  removed = @root.remove(to_set(key))
   if removed is not none { @size -= 1 }
   removed
 }

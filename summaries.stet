@@ -16,6 +16,12 @@ pub fn Buckets.bit(self, element: T) -> u64 {
   u64(1) << @bounds.partition_point(bound => bound < element)
 }
 
+pub fn Buckets.bits(self, set: [T]) -> u64 {
+  var bits: u64 = 0
+  for element in set { bits |= @bit(element) }
+  bits
+}
+
 pub data Summary {
   shortest: Size,  // The size of the smallest key.
   longest: Size,
@@ -28,11 +34,11 @@ pub fn Summary.empty() -> Summary {
   Summary { shortest: Size.largest(), longest: 0, in_any: 0, in_all: u64.max_value() }
 }
 
-pub fn Buckets.summarize(self, set: [T]) -> Summary {
-  var bits: u64 = 0
-  for element in set { bits |= @bit(element) }
-  Summary { shortest: set.size, longest: set.size, in_any: bits, in_all: bits }
+pub fn Summary.of_key(size: Size, bits: u64) -> Summary {
+  Summary { shortest: size, longest: size, in_any: bits, in_all: bits }
 }
+
+pub fn Buckets.summarize(self, set: [T]) -> Summary { Summary.of_key(set.size, @bits(set)) }
 
 pub fn Summary.merged(self, other: Summary) -> Summary {
   Summary {

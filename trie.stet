@@ -17,6 +17,8 @@ pub type Node<T: Ordered + Copy + Owned, V> {
   pub readonly path: List<T>,
   // The value of the key `path`, if that's in the map.
   pub readonly value: V?,
+  // That key's buckets, which would be slow to work out again whenever a key below it is removed.
+  bits: u64 = 0,
   // In ascending order of label.
   pub readonly branches: List<Branch<T, V>>,
   pub readonly summary: Summary,
@@ -31,8 +33,9 @@ pub type Branch<T: Ordered + Copy + Owned, V> {
 
 pub fn Node.root() -> Node<T, V> { Node.fork([], []) }
 
-fn Node.leaf(take key: List<T>, take value: V, summary: Summary) -> Node<T, V> {
-  Node { path: key, value: some(value), branches: [], summary }
+fn Node.leaf(take key: List<T>, take value: V, bits: u64) -> Node<T, V> {
+  summary = Summary.of_key(key.size, bits)
+  Node { path: key, value: some(value), bits, branches: [], summary }
 }
 
 fn Node.fork(take path: List<T>, take branches: List<Branch<T, V>>) -> Node<T, V> {
@@ -47,15 +50,16 @@ fn summary_of<T: Ordered + Copy + Owned, V>(branches: [Branch<T, V>]) -> Summary
 }
 
 // Works the summary out afresh, from the node's own key and its branches' summaries.
-fn Node.summarize(edit self, buckets: Buckets<T>) {
-  own = if @value is none { Summary.empty() } else { buckets.summarize(@path) }
+fn Node.summarize(edit self) {
+  own = if @value is none { Summary.empty() } else { Summary.of_key(@path.size, @bits) }
   @summary = own.merged(summary_of(@branches))
 }
 
 // Works out every summary afresh, for new buckets.
 pub fn Node.summarize_all(edit self, buckets: Buckets<T>) {
   for edit branch in @branches { branch.node.summarize_all(buckets) }
-  @summarize(buckets)
+  if @value is not none { @bits = buckets.bits(@path) }
+  @summarize()
 }
 
 // Returns the position of the only branch that could hold keys that go on with this element.
@@ -86,24 +90,21 @@ pub fn Node.put(
   buckets: Buckets<T>,
   width: Width,
 ) -> V? {
-  summary = buckets.summarize(key)
-  replaced = @put_within(key, value, summary, width)
+  bits = buckets.bits(key)
+  replaced = @put_within(key, value, bits, width)
   if @branches.size > width { @divide_branches() }
   replaced
 }
 
 // The key has to start with this node's path. This may leave the node too wide, since the cure
 // depends on whether it's a group, which only its parent knows.
-fn Node.put_within(
-  edit self,
-  take key: List<T>,
-  take value: V,
-  summary: Summary,
-  width: Width,
-) -> V? {
-  @summary = @summary.merged(summary)
+fn Node.put_within(edit self, take key: List<T>, take value: V, bits: u64, width: Width) -> V? {
+  @summary = @summary.merged(Summary.of_key(key.size, bits))
   depth = @path.size
-  if key.size == depth { return replace(edit @value, some(value)) }
+  if key.size == depth {
+    @bits = bits
+    return replace(edit @value, some(value))
+  }
 
   label = key[depth]
   var at = @find_branch(label)
@@ -113,14 +114,14 @@ fn Node.put_within(
   }
 
   if at == @branches.size or not (@has_group_at(at) or @branches[at].label == label) {
-    @branches.insert(at, Branch { label, node: Node.leaf(key, value, summary) })
+    @branches.insert(at, Branch { label, node: Node.leaf(key, value, bits) })
     return none
   }
 
   edit child = @branches[at].node
   shared = depth + child.path[depth..].common_prefix(key[depth..]).size
   if shared < child.path.size { child.fork_at(shared) }
-  replaced = child.put_within(key, value, summary, width)
+  replaced = child.put_within(key, value, bits, width)
   if child.branches.size > width {
     if shared == depth { @split_group(at) } else { child.divide_branches() }
   }
@@ -155,23 +156,19 @@ fn Node.fork_at(edit self, depth: Size) {
 }
 
 // Removes a key that starts with this node's path, and returns its value.
-pub fn Node.remove(edit self, key: [T], buckets: Buckets<T>) -> V? {
-  removed = try if key.size == @path.size {
-    @value.take()
-  } else {
-    @remove_from_branch(key, buckets)
-  }
-
-  @summarize(buckets)
+pub fn Node.remove(edit self, key: [T]) -> V? {
+  removed = try if key.size == @path.size { @value.take() } else { @remove_from_branch(key) }
+  @summarize()
   some(removed)
 }
 
-fn Node.remove_from_branch(edit self, key: [T], buckets: Buckets<T>) -> V? {
+fn Node.remove_from_branch(edit self, key: [T]) -> V? {
   depth = @path.size
   at = @find_branch(key[depth])
-  if at == @branches.size or not key.starts_with(@branches[at].node.path) { return none }
+  if at == @branches.size { return none }
   edit child = @branches[at].node
-  removed = try child.remove(key, buckets)
+  if not key[depth..].starts_with(child.path[depth..]) { return none }
+  removed = try child.remove(key)
   if child.path.size > depth { child.skip_needless_fork() }
   if child.value is none and child.branches.is_empty() { _ = @branches.remove(at) }
   some(removed)

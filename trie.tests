@@ -34,7 +34,7 @@ test "the nodes stay tidy as keys are stored and removed" (keys: List<Elements>)
   }
 
   for key in keys {
-    _ = root.remove(key_of(key), buckets())
+    _ = root.remove(key_of(key))
     expect_tidy(root, width)
   }
 
@@ -50,9 +50,7 @@ test "groups stay shallow while keys pass through in either order" {
   var root = Node<Int, Int>.root()
   for n in 0..4000 {
     _ = root.put([n * step], 0, buckets(), 8)
-    if n >= 1000 {
-      expect root.remove([(n - 1000) * step], buckets()) is not none
-    }
+    if n >= 1000 { expect root.remove([(n - 1000) * step]) is not none }
   }
 
   expect height(root) <= 7

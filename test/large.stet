@@ -1,0 +1,67 @@
+// Runs the shapes of input that are hardest on a trie, at sizes that a plain test is too slow for.
+import random
+import ../settrie { SetTrie }
+
+data WrongAnswer { about: Text }
+
+fn check(about: Str, is_right: Bool) {
+  if not is_right { fail WrongAnswer { about } }
+}
+
+fn numbers(count: Size) -> List<Int> { List.filled_by(count, n => n) }
+
+fn many_keys_that_start_differently() {
+  count = 300_000
+  var elements = numbers(count), rng = random.new(1), map = SetTrie<Int, Int>.new()
+  rng.shuffle(edit elements)
+  for element in elements { map.put([element], element) }
+  check("wide: order", map.entries().map(entry => Int(entry.value)) == numbers(count))
+  check("wide: subsets", map.subsets_of(elements).count() == count)
+  check("wide: supersets", map.supersets_of([count / 2]).count() == 1)
+  check("wide: extremes", map.minimal().size == count and map.maximal().size == count)
+  for element in 0..count { check("wide: removal", map.remove([element]) == element) }
+  check("wide: left empty", map.is_empty() and not map.has_superset_of([]))
+}
+
+fn one_very_long_key() {
+  key = numbers(1_000_000)
+  var map = SetTrie<Int, Int>.new()
+  map.put(key.reversed(), 1)
+  map.put(key[1..], 2)
+  check("long: searches", map.subsets_of(key).count() == 2 and map.supersets_of(key).count() == 1)
+  check("long: extremes", map.minimal().size == 1 and map.maximal().size == 1)
+
+  // Small edits mustn't each pay for the long keys.
+  for n in 1..100_000 {
+    map.put([-n], 0)
+    map.remove([-n])
+  }
+
+  check("long: removal", map.remove(key) == 1 and map.size == 1)
+}
+
+fn keys_nested_in_each_other() {
+  all = numbers(2000)
+  var map = SetTrie<Int, Int>.new()
+  for size in 1..=all.size { map.put(all[..size], size) }
+  check("deep: searches", map.subsets_of(all).count() == all.size and map.has_superset_of(all))
+  check("deep: minimal", map.minimal().map(entry => entry.key.size) == [1])
+  check("deep: maximal", map.maximal().map(entry => entry.key.size) == [all.size])
+  for size in reverse 1..=all.size { check("deep: removal", map.remove(all[..size]) == size) }
+}
+
+fn every_subset_of_a_set() {
+  all = numbers(17)
+  var map = SetTrie<Int, ()>.new()
+  for bits in 1..(1 << 17) - 1 { map.put(all.filter(n => (bits >> n) & 1 == 1), ()) }
+  check("dense: subsets", map.subsets_of(all[3..13]).count() == (1 << 10) - 1)
+  check("dense: supersets", map.supersets_of(all[3..13]).count() == (1 << 7) - 1)
+  check("dense: extremes", map.minimal().size == 17 and map.maximal().size == 17)
+}
+
+fn main() {
+  many_keys_that_start_differently()
+  one_very_long_key()
+  keys_nested_in_each_other()
+  every_subset_of_a_set()
+}
