@@ -3,6 +3,10 @@
 // A summary says which elements those keys have, roughly, in the bits of a word. Elements can be
 // ordered but not hashed, so each bit stands for a *bucket*, which is a range of them.
 
+part proofs/summaries
+
+import ./sets { is_subset }
+
 // Any bounds give the right answers. Those that share the elements out evenly prune the most.
 pub type Buckets<T: Ordered + Copy + Owned> { bounds: List<T> } where bounds.size < 64
 
@@ -17,8 +21,15 @@ pub fn Buckets.bit(self, element: T) -> u64 {
 }
 
 pub fn Buckets.bits(self, set: [T]) -> u64 {
+  claim result == @bits_of(set)
+
   var bits: u64 = 0
-  for element in set { bits |= @bit(element) }
+  for at, element in set {
+    invariant bits == @bits_of(set[..at])
+
+    bits |= @bit(element)
+  }
+
   bits
 }
 
@@ -41,6 +52,10 @@ pub fn Summary.of_key(size: Size, bits: u64) -> Summary {
 pub fn Buckets.summarize(self, set: [T]) -> Summary { Summary.of_key(set.size, @bits(set)) }
 
 pub fn Summary.merged(self, other: Summary) -> Summary {
+  claim every size: Size, bits: u64 {
+    if @covers(size, bits) or other.covers(size, bits) { result.covers(size, bits) }
+  }
+
   Summary {
     shortest: min(@shortest, other.shortest),
     longest: max(@longest, other.longest),
@@ -52,4 +67,15 @@ pub fn Summary.merged(self, other: Summary) -> Summary {
 // Returns false only if none of these keys is a subset of any of the other's.
 pub fn Summary.may_fit_in(self, other: Summary) -> Bool {
   @shortest <= other.longest and @in_all & other.in_any == @in_all
+}
+
+// These definitions are for claims, and are never compiled.
+
+pub spec fn Buckets.bits_of(self, set: [T]) -> u64 {
+  if set.size == 0 { 0 } else { @bits_of(set[..set.size - 1]) | @bit(set[set.size - 1]) }
+}
+
+// Whether the summary allows for a key with this size and these buckets.
+pub spec fn Summary.covers(self, size: Int, bits: u64) -> Bool {
+  @shortest <= size <= @longest and @in_all & bits == @in_all and bits & @in_any == bits
 }

@@ -1,0 +1,19 @@
+part of sets
+
+pub proof fn subset_is_no_larger<T: Ordered>(a: [T], b: [T]) {
+  require is_set(a), is_set(b), is_subset(a, b)
+  claim a.size <= b.size
+  claim if a.size == b.size { a == b }
+  decreases b.size
+
+  if a.size > 0 {
+    prove b.has(a[0])
+    if a[0] == b[0] {
+      prove every i in 1..a.size { b.has(a[i]) and b[1..].has(a[i]) }
+      subset_is_no_larger(a[1..], b[1..])
+    } else {
+      prove every i in 0..a.size { b.has(a[i]) and b[1..].has(a[i]) }
+      subset_is_no_larger(a, b[1..])
+    }
+  }
+}
