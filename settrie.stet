@@ -9,7 +9,7 @@
 pub module
 
 import ./search
-import ./sets { to_set }
+import ./sets { is_same_set, to_set }
 import ./summaries { Buckets }
 import ./trie { Node, Width }
 
@@ -30,8 +30,13 @@ pub type SetTrie<T: Ordered + Copy + Owned, V> {
   until_sampling: Int,
   pub readonly size: Size,  // The number of keys.
 }
+  claim @root.is_root()
 
-pub fn SetTrie.new() -> SetTrie<T, V> { SetTrie.with_width(default_width) }
+pub fn SetTrie.new() -> SetTrie<T, V> {
+  claim every key: List<T> { result.get(key) is none }
+
+  SetTrie.with_width(default_width)
+}
 
 // Tests use narrow nodes, so that a few keys are enough to divide them.
 internal fn SetTrie.with_width(width: Width) -> SetTrie<T, V> {
@@ -42,6 +47,14 @@ pub fn SetTrie.is_empty(self) -> Bool { @size == 0 }
 
 // Stores a value under a key. Returns the value that it replaces, or none if the key is new.
 pub fn SetTrie.put(edit self, key: [T], take value: V) -> ignorable V? {
+  claim identical(result, (old self).get(key))
+  claim every other: List<T> {
+    identical(
+      @get(other),
+      if is_same_set(other, key) { some(old value) } else { (old self).get(other) },
+    )
+  }
+
   set = to_set(key)
   element_count = set.size
   replaced = @root.put(set, value, @buckets, @width)
@@ -57,6 +70,8 @@ pub fn SetTrie.put(edit self, key: [T], take value: V) -> ignorable V? {
 // Fits the buckets to the keys that the map now has. That takes time in proportion to all of their
 // elements, so it isn't done again until as many more have been stored.
 fn SetTrie.choose_buckets(edit self) {
+  claim @root.has_same_items(old @root)
+
   stride = @size / keys_to_sample + 1
   var sample = List<T>(), key_count = 0, element_count = 0
   for entry in @entries() {
@@ -81,6 +96,15 @@ pub fn SetTrie.has(self, key: [T]) -> Bool { @get(key) is not none }
 
 // Removes a key and returns its value, or returns none if the key isn't in the map.
 pub fn SetTrie.remove(edit self, key: [T]) -> ignorable V? {
+  claim identical(result, (old self).get(key))
+  claim every other: List<T> {
+    if is_same_set(other, key) {
+      @get(other) is none
+    } else {
+      identical(@get(other), (old self).get(other))
+    }
+  }
+
   removed = @root.remove(to_set(key))
   if removed is not none { @size -= 1 }
   removed

@@ -6,6 +6,10 @@
 // A node may need a million branches, and one list of them would be too slow to edit. So, as in a
 // B-tree, a list that grows too long is divided among *groups*. A group is a node that has the same
 // path as its parent, and no value.
+
+part proofs/trie
+
+import ./sets { is_set }
 import ./summaries { Buckets, Summary }
 
 // How many branches a node can have before they're divided.
@@ -57,13 +61,28 @@ fn Node.summarize(edit self) {
 
 // Works out every summary afresh, for new buckets.
 pub fn Node.summarize_all(edit self, buckets: Buckets<T>) {
-  for edit branch in @branches { branch.node.summarize_all(buckets) }
+  proved require @is_ordered()
+  claim @is_ordered() and @path == old @path and identical(@value, old @value)
+  claim @branches.size == old @branches.size and @has_same_items(old self)
+
+  for at in 0..@branches.size {
+    invariant @is_ordered() and @path == old @path and identical(@value, old @value)
+    invariant @branches.size == old @branches.size and @has_same_items(old self)
+
+    @branches[at].node.summarize_all(buckets)
+  }
+
   if @value is not none { @bits = buckets.bits(@path) }
   @summarize()
 }
 
 // Returns the position of the only branch that could hold keys that go on with this element.
 pub fn Node.find_branch(self, element: T) -> Size {
+  claim result <= @branches.size
+  claim if @is_ordered() {
+    every at, branch in @branches { (branch.label < element) == (at < result) }
+  }
+
   @branches.partition_point(branch => branch.label < element)
 }
 
@@ -72,11 +91,20 @@ pub fn Node.has_group_at(self, at: Size) -> Bool { @branches[at].node.path.size 
 pub fn Node.get(self, key: [T]) -> read V? {
   from self
 
+  proved require @is_ordered()
+  claim @answers(key, result)
+
   // Only the labels are compared on the way down, and the whole key once at the end.
   var node: read Node<T, V> = self
   while node.path.size < key.size {
-    branch = try node.branches.get(node.find_branch(key[node.path.size]))
-    node = branch.node
+    invariant node.is_ordered()
+    invariant every item: Item<T, V> {
+      if item.key == key { node.holds(item) == @holds(item) }
+    }
+
+    at = node.find_branch(key[node.path.size])
+    proof key_is_in_its_branch(node, key, at)
+    node = (try node.branches.get(at)).node
   }
 
   if node.path == key { try node.value } else { none }
@@ -90,6 +118,10 @@ pub fn Node.put(
   buckets: Buckets<T>,
   width: Width,
 ) -> V? {
+  proved require @is_root() and is_set(key)
+  claim @is_root() and (old self).answers(old key, result)
+  claim @is_after_put(old self, Item { key: old key, value: old value })
+
   bits = buckets.bits(key)
   replaced = @put_within(key, value, bits, width)
   if @branches.size > width { @divide_branches() }
@@ -99,56 +131,136 @@ pub fn Node.put(
 // The key has to start with this node's path. This may leave the node too wide, since the cure
 // depends on whether it's a group, which only its parent knows.
 fn Node.put_within(edit self, take key: List<T>, take value: V, bits: u64, width: Width) -> V? {
-  @summary = @summary.merged(Summary.of_key(key.size, bits))
+  proved require @is_ordered() and is_set(key) and key.starts_with(@path)
+  claim @is_ordered() and @path == old @path and not @is_bare()
+  claim if (old key).size > @path.size { identical(@value, old @value) }
+  claim (old self).answers(old key, result)
+  claim @is_after_put(old self, Item { key: old key, value: old value })
+
   depth = @path.size
+  summary = @summary.merged(Summary.of_key(key.size, bits))
   if key.size == depth {
     @bits = bits
+    @summary = summary
     return replace(edit @value, some(value))
   }
 
-  label = key[depth]
-  var at = @find_branch(label)
-  if at == @branches.size and at > 0 and @has_group_at(at - 1) {
-    at -= 1
-    @branches[at].label = label  // The last group stretches to take the key.
-  }
-
-  if at == @branches.size or not (@has_group_at(at) or @branches[at].label == label) {
-    @branches.insert(at, Branch { label, node: Node.leaf(key, value, bits) })
+  at = @choose_branch(key[depth])
+  proof key_is_in_its_branch(self, key, at)
+  if at == @branches.size or not (@has_group_at(at) or @branches[at].label == key[depth]) {
+    @add_leaf(at, key, value, bits)
+    @summary = summary
     return none
   }
 
-  edit child = @branches[at].node
-  shared = depth + child.path[depth..].common_prefix(key[depth..]).size
-  if shared < child.path.size { child.fork_at(shared) }
-  replaced = child.put_within(key, value, bits, width)
-  if child.branches.size > width {
-    if shared == depth { @split_group(at) } else { child.divide_branches() }
-  }
+  spec before = self
+  spec item = Item { key, value }
+  replaced = @branches[at].put(depth, key, value, bits, width)
+  @summary = summary
+  proof put_in_branch_is_put(before, self, at, item)
+  if @branches[at].node.branches.size > width and @has_group_at(at) { @split_group(at) }
+  replaced
+}
 
+// Returns where the keys that go on with this element are, or where a new branch for them belongs.
+// If it's past the last group, that group stretches to take it.
+fn Node.choose_branch(edit self, element: T) -> Size {
+  proved require @is_ordered()
+  claim @is_ordered() and @path == old @path and identical(@value, old @value)
+  claim @has_same_items(old self) and @leads_to(element, result)
+
+  at = @find_branch(element)
+  if at < @branches.size or at == 0 or not @has_group_at(at - 1) { return at }
+  @branches[at - 1].label = element
+  at - 1
+}
+
+fn Node.add_leaf(edit self, at: Size, take key: List<T>, take value: V, bits: u64) {
+  proved require @is_ordered() and is_set(key) and key.starts_with(@path) and key.size > @path.size
+  proved require @leads_to(key[@path.size], at)
+  proved require at == @branches.size
+    or not (@has_group_at(at) or @branches[at].label == key[@path.size])
+  claim @is_ordered() and @path == old @path and identical(@value, old @value) and not @is_bare()
+  claim @is_after_put(old self, Item { key: old key, value: old value })
+  claim (old self).answers(old key, none)
+
+  proof key_is_in_its_branch(self, key, at)
+  proof if at < @branches.size { keys_start_with_path(@branches[at].node) }
+  label = key[@path.size]
+  @branches.insert(at, Branch { label, node: Node.leaf(key, value, bits) })
+}
+
+// The key has to share this branch's first `depth` elements, and then go on to its label or group.
+fn Branch.put(
+  edit self,
+  depth: Size,
+  take key: List<T>,
+  take value: V,
+  bits: u64,
+  width: Width,
+) -> V? {
+  proved require is_set(key)
+    and depth < key.size
+    and @node.is_ordered()
+    and @fits_below(key[..depth])
+  proved require if @node.path.size == depth { key[depth] <= @label } else { key[depth] == @label }
+  claim @node.is_ordered() and @fits_below((old key)[..depth]) and @label == old @label
+  claim (old @node).answers(old key, result)
+  claim @node.is_after_put(old @node, Item { key: old key, value: old value })
+
+  shared = depth + @node.path[depth..].common_prefix(key[depth..]).size
+  if shared < @node.path.size { @node.fork_at(shared) }
+  replaced = @node.put_within(key, value, bits, width)
+  if @node.branches.size > width and shared > depth { @node.divide_branches() }
   replaced
 }
 
 // Moves this node's branches into two new groups.
 fn Node.divide_branches(edit self) {
+  proved require @is_ordered() and @branches.size >= 2
+  claim @is_ordered() and @path == old @path and @branches.size > 0
+  claim @has_same_items(old self)
+
   label = @branches[@branches.size - 1].label
   group = Node.fork(@path, @branches.take())
   @branches.push(Branch { label, node: group })
+  prove every item: Item<T, V> {
+    @branches[0].node.holds(item) == any branch in old @branches { branch.node.holds(item) }
+  }
+
+  prove @branches[0].node.is_ordered()
+  prove @branches[0].fits_below(@path)
   @split_group(0)
 }
 
 // Moves the later half of a group's branches into a new group beside it.
 fn Node.split_group(edit self, at: Size) {
+  proved require @is_ordered() and at < @branches.size and @has_group_at(at)
+  proved require @branches[at].node.branches.size >= 2
+  claim @is_ordered()
+    and @path == old @path
+    and @branches.size > 0
+    and identical(@value, old @value)
+  claim @has_same_items(old self)
+
+  spec before = self
   edit first = @branches[at]
   half = first.node.branches.size / 2
   second = Node.fork(@path, first.node.branches.split_off(half))
   first.node.summary = summary_of(first.node.branches)
   label = replace(edit first.label, first.node.branches[half - 1].label)
   @branches.insert(at + 1, Branch { label, node: second })
+  proof halves_are_ordered(@path, before.branches[at], @branches[at], @branches[at + 1])
+  proof split_keeps_order(before, self, at)
 }
 
 // Cuts this node's path short, and moves all that the node held into a branch below it.
 fn Node.fork_at(edit self, depth: Size) {
+  proved require @is_ordered() and depth < @path.size and not @is_bare()
+  claim @is_ordered() and @path == (old @path)[..depth] and @branches.size == 1
+  claim @has_same_items(old self)
+
+  proof keys_start_with_path(self)
   label = @path[depth]
   fork = Node<T, V> { path: copy @path[..depth], value: none, branches: [], summary: @summary }
   node = replace(edit self, fork)
@@ -157,16 +269,29 @@ fn Node.fork_at(edit self, depth: Size) {
 
 // Removes a key that starts with this node's path, and returns its value.
 pub fn Node.remove(edit self, key: [T]) -> V? {
+  proved require @is_ordered() and key.starts_with(@path)
+  claim @is_ordered() and @path == old @path and (@value is none or old @value is not none)
+  claim (old self).answers(key, result) and @is_after_remove(old self, key)
+  claim if result is none { identical(self, old self) }
+
   removed = try if key.size == @path.size { @value.take() } else { @remove_from_branch(key) }
   @summarize()
   some(removed)
 }
 
 fn Node.remove_from_branch(edit self, key: [T]) -> V? {
+  proved require @is_ordered() and key.starts_with(@path) and key.size > @path.size
+  claim @is_ordered() and @path == old @path and identical(@value, old @value)
+  claim (old self).answers(key, result) and @is_after_remove(old self, key)
+  claim if result is none { identical(self, old self) }
+
   depth = @path.size
   at = @find_branch(key[depth])
+  proof key_is_in_its_branch(self, key, at)
   if at == @branches.size { return none }
+  spec before = self
   edit child = @branches[at].node
+  proof keys_start_with_path(child)
   if not key[depth..].starts_with(child.path[depth..]) { return none }
   removed = try child.remove(key)
   if child.path.size > depth { child.skip_needless_fork() }
@@ -177,8 +302,82 @@ fn Node.remove_from_branch(edit self, key: [T]) -> V? {
 // If no key ends here and no keys part here, the node below takes this one's place. It isn't for
 // groups, which have to stay level with each other so that they never nest deeply.
 fn Node.skip_needless_fork(edit self) {
+  proved require @is_ordered()
+  claim @is_ordered() and @path.starts_with(old @path)
+  claim @has_same_items(old self)
+
   while @value is none and @branches.size == 1 {
     only = @branches.remove(0)
     self = take only.node
+  }
+}
+
+// These definitions are for claims, and are never compiled.
+
+pub data Item<T, V> { key: List<T>, value: V }
+
+// Whether this key has this value, here or anywhere below.
+pub spec fn Node.holds(self, item: Item<T, V>) -> Bool {
+  (@path == item.key and identical(@value, some(item.value)))
+    or any branch in @branches { branch.node.holds(item) }
+}
+
+pub spec fn Node.has_same_items(self, other: Node<T, V>) -> Bool {
+  every item: Item<T, V> { @holds(item) == other.holds(item) }
+}
+
+// Whether this is what the key has here: its one value, or else none.
+pub spec fn Node.answers(self, key: [T], answer: V?) -> Bool {
+  (if answer is some(value) { @holds(Item { key, value }) } else { true })
+    and every item: Item<T, V> {
+      if item.key == key and @holds(item) { identical(answer, some(item.value)) }
+    }
+}
+
+pub spec fn Node.is_after_put(self, before: Node<T, V>, added: Item<T, V>) -> Bool {
+  every item: Item<T, V> {
+    @holds(item) == if item.key == added.key { identical(item, added) } else { before.holds(item) }
+  }
+}
+
+pub spec fn Node.is_after_remove(self, before: Node<T, V>, key: [T]) -> Bool {
+  every item: Item<T, V> { @holds(item) == (item.key != key and before.holds(item)) }
+}
+
+pub spec fn Node.is_root(self) -> Bool { @is_ordered() and @path.size == 0 }
+
+// Whether `at` is the first branch whose label isn't below the element.
+spec fn Node.leads_to(self, element: T, at: Int) -> Bool {
+  0 <= at <= @branches.size
+    and every i, branch in @branches { (branch.label < element) == (i < at) }
+}
+
+pub spec fn Node.is_bare(self) -> Bool { @value is none and @branches.size == 0 }
+
+// Every key is in the branch that the labels lead to, and no branch is empty.
+pub spec fn Node.is_ordered(self) -> Bool {
+  is_set(@path)
+    and (every branch in @branches { branch.node.is_ordered() and branch.fits_below(@path) })
+    and every j in 0..@branches.size {
+      every i in 0..j { @branches[j].is_above(@branches[i].label, @path.size) }
+    }
+}
+
+pub spec fn Branch.fits_below(self, path: [T]) -> Bool {
+  @node.path.starts_with(path)
+    and not @node.is_bare()
+    and (if @node.path.size == path.size {
+      @node.value is none
+    } else {
+      @node.path[path.size] == @label
+    })
+    and every item: Item<T, V> {
+      if @node.holds(item) { item.key.size > path.size and item.key[path.size] <= @label }
+    }
+}
+
+pub spec fn Branch.is_above(self, label: T, depth: Size) -> Bool {
+  label < @label and every item: Item<T, V> {
+    if @node.holds(item) { item.key.size > depth and label < item.key[depth] }
   }
 }

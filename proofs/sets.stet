@@ -17,3 +17,13 @@ pub proof fn subset_is_no_larger<T: Ordered>(a: [T], b: [T]) {
     }
   }
 }
+
+pub proof fn same_sets_are_equal<T: Ordered>(a: [T], b: [T]) {
+  about is_set(a), is_set(b)
+  claim if is_set(a) and is_set(b) and is_same_set(a, b) { a == b }
+
+  if is_set(a) and is_set(b) and is_same_set(a, b) {
+    subset_is_no_larger(a, b)
+    subset_is_no_larger(b, a)
+  }
+}
