@@ -30,7 +30,7 @@ pub type SetTrie<T: Ordered + Copy + Owned, V> {
   until_sampling: Int,
   pub readonly size: Size,  // The number of keys.
 }
-  claim @root.is_root()
+  claim @root.is_root() and @root.is_summarized(@buckets)
 
 pub fn SetTrie.new() -> SetTrie<T, V> {
   claim every key: List<T> { result.get(key) is none }

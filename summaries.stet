@@ -46,15 +46,15 @@ pub fn Summary.empty() -> Summary {
 }
 
 pub fn Summary.of_key(size: Size, bits: u64) -> Summary {
+  claim result.covers(size, bits)
+
   Summary { shortest: size, longest: size, in_any: bits, in_all: bits }
 }
 
 pub fn Buckets.summarize(self, set: [T]) -> Summary { Summary.of_key(set.size, @bits(set)) }
 
 pub fn Summary.merged(self, other: Summary) -> Summary {
-  claim every size: Size, bits: u64 {
-    if @covers(size, bits) or other.covers(size, bits) { result.covers(size, bits) }
-  }
+  claim result.includes(self) and result.includes(other)
 
   Summary {
     shortest: min(@shortest, other.shortest),
@@ -77,5 +77,13 @@ pub spec fn Buckets.bits_of(self, set: [T]) -> u64 {
 
 // Whether the summary allows for a key with this size and these buckets.
 pub spec fn Summary.covers(self, size: Int, bits: u64) -> Bool {
+  opaque
+
   @shortest <= size <= @longest and @in_all & bits == @in_all and bits & @in_any == bits
+}
+
+pub spec fn Summary.includes(self, other: Summary) -> Bool {
+  every size: Size, bits: u64 {
+    if other.covers(size, bits) { @covers(size, bits) }
+  }
 }

@@ -48,8 +48,15 @@ fn Node.fork(take path: List<T>, take branches: List<Branch<T, V>>) -> Node<T, V
 }
 
 fn summary_of<T: Ordered + Copy + Owned, V>(branches: [Branch<T, V>]) -> Summary {
+  claim every branch in branches { result.includes(branch.node.summary) }
+
   var summary = Summary.empty()
-  for branch in branches { summary = summary.merged(branch.node.summary) }
+  for at, branch in branches {
+    invariant every i in 0..at { summary.includes(branches[i].node.summary) }
+
+    summary = summary.merged(branch.node.summary)
+  }
+
   summary
 }
 
@@ -64,10 +71,12 @@ pub fn Node.summarize_all(edit self, buckets: Buckets<T>) {
   proved require @is_ordered()
   claim @is_ordered() and @path == old @path and identical(@value, old @value)
   claim @branches.size == old @branches.size and @has_same_items(old self)
+  claim @is_summarized(buckets)
 
   for at in 0..@branches.size {
     invariant @is_ordered() and @path == old @path and identical(@value, old @value)
     invariant @branches.size == old @branches.size and @has_same_items(old self)
+    invariant every i in 0..at { @branches[i].node.is_summarized(buckets) }
 
     @branches[at].node.summarize_all(buckets)
   }
@@ -121,6 +130,7 @@ pub fn Node.put(
   proved require @is_root() and is_set(key)
   claim @is_root() and (old self).answers(old key, result)
   claim @is_after_put(old self, Item { key: old key, value: old value })
+  claim if (old self).is_summarized(buckets) { @is_summarized(buckets) }
 
   bits = buckets.bits(key)
   replaced = @put_within(key, value, bits, width)
@@ -136,6 +146,11 @@ fn Node.put_within(edit self, take key: List<T>, take value: V, bits: u64, width
   claim if (old key).size > @path.size { identical(@value, old @value) }
   claim (old self).answers(old key, result)
   claim @is_after_put(old self, Item { key: old key, value: old value })
+  claim every buckets: Buckets<T> {
+    if bits == buckets.bits_of(old key) and (old self).is_summarized(buckets) {
+      @is_summarized(buckets)
+    }
+  }
 
   depth = @path.size
   summary = @summary.merged(Summary.of_key(key.size, bits))
@@ -149,7 +164,6 @@ fn Node.put_within(edit self, take key: List<T>, take value: V, bits: u64, width
   proof key_is_in_its_branch(self, key, at)
   if at == @branches.size or not (@has_group_at(at) or @branches[at].label == key[depth]) {
     @add_leaf(at, key, value, bits)
-    @summary = summary
     return none
   }
 
@@ -168,6 +182,7 @@ fn Node.choose_branch(edit self, element: T) -> Size {
   proved require @is_ordered()
   claim @is_ordered() and @path == old @path and identical(@value, old @value)
   claim @has_same_items(old self) and @leads_to(element, result)
+  claim @keeps_summaries_of(old self)
 
   at = @find_branch(element)
   if at < @branches.size or at == 0 or not @has_group_at(at - 1) { return at }
@@ -183,9 +198,15 @@ fn Node.add_leaf(edit self, at: Size, take key: List<T>, take value: V, bits: u6
   claim @is_ordered() and @path == old @path and identical(@value, old @value) and not @is_bare()
   claim @is_after_put(old self, Item { key: old key, value: old value })
   claim (old self).answers(old key, none)
+  claim every buckets: Buckets<T> {
+    if bits == buckets.bits_of(old key) and (old self).is_summarized(buckets) {
+      @is_summarized(buckets)
+    }
+  }
 
   proof key_is_in_its_branch(self, key, at)
   proof if at < @branches.size { keys_start_with_path(@branches[at].node) }
+  @summary = @summary.merged(Summary.of_key(key.size, bits))
   label = key[@path.size]
   @branches.insert(at, Branch { label, node: Node.leaf(key, value, bits) })
 }
@@ -207,6 +228,11 @@ fn Branch.put(
   claim @node.is_ordered() and @fits_below((old key)[..depth]) and @label == old @label
   claim (old @node).answers(old key, result)
   claim @node.is_after_put(old @node, Item { key: old key, value: old value })
+  claim every buckets: Buckets<T> {
+    if bits == buckets.bits_of(old key) and (old @node).is_summarized(buckets) {
+      @node.is_summarized(buckets)
+    }
+  }
 
   shared = depth + @node.path[depth..].common_prefix(key[depth..]).size
   if shared < @node.path.size { @node.fork_at(shared) }
@@ -220,6 +246,7 @@ fn Node.divide_branches(edit self) {
   proved require @is_ordered() and @branches.size >= 2
   claim @is_ordered() and @path == old @path and @branches.size > 0
   claim @has_same_items(old self)
+  claim @keeps_summaries_of(old self)
 
   label = @branches[@branches.size - 1].label
   group = Node.fork(@path, @branches.take())
@@ -242,6 +269,7 @@ fn Node.split_group(edit self, at: Size) {
     and @branches.size > 0
     and identical(@value, old @value)
   claim @has_same_items(old self)
+  claim @keeps_summaries_of(old self)
 
   spec before = self
   edit first = @branches[at]
@@ -252,6 +280,14 @@ fn Node.split_group(edit self, at: Size) {
   @branches.insert(at + 1, Branch { label, node: second })
   proof halves_are_ordered(@path, before.branches[at], @branches[at], @branches[at + 1])
   proof split_keeps_order(before, self, at)
+  prove every buckets: Buckets<T> {
+    if before.is_summarized(buckets) { @is_summarized(buckets) }
+  } by {
+    prove before.branches[at].node.is_summarized(buckets)
+    fork_is_summarized(@branches[at].node, buckets)
+    fork_is_summarized(@branches[at + 1].node, buckets)
+    prove every branch in @branches { branch.node.is_summarized(buckets) }
+  }
 }
 
 // Cuts this node's path short, and moves all that the node held into a branch below it.
@@ -259,6 +295,7 @@ fn Node.fork_at(edit self, depth: Size) {
   proved require @is_ordered() and depth < @path.size and not @is_bare()
   claim @is_ordered() and @path == (old @path)[..depth] and @branches.size == 1
   claim @has_same_items(old self)
+  claim @keeps_summaries_of(old self)
 
   proof keys_start_with_path(self)
   label = @path[depth]
@@ -273,6 +310,7 @@ pub fn Node.remove(edit self, key: [T]) -> V? {
   claim @is_ordered() and @path == old @path and (@value is none or old @value is not none)
   claim (old self).answers(key, result) and @is_after_remove(old self, key)
   claim if result is none { identical(self, old self) }
+  claim @keeps_summaries_of(old self)
 
   removed = try if key.size == @path.size { @value.take() } else { @remove_from_branch(key) }
   @summarize()
@@ -284,6 +322,7 @@ fn Node.remove_from_branch(edit self, key: [T]) -> V? {
   claim @is_ordered() and @path == old @path and identical(@value, old @value)
   claim (old self).answers(key, result) and @is_after_remove(old self, key)
   claim if result is none { identical(self, old self) }
+  claim @bits == old @bits and @keeps_summaries_of(old self)
 
   depth = @path.size
   at = @find_branch(key[depth])
@@ -305,6 +344,7 @@ fn Node.skip_needless_fork(edit self) {
   proved require @is_ordered()
   claim @is_ordered() and @path.starts_with(old @path)
   claim @has_same_items(old self)
+  claim @keeps_summaries_of(old self)
 
   while @value is none and @branches.size == 1 {
     only = @branches.remove(0)
@@ -379,5 +419,20 @@ pub spec fn Branch.fits_below(self, path: [T]) -> Bool {
 pub spec fn Branch.is_above(self, label: T, depth: Size) -> Bool {
   label < @label and every item: Item<T, V> {
     if @node.holds(item) { item.key.size > depth and label < item.key[depth] }
+  }
+}
+
+// No summary here or below leaves out one of its keys.
+pub spec fn Node.is_summarized(self, buckets: Buckets<T>) -> Bool {
+  (@value is none or @bits == buckets.bits_of(@path))
+    and (every branch in @branches { branch.node.is_summarized(buckets) })
+    and every item: Item<T, V> {
+      if @holds(item) { @summary.covers(item.key.size, buckets.bits_of(item.key)) }
+    }
+}
+
+pub spec fn Node.keeps_summaries_of(self, before: Node<T, V>) -> Bool {
+  every buckets: Buckets<T> {
+    if before.is_summarized(buckets) { @is_summarized(buckets) }
   }
 }

@@ -134,3 +134,12 @@ proof fn split_keeps_order<T: Ordered + Copy + Owned, V>(
     identical(after.branches[i + 1], before.branches[i])
   }
 }
+
+proof fn fork_is_summarized<T: Ordered + Copy + Owned, V>(node: Node<T, V>, buckets: Buckets<T>) {
+  require node.value is none
+  require every branch in node.branches {
+    branch.node.is_summarized(buckets) and node.summary.includes(branch.node.summary)
+  }
+
+  claim node.is_summarized(buckets)
+}
