@@ -9,7 +9,7 @@
 pub module
 
 import ./search
-import ./sets { is_same_set, to_set }
+import ./sets { is_same_set, is_set, is_subset, to_set }
 import ./summaries { Buckets }
 import ./trie { Node, Width }
 
@@ -110,27 +110,54 @@ pub fn SetTrie.remove(edit self, key: [T]) -> ignorable V? {
   removed
 }
 
-pub fn SetTrie.entries(self) -> Search<T, V> { Search.new(@root, @buckets, :supersets, []) }
+pub fn SetTrie.entries(self) -> Search<T, V> {
+  claim identical(result.remaining(), @contents())
+
+  proof filter_all(@contents(), entry => search.is_match(entry.key, :supersets, []))
+  Search.new(@root, @buckets, :supersets, [])
+}
 
 // Finds the keys that have no element outside the query, including the query itself.
 pub fn SetTrie.subsets_of(self, query: [T]) -> Search<T, V> {
   from self
 
-  Search.new(@root, @buckets, :subsets, to_set(query))
+  claim identical(result.remaining(), @contents().filter(entry => is_subset(entry.key, query)))
+
+  set = to_set(query)
+  proof filter_same(
+    @contents(),
+    entry => search.is_match(entry.key, :subsets, set),
+    entry => is_subset(entry.key, query),
+  )
+  Search.new(@root, @buckets, :subsets, set)
 }
 
 // Stops at the first match.
-pub fn SetTrie.has_subset_of(self, query: [T]) -> Bool { @subsets_of(query).first() is not none }
+pub fn SetTrie.has_subset_of(self, query: [T]) -> Bool {
+  claim result == any entry in @contents() { is_subset(entry.key, query) }
+
+  @subsets_of(query).first() is not none
+}
 
 // Finds the keys that have every element of the query, including the query itself.
 pub fn SetTrie.supersets_of(self, query: [T]) -> Search<T, V> {
   from self
 
-  Search.new(@root, @buckets, :supersets, to_set(query))
+  claim identical(result.remaining(), @contents().filter(entry => is_subset(query, entry.key)))
+
+  set = to_set(query)
+  proof filter_same(
+    @contents(),
+    entry => search.is_match(entry.key, :supersets, set),
+    entry => is_subset(query, entry.key),
+  )
+  Search.new(@root, @buckets, :supersets, set)
 }
 
 // Stops at the first match.
 pub fn SetTrie.has_superset_of(self, query: [T]) -> Bool {
+  claim result == any entry in @contents() { is_subset(query, entry.key) }
+
   @supersets_of(query).first() is not none
 }
 
@@ -144,6 +171,8 @@ pub fn SetTrie.minimal(self) -> List<Entry<T, V>> {
 fn SetTrie.add_minimal(self, node: Node<T, V>, edit found: List<Entry<T, V>>) {
   from node
 
+  proved require node.is_ordered()
+
   // Every key below a node contains its path, and so contains any key that the path does.
   if @proper_subsets_of(node.path).first() is not none { return }
   if node.value is some(value) { return found.push(Entry { key: node.path, value }) }
@@ -155,6 +184,8 @@ pub fn SetTrie.maximal(self) -> List<Entry<T, V>> {
   // On sparse keys, a trie finds subsets far faster than supersets. So this doesn't ask which keys
   // contain each one, but has each one strike out those that it contains.
   entries = @entries().list()
+  proof search.entries_are_held(@root)
+  proof trie.keys_start_with_path(@root)
   var standing = SetTrie<T, ()>.new()
   for entry in entries { standing.put(entry.key, ()) }
 
@@ -167,6 +198,8 @@ pub fn SetTrie.maximal(self) -> List<Entry<T, V>> {
 }
 
 fn SetTrie.remove_proper_subsets_of(edit self, set: [T]) {
+  proved require is_set(set)
+
   keys = @proper_subsets_of(set).map(entry => entry.key.list())
   for key in keys { _ = @remove(key) }
 }
@@ -174,5 +207,14 @@ fn SetTrie.remove_proper_subsets_of(edit self, set: [T]) {
 fn SetTrie.proper_subsets_of(self, set: [T]) -> Search<T, V> {
   from self
 
+  proved require is_set(set)
+  claim identical(
+    result.remaining(),
+    @contents().filter(entry => search.is_match(entry.key, :proper_subsets, set)),
+  )
+
   Search.new(@root, @buckets, :proper_subsets, set)
 }
+
+// Every entry, as an exhaustive scan finds them. It's for claims, and is never compiled.
+pub spec fn SetTrie.contents(self) -> [Entry<T, V>] { search.entries_in(@root) }

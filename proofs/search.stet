@@ -1,0 +1,358 @@
+part of search
+
+spec fn Question.is_valid(self) -> Bool {
+  bits = @buckets.bits_of(@query)
+  is_set(@query)
+    and @summary.in_any == bits
+    and @summary.in_all == bits
+    and @summary.shortest == @query.size
+    and @summary.longest >= if @goal is :proper_subsets { @query.size - 1 } else { @query.size }
+}
+
+spec fn Question.accepts(self, key: [T]) -> Bool { is_match(key, @goal, @query) }
+
+spec fn Question.matches_in<T: Ordered + Copy + Owned, V>(self, node: Node<T, V>) -> [Entry<T, V>] {
+  matches_in(node, @goal, @query)
+}
+
+// The matches in a node's branches, from the one at `start` on.
+spec fn Question.matches_from<T: Ordered + Copy + Owned, V>(
+  self,
+  node: Node<T, V>,
+  start: Int,
+) -> [Entry<T, V>] {
+  decreases node.branches.size - start
+
+  if not 0 <= start < node.branches.size { return [] }
+  @matches_in(node.branches[start].node) + @matches_from(node, start + 1)
+}
+
+spec fn Question.matches_pending<T: Ordered + Copy + Owned, V>(
+  self,
+  pending: [Visit<T, V>],
+) -> [Entry<T, V>] {
+  if pending.size == 0 { return [] }
+  @matches_in(pending[pending.size - 1].node) + @matches_pending(pending[..pending.size - 1])
+}
+
+// Whether the visits that were added find just what's in the node's branches from `start` on.
+spec fn Question.has_scheduled<T: Ordered + Copy + Owned, V>(
+  self,
+  node: Node<T, V>,
+  start: Int,
+  before: [Visit<T, V>],
+  after: [Visit<T, V>],
+) -> Bool {
+  (every visit in after { visit.is_valid(self) })
+    and identical(@matches_pending(after), @matches_from(node, start) + @matches_pending(before))
+}
+
+// Whether the key's elements from `depth` on are all above the query's first `used`.
+spec fn is_past<T: Ordered>(key: [T], depth: Int, query: [T], used: Int) -> Bool {
+  not (0 < used <= query.size and 0 <= depth < key.size) or query[used - 1] < key[depth]
+}
+
+// Whether the path's first `depth` elements have the query's first `used`, and are below the rest.
+spec fn has_found<T: Ordered>(path: [T], depth: Int, query: [T], used: Int) -> Bool {
+  0 <= depth <= path.size
+    and 0 <= used <= query.size
+    and (every i in 0..used { path.has(query[i]) })
+    and (depth == 0 or used == query.size or path[depth - 1] < query[used])
+}
+
+spec fn Visit.is_valid(self, question: Question<T>) -> Bool {
+  query = question.query
+  @node.is_ordered()
+    and @node.is_summarized(question.buckets)
+    and @depth <= @node.path.size
+    and @used <= query.size
+    and if question.goal is :supersets {
+      has_found(@node.path, @depth, query, @used)
+    } else {
+      is_subset(@node.path[..@depth], query)
+        and is_past(@node.path, @depth, query, @used)
+        and every item: Item<T, V> {
+          if @node.holds(item) { is_past(item.key, @depth, query, @used) }
+        }
+    }
+}
+
+spec fn Entry.item(self) -> Item<T, V> { Item { key: @key, value: @value } }
+
+pub spec fn holds_all<T: Ordered + Copy + Owned, V>(
+  node: Node<T, V>,
+  entries: [Entry<T, V>],
+) -> Bool {
+  every entry in entries { node.holds(entry.item()) }
+}
+
+proof fn holds_both<T: Ordered + Copy + Owned, V>(
+  node: Node<T, V>,
+  a: [Entry<T, V>],
+  b: [Entry<T, V>],
+) {
+  require holds_all(node, a), holds_all(node, b)
+  claim holds_all(node, a + b)
+
+  prove every i in 0..(a + b).size { node.holds((a + b)[i].item()) } by {
+    if i < a.size {
+      prove identical((a + b)[i].item(), a[i].item())
+    } else {
+      prove identical((a + b)[i].item(), b[i - a.size].item())
+    }
+  }
+}
+
+pub proof fn entries_are_held<T: Ordered + Copy + Owned, V>(node: Node<T, V>) {
+  claim holds_all(node, entries_in(node))
+
+  entries_from_are_held(node, 0)
+  holds_both(node, own_entry(node), entries_from(node, 0))
+}
+
+proof fn entries_from_are_held<T: Ordered + Copy + Owned, V>(node: Node<T, V>, start: Int) {
+  require 0 <= start
+  claim holds_all(node, entries_from(node, start))
+
+  if start < node.branches.size {
+    entries_are_held(node.branches[start].node)
+    entries_from_are_held(node, start + 1)
+    holds_both(node, entries_in(node.branches[start].node), entries_from(node, start + 1))
+  }
+}
+
+proof fn has_no_matches<T: Ordered + Copy + Owned, V>(node: Node<T, V>, question: Question<T>) {
+  require every item: Item<T, V> { not (node.holds(item) and question.accepts(item.key)) }
+  claim question.matches_in(node).size == 0
+
+  entries_are_held(node)
+  filter_none(entries_in(node), entry => is_match(entry.key, question.goal, question.query))
+}
+
+proof fn branch_comes_first<T: Ordered + Copy + Owned, V>(
+  node: Node<T, V>,
+  at: Int,
+  question: Question<T>,
+) {
+  require 0 <= at < node.branches.size
+  claim identical(
+    question.matches_from(node, at),
+    question.matches_in(node.branches[at].node) + question.matches_from(node, at + 1),
+  )
+}
+
+proof fn matches_from_is_a_filter<T: Ordered + Copy + Owned, V>(
+  node: Node<T, V>,
+  start: Int,
+  question: Question<T>,
+) {
+  require 0 <= start
+  claim identical(
+    question.matches_from(node, start),
+    entries_from(node, start).filter(entry => is_match(entry.key, question.goal, question.query)),
+  )
+  decreases node.branches.size - start
+
+  if start < node.branches.size {
+    matches_from_is_a_filter(node, start + 1, question)
+    filter_join(
+      entries_in(node.branches[start].node),
+      entries_from(node, start + 1),
+      entry => is_match(entry.key, question.goal, question.query),
+    )
+  }
+}
+
+proof fn matches_are_own_or_below<T: Ordered + Copy + Owned, V>(
+  node: Node<T, V>,
+  question: Question<T>,
+) {
+  claim identical(
+    question.matches_in(node),
+    (if question.accepts(node.path) { own_entry(node) } else { [] })
+      + question.matches_from(node, 0),
+  )
+
+  matches_from_is_a_filter(node, 0, question)
+  filter_join(
+    own_entry(node),
+    entries_from(node, 0),
+    entry => is_match(entry.key, question.goal, question.query),
+  )
+}
+
+proof fn branches_have_no_matches<T: Ordered + Copy + Owned, V>(
+  node: Node<T, V>,
+  start: Int,
+  end: Int,
+  question: Question<T>,
+) {
+  require 0 <= start <= end <= node.branches.size
+  require every i in start..end {
+    every item: Item<T, V> {
+      not (node.branches[i].node.holds(item) and question.accepts(item.key))
+    }
+  }
+
+  claim identical(question.matches_from(node, start), question.matches_from(node, end))
+  decreases end - start
+
+  if start < end {
+    has_no_matches(node.branches[start].node, question)
+    branches_have_no_matches(node, start + 1, end, question)
+  }
+}
+
+proof fn summary_rules_out<T: Ordered + Copy + Owned, V>(node: Node<T, V>, question: Question<T>) {
+  require question.is_valid(), node.is_ordered(), node.is_summarized(question.buckets)
+
+  spec may_fit = if question.goal is :supersets {
+    question.summary.may_fit_in(node.summary)
+  } else {
+    node.summary.may_fit_in(question.summary)
+  }
+
+  claim may_fit or question.matches_in(node).size == 0
+
+  if not may_fit {
+    trie.keys_start_with_path(node)
+    prove every item: Item<T, V> { not (node.holds(item) and question.accepts(item.key)) } by {
+      prove node.summary.covers(item.key.size, question.buckets.bits_of(item.key))
+      unfold node.summary.covers(item.key.size, question.buckets.bits_of(item.key))
+      if question.goal is :supersets {
+        sets.subset_is_no_larger(question.query, item.key)
+        summaries.subset_has_no_more_bits(question.buckets, question.query, item.key)
+      } else {
+        sets.subset_is_no_larger(item.key, question.query)
+        summaries.subset_has_no_more_bits(question.buckets, item.key, question.query)
+      }
+    }
+
+    has_no_matches(node, question)
+  }
+}
+
+proof fn no_supersets_from<T: Ordered + Copy + Owned, V>(
+  node: Node<T, V>,
+  end: Int,
+  used: Int,
+  question: Question<T>,
+) {
+  require question.is_valid(), question.goal is :supersets, node.is_ordered()
+  require has_found(node.path, node.path.size, question.query, used), 0 <= end <= node.branches.size
+  require end == node.branches.size
+    or (end > 0
+      and used < question.query.size
+      and question.query[used] <= node.branches[end - 1].label)
+  claim question.matches_from(node, end).size == 0
+
+  trie.keys_start_with_path(node)
+  prove every i in end..node.branches.size {
+    every item: Item<T, V> {
+      not (node.branches[i].node.holds(item) and item.key.has(question.query[used]))
+    }
+  }
+
+  branches_have_no_matches(node, end, node.branches.size, question)
+}
+
+proof fn no_subsets_up_to<T: Ordered + Copy + Owned, V>(
+  node: Node<T, V>,
+  at: Int,
+  used: Size,
+  question: Question<T>,
+) {
+  require question.is_valid(), question.goal is not :supersets, 0 <= at < node.branches.size
+  require Visit { node, depth: node.path.size, used }.is_valid(question)
+  require used == question.query.size or node.branches[at].label < question.query[used]
+  claim identical(question.matches_from(node, 0), question.matches_from(node, at + 1))
+
+  prove every i in 0..at + 1 {
+    every item: Item<T, V> {
+      if node.branches[i].node.holds(item) {
+        item.key.size > node.path.size and not question.query.has(item.key[node.path.size])
+      }
+    }
+  }
+
+  branches_have_no_matches(node, 0, at + 1, question)
+}
+
+proof fn group_is_scheduled_for_subsets<T: Ordered + Copy + Owned, V>(
+  node: Node<T, V>,
+  at: Size,
+  used: Size,
+  start: Size,
+  question: Question<T>,
+) {
+  spec query = question.query
+
+  require question.is_valid(),
+    question.goal is not :supersets,
+    at < node.branches.size,
+    node.has_group_at(at)
+  require Visit { node, depth: node.path.size, used }.is_valid(question), start <= query.size
+  require if at == 0 {
+    start == used
+  } else {
+    start == 0 or query[start - 1] <= node.branches[at - 1].label
+  }
+
+  claim Visit { node: node.branches[at].node, depth: node.path.size, used: start }.is_valid(
+    question
+  )
+  claim if start == query.size or node.branches[at].label < query[start] {
+    question.matches_in(node.branches[at].node).size == 0
+  }
+
+  spec group = node.branches[at].node
+  prove every item: Item<T, V> {
+    if group.holds(item) { is_past(item.key, node.path.size, query, start) }
+  }
+
+  if start == query.size or node.branches[at].label < query[start] {
+    prove every item: Item<T, V> {
+      if group.holds(item) {
+        item.key.size > node.path.size and not query.has(item.key[node.path.size])
+      }
+    }
+
+    has_no_matches(group, question)
+  }
+}
+
+proof fn branch_is_scheduled_for_subsets<T: Ordered + Copy + Owned, V>(
+  node: Node<T, V>,
+  at: Size,
+  end: Size,
+  question: Question<T>,
+) {
+  spec query = question.query
+
+  require question.is_valid(),
+    question.goal is not :supersets,
+    at < node.branches.size,
+    not node.has_group_at(at)
+  require node.is_ordered(), node.is_summarized(question.buckets), is_subset(node.path, query)
+  require 0 < end <= query.size, query[end - 1] <= node.branches[at].label
+  require end == query.size or node.branches[at].label < query[end]
+
+  claim if query[end - 1] == node.branches[at].label {
+    Visit { node: node.branches[at].node, depth: node.path.size + 1, used: end }.is_valid(question)
+  } else {
+    question.matches_in(node.branches[at].node).size == 0
+  }
+
+  spec branch = node.branches[at]
+  trie.keys_start_with_path(branch.node)
+  prove every item: Item<T, V> {
+    if branch.node.holds(item) {
+      item.key.size > node.path.size and item.key[node.path.size] == branch.label
+    }
+  }
+
+  if query[end - 1] != branch.label {
+    prove not query.has(branch.label)
+    has_no_matches(branch.node, question)
+  }
+}
