@@ -8,10 +8,12 @@
 
 pub module
 
+part proofs/settrie
+
 import ./search
 import ./sets { is_same_set, is_set, is_subset, to_set }
 import ./summaries { Buckets }
-import ./trie { Node, Width }
+import ./trie { Item, Node, Width }
 
 const default_width = 32
 const keys_to_sample = 256
@@ -184,8 +186,7 @@ pub fn SetTrie.maximal(self) -> List<Entry<T, V>> {
   // On sparse keys, a trie finds subsets far faster than supersets. So this doesn't ask which keys
   // contain each one, but has each one strike out those that it contains.
   entries = @entries().list()
-  proof search.entries_are_held(@root)
-  proof trie.keys_start_with_path(@root)
+  proof contents_are_held(self)
   var standing = SetTrie<T, ()>.new()
   for entry in entries { standing.put(entry.key, ()) }
 
@@ -218,3 +219,25 @@ fn SetTrie.proper_subsets_of(self, set: [T]) -> Search<T, V> {
 
 // Every entry, as an exhaustive scan finds them. It's for claims, and is never compiled.
 pub spec fn SetTrie.contents(self) -> [Entry<T, V>] { search.entries_in(@root) }
+
+// The contents have each key once and in ascending order, and so does any query's share of them.
+pub proof fn SetTrie.contents_are_in_order(self) {
+  claim every entry in @contents() { is_set(entry.key) }
+  claim every j in 0..@contents().size {
+    every i in 0..j { @contents()[i].key < @contents()[j].key }
+  }
+
+  contents_are_held(self)
+  search.entries_ascend(@root)
+}
+
+// The contents are just what `get` finds.
+pub proof fn SetTrie.contents_agree_with_get(self, key: [T]) {
+  claim every entry in @contents() {
+    if is_same_set(entry.key, key) { identical(@get(key), some(entry.value)) }
+  }
+
+  claim (@get(key) is not none) == any entry in @contents() { is_same_set(entry.key, key) }
+
+  contents_are_held(self)
+}

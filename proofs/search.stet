@@ -77,7 +77,7 @@ spec fn Visit.is_valid(self, question: Question<T>) -> Bool {
     }
 }
 
-spec fn Entry.item(self) -> Item<T, V> { Item { key: @key, value: @value } }
+internal spec fn Entry.item(self) -> Item<T, V> { Item { key: @key, value: @value } }
 
 pub spec fn holds_all<T: Ordered + Copy + Owned, V>(
   node: Node<T, V>,
@@ -119,6 +119,37 @@ proof fn entries_from_are_held<T: Ordered + Copy + Owned, V>(node: Node<T, V>, s
     entries_from_are_held(node, start + 1)
     holds_both(node, entries_in(node.branches[start].node), entries_from(node, start + 1))
   }
+}
+
+// Returns the branch that one of the entries from `start` on comes from.
+spec fn branch_of<T: Ordered + Copy + Owned, V>(
+  node: Node<T, V>,
+  start: Int,
+  position: Int,
+) -> Int {
+  claim if 0 <= position < entries_from(node, start).size {
+    start <= result < node.branches.size
+      and node.branches[result].node.holds(entries_from(node, start)[position].item())
+  }
+
+  decreases node.branches.size - start
+
+  if not 0 <= start < node.branches.size { return 0 }
+  first = entries_in(node.branches[start].node)
+  proof entries_are_held(node.branches[start].node)
+  if 0 <= position < first.size {
+    prove identical(entries_from(node, start)[position].item(), first[position].item())
+    return start
+  }
+
+  prove if 0 <= position < entries_from(node, start).size {
+    identical(
+      entries_from(node, start)[position].item(),
+      entries_from(node, start + 1)[position - first.size].item(),
+    )
+  }
+
+  branch_of(node, start + 1, position - first.size)
 }
 
 proof fn has_no_matches<T: Ordered + Copy + Owned, V>(node: Node<T, V>, question: Question<T>) {
@@ -354,5 +385,87 @@ proof fn branch_is_scheduled_for_subsets<T: Ordered + Copy + Owned, V>(
   if query[end - 1] != branch.label {
     prove not query.has(branch.label)
     has_no_matches(branch.node, question)
+  }
+}
+
+// Returns where an item that the node holds is among its entries.
+pub spec fn position_in<T: Ordered + Copy + Owned, V>(node: Node<T, V>, item: Item<T, V>) -> Int {
+  claim if node.holds(item) {
+    0 <= result < entries_in(node).size and identical(entries_in(node)[result].item(), item)
+  }
+
+  if node.path == item.key and identical(node.value, some(item.value)) { return 0 }
+  own_entry(node).size + position_from(node, 0, item)
+}
+
+spec fn position_from<T: Ordered + Copy + Owned, V>(
+  node: Node<T, V>,
+  start: Int,
+  item: Item<T, V>,
+) -> Int {
+  claim if start >= 0
+      and (any i in start..node.branches.size { node.branches[i].node.holds(item) }) {
+    0 <= result < entries_from(node, start).size
+      and identical(entries_from(node, start)[result].item(), item)
+  }
+
+  if not 0 <= start < node.branches.size { return 0 }
+  child = node.branches[start].node
+  if child.holds(item) { return position_in(child, item) }
+  entries_in(child).size + position_from(node, start + 1, item)
+}
+
+pub spec fn keys_ascend<T: Ordered + Copy + Owned, V>(entries: [Entry<T, V>]) -> Bool {
+  every j in 0..entries.size {
+    every i in 0..j { entries[i].key < entries[j].key }
+  }
+}
+
+proof fn both_ascend<T: Ordered + Copy + Owned, V>(a: [Entry<T, V>], b: [Entry<T, V>]) {
+  require keys_ascend(a), keys_ascend(b)
+  require every first in a {
+    every second in b { first.key < second.key }
+  }
+
+  claim keys_ascend(a + b)
+}
+
+pub proof fn entries_ascend<T: Ordered + Copy + Owned, V>(node: Node<T, V>) {
+  require node.is_ordered()
+  claim keys_ascend(entries_in(node))
+
+  entries_from_ascend(node, 0)
+  entries_from_are_held(node, 0)
+  trie.keys_start_with_path(node)
+  spec below = entries_from(node, 0)
+  prove every i in 0..below.size { node.path < below[i].key } by {
+    prove node.branches[branch_of(node, 0, i)].node.holds(below[i].item())
+    sets.first_difference_decides(node.path, below[i].item().key, node.path.size)
+  }
+
+  both_ascend(own_entry(node), entries_from(node, 0))
+}
+
+proof fn entries_from_ascend<T: Ordered + Copy + Owned, V>(node: Node<T, V>, start: Int) {
+  require node.is_ordered(), 0 <= start
+  claim keys_ascend(entries_from(node, start))
+
+  if start < node.branches.size {
+    spec branch = node.branches[start]
+    entries_ascend(branch.node)
+    entries_from_ascend(node, start + 1)
+    entries_are_held(branch.node)
+    entries_from_are_held(node, start + 1)
+    trie.keys_start_with_path(node)
+    spec first = entries_in(branch.node)
+    spec rest = entries_from(node, start + 1)
+    prove every i in 0..first.size, j in 0..rest.size { first[i].key < rest[j].key } by {
+      prove node.branches[branch_of(node, start + 1, j)].node.holds(rest[j].item())
+      prove first[i].item().key[node.path.size] <= branch.label
+      prove branch.label < rest[j].item().key[node.path.size]
+      sets.first_difference_decides(first[i].item().key, rest[j].item().key, node.path.size)
+    }
+
+    both_ascend(entries_in(branch.node), entries_from(node, start + 1))
   }
 }

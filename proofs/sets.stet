@@ -27,3 +27,8 @@ pub proof fn same_sets_are_equal<T: Ordered>(a: [T], b: [T]) {
     subset_is_no_larger(b, a)
   }
 }
+
+pub proof fn first_difference_decides<T: Ordered>(a: [T], b: [T], at: Int) {
+  require 0 <= at <= a.size, at < b.size, a[..at] == b[..at], at == a.size or a[at] < b[at]
+  claim a < b
+}
