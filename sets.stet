@@ -33,9 +33,13 @@ pub spec fn is_set<T: Ordered>(elements: [T]) -> Bool {
   }
 }
 
-// These two take any lists, in any order and with any repeats.
+// These three take any lists, in any order and with any repeats.
 pub spec fn is_subset<T: Ordered>(a: [T], b: [T]) -> Bool {
   every element in a { b.has(element) }
 }
 
 pub spec fn is_same_set<T: Ordered>(a: [T], b: [T]) -> Bool { is_subset(a, b) and is_subset(b, a) }
+
+pub spec fn is_proper_subset<T: Ordered>(a: [T], b: [T]) -> Bool {
+  is_subset(a, b) and not is_subset(b, a)
+}

@@ -11,7 +11,7 @@ pub module
 part proofs/settrie
 
 import ./search
-import ./sets { is_same_set, is_set, is_subset, to_set }
+import ./sets { is_proper_subset, is_same_set, is_set, is_subset, to_set }
 import ./summaries { Buckets }
 import ./trie { Item, Node, Width }
 
@@ -165,6 +165,8 @@ pub fn SetTrie.has_superset_of(self, query: [T]) -> Bool {
 
 // Returns the entries whose keys contain no other key.
 pub fn SetTrie.minimal(self) -> List<Entry<T, V>> {
+  claim identical(result, @contents().filter(entry => @is_minimal(entry.key)))
+
   var found = List<Entry<T, V>>()
   @add_minimal(@root, edit found)
   found
@@ -173,12 +175,29 @@ pub fn SetTrie.minimal(self) -> List<Entry<T, V>> {
 fn SetTrie.add_minimal(self, node: Node<T, V>, edit found: List<Entry<T, V>>) {
   from node
 
-  proved require node.is_ordered()
+  proved require node.is_ordered() and @root.holds_all_of(node)
+  claim identical(found, old found + @minimal_among(search.entries_in(node)))
 
   // Every key below a node contains its path, and so contains any key that the path does.
-  if @proper_subsets_of(node.path).first() is not none { return }
+  proof minimal_keys_of_node(self, node)
+  if @has_proper_subset_of(node.path) { return }
   if node.value is some(value) { return found.push(Entry { key: node.path, value }) }
-  for branch in node.branches { @add_minimal(branch.node, edit found) }
+  for at, branch in node.branches {
+    invariant identical(
+      found + @minimal_among(search.entries_from(node, at)),
+      old found + @minimal_among(search.entries_in(node)),
+    )
+
+    proof minimal_keys_of_branch(self, node, at)
+    @add_minimal(branch.node, edit found)
+  }
+}
+
+fn SetTrie.has_proper_subset_of(self, set: [T]) -> Bool {
+  proved require is_set(set)
+  claim result == not @is_minimal(set)
+
+  @proper_subsets_of(set).first() is not none
 }
 
 // Returns the entries whose keys no other key contains. It copies the keys while it works.
@@ -209,16 +228,18 @@ fn SetTrie.proper_subsets_of(self, set: [T]) -> Search<T, V> {
   from self
 
   proved require is_set(set)
-  claim identical(
-    result.remaining(),
-    @contents().filter(entry => search.is_match(entry.key, :proper_subsets, set)),
-  )
+  claim identical(result.remaining(), @contents().filter(entry => is_proper_subset(entry.key, set)))
 
+  proof proper_subsets_are_smaller(self, set)
   Search.new(@root, @buckets, :proper_subsets, set)
 }
 
 // Every entry, as an exhaustive scan finds them. It's for claims, and is never compiled.
 pub spec fn SetTrie.contents(self) -> [Entry<T, V>] { search.entries_in(@root) }
+
+pub spec fn SetTrie.is_minimal(self, key: [T]) -> Bool {
+  not any other in @contents() { is_proper_subset(other.key, key) }
+}
 
 // The contents have each key once and in ascending order, and so does any query's share of them.
 pub proof fn SetTrie.contents_are_in_order(self) {

@@ -362,6 +362,12 @@ pub spec fn Node.holds(self, item: Item<T, V>) -> Bool {
     or any branch in @branches { branch.node.holds(item) }
 }
 
+pub spec fn Node.holds_all_of(self, other: Node<T, V>) -> Bool {
+  every item: Item<T, V> {
+    if other.holds(item) { @holds(item) }
+  }
+}
+
 pub spec fn Node.has_same_items(self, other: Node<T, V>) -> Bool {
   every item: Item<T, V> { @holds(item) == other.holds(item) }
 }

@@ -122,7 +122,7 @@ proof fn entries_from_are_held<T: Ordered + Copy + Owned, V>(node: Node<T, V>, s
 }
 
 // Returns the branch that one of the entries from `start` on comes from.
-spec fn branch_of<T: Ordered + Copy + Owned, V>(
+pub spec fn branch_of<T: Ordered + Copy + Owned, V>(
   node: Node<T, V>,
   start: Int,
   position: Int,

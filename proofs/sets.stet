@@ -32,3 +32,18 @@ pub proof fn first_difference_decides<T: Ordered>(a: [T], b: [T], at: Int) {
   require 0 <= at <= a.size, at < b.size, a[..at] == b[..at], at == a.size or a[at] < b[at]
   claim a < b
 }
+
+pub proof fn proper_subset_is_smaller<T: Ordered>(a: [T], b: [T]) {
+  require is_set(a), is_set(b)
+  claim is_proper_subset(a, b) == (is_subset(a, b) and a.size < b.size)
+
+  if is_subset(a, b) { subset_is_no_larger(a, b) }
+  if is_subset(b, a) { subset_is_no_larger(b, a) }
+}
+
+pub proof fn prefix_is_subset<T: Ordered>(a: [T], b: [T]) {
+  require b.starts_with(a)
+  claim is_subset(a, b)
+
+  prove every i in 0..a.size { b[i] == a[i] }
+}
