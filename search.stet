@@ -4,10 +4,7 @@ part proofs/search
 
 import ./sets { count_up_to, is_set, is_subset }
 import ./summaries { Buckets, Summary }
-import ./trie { Item, Node }
-
-// A key and its value, both borrowed from the map. The key is in ascending order, with no repeats.
-pub data Entry<T, V> { key: [T], value: read V }
+import ./trie { Entry, Node }
 
 // The keys that a search is for, in relation to its query.
 internal type Goal = subsets | proper_subsets | supersets
@@ -85,7 +82,7 @@ fn Search.enter(edit self, visit: Visit<T, V>) -> Bool {
   query = @question.query[..]
   proof trie.keys_start_with_path(node)
   proof matches_are_own_or_below(node, @question)
-  proof if every item: Item<T, V> { not (node.holds(item) and @question.accepts(item.key)) } {
+  proof if every entry: Entry<T, V> { not (node.holds(entry) and @question.accepts(entry.key)) } {
     has_no_matches(node, @question)
   }
 

@@ -13,13 +13,13 @@ part proofs/settrie
 import ./search
 import ./sets { is_proper_subset, is_same_set, is_set, is_subset, to_set }
 import ./summaries { Buckets }
-import ./trie { Item, Node, Width }
+import ./trie { Node, Width }
 
 const default_width = 32
 const keys_to_sample = 256
 
 // A key and its value, both borrowed from the map. The key is in ascending order, with no repeats.
-pub type Entry<T, V> = search.Entry<T, V>
+pub type Entry<T, V> = trie.Entry<T, V>
 
 // An iterator over entries, which borrows the map. It finds each one only when it's asked for.
 pub type Search<T: Ordered + Copy + Owned, V> = search.Search<T, V>
@@ -72,7 +72,7 @@ pub fn SetTrie.put(edit self, key: [T], take value: V) -> ignorable V? {
 // Fits the buckets to the keys that the map now has. That takes time in proportion to all of their
 // elements, so it isn't done again until as many more have been stored.
 fn SetTrie.choose_buckets(edit self) {
-  claim @root.has_same_items(old @root)
+  claim @root.has_same_entries(old @root)
 
   stride = @size / keys_to_sample + 1
   var sample = List<T>(), key_count = 0, element_count = 0

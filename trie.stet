@@ -12,6 +12,9 @@ part proofs/trie
 import ./sets { is_set }
 import ./summaries { Buckets, Summary }
 
+// A key and its value, both borrowed from the map. The key is in ascending order, with no repeats.
+pub data Entry<T, V> { key: [T], value: read V }
+
 // How many branches a node can have before they're divided.
 pub type Width = Int where it >= 2
 
@@ -70,12 +73,12 @@ fn Node.summarize(edit self) {
 pub fn Node.summarize_all(edit self, buckets: Buckets<T>) {
   proved require @is_ordered()
   claim @is_ordered() and @path == old @path and identical(@value, old @value)
-  claim @branches.size == old @branches.size and @has_same_items(old self)
+  claim @branches.size == old @branches.size and @has_same_entries(old self)
   claim @is_summarized(buckets)
 
   for at in 0..@branches.size {
     invariant @is_ordered() and @path == old @path and identical(@value, old @value)
-    invariant @branches.size == old @branches.size and @has_same_items(old self)
+    invariant @branches.size == old @branches.size and @has_same_entries(old self)
     invariant every i in 0..at { @branches[i].node.is_summarized(buckets) }
 
     @branches[at].node.summarize_all(buckets)
@@ -107,8 +110,8 @@ pub fn Node.get(self, key: [T]) -> read V? {
   var node: read Node<T, V> = self
   while node.path.size < key.size {
     invariant node.is_ordered()
-    invariant every item: Item<T, V> {
-      if item.key == key { node.holds(item) == @holds(item) }
+    invariant every entry: Entry<T, V> {
+      if entry.key == key { node.holds(entry) == @holds(entry) }
     }
 
     at = node.find_branch(key[node.path.size])
@@ -129,7 +132,7 @@ pub fn Node.put(
 ) -> V? {
   proved require @is_root() and is_set(key)
   claim @is_root() and (old self).answers(old key, result)
-  claim @is_after_put(old self, Item { key: old key, value: old value })
+  claim @is_after_put(old self, Entry { key: old key, value: old value })
   claim if (old self).is_summarized(buckets) { @is_summarized(buckets) }
 
   bits = buckets.bits(key)
@@ -145,7 +148,7 @@ fn Node.put_within(edit self, take key: List<T>, take value: V, bits: u64, width
   claim @is_ordered() and @path == old @path and not @is_bare()
   claim if (old key).size > @path.size { identical(@value, old @value) }
   claim (old self).answers(old key, result)
-  claim @is_after_put(old self, Item { key: old key, value: old value })
+  claim @is_after_put(old self, Entry { key: old key, value: old value })
   claim every buckets: Buckets<T> {
     if bits == buckets.bits_of(old key) and (old self).is_summarized(buckets) {
       @is_summarized(buckets)
@@ -168,10 +171,10 @@ fn Node.put_within(edit self, take key: List<T>, take value: V, bits: u64, width
   }
 
   spec before = self
-  spec item = Item { key, value }
+  spec entry = Entry { key, value }
   replaced = @branches[at].put(depth, key, value, bits, width)
   @summary = summary
-  proof put_in_branch_is_put(before, self, at, item)
+  proof put_in_branch_is_put(before, self, at, entry)
   if @branches[at].node.branches.size > width and @has_group_at(at) { @split_group(at) }
   replaced
 }
@@ -181,7 +184,7 @@ fn Node.put_within(edit self, take key: List<T>, take value: V, bits: u64, width
 fn Node.choose_branch(edit self, element: T) -> Size {
   proved require @is_ordered()
   claim @is_ordered() and @path == old @path and identical(@value, old @value)
-  claim @has_same_items(old self) and @leads_to(element, result)
+  claim @has_same_entries(old self) and @leads_to(element, result)
   claim @keeps_summaries_of(old self)
 
   at = @find_branch(element)
@@ -196,7 +199,7 @@ fn Node.add_leaf(edit self, at: Size, take key: List<T>, take value: V, bits: u6
   proved require at == @branches.size
     or not (@has_group_at(at) or @branches[at].label == key[@path.size])
   claim @is_ordered() and @path == old @path and identical(@value, old @value) and not @is_bare()
-  claim @is_after_put(old self, Item { key: old key, value: old value })
+  claim @is_after_put(old self, Entry { key: old key, value: old value })
   claim (old self).answers(old key, none)
   claim every buckets: Buckets<T> {
     if bits == buckets.bits_of(old key) and (old self).is_summarized(buckets) {
@@ -227,7 +230,7 @@ fn Branch.put(
   proved require if @node.path.size == depth { key[depth] <= @label } else { key[depth] == @label }
   claim @node.is_ordered() and @fits_below((old key)[..depth]) and @label == old @label
   claim (old @node).answers(old key, result)
-  claim @node.is_after_put(old @node, Item { key: old key, value: old value })
+  claim @node.is_after_put(old @node, Entry { key: old key, value: old value })
   claim every buckets: Buckets<T> {
     if bits == buckets.bits_of(old key) and (old @node).is_summarized(buckets) {
       @node.is_summarized(buckets)
@@ -245,14 +248,14 @@ fn Branch.put(
 fn Node.divide_branches(edit self) {
   proved require @is_ordered() and @branches.size >= 2
   claim @is_ordered() and @path == old @path and @branches.size > 0
-  claim @has_same_items(old self)
+  claim @has_same_entries(old self)
   claim @keeps_summaries_of(old self)
 
   label = @branches[@branches.size - 1].label
   group = Node.fork(@path, @branches.take())
   @branches.push(Branch { label, node: group })
-  prove every item: Item<T, V> {
-    @branches[0].node.holds(item) == any branch in old @branches { branch.node.holds(item) }
+  prove every entry: Entry<T, V> {
+    @branches[0].node.holds(entry) == any branch in old @branches { branch.node.holds(entry) }
   }
 
   prove @branches[0].node.is_ordered()
@@ -268,7 +271,7 @@ fn Node.split_group(edit self, at: Size) {
     and @path == old @path
     and @branches.size > 0
     and identical(@value, old @value)
-  claim @has_same_items(old self)
+  claim @has_same_entries(old self)
   claim @keeps_summaries_of(old self)
 
   spec before = self
@@ -294,7 +297,7 @@ fn Node.split_group(edit self, at: Size) {
 fn Node.fork_at(edit self, depth: Size) {
   proved require @is_ordered() and depth < @path.size and not @is_bare()
   claim @is_ordered() and @path == (old @path)[..depth] and @branches.size == 1
-  claim @has_same_items(old self)
+  claim @has_same_entries(old self)
   claim @keeps_summaries_of(old self)
 
   proof keys_start_with_path(self)
@@ -343,7 +346,7 @@ fn Node.remove_from_branch(edit self, key: [T]) -> V? {
 fn Node.skip_needless_fork(edit self) {
   proved require @is_ordered()
   claim @is_ordered() and @path.starts_with(old @path)
-  claim @has_same_items(old self)
+  claim @has_same_entries(old self)
   claim @keeps_summaries_of(old self)
 
   while @value is none and @branches.size == 1 {
@@ -354,40 +357,39 @@ fn Node.skip_needless_fork(edit self) {
 
 // These definitions are for claims, and are never compiled.
 
-pub data Item<T, V> { key: List<T>, value: V }
-
 // Whether this key has this value, here or anywhere below.
-pub spec fn Node.holds(self, item: Item<T, V>) -> Bool {
-  (@path == item.key and identical(@value, some(item.value)))
-    or any branch in @branches { branch.node.holds(item) }
+pub spec fn Node.holds(self, entry: Entry<T, V>) -> Bool {
+  (@path == entry.key and identical(@value, some(entry.value)))
+    or any branch in @branches { branch.node.holds(entry) }
 }
 
 pub spec fn Node.holds_all_of(self, other: Node<T, V>) -> Bool {
-  every item: Item<T, V> {
-    if other.holds(item) { @holds(item) }
+  every entry: Entry<T, V> {
+    if other.holds(entry) { @holds(entry) }
   }
 }
 
-pub spec fn Node.has_same_items(self, other: Node<T, V>) -> Bool {
-  every item: Item<T, V> { @holds(item) == other.holds(item) }
+pub spec fn Node.has_same_entries(self, other: Node<T, V>) -> Bool {
+  every entry: Entry<T, V> { @holds(entry) == other.holds(entry) }
 }
 
 // Whether this is what the key has here: its one value, or else none.
 pub spec fn Node.answers(self, key: [T], answer: V?) -> Bool {
-  (if answer is some(value) { @holds(Item { key, value }) } else { true })
-    and every item: Item<T, V> {
-      if item.key == key and @holds(item) { identical(answer, some(item.value)) }
+  (if answer is some(value) { @holds(Entry { key, value }) } else { true })
+    and every entry: Entry<T, V> {
+      if entry.key == key and @holds(entry) { identical(answer, some(entry.value)) }
     }
 }
 
-pub spec fn Node.is_after_put(self, before: Node<T, V>, added: Item<T, V>) -> Bool {
-  every item: Item<T, V> {
-    @holds(item) == if item.key == added.key { identical(item, added) } else { before.holds(item) }
+pub spec fn Node.is_after_put(self, before: Node<T, V>, added: Entry<T, V>) -> Bool {
+  every entry: Entry<T, V> {
+    @holds(entry)
+      == if entry.key == added.key { identical(entry, added) } else { before.holds(entry) }
   }
 }
 
 pub spec fn Node.is_after_remove(self, before: Node<T, V>, key: [T]) -> Bool {
-  every item: Item<T, V> { @holds(item) == (item.key != key and before.holds(item)) }
+  every entry: Entry<T, V> { @holds(entry) == (entry.key != key and before.holds(entry)) }
 }
 
 pub spec fn Node.is_root(self) -> Bool { @is_ordered() and @path.size == 0 }
@@ -417,14 +419,16 @@ pub spec fn Branch.fits_below(self, path: [T]) -> Bool {
     } else {
       @node.path[path.size] == @label
     })
-    and every item: Item<T, V> {
-      if @node.holds(item) { item.key.size > path.size and item.key[path.size] <= @label }
+    and every entry: Entry<T, V> {
+      if @node.holds(entry) {
+        entry.key.size > path.size and entry.key[path.size] <= @label
+      }
     }
 }
 
 pub spec fn Branch.is_above(self, label: T, depth: Size) -> Bool {
-  label < @label and every item: Item<T, V> {
-    if @node.holds(item) { item.key.size > depth and label < item.key[depth] }
+  label < @label and every entry: Entry<T, V> {
+    if @node.holds(entry) { entry.key.size > depth and label < entry.key[depth] }
   }
 }
 
@@ -432,8 +436,8 @@ pub spec fn Branch.is_above(self, label: T, depth: Size) -> Bool {
 pub spec fn Node.is_summarized(self, buckets: Buckets<T>) -> Bool {
   (@value is none or @bits == buckets.bits_of(@path))
     and (every branch in @branches { branch.node.is_summarized(buckets) })
-    and every item: Item<T, V> {
-      if @holds(item) { @summary.covers(item.key.size, buckets.bits_of(item.key)) }
+    and every entry: Entry<T, V> {
+      if @holds(entry) { @summary.covers(entry.key.size, buckets.bits_of(entry.key)) }
     }
 }
 

@@ -71,19 +71,17 @@ spec fn Visit.is_valid(self, question: Question<T>) -> Bool {
     } else {
       is_subset(@node.path[..@depth], query)
         and is_past(@node.path, @depth, query, @used)
-        and every item: Item<T, V> {
-          if @node.holds(item) { is_past(item.key, @depth, query, @used) }
+        and every entry: Entry<T, V> {
+          if @node.holds(entry) { is_past(entry.key, @depth, query, @used) }
         }
     }
 }
-
-internal spec fn Entry.item(self) -> Item<T, V> { Item { key: @key, value: @value } }
 
 pub spec fn holds_all<T: Ordered + Copy + Owned, V>(
   node: Node<T, V>,
   entries: [Entry<T, V>],
 ) -> Bool {
-  every entry in entries { node.holds(entry.item()) }
+  every entry in entries { node.holds(entry) }
 }
 
 proof fn holds_both<T: Ordered + Copy + Owned, V>(
@@ -94,13 +92,19 @@ proof fn holds_both<T: Ordered + Copy + Owned, V>(
   require holds_all(node, a), holds_all(node, b)
   claim holds_all(node, a + b)
 
-  prove every i in 0..(a + b).size { node.holds((a + b)[i].item()) } by {
-    if i < a.size {
-      prove identical((a + b)[i].item(), a[i].item())
-    } else {
-      prove identical((a + b)[i].item(), b[i - a.size].item())
-    }
+  prove every i in 0..(a + b).size { node.holds((a + b)[i]) } by {
+    equal_entries_are_held(node, if i < a.size { a[i] } else { b[i - a.size] }, (a + b)[i])
   }
+}
+
+// The prover is slow to see this for entries that come from different lists.
+proof fn equal_entries_are_held<T: Ordered + Copy + Owned, V>(
+  node: Node<T, V>,
+  a: Entry<T, V>,
+  b: Entry<T, V>,
+) {
+  require identical(a, b)
+  claim node.holds(a) == node.holds(b)
 }
 
 pub proof fn entries_are_held<T: Ordered + Copy + Owned, V>(node: Node<T, V>) {
@@ -129,7 +133,7 @@ pub spec fn branch_of<T: Ordered + Copy + Owned, V>(
 ) -> Int {
   claim if 0 <= position < entries_from(node, start).size {
     start <= result < node.branches.size
-      and node.branches[result].node.holds(entries_from(node, start)[position].item())
+      and node.branches[result].node.holds(entries_from(node, start)[position])
   }
 
   decreases node.branches.size - start
@@ -137,23 +141,24 @@ pub spec fn branch_of<T: Ordered + Copy + Owned, V>(
   if not 0 <= start < node.branches.size { return 0 }
   first = entries_in(node.branches[start].node)
   proof entries_are_held(node.branches[start].node)
-  if 0 <= position < first.size {
-    prove identical(entries_from(node, start)[position].item(), first[position].item())
+  if not 0 <= position < entries_from(node, start).size { return 0 }
+  entry = entries_from(node, start)[position]
+  if position < first.size {
+    proof equal_entries_are_held(node.branches[start].node, first[position], entry)
     return start
   }
 
-  prove if 0 <= position < entries_from(node, start).size {
-    identical(
-      entries_from(node, start)[position].item(),
-      entries_from(node, start + 1)[position - first.size].item(),
-    )
-  }
-
-  branch_of(node, start + 1, position - first.size)
+  at = branch_of(node, start + 1, position - first.size)
+  proof equal_entries_are_held(
+    node.branches[at].node,
+    entries_from(node, start + 1)[position - first.size],
+    entry,
+  )
+  at
 }
 
 proof fn has_no_matches<T: Ordered + Copy + Owned, V>(node: Node<T, V>, question: Question<T>) {
-  require every item: Item<T, V> { not (node.holds(item) and question.accepts(item.key)) }
+  require every entry: Entry<T, V> { not (node.holds(entry) and question.accepts(entry.key)) }
   claim question.matches_in(node).size == 0
 
   entries_are_held(node)
@@ -220,8 +225,8 @@ proof fn branches_have_no_matches<T: Ordered + Copy + Owned, V>(
 ) {
   require 0 <= start <= end <= node.branches.size
   require every i in start..end {
-    every item: Item<T, V> {
-      not (node.branches[i].node.holds(item) and question.accepts(item.key))
+    every entry: Entry<T, V> {
+      not (node.branches[i].node.holds(entry) and question.accepts(entry.key))
     }
   }
 
@@ -247,15 +252,15 @@ proof fn summary_rules_out<T: Ordered + Copy + Owned, V>(node: Node<T, V>, quest
 
   if not may_fit {
     trie.keys_start_with_path(node)
-    prove every item: Item<T, V> { not (node.holds(item) and question.accepts(item.key)) } by {
-      prove node.summary.covers(item.key.size, question.buckets.bits_of(item.key))
-      unfold node.summary.covers(item.key.size, question.buckets.bits_of(item.key))
+    prove every entry: Entry<T, V> { not (node.holds(entry) and question.accepts(entry.key)) } by {
+      prove node.summary.covers(entry.key.size, question.buckets.bits_of(entry.key))
+      unfold node.summary.covers(entry.key.size, question.buckets.bits_of(entry.key))
       if question.goal is :supersets {
-        sets.subset_is_no_larger(question.query, item.key)
-        summaries.subset_has_no_more_bits(question.buckets, question.query, item.key)
+        sets.subset_is_no_larger(question.query, entry.key)
+        summaries.subset_has_no_more_bits(question.buckets, question.query, entry.key)
       } else {
-        sets.subset_is_no_larger(item.key, question.query)
-        summaries.subset_has_no_more_bits(question.buckets, item.key, question.query)
+        sets.subset_is_no_larger(entry.key, question.query)
+        summaries.subset_has_no_more_bits(question.buckets, entry.key, question.query)
       }
     }
 
@@ -279,8 +284,8 @@ proof fn no_supersets_from<T: Ordered + Copy + Owned, V>(
 
   trie.keys_start_with_path(node)
   prove every i in end..node.branches.size {
-    every item: Item<T, V> {
-      not (node.branches[i].node.holds(item) and item.key.has(question.query[used]))
+    every entry: Entry<T, V> {
+      not (node.branches[i].node.holds(entry) and entry.key.has(question.query[used]))
     }
   }
 
@@ -299,9 +304,9 @@ proof fn no_subsets_up_to<T: Ordered + Copy + Owned, V>(
   claim identical(question.matches_from(node, 0), question.matches_from(node, at + 1))
 
   prove every i in 0..at + 1 {
-    every item: Item<T, V> {
-      if node.branches[i].node.holds(item) {
-        item.key.size > node.path.size and not question.query.has(item.key[node.path.size])
+    every entry: Entry<T, V> {
+      if node.branches[i].node.holds(entry) {
+        entry.key.size > node.path.size and not question.query.has(entry.key[node.path.size])
       }
     }
   }
@@ -337,14 +342,14 @@ proof fn group_is_scheduled_for_subsets<T: Ordered + Copy + Owned, V>(
   }
 
   spec group = node.branches[at].node
-  prove every item: Item<T, V> {
-    if group.holds(item) { is_past(item.key, node.path.size, query, start) }
+  prove every entry: Entry<T, V> {
+    if group.holds(entry) { is_past(entry.key, node.path.size, query, start) }
   }
 
   if start == query.size or node.branches[at].label < query[start] {
-    prove every item: Item<T, V> {
-      if group.holds(item) {
-        item.key.size > node.path.size and not query.has(item.key[node.path.size])
+    prove every entry: Entry<T, V> {
+      if group.holds(entry) {
+        entry.key.size > node.path.size and not query.has(entry.key[node.path.size])
       }
     }
 
@@ -376,9 +381,9 @@ proof fn branch_is_scheduled_for_subsets<T: Ordered + Copy + Owned, V>(
 
   spec branch = node.branches[at]
   trie.keys_start_with_path(branch.node)
-  prove every item: Item<T, V> {
-    if branch.node.holds(item) {
-      item.key.size > node.path.size and item.key[node.path.size] == branch.label
+  prove every entry: Entry<T, V> {
+    if branch.node.holds(entry) {
+      entry.key.size > node.path.size and entry.key[node.path.size] == branch.label
     }
   }
 
@@ -388,31 +393,31 @@ proof fn branch_is_scheduled_for_subsets<T: Ordered + Copy + Owned, V>(
   }
 }
 
-// Returns where an item that the node holds is among its entries.
-pub spec fn position_in<T: Ordered + Copy + Owned, V>(node: Node<T, V>, item: Item<T, V>) -> Int {
-  claim if node.holds(item) {
-    0 <= result < entries_in(node).size and identical(entries_in(node)[result].item(), item)
+// Returns where an entry that the node holds is among its entries.
+pub spec fn position_in<T: Ordered + Copy + Owned, V>(node: Node<T, V>, entry: Entry<T, V>) -> Int {
+  claim if node.holds(entry) {
+    0 <= result < entries_in(node).size and identical(entries_in(node)[result], entry)
   }
 
-  if node.path == item.key and identical(node.value, some(item.value)) { return 0 }
-  own_entry(node).size + position_from(node, 0, item)
+  if node.path == entry.key and identical(node.value, some(entry.value)) { return 0 }
+  own_entry(node).size + position_from(node, 0, entry)
 }
 
 spec fn position_from<T: Ordered + Copy + Owned, V>(
   node: Node<T, V>,
   start: Int,
-  item: Item<T, V>,
+  entry: Entry<T, V>,
 ) -> Int {
   claim if start >= 0
-      and (any i in start..node.branches.size { node.branches[i].node.holds(item) }) {
+      and (any i in start..node.branches.size { node.branches[i].node.holds(entry) }) {
     0 <= result < entries_from(node, start).size
-      and identical(entries_from(node, start)[result].item(), item)
+      and identical(entries_from(node, start)[result], entry)
   }
 
   if not 0 <= start < node.branches.size { return 0 }
   child = node.branches[start].node
-  if child.holds(item) { return position_in(child, item) }
-  entries_in(child).size + position_from(node, start + 1, item)
+  if child.holds(entry) { return position_in(child, entry) }
+  entries_in(child).size + position_from(node, start + 1, entry)
 }
 
 pub spec fn keys_ascend<T: Ordered + Copy + Owned, V>(entries: [Entry<T, V>]) -> Bool {
@@ -439,8 +444,8 @@ pub proof fn entries_ascend<T: Ordered + Copy + Owned, V>(node: Node<T, V>) {
   trie.keys_start_with_path(node)
   spec below = entries_from(node, 0)
   prove every i in 0..below.size { node.path < below[i].key } by {
-    prove node.branches[branch_of(node, 0, i)].node.holds(below[i].item())
-    sets.first_difference_decides(node.path, below[i].item().key, node.path.size)
+    prove node.branches[branch_of(node, 0, i)].node.holds(below[i])
+    sets.first_difference_decides(node.path, below[i].key, node.path.size)
   }
 
   both_ascend(own_entry(node), entries_from(node, 0))
@@ -460,10 +465,10 @@ proof fn entries_from_ascend<T: Ordered + Copy + Owned, V>(node: Node<T, V>, sta
     spec first = entries_in(branch.node)
     spec rest = entries_from(node, start + 1)
     prove every i in 0..first.size, j in 0..rest.size { first[i].key < rest[j].key } by {
-      prove node.branches[branch_of(node, start + 1, j)].node.holds(rest[j].item())
-      prove first[i].item().key[node.path.size] <= branch.label
-      prove branch.label < rest[j].item().key[node.path.size]
-      sets.first_difference_decides(first[i].item().key, rest[j].item().key, node.path.size)
+      prove node.branches[branch_of(node, start + 1, j)].node.holds(rest[j])
+      prove first[i].key[node.path.size] <= branch.label
+      prove branch.label < rest[j].key[node.path.size]
+      sets.first_difference_decides(first[i].key, rest[j].key, node.path.size)
     }
 
     both_ascend(entries_in(branch.node), entries_from(node, start + 1))

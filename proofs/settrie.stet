@@ -1,18 +1,18 @@
 part of settrie
 
 proof fn contents_are_held<T: Ordered + Copy + Owned, V>(map: SetTrie<T, V>) {
-  claim every entry in map.contents() { map.root.holds(entry.item()) and is_set(entry.key) }
-  claim every item: Item<T, V> {
-    if map.root.holds(item) {
-      any entry in map.contents() { identical(entry.item(), item) }
+  claim every entry in map.contents() { map.root.holds(entry) and is_set(entry.key) }
+  claim every entry: Entry<T, V> {
+    if map.root.holds(entry) {
+      any other in map.contents() { identical(other, entry) }
     }
   }
 
   search.entries_are_held(map.root)
   trie.keys_start_with_path(map.root)
-  prove every item: Item<T, V> {
-    if map.root.holds(item) {
-      identical(map.contents()[search.position_in(map.root, item)].item(), item)
+  prove every entry: Entry<T, V> {
+    if map.root.holds(entry) {
+      identical(map.contents()[search.position_in(map.root, entry)], entry)
     }
   }
 }
@@ -60,13 +60,13 @@ proof fn minimal_keys_of_node<T: Ordered + Copy + Owned, V>(map: SetTrie<T, V>, 
   if node.value is not none or not map.is_minimal(node.path) {
     trie.keys_start_with_path(node)
     contents_are_held(map)
-    if node.value is some(value) { prove map.root.holds(Item { key: node.path, value }) }
+    if node.value is some(value) { prove map.root.holds(Entry { key: node.path, value }) }
     prove any other in map.contents() { is_subset(other.key, node.path) }
     prove every i in 0..below.size { not map.is_minimal(below[i].key) } by {
-      prove node.branches[search.branch_of(node, 0, i)].node.holds(below[i].item())
-      prove node.holds(below[i].item())
-      sets.prefix_is_subset(node.path, below[i].item().key)
-      sets.proper_subset_is_smaller(node.path, below[i].item().key)
+      prove node.branches[search.branch_of(node, 0, i)].node.holds(below[i])
+      prove node.holds(below[i])
+      sets.prefix_is_subset(node.path, below[i].key)
+      sets.proper_subset_is_smaller(node.path, below[i].key)
       prove is_proper_subset(node.path, below[i].key)
     }
 

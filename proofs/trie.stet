@@ -2,32 +2,34 @@ part of trie
 
 pub proof fn keys_start_with_path<T: Ordered + Copy + Owned, V>(node: Node<T, V>) {
   require node.is_ordered()
-  claim every item: Item<T, V> {
-    if node.holds(item) { is_set(item.key) and item.key.starts_with(node.path) }
+  claim every entry: Entry<T, V> {
+    if node.holds(entry) { is_set(entry.key) and entry.key.starts_with(node.path) }
   }
 
   prove every branch in node.branches {
-    every item: Item<T, V> {
-      if branch.node.holds(item) { is_set(item.key) and item.key.starts_with(branch.node.path) }
+    every entry: Entry<T, V> {
+      if branch.node.holds(entry) {
+        is_set(entry.key) and entry.key.starts_with(branch.node.path)
+      }
     }
   } by {
     keys_start_with_path(branch.node)
   }
 }
 
-spec fn Node.first_item(self) -> Item<T, V>? {
-  claim if result is some(item) { @holds(item) }
+spec fn Node.first_entry(self) -> Entry<T, V>? {
+  claim if result is some(entry) { @holds(entry) }
   claim if @is_ordered() and not @is_bare() { result is not none }
 
-  if @value is some(value) { return Item { key: @path, value } }
-  if @branches.size == 0 { none } else { @branches[0].node.first_item() }
+  if @value is some(value) { return Entry { key: @path, value } }
+  if @branches.size == 0 { none } else { @branches[0].node.first_entry() }
 }
 
 proof fn key_is_in_its_branch<T: Ordered + Copy + Owned, V>(node: Node<T, V>, key: [T], at: Int) {
   require node.is_ordered(), key.size > node.path.size, node.leads_to(key[node.path.size], at)
-  claim every item: Item<T, V> {
-    if item.key == key {
-      node.holds(item) == (at < node.branches.size and node.branches[at].node.holds(item))
+  claim every entry: Entry<T, V> {
+    if entry.key == key {
+      node.holds(entry) == (at < node.branches.size and node.branches[at].node.holds(entry))
     }
   }
 }
@@ -36,7 +38,7 @@ proof fn put_in_branch_is_put<T: Ordered + Copy + Owned, V>(
   before: Node<T, V>,
   after: Node<T, V>,
   at: Int,
-  added: Item<T, V>,
+  added: Entry<T, V>,
 ) {
   require before.is_ordered(), added.key.size > before.path.size
   require before.leads_to(added.key[before.path.size], at), at < before.branches.size
@@ -72,8 +74,8 @@ spec fn are_halves<T: Ordered + Copy + Owned, V>(
     and second.fits_below(path)
     and second.is_above(first.label, path.size)
     and second.label == whole.label
-    and every item: Item<T, V> {
-      whole.node.holds(item) == (first.node.holds(item) or second.node.holds(item))
+    and every entry: Entry<T, V> {
+      whole.node.holds(entry) == (first.node.holds(entry) or second.node.holds(entry))
     }
 }
 
@@ -93,15 +95,16 @@ proof fn halves_are_ordered<T: Ordered + Copy + Owned, V>(
     second.label == whole.label
   claim are_halves(path, whole, first, second)
 
-  prove every item: Item<T, V> {
-    whole.node.holds(item) == (first.node.holds(item) or second.node.holds(item))
+  prove every entry: Entry<T, V> {
+    whole.node.holds(entry) == (first.node.holds(entry) or second.node.holds(entry))
   }
 
   prove first.node.is_ordered()
   prove second.node.is_ordered()
   prove first.fits_below(path)
   prove second.fits_below(path)
-  prove second.node.first_item() is some(item) and first.label < item.key[path.size] <= second.label
+  prove second.node.first_entry() is some(entry)
+    and first.label < entry.key[path.size] <= second.label
 }
 
 proof fn split_keeps_order<T: Ordered + Copy + Owned, V>(
@@ -119,9 +122,10 @@ proof fn split_keeps_order<T: Ordered + Copy + Owned, V>(
   }
 
   require are_halves(before.path, before.branches[at], after.branches[at], after.branches[at + 1])
-  claim after.is_ordered() and after.has_same_items(before)
+  claim after.is_ordered() and after.has_same_entries(before)
 
-  prove after.branches[at].node.first_item() is some(item) and after.branches[at].node.holds(item)
+  prove after.branches[at].node.first_entry() is some(entry)
+    and after.branches[at].node.holds(entry)
   prove every i in 0..at {
     after.branches[at].is_above(after.branches[i].label, after.path.size)
   }
