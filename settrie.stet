@@ -57,7 +57,14 @@ pub fn SetTrie.put(edit self, key: [T], take value: V) -> ignorable V? {
     )
   }
 
-  set = to_set(key)
+  @put_set(to_set(key), value)
+}
+
+fn SetTrie.put_set(edit self, take set: List<T>, take value: V) -> V? {
+  proved require is_set(set)
+  claim (old @root).answers(old set, result)
+  claim @root.is_after_put(old @root, Entry { key: old set, value: old value })
+
   element_count = set.size
   replaced = @root.put(set, value, @buckets, @width)
   if replaced is none {
@@ -107,7 +114,13 @@ pub fn SetTrie.remove(edit self, key: [T]) -> ignorable V? {
     }
   }
 
-  removed = @root.remove(to_set(key))
+  @remove_set(to_set(key))
+}
+
+fn SetTrie.remove_set(edit self, set: [T]) -> V? {
+  claim (old @root).answers(set, result) and @root.is_after_remove(old @root, set)
+
+  removed = @root.remove(set)
   if removed is not none { @size -= 1 }
   removed
 }
@@ -202,26 +215,68 @@ fn SetTrie.has_proper_subset_of(self, set: [T]) -> Bool {
 
 // Returns the entries whose keys no other key contains. It copies the keys while it works.
 pub fn SetTrie.maximal(self) -> List<Entry<T, V>> {
-  // On sparse keys, a trie finds subsets far faster than supersets. So this doesn't ask which keys
-  // contain each one, but has each one strike out those that it contains.
+  claim identical(result, @contents().filter(entry => @is_maximal(entry.key)))
+
   entries = @entries().list()
   proof contents_are_held(self)
-  var standing = SetTrie<T, ()>.new()
-  for entry in entries { standing.put(entry.key, ()) }
+  standing = strike_out_subsets(entries)
+  prove every entry in entries { standing.holds_key(entry.key) == @is_maximal(entry.key) }
+  entries.filter(entry => standing.has_set(entry.key))
+}
 
-  // The largest go first, so that only the maximal keys are left to search.
-  for entry in entries.sorted_by(entry => -entry.key.size) {
-    if standing.has(entry.key) { standing.remove_proper_subsets_of(entry.key) }
+// Returns a map of the keys that no other contains. On sparse keys, a trie finds subsets far faster
+// than supersets. So this doesn't ask which keys contain each one, but has each one strike out
+// those that it contains.
+fn strike_out_subsets<T: Ordered + Copy + Owned, V>(entries: [Entry<T, V>]) -> SetTrie<T, ()> {
+  proved require every entry in entries { is_set(entry.key) }
+  claim is_partly_struck_out(entries, result)
+  claim every entry in entries { result.has_none_within(entry.key) }
+
+  var standing = SetTrie<T, ()>.new()
+  for at, entry in entries {
+    invariant every i in 0..at { standing.holds_key(entries[i].key) }
+
+    _ = standing.put_set(entry.key, ())
   }
 
-  entries.filter(entry => standing.has(entry.key))
+  // The largest go first, so that only the maximal keys are left to search.
+  largest_first = entries.sorted_by(entry => -entry.key.size)
+  for at, entry in largest_first {
+    invariant is_partly_struck_out(entries, standing)
+    invariant every i in 0..at { standing.has_none_within(largest_first[i].key) }
+
+    if standing.has_set(entry.key) { standing.remove_proper_subsets_of(entry.key) }
+  }
+
+  standing
+}
+
+fn SetTrie.has_set(self, set: [T]) -> Bool {
+  claim result == @holds_key(set)
+
+  @root.get(set) is not none
 }
 
 fn SetTrie.remove_proper_subsets_of(edit self, set: [T]) {
   proved require is_set(set)
+  claim every entry: Entry<T, V> {
+    @root.holds(entry) == ((old @root).holds(entry) and not is_proper_subset(entry.key, set))
+  }
 
+  proof contents_are_held(self)
   keys = @proper_subsets_of(set).map(entry => entry.key.list())
-  for key in keys { _ = @remove(key) }
+  prove every key in keys { is_proper_subset(key, set) }
+  prove every entry: Entry<T, V> {
+    if @root.holds(entry) and is_proper_subset(entry.key, set) { keys.has(entry.key) }
+  }
+
+  for at, key in keys {
+    invariant every entry: Entry<T, V> {
+      @root.holds(entry) == ((old @root).holds(entry) and not keys[..at].has(entry.key))
+    }
+
+    _ = @remove_set(key)
+  }
 }
 
 fn SetTrie.proper_subsets_of(self, set: [T]) -> Search<T, V> {
@@ -239,6 +294,10 @@ pub spec fn SetTrie.contents(self) -> [Entry<T, V>] { search.entries_in(@root) }
 
 pub spec fn SetTrie.is_minimal(self, key: [T]) -> Bool {
   not any other in @contents() { is_proper_subset(other.key, key) }
+}
+
+pub spec fn SetTrie.is_maximal(self, key: [T]) -> Bool {
+  not any other in @contents() { is_proper_subset(key, other.key) }
 }
 
 // The contents have each key once and in ascending order, and so does any query's share of them.

@@ -92,3 +92,25 @@ proof fn minimal_keys_of_branch<T: Ordered + Copy + Owned, V>(
     entry => map.is_minimal(entry.key),
   )
 }
+
+spec fn SetTrie.holds_key(self, key: [T]) -> Bool {
+  any entry: Entry<T, V> { @root.holds(entry) and entry.key == key }
+}
+
+spec fn SetTrie.has_none_within(self, key: [T]) -> Bool {
+  every entry: Entry<T, V> {
+    not (@root.holds(entry) and is_proper_subset(entry.key, key))
+  }
+}
+
+// A key that's been struck out is inside another, and the keys inside it are struck out too.
+spec fn is_partly_struck_out<T: Ordered + Copy + Owned, V>(
+  entries: [Entry<T, V>],
+  standing: SetTrie<T, ()>,
+) -> Bool {
+  every entry in entries {
+    standing.holds_key(entry.key)
+      or (standing.has_none_within(entry.key)
+        and any other in entries { is_proper_subset(entry.key, other.key) })
+  }
+}
