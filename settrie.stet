@@ -33,6 +33,7 @@ pub type SetTrie<T: Ordered + Copy + Owned, V> {
   pub readonly size: Size,  // The number of keys.
 }
   claim @root.is_root() and @root.is_summarized(@buckets)
+  claim @size == search.entries_in(@root).size
 
 pub fn SetTrie.new() -> SetTrie<T, V> {
   claim every key: List<T> { result.get(key) is none }
@@ -67,6 +68,7 @@ fn SetTrie.put_set(edit self, take set: List<T>, take value: V) -> V? {
 
   element_count = set.size
   replaced = @root.put(set, value, @buckets, @width)
+  proof only_one_key_counts(old @root, @root, old set)
   if replaced is none {
     @size += 1
     @until_sampling -= element_count
@@ -91,6 +93,7 @@ fn SetTrie.choose_buckets(edit self) {
 
   @buckets = Buckets.new(to_set(sample))
   @root.summarize_all(@buckets)
+  proof only_one_key_counts(old @root, @root, [])
   @until_sampling = element_count
 }
 
@@ -121,6 +124,7 @@ fn SetTrie.remove_set(edit self, set: [T]) -> V? {
   claim (old @root).answers(set, result) and @root.is_after_remove(old @root, set)
 
   removed = @root.remove(set)
+  proof only_one_key_counts(old @root, @root, set)
   if removed is not none { @size -= 1 }
   removed
 }

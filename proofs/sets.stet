@@ -47,3 +47,27 @@ pub proof fn prefix_is_subset<T: Ordered>(a: [T], b: [T]) {
 
   prove every i in 0..a.size { b[i] == a[i] }
 }
+
+pub proof fn sizes_differ_by_one_element<T: Ordered>(a: [T], b: [T], element: T) {
+  require is_set(a), is_set(b)
+  require every other in a { other == element or b.has(other) }
+  require every other in b { other == element or a.has(other) }
+  claim a.size - Int(a.has(element)) == b.size - Int(b.has(element))
+
+  spec a_rest = without_element(a, element)
+  spec b_rest = without_element(b, element)
+  subset_is_no_larger(a_rest, b_rest)
+  subset_is_no_larger(b_rest, a_rest)
+}
+
+spec fn without_element<T: Ordered>(set: [T], element: T) -> [T] {
+  opaque
+
+  require is_set(set)
+  claim is_set(result) and result.size == set.size - Int(set.has(element))
+  claim every other in result { other != element and set.has(other) }
+  claim every other in set { other == element or result.has(other) }
+
+  at = set.find_where(other => other == element) else return set
+  set.without(at)
+}

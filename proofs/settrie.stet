@@ -93,9 +93,7 @@ proof fn minimal_keys_of_branch<T: Ordered + Copy + Owned, V>(
   )
 }
 
-spec fn SetTrie.holds_key(self, key: [T]) -> Bool {
-  any entry: Entry<T, V> { @root.holds(entry) and entry.key == key }
-}
+spec fn SetTrie.holds_key(self, key: [T]) -> Bool { has_key(@root, key) }
 
 spec fn SetTrie.has_none_within(self, key: [T]) -> Bool {
   every entry: Entry<T, V> {
@@ -113,4 +111,45 @@ spec fn is_partly_struck_out<T: Ordered + Copy + Owned, V>(
       or (standing.has_none_within(entry.key)
         and any other in entries { is_proper_subset(entry.key, other.key) })
   }
+}
+
+spec fn has_key<T: Ordered + Copy + Owned, V>(node: Node<T, V>, key: [T]) -> Bool {
+  any entry: Entry<T, V> { node.holds(entry) and entry.key == key }
+}
+
+spec fn keys_in<T: Ordered + Copy + Owned, V>(node: Node<T, V>) -> [[T]] {
+  opaque
+
+  require node.is_ordered()
+  claim is_set(result) and result.size == search.entries_in(node).size
+  claim every key in result { has_key(node, key) }
+  claim every entry: Entry<T, V> {
+    if node.holds(entry) { result.has(entry.key) }
+  }
+
+  proof search.entries_ascend(node)
+  proof search.entries_are_held(node)
+
+  keys = search.entries_in(node).map(entry => entry.key)
+  prove every entry: Entry<T, V> {
+    if node.holds(entry) { keys[search.position_in(node, entry)] == entry.key }
+  }
+
+  keys
+}
+
+proof fn only_one_key_counts<T: Ordered + Copy + Owned, V>(
+  before: Node<T, V>,
+  after: Node<T, V>,
+  key: [T],
+) {
+  require before.is_ordered(), after.is_ordered()
+  require every entry: Entry<T, V> {
+    entry.key == key or before.holds(entry) == after.holds(entry)
+  }
+
+  claim search.entries_in(before).size - Int(has_key(before, key))
+    == search.entries_in(after).size - Int(has_key(after, key))
+
+  sets.sizes_differ_by_one_element(keys_in(before), keys_in(after), key)
 }
