@@ -6,6 +6,9 @@
 // A node may need a million branches, and one list of them would be too slow to edit. So, as in a
 // B-tree, a list that grows too long is divided among *groups*. A group is a node that has the same
 // path as its parent, and no value.
+//
+// Keep the methods `internal`. If one with a `proved require` were `pub`, a program that imports
+// the package would have to redo these proofs for its own types, and for floats they'd fail.
 
 part proofs/trie
 
@@ -38,7 +41,7 @@ pub type Branch<T: Ordered + Copy + Owned, V> {
   pub readonly node: Node<T, V>,
 }
 
-pub fn Node.root() -> Node<T, V> { Node.fork([], []) }
+internal fn Node.root() -> Node<T, V> { Node.fork([], []) }
 
 fn Node.leaf(take key: List<T>, take value: V, bits: u64) -> Node<T, V> {
   summary = Summary.of_key(key.size, bits)
@@ -70,7 +73,7 @@ fn Node.summarize(edit self) {
 }
 
 // Works out every summary afresh, for new buckets.
-pub fn Node.summarize_all(edit self, buckets: Buckets<T>) {
+internal fn Node.summarize_all(edit self, buckets: Buckets<T>) {
   proved require @is_ordered()
   claim @is_ordered() and @path == old @path and identical(@value, old @value)
   claim @branches.size == old @branches.size and @has_same_entries(old self)
@@ -89,7 +92,7 @@ pub fn Node.summarize_all(edit self, buckets: Buckets<T>) {
 }
 
 // Returns the position of the only branch that could hold keys that go on with this element.
-pub fn Node.find_branch(self, element: T) -> Size {
+internal fn Node.find_branch(self, element: T) -> Size {
   claim result <= @branches.size
   claim if @is_ordered() {
     every at, branch in @branches { (branch.label < element) == (at < result) }
@@ -98,9 +101,9 @@ pub fn Node.find_branch(self, element: T) -> Size {
   @branches.partition_point(branch => branch.label < element)
 }
 
-pub fn Node.has_group_at(self, at: Size) -> Bool { @branches[at].node.path.size == @path.size }
+internal fn Node.has_group_at(self, at: Size) -> Bool { @branches[at].node.path.size == @path.size }
 
-pub fn Node.get(self, key: [T]) -> read V? {
+internal fn Node.get(self, key: [T]) -> read V? {
   from self
 
   proved require @is_ordered()
@@ -123,7 +126,7 @@ pub fn Node.get(self, key: [T]) -> read V? {
 }
 
 // Stores a value under a key, and returns the one it replaces. This node has to be the root.
-pub fn Node.put(
+internal fn Node.put(
   edit self,
   take key: List<T>,
   take value: V,
@@ -308,7 +311,7 @@ fn Node.fork_at(edit self, depth: Size) {
 }
 
 // Removes a key that starts with this node's path, and returns its value.
-pub fn Node.remove(edit self, key: [T]) -> V? {
+internal fn Node.remove(edit self, key: [T]) -> V? {
   proved require @is_ordered() and key.starts_with(@path)
   claim @is_ordered() and @path == old @path and (@value is none or old @value is not none)
   claim (old self).answers(key, result) and @is_after_remove(old self, key)
