@@ -27,19 +27,21 @@ pub fn count_up_to<T: Ordered>(set: [T], limit: T) -> Size {
 
 // These definitions are for claims, and are never compiled.
 
-pub spec fn is_set<T: Ordered>(elements: [T]) -> Bool {
+pub spec fn is_set<T: Exact + Ordered>(elements: [T]) -> Bool {
   every j in 0..elements.size {
     every i in 0..j { elements[i] < elements[j] }
   }
 }
 
 // These three take any lists, in any order and with any repeats.
-pub spec fn is_subset<T: Ordered>(a: [T], b: [T]) -> Bool {
+pub spec fn is_subset<T: Exact + Ordered>(a: [T], b: [T]) -> Bool {
   every element in a { b.has(element) }
 }
 
-pub spec fn is_same_set<T: Ordered>(a: [T], b: [T]) -> Bool { is_subset(a, b) and is_subset(b, a) }
+pub spec fn is_same_set<T: Exact + Ordered>(a: [T], b: [T]) -> Bool {
+  is_subset(a, b) and is_subset(b, a)
+}
 
-pub spec fn is_proper_subset<T: Ordered>(a: [T], b: [T]) -> Bool {
+pub spec fn is_proper_subset<T: Exact + Ordered>(a: [T], b: [T]) -> Bool {
   is_subset(a, b) and not is_subset(b, a)
 }

@@ -1,6 +1,6 @@
 part of sets
 
-pub proof fn subset_is_no_larger<T: Ordered>(a: [T], b: [T]) {
+pub proof fn subset_is_no_larger<T: Exact + Ordered>(a: [T], b: [T]) {
   require is_set(a), is_set(b), is_subset(a, b)
   claim a.size <= b.size
   claim if a.size == b.size { a == b }
@@ -18,7 +18,7 @@ pub proof fn subset_is_no_larger<T: Ordered>(a: [T], b: [T]) {
   }
 }
 
-pub proof fn same_sets_are_equal<T: Ordered>(a: [T], b: [T]) {
+pub proof fn same_sets_are_equal<T: Exact + Ordered>(a: [T], b: [T]) {
   about is_set(a), is_set(b)
   claim if is_set(a) and is_set(b) and is_same_set(a, b) { a == b }
 
@@ -28,12 +28,12 @@ pub proof fn same_sets_are_equal<T: Ordered>(a: [T], b: [T]) {
   }
 }
 
-pub proof fn first_difference_decides<T: Ordered>(a: [T], b: [T], at: Int) {
+pub proof fn first_difference_decides<T: Exact + Ordered>(a: [T], b: [T], at: Int) {
   require 0 <= at <= a.size, at < b.size, a[..at] == b[..at], at == a.size or a[at] < b[at]
   claim a < b
 }
 
-pub proof fn proper_subset_is_smaller<T: Ordered>(a: [T], b: [T]) {
+pub proof fn proper_subset_is_smaller<T: Exact + Ordered>(a: [T], b: [T]) {
   require is_set(a), is_set(b)
   claim is_proper_subset(a, b) == (is_subset(a, b) and a.size < b.size)
 
@@ -48,7 +48,7 @@ pub proof fn prefix_is_subset<T: Ordered>(a: [T], b: [T]) {
   prove every i in 0..a.size { b[i] == a[i] }
 }
 
-pub proof fn sizes_differ_by_one_element<T: Ordered>(a: [T], b: [T], element: T) {
+pub proof fn sizes_differ_by_one_element<T: Exact + Ordered>(a: [T], b: [T], element: T) {
   require is_set(a), is_set(b)
   require every other in a { other == element or b.has(other) }
   require every other in b { other == element or a.has(other) }
@@ -60,7 +60,7 @@ pub proof fn sizes_differ_by_one_element<T: Ordered>(a: [T], b: [T], element: T)
   subset_is_no_larger(b_rest, a_rest)
 }
 
-spec fn without_element<T: Ordered>(set: [T], element: T) -> [T] {
+spec fn without_element<T: Exact + Ordered>(set: [T], element: T) -> [T] {
   opaque
 
   require is_set(set)
