@@ -7,6 +7,9 @@
 // B-tree, a list that grows too long is divided among *groups*. A group is a node that has the same
 // path as its parent, and no value.
 //
+// Edits recurse once for each level of the trie. That needs no limit, since each node holds its
+// whole path, so a trie that's deep enough to fill a native stack would hold billions of elements.
+//
 // Keep the methods `internal`. If one with a `proved require` were `pub`, a program that imports
 // the package would have to redo these proofs for its own types, and for floats they'd fail.
 
@@ -84,6 +87,7 @@ internal fn Node.summarize_all(edit self, buckets: Buckets<T>) {
     invariant @branches.size == old @branches.size and @has_same_entries(old self)
     invariant every i in 0..at { @branches[i].node.is_summarized(buckets) }
 
+    // allow(may-not-terminate): each call goes one level down the trie.
     @branches[at].node.summarize_all(buckets)
   }
 
@@ -175,6 +179,8 @@ fn Node.put_within(edit self, take key: List<T>, take value: V, bits: u64, width
 
   spec before = self
   spec entry = Entry { key, value }
+
+  // allow(may-not-terminate): each call goes one level down the trie.
   replaced = @branches[at].put(depth, key, value, bits, width)
   @summary = summary
   proof put_in_branch_is_put(before, self, at, entry)
@@ -334,7 +340,6 @@ fn Node.remove_from_branch(edit self, key: [T]) -> V? {
   at = @find_branch(key[depth])
   proof key_is_in_its_branch(self, key, at)
   if at == @branches.size { return none }
-  spec before = self
   edit child = @branches[at].node
   proof keys_start_with_path(child)
   if not key[depth..].starts_with(child.path[depth..]) { return none }
