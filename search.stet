@@ -114,7 +114,6 @@ fn follow_for_subsets<T: Ordered>(path: [T], depth: Size, query: [T], start: Siz
 
   var used = start
   for at in depth..path.size {
-    invariant used <= query.size and is_subset(path[..at], query)
     invariant if at == depth { used == start } else { used > 0 and query[used - 1] == path[at - 1] }
 
     used += query[used..].partition_point(element => element < path[at])
@@ -137,6 +136,7 @@ fn follow_for_supersets<T: Ordered>(path: [T], depth: Size, query: [T], start: S
 
   var used = start
   for at in depth..path.size {
+    // The query's first `used` elements are in the path, and the next can only come later.
     invariant has_found(path, at, query, used)
 
     if used == query.size { break }
@@ -165,12 +165,11 @@ fn schedule_for_subsets<T: Ordered + Copy + Owned, V>(
   depth = node.path.size
   var end = query.size  // The elements from here on are too large for the branches that are left.
   for at in reverse 0..node.branches.size {
+    // What's been scheduled finds just the matches in the branches that are done.
     invariant question.has_scheduled(node, at, old pending, pending)
-    invariant end <= query.size
     invariant every i in 0..at { end == query.size or node.branches[i].label < query[end] }
 
     branch = node.branches[at]
-    proof branch_comes_first(node, at, question)
     if not question.may_match(branch.node) { continue }
     if end > used and branch.label < query[end - 1] {
       end = count_up_to(query[..end], branch.label)
@@ -221,7 +220,6 @@ fn schedule_for_supersets<T: Ordered + Copy + Owned, V>(
     invariant question.has_scheduled(node, at, old pending, pending)
 
     child = node.branches[at].node
-    proof branch_comes_first(node, at, question)
     if question.may_match(child) {
       schedule(Visit { node: child, depth: node.path.size, used }, edit pending)
     }

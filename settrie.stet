@@ -132,7 +132,6 @@ fn SetTrie.remove_set(edit self, set: [T]) -> V? {
 pub fn SetTrie.entries(self) -> Search<T, V> {
   claim identical(result.remaining(), @contents())
 
-  proof filter_all(@contents(), entry => search.is_match(entry.key, :supersets, []))
   Search.new(@root, @buckets, :supersets, [])
 }
 
@@ -205,7 +204,6 @@ fn SetTrie.add_minimal(self, node: Node<T, V>, edit found: List<Entry<T, V>>) {
       old found + @minimal_among(search.entries_in(node)),
     )
 
-    proof minimal_keys_of_branch(self, node, at)
     @add_minimal(branch.node, edit found)
   }
 }

@@ -24,11 +24,7 @@ pub fn Buckets.bits(self, set: [T]) -> u64 {
   claim result == @bits_of(set)
 
   var bits: u64 = 0
-  for at, element in set {
-    invariant bits == @bits_of(set[..at])
-
-    bits |= @bit(element)
-  }
+  for element in set { bits |= @bit(element) }
 
   bits
 }

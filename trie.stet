@@ -60,11 +60,7 @@ fn summary_of<T: Ordered + Copy + Owned, V>(branches: [Branch<T, V>]) -> Summary
   claim every branch in branches { result.includes(branch.node.summary) }
 
   var summary = Summary.empty()
-  for at, branch in branches {
-    invariant every i in 0..at { summary.includes(branches[i].node.summary) }
-
-    summary = summary.merged(branch.node.summary)
-  }
+  for branch in branches { summary = summary.merged(branch.node.summary) }
 
   summary
 }
@@ -83,8 +79,6 @@ internal fn Node.summarize_all(edit self, buckets: Buckets<T>) {
   claim @is_summarized(buckets)
 
   for at in 0..@branches.size {
-    invariant @is_ordered() and @path == old @path and identical(@value, old @value)
-    invariant @branches.size == old @branches.size and @has_same_entries(old self)
     invariant every i in 0..at { @branches[i].node.is_summarized(buckets) }
 
     // allow(may-not-terminate): each call goes one level down the trie.
@@ -122,7 +116,6 @@ internal fn Node.get(self, key: [T]) -> read V? {
     }
 
     at = node.find_branch(key[node.path.size])
-    proof key_is_in_its_branch(node, key, at)
     node = (try node.branches.get(at)).node
   }
 
@@ -171,7 +164,6 @@ fn Node.put_within(edit self, take key: List<T>, take value: V, bits: u64, width
   }
 
   at = @choose_branch(key[depth])
-  proof key_is_in_its_branch(self, key, at)
   if at == @branches.size or not (@has_group_at(at) or @branches[at].label == key[depth]) {
     @add_leaf(at, key, value, bits)
     return none
@@ -216,7 +208,6 @@ fn Node.add_leaf(edit self, at: Size, take key: List<T>, take value: V, bits: u6
     }
   }
 
-  proof key_is_in_its_branch(self, key, at)
   proof if at < @branches.size { keys_start_with_path(@branches[at].node) }
   @summary = @summary.merged(Summary.of_key(key.size, bits))
   label = key[@path.size]
@@ -263,12 +254,7 @@ fn Node.divide_branches(edit self) {
   label = @branches[@branches.size - 1].label
   group = Node.fork(@path, @branches.take())
   @branches.push(Branch { label, node: group })
-  prove every entry: Entry<T, V> {
-    @branches[0].node.holds(entry) == any branch in old @branches { branch.node.holds(entry) }
-  }
 
-  prove @branches[0].node.is_ordered()
-  prove @branches[0].fits_below(@path)
   @split_group(0)
 }
 
@@ -295,10 +281,9 @@ fn Node.split_group(edit self, at: Size) {
   prove every buckets: Buckets<T> {
     if before.is_summarized(buckets) { @is_summarized(buckets) }
   } by {
-    prove before.branches[at].node.is_summarized(buckets)
+    // Each half was summarized afresh, from branches that haven't changed.
     fork_is_summarized(@branches[at].node, buckets)
     fork_is_summarized(@branches[at + 1].node, buckets)
-    prove every branch in @branches { branch.node.is_summarized(buckets) }
   }
 }
 

@@ -162,19 +162,6 @@ proof fn has_no_matches<T: Ordered + Copy + Owned, V>(node: Node<T, V>, question
   claim question.matches_in(node).size == 0
 
   entries_are_held(node)
-  filter_none(entries_in(node), entry => is_match(entry.key, question.goal, question.query))
-}
-
-proof fn branch_comes_first<T: Ordered + Copy + Owned, V>(
-  node: Node<T, V>,
-  at: Int,
-  question: Question<T>,
-) {
-  require 0 <= at < node.branches.size
-  claim identical(
-    question.matches_from(node, at),
-    question.matches_in(node.branches[at].node) + question.matches_from(node, at + 1),
-  )
 }
 
 proof fn matches_from_is_a_filter<T: Ordered + Copy + Owned, V>(
@@ -189,14 +176,7 @@ proof fn matches_from_is_a_filter<T: Ordered + Copy + Owned, V>(
   )
   decreases node.branches.size - start
 
-  if start < node.branches.size {
-    matches_from_is_a_filter(node, start + 1, question)
-    filter_join(
-      entries_in(node.branches[start].node),
-      entries_from(node, start + 1),
-      entry => is_match(entry.key, question.goal, question.query),
-    )
-  }
+  if start < node.branches.size { matches_from_is_a_filter(node, start + 1, question) }
 }
 
 proof fn matches_are_own_or_below<T: Ordered + Copy + Owned, V>(
@@ -210,11 +190,6 @@ proof fn matches_are_own_or_below<T: Ordered + Copy + Owned, V>(
   )
 
   matches_from_is_a_filter(node, 0, question)
-  filter_join(
-    own_entry(node),
-    entries_from(node, 0),
-    entry => is_match(entry.key, question.goal, question.query),
-  )
 }
 
 proof fn branches_have_no_matches<T: Ordered + Copy + Owned, V>(
@@ -254,7 +229,6 @@ proof fn summary_rules_out<T: Ordered + Copy + Owned, V>(node: Node<T, V>, quest
     trie.keys_start_with_path(node)
     prove every entry: Entry<T, V> { not (node.holds(entry) and question.accepts(entry.key)) } by {
       prove node.summary.covers(entry.key.size, question.buckets.bits_of(entry.key))
-      unfold node.summary.covers(entry.key.size, question.buckets.bits_of(entry.key))
       if question.goal is :supersets {
         sets.subset_is_no_larger(question.query, entry.key)
         summaries.subset_has_no_more_bits(question.buckets, question.query, entry.key)
@@ -283,11 +257,6 @@ proof fn no_supersets_from<T: Ordered + Copy + Owned, V>(
   claim question.matches_from(node, end).size == 0
 
   trie.keys_start_with_path(node)
-  prove every i in end..node.branches.size {
-    every entry: Entry<T, V> {
-      not (node.branches[i].node.holds(entry) and entry.key.has(question.query[used]))
-    }
-  }
 
   branches_have_no_matches(node, end, node.branches.size, question)
 }
@@ -302,14 +271,6 @@ proof fn no_subsets_up_to<T: Ordered + Copy + Owned, V>(
   require Visit { node, depth: node.path.size, used }.is_valid(question)
   require used == question.query.size or node.branches[at].label < question.query[used]
   claim identical(question.matches_from(node, 0), question.matches_from(node, at + 1))
-
-  prove every i in 0..at + 1 {
-    every entry: Entry<T, V> {
-      if node.branches[i].node.holds(entry) {
-        entry.key.size > node.path.size and not question.query.has(entry.key[node.path.size])
-      }
-    }
-  }
 
   branches_have_no_matches(node, 0, at + 1, question)
 }
@@ -342,17 +303,8 @@ proof fn group_is_scheduled_for_subsets<T: Ordered + Copy + Owned, V>(
   }
 
   spec group = node.branches[at].node
-  prove every entry: Entry<T, V> {
-    if group.holds(entry) { is_past(entry.key, node.path.size, query, start) }
-  }
 
   if start == query.size or node.branches[at].label < query[start] {
-    prove every entry: Entry<T, V> {
-      if group.holds(entry) {
-        entry.key.size > node.path.size and not query.has(entry.key[node.path.size])
-      }
-    }
-
     has_no_matches(group, question)
   }
 }
@@ -387,10 +339,7 @@ proof fn branch_is_scheduled_for_subsets<T: Ordered + Copy + Owned, V>(
     }
   }
 
-  if query[end - 1] != branch.label {
-    prove not query.has(branch.label)
-    has_no_matches(branch.node, question)
-  }
+  if query[end - 1] != branch.label { has_no_matches(branch.node, question) }
 }
 
 // Returns where an entry that the node holds is among its entries.
@@ -426,29 +375,16 @@ pub spec fn keys_ascend<T: Ordered + Copy + Owned, V>(entries: [Entry<T, V>]) ->
   }
 }
 
-proof fn both_ascend<T: Ordered + Copy + Owned, V>(a: [Entry<T, V>], b: [Entry<T, V>]) {
-  require keys_ascend(a), keys_ascend(b)
-  require every first in a {
-    every second in b { first.key < second.key }
-  }
-
-  claim keys_ascend(a + b)
-}
-
 pub proof fn entries_ascend<T: Ordered + Copy + Owned, V>(node: Node<T, V>) {
   require node.is_ordered()
   claim keys_ascend(entries_in(node))
 
   entries_from_ascend(node, 0)
-  entries_from_are_held(node, 0)
   trie.keys_start_with_path(node)
   spec below = entries_from(node, 0)
   prove every i in 0..below.size { node.path < below[i].key } by {
     prove node.branches[branch_of(node, 0, i)].node.holds(below[i])
-    sets.first_difference_decides(node.path, below[i].key, node.path.size)
   }
-
-  both_ascend(own_entry(node), entries_from(node, 0))
 }
 
 proof fn entries_from_ascend<T: Ordered + Copy + Owned, V>(node: Node<T, V>, start: Int) {
@@ -460,17 +396,12 @@ proof fn entries_from_ascend<T: Ordered + Copy + Owned, V>(node: Node<T, V>, sta
     entries_ascend(branch.node)
     entries_from_ascend(node, start + 1)
     entries_are_held(branch.node)
-    entries_from_are_held(node, start + 1)
     trie.keys_start_with_path(node)
     spec first = entries_in(branch.node)
     spec rest = entries_from(node, start + 1)
     prove every i in 0..first.size, j in 0..rest.size { first[i].key < rest[j].key } by {
       prove node.branches[branch_of(node, start + 1, j)].node.holds(rest[j])
-      prove first[i].key[node.path.size] <= branch.label
       prove branch.label < rest[j].key[node.path.size]
-      sets.first_difference_decides(first[i].key, rest[j].key, node.path.size)
     }
-
-    both_ascend(entries_in(branch.node), entries_from(node, start + 1))
   }
 }

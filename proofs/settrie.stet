@@ -30,12 +30,6 @@ proof fn proper_subsets_are_smaller<T: Ordered + Copy + Owned, V>(map: SetTrie<T
   } by {
     sets.proper_subset_is_smaller(entry.key, set)
   }
-
-  filter_same(
-    map.contents(),
-    entry => search.is_match(entry.key, :proper_subsets, set),
-    entry => is_proper_subset(entry.key, set),
-  )
 }
 
 spec fn SetTrie.minimal_among(self, entries: [Entry<T, V>]) -> [Entry<T, V>] {
@@ -56,7 +50,6 @@ proof fn minimal_keys_of_node<T: Ordered + Copy + Owned, V>(map: SetTrie<T, V>, 
   )
 
   spec below = search.entries_from(node, 0)
-  filter_join(search.own_entry(node), below, entry => map.is_minimal(entry.key))
   if node.value is not none or not map.is_minimal(node.path) {
     trie.keys_start_with_path(node)
     contents_are_held(map)
@@ -64,7 +57,6 @@ proof fn minimal_keys_of_node<T: Ordered + Copy + Owned, V>(map: SetTrie<T, V>, 
     prove any other in map.contents() { is_subset(other.key, node.path) }
     prove every i in 0..below.size { not map.is_minimal(below[i].key) } by {
       prove node.branches[search.branch_of(node, 0, i)].node.holds(below[i])
-      prove node.holds(below[i])
       sets.prefix_is_subset(node.path, below[i].key)
       sets.proper_subset_is_smaller(node.path, below[i].key)
       prove is_proper_subset(node.path, below[i].key)
@@ -72,25 +64,6 @@ proof fn minimal_keys_of_node<T: Ordered + Copy + Owned, V>(map: SetTrie<T, V>, 
 
     filter_none(below, entry => map.is_minimal(entry.key))
   }
-}
-
-proof fn minimal_keys_of_branch<T: Ordered + Copy + Owned, V>(
-  map: SetTrie<T, V>,
-  node: Node<T, V>,
-  at: Int,
-) {
-  require 0 <= at < node.branches.size
-  claim identical(
-    map.minimal_among(search.entries_from(node, at)),
-    map.minimal_among(search.entries_in(node.branches[at].node))
-      + map.minimal_among(search.entries_from(node, at + 1)),
-  )
-
-  filter_join(
-    search.entries_in(node.branches[at].node),
-    search.entries_from(node, at + 1),
-    entry => map.is_minimal(entry.key),
-  )
 }
 
 spec fn SetTrie.holds_key(self, key: [T]) -> Bool { has_key(@root, key) }

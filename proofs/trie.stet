@@ -50,15 +50,6 @@ proof fn put_in_branch_is_put<T: Ordered + Copy + Owned, V>(
   require after.branches[at].label == before.branches[at].label
   require after.branches[at].node.is_after_put(before.branches[at].node, added)
   claim after.is_ordered() and after.is_after_put(before, added)
-
-  prove every i in 0..at {
-    after.branches[at].is_above(after.branches[i].label, after.path.size)
-  }
-
-  prove after.is_ordered()
-
-  key_is_in_its_branch(before, added.key, at)
-  key_is_in_its_branch(after, added.key, at)
 }
 
 // Whether two groups have what one had, and are in order.
@@ -95,14 +86,6 @@ proof fn halves_are_ordered<T: Ordered + Copy + Owned, V>(
     second.label == whole.label
   claim are_halves(path, whole, first, second)
 
-  prove every entry: Entry<T, V> {
-    whole.node.holds(entry) == (first.node.holds(entry) or second.node.holds(entry))
-  }
-
-  prove first.node.is_ordered()
-  prove second.node.is_ordered()
-  prove first.fits_below(path)
-  prove second.fits_below(path)
   prove second.node.first_entry() is some(entry)
     and first.label < entry.key[path.size] <= second.label
 }
@@ -126,17 +109,6 @@ proof fn split_keeps_order<T: Ordered + Copy + Owned, V>(
 
   prove after.branches[at].node.first_entry() is some(entry)
     and after.branches[at].node.holds(entry)
-  prove every i in 0..at {
-    after.branches[at].is_above(after.branches[i].label, after.path.size)
-  }
-
-  prove every i in 0..at {
-    after.branches[at + 1].is_above(after.branches[i].label, after.path.size)
-  }
-
-  prove every i in at + 1..before.branches.size {
-    identical(after.branches[i + 1], before.branches[i])
-  }
 }
 
 proof fn fork_is_summarized<T: Ordered + Copy + Owned, V>(node: Node<T, V>, buckets: Buckets<T>) {
