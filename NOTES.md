@@ -14,3 +14,6 @@
    key never changes another.
 5. The order and repetition of the elements in a key or a query make no difference.
 6. A search doesn't go into branches that can't qualify, and I can stop it at its first match.
+
+## Other rules
+- 0.0 and -0.0 are the same element, since they're equal. A key that's given back may have either.
