@@ -125,3 +125,34 @@ test "no other key contains a maximal key" {
   expect keys_of(map.maximal()) == [[1, 2, 3], [1, 3, 4], [5]]
   expect keys_of(map_of([[]]).maximal()) == [[]] and map_of([]).maximal().is_empty()
 }
+
+// The proofs are checked for Ints, so this carries their answers over to other kinds of element.
+test "texts and floats get the answers that Ints in the same order do" (
+  keys: List<List<u8>>,
+  query: List<u8>,
+) {
+  var ints = SetTrie<Int, Int>.new()
+  var texts = SetTrie<Text, Int>.new()
+  var floats = SetTrie<F64, Int>.new()
+  for value, key in keys {
+    ints.put(digits(key), value)
+    texts.put(digits(key).map(n => "{n}"), value)
+    floats.put(digits(key).map(n => F64(n) / 4.0), value)
+  }
+
+  expected = answers(ints, digits(query))
+  expect answers(texts, digits(query).map(n => "{n}")) == expected
+  expect answers(floats, digits(query).map(n => F64(n) / 4.0)) == expected
+}
+
+fn digits(bytes: [u8]) -> List<Int> { bytes.map(byte => Int(byte) % 6) }
+
+fn answers<T: Ordered + Copy + Owned>(map: SetTrie<T, Int>, query: [T]) -> List<List<Int>> {
+  found = [
+    map.subsets_of(query).list(),
+    map.supersets_of(query).list(),
+    map.minimal(),
+    map.maximal(),
+  ]
+  found.map(entries => entries.map(entry => Int(entry.value)))
+}
