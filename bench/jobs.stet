@@ -1,0 +1,154 @@
+// Times three jobs: a recipe finder, a solver's store of conflicts, and a dense family of keys.
+// Name one of them (recipes, solver or dense) to run it alone, as when measuring memory.
+//
+// Each line ends with a checksum of the answers and their order, to compare between builds.
+import random
+import ../settrie { Entry, SetTrie }
+
+fn timed(label: Str, work: fn() -> u64) {
+  start = Clock.monotonic()
+  checksum = work()
+  elapsed = (Clock.monotonic() - start).float_seconds() * 1000.0
+  Console.print("  {label.pad_end(24)}{elapsed.to_fixed(1).pad_start(9)} ms  ({checksum})")
+}
+
+fn with_entry<T>(checksum: u64, entry: Entry<T, Int>) -> u64 {
+  checksum *% 31 +% u64(entry.value + entry.key.size)
+}
+
+fn checksum_of<T>(entries: [Entry<T, Int>]) -> u64 {
+  var checksum: u64 = 0
+  for entry in entries { checksum = with_entry(checksum, entry) }
+  checksum
+}
+
+// Draws numbers below a limit, where the nth most common has a chance in proportion to 1/n.
+type Skewed { totals: List<F64>, numbers: List<Int> }
+
+fn Skewed.new(edit rng: random.Rng, limit: Size) -> Skewed {
+  var totals = List<F64>(), total = 0.0, numbers = List.filled_by(limit, n => n)
+  for n in 1..=limit {
+    total += 1.0 / F64(n)
+    totals.push(total)
+  }
+
+  rng.shuffle(edit numbers)
+  Skewed { totals, numbers }
+}
+
+fn Skewed.draw(self, edit rng: random.Rng) -> Int {
+  point = rng.float() * @totals[@totals.size - 1]
+  @numbers[@totals.partition_point(total => total < point)]
+}
+
+// Each set has from `least` to `most` different elements, in the order that they were drawn.
+fn sets<T: Key + Copy + Owned>(
+  edit rng: random.Rng,
+  count: Size,
+  least: Size,
+  most: Size,
+  draw: fn(edit random.Rng) -> T,
+) -> List<List<T>> {
+  List.filled_by(count, _ => {
+    size = least + rng.below(most - least + 1)
+    var set = Set<T>()
+    while set.size < size { set.add(draw(edit rng)) }
+    set.keys()
+  })
+}
+
+fn random_names(edit rng: random.Rng, count: Size) -> List<Text> {
+  var names = Set<Text>()
+  while names.size < count {
+    var name = ""
+    for _ in 0..4 + rng.below(14) { name.push_char(Char(u8(97 + rng.below(26)))) }
+    names.add(name)
+  }
+
+  names.keys()
+}
+
+fn store<T: Ordered + Copy + Owned>(edit map: SetTrie<T, Int>, keys: [List<T>]) {
+  timed("put each key", () => {
+    for value, key in keys { map.put(key, value) }
+    u64(map.size)
+  })
+}
+
+fn search<T: Ordered + Copy + Owned>(map: SetTrie<T, Int>, large: [List<T>], small: [List<T>]) {
+  timed("subset searches", () => {
+    var checksum: u64 = 0
+    for query in large {
+      for entry in map.subsets_of(query) { checksum = with_entry(checksum, entry) }
+    }
+
+    checksum
+  })
+
+  timed("superset searches", () => {
+    var checksum: u64 = 0
+    for query in small {
+      for entry in map.supersets_of(query) { checksum = with_entry(checksum, entry) }
+    }
+
+    checksum
+  })
+
+  timed("minimal keys", () => checksum_of(map.minimal()))
+  timed("maximal keys", () => checksum_of(map.maximal()))
+}
+
+fn find_recipes() {
+  Console.print("300,000 recipes of 4 to 14 ingredients, out of 5,000")
+  var rng = random.new(1)
+  names = random_names(edit rng, 5000)
+  skewed = Skewed.new(edit rng, names.size)
+  keys = sets(edit rng, 300_000, 4, 14, (edit from) => copy names[skewed.draw(edit from)])
+  pantries = sets(edit rng, 1000, 30, 150, (edit from) => copy names[skewed.draw(edit from)])
+  leftovers = sets(edit rng, 1000, 1, 3, (edit from) => copy names[skewed.draw(edit from)])
+
+  var map = SetTrie<Text, Int>.new()
+  store(edit map, keys)
+  timed("get each key", () => u64(keys.sum(key => map.get(key) else 0)))
+  search(map, pantries, leftovers)
+  timed("remove each key", () => u64(keys.sum(key => map.remove(key) else 0)))
+}
+
+fn learn_conflicts() {
+  Console.print("100,000 conflicts of 3 to 20 integers, out of 2,000")
+  var rng = random.new(2)
+  skewed = Skewed.new(edit rng, 2000)
+  conflicts = sets(edit rng, 100_000, 3, 20, (edit from) => {
+    if from.chance(0.5) { from.below(2000) } else { skewed.draw(edit from) }
+  })
+
+  var map = SetTrie<Int, Int>.new()
+  timed("learn each conflict", () => {
+    for value, conflict in conflicts {
+      if map.has_subset_of(conflict) { continue }
+      for key in map.supersets_of(conflict).map(entry => entry.key.list()) { map.remove(key) }
+      map.put(conflict, value)
+    }
+
+    u64(map.size)
+  })
+}
+
+fn search_dense_family() {
+  Console.print("200,000 keys of 10 to 30 integers, out of 40")
+  var rng = random.new(3)
+  keys = sets(edit rng, 200_000, 10, 30, (edit from) => from.below(40))
+  large = sets(edit rng, 2000, 20, 30, (edit from) => from.below(40))
+  small = sets(edit rng, 2000, 10, 20, (edit from) => from.below(40))
+
+  var map = SetTrie<Int, Int>.new()
+  store(edit map, keys)
+  search(map, large, small)
+}
+
+fn main() {
+  jobs = Env.args()
+  if jobs.is_empty() or jobs.any(job => job == "recipes") { find_recipes() }
+  if jobs.is_empty() or jobs.any(job => job == "solver") { learn_conflicts() }
+  if jobs.is_empty() or jobs.any(job => job == "dense") { search_dense_family() }
+}
