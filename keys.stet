@@ -1,0 +1,75 @@
+// Keys as the trie sees them: runs of ids, each with a signature that rules out most comparisons.
+
+import ./dictionary { Id }
+
+// A key's place in a list that holds every key, end to end. Its elements are in ascending order.
+pub data Span { start: Size, size: Size }
+
+// Stands for the element after a key's last. It comes before every real one.
+pub const end = -1
+
+// A list of ids. They take two bytes each, until there's one that needs more.
+pub type Ids { narrow: List<u16> = [], wide: List<Id> = [] }
+
+pub fn Ids.new() -> Ids { Ids {} }
+
+pub fn Ids.size(self) -> Size { @narrow.size + @wide.size }
+
+pub inline fn Ids.at(self, at: Int) -> Id {
+  if @wide.is_empty() { @narrow[at] } else { @wide[at] }
+}
+
+// Returns the id that comes after a key's first `depth`, or `end`.
+pub inline fn Ids.after(self, key: Span, depth: Int) -> Int {
+  if depth < key.size { @at(key.start + depth) } else { end }
+}
+
+pub inline fn Ids.each(self, key: Span, visit: fn(Id)) {
+  if @wide.is_empty() {
+    for id in @narrow[key.start..key.start + key.size] { visit(id) }
+  } else {
+    for id in @wide[key.start..key.start + key.size] { visit(id) }
+  }
+}
+
+pub fn Ids.add(edit self, key: [Int]) -> Span {
+  span = Span { start: @size(), size: key.size }
+  if @wide.is_empty() and key.all(id => id <= u16.max_value()) {
+    for id in key { @narrow.push(u16(id)) }
+  } else {
+    for id in @narrow.take() { @wide.push(id) }
+    for id in key { @wide.push(id) }
+  }
+
+  span
+}
+
+// Ids below this are *common*, and the rest are *rare*. Any numbering gives the right answers, but
+// searches are fastest if the elements that most keys have come first.
+pub const common_count = 64
+
+pub data Signature {
+  common: u64,  // A bit for each common id.
+  rare: u64,    // A few bits for each rare id, which other ids share.
+  rarest: Int,  // The largest id, or `end` if there's none.
+}
+
+pub fn Signature.of(ids: [Int]) -> Signature {
+  var common: u64 = 0, rare: u64 = 0, rarest = end
+  for id in ids {
+    hash = u64.wrap(id) *% 0x9e37_79b9_7f4a_7c15
+    hashed = bit(hash >> 58) | bit(hash >> 52) | bit(hash >> 46)
+    common |= u64(id < common_count) << (id & 63)
+    rare |= hashed *% u64(id >= common_count)
+    rarest = max(rarest, id)
+  }
+
+  Signature { common, rare, rarest }
+}
+
+inline fn bit(hash: u64) -> u64 { u64(1) << Int(hash & 63) }
+
+// Returns an id in two bytes. `end` is 0, and every id from 65,534 on is `crowded`.
+pub inline fn short_id(id: Int) -> u16 { u16(min(id + 1, crowded)) }
+
+pub const crowded = 0xffff
