@@ -3,6 +3,8 @@
 // Elements can be ordered but not hashed, so they're found by binary search. The sorted ids are
 // kept in pages, so that a new one moves only those in its own page.
 
+import ./sets { can_order }
+
 const page_capacity = 64
 const rank_limit = 1 << 62
 const largest_rank_step = 1 << 32
@@ -79,6 +81,16 @@ pub fn Dictionary.add(edit self, element: T) -> ignorable Id {
   @pages[page].size += 1
   if size + 1 == page_capacity { @split(page) }
   id
+}
+
+// Returns a dictionary of just the elements that are used, with the most used first. Beside it is
+// each old id's new one, or `unknown`.
+pub fn Dictionary.renumbered(self, uses: [Int]) -> (Dictionary<T>, List<Int>) {
+  var used = List.filled_by(uses.size, id => id).into_filtered(id => uses[id] > 0)
+  used.sort_by_int(id => -uses[id])
+  var dictionary = Dictionary<T>.new(), new_ids = List.filled(uses.size, unknown)
+  for id in used { new_ids[id] = dictionary.add(@elements[id]) }
+  (dictionary, new_ids)
 }
 
 fn Dictionary.ids_in(self, page: Size) -> [Id] {
@@ -189,4 +201,32 @@ simd fn sort_few(edit ids: List<Int>, all_ranks: [Int]) {
     id = placed[places_taken.trailing_zeros()]
     places_taken &= places_taken - 1
   }
+}
+
+// This definition is for claims, and is never compiled.
+
+// The pages list every id once, in ascending order of both element and rank.
+pub spec fn Dictionary.is_valid(self) -> Bool {
+  if @slots.size != @pages.size * page_capacity or @ranks.size != @elements.size { return false }
+  if @bounds.size != max(@pages.size - 1, 0) or not can_order(@elements) { return false }
+
+  var ids = List<Id>()
+  for at, page in @pages {
+    if page.start % page_capacity != 0 or page.start >= @slots.size { return false }
+    if not 0 < page.size < page_capacity { return false }
+    slots = @slots[page.start..page.start + page_capacity]
+    last = slots[page.size - 1]
+    if slots.any(id => id >= @elements.size) or slots[page.size..].any(id => id != last) {
+      return false
+    }
+
+    if at < @bounds.size and @bounds[at] != @elements[last] { return false }
+    ids = ids + slots[..page.size]
+  }
+
+  ids.size == @elements.size
+    and (every rank in @ranks { 0 < rank < rank_limit })
+    and every i in 1..ids.size {
+      @elements[ids[i - 1]] < @elements[ids[i]] and @ranks[ids[i - 1]] < @ranks[ids[i]]
+    }
 }

@@ -8,6 +8,11 @@ pub data Span { start: Size, size: Size }
 // Stands for the element after a key's last. It comes before every real one.
 pub const end = -1
 
+// Returns the dictionary's rank for an id, or 0 for `end`.
+pub inline fn rank_of(label: Int, ranks: [Int]) -> Int {
+  if label == end { 0 } else { ranks[label] }
+}
+
 // A list of ids. They take two bytes each, until there's one that needs more.
 pub type Ids { narrow: List<u16> = [], wide: List<Id> = [] }
 
@@ -73,3 +78,11 @@ inline fn bit(hash: u64) -> u64 { u64(1) << Int(hash & 63) }
 pub inline fn short_id(id: Int) -> u16 { u16(min(id + 1, crowded)) }
 
 pub const crowded = 0xffff
+
+// These definitions are for claims, and are never compiled.
+
+pub spec fn Ids.is_valid(self) -> Bool { @narrow.size == 0 or @wide.size == 0 }
+
+pub spec fn Ids.of(self, key: Span) -> [Int] {
+  List.filled_by(key.size, depth => @after(key, depth))
+}

@@ -65,7 +65,7 @@ pub inline fn Leaf.find(
 }
 
 // A binary search of a range that isn't empty, and whose passing numbers come first.
-inline fn first_where_not(low: Int, high: Int, passes: fn(Int) -> Bool) -> Int {
+pub inline fn first_where_not(low: Int, high: Int, passes: fn(Int) -> Bool) -> Int {
   var at = low, span = high - low
   while span > 1 {
     half = span / 2
@@ -129,6 +129,19 @@ pub fn Leaf.descend(edit self, ids: Ids) {
   for at, row in @rows { @heads[at] = head_of(row.key, @depth, ids) }
 }
 
+pub fn Leaf.into_rows(take self) -> List<Row<V>> { take @rows }
+
+// Starts to load the signatures that a search tests first.
+pub inline fn Leaf.prefetch(self, is_for_subsets: Bool, query: Signature) {
+  if query.rare == 0 {
+    for row in 0..40 by 8 { @common.prefetch(row) }
+  } else if is_for_subsets {
+    for row in 0..capacity by 32 { @rarest.prefetch(row) }
+  } else {
+    for row in 0..40 by 8 { @rare.prefetch(row) }
+  }
+}
+
 // Returns the rows whose signatures have every bit of the query's.
 pub simd fn Leaf.rows_that_may_hold(self, query: Signature) -> u64 {
   if query.rare == 0 { return @rows_where(row => query.common & ~@common[row] == 0) }
@@ -159,4 +172,21 @@ inline fn Leaf.rows_where(self, passes: fn(Int) -> Bool) -> u64 {
   }
 
   if @rows.size == capacity { rows } else { rows & ((u64(1) << @rows.size) - 1) }
+}
+
+// These definitions are for claims, and are never compiled.
+
+// Each row's head and signature are those of its key.
+pub spec fn Leaf.is_summarized(self, ids: Ids) -> Bool {
+  @rows.size <= capacity and every at, row in @rows {
+    row.key.start + row.key.size <= ids.size()
+      and @heads[at] == head_of(row.key, @depth, ids)
+      and @has_signature(at, Signature.of(ids.of(row.key)))
+  }
+}
+
+spec fn Leaf.has_signature(self, at: Int, signature: Signature) -> Bool {
+  @common[at] == signature.common
+    and @rare[at] == signature.rare
+    and @rarest[at] == short_id(signature.rarest)
 }

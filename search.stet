@@ -1,290 +1,256 @@
 // Walks the trie in ascending order of key, leaving out the branches that can't hold a match.
 
-part proofs/search
+import masks
+import ./dictionary { Dictionary, Id, unknown }
+import ./keys { Ids, Signature, Span, crowded, rank_of, short_id }
+import ./leaf { Leaf, Row, first_where_not }
+import ./sets { is_subset }
+import ./trie { Fork, Node, Trie, root }
 
-import ./sets { count_up_to, is_set, is_subset }
-import ./summaries { Buckets, Summary }
-import ./trie { Entry, Node }
+// How many of a fork's branches are scheduled at a time. Their memory loads side by side.
+const batch_size = 16
+
+// A key and its value, both borrowed from the map. The key is in ascending order, with no repeats.
+pub data Entry<T, V> { key: [T], value: read V }
 
 // The keys that a search is for, in relation to its query.
-internal type Goal = subsets | proper_subsets | supersets
+internal type Goal = subsets | supersets
 
-// An iterator over the entries that match a query. It does only the work that its next match needs,
-// so a caller stops a search just by asking for no more.
+// An iterator over the entries that match a query. It opens a leaf only when it needs another
+// match, so a caller stops a search just by asking for no more.
 pub type Search<T: Ordered + Copy + Owned, V> {
-  question: Question<T>,
-  // The nodes that are still to be visited, with the next one last.
-  pending: List<Visit<T, V>>,
+  walk: Walk<V>,
+  elements: [T],  // Those of every key, in the same places as their ids.
+  // The rows of the latest leaf, and a bit for each match among them that's still to be given.
+  rows: [Row<V>],
+  matches: u64,
 }
-  claim @question.is_valid() and every visit in @pending { visit.is_valid(@question) }
 
-type Question<T: Ordered + Copy + Owned> {
+type Walk<V> {
+  trie: read Trie<V>,
+  query: Query,
+  pending: List<Visit>,  // With the next one last.
+}
+
+// The query's first `used` elements don't have to be looked at again. In a fork, nor do the
+// branches before `branch`.
+data Visit { node: Node, used: Size, branch: Size = 0 }
+
+type Query {
   goal: Goal,
-  query: List<T>,
-  summary: Summary,  // The query's.
-  buckets: ProofOnly<Buckets<T>>,
+  ids: List<Int>,  // In ascending order of element, without those that no key has.
+  ranks: [Int],    // The dictionary's.
+  signature: Signature,
+  shorts: List<u64>,  // A bit for each of its short ids, and for that of `end`.
 }
-
-// The first `depth` elements of the node's path have already been compared with the query, whose
-// first `used` elements don't have to be looked at again.
-type Visit<T: Ordered + Copy + Owned, V> { node: read Node<T, V>, depth: Size, used: Size }
 
 internal fn Search.new(
-  root: Node<T, V>,
-  buckets: Buckets<T>,
+  trie: Trie<V>,
+  elements: [T],
+  dictionary: Dictionary<T>,
   goal: Goal,
-  take query: List<T>,
+  query: [T],
 ) -> Search<T, V> {
-  from root
+  from trie, elements, dictionary
 
-  proved require root.is_root() and root.is_summarized(buckets) and is_set(query)
-  claim identical(result.remaining(), matches_in(root, goal, old query))
-
-  // A proper subset has to fit in a set that's one element smaller.
-  var summary = buckets.summarize(query)
-  if goal is :proper_subsets and query.size > 0 { summary.longest = query.size - 1 }
-  question = Question { goal, query, summary, buckets: proof_only(buckets) }
-  Search { question, pending: [Visit { node: root, depth: 0, used: 0 }] }
+  var ids = dictionary.find_all(query), pending = List<Visit>()
+  if goal is :subsets or not ids.has(unknown) { pending.push(Visit { node: :fork(root), used: 0 }) }
+  dictionary.sort(edit ids)
+  walk = Walk { trie, query: Query.new(goal, ids, dictionary.ranks), pending }
+  Search { walk, elements, rows: [], matches: 0 }
 }
 
 pub Search<T, V> is Iterator {
-  fn next(edit self) -> Entry<T, V>? {
-    claim if result is some(entry) {
-      identical((old self).remaining(), [entry] + @remaining())
-    } else {
-      (old self).remaining().size == 0 and @remaining().size == 0
-    }
-
-    while @pending.pop() is some(visit) {
-      invariant identical(@remaining(), (old self).remaining())
-
-      if @enter(visit) and visit.node.value is some(value) {
-        return Entry { key: visit.node.path, value }
-      }
-    }
-
-    none
+  inline fn next(edit self) -> Entry<T, V>? {
+    if @matches == 0 { (@rows, @matches) = try @walk.next_matches() }
+    row = @rows[masks.first_set_bit(@matches)]
+    @matches = masks.clear_first_set_bit(@matches)
+    Entry { key: @elements[row.key.start..row.key.start + row.key.size], value: row.value }
   }
 }
 
-// Schedules the node's branches that could hold a match, and returns whether its own path is one.
-fn Search.enter(edit self, visit: Visit<T, V>) -> Bool {
-  from visit
-
-  proved require visit.is_valid(@question)
-  claim identical(@question, old @question)
-  claim identical(
-    (if result { own_entry(visit.node) } else { [] }) + @remaining(),
-    @question.matches_in(visit.node) + (old self).remaining(),
-  )
-
-  node = visit.node
-  query = @question.query[..]
-  proof trie.keys_start_with_path(node)
-  proof matches_are_own_or_below(node, @question)
-  proof if every entry: Entry<T, V> { not (node.holds(entry) and @question.accepts(entry.key)) } {
-    has_no_matches(node, @question)
-  }
-
-  if @question.goal is :supersets {
-    used = follow_for_supersets(node.path, visit.depth, query, visit.used) else return false
-    schedule_for_supersets(node, used, @question, edit @pending)
-    return used == query.size
-  }
-
-  used = follow_for_subsets(node.path, visit.depth, query, visit.used) else return false
-  schedule_for_subsets(node, used, @question, edit @pending)
-  @question.goal is :subsets or node.path.size < query.size
-}
-
-// Compares the rest of a path with the query, and returns how much of the query is then used up.
-// Returns none if the path has an element that the query doesn't.
-fn follow_for_subsets<T: Ordered>(path: [T], depth: Size, query: [T], start: Size) -> Size? {
-  proved require is_set(path) and is_set(query) and depth <= path.size and start <= query.size
-  proved require is_subset(path[..depth], query) and is_past(path, depth, query, start)
-  claim (result is not none) == is_subset(path, query)
-  claim if result is some(used) {
-    used <= query.size
-      and if depth == path.size {
-        used == start
-      } else {
-        used > 0 and query[used - 1] == path[path.size - 1]
-      }
-  }
-
-  var used = start
-  for at in depth..path.size {
-    invariant if at == depth { used == start } else { used > 0 and query[used - 1] == path[at - 1] }
-
-    used += query[used..].partition_point(element => element < path[at])
-    if used == query.size or query[used] != path[at] { return none }
-    used += 1
-  }
-
-  used
-}
-
-// Compares the rest of a path with the query, and returns how much of the query is then found.
-// Returns none if the path goes past an element of the query.
-fn follow_for_supersets<T: Ordered>(path: [T], depth: Size, query: [T], start: Size) -> Size? {
-  proved require is_set(path) and is_set(query) and has_found(path, depth, query, start)
-  claim if result is some(used) {
-    has_found(path, path.size, query, used)
-  } else {
-    any element in query { not path.has(element) and element < path[path.size - 1] }
-  }
-
-  var used = start
-  for at in depth..path.size {
-    // The query's first `used` elements are in the path, and the next can only come later.
-    invariant has_found(path, at, query, used)
-
-    if used == query.size { break }
-    if query[used] < path[at] { return none }
-    if query[used] == path[at] { used += 1 }
-  }
-
-  used
-}
-
-// Only a branch that's for an element of the query can hold a subset.
-fn schedule_for_subsets<T: Ordered + Copy + Owned, V>(
-  node: Node<T, V>,
-  used: Size,
-  question: Question<T>,
-  edit pending: List<Visit<T, V>>,
-) {
-  from node
-
-  proved require question.is_valid() and question.goal is not :supersets
-  proved require Visit { node, depth: node.path.size, used }.is_valid(question)
-  proved require every visit in pending { visit.is_valid(question) }
-  claim question.has_scheduled(node, 0, old pending, pending)
-
-  query = question.query[..]
-  depth = node.path.size
-  var end = query.size  // The elements from here on are too large for the branches that are left.
-  for at in reverse 0..node.branches.size {
-    // What's been scheduled finds just the matches in the branches that are done.
-    invariant question.has_scheduled(node, at, old pending, pending)
-    invariant every i in 0..at { end == query.size or node.branches[i].label < query[end] }
-
-    branch = node.branches[at]
-    if not question.may_match(branch.node) { continue }
-    if end > used and branch.label < query[end - 1] {
-      end = count_up_to(query[..end], branch.label)
-    }
-
-    if end <= used {
-      proof no_subsets_up_to(node, at, used, question)
-      break
-    }
-
-    if node.has_group_at(at) {
-      start = if at == 0 { used } else { count_up_to(query, node.branches[at - 1].label) }
-      proof group_is_scheduled_for_subsets(node, at, used, start, question)
-      if start < end {
-        schedule(Visit { node: branch.node, depth, used: start }, edit pending)
-      }
-    } else {
-      proof branch_is_scheduled_for_subsets(node, at, end, question)
-      if query[end - 1] == branch.label {
-        schedule(Visit { node: branch.node, depth: depth + 1, used: end }, edit pending)
+// Returns the rows of the next leaf that has any matches, and a bit for each of those.
+fn Walk.next_matches(edit self) -> ([Row<V>], u64)? {
+  trie = @trie
+  while @pending.pop() is some(visit) {
+    match visit.node {
+      :fork(fork) => @enter(trie.forks[fork], visit)
+      :leaf(leaf) => {
+        matches = @query.matches_in(trie.leaves[leaf], trie.ids)
+        if matches != 0 { return (trie.leaves[leaf].rows[..], matches) }
       }
     }
   }
+
+  none
+}
+
+// Schedules the fork's next few branches that could hold a match, and then the rest of the fork.
+fn Walk.enter(edit self, fork: Fork, visit: Visit) {
+  start = @pending.size
+  match @query.goal {
+    :subsets => @schedule_for_subsets(fork, visit)
+    :supersets => @schedule_for_supersets(fork, visit)
+  }
+
+  @pending[start..].reverse()
+}
+
+// Only a branch that's for an element of the query can hold a subset, apart from the path itself.
+fn Walk.schedule_for_subsets(edit self, fork: Fork, visit: Visit) {
+  branches = fork.branches[..]
+  var at = visit.branch, used = visit.used
+  if at == 0 and fork.has_key {
+    @schedule(branches[0].node, used)
+    used = max(used, @query.count_up_to(branches[0].label))
+    at = 1
+  }
+
+  for _ in 0..batch_size {
+    if at == branches.size or used >= @query.ids.size { return }
+    wanted = @query.ranks[@query.ids[used]]
+    if @query.rank(branches[at].label) < wanted {
+      at = first_where_not(at, branches.size, i => @query.rank(branches[i].label) < wanted)
+      if at == branches.size { return }
+    }
+
+    branch = branches[at]
+    used = @query.count_up_to(branch.label)
+    if branch.node is :leaf(_) or @query.ids[used - 1] == branch.label {
+      @schedule(branch.node, used)
+    }
+
+    at += 1
+  }
+
+  @pending.push(Visit { node: visit.node, used, branch: at })
 }
 
 // A branch can't hold a superset if it goes past the next element that's needed.
-fn schedule_for_supersets<T: Ordered + Copy + Owned, V>(
-  node: Node<T, V>,
-  used: Size,
-  question: Question<T>,
-  edit pending: List<Visit<T, V>>,
-) {
-  from node
-
-  proved require question.is_valid() and question.goal is :supersets
-  proved require Visit { node, depth: node.path.size, used }.is_valid(question)
-  proved require every visit in pending { visit.is_valid(question) }
-  claim question.has_scheduled(node, 0, old pending, pending)
-
-  end = if question.query.get(used) is some(needed) {
-    min(node.find_branch(needed) + 1, node.branches.size)
-  } else {
-    node.branches.size
-  }
-
-  proof no_supersets_from(node, end, used, question)
-  for at in reverse 0..end {
-    invariant question.has_scheduled(node, at, old pending, pending)
-
-    child = node.branches[at].node
-    if question.may_match(child) {
-      schedule(Visit { node: child, depth: node.path.size, used }, edit pending)
+fn Walk.schedule_for_supersets(edit self, fork: Fork, visit: Visit) {
+  needed = if @query.ids.get(visit.used) is some(id) { @query.ranks[id] } else { Int.max_value() }
+  stop = min(visit.branch + batch_size, fork.branches.size)
+  for branch in fork.branches[visit.branch..stop] {
+    rank = @query.rank(branch.label)
+    if rank <= needed or branch.node is :leaf(_) {
+      @schedule(branch.node, visit.used + Int(rank == needed))
     }
+
+    if rank >= needed { return }
   }
+
+  if stop < fork.branches.size { @pending.push(Visit { ..visit, branch: stop }) }
 }
 
-// Judges a node by its summary alone.
-fn Question.may_match<T: Ordered + Copy + Owned, V>(self, node: Node<T, V>) -> Bool {
-  proved require @is_valid() and node.is_ordered() and node.is_summarized(@buckets)
-  claim result or @matches_in(node).size == 0
+// A search spends much of its time waiting for memory, so this starts to load what the visit reads.
+inline fn Walk.schedule(edit self, node: Node, used: Size) {
+  match node {
+    :fork(fork) => @trie.forks[fork].branches.prefetch(0)
+    :leaf(leaf) => @trie.leaves[leaf].prefetch(@query.goal is :subsets, @query.signature)
+  }
 
-  proof summary_rules_out(node, self)
+  @pending.push(Visit { node, used })
+}
+
+fn Query.new(goal: Goal, take ids: List<Int>, ranks: [Int]) -> Query {
+  from ranks
+
+  var shorts = List<u64>.filled(Int(short_id(ranks.size)) / 64 + 1, 0)
+  shorts[0] = 1
+  for id in ids {
+    short = Int(short_id(id))
+    shorts[short / 64] |= u64(1) << (short % 64)
+  }
+
+  signature = Signature.of(ids)
+  Query { goal, ids, ranks, signature, shorts }
+}
+
+inline fn Query.rank(self, label: Int) -> Int { rank_of(label, @ranks) }
+
+// Returns how many of the query's elements are at most the label's.
+inline fn Query.count_up_to(self, label: Int) -> Size {
+  rank = @rank(label)
+  @ids.partition_point(id => @ranks[id] <= rank)
+}
+
+inline fn Query.has_short(self, short: u16) -> Bool {
+  (@shorts[Int(short) / 64] >> (Int(short) % 64)) & 1 == 1
+}
+
+inline fn Query.has(self, id: Id) -> Bool {
+  short = short_id(id)
+  if short != crowded { return @has_short(short) }
+  @has_short(short) and @ids.get(@count_up_to(id) - 1) == id
+}
+
+// Returns how many of a key's elements the query has.
+fn Query.count_shared(self, key: Span, ids: Ids) -> Int {
+  var count = 0
+  ids.each(key, id => { count += Int(@has(id)) })
+  count
+}
+
+// A signature has the last word on common ids, so a key is only read for the sake of rare ones.
+fn Query.matches_in<V>(self, leaf: Leaf<V>, ids: Ids) -> u64 {
   if @goal is :supersets {
-    @summary.may_fit_in(node.summary)
-  } else {
-    node.summary.may_fit_in(@summary)
+    rows = leaf.rows_that_may_hold(@signature)
+    if @signature.rare == 0 { return rows }
+    return keep(
+      rows,
+      row => leaf.rows[row].key.size >= @ids.size
+        and @count_shared(leaf.rows[row].key, ids) == @ids.size,
+    )
   }
+
+  if @signature.rare == 0 {
+    return keep(leaf.rows_that_may_fit(@signature), row => leaf.rare_bits(row) == 0)
+  }
+
+  keep(leaf.rows_whose_rarest(short => @has_short(short)), row => {
+    if leaf.common_bits(row) & ~@signature.common != 0 { return false }
+    if leaf.rare_bits(row) & ~@signature.rare != 0 { return false }
+    key = leaf.rows[row].key
+    leaf.rare_bits(row) == 0 or (key.size <= @ids.size and @count_shared(key, ids) == key.size)
+  })
 }
 
-// A search spends most of its time waiting for memory, so this starts to load what the visit reads.
-fn schedule<T: Ordered + Copy + Owned, V>(
-  take visit: Visit<T, V>,
-  edit pending: List<Visit<T, V>>,
-) {
-  from visit
+inline fn keep(rows: u64, passes: fn(Int) -> Bool) -> u64 {
+  var kept: u64 = 0, rest = rows
+  while rest != 0 {
+    row = masks.first_set_bit(rest)
+    kept |= u64(passes(row)) << row
+    rest = masks.clear_first_set_bit(rest)
+  }
 
-  visit.node.path.prefetch(visit.depth)
-  visit.node.branches.prefetch(0)
-  pending.push(visit)
+  kept
 }
 
 // These definitions are for claims, and are never compiled.
 
 // The entries that the search has yet to give.
-pub spec fn Search.remaining(self) -> [Entry<T, V>] { @question.matches_pending(@pending) }
-
-// Every entry here or below, as a walk that prunes nothing finds them.
-pub spec fn entries_in<T: Ordered + Copy + Owned, V>(node: Node<T, V>) -> [Entry<T, V>] {
-  own_entry(node) + entries_from(node, 0)
-}
-
-pub spec fn entries_from<T: Ordered + Copy + Owned, V>(
-  node: Node<T, V>,
-  start: Int,
-) -> [Entry<T, V>] {
-  if not 0 <= start < node.branches.size { return [] }
-  entries_in(node.branches[start].node) + entries_from(node, start + 1)
-}
-
-pub spec fn own_entry<T: Ordered + Copy + Owned, V>(node: Node<T, V>) -> [Entry<T, V>] {
-  if node.value is some(value) { [Entry { key: node.path, value }] } else { [] }
-}
-
-internal spec fn matches_in<T: Ordered + Copy + Owned, V>(
-  node: Node<T, V>,
-  goal: Goal,
-  query: [T],
-) -> [Entry<T, V>] {
-  entries_in(node).filter(entry => is_match(entry.key, goal, query))
-}
-
-internal spec fn is_match<T: Ordered>(key: [T], goal: Goal, query: [T]) -> Bool {
-  match goal {
-    :subsets => is_subset(key, query)
-    :proper_subsets => is_subset(key, query) and key.size < query.size
-    :supersets => is_subset(query, key)
+pub spec fn Search.remaining(self) -> [Entry<T, V>] {
+  var rows = List<Row<V>>()
+  for at, row in @rows {
+    if at < 64 and (@matches >> at) & 1 == 1 { rows = rows + [row] }
   }
+
+  trie = @walk.trie
+  for visit in reverse @walk.pending {
+    below = trie.rows_below(visit.node, visit.branch, trie.forks.size)
+    rows = rows + below.filter(row => @walk.query.accepts(trie.ids.of(row.key)))
+  }
+
+  entries_of(rows, @elements)
+}
+
+spec fn Query.accepts(self, key: [Int]) -> Bool {
+  if @goal is :subsets { is_subset(key, @ids) } else { is_subset(@ids, key) }
+}
+
+pub spec fn entries_of<T, V>(rows: [Row<V>], elements: [T]) -> [Entry<T, V>] {
+  rows.map(row => Entry {
+    key: elements[row.key.start..row.key.start + row.key.size],
+    value: row.value,
+  })
 }

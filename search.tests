@@ -1,24 +1,33 @@
-// A search that prunes nothing still gives the right answers, so these count the nodes it visits.
+// A search that prunes nothing still gives the right answers, so these count the keys in the leaves
+// that it opens.
 
-// With one bucket for every element, only the labels and the sizes can prune.
-fn one_bucket() -> Buckets<Int> { Buckets.new([]) }
+data Index { dictionary: Dictionary<Int>, trie: Trie<()>, elements: List<Int> }
 
-fn trie_of(keys: [List<Int>]) -> Node<Int, ()> {
-  var root = Node<Int, ()>.root()
-  for key in keys { _ = root.put(key, (), one_bucket(), 32) }
-  root
+// With only two keys in a leaf, nearly all of the pruning is left to the forks.
+fn index_of(keys: [List<Int>]) -> Index {
+  var index = Index { dictionary: Dictionary.new(), trie: Trie.new(2), elements: [] }
+  for key in keys {
+    ids = key.map(element => Int(index.dictionary.add(element)))
+    _ = index.trie.put(ids, (), index.dictionary.ranks)
+    index.elements.extend(key)
+  }
+
+  index
 }
 
-fn count_visits(
-  root: Node<Int, ()>,
-  goal: Goal,
-  query: [Int],
-  buckets: Buckets<Int> = one_bucket(),
-) -> Int {
-  var search = Search.new(root, buckets, goal, query), count = 0
-  while search.pending.pop() is some(visit) {
-    _ = search.enter(visit)
-    count += 1
+fn Index.search(self, goal: Goal, query: [Int]) -> Search<Int, ()> {
+  from self
+
+  Search.new(@trie, @elements, @dictionary, goal, query)
+}
+
+fn Index.count_opened(self, goal: Goal, query: [Int]) -> Int {
+  var walk = @search(goal, query).walk, count = 0
+  while walk.pending.pop() is some(visit) {
+    match visit.node {
+      :fork(fork) => walk.enter(@trie.forks[fork], visit)
+      :leaf(leaf) => count += @trie.leaves[leaf].rows.size
+    }
   }
 
   count
@@ -26,56 +35,45 @@ fn count_visits(
 
 fn numbers(from: Int, to: Int) -> List<Int> { List.filled_by(to - from, n => from + n) }
 
-// The 1,024 subsets of 0 to 9, each of which has a node.
+// The 1,024 subsets of 0 to 9.
 fn power_set() -> List<List<Int>> {
   List.filled_by(1024, bits => numbers(0, 10).filter(n => (bits >> n) & 1 == 1))
 }
 
 test "a subset search takes only the branches for the query's elements" {
-  expect count_visits(trie_of(power_set()), :subsets, [2, 5, 7]) == 8
+  expect index_of(power_set()).count_opened(:subsets, [2, 5, 7]) == 8
 }
 
-test "a subset search opens only the groups for the query's elements" {
-  root = trie_of(List.filled_by(10_000, n => [n]))
-
-  // It visits the root, and then three levels of groups and a leaf for each element.
-  expect count_visits(root, :subsets, [17, 5000]) == 9
+test "a subset search opens only the leaves for the query's elements" {
+  expect index_of(List.filled_by(2000, n => [n])).count_opened(:subsets, [17, 1000]) == 2
 }
 
 test "a superset search takes no branch that has gone past an element that it needs" {
-  // It visits the root, {0}, {0, 1} and the 128 matches.
-  expect count_visits(trie_of(power_set()), :supersets, [0, 1, 2]) == 3 + 128
+  // It opens {}, {0}, {0, 1} and the 128 matches.
+  expect index_of(power_set()).count_opened(:supersets, [0, 1, 2]) == 3 + 128
 }
 
-test "a search passes by keys that are all too large, or all too small" {
-  root = trie_of(power_set().filter(key => key.size == 5))
-  expect count_visits(root, :subsets, [0, 1, 2, 3]) == 1
-  expect count_visits(root, :supersets, numbers(4, 10)) == 1
+test "a superset search for an element that no key has opens nothing" {
+  expect index_of(power_set().filter(key => not key.has(9))).count_opened(:supersets, [9]) == 0
 }
 
 test "a search leaves the rest of the trie alone once it has a match" {
-  root = trie_of(power_set().filter(key => key.size == 5))
-  var search = Search.new(root, one_bucket(), :subsets, numbers(0, 10))
+  index = index_of(power_set().filter(key => key.size == 5))
+  var search = index.search(:subsets, numbers(0, 10))
   expect (try search.next()).key == [0, 1, 2, 3, 4]
 
-  // The other five branches of each of the five nodes above that key are still unopened.
-  expect search.pending.size == 25
+  // Each of the five forks above that key has five other branches, which are still unopened. In the
+  // last fork, two of those keys share a leaf.
+  expect search.walk.pending.size == 24
 }
 
-test "a superset search passes by keys that have nothing in a bucket that it needs" {
-  var root = trie_of(power_set().filter(key => not key.has(9)))
-  expect count_visits(root, :supersets, [9]) == 512
+test "a search schedules only a few of a wide fork's branches at a time" {
+  index = index_of(List.filled_by(2000, n => [n]))
+  var search = if each(true, false) {
+    index.search(:supersets, [])
+  } else {
+    index.search(:subsets, numbers(0, 2000))
+  }
 
-  buckets = Buckets.new(numbers(0, 10))
-  root.summarize_all(buckets)
-  expect count_visits(root, :supersets, [9], buckets) == 1
-}
-
-test "a subset search passes by keys that all have something in a bucket that it lacks" {
-  var root = trie_of(power_set().filter(key => key.has(9)))
-  expect count_visits(root, :subsets, numbers(0, 9)) == 511  // One key is too large.
-
-  buckets = Buckets.new(numbers(0, 10))
-  root.summarize_all(buckets)
-  expect count_visits(root, :subsets, numbers(0, 9), buckets) == 1
+  expect (try search.next()).key == [0] and search.walk.pending.size == batch_size
 }

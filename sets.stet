@@ -1,28 +1,40 @@
-// Sets, as the trie keeps them: lists whose elements are in ascending order, with no repeats.
-
-part proofs/sets
+// Sets, as the map keeps them: lists whose elements are in ascending order, with no repeats.
 
 // Whether every element has a place in the order. Only a NaN, or a value that holds one, doesn't.
 pub fn can_order<T: Ordered>(elements: [T]) -> Bool { elements.all(element => element == element) }
 
-pub fn to_set<T: Ordered + Copy>(elements: [T]) -> List<T> {
-  // A NaN would send searches down the wrong branches, and so hide other keys too.
-  require can_order(elements)
-  claim is_set(result) and is_same_set(result, elements)
-
-  var set = elements.sorted()
-  set.dedup()
-  set
-}
-
-// Returns how many of a set's elements are at most `limit`.
-pub fn count_up_to<T: Ordered>(set: [T], limit: T) -> Size {
-  claim result <= set.size
-  claim if is_set(set) {
-    every at, element in set { (element <= limit) == (at < result) }
+// Returns the position of each different element, in ascending order of element.
+pub fn positions_in_order<T: Ordered>(elements: [T]) -> List<Int> {
+  var positions = if elements.size <= 32 {
+    place_few(elements)
+  } else {
+    elements.sorted_indexes((a, b) => a < b)
   }
 
-  set.partition_point(element => element <= limit)
+  positions.dedup_by(at => elements[at..at + 1])
+  positions
+}
+
+// An element's place is the number that come before it. This compares every pair, but is faster
+// than a sort, since it has no branches to guess and no comparison waits for another.
+fn place_few<T: Ordered>(elements: [T]) -> List<Int> {
+  require elements.size <= 32
+
+  var places = [0; 32]
+  for later, element in elements {
+    var place = later
+    for earlier in 0..later {
+      is_out_of_order = Int(element < elements[earlier])
+      places[earlier] += is_out_of_order
+      place -= is_out_of_order
+    }
+
+    places[later] = place
+  }
+
+  var positions = List.filled(elements.size, 0)
+  for at in 0..elements.size { positions[places[at]] = at }
+  positions
 }
 
 // These definitions are for claims, and are never compiled.

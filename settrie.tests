@@ -104,14 +104,15 @@ test "a search can be left, and taken up again where it stopped" {
   expect keys_of((take found).list()) == [[1, 2], [2]]
 }
 
-test "the buckets follow the keys, even if the map stays the same size" {
+test "what removed keys leave behind is cleared away, even if the map stays the same size" {
   var map = SetTrie<Int, ()>.new()
   for n in 0..2000 {
     map.put([n], ())
     map.remove([n - 100])
   }
 
-  expect map.buckets.bit(1700) == 1
+  expect map.dictionary.find_all([1500]) == [unknown] and map.elements.size <= 500
+  expect keys_of(map.entries().list()) == List.filled_by(100, n => [1900 + n].list())
 }
 
 test "a minimal key contains no other, at its start or anywhere else" {

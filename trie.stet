@@ -1,441 +1,283 @@
-// The nodes of the set-trie, and the edits that keep it in shape.
+// The set-trie, and the edits that keep it in shape.
 //
-// A key is a set in ascending order, and keys that start alike share a branch. There's a node only
-// where a key ends or where keys part, so a step down the trie may pass several elements.
-//
-// A node may need a million branches, and one list of them would be too slow to edit. So, as in a
-// B-tree, a list that grows too long is divided among *groups*. A group is a node that has the same
-// path as its parent, and no value.
-//
-// Edits recurse once for each level of the trie. That needs no limit, since each node holds its
-// whole path, so a trie that's deep enough to fill a native stack would hold billions of elements.
-//
-// Keep the methods `internal`. If one with a `proved require` were `pub`, a program that imports
-// the package would have to redo these proofs for its own types, and for floats they'd fail.
+// A key is a set in ascending order, and keys that start alike share a branch. As in a burst trie,
+// there's a *fork* only where too many keys start alike to fit in one *leaf*. Nodes refer to each
+// other by number, so nothing recurses, however deep the trie is.
 
-part proofs/trie
-
+import ./dictionary { Id }
+import ./keys { Ids, Signature, end, rank_of }
+import ./leaf { Leaf, Row, capacity, first_where_not }
 import ./sets { is_set }
-import ./summaries { Buckets, Summary }
 
-// A key and its value, both borrowed from the map. The key is in ascending order, with no repeats.
-pub data Entry<T, V> { key: [T], value: read V }
+// How many keys a leaf can have.
+pub type Width = Int where 2 <= it <= capacity
 
-// How many branches a node can have before they're divided.
-pub type Width = Int where it >= 2
+pub const root = 0
 
-pub type Node<T: Ordered + Copy + Owned, V> {
-  // What every key here or below starts with. It's the whole path from the root, so that a search
-  // can lend a key without building it.
-  pub readonly path: List<T>,
-  // The value of the key `path`, if that's in the map.
-  pub readonly value: V?,
-  // That key's buckets, which would be slow to work out again whenever a key below it is removed.
-  bits: u64 = 0,
-  // In ascending order of label.
-  pub readonly branches: List<Branch<T, V>>,
-  pub readonly summary: Summary,
+pub type Trie<V> {
+  pub readonly forks: List<Fork>,
+  pub readonly leaves: List<Leaf<V>>,
+  // Every stored key. A removed key's ids stay here, until the map builds a new trie.
+  pub readonly ids: Ids,
+  pub readonly width: Width,
+  // The nodes that have been emptied, and can be used again.
+  spare_forks: List<Size> = [],
+  spare_leaves: List<Size> = [],
 }
 
-// The label is the element that follows the parent's path, in each of the branch's keys. In a
-// group's keys, that element is at most the label, and is above the label of the branch before.
-pub type Branch<T: Ordered + Copy + Owned, V> {
-  pub readonly label: T,
-  pub readonly node: Node<T, V>,
+// The keys below a fork all start with the same `depth` elements, which are its *path*.
+pub data Fork {
+  parent: Size,
+  depth: Size,
+  branches: List<Branch>,  // In ascending order of label. None is empty.
+  has_key: Bool,  // Whether the path is itself a key. If so, it's the first in the first branch.
 }
 
-internal fn Node.root() -> Node<T, V> { Node.fork([], []) }
+// A label is an id, or `end`. In a branch to a fork, it's the element that follows the path in each
+// key. In a branch to a leaf, that element is at most the label, and is above the label before.
+pub data Branch { label: Int, node: Node }
 
-fn Node.leaf(take key: List<T>, take value: V, bits: u64) -> Node<T, V> {
-  summary = Summary.of_key(key.size, bits)
-  Node { path: key, value: some(value), bits, branches: [], summary }
+pub type Node = fork(Size) | leaf(Size)
+
+// Where a key is, or else where it belongs. If `row` is none, no leaf's labels cover it.
+pub data Place { fork: Size, branch: Size, row: Size?, is_found: Bool }
+
+pub fn Trie.new(width: Width) -> Trie<V> {
+  forks: List<Fork> = [Fork { parent: root, depth: 0, branches: [], has_key: false }]
+  Trie { forks, leaves: [], ids: Ids.new(), width }
 }
 
-fn Node.fork(take path: List<T>, take branches: List<Branch<T, V>>) -> Node<T, V> {
-  summary = summary_of(branches)
-  Node { path, value: none, branches, summary }
-}
-
-fn summary_of<T: Ordered + Copy + Owned, V>(branches: [Branch<T, V>]) -> Summary {
-  claim every branch in branches { result.includes(branch.node.summary) }
-
-  var summary = Summary.empty()
-  for branch in branches { summary = summary.merged(branch.node.summary) }
-
-  summary
-}
-
-// Works the summary out afresh, from the node's own key and its branches' summaries.
-fn Node.summarize(edit self) {
-  own = if @value is none { Summary.empty() } else { Summary.of_key(@path.size, @bits) }
-  @summary = own.merged(summary_of(@branches))
-}
-
-// Works out every summary afresh, for new buckets.
-internal fn Node.summarize_all(edit self, buckets: Buckets<T>) {
-  proved require @is_ordered()
-  claim @is_ordered() and @path == old @path and identical(@value, old @value)
-  claim @branches.size == old @branches.size and @has_same_entries(old self)
-  claim @is_summarized(buckets)
-
-  for at in 0..@branches.size {
-    invariant every i in 0..at { @branches[i].node.is_summarized(buckets) }
-
-    // allow(may-not-terminate): each call goes one level down the trie.
-    @branches[at].node.summarize_all(buckets)
-  }
-
-  if @value is not none { @bits = buckets.bits(@path) }
-  @summarize()
-}
-
-// Returns the position of the only branch that could hold keys that go on with this element.
-internal fn Node.find_branch(self, element: T) -> Size {
-  claim result <= @branches.size
-  claim if @is_ordered() {
-    every at, branch in @branches { (branch.label < element) == (at < result) }
-  }
-
-  @branches.partition_point(branch => branch.label < element)
-}
-
-internal fn Node.has_group_at(self, at: Size) -> Bool { @branches[at].node.path.size == @path.size }
-
-internal fn Node.get(self, key: [T]) -> read V? {
-  from self
-
-  proved require @is_ordered()
-  claim @answers(key, result)
-
-  // Only the labels are compared on the way down, and the whole key once at the end.
-  var node: read Node<T, V> = self
-  while node.path.size < key.size {
-    invariant node.is_ordered()
-    invariant every entry: Entry<T, V> {
-      if entry.key == key { node.holds(entry) == @holds(entry) }
+// The key has `size` elements, and the two functions compare an id's element with the one that the
+// key has at some depth.
+pub inline fn Trie.find(
+  self,
+  size: Size,
+  is_before: fn(Id, Int) -> Bool,
+  is_same: fn(Id, Int) -> Bool,
+) -> Place {
+  var fork: Size = root
+  loop {
+    branches = @forks[fork].branches[..]
+    depth = @forks[fork].depth
+    var at = 0
+    if depth < size {
+      if branches.first()?.label == end { at = 1 }
+      if at < branches.size {
+        at = first_where_not(at, branches.size, i => is_before(branches[i].label, depth))
+      }
     }
 
-    at = node.find_branch(key[node.path.size])
-    node = (try node.branches.get(at)).node
-  }
-
-  if node.path == key { try node.value } else { none }
-}
-
-// Stores a value under a key, and returns the one it replaces. This node has to be the root.
-internal fn Node.put(
-  edit self,
-  take key: List<T>,
-  take value: V,
-  buckets: Buckets<T>,
-  width: Width,
-) -> V? {
-  proved require @is_root() and is_set(key)
-  claim @is_root() and (old self).answers(old key, result)
-  claim @is_after_put(old self, Entry { key: old key, value: old value })
-  claim if (old self).is_summarized(buckets) { @is_summarized(buckets) }
-
-  bits = buckets.bits(key)
-  replaced = @put_within(key, value, bits, width)
-  if @branches.size > width { @divide_branches() }
-  replaced
-}
-
-// The key has to start with this node's path. This may leave the node too wide, since the cure
-// depends on whether it's a group, which only its parent knows.
-fn Node.put_within(edit self, take key: List<T>, take value: V, bits: u64, width: Width) -> V? {
-  proved require @is_ordered() and is_set(key) and key.starts_with(@path)
-  claim @is_ordered() and @path == old @path and not @is_bare()
-  claim if (old key).size > @path.size { identical(@value, old @value) }
-  claim (old self).answers(old key, result)
-  claim @is_after_put(old self, Entry { key: old key, value: old value })
-  claim every buckets: Buckets<T> {
-    if bits == buckets.bits_of(old key) and (old self).is_summarized(buckets) {
-      @is_summarized(buckets)
+    missing = Place { fork, branch: at, row: none, is_found: false }
+    branch = branches.get(at) else return missing
+    match branch.node {
+      :leaf(leaf) => {
+        (row, is_found) = @leaves[leaf].find(@ids, size, is_before, is_same)
+        return Place { fork, branch: at, row, is_found }
+      }
+      :fork(below) => {
+        if depth == size or not is_same(branch.label, depth) { return missing }
+        fork = below
+      }
     }
   }
+}
 
-  depth = @path.size
-  summary = @summary.merged(Summary.of_key(key.size, bits))
-  if key.size == depth {
-    @bits = bits
-    @summary = summary
-    return replace(edit @value, some(value))
-  }
+// Finds a key by its ids, which are in ascending order of rank.
+pub fn Trie.find_ids(self, key: [Int], ranks: [Int]) -> Place {
+  @find(key.size, (id, depth) => ranks[id] < ranks[key[depth]], (id, depth) => id == key[depth])
+}
 
-  at = @choose_branch(key[depth])
-  if at == @branches.size or not (@has_group_at(at) or @branches[at].label == key[depth]) {
-    @add_leaf(at, key, value, bits)
+fn Trie.leaf_at(self, place: Place) -> Size {
+  :leaf(leaf) = @forks[place.fork].branches[place.branch].node else panic("a row is in a leaf")
+  leaf
+}
+
+pub fn Trie.row_at(self, place: Place) -> read Row<V> {
+  @leaves[@leaf_at(place)].rows[place.row else panic("the key was found")]
+}
+
+// Stores a value under a key, and returns the one that it replaces.
+pub fn Trie.put(edit self, key: [Int], take value: V, ranks: [Int]) -> V? {
+  loop {
+    place = @find_ids(key, ranks)
+    at = place.row else {
+      @cover(place, key.get(@forks[place.fork].depth) else end)
+      continue
+    }
+
+    leaf = @leaf_at(place)
+    if place.is_found { return some(@leaves[leaf].replace_value(at, value)) }
+    if @leaves[leaf].rows.size == @width {
+      @split(place)
+      continue
+    }
+
+    row = Row { key: @ids.add(key), value }
+    @leaves[leaf].insert(at, row, Signature.of(key), @ids)
+    if key.size == @forks[place.fork].depth { @forks[place.fork].has_key = true }
     return none
   }
-
-  spec before = self
-  spec entry = Entry { key, value }
-
-  // allow(may-not-terminate): each call goes one level down the trie.
-  replaced = @branches[at].put(depth, key, value, bits, width)
-  @summary = summary
-  proof put_in_branch_is_put(before, self, at, entry)
-  if @branches[at].node.branches.size > width and @has_group_at(at) { @split_group(at) }
-  replaced
 }
 
-// Returns where the keys that go on with this element are, or where a new branch for them belongs.
-// If it's past the last group, that group stretches to take it.
-fn Node.choose_branch(edit self, element: T) -> Size {
-  proved require @is_ordered()
-  claim @is_ordered() and @path == old @path and identical(@value, old @value)
-  claim @has_same_entries(old self) and @leads_to(element, result)
-  claim @keeps_summaries_of(old self)
-
-  at = @find_branch(element)
-  if at < @branches.size or at == 0 or not @has_group_at(at - 1) { return at }
-  @branches[at - 1].label = element
-  at - 1
-}
-
-fn Node.add_leaf(edit self, at: Size, take key: List<T>, take value: V, bits: u64) {
-  proved require @is_ordered() and is_set(key) and key.starts_with(@path) and key.size > @path.size
-  proved require @leads_to(key[@path.size], at)
-  proved require at == @branches.size
-    or not (@has_group_at(at) or @branches[at].label == key[@path.size])
-  claim @is_ordered() and @path == old @path and identical(@value, old @value) and not @is_bare()
-  claim @is_after_put(old self, Entry { key: old key, value: old value })
-  claim (old self).answers(old key, none)
-  claim every buckets: Buckets<T> {
-    if bits == buckets.bits_of(old key) and (old self).is_summarized(buckets) {
-      @is_summarized(buckets)
-    }
+// Gives a label a leaf. That's the one before it, stretched, or else a new one.
+fn Trie.cover(edit self, place: Place, label: Int) {
+  if edit @forks[place.fork].branches.get(place.branch - 1) is some(before)
+      and before.node is :leaf(_) {
+    before.label = label
+    return
   }
 
-  proof if at < @branches.size { keys_start_with_path(@branches[at].node) }
-  @summary = @summary.merged(Summary.of_key(key.size, bits))
-  label = key[@path.size]
-  @branches.insert(at, Branch { label, node: Node.leaf(key, value, bits) })
+  leaf = @add_leaf(Leaf.new(@forks[place.fork].depth))
+  @forks[place.fork].branches.insert(place.branch, Branch { label, node: :leaf(leaf) })
 }
 
-// The key has to share this branch's first `depth` elements, and then go on to its label or group.
-fn Branch.put(
-  edit self,
-  depth: Size,
-  take key: List<T>,
-  take value: V,
-  bits: u64,
-  width: Width,
-) -> V? {
-  proved require is_set(key)
-    and depth < key.size
-    and @node.is_ordered()
-    and @fits_below(key[..depth])
-  proved require if @node.path.size == depth { key[depth] <= @label } else { key[depth] == @label }
-  claim @node.is_ordered() and @fits_below((old key)[..depth]) and @label == old @label
-  claim (old @node).answers(old key, result)
-  claim @node.is_after_put(old @node, Entry { key: old key, value: old value })
-  claim every buckets: Buckets<T> {
-    if bits == buckets.bits_of(old key) and (old @node).is_summarized(buckets) {
-      @node.is_summarized(buckets)
-    }
+// Divides a full leaf between two labels. If its keys all have one label, it first moves down,
+// under a new fork for each element that they share.
+fn Trie.split(edit self, place: Place) {
+  leaf = @leaf_at(place)
+  var fork = place.fork, branch = place.branch
+  while @label_of(leaf, 0) == @label_of(leaf, @width - 1) {
+    label = @label_of(leaf, 0)
+    @leaves[leaf].descend(@ids)
+    branches: List<Branch> = [Branch { label: @label_of(leaf, @width - 1), node: :leaf(leaf) }]
+    has_key = @label_of(leaf, 0) == end
+    below = @add_fork(Fork { parent: fork, depth: @leaves[leaf].depth, branches, has_key })
+    @forks[fork].branches[branch] = Branch { label, node: :fork(below) }
+    (fork, branch) = (below, 0)
   }
 
-  shared = depth + @node.path[depth..].common_prefix(key[depth..]).size
-  if shared < @node.path.size { @node.fork_at(shared) }
-  replaced = @node.put_within(key, value, bits, width)
-  if @node.branches.size > width and shared > depth { @node.divide_branches() }
-  replaced
-}
-
-// Moves this node's branches into two new groups.
-fn Node.divide_branches(edit self) {
-  proved require @is_ordered() and @branches.size >= 2
-  claim @is_ordered() and @path == old @path and @branches.size > 0
-  claim @has_same_entries(old self)
-  claim @keeps_summaries_of(old self)
-
-  label = @branches[@branches.size - 1].label
-  group = Node.fork(@path, @branches.take())
-  @branches.push(Branch { label, node: group })
-
-  @split_group(0)
-}
-
-// Moves the later half of a group's branches into a new group beside it.
-fn Node.split_group(edit self, at: Size) {
-  proved require @is_ordered() and at < @branches.size and @has_group_at(at)
-  proved require @branches[at].node.branches.size >= 2
-  claim @is_ordered()
-    and @path == old @path
-    and @branches.size > 0
-    and identical(@value, old @value)
-  claim @has_same_entries(old self)
-  claim @keeps_summaries_of(old self)
-
-  spec before = self
-  edit first = @branches[at]
-  half = first.node.branches.size / 2
-  second = Node.fork(@path, first.node.branches.split_off(half))
-  first.node.summary = summary_of(first.node.branches)
-  label = replace(edit first.label, first.node.branches[half - 1].label)
-  @branches.insert(at + 1, Branch { label, node: second })
-  proof halves_are_ordered(@path, before.branches[at], @branches[at], @branches[at + 1])
-  proof split_keeps_order(before, self, at)
-  prove every buckets: Buckets<T> {
-    if before.is_summarized(buckets) { @is_summarized(buckets) }
-  } by {
-    // Each half was summarized afresh, from branches that haven't changed.
-    fork_is_summarized(@branches[at].node, buckets)
-    fork_is_summarized(@branches[at + 1].node, buckets)
+  var at = 0
+  for row in 1..@width {
+    is_more_even = (2 * row - @width).abs() < (2 * at - @width).abs()
+    if is_more_even and @label_of(leaf, row - 1) != @label_of(leaf, row) { at = row }
   }
+
+  second = @add_leaf(@leaves[leaf].split_off(at))
+  label = replace(edit @forks[fork].branches[branch].label, @label_of(leaf, at - 1))
+  @forks[fork].branches.insert(branch + 1, Branch { label, node: :leaf(second) })
 }
 
-// Cuts this node's path short, and moves all that the node held into a branch below it.
-fn Node.fork_at(edit self, depth: Size) {
-  proved require @is_ordered() and depth < @path.size and not @is_bare()
-  claim @is_ordered() and @path == (old @path)[..depth] and @branches.size == 1
-  claim @has_same_entries(old self)
-  claim @keeps_summaries_of(old self)
-
-  proof keys_start_with_path(self)
-  label = @path[depth]
-  fork = Node<T, V> { path: copy @path[..depth], value: none, branches: [], summary: @summary }
-  node = replace(edit self, fork)
-  @branches.push(Branch { label, node })
+fn Trie.label_of(self, leaf: Size, row: Int) -> Int {
+  @leaves[leaf].label(row, @leaves[leaf].depth, @ids)
 }
 
-// Removes a key that starts with this node's path, and returns its value.
-internal fn Node.remove(edit self, key: [T]) -> V? {
-  proved require @is_ordered() and key.starts_with(@path)
-  claim @is_ordered() and @path == old @path and (@value is none or old @value is not none)
-  claim (old self).answers(key, result) and @is_after_remove(old self, key)
-  claim if result is none { identical(self, old self) }
-  claim @keeps_summaries_of(old self)
-
-  removed = try if key.size == @path.size { @value.take() } else { @remove_from_branch(key) }
-  @summarize()
-  some(removed)
+fn Trie.add_leaf(edit self, take leaf: Leaf<V>) -> Size {
+  add(edit @leaves, edit @spare_leaves, leaf)
 }
 
-fn Node.remove_from_branch(edit self, key: [T]) -> V? {
-  proved require @is_ordered() and key.starts_with(@path) and key.size > @path.size
-  claim @is_ordered() and @path == old @path and identical(@value, old @value)
-  claim (old self).answers(key, result) and @is_after_remove(old self, key)
-  claim if result is none { identical(self, old self) }
-  claim @bits == old @bits and @keeps_summaries_of(old self)
+fn Trie.add_fork(edit self, take fork: Fork) -> Size { add(edit @forks, edit @spare_forks, fork) }
 
-  depth = @path.size
-  at = @find_branch(key[depth])
-  proof key_is_in_its_branch(self, key, at)
-  if at == @branches.size { return none }
-  edit child = @branches[at].node
-  proof keys_start_with_path(child)
-  if not key[depth..].starts_with(child.path[depth..]) { return none }
-  removed = try child.remove(key)
-  if child.path.size > depth { child.skip_needless_fork() }
-  if child.value is none and child.branches.is_empty() { _ = @branches.remove(at) }
-  some(removed)
-}
-
-// If no key ends here and no keys part here, the node below takes this one's place. It isn't for
-// groups, which have to stay level with each other so that they never nest deeply.
-fn Node.skip_needless_fork(edit self) {
-  proved require @is_ordered()
-  claim @is_ordered() and @path.starts_with(old @path)
-  claim @has_same_entries(old self)
-  claim @keeps_summaries_of(old self)
-
-  while @value is none and @branches.size == 1 {
-    only = @branches.remove(0)
-    self = take only.node
+fn add<N>(edit nodes: List<N>, edit spares: List<Size>, take node: N) -> Size {
+  if spares.pop() is some(spare) {
+    nodes[spare] = node
+    return spare
   }
+
+  nodes.push(node)
+  nodes.size - 1
+}
+
+// Takes out a key that was found, and any nodes that this leaves empty.
+pub fn Trie.remove(edit self, place: Place) -> Row<V> {
+  leaf = @leaf_at(place)
+  row = @leaves[leaf].remove(place.row else panic("the key was found"))
+  var fork = place.fork
+  if row.key.size == @forks[fork].depth { @forks[fork].has_key = false }
+  if not @leaves[leaf].rows.is_empty() { return row }
+
+  @spare_leaves.push(leaf)
+  @forks[fork].branches.remove(place.branch)
+  while fork != root and @forks[fork].branches.is_empty() {
+    @spare_forks.push(fork)
+    empty = Node.fork(fork)
+    fork = @forks[fork].parent
+    @forks[fork].branches.retain(branch => branch.node != empty)
+  }
+
+  row
+}
+
+// Takes the trie apart. Returns its ids, and its rows in the order that they have there.
+pub fn Trie.into_rows(take self) -> (Ids, List<Row<V>>) {
+  var rows = List<Row<V>>()
+  for leaf in take @leaves { rows.append(leaf.into_rows()) }
+  rows.sort_by_int(row => row.key.start)
+  (take @ids, rows)
 }
 
 // These definitions are for claims, and are never compiled.
 
-// Whether this key has this value, here or anywhere below.
-pub spec fn Node.holds(self, entry: Entry<T, V>) -> Bool {
-  (@path == entry.key and identical(@value, some(entry.value)))
-    or any branch in @branches { branch.node.holds(entry) }
-}
+// Every row, as a walk that prunes nothing finds them.
+pub spec fn Trie.rows(self) -> [Row<V>] { @rows_below(:fork(root), 0, @forks.size) }
 
-pub spec fn Node.holds_all_of(self, other: Node<T, V>) -> Bool {
-  every entry: Entry<T, V> {
-    if other.holds(entry) { @holds(entry) }
+// The rows below a node, from one of its branches on. No walk passes more forks than there are.
+pub spec fn Trie.rows_below(self, node: Node, branch: Int, forks_left: Int) -> [Row<V>] {
+  decreases forks_left
+
+  match node {
+    :leaf(leaf) => @leaves[leaf].rows
+    :fork(fork) => {
+      var rows = List<Row<V>>()
+      for at, below in @forks[fork].branches {
+        if at >= branch and forks_left > 0 {
+          rows = rows + @rows_below(below.node, 0, forks_left - 1)
+        }
+      }
+
+      rows
+    }
   }
 }
 
-pub spec fn Node.has_same_entries(self, other: Node<T, V>) -> Bool {
-  every entry: Entry<T, V> { @holds(entry) == other.holds(entry) }
+// Every key is where its labels lead, and every node is either in use or spare.
+pub spec fn Trie.is_valid(self, ranks: [Int]) -> Bool {
+  @ids.is_valid()
+    and @forks.size > 0
+    and @is_ordered(root, [], ranks, @forks.size)
+    and @spare_forks.sorted() == List
+      .filled_by(@forks.size, n => Size(n))
+      .filter(n => n != root and @forks[n].branches.size == 0)
+    and @spare_leaves.sorted()
+      == List.filled_by(@leaves.size, n => Size(n)).filter(n => @leaves[n].rows.size == 0)
+    and @leaves.sum(leaf => Int(leaf.rows.size)) == @rows().size
 }
 
-// Whether this is what the key has here: its one value, or else none.
-pub spec fn Node.answers(self, key: [T], answer: V?) -> Bool {
-  (if answer is some(value) { @holds(Entry { key, value }) } else { true })
-    and every entry: Entry<T, V> {
-      if entry.key == key and @holds(entry) { identical(answer, some(entry.value)) }
-    }
-}
+spec fn Trie.is_ordered(self, at: Size, path: [Int], ranks: [Int], forks_left: Int) -> Bool {
+  decreases forks_left
 
-pub spec fn Node.is_after_put(self, before: Node<T, V>, added: Entry<T, V>) -> Bool {
-  every entry: Entry<T, V> {
-    @holds(entry)
-      == if entry.key == added.key { identical(entry, added) } else { before.holds(entry) }
-  }
-}
+  fork = @forks[at]
+  if forks_left <= 0 or fork.depth != path.size { return false }
+  var rank_before = -1, has_key = false
+  for branch in fork.branches {
+    rank = rank_of(branch.label, ranks)
+    if rank <= rank_before { return false }
+    match branch.node {
+      :fork(below) => {
+        if branch.label == end or @forks[below].parent != at or @forks[below].branches.size == 0 {
+          return false
+        }
 
-pub spec fn Node.is_after_remove(self, before: Node<T, V>, key: [T]) -> Bool {
-  every entry: Entry<T, V> { @holds(entry) == (entry.key != key and before.holds(entry)) }
-}
+        if not @is_ordered(below, path + [branch.label], ranks, forks_left - 1) { return false }
+      }
+      :leaf(number) => {
+        leaf = @leaves[number]
+        if leaf.depth != path.size or not 0 < leaf.rows.size <= @width { return false }
+        if not leaf.is_summarized(@ids) { return false }
+        if not is_set(leaf.rows.map(row => @ids.of(row.key).map(id => ranks[id]))) { return false }
+        for row in leaf.rows {
+          key = @ids.of(row.key)
+          if not (key.starts_with(path) and is_set(key.map(id => ranks[id]))) { return false }
+          if not rank_before < rank_of(@ids.after(row.key, path.size), ranks) <= rank {
+            return false
+          }
 
-pub spec fn Node.is_root(self) -> Bool { @is_ordered() and @path.size == 0 }
-
-// Whether `at` is the first branch whose label isn't below the element.
-spec fn Node.leads_to(self, element: T, at: Int) -> Bool {
-  0 <= at <= @branches.size
-    and every i, branch in @branches { (branch.label < element) == (i < at) }
-}
-
-pub spec fn Node.is_bare(self) -> Bool { @value is none and @branches.size == 0 }
-
-// Every key is in the branch that the labels lead to, and no branch is empty.
-pub spec fn Node.is_ordered(self) -> Bool {
-  is_set(@path)
-    and (every branch in @branches { branch.node.is_ordered() and branch.fits_below(@path) })
-    and every j in 0..@branches.size {
-      every i in 0..j { @branches[j].is_above(@branches[i].label, @path.size) }
-    }
-}
-
-pub spec fn Branch.fits_below(self, path: [T]) -> Bool {
-  @node.path.starts_with(path)
-    and not @node.is_bare()
-    and (if @node.path.size == path.size {
-      @node.value is none
-    } else {
-      @node.path[path.size] == @label
-    })
-    and every entry: Entry<T, V> {
-      if @node.holds(entry) {
-        entry.key.size > path.size and entry.key[path.size] <= @label
+          has_key = has_key or key == path
+        }
       }
     }
-}
 
-pub spec fn Branch.is_above(self, label: T, depth: Size) -> Bool {
-  label < @label and every entry: Entry<T, V> {
-    if @node.holds(entry) { entry.key.size > depth and label < entry.key[depth] }
+    rank_before = rank
   }
-}
 
-// No summary here or below leaves out one of its keys.
-pub spec fn Node.is_summarized(self, buckets: Buckets<T>) -> Bool {
-  (@value is none or @bits == buckets.bits_of(@path))
-    and (every branch in @branches { branch.node.is_summarized(buckets) })
-    and every entry: Entry<T, V> {
-      if @holds(entry) { @summary.covers(entry.key.size, buckets.bits_of(entry.key)) }
-    }
-}
-
-pub spec fn Node.keeps_summaries_of(self, before: Node<T, V>) -> Bool {
-  every buckets: Buckets<T> {
-    if before.is_summarized(buckets) { @is_summarized(buckets) }
-  }
+  fork.has_key == has_key
 }

@@ -1,57 +1,81 @@
-import ./sets { to_set }
-
 type Element = Int where 0 <= it < 6
 type Elements = List<Element> where it.size <= 8
 
-fn buckets() -> Buckets<Int> { Buckets.new([0, 2, 3]) }
+// Here an id stands for itself.
+const ranks: List<Int> = List.filled_by(4000, id => id + 1)
 
-fn key_of(elements: Elements) -> List<Int> { to_set(elements.map(element => Int(element))) }
-
-fn keys_within(node: Node<Int, Int>) -> List<List<Int>> {
-  below = node.branches.flat_map(branch => keys_within(branch.node))
-  if node.value is none { below } else { below + [node.path] }
+fn key_of(elements: Elements) -> List<Int> {
+  Set.of(elements.map(element => Int(element))).keys().sorted()
 }
 
-// A node that's too wide, is left behind or has a stale summary changes no answer. It only makes
-// the map slower, so it takes a look inside to find one.
-fn expect_tidy(node: Node<Int, Int>, width: Width) {
-  var summary = Summary.empty()
-  for key in keys_within(node) { summary = summary.merged(buckets().summarize(key)) }
-  expect node.summary == summary and node.branches.size <= width
-  for at, branch in node.branches {
-    fewest_branches = if node.has_group_at(at) { 1 } else { 2 }
-    expect branch.node.value is not none or branch.node.branches.size >= fewest_branches
-    expect_tidy(branch.node, width)
+fn keys_in(trie: Trie<Int>, leaf: Size) -> List<List<Int>> {
+  trie.leaves[leaf].rows.map(row => List.filled_by(row.key.size, at => trie.ids.after(row.key, at)))
+}
+
+// A node that's too wide, is left behind or is never used again may change no answer. It only makes
+// the map slower or larger, so it takes a look inside to find one. Returns the number of nodes.
+fn expect_tidy(trie: Trie<Int>, at: Size, path: [Int]) -> Int {
+  fork = trie.forks[at]
+  expect fork.depth == path.size and (at == root or not fork.branches.is_empty())
+  var count = 1, label_before = end - 1, has_key = false
+  for branch in fork.branches {
+    expect branch.label > label_before
+    match branch.node {
+      :fork(below) => {
+        expect trie.forks[below].parent == at
+        count += expect_tidy(trie, below, path.list() + [branch.label])
+      }
+      :leaf(leaf) => {
+        expect 1 <= trie.leaves[leaf].rows.size <= trie.width
+        for key in keys_in(trie, leaf) {
+          expect key.starts_with(path)
+            and label_before < (key.get(path.size) else end) <= branch.label
+          has_key = has_key or key == path
+        }
+
+        count += 1
+      }
+    }
+
+    label_before = branch.label
   }
+
+  expect fork.has_key == has_key
+  count
+}
+
+fn nodes_in_use(trie: Trie<Int>) -> Int {
+  trie.forks.size + trie.leaves.size - trie.spare_forks.size - trie.spare_leaves.size
 }
 
 test "the nodes stay tidy as keys are stored and removed" (keys: List<Elements>) {
-  width = each(2, 3, 32)
-  var root = Node<Int, Int>.root()
-  for key in keys {
-    _ = root.put(key_of(key), 0, buckets(), width)
-    expect_tidy(root, width)
-  }
+  var trie = Trie<Int>.new(each(2, 3, 64))
+  for _ in 0..2 {
+    for key in keys {
+      _ = trie.put(key_of(key), 0, ranks)
+      expect expect_tidy(trie, root, []) == nodes_in_use(trie)
+    }
 
-  for key in keys {
-    _ = root.remove(key_of(key))
-    expect_tidy(root, width)
-  }
+    for key in keys {
+      place = trie.find_ids(key_of(key), ranks)
+      if place.is_found { _ = trie.remove(place) }
+      expect expect_tidy(trie, root, []) == nodes_in_use(trie)
+    }
 
-  expect root.value is none and root.branches.is_empty()
+    expect nodes_in_use(trie) == 1 and trie.forks[root].branches.is_empty()
+  }
 }
 
-fn height(node: Node<Int, Int>) -> Int {
-  1 + (node.branches.map(branch => height(branch.node)).max() else 0)
-}
-
-test "groups stay shallow while keys pass through in either order" {
-  step = each(1, -1)
-  var root = Node<Int, Int>.root()
+test "the trie stays small while keys pass through in either order" {
+  (first, step) = each((0, 1), (3999, -1))
+  var trie = Trie<Int>.new(8)
   for n in 0..4000 {
-    _ = root.put([n * step], 0, buckets(), 8)
-    if n >= 1000 { expect root.remove([(n - 1000) * step]) is not none }
+    _ = trie.put([first + n * step], 0, ranks)
+    if n >= 1000 {
+      _ = trie.remove(trie.find_ids([first + (n - 1000) * step], ranks))
+    }
   }
 
-  expect height(root) <= 7
+  // Each leaf is at least half full, apart from those at the ends.
+  expect trie.forks.size == 1 and trie.leaves.size <= 1000 / 4 + 2
 }

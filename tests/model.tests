@@ -70,7 +70,7 @@ fn expect_same_answers(map: SetTrie<Int, Int>, model: Model, query: [Int]) {
 }
 
 test "it agrees with a plain list, for every query" (steps: List<Step>, query: Elements) {
-  var map = SetTrie<Int, Int>.with_width(each(2, 3, 32)), model = Model {}
+  var map = SetTrie<Int, Int>.with_width(each(2, 3, 64)), model = Model {}
   for value, step in steps {
     match step {
       :put(key) => expect map.put(ints(key), value) == model.put(ints(key), value)
@@ -93,10 +93,10 @@ fn random_list(edit rng: random.Rng, most: Size, universe: Size) -> List<Int> {
   List.filled_by(rng.below(most + 1), _ => rng.below(universe))
 }
 
-// Generated steps are too few to nest groups deeply, or to empty them again.
+// Generated steps are too few to nest forks deeply, or to empty them again.
 test "it agrees with a plain list while it grows large and shrinks to nothing" (seed: u64) {
   var rng = random.new(seed), model = Model {}
-  var map = SetTrie<Int, Int>.with_width(try rng.choice([2, 3, 4, 32]))
+  var map = SetTrie<Int, Int>.with_width(try rng.choice([2, 3, 4, 64]))
   universe = try rng.choice([8, 20, 100])
   for value in 0..240 {
     if value < 120 and rng.below(5) > 0 {
