@@ -65,8 +65,12 @@ pub Search<T, V> is Iterator {
     if @matches == 0 { (@rows, @matches) = try @walk.next_matches() }
     row = @rows[masks.first_set_bit(@matches)]
     @matches = masks.clear_first_set_bit(@matches)
-    Entry { key: @elements[row.key.start..row.key.start + row.key.size], value: row.value }
+    entry_of(row, @elements)
   }
+}
+
+internal inline fn entry_of<T, V>(row: Row<V>, elements: [T]) -> Entry<T, V> {
+  Entry { key: elements[row.key.start..row.key.start + row.key.size], value: row.value }
 }
 
 // Returns the rows of the next leaf that has any matches, and a bit for each of those.
@@ -249,8 +253,5 @@ spec fn Query.accepts(self, key: [Int]) -> Bool {
 }
 
 pub spec fn entries_of<T, V>(rows: [Row<V>], elements: [T]) -> [Entry<T, V>] {
-  rows.map(row => Entry {
-    key: elements[row.key.start..row.key.start + row.key.size],
-    value: row.value,
-  })
+  rows.map(row => entry_of(row, elements))
 }

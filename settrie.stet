@@ -9,6 +9,7 @@
 pub module
 
 import ./dictionary { Dictionary, unknown }
+import ./extremes { Extreme }
 import ./leaf
 import ./search { Goal }
 import ./sets { can_order, is_proper_subset, is_same_set, is_set, is_subset, positions_in_order }
@@ -198,15 +199,27 @@ fn SetTrie.search(self, goal: Goal, query: [T]) -> Search<T, V> {
 pub fn SetTrie.minimal(self) -> List<Entry<T, V>> {
   tested claim identical(result, @contents().filter(entry => @is_minimal(entry.key)))
 
-  @entries().filter(entry => @subsets_of(entry.key).all(other => other.key.size == entry.key.size))
+  @extreme_entries(:minimal)
 }
 
 // Returns the entries whose keys no other key contains.
 pub fn SetTrie.maximal(self) -> List<Entry<T, V>> {
   tested claim identical(result, @contents().filter(entry => @is_maximal(entry.key)))
 
-  @entries()
-    .filter(entry => @supersets_of(entry.key).all(other => other.key.size == entry.key.size))
+  @extreme_entries(:maximal)
+}
+
+fn SetTrie.extreme_entries(self, extreme: Extreme) -> List<Entry<T, V>> {
+  beaten = extremes.beaten_rows(@trie, @dictionary.ranks, extreme)
+  var entries = List<Entry<T, V>>()
+  entries.reserve_exact(@size - beaten.sum(rows => rows.count_ones()))
+  for number in @trie.leaves_in_order() {
+    for at, row in @trie.leaves[number].rows {
+      if (beaten[number] >> at) & 1 == 0 { entries.push(search.entry_of(row, @elements)) }
+    }
+  }
+
+  entries
 }
 
 // Every entry, as an exhaustive scan finds them. It's for claims, and is never compiled.

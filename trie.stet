@@ -197,6 +197,18 @@ pub fn Trie.remove(edit self, place: Place) -> Row<V> {
   row
 }
 
+pub fn Trie.leaves_in_order(self) -> List<Size> {
+  var leaves = List<Size>(), pending: List<Node> = [:fork(root)]
+  while pending.pop() is some(node) {
+    match node {
+      :leaf(leaf) => leaves.push(leaf)
+      :fork(fork) => for branch in reverse @forks[fork].branches { pending.push(branch.node) }
+    }
+  }
+
+  leaves
+}
+
 // Takes the trie apart. Returns its ids, and its rows in the order that they have there.
 pub fn Trie.into_rows(take self) -> (Ids, List<Row<V>>) {
   var rows = List<Row<V>>()

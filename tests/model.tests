@@ -117,3 +117,38 @@ test "it agrees with a plain list while it grows large and shrinks to nothing" (
 
   expect map.is_empty() and map.entries().count() == 0
 }
+
+// Draws the nth most common element with a chance of about 1/n, or else evenly.
+fn drawn_list(edit rng: random.Rng, size: Size, universe: Size, is_skewed: Bool) -> List<Int> {
+  List.filled_by(size, _ => {
+    nth = if is_skewed {
+      F64(universe).pow(rng.float()).to_int_clamped(1, universe)
+    } else {
+      rng.below(universe)
+    }
+
+    nth * 7919 % 10_007
+  })
+}
+
+// Only the 64 most common elements have a bit to themselves, so this uses many more, in keys that
+// are short or long. Most keys are made from an earlier one, so that many are inside others.
+test "it agrees with a plain list on related keys of many elements" (seed: u64) {
+  var rng = random.new(seed), model = Model {}
+  var map = SetTrie<Int, Int>.with_width(try rng.choice([2, 5, 64]))
+  (universe, longest) = try rng.choice([(70, 60), (300, 8), (300, 100), (5000, 14), (5000, 300)])
+  is_skewed = rng.chance(0.5)
+  for value in 0..60 {
+    var key = drawn_list(edit rng, 1 + rng.below(longest), universe, is_skewed)
+    if rng.choice(model.rows) is some(row) and rng.chance(0.7) {
+      key.truncate(rng.below(3))
+      share = try rng.choice([0.3, 0.9, 1.0])
+      key.extend(row.key.keys().filter(_ => rng.chance(share)))
+    }
+
+    if value % 6 == 0 { expect_same_answers(map, model, key) }
+    expect map.put(key, value) == model.put(key, value)
+  }
+
+  expect_same_keys(map, model)
+}

@@ -1,0 +1,41 @@
+import random
+
+// Each bit is set with a chance of one half, one quarter or one eighth.
+fn random_mask(edit rng: random.Rng, halvings: Int, bits: Int) -> u64 {
+  var mask = u64.max_value() >> (64 - bits)
+  for _ in 0..halvings { mask &= rng.next() }
+  mask
+}
+
+fn confirms(query: Size, candidate: Size) -> Bool { (query + candidate) % 3 != 0 }
+
+fn expect_as_plain(seed: u64, query_count: Size, candidate_count: Size, halvings: Int, bits: Int) {
+  var rng = random.new(seed)
+  masks = List.filled_by(candidate_count, _ => random_mask(edit rng, halvings, bits))
+  numbers = List.filled_by(candidate_count, n => Size(n * 2))
+  queries = List.filled_by(query_count, number => {
+    Query {
+      mask: random_mask(edit rng, 1, bits),
+      number,
+      limit: rng.below(candidate_count * 3 + 1),
+    }
+  })
+
+  expected = queries.filter(query => {
+    numbers.any(
+      n => n < query.limit and masks[n / 2] & query.mask == 0 and confirms(query.number, n)
+    )
+  })
+
+  found = matched(queries, Candidates { masks, numbers }, confirms)
+  expect found.sorted() == expected.map(query => query.number)
+}
+
+test "it finds what trying every pair does" (seed: u64, queries: u8, candidates: u8, shape: u8) {
+  expect_as_plain(seed, queries, Int(candidates) * 2, 1 + shape % 3, 1 + shape % 64)
+}
+
+test "it does so over several rounds, and with enough pairs for threads" {
+  expect_as_plain(1, 2100, 2200, 1, 26)
+  expect_as_plain(2, 100, 9000, 1, 32)
+}

@@ -1,0 +1,193 @@
+// Finds the keys that aren't minimal, or aren't maximal.
+//
+// A key can only be inside those that have its rarest element. So the keys are grouped by that
+// element, and each group is matched against the keys that have it. The keys that have no rare
+// element are one more group, which is matched against every key.
+
+import parallel
+import ./disjoint { Candidates, Query }
+import ./keys { Ids, Span, common_count, end }
+import ./leaf { capacity, first_where_not }
+import ./trie { Trie }
+
+pub type Extreme = minimal | maximal
+
+const groups_in_a_batch = 64
+const fewest_keys_for_threads = 4096
+
+// `row` counts `capacity` for each leaf before its own.
+data Key { span: Span, common: u64, rare: u64, row: Size }
+
+type Family {
+  extreme: Extreme,
+  // A key's number is its place here. They're in order of size, with the extreme size first, so a
+  // key can only be beaten by one before it.
+  keys: List<Key>,
+  starts: List<Size>,  // For each size, the number of the first key that has it.
+  ids: read Ids,
+  ranks: [Int],
+}
+
+// Returns, for each leaf, the rows whose keys are beaten: they aren't minimal, or aren't maximal.
+pub fn beaten_rows<V>(trie: Trie<V>, ranks: [Int], extreme: Extreme) -> List<u64> {
+  family = Family.new(trie, ranks, extreme)
+  var rows = List<u64>.filled(trie.leaves.size, 0)
+  for numbers in [family.beaten_by_common_groups(), family.beaten_by_rare_groups()] {
+    for number in numbers {
+      row = family.keys[number].row
+      rows[row / capacity] |= u64(1) << (row % capacity)
+    }
+  }
+
+  rows
+}
+
+fn Family.new<V>(trie: Trie<V>, ranks: [Int], extreme: Extreme) -> Family {
+  from trie, ranks
+
+  var starts = List<Size>(), count: Size = 0
+  for leaf in trie.leaves {
+    for row in leaf.rows {
+      starts.grow_to(row.key.size + 1, 0)
+      starts[row.key.size] += 1
+    }
+  }
+
+  for n in 0..starts.size {
+    size = if extreme is :minimal { n } else { starts.size - 1 - n }
+    count += replace(edit starts[size], count)
+  }
+
+  var next = copy starts
+  var keys =
+    List.filled(count, Key { span: Span { start: 0, size: 0 }, common: 0, rare: 0, row: 0 })
+  for number, leaf in trie.leaves {
+    for at, row in leaf.rows {
+      keys[next[row.key.size]] = Key {
+        span: row.key,
+        common: leaf.common_bits(at),
+        rare: leaf.rare_bits(at),
+        row: number * capacity + at,
+      }
+
+      next[row.key.size] += 1
+    }
+  }
+
+  Family { extreme, keys, starts, ids: trie.ids, ranks }
+}
+
+fn Family.beaten_by_common_groups(self) -> List<Size> {
+  all = List.filled_by(@keys.size, number => Size(number))
+  @beaten(all.filter(number => @keys[number].rare == 0), all, key => key.common, (_, _) => true)
+}
+
+fn Family.beaten_by_rare_groups(self) -> List<Size> {
+  if @ranks.size <= common_count { return [] }
+
+  var rarest = List.filled(@keys.size, end)
+  holders = Groups.new(@ranks.size, add => {
+    for number, key in @keys {
+      if key.rare == 0 { continue }
+      @ids.each(key.span, id => {
+        if id >= common_count { add(id, number) }
+        rarest[number] = max(rarest[number], id)
+      })
+    }
+  })
+
+  groups = Groups.new(@ranks.size, add => {
+    for number, id in rarest {
+      if id != end { add(id, number) }
+    }
+  })
+
+  batch_size = if @keys.size < fewest_keys_for_threads { @ranks.size } else { groups_in_a_batch }
+  batches = parallel.filled_by(@ranks.size.ceil_div(batch_size), batch => {
+    var beaten = List<Size>()
+    for id in batch * batch_size..min((batch + 1) * batch_size, @ranks.size) {
+      if groups.of(id).is_empty() or holders.of(id).size < 2 { continue }
+      beaten.append(@beaten_in_rare_group(groups.of(id), holders.of(id)))
+    }
+
+    beaten
+  })
+
+  batches.flatten()
+}
+
+fn Family.beaten_in_rare_group(self, inner: [Size], outer: [Size]) -> List<Size> {
+  // A mask tells the most if about half of its bits are set, so long keys get only one of the two.
+  typical = @keys[outer[outer.size / 2]]
+  is_short = (typical.common | typical.rare).count_ones() <= 32
+  prefers_common = (typical.common.count_ones() - 32).abs() < (typical.rare.count_ones() - 32).abs()
+  common = if is_short or prefers_common { u64.max_value() } else { 0 }
+  rare = if is_short or not prefers_common { u64.max_value() } else { 0 }
+  @beaten(
+    inner,
+    outer,
+    key => (key.common & common) | (key.rare & rare),
+    (a, b) => @is_inside(@keys[a], @keys[b]),
+  )
+}
+
+// Looks for inner keys inside outer ones, and returns the side of each such pair that loses. A key
+// is inside another if its mask is, and `is_inside` agrees.
+fn Family.beaten(
+  self,
+  inner: [Size],
+  outer: [Size],
+  mask_of: fn(Key) -> u64,
+  is_inside: pure fn(Size, Size) -> Bool,
+) -> List<Size> {
+  if inner.is_empty() { return [] }
+
+  // One mask is inside another if it's disjoint from the other's opposite.
+  is_minimal = @extreme is :minimal
+  (losers, winners) = if is_minimal { (outer, inner) } else { (inner, outer) }
+  flip = if is_minimal { u64.max_value() } else { 0 }
+  queries = losers.map(number => {
+    key = @keys[number]
+    Query { mask: mask_of(key) ^ flip, number, limit: @starts[key.span.size] }
+  })
+
+  masks = winners.map(number => mask_of(@keys[number]) ^ ~flip)
+  disjoint.matched(queries, Candidates { masks, numbers: winners }, (loser, winner) => {
+    if is_minimal { is_inside(winner, loser) } else { is_inside(loser, winner) }
+  })
+}
+
+fn Family.is_inside(self, inner: Key, outer: Key) -> Bool {
+  if (inner.common & ~outer.common) | (inner.rare & ~outer.rare) != 0 { return false }
+
+  stop = outer.span.start + outer.span.size
+  for at in inner.span.start..inner.span.start + inner.span.size {
+    id = @ids.at(at)
+    if id < common_count { continue }
+    found = first_where_not(outer.span.start, stop, other => @ranks[@ids.at(other)] < @ranks[id])
+    if found == stop or @ids.at(found) != id { return false }
+  }
+
+  true
+}
+
+// Lists of keys' numbers, one for each id, end to end.
+type Groups { starts: List<Size>, numbers: List<Size> }
+
+// `list` calls its argument with each id and a number for that id's list. It's run twice.
+inline fn Groups.new(id_count: Size, list: fn(fn(Size, Size))) -> Groups {
+  var starts = List<Size>.filled(id_count + 2, 0)
+  list((id, _) => { starts[id + 2] += 1 })
+  for at in 1..starts.size { starts[at] += starts[at - 1] }
+
+  // Each list's start is kept one place along, and has moved to the next list's when it's full.
+  var numbers = List<Size>.filled(starts[id_count + 1], 0)
+  list((id, number) => {
+    numbers[starts[id + 1]] = number
+    starts[id + 1] += 1
+  })
+
+  Groups { starts, numbers }
+}
+
+fn Groups.of(self, id: Size) -> [Size] { @numbers[@starts[id]..@starts[id + 1]] }
