@@ -29,7 +29,8 @@ pub type Search<T: Ordered + Copy + Owned, V> {
 type Walk<V> {
   trie: read Trie<V>,
   query: Query,
-  pending: List<Visit>,  // With the next one last.
+  pending: List<Visit>,        // With the next one last.
+  leaves_to_open: List<u64>?,  // A bit for each, or none if any leaf could have a match.
 }
 
 // The query's first `used` elements don't have to be looked at again. In a fork, nor do the
@@ -53,11 +54,44 @@ internal fn Search.new(
 ) -> Search<T, V> {
   from trie, elements, dictionary
 
-  var ids = dictionary.find_all(query), pending = List<Visit>()
-  if goal is :subsets or not ids.has(unknown) { pending.push(Visit { node: :fork(root), used: 0 }) }
+  var ids = dictionary.find_all(query)
+  is_hopeless = goal is :supersets and ids.has(unknown)
   dictionary.sort(edit ids)
-  walk = Walk { trie, query: Query.new(goal, ids, dictionary.ranks), pending }
+  var walk = Walk {
+    trie,
+    query: Query.new(goal, ids, dictionary.ranks),
+    pending: [],
+    leaves_to_open: none,
+  }
+
+  if not is_hopeless { walk.start() }
   Search { walk, elements, rows: [], matches: 0 }
+}
+
+fn Walk.start(edit self) {
+  if @query.goal is :supersets and @query.signature.rare != 0 {
+    leaves = @trie.presence.leaves_with_all(@query.ids)
+
+    // If there are only a few, it's quicker to see that none has a match than to walk to them.
+    if leaves.sum(word => word.count_ones()) <= @trie.leaves.size / 8
+        and not @has_match_in(leaves) {
+      return
+    }
+
+    @leaves_to_open = leaves
+  }
+
+  @pending.reserve(2 * batch_size)
+  @pending.push(Visit { node: :fork(root), used: 0 })
+}
+
+fn Walk.has_match_in(self, leaves: [u64]) -> Bool {
+  for at, word in leaves {
+    matching = keep(word, bit => @query.matches_in(@trie.leaves[at * 64 + bit], @trie.ids) != 0)
+    if matching != 0 { return true }
+  }
+
+  false
 }
 
 pub Search<T, V> is Iterator {
@@ -150,7 +184,10 @@ fn Walk.schedule_for_supersets(edit self, fork: Fork, visit: Visit) {
 inline fn Walk.schedule(edit self, node: Node, used: Size) {
   match node {
     :fork(fork) => @trie.forks[fork].branches.prefetch(0)
-    :leaf(leaf) => @trie.leaves[leaf].prefetch(@query.goal is :subsets, @query.signature)
+    :leaf(leaf) => {
+      if @leaves_to_open is some(leaves) and (leaves[leaf / 64] >> (leaf % 64)) & 1 == 0 { return }
+      @trie.leaves[leaf].prefetch(@query.goal is :subsets, @query.signature)
+    }
   }
 
   @pending.push(Visit { node, used })

@@ -77,3 +77,9 @@ test "a search schedules only a few of a wide fork's branches at a time" {
 
   expect (try search.next()).key == [0] and search.walk.pending.size == batch_size
 }
+
+test "a superset search opens only the leaves that have its rare elements" {
+  index = index_of(List.filled_by(1000, n => [n, 1000 + n % 100]))
+  expect index.count_opened(:supersets, [1050]) == 10
+  expect index.count_opened(:supersets, [1050, 1070]) == 0
+}

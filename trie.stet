@@ -7,6 +7,7 @@
 import ./dictionary { Id }
 import ./keys { Ids, Signature, end, rank_of }
 import ./leaf { Leaf, Row, capacity, first_where_not }
+import ./presence { Presence }
 import ./sets { is_set }
 
 // How many keys a leaf can have.
@@ -19,6 +20,7 @@ pub type Trie<V> {
   pub readonly leaves: List<Leaf<V>>,
   // Every stored key. A removed key's ids stay here, until the map builds a new trie.
   pub readonly ids: Ids,
+  pub readonly presence: Presence,
   pub readonly width: Width,
   // The nodes that have been emptied, and can be used again.
   spare_forks: List<Size> = [],
@@ -44,7 +46,7 @@ pub data Place { fork: Size, branch: Size, row: Size?, is_found: Bool }
 
 pub fn Trie.new(width: Width) -> Trie<V> {
   forks: List<Fork> = [Fork { parent: root, depth: 0, branches: [], has_key: false }]
-  Trie { forks, leaves: [], ids: Ids.new(), width }
+  Trie { forks, leaves: [], ids: Ids.new(), presence: Presence.new(), width }
 }
 
 // The key has `size` elements, and the two functions compare an id's element with the one that the
@@ -112,8 +114,9 @@ pub fn Trie.put(edit self, key: [Int], take value: V, ranks: [Int]) -> V? {
       continue
     }
 
-    row = Row { key: @ids.add(key), value }
-    @leaves[leaf].insert(at, row, Signature.of(key), @ids)
+    span = @ids.add(key)
+    @presence.add(leaf, span, @ids)
+    @leaves[leaf].insert(at, Row { key: span, value }, Signature.of(key), @ids)
     if key.size == @forks[place.fork].depth { @forks[place.fork].has_key = true }
     return none
   }
@@ -153,6 +156,11 @@ fn Trie.split(edit self, place: Place) {
   }
 
   second = @add_leaf(@leaves[leaf].split_off(at))
+  for row in @leaves[second].rows { @presence.erase(leaf, row.key, @ids) }
+  for half in [leaf, second] {
+    for row in @leaves[half].rows { @presence.add(half, row.key, @ids) }
+  }
+
   label = replace(edit @forks[fork].branches[branch].label, @label_of(leaf, at - 1))
   @forks[fork].branches.insert(branch + 1, Branch { label, node: :leaf(second) })
 }
@@ -278,6 +286,7 @@ spec fn Trie.is_ordered(self, at: Size, path: [Int], ranks: [Int], forks_left: I
         if not is_set(leaf.rows.map(row => @ids.of(row.key).map(id => ranks[id]))) { return false }
         for row in leaf.rows {
           key = @ids.of(row.key)
+          if not @presence.has(number, key) { return false }
           if not (key.starts_with(path) and is_set(key.map(id => ranks[id]))) { return false }
           if not rank_before < rank_of(@ids.after(row.key, path.size), ranks) <= rank {
             return false
