@@ -10,10 +10,13 @@ pub module
 
 import ./dictionary { Dictionary, unknown }
 import ./extremes { Extreme }
+import ./keys { Span, common_count }
 import ./leaf
 import ./search { Goal }
 import ./sets { can_order, is_proper_subset, is_same_set, is_set, is_subset, positions_in_order }
 import ./trie { Place, Trie, Width }
+
+const first_review = 2048
 
 // A key and its value, both borrowed from the map. The key is in ascending order, with no repeats.
 pub type Entry<T, V> = search.Entry<T, V>
@@ -28,6 +31,8 @@ pub type SetTrie<T: Ordered + Copy + Owned, V> {
   elements: List<T> = [],
   // How many of those are left over from keys that have been removed.
   unused: Size = 0,
+  // The numbering is looked at again once there are more elements than this.
+  next_review: Size = first_review,
   pub readonly size: Size = 0,  // The number of keys.
 }
   tested claim @dictionary.is_valid() and @trie.is_valid(@dictionary.ranks) and @has_elements()
@@ -67,9 +72,23 @@ pub fn SetTrie.put(edit self, key: [T], take value: V) -> ignorable V? {
   if replaced is none {
     for id in ids { @elements.push(@dictionary.elements[id]) }
     @size += 1
+    if @elements.size > @next_review { @review_numbering() }
   }
 
   replaced
+}
+
+// Renumbers the elements, if the common ids have gone to ones that are used noticeably less than
+// the most used. That's rare once the map has a fair sample of keys.
+fn SetTrie.review_numbering(edit self) {
+  @next_review = @elements.size * 4
+  if @dictionary.elements.size <= common_count { return }
+
+  var uses = List.filled(@dictionary.elements.size, 0)
+  @trie.ids.each(Span { start: 0, size: @elements.size }, id => { uses[id] += 1 })
+  current = uses[..common_count].sum()
+  uses.sort_by_int(count => -count)
+  if uses[..common_count].sum() - current > @elements.size / 128 { @rebuild() }
 }
 
 // A NaN would send searches down the wrong branches, and so hide other keys too.
@@ -142,6 +161,7 @@ fn SetTrie.rebuild(edit self) {
   @elements.truncate(kept)
   if @unused > kept { @elements.shrink_to_fit() }
   @unused = 0
+  @next_review = max(kept * 4, first_review)
 }
 
 pub fn SetTrie.entries(self) -> Search<T, V> {

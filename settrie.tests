@@ -115,6 +115,14 @@ test "what removed keys leave behind is cleared away, even if the map stays the 
   expect keys_of(map.entries().list()) == List.filled_by(100, n => [1900 + n].list())
 }
 
+test "an element that comes late, but is in many keys, gets a common id" {
+  var map = SetTrie<Int, ()>.new()
+  for n in 0..100 { map.put([n], ()) }
+  for n in 0..400 { map.put([n, 1001, 1002, 1003, 1004], ()) }
+  expect map.dictionary.find_all([1001, 1004]).all(id => 0 <= id < common_count)
+  expect map.supersets_of([1004]).count() == 400 and map.subsets_of([7, 8]).count() == 2
+}
+
 test "a minimal key contains no other, at its start or anywhere else" {
   map = map_of([[1, 2], [1, 2, 3], [1, 3, 4], [2, 3], [4]])
   expect keys_of(map.minimal()) == [[1, 2], [2, 3], [4]]
