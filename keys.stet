@@ -37,6 +37,10 @@ pub inline fn Ids.each(self, key: Span, visit: fn(Id)) {
   }
 }
 
+pub inline fn Ids.prefetch(self, key: Span) {
+  if @wide.is_empty() { @narrow.prefetch(key.start) } else { @wide.prefetch(key.start) }
+}
+
 pub fn Ids.add(edit self, key: [Int]) -> Span {
   span = Span { start: @size(), size: key.size }
   if @wide.is_empty() and key.all(id => id <= u16.max_value()) {

@@ -132,13 +132,32 @@ pub fn Leaf.descend(edit self, ids: Ids) {
 pub fn Leaf.into_rows(take self) -> List<Row<V>> { take @rows }
 
 // Starts to load the signatures that a search tests first.
-pub inline fn Leaf.prefetch(self, is_for_subsets: Bool, query: Signature) {
+pub inline fn Leaf.prefetch_signatures(self, is_for_subsets: Bool, query: Signature) {
+  @rows.prefetch(0)
   if query.rare == 0 {
-    for row in 0..40 by 8 { @common.prefetch(row) }
+    for row in 0..48 by 8 { @common.prefetch(row) }
   } else if is_for_subsets {
     for row in 0..capacity by 32 { @rarest.prefetch(row) }
   } else {
-    for row in 0..40 by 8 { @rare.prefetch(row) }
+    for row in 0..48 by 8 { @rare.prefetch(row) }
+  }
+}
+
+pub inline fn Leaf.prefetch_signature(self, row: Int) {
+  @common.prefetch(row)
+  @rare.prefetch(row)
+}
+
+pub inline fn Leaf.prefetch_rows(self, rows: u64) {
+  // Neighbors usually share a cache line, so one of each pair is enough.
+  each_bit((rows | (rows >> 1)) & 0x5555_5555_5555_5555, row => @rows.prefetch(row))
+}
+
+pub inline fn each_bit(bits: u64, visit: fn(Int)) {
+  var rest = bits
+  while rest != 0 {
+    visit(masks.first_set_bit(rest))
+    rest = masks.clear_first_set_bit(rest)
   }
 }
 

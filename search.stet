@@ -3,12 +3,14 @@
 import masks
 import ./dictionary { Dictionary, Id, unknown }
 import ./keys { Ids, Signature, Span, crowded, rank_of, short_id }
-import ./leaf { Leaf, Row, first_where_not }
+import ./leaf { Leaf, Row, each_bit }
 import ./sets { is_subset }
 import ./trie { Fork, Node, Trie, root }
 
-// How many of a fork's branches are scheduled at a time. Their memory loads side by side.
-const batch_size = 16
+// A search spends most of its time waiting for memory, so it opens leaves in batches, whose loads
+// overlap. The first is small, in case one match is all that's wanted, and each is twice the last.
+const first_batch = 4
+const largest_batch = 32
 
 // A key and its value, both borrowed from the map. The key is in ascending order, with no repeats.
 pub data Entry<T, V> { key: [T], value: read V }
@@ -29,18 +31,24 @@ pub type Search<T: Ordered + Copy + Owned, V> {
 type Walk<V> {
   trie: read Trie<V>,
   query: Query,
-  pending: List<Visit>,        // With the next one last.
-  leaves_to_open: List<u64>?,  // A bit for each, or none if any leaf could have a match.
+  pending: List<Visit> = [],  // With the next one last.
+  batch: List<Opened> = [],   // Likewise.
+  batch_size: Size = first_batch,
+  leaves_to_open: List<u64>? = none,  // A bit for each, or none if any leaf could have a match.
 }
 
 // The query's first `used` elements don't have to be looked at again. In a fork, nor do the
 // branches before `branch`.
 data Visit { node: Node, used: Size, branch: Size = 0 }
 
+// A leaf, and the rows that may match.
+data Opened { leaf: Size, rows: u64 = 0 }
+
 type Query {
   goal: Goal,
-  ids: List<Int>,  // In ascending order of element, without those that no key has.
-  ranks: [Int],    // The dictionary's.
+  ids: List<Int>,    // In ascending order of element, without those that no key has.
+  ranks: List<Int>,  // Theirs.
+  all_ranks: [Int],  // The dictionary's.
   signature: Signature,
   shorts: List<u64>,  // A bit for each of its short ids, and for that of `end`.
 }
@@ -57,38 +65,35 @@ internal fn Search.new(
   var ids = dictionary.find_all(query)
   is_hopeless = goal is :supersets and ids.has(unknown)
   dictionary.sort(edit ids)
-  var walk = Walk {
-    trie,
-    query: Query.new(goal, ids, dictionary.ranks),
-    pending: [],
-    leaves_to_open: none,
-  }
-
+  var walk = Walk { trie, query: Query.new(goal, ids, dictionary.ranks) }
   if not is_hopeless { walk.start() }
   Search { walk, elements, rows: [], matches: 0 }
 }
 
 fn Walk.start(edit self) {
+  @batch.reserve(largest_batch)
   if @query.goal is :supersets and @query.signature.rare != 0 {
     leaves = @trie.presence.leaves_with_all(@query.ids)
 
     // If there are only a few, it's quicker to see that none has a match than to walk to them.
-    if leaves.sum(word => word.count_ones()) <= @trie.leaves.size / 8
-        and not @has_match_in(leaves) {
-      return
-    }
-
+    is_few = leaves.sum(word => word.count_ones()) <= @trie.leaves.size / 8
+    if is_few and not @has_match_in(leaves) { return }
     @leaves_to_open = leaves
   }
 
-  @pending.reserve(2 * batch_size)
+  @pending.reserve(largest_batch)
   @pending.push(Visit { node: :fork(root), used: 0 })
 }
 
-fn Walk.has_match_in(self, leaves: [u64]) -> Bool {
+fn Walk.has_match_in(edit self, leaves: [u64]) -> Bool {
   for at, word in leaves {
-    matching = keep(word, bit => @query.matches_in(@trie.leaves[at * 64 + bit], @trie.ids) != 0)
-    if matching != 0 { return true }
+    each_bit(word, bit => @add_to_batch(at * 64 + bit))
+    if @batch.size < largest_batch and at + 1 < leaves.size { continue }
+    @sift_batch()
+    if not @batch.is_empty() {
+      @batch.clear()
+      return true
+    }
   }
 
   false
@@ -109,94 +114,141 @@ internal inline fn entry_of<T, V>(row: Row<V>, elements: [T]) -> Entry<T, V> {
 
 // Returns the rows of the next leaf that has any matches, and a bit for each of those.
 fn Walk.next_matches(edit self) -> ([Row<V>], u64)? {
+  while @batch.is_empty() and not @pending.is_empty() {
+    @fill_batch()
+    @sift_batch()
+    @batch.reverse()
+    @batch_size = min(@batch_size * 2, largest_batch)
+  }
+
   trie = @trie
-  while @pending.pop() is some(visit) {
+  opened = try @batch.pop()
+  (trie.leaves[opened.leaf].rows[..], opened.rows)
+}
+
+fn Walk.fill_batch(edit self) {
+  trie = @trie
+  while @batch.size < @batch_size and @pending.pop() is some(visit) {
     match visit.node {
-      :fork(fork) => @enter(trie.forks[fork], visit)
+      :fork(fork) if @query.goal is :subsets => @enter_for_subsets(trie.forks[fork], visit.used)
+      :fork(fork) => @enter_for_supersets(trie.forks[fork], visit)
+      :leaf(leaf) => @add_to_batch(leaf)
+    }
+  }
+}
+
+inline fn Walk.add_to_batch(edit self, leaf: Size) {
+  @trie.leaves[leaf].prefetch_signatures(@query.goal is :subsets, @query.signature)
+  @batch.push(Opened { leaf })
+}
+
+// Keeps just the matches. Each pass starts to load what the next one reads.
+simd fn Walk.sift_batch(edit self) {
+  leaves = @trie.leaves[..]
+  ids = @trie.ids
+  query = @query
+  if query.goal is :subsets and query.signature.rare != 0 {
+    for edit opened in @batch {
+      leaf = leaves[opened.leaf]
+      opened.rows = leaf.rows_whose_rarest(short => query.has_short(short))
+      each_bit(opened.rows, row => leaf.prefetch_signature(row))
+    }
+  }
+
+  for edit opened in @batch {
+    leaf = leaves[opened.leaf]
+    opened.rows = query.likely_rows(leaf, opened.rows)
+    leaf.prefetch_rows(opened.rows)
+  }
+
+  // A signature has the last word on common ids, so keys are only read for the sake of rare ones.
+  if query.signature.rare != 0 {
+    for opened in @batch {
+      each_bit(opened.rows, row => ids.prefetch(leaves[opened.leaf].rows[row].key))
+    }
+
+    for edit opened in @batch {
+      rows = leaves[opened.leaf].rows[..]
+      opened.rows = keep(opened.rows, row => query.matches(rows[row].key, ids))
+    }
+  }
+
+  @batch.retain(opened => opened.rows != 0)
+}
+
+// Schedules the branches that are for an element of the query, and the one that has the fork's own
+// key. It looks the shorter list up in the longer, by searches that don't wait for each other.
+fn Walk.enter_for_subsets(edit self, fork: Fork, used: Size) {
+  branches = fork.branches[..]
+  query = @query
+  ranks = query.ranks[used..]
+  var first = branches.size  // The first that's been scheduled.
+  if branches.size < ranks.size {
+    var stop = used
+    if branches.last() is some(last) { stop += count_up_to(ranks, query.rank_of(last.label)) }
+    for at, branch in reverse branches {
+      start = used
+        + if at == 0 { 0 } else { count_up_to(ranks, query.rank_of(branches[at - 1].label)) }
+      is_wanted = (start < stop) & branch.takes(query.ids[max(stop - 1, 0)])
+      push_if(is_wanted, Visit { node: branch.node, used: stop }, edit @pending)
+      first = if is_wanted { at } else { first }
+      stop = start
+    }
+  } else {
+    for n, rank in reverse ranks {
+      at = branches.partition_point(branch => query.rank_of(branch.label) < rank)
+      branch = branches[min(at, branches.size - 1)]
+      is_wanted = (at < first) & branch.takes(query.ids[used + n])
+      push_if(is_wanted, Visit { node: branch.node, used: used + n + 1 }, edit @pending)
+      first = if is_wanted { at } else { first }
+    }
+  }
+
+  if fork.has_key and first > 0 { @pending.push(Visit { node: branches[0].node, used }) }
+}
+
+inline fn count_up_to(ranks: [Int], limit: Int) -> Size {
+  ranks.partition_point(rank => rank <= limit)
+}
+
+// The processor can't guess which visits are wanted, so this doesn't ask it to.
+inline fn push_if(is_wanted: Bool, visit: Visit, edit pending: List<Visit>) {
+  pending.push(visit)
+  pending.truncate(pending.size - Int(not is_wanted))
+}
+
+// Takes a fork's branches in order, until one is a fork too or the batch is full. A branch can't
+// hold a superset if it goes past the next element that's needed.
+fn Walk.enter_for_supersets(edit self, fork: Fork, visit: Visit) {
+  needed = @query.ranks.get(visit.used) else Int.max_value()
+  for at in visit.branch..fork.branches.size {
+    branch = fork.branches[at]
+    rank = @query.rank_of(branch.label)
+    has_more = (rank < needed) & (at + 1 < fork.branches.size)
+    match branch.node {
       :leaf(leaf) => {
-        matches = @query.matches_in(trie.leaves[leaf], trie.ids)
-        if matches != 0 { return (trie.leaves[leaf].rows[..], matches) }
+        if @may_open(leaf) { @add_to_batch(leaf) }
+        if not has_more { return }
+        if @batch.size >= @batch_size { return @pending.push(Visit { ..visit, branch: at + 1 }) }
+      }
+      :fork(_) => {
+        push_if(has_more, Visit { ..visit, branch: at + 1 }, edit @pending)
+        below = Visit { node: branch.node, used: visit.used + Int(rank == needed) }
+        return push_if(rank <= needed, below, edit @pending)
       }
     }
   }
-
-  none
 }
 
-// Schedules the fork's next few branches that could hold a match, and then the rest of the fork.
-fn Walk.enter(edit self, fork: Fork, visit: Visit) {
-  start = @pending.size
-  match @query.goal {
-    :subsets => @schedule_for_subsets(fork, visit)
-    :supersets => @schedule_for_supersets(fork, visit)
-  }
-
-  @pending[start..].reverse()
+inline fn Walk.may_open(self, leaf: Size) -> Bool {
+  leaves = @leaves_to_open else return true
+  (leaves[leaf / 64] >> (leaf % 64)) & 1 == 1
 }
 
-// Only a branch that's for an element of the query can hold a subset, apart from the path itself.
-fn Walk.schedule_for_subsets(edit self, fork: Fork, visit: Visit) {
-  branches = fork.branches[..]
-  var at = visit.branch, used = visit.used
-  if at == 0 and fork.has_key {
-    @schedule(branches[0].node, used)
-    used = max(used, @query.count_up_to(branches[0].label))
-    at = 1
-  }
+fn Query.new(goal: Goal, take ids: List<Int>, all_ranks: [Int]) -> Query {
+  from all_ranks
 
-  for _ in 0..batch_size {
-    if at == branches.size or used >= @query.ids.size { return }
-    wanted = @query.ranks[@query.ids[used]]
-    if @query.rank(branches[at].label) < wanted {
-      at = first_where_not(at, branches.size, i => @query.rank(branches[i].label) < wanted)
-      if at == branches.size { return }
-    }
-
-    branch = branches[at]
-    used = @query.count_up_to(branch.label)
-    if branch.node is :leaf(_) or @query.ids[used - 1] == branch.label {
-      @schedule(branch.node, used)
-    }
-
-    at += 1
-  }
-
-  @pending.push(Visit { node: visit.node, used, branch: at })
-}
-
-// A branch can't hold a superset if it goes past the next element that's needed.
-fn Walk.schedule_for_supersets(edit self, fork: Fork, visit: Visit) {
-  needed = if @query.ids.get(visit.used) is some(id) { @query.ranks[id] } else { Int.max_value() }
-  stop = min(visit.branch + batch_size, fork.branches.size)
-  for branch in fork.branches[visit.branch..stop] {
-    rank = @query.rank(branch.label)
-    if rank <= needed or branch.node is :leaf(_) {
-      @schedule(branch.node, visit.used + Int(rank == needed))
-    }
-
-    if rank >= needed { return }
-  }
-
-  if stop < fork.branches.size { @pending.push(Visit { ..visit, branch: stop }) }
-}
-
-// A search spends much of its time waiting for memory, so this starts to load what the visit reads.
-inline fn Walk.schedule(edit self, node: Node, used: Size) {
-  match node {
-    :fork(fork) => @trie.forks[fork].branches.prefetch(0)
-    :leaf(leaf) => {
-      if @leaves_to_open is some(leaves) and (leaves[leaf / 64] >> (leaf % 64)) & 1 == 0 { return }
-      @trie.leaves[leaf].prefetch(@query.goal is :subsets, @query.signature)
-    }
-  }
-
-  @pending.push(Visit { node, used })
-}
-
-fn Query.new(goal: Goal, take ids: List<Int>, ranks: [Int]) -> Query {
-  from ranks
-
-  var shorts = List<u64>.filled(Int(short_id(ranks.size)) / 64 + 1, 0)
+  var shorts = List<u64>.filled(Int(short_id(all_ranks.size)) / 64 + 1, 0)
   shorts[0] = 1
   for id in ids {
     short = Int(short_id(id))
@@ -204,16 +256,11 @@ fn Query.new(goal: Goal, take ids: List<Int>, ranks: [Int]) -> Query {
   }
 
   signature = Signature.of(ids)
-  Query { goal, ids, ranks, signature, shorts }
+  ranks = ids.map(id => all_ranks[id])
+  Query { goal, ids, ranks, all_ranks, signature, shorts }
 }
 
-inline fn Query.rank(self, label: Int) -> Int { rank_of(label, @ranks) }
-
-// Returns how many of the query's elements are at most the label's.
-inline fn Query.count_up_to(self, label: Int) -> Size {
-  rank = @rank(label)
-  @ids.partition_point(id => @ranks[id] <= rank)
-}
+inline fn Query.rank_of(self, label: Int) -> Int { rank_of(label, @all_ranks) }
 
 inline fn Query.has_short(self, short: u16) -> Bool {
   (@shorts[Int(short) / 64] >> (Int(short) % 64)) & 1 == 1
@@ -222,48 +269,33 @@ inline fn Query.has_short(self, short: u16) -> Bool {
 inline fn Query.has(self, id: Id) -> Bool {
   short = short_id(id)
   if short != crowded { return @has_short(short) }
-  @has_short(short) and @ids.get(@count_up_to(id) - 1) == id
+  @has_short(short) and @ids.get(count_up_to(@ranks, @all_ranks[id]) - 1) == id
 }
 
-// Returns how many of a key's elements the query has.
-fn Query.count_shared(self, key: Span, ids: Ids) -> Int {
-  var count = 0
-  ids.each(key, id => { count += Int(@has(id)) })
-  count
+// Returns the rows whose signatures allow a match. If the goal is subsets of a query that has rare
+// ids, they're chosen from `rows`.
+inline fn Query.likely_rows<V>(self, leaf: Leaf<V>, rows: u64) -> u64 {
+  if @goal is :supersets { return leaf.rows_that_may_hold(@signature) }
+  fitting = if @signature.rare == 0 { leaf.rows_that_may_fit(@signature) } else { rows }
+  keep(
+    fitting,
+    row => (leaf.common_bits(row) & ~@signature.common) | (leaf.rare_bits(row) & ~@signature.rare)
+      == 0,
+  )
 }
 
-// A signature has the last word on common ids, so a key is only read for the sake of rare ones.
-fn Query.matches_in<V>(self, leaf: Leaf<V>, ids: Ids) -> u64 {
-  if @goal is :supersets {
-    rows = leaf.rows_that_may_hold(@signature)
-    if @signature.rare == 0 { return rows }
-    return keep(
-      rows,
-      row => leaf.rows[row].key.size >= @ids.size
-        and @count_shared(leaf.rows[row].key, ids) == @ids.size,
-    )
-  }
+inline fn Query.matches(self, key: Span, ids: Ids) -> Bool {
+  needed = if @goal is :subsets { key.size } else { @ids.size }
+  if needed > min(key.size, @ids.size) { return false }
 
-  if @signature.rare == 0 {
-    return keep(leaf.rows_that_may_fit(@signature), row => leaf.rare_bits(row) == 0)
-  }
-
-  keep(leaf.rows_whose_rarest(short => @has_short(short)), row => {
-    if leaf.common_bits(row) & ~@signature.common != 0 { return false }
-    if leaf.rare_bits(row) & ~@signature.rare != 0 { return false }
-    key = leaf.rows[row].key
-    leaf.rare_bits(row) == 0 or (key.size <= @ids.size and @count_shared(key, ids) == key.size)
-  })
+  var shared = 0
+  ids.each(key, id => { shared += Int(@has(id)) })
+  shared == needed
 }
 
 inline fn keep(rows: u64, passes: fn(Int) -> Bool) -> u64 {
-  var kept: u64 = 0, rest = rows
-  while rest != 0 {
-    row = masks.first_set_bit(rest)
-    kept |= u64(passes(row)) << row
-    rest = masks.clear_first_set_bit(rest)
-  }
-
+  var kept: u64 = 0
+  each_bit(rows, row => { kept |= u64(passes(row)) << row })
   kept
 }
 
@@ -271,18 +303,27 @@ inline fn keep(rows: u64, passes: fn(Int) -> Bool) -> u64 {
 
 // The entries that the search has yet to give.
 pub spec fn Search.remaining(self) -> [Entry<T, V>] {
-  var rows = List<Row<V>>()
-  for at, row in @rows {
-    if at < 64 and (@matches >> at) & 1 == 1 { rows = rows + [row] }
+  var rows = rows_among(@rows, @matches)
+  trie = @walk.trie
+  for opened in reverse @walk.batch {
+    rows = rows + rows_among(trie.leaves[opened.leaf].rows, opened.rows)
   }
 
-  trie = @walk.trie
   for visit in reverse @walk.pending {
     below = trie.rows_below(visit.node, visit.branch, trie.forks.size)
     rows = rows + below.filter(row => @walk.query.accepts(trie.ids.of(row.key)))
   }
 
   entries_of(rows, @elements)
+}
+
+spec fn rows_among<V>(rows: [Row<V>], chosen: u64) -> List<Row<V>> {
+  var found = List<Row<V>>()
+  for at, row in rows {
+    if at < 64 and (chosen >> at) & 1 == 1 { found = found + [row] }
+  }
+
+  found
 }
 
 spec fn Query.accepts(self, key: [Int]) -> Bool {

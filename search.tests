@@ -21,16 +21,20 @@ fn Index.search(self, goal: Goal, query: [Int]) -> Search<Int, ()> {
   Search.new(@trie, @elements, @dictionary, goal, query)
 }
 
-fn Index.count_opened(self, goal: Goal, query: [Int]) -> Int {
-  var walk = @search(goal, query).walk, count = 0
-  while walk.pending.pop() is some(visit) {
-    match visit.node {
-      :fork(fork) => walk.enter(@trie.forks[fork], visit)
-      :leaf(leaf) => count += @trie.leaves[leaf].rows.size
-    }
+// Counts the keys in the leaves that the walk has yet to open.
+fn Walk.count_unopened(self) -> Int {
+  var walk = copy self, count = 0
+  while not walk.pending.is_empty() {
+    walk.batch.clear()
+    walk.fill_batch()
+    count += walk.batch.sum(opened => Int(walk.trie.leaves[opened.leaf].rows.size))
   }
 
   count
+}
+
+fn Index.count_opened(self, goal: Goal, query: [Int]) -> Int {
+  @search(goal, query).walk.count_unopened()
 }
 
 fn numbers(from: Int, to: Int) -> List<Int> { List.filled_by(to - from, n => from + n) }
@@ -59,23 +63,17 @@ test "a superset search for an element that no key has opens nothing" {
 
 test "a search leaves the rest of the trie alone once it has a match" {
   index = index_of(power_set().filter(key => key.size == 5))
-  var search = index.search(:subsets, numbers(0, 10))
-  expect (try search.next()).key == [0, 1, 2, 3, 4]
-
-  // Each of the five forks above that key has five other branches, which are still unopened. In the
-  // last fork, two of those keys share a leaf.
-  expect search.walk.pending.size == 24
-}
-
-test "a search schedules only a few of a wide fork's branches at a time" {
-  index = index_of(List.filled_by(2000, n => [n]))
   var search = if each(true, false) {
     index.search(:supersets, [])
   } else {
-    index.search(:subsets, numbers(0, 2000))
+    index.search(:subsets, numbers(0, 10))
   }
 
-  expect (try search.next()).key == [0] and search.walk.pending.size == batch_size
+  expect (try search.next()).key == [0, 1, 2, 3, 4]
+
+  unopened =
+    index.trie.leaves_in_order()[first_batch..].map(leaf => index.trie.leaves[leaf].rows.size)
+  expect search.walk.count_unopened() == unopened.sum(size => Int(size))
 }
 
 test "a superset search opens only the leaves that have its rare elements" {

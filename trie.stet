@@ -39,6 +39,9 @@ pub data Fork {
 // key. In a branch to a leaf, that element is at most the label, and is above the label before.
 pub data Branch { label: Int, node: Node }
 
+// Whether an id that's at most this branch's label, and above the one before, leads into it.
+pub inline fn Branch.takes(self, id: Int) -> Bool { (@node is :leaf(_)) | (@label == id) }
+
 pub type Node = fork(Size) | leaf(Size)
 
 // Where a key is, or else where it belongs. If `row` is none, no leaf's labels cover it.
