@@ -1,9 +1,10 @@
 // Gives each element a number, its *id*, so that the trie can work on numbers whatever T is.
 //
 // Elements can be ordered but not hashed, so they're found by binary search. The sorted ids are
-// kept in pages, so that a new one moves only those in its own page.
+// kept in pages, so that a new one moves only those in its own page. One flat list is faster to
+// search, so there's a *snapshot* of the pages too, which may lack the newest elements.
 
-import ./sets { can_order }
+import ./sets { can_order, is_set, refuse_nans }
 
 const page_capacity = 64
 const rank_limit = 1 << 62
@@ -16,70 +17,104 @@ pub type Id = Size
 pub const unknown = -1
 
 pub type Dictionary<T: Ordered + Copy + Owned> {
-  pub readonly elements: List<T>,  // By id.
+  pub readonly elements: List<T> = [],  // By id.
   // By id. Ranks are above 0 and compare as their elements do. Adding an element may change them.
-  pub readonly ranks: List<Int>,
-  // Each page's ids, in ascending order of element. Its last id is repeated to fill the page, so
-  // that every search takes the same steps.
-  slots: List<Id>,
-  pages: List<Page>,  // In ascending order.
-  bounds: List<T>,    // The largest element of each page but the last.
+  pub readonly ranks: List<Int> = [],
+  pages: List<List<Id>> = [],  // In ascending order of element. None is empty.
+  bounds: List<T> = [],        // The largest element of each page but the last.
+  snapshot: List<T> = [],      // In ascending order.
+  snapshot_ids: List<Id> = [],
+  misses: Size = 0,  // How often `add_all` hasn't found an element in this snapshot.
 }
 
-data Page { start: Size, size: Size }
-
-pub fn Dictionary.new() -> Dictionary<T> {
-  Dictionary { elements: [], ranks: [], slots: [], pages: [], bounds: [] }
-}
+pub fn Dictionary.new() -> Dictionary<T> { Dictionary {} }
 
 // Returns each element's id, or `unknown`.
 pub fn Dictionary.find_all(self, elements: [T]) -> List<Int> {
-  if @pages.is_empty() { return List.filled(elements.size, unknown) }
-
-  // The searches take each step together, so that the processor can overlap their comparisons.
-  var found = List.filled(elements.size, 0), span = @pages.size
-  while span > 1 {
-    half = span / 2
-    for i, edit at in found { at += half * Int(@bounds[at + half - 1] < elements[i]) }
-    span -= half
+  var ids = @find_in_snapshot(elements)
+  if @snapshot.size == @elements.size { return ids }
+  for at, edit id in ids {
+    if id == unknown { id = @find(elements[at]).id }
   }
 
-  for edit at in found { at = @pages[at].start }
-  span = min(@elements.size, page_capacity)
+  ids
+}
+
+// Returns each element's id, which is the next one if the element is new.
+pub fn Dictionary.add_all(edit self, elements: [T]) -> List<Int> {
+  var ids = @find_in_snapshot(elements)
+  for at, edit id in ids {
+    if id != unknown { continue }
+    id = @add(elements[at])
+    @misses += 1
+  }
+
+  if @misses > @snapshot.size + page_capacity { @take_snapshot() }
+  ids
+}
+
+// Panics if there's a NaN. Only an element that isn't found can be one, since it equals nothing.
+fn Dictionary.find_in_snapshot(self, elements: [T]) -> List<Int> {
+  // The searches take each step together, so that the processor can overlap their comparisons.
+  var ids = List.filled(elements.size, 0), span = @snapshot.size
   while span > 1 {
     half = span / 2
-    for i, edit at in found {
-      at += half * Int(@elements[@slots[at + half - 1]] < elements[i])
+    later = @snapshot[half..]
+    for i, edit at in ids {
+      at = if elements[i] < later[at] { at } else { at + half }
     }
 
     span -= half
   }
 
-  for i, edit at in found {
-    id = @slots[at]
-    at = if @elements[id] == elements[i] { id } else { unknown }
+  var has_all = true
+  for i, edit at in ids {
+    if at < @snapshot.size and @snapshot[at] == elements[i] {
+      at = @snapshot_ids[at]
+    } else {
+      (at, has_all) = (unknown, false)
+    }
   }
 
-  found
+  if not has_all { refuse_nans(elements) }
+  ids
 }
 
-// Returns the element's id, which is the next one if the element is new.
-pub fn Dictionary.add(edit self, element: T) -> ignorable Id {
-  if @pages.is_empty() { @pages.push(@new_page()) }
+fn Dictionary.take_snapshot(edit self) {
+  @snapshot_ids = @pages.flatten()
+  @snapshot = @snapshot_ids.map(id => @elements[id])
+  @misses = 0
+}
+
+// Where an element is or belongs in the pages, and its id or `unknown`.
+data Slot { page: Size, at: Size, id: Int }
+
+fn Dictionary.find(self, element: T) -> Slot {
   page = @bounds.partition_point(bound => bound < element)
-  at = @ids_in(page).partition_point(id => @elements[id] < element)
-  if @ids_in(page).get(at) is some(id) and @elements[id] == element { return id }
+  ids = @pages.get(page) else return Slot { page, at: 0, id: unknown }
+  at = ids.partition_point(id => @elements[id] < element)
+  Slot {
+    page,
+    at,
+    id: if at < ids.size and @elements[ids[at]] == element { ids[at] } else { unknown },
+  }
+}
+
+fn Dictionary.add(edit self, element: T) -> Id {
+  Slot { page, at, id: found } = @find(element)
+  if found != unknown { return found }
+  if @pages.is_empty() { @pages.push([]) }
 
   id = @elements.size
   @ranks.push(@rank_for(page, at))
   @elements.push(element)
-  Page { start, size } = @pages[page]
-  edit ids = @slots[start..start + page_capacity]
-  ids.copy_items(at, at + 1, size - at)
-  ids[at] = id
-  if at == size { ids[at..].fill(id) }
-  @pages[page].size += 1
-  if size + 1 == page_capacity { @split(page) }
+  @pages[page].insert(at, id)
+  if @pages[page].size == page_capacity {
+    half = page_capacity / 2
+    @bounds.insert(page, @elements[@pages[page][half - 1]])
+    @pages.insert(page + 1, @pages[page].split_off(half))
+  }
+
   id
 }
 
@@ -90,33 +125,8 @@ pub fn Dictionary.renumbered(self, uses: [Int]) -> (Dictionary<T>, List<Int>) {
   used.sort_by_int(id => -uses[id])
   var dictionary = Dictionary<T>.new(), new_ids = List.filled(uses.size, unknown)
   for id in used { new_ids[id] = dictionary.add(@elements[id]) }
+  dictionary.take_snapshot()
   (dictionary, new_ids)
-}
-
-fn Dictionary.ids_in(self, page: Size) -> [Id] {
-  Page { start, size } = @pages[page]
-  @slots[start..start + size]
-}
-
-fn Dictionary.new_page(edit self) -> Page {
-  start = @slots.size
-  @slots.grow_by(page_capacity, 0)
-  Page { start, size: 0 }
-}
-
-fn Dictionary.split(edit self, page: Size) {
-  half = page_capacity / 2
-  first = @pages[page].start
-  second = @new_page().start
-  @slots.copy_items(first + half, second, half)
-  for start in [first, second] {
-    last = @slots[start + half - 1]
-    @slots[start + half..start + page_capacity].fill(last)
-  }
-
-  @pages[page].size = half
-  @pages.insert(page + 1, Page { start: second, size: half })
-  @bounds.insert(page, @elements[@slots[first + half - 1]])
 }
 
 // Returns a rank for an element that's about to go in at this place, and makes room if there's
@@ -134,13 +144,13 @@ fn Dictionary.rank_for(edit self, page: Size, at: Size) -> Int {
 }
 
 fn Dictionary.rank_before(self, page: Size, at: Size) -> Int {
-  if at > 0 { return @ranks[@ids_in(page)[at - 1]] }
-  if page == 0 { 0 } else { @ranks[@slots[@pages[page - 1].start + page_capacity - 1]] }
+  id = @pages[page].get(at - 1) else @pages.get(page - 1)?.last() else return 0
+  @ranks[id]
 }
 
 fn Dictionary.rank_from(self, page: Size, at: Size) -> Int {
-  if at < @pages[page].size { return @ranks[@ids_in(page)[at]] }
-  if page + 1 == @pages.size { rank_limit } else { @ranks[@ids_in(page + 1)[0]] }
+  id = @pages[page].get(at) else @pages.get(page + 1)?.first() else return rank_limit
+  @ranks[id]
 }
 
 // Spaces out the ranks in the nearest pages that have room enough. A wider stretch has to have
@@ -155,7 +165,7 @@ fn Dictionary.spread_ranks_around(edit self, page: Size) {
     gap = (@rank_from(last, @pages[last].size) - rank) / (count + 1)
     if gap > count or count == @elements.size {
       for other in @pages[first..last + 1] {
-        for id in @slots[other.start..other.start + other.size] {
+        for id in other {
           rank += gap
           @ranks[id] = rank
         }
@@ -207,26 +217,15 @@ simd fn sort_few(edit ids: List<Int>, all_ranks: [Int]) {
 
 // The pages list every id once, in ascending order of both element and rank.
 pub spec fn Dictionary.is_valid(self) -> Bool {
-  if @slots.size != @pages.size * page_capacity or @ranks.size != @elements.size { return false }
-  if @bounds.size != max(@pages.size - 1, 0) or not can_order(@elements) { return false }
-
-  var ids = List<Id>()
-  for at, page in @pages {
-    if page.start % page_capacity != 0 or page.start >= @slots.size { return false }
-    if not 0 < page.size < page_capacity { return false }
-    slots = @slots[page.start..page.start + page_capacity]
-    last = slots[page.size - 1]
-    if slots.any(id => id >= @elements.size) or slots[page.size..].any(id => id != last) {
-      return false
-    }
-
-    if at < @bounds.size and @bounds[at] != @elements[last] { return false }
-    ids = ids + slots[..page.size]
-  }
-
+  ids = @pages.flatten()
   ids.size == @elements.size
-    and (every rank in @ranks { 0 < rank < rank_limit })
-    and every i in 1..ids.size {
-      @elements[ids[i - 1]] < @elements[ids[i]] and @ranks[ids[i - 1]] < @ranks[ids[i]]
-    }
+    and ids.size == @ranks.size
+    and (every id in ids { id < ids.size and 0 < @ranks[id] < rank_limit })
+    and can_order(@elements)
+    and is_set(ids.map(id => @elements[id]))
+    and is_set(ids.map(id => @ranks[id]))
+    and (every page in @pages { 0 < page.size < page_capacity })
+    and @bounds == @pages[..max(@pages.size - 1, 0)].map(page => @elements[page[page.size - 1]])
+    and @snapshot_ids == ids.filter(id => id < @snapshot.size)
+    and @snapshot == @snapshot_ids.map(id => @elements[id])
 }

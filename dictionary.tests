@@ -1,13 +1,14 @@
 fn dictionary_of(elements: [Int]) -> Dictionary<Int> {
   var dictionary = Dictionary<Int>.new()
-  for element in elements { dictionary.add(element) }
+  for element in elements { _ = dictionary.add_all([element]) }
   dictionary
 }
 
 test "ids count up, and an element keeps the one that it has" {
   var dictionary = Dictionary<Text>.new()
   expect dictionary.find_all(["egg"]) == [unknown]
-  expect dictionary.add("milk") == 0 and dictionary.add("egg") == 1 and dictionary.add("milk") == 0
+  expect dictionary.add_all(["milk", "egg", "milk"]) == [0, 1, 0]
+    and dictionary.add_all(["egg"]) == [1]
   expect dictionary.find_all(["egg", "apple", "milk", "salt"]) == [1, unknown, 0, unknown]
 }
 
@@ -38,4 +39,11 @@ test "every element is found and ranked, in whatever order they arrive" {
 
   ranks = elements.sorted_indexes((a, b) => a < b).map(id => dictionary.ranks[id])
   expect ranks[0] > 0 and ranks.is_sorted() and Set.of(ranks).size == ranks.size
+}
+
+test "the snapshot catches up with elements that are in use" {
+  var dictionary = dictionary_of(List.filled_by(300, n => n))
+  expect dictionary.snapshot.size < 300
+  for _ in 0..300 { expect dictionary.add_all([299]) == [299] }
+  expect dictionary.snapshot.size == 300
 }

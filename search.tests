@@ -7,7 +7,7 @@ data Index { dictionary: Dictionary<Int>, trie: Trie<()>, elements: List<Int> }
 fn index_of(keys: [List<Int>]) -> Index {
   var index = Index { dictionary: Dictionary.new(), trie: Trie.new(2), elements: [] }
   for key in keys {
-    ids = key.map(element => Int(index.dictionary.add(element)))
+    ids = index.dictionary.add_all(key)
     _ = index.trie.put(ids, (), index.dictionary.ranks)
     index.elements.extend(key)
   }

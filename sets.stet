@@ -3,22 +3,21 @@
 // Whether every element has a place in the order. Only a NaN, or a value that holds one, doesn't.
 pub fn can_order<T: Ordered>(elements: [T]) -> Bool { elements.all(element => element == element) }
 
+// A NaN would send searches down the wrong branches, and so hide other keys too.
+pub fn refuse_nans<T: Ordered>(elements: [T]) { require can_order(elements) }
+
 // Returns the position of each different element, in ascending order of element.
 pub fn positions_in_order<T: Ordered>(elements: [T]) -> List<Int> {
-  var positions = if elements.size <= 32 {
-    place_few(elements)
-  } else {
-    elements.sorted_indexes((a, b) => a < b)
-  }
-
+  var positions = place_few(elements) else elements.sorted_indexes((a, b) => a < b)
   positions.dedup_by(at => elements[at..at + 1])
   positions
 }
 
 // An element's place is the number that come before it. This compares every pair, but is faster
-// than a sort, since it has no branches to guess and no comparison waits for another.
-fn place_few<T: Ordered>(elements: [T]) -> List<Int> {
-  require elements.size <= 32
+// than a sort, since it has no branches to guess and no comparison waits for another. It returns
+// none if there are too many, or if a NaN has put two in one place.
+fn place_few<T: Ordered>(elements: [T]) -> List<Int>? {
+  if elements.size > 32 { return none }
 
   var places = [0; 32]
   for later, element in elements {
@@ -32,9 +31,9 @@ fn place_few<T: Ordered>(elements: [T]) -> List<Int> {
     places[later] = place
   }
 
-  var positions = List.filled(elements.size, 0)
+  var positions = List.filled(elements.size, -1)
   for at in 0..elements.size { positions[places[at]] = at }
-  positions
+  if positions.has(-1) { none } else { positions }
 }
 
 // These definitions are for claims, and are never compiled.

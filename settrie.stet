@@ -8,12 +8,12 @@
 
 pub module
 
-import ./dictionary { Dictionary, unknown }
+import ./dictionary { Dictionary }
 import ./extremes { Extreme }
 import ./keys { Span, common_count }
 import ./leaf
 import ./search { Goal }
-import ./sets { can_order, is_proper_subset, is_same_set, is_set, is_subset, positions_in_order }
+import ./sets { is_proper_subset, is_same_set, is_set, is_subset, positions_in_order, refuse_nans }
 import ./trie { Place, Trie, Width }
 
 const first_review = 2048
@@ -61,12 +61,7 @@ pub fn SetTrie.put(edit self, key: [T], take value: V) -> ignorable V? {
     )
   }
 
-  refuse_nans(key)
-  var ids = @dictionary.find_all(key)
-  for at, edit id in ids {
-    if id == unknown { id = @dictionary.add(key[at]) }
-  }
-
+  var ids = @dictionary.add_all(key)
   @dictionary.sort(edit ids)
   replaced = @trie.put(ids, value, @dictionary.ranks)
   if replaced is none {
@@ -91,9 +86,6 @@ fn SetTrie.review_numbering(edit self) {
   if uses[..common_count].sum() - current > @elements.size / 128 { @rebuild() }
 }
 
-// A NaN would send searches down the wrong branches, and so hide other keys too.
-fn refuse_nans<T: Ordered>(elements: [T]) { require can_order(elements) }
-
 // Returns the value of exactly this key, without copying it.
 pub fn SetTrie.get(self, key: [T]) -> read V? {
   from self
@@ -105,7 +97,6 @@ pub fn SetTrie.has(self, key: [T]) -> Bool { @get(key) is not none }
 
 // Comparing the key with the trie's labels takes fewer comparisons than finding all of its ids.
 fn SetTrie.find(self, key: [T]) -> Place? {
-  refuse_nans(key)
   positions = positions_in_order(key)
   known = @dictionary.elements[..]
   place = @trie.find(
@@ -113,7 +104,11 @@ fn SetTrie.find(self, key: [T]) -> Place? {
     (id, depth) => known[id] < key[positions[depth]],
     (id, depth) => known[id] == key[positions[depth]],
   )
-  if place.is_found { place } else { none }
+  if place.is_found { return place }
+
+  // A NaN equals nothing, so a key that's found has none.
+  refuse_nans(key)
+  none
 }
 
 // Removes a key and returns its value, or returns none if the key isn't in the map.
@@ -211,7 +206,6 @@ pub fn SetTrie.has_superset_of(self, query: [T]) -> Bool {
 fn SetTrie.search(self, goal: Goal, query: [T]) -> Search<T, V> {
   from self
 
-  refuse_nans(query)
   Search.new(@trie, @elements, @dictionary, goal, query)
 }
 

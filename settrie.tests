@@ -1,5 +1,6 @@
 import sim
 import tasks
+import ./dictionary { unknown }
 
 test "the order and repeats of a key's elements make no difference" {
   var map = SetTrie<Text, Int>.new()
@@ -34,6 +35,25 @@ test "a NaN is refused" {
   expect tasks.isolated(() => {
     var map = SetTrie<F64, Int>.new()
     map.put([1.0, 0.0 / 0.0], 1)
+  }) fails tasks.StopReport { .. }
+}
+
+type Call = put | get | remove | subsets | supersets
+
+test "every call refuses a NaN, wherever it is among elements that the map has" {
+  sim.allow_panics(1)
+  (call, at, size) = (each(Call.all), each(0..3), each(2, 40))
+  expect tasks.isolated(() => {
+    var map = SetTrie<F64, Int>.new(), key = List.filled_by(size, n => F64(size - n))
+    for _ in 0..each(1, 40) { map.put(key, 1) }
+    key.insert(at, 0.0 / 0.0)
+    match call {
+      :put => _ = map.put(key, 1)
+      :get => _ = map.get(key)
+      :remove => _ = map.remove(key)
+      :subsets => _ = map.has_subset_of(key)
+      :supersets => _ = map.has_superset_of(key)
+    }
   }) fails tasks.StopReport { .. }
 }
 
