@@ -3,7 +3,7 @@
 
 import masks
 import ./dictionary { Id }
-import ./keys { Ids, Signature, Span, crowded, end, short_id }
+import ./keys { Ids, Signature, Span, crowded, end, rank_of, short_id }
 
 // A set of rows is a u64, with a bit for each.
 pub const capacity = 64
@@ -16,7 +16,7 @@ pub type Leaf<V> {
   pub readonly rows: List<Row<V>> = [],  // In ascending order of key.
   pub readonly depth: Size,              // The keys all start with the same `depth` elements.
   // The next few short ids of each key, which save a lookup from reading the keys themselves.
-  heads: [[u16; head_size]; capacity] = [[0; head_size]; capacity],
+  heads: [u64; capacity] = [0; capacity],
   // The signatures.
   common: [u64; capacity] = [0; capacity],
   rare: [u64; capacity] = [0; capacity],
@@ -28,8 +28,8 @@ pub fn Leaf.new(depth: Size) -> Leaf<V> { Leaf { depth } }
 // Returns the id that comes after the first `depth` in a row's key, or `end`.
 pub inline fn Leaf.label(self, row: Int, depth: Int, ids: Ids) -> Int {
   if depth - @depth < head_size {
-    short = @heads[row][depth - @depth]
-    if short != crowded { return Int(short) - 1 }
+    label = label_in(@heads[row], 16 * (depth - @depth))
+    if label != crowded - 1 { return label }
   }
 
   ids.after(@rows[row].key, depth)
@@ -41,27 +41,89 @@ pub inline fn Leaf.find(
   self,
   ids: Ids,
   size: Size,
-  is_before: fn(Id, Int) -> Bool,
-  is_same: fn(Id, Int) -> Bool,
+  is_before: pure fn(Id, Int) -> Bool,
+  is_same: pure fn(Id, Int) -> Bool,
 ) -> (Size, Bool) {
   for row in 0..capacity by 8 { @heads.prefetch(row) }
 
   // These rows start with the key's first `depth` elements.
-  var low = 0, high = @rows.size
-  if high == 0 { return (0, false) }
-  for depth in @depth..size {
+  var low = 0, high = @rows.size, depth = @depth
+  while high - low > 1 and depth < size {
     if @label(low, depth, ids) == end { low += 1 }
-    if high - low > 1 {
-      low = first_where_not(low, high, row => is_before(@label(row, depth, ids), depth))
-    }
-
+    low = first_where_not(low, high, row => is_before(@label(row, depth, ids), depth))
+    @rows.prefetch(low)
     if low == high { return (low, false) }
     label = @label(low, depth, ids)
-    if not is_same(label, depth) { return (low + Int(is_before(label, depth)), false) }
-    high = first_where_not(low, high, row => @label(row, depth, ids) == label)
+    if not is_same(label, depth) { return (low, false) }
+    var last = low
+    while last + 1 < high and @label(last + 1, depth, ids) == label { last += 1 }
+    (high, depth) = (last + 1, depth + 1)
   }
 
-  (low, @label(low, size, ids) == end)
+  if low == high { return (low, false) }
+  stored = @rows[low].key
+  for at in depth..min(size, stored.size) {
+    id = ids.at(stored.start + at)
+    if not is_same(id, at) { return (low + Int(is_before(id, at)), false) }
+  }
+
+  (low + Int(stored.size < size), stored.size == size)
+}
+
+// Does the same for a key whose ids are known, which lets it compare a whole head at once.
+pub fn Leaf.find_ids(self, key: [Int], ids: Ids, ranks: [Int]) -> (Size, Bool) {
+  for row in 0..capacity by 8 { @heads.prefetch(row) }
+  if @rows.is_empty() { return (0, false) }
+
+  head = head_of(n => key.get(@depth + n) else end)
+  at = first_where_not(0, @rows.size, row => @compare(row, key, head, ids, ranks) < 0)
+  (at, at < @rows.size and @heads[at] == head and @compare(at, key, head, ids, ranks) == 0)
+}
+
+// Returns a number whose sign says whether a row's key comes before or after this one.
+inline fn Leaf.compare(self, row: Int, key: [Int], head: u64, ids: Ids, ranks: [Int]) -> Int {
+  var depth = @depth
+  if @heads[row] != head and ranks.size < crowded {
+    shift = (@heads[row] ^ head).trailing_zeros() & 48
+    return rank_of(label_in(@heads[row], shift), ranks) - rank_of(label_in(head, shift), ranks)
+  }
+
+  while depth < key.size and @label(row, depth, ids) == key[depth] { depth += 1 }
+  rank_of(@label(row, depth, ids), ranks) - rank_of(key.get(depth) else end, ranks)
+}
+
+inline fn label_in(head: u64, shift: Int) -> Int { Int(u16.wrap(head >> shift)) - 1 }
+
+inline fn head_of(label_at: fn(Int) -> Int) -> u64 {
+  var head: u64 = 0
+  for n in 0..head_size { head |= u64(short_id(label_at(n))) << (16 * n) }
+  head
+}
+
+fn Leaf.head_for(self, key: Span, ids: Ids) -> u64 { head_of(n => ids.after(key, @depth + n)) }
+
+// Starts to load what an edit at this row moves.
+pub inline fn Leaf.prefetch_from(self, at: Int) {
+  for row in at..@rows.size + 8 by 8 { @prefetch_signature(row) }
+  for row in at..@rows.size + 32 by 32 { @rarest.prefetch(row) }
+  for row in at..@rows.size + 2 by 2 { @rows.prefetch(row) }
+}
+
+// Like `first_where_not`, for a test that's slow to answer. It asks three at a time, which don't
+// wait for each other.
+pub inline fn first_where_not_by_quarters(low: Int, high: Int, passes: fn(Int) -> Bool) -> Int {
+  var at = low, span = high - low
+  while span > 3 {
+    quarter = span / 4
+    var passed = 0
+    for n in 1..4 { passed += Int(passes(at + n * quarter - 1)) }
+    at += passed * quarter
+    span = if passed == 3 { span - 3 * quarter } else { quarter - 1 }
+  }
+
+  var passed = 0
+  for n in 0..span { passed += Int(passes(at + n)) }
+  at + passed
 }
 
 // A binary search of a range that isn't empty, and whose passing numbers come first.
@@ -78,17 +140,11 @@ pub inline fn first_where_not(low: Int, high: Int, passes: fn(Int) -> Bool) -> I
 
 pub fn Leaf.insert(edit self, at: Size, take row: Row<V>, signature: Signature, ids: Ids) {
   @move_summaries(at, at + 1, @rows.size - at)
-  @heads[at] = head_of(row.key, @depth, ids)
+  @heads[at] = @head_for(row.key, ids)
   @common[at] = signature.common
   @rare[at] = signature.rare
   @rarest[at] = short_id(signature.rarest)
   @rows.insert(at, row)
-}
-
-fn head_of(key: Span, depth: Size, ids: Ids) -> [u16; head_size] {
-  var head = [u16(0); head_size]
-  for k in 0..head_size { head[k] = short_id(ids.after(key, depth + k)) }
-  head
 }
 
 pub fn Leaf.replace_value(edit self, at: Size, take value: V) -> V {
@@ -96,6 +152,7 @@ pub fn Leaf.replace_value(edit self, at: Size, take value: V) -> V {
 }
 
 pub fn Leaf.remove(edit self, at: Size) -> Row<V> {
+  @prefetch_from(at)
   @move_summaries(at + 1, at, @rows.size - at - 1)
   @rows.remove(at)
 }
@@ -126,7 +183,7 @@ pub fn Leaf.split_off(edit self, at: Size) -> Leaf<V> {
 // Moves the leaf one level down the trie. Its keys have to have the same next element.
 pub fn Leaf.descend(edit self, ids: Ids) {
   @depth += 1
-  for at, row in @rows { @heads[at] = head_of(row.key, @depth, ids) }
+  for at, row in @rows { @heads[at] = @head_for(row.key, ids) }
 }
 
 pub fn Leaf.into_rows(take self) -> List<Row<V>> { take @rows }
@@ -199,7 +256,7 @@ inline fn Leaf.rows_where(self, passes: fn(Int) -> Bool) -> u64 {
 pub spec fn Leaf.is_summarized(self, ids: Ids) -> Bool {
   @rows.size <= capacity and every at, row in @rows {
     row.key.start + row.key.size <= ids.size()
-      and @heads[at] == head_of(row.key, @depth, ids)
+      and @heads[at] == @head_for(row.key, ids)
       and @has_signature(at, Signature.of(ids.of(row.key)))
   }
 }

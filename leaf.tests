@@ -1,12 +1,16 @@
 // Here an id stands for itself. The largest don't fit in a head, and nor do the longest keys.
 const some_ids = [0, 1, 2, 63, 64, 65_533, 65_534, 70_000]
 
+const ranks: List<Int> = List.filled_by(70_001, id => id + 1)
+
 fn key_of(bits: u8) -> List<Int> {
   List.filled_by(8, n => n).filter(n => (bits >> n) & 1 == 1).map(n => some_ids[n])
 }
 
 fn find(leaf: Leaf<u8>, ids: Ids, key: [Int]) -> (Size, Bool) {
-  leaf.find(ids, key.size, (id, depth) => id < key[depth], (id, depth) => id == key[depth])
+  found = leaf.find(ids, key.size, (id, depth) => id < key[depth], (id, depth) => id == key[depth])
+  expect leaf.find_ids(key, ids, ranks) == found
+  found
 }
 
 fn leaf_of(keys: [u8], edit ids: Ids) -> Leaf<u8> {

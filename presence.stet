@@ -9,21 +9,23 @@ const most_lines = 8192
 // A longer key isn't recorded id by id, since that would make its leaf slow to divide.
 const longest_key = 256
 
-// Common ids need no line, so this one is for the leaves that have a longer key.
 const line_for_long_keys = 0
 
+// Nothing reads this one. Writing to it is faster than a branch that tells which ids are common.
+const line_for_common_ids = 1
+
 // Each line is `stride` words long, and has a bit for each leaf.
-pub type Presence { words: List<u64> = [], stride: Size = 0, line_count: Size = 1 }
+pub type Presence { words: List<u64> = [], stride: Size = 0, line_count: Size = 2 }
 
 pub fn Presence.new() -> Presence { Presence {} }
 
-inline fn line_of(id: Int) -> Int { 1 + (id - common_count) % most_lines }
+inline fn line_of(id: Int) -> Int {
+  line_for_common_ids + Int(id >= common_count) * (1 + ((id - common_count) & (most_lines - 1)))
+}
 
 inline fn each_line(key: Span, ids: Ids, visit: fn(Int)) {
   if key.size > longest_key { return visit(line_for_long_keys) }
-  ids.each(key, id => {
-    if id >= common_count { visit(line_of(id)) }
-  })
+  ids.each(key, id => visit(line_of(id)))
 }
 
 pub fn Presence.add(edit self, leaf: Size, key: Span, ids: Ids) {

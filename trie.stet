@@ -6,7 +6,7 @@
 
 import ./dictionary { Id }
 import ./keys { Ids, Signature, end, rank_of }
-import ./leaf { Leaf, Row, capacity, first_where_not }
+import ./leaf { Leaf, Row, capacity, first_where_not_by_quarters }
 import ./presence { Presence }
 import ./sets { is_set }
 
@@ -57,39 +57,51 @@ pub fn Trie.new(width: Width) -> Trie<V> {
 pub inline fn Trie.find(
   self,
   size: Size,
-  is_before: fn(Id, Int) -> Bool,
-  is_same: fn(Id, Int) -> Bool,
+  is_before: pure fn(Id, Int) -> Bool,
+  is_same: pure fn(Id, Int) -> Bool,
 ) -> Place {
-  var fork: Size = root
+  @descend(size, is_before, is_same, leaf => leaf.find(@ids, size, is_before, is_same))
+}
+
+// Finds a key by its ids, which are in ascending order of rank.
+pub fn Trie.find_ids(self, key: [Int], ranks: [Int]) -> Place {
+  @descend(
+    key.size,
+    (id, depth) => ranks[id] < ranks[key[depth]],
+    (id, depth) => id == key[depth],
+    leaf => leaf.find_ids(key, @ids, ranks),
+  )
+}
+
+inline fn Trie.descend(
+  self,
+  size: Size,
+  is_before: pure fn(Id, Int) -> Bool,
+  is_same: pure fn(Id, Int) -> Bool,
+  find_in: fn(Leaf<V>) -> (Size, Bool),
+) -> Place {
+  var fork: Size = root, depth = 0
   loop {
     branches = @forks[fork].branches[..]
-    depth = @forks[fork].depth
     var at = 0
     if depth < size {
       if branches.first()?.label == end { at = 1 }
-      if at < branches.size {
-        at = first_where_not(at, branches.size, i => is_before(branches[i].label, depth))
-      }
+      at = first_where_not_by_quarters(at, branches.size, i => is_before(branches[i].label, depth))
     }
 
     missing = Place { fork, branch: at, row: none, is_found: false }
     branch = branches.get(at) else return missing
     match branch.node {
       :leaf(leaf) => {
-        (row, is_found) = @leaves[leaf].find(@ids, size, is_before, is_same)
+        (row, is_found) = find_in(@leaves[leaf])
         return Place { fork, branch: at, row, is_found }
       }
       :fork(below) => {
         if depth == size or not is_same(branch.label, depth) { return missing }
-        fork = below
+        (fork, depth) = (below, depth + 1)
       }
     }
   }
-}
-
-// Finds a key by its ids, which are in ascending order of rank.
-pub fn Trie.find_ids(self, key: [Int], ranks: [Int]) -> Place {
-  @find(key.size, (id, depth) => ranks[id] < ranks[key[depth]], (id, depth) => id == key[depth])
 }
 
 fn Trie.leaf_at(self, place: Place) -> Size {
@@ -117,9 +129,11 @@ pub fn Trie.put(edit self, key: [Int], take value: V, ranks: [Int]) -> V? {
       continue
     }
 
+    @leaves[leaf].prefetch_from(at)
     span = @ids.add(key)
+    signature = Signature.of(key)
     @presence.add(leaf, span, @ids)
-    @leaves[leaf].insert(at, Row { key: span, value }, Signature.of(key), @ids)
+    @leaves[leaf].insert(at, Row { key: span, value }, signature, @ids)
     if key.size == @forks[place.fork].depth { @forks[place.fork].has_key = true }
     return none
   }
@@ -141,6 +155,8 @@ fn Trie.cover(edit self, place: Place, label: Int) {
 // under a new fork for each element that they share.
 fn Trie.split(edit self, place: Place) {
   leaf = @leaf_at(place)
+  for row in @leaves[leaf].rows { @ids.prefetch(row.key) }
+
   var fork = place.fork, branch = place.branch
   while @label_of(leaf, 0) == @label_of(leaf, @width - 1) {
     label = @label_of(leaf, 0)
