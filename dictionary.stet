@@ -84,6 +84,9 @@ fn Dictionary.take_snapshot(edit self) {
   @snapshot_ids = @pages.flatten()
   @snapshot = @snapshot_ids.map(id => @elements[id])
   @misses = 0
+
+  // Elements that own memory are scattered among the keys'. Copying them gathers them together.
+  @elements = @elements.map(element => copy element)
 }
 
 // Where an element is or belongs in the pages, and its id or `unknown`.

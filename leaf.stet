@@ -35,43 +35,34 @@ pub inline fn Leaf.label(self, row: Int, depth: Int, ids: Ids) -> Int {
   ids.after(@rows[row].key, depth)
 }
 
-// Returns the row where a key is or belongs, and whether it's there. The key has `size` elements,
-// and the two functions compare an id's element with the one that the key has at some depth.
-pub inline fn Leaf.find(
+// Returns the only row that could have a key. The key has `size` elements, and `is_before` says
+// whether an id's element comes before the one that the key has at some depth.
+pub inline fn Leaf.narrow_down(
   self,
   ids: Ids,
   size: Size,
-  is_before: pure fn(Id, Int) -> Bool,
-  is_same: pure fn(Id, Int) -> Bool,
-) -> (Size, Bool) {
+  is_before: fn(Id, Int) -> Bool,
+) -> Size? {
   for row in 0..capacity by 8 { @heads.prefetch(row) }
 
-  // These rows start with the key's first `depth` elements.
+  // These rows all start with the same `depth` elements.
   var low = 0, high = @rows.size, depth = @depth
   while high - low > 1 and depth < size {
     if @label(low, depth, ids) == end { low += 1 }
-    low = first_where_not(low, high, row => is_before(@label(row, depth, ids), depth))
+    low = first_where_not_by_quarters(low, high, row => is_before(@label(row, depth, ids), depth))
+    if low == high { return none }
     @rows.prefetch(low)
-    if low == high { return (low, false) }
     label = @label(low, depth, ids)
-    if not is_same(label, depth) { return (low, false) }
     var last = low
     while last + 1 < high and @label(last + 1, depth, ids) == label { last += 1 }
     (high, depth) = (last + 1, depth + 1)
   }
 
-  if low == high { return (low, false) }
-  stored = @rows[low].key
-  for at in depth..min(size, stored.size) {
-    id = ids.at(stored.start + at)
-    if not is_same(id, at) { return (low + Int(is_before(id, at)), false) }
-  }
-
-  (low + Int(stored.size < size), stored.size == size)
+  low
 }
 
-// Does the same for a key whose ids are known, which lets it compare a whole head at once.
-pub fn Leaf.find_ids(self, key: [Int], ids: Ids, ranks: [Int]) -> (Size, Bool) {
+// Returns the row where a key is or belongs, and whether it's there.
+pub fn Leaf.find(self, key: [Int], ids: Ids, ranks: [Int]) -> (Size, Bool) {
   for row in 0..capacity by 8 { @heads.prefetch(row) }
   if @rows.is_empty() { return (0, false) }
 

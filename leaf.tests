@@ -8,8 +8,11 @@ fn key_of(bits: u8) -> List<Int> {
 }
 
 fn find(leaf: Leaf<u8>, ids: Ids, key: [Int]) -> (Size, Bool) {
-  found = leaf.find(ids, key.size, (id, depth) => id < key[depth], (id, depth) => id == key[depth])
-  expect leaf.find_ids(key, ids, ranks) == found
+  found = leaf.find(key, ids, ranks)
+  if found.1 {
+    expect leaf.narrow_down(ids, key.size, (id, depth) => id < key[depth]) == found.0
+  }
+
   found
 }
 

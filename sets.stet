@@ -36,6 +36,16 @@ fn place_few<T: Ordered>(elements: [T]) -> List<Int>? {
   if positions.has(-1) { none } else { positions }
 }
 
+// Whether a set is just the elements at these positions.
+pub fn is_at_positions<T: Ordered>(set: [T], elements: [T], positions: [Int]) -> Bool {
+  if set.size != positions.size { return false }
+  for n, at in positions {
+    if set[n] != elements[at] { return false }
+  }
+
+  true
+}
+
 // These definitions are for claims, and are never compiled.
 
 pub spec fn is_set<T: Exact + Ordered>(elements: [T]) -> Bool {

@@ -13,7 +13,10 @@ import ./extremes { Extreme }
 import ./keys { Span, common_count }
 import ./leaf
 import ./search { Goal }
-import ./sets { is_proper_subset, is_same_set, is_set, is_subset, positions_in_order, refuse_nans }
+import ./sets {
+  is_proper_subset, is_same_set, is_set, is_subset, is_at_positions, positions_in_order,
+  refuse_nans,
+}
 import ./trie { Place, Trie, Width }
 
 const first_review = 2048
@@ -99,12 +102,11 @@ pub fn SetTrie.has(self, key: [T]) -> Bool { @get(key) is not none }
 fn SetTrie.find(self, key: [T]) -> Place? {
   positions = positions_in_order(key)
   known = @dictionary.elements[..]
-  place = @trie.find(
-    positions.size,
-    (id, depth) => known[id] < key[positions[depth]],
-    (id, depth) => known[id] == key[positions[depth]],
-  )
-  if place.is_found { return place }
+  if @trie.narrow_down(positions.size, (id, depth) => known[id] < key[positions[depth]])
+      is some(place) {
+    stored = search.entry_of(@trie.row_at(place), @elements).key
+    if is_at_positions(stored, key, positions) { return place }
+  }
 
   // A NaN equals nothing, so a key that's found has none.
   refuse_nans(key)

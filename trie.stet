@@ -44,117 +44,105 @@ pub inline fn Branch.takes(self, id: Int) -> Bool { (@node is :leaf(_)) | (@labe
 
 pub type Node = fork(Size) | leaf(Size)
 
-// Where a key is, or else where it belongs. If `row` is none, no leaf's labels cover it.
-pub data Place { fork: Size, branch: Size, row: Size?, is_found: Bool }
+// A row, and the branch that leads to its leaf.
+pub data Place { fork: Size, branch: Size, leaf: Size, row: Size }
 
 pub fn Trie.new(width: Width) -> Trie<V> {
   forks: List<Fork> = [Fork { parent: root, depth: 0, branches: [], has_key: false }]
   Trie { forks, leaves: [], ids: Ids.new(), presence: Presence.new(), width }
 }
 
-// The key has `size` elements, and the two functions compare an id's element with the one that the
-// key has at some depth.
-pub inline fn Trie.find(
-  self,
-  size: Size,
-  is_before: pure fn(Id, Int) -> Bool,
-  is_same: pure fn(Id, Int) -> Bool,
-) -> Place {
-  @descend(size, is_before, is_same, leaf => leaf.find(@ids, size, is_before, is_same))
-}
-
-// Finds a key by its ids, which are in ascending order of rank.
-pub fn Trie.find_ids(self, key: [Int], ranks: [Int]) -> Place {
-  @descend(
-    key.size,
-    (id, depth) => ranks[id] < ranks[key[depth]],
-    (id, depth) => id == key[depth],
-    leaf => leaf.find_ids(key, @ids, ranks),
-  )
-}
-
-inline fn Trie.descend(
-  self,
-  size: Size,
-  is_before: pure fn(Id, Int) -> Bool,
-  is_same: pure fn(Id, Int) -> Bool,
-  find_in: fn(Leaf<V>) -> (Size, Bool),
-) -> Place {
+// Returns the only place that could have a key, for the caller to compare. The key has `size`
+// elements, and `is_before` says whether an id's element comes before the one that the key has at
+// some depth.
+pub inline fn Trie.narrow_down(self, size: Size, is_before: fn(Id, Int) -> Bool) -> Place? {
   var fork: Size = root, depth = 0
   loop {
     branches = @forks[fork].branches[..]
-    var at = 0
-    if depth < size {
-      if branches.first()?.label == end { at = 1 }
-      at = first_where_not_by_quarters(at, branches.size, i => is_before(branches[i].label, depth))
-    }
-
-    missing = Place { fork, branch: at, row: none, is_found: false }
-    branch = branches.get(at) else return missing
-    match branch.node {
+    at = if depth >= size { 0 } else { first_branch_not(branches, id => is_before(id, depth)) }
+    match (try branches.get(at)).node {
+      :fork(_) if depth >= size => return none
+      :fork(below) => (fork, depth) = (below, depth + 1)
       :leaf(leaf) => {
-        (row, is_found) = find_in(@leaves[leaf])
-        return Place { fork, branch: at, row, is_found }
-      }
-      :fork(below) => {
-        if depth == size or not is_same(branch.label, depth) { return missing }
-        (fork, depth) = (below, depth + 1)
+        return Place {
+          fork,
+          branch: at,
+          leaf,
+          row: try @leaves[leaf].narrow_down(@ids, size, is_before),
+        }
       }
     }
   }
 }
 
-fn Trie.leaf_at(self, place: Place) -> Size {
-  :leaf(leaf) = @forks[place.fork].branches[place.branch].node else panic("a row is in a leaf")
-  leaf
+inline fn first_branch_not(branches: [Branch], passes: fn(Id) -> Bool) -> Size {
+  start = Int(branches.first()?.label == end)
+  first_where_not_by_quarters(start, branches.size, at => passes(branches[at].label))
 }
 
-pub fn Trie.row_at(self, place: Place) -> read Row<V> {
-  @leaves[@leaf_at(place)].rows[place.row else panic("the key was found")]
-}
-
-// Stores a value under a key, and returns the one that it replaces.
-pub fn Trie.put(edit self, key: [Int], take value: V, ranks: [Int]) -> V? {
+// Returns where a key is or belongs, and whether it's there. If no leaf covers it, one is made to.
+fn Trie.place_for(edit self, key: [Int], ranks: [Int]) -> (Place, Bool) {
+  var fork: Size = root, depth = 0
   loop {
-    place = @find_ids(key, ranks)
-    at = place.row else {
-      @cover(place, key.get(@forks[place.fork].depth) else end)
+    branches = @forks[fork].branches[..]
+    label = key.get(depth) else end
+    rank = rank_of(label, ranks)
+    at = if label == end { 0 } else { first_branch_not(branches, id => ranks[id] < rank) }
+    if at == branches.size or not branches[at].takes(label) {
+      @cover(fork, at, label)
       continue
     }
 
-    leaf = @leaf_at(place)
-    if place.is_found { return some(@leaves[leaf].replace_value(at, value)) }
-    if @leaves[leaf].rows.size == @width {
-      @split(place)
-      continue
+    match branches[at].node {
+      :fork(below) => (fork, depth) = (below, depth + 1)
+      :leaf(leaf) => {
+        (row, is_there) = @leaves[leaf].find(key, @ids, ranks)
+        return (Place { fork, branch: at, leaf, row }, is_there)
+      }
     }
-
-    @leaves[leaf].prefetch_from(at)
-    span = @ids.add(key)
-    signature = Signature.of(key)
-    @presence.add(leaf, span, @ids)
-    @leaves[leaf].insert(at, Row { key: span, value }, signature, @ids)
-    if key.size == @forks[place.fork].depth { @forks[place.fork].has_key = true }
-    return none
   }
 }
 
-// Gives a label a leaf. That's the one before it, stretched, or else a new one.
-fn Trie.cover(edit self, place: Place, label: Int) {
-  if edit @forks[place.fork].branches.get(place.branch - 1) is some(before)
-      and before.node is :leaf(_) {
+pub fn Trie.row_at(self, place: Place) -> read Row<V> { @leaves[place.leaf].rows[place.row] }
+
+// Stores a value under a key, and returns the one that it replaces. The key's ids have to be in
+// ascending order of rank.
+pub fn Trie.put(edit self, key: [Int], take value: V, ranks: [Int]) -> V? {
+  var (place, is_there) = @place_for(key, ranks)
+  if is_there {
+    return some(@leaves[place.leaf].replace_value(place.row, value))
+  }
+
+  while @leaves[place.leaf].rows.size == @width {
+    @split(place)
+    (place, _) = @place_for(key, ranks)
+  }
+
+  @leaves[place.leaf].prefetch_from(place.row)
+  span = @ids.add(key)
+  signature = Signature.of(key)
+  @presence.add(place.leaf, span, @ids)
+  @leaves[place.leaf].insert(place.row, Row { key: span, value }, signature, @ids)
+  if key.size == @forks[place.fork].depth { @forks[place.fork].has_key = true }
+  none
+}
+
+// Gives a leaf to a label that belongs before the branch `at`. That's the leaf before it,
+// stretched, or else a new one.
+fn Trie.cover(edit self, fork: Size, at: Size, label: Int) {
+  if edit @forks[fork].branches.get(at - 1) is some(before) and before.node is :leaf(_) {
     before.label = label
     return
   }
 
-  leaf = @add_leaf(Leaf.new(@forks[place.fork].depth))
-  @forks[place.fork].branches.insert(place.branch, Branch { label, node: :leaf(leaf) })
+  leaf = @add_leaf(Leaf.new(@forks[fork].depth))
+  @forks[fork].branches.insert(at, Branch { label, node: :leaf(leaf) })
 }
 
 // Divides a full leaf between two labels. If its keys all have one label, it first moves down,
 // under a new fork for each element that they share.
 fn Trie.split(edit self, place: Place) {
-  leaf = @leaf_at(place)
+  leaf = place.leaf
   for row in @leaves[leaf].rows { @ids.prefetch(row.key) }
 
   var fork = place.fork, branch = place.branch
@@ -204,10 +192,10 @@ fn add<N>(edit nodes: List<N>, edit spares: List<Size>, take node: N) -> Size {
   nodes.size - 1
 }
 
-// Takes out a key that was found, and any nodes that this leaves empty.
+// Takes out a key, and any nodes that this leaves empty.
 pub fn Trie.remove(edit self, place: Place) -> Row<V> {
-  leaf = @leaf_at(place)
-  row = @leaves[leaf].remove(place.row else panic("the key was found"))
+  leaf = place.leaf
+  row = @leaves[leaf].remove(place.row)
   var fork = place.fork
   if row.key.size == @forks[fork].depth { @forks[fork].has_key = false }
   if not @leaves[leaf].rows.is_empty() { return row }

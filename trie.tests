@@ -44,6 +44,11 @@ fn expect_tidy(trie: Trie<Int>, at: Size, path: [Int]) -> Int {
   count
 }
 
+fn remove(edit trie: Trie<Int>, key: [Int]) {
+  place = trie.narrow_down(key.size, (id, depth) => id < key[depth]) else return
+  if keys_in(trie, place.leaf)[place.row] == key { _ = trie.remove(place) }
+}
+
 fn nodes_in_use(trie: Trie<Int>) -> Int {
   trie.forks.size + trie.leaves.size - trie.spare_forks.size - trie.spare_leaves.size
 }
@@ -57,8 +62,7 @@ test "the nodes stay tidy as keys are stored and removed" (keys: List<Elements>)
     }
 
     for key in keys {
-      place = trie.find_ids(key_of(key), ranks)
-      if place.is_found { _ = trie.remove(place) }
+      remove(edit trie, key_of(key))
       expect expect_tidy(trie, root, []) == nodes_in_use(trie)
     }
 
@@ -71,9 +75,7 @@ test "the trie stays small while keys pass through in either order" {
   var trie = Trie<Int>.new(8)
   for n in 0..4000 {
     _ = trie.put([first + n * step], 0, ranks)
-    if n >= 1000 {
-      _ = trie.remove(trie.find_ids([first + (n - 1000) * step], ranks))
-    }
+    if n >= 1000 { remove(edit trie, [first + (n - 1000) * step]) }
   }
 
   // Each leaf is at least half full, apart from those at the ends.
