@@ -222,12 +222,26 @@ pub simd fn Leaf.rows_that_may_fit(self, query: Signature) -> u64 {
   @rows_where(row => @common[row] & ~query.common == 0)
 }
 
-pub inline fn Leaf.rows_whose_rarest(self, passes: fn(u16) -> Bool) -> u64 {
+// A set of short ids in 512 bits, where ids that differ by a multiple of 512 share a bit. It's
+// small enough for vector instructions to look things up in.
+pub type Sieve = [u8; 64]
+
+// Returns the rows whose rarest ids have their bits in the sieve.
+pub inline fn Leaf.rows_whose_rarest_is_in(self, sieve: Sieve) -> u64 {
+  bits: [u8; 8] = [1, 2, 4, 8, 16, 32, 64, 128]
   var rows: u64 = 0
-  for short in reverse @rarest[..@rows.size] { rows = rows *% 2 +% u64(passes(short)) }
-  rows
+  for start in 0..capacity by 32 {
+    var byte = [u8(0); 32], bit = [u8(0); 32], kept = [u8(0); 32]
+    for k in 0..32 { byte[k] = u8.wrap(@rarest[start + k] >> 3) & 63 }
+    for k in 0..32 { bit[k] = u8.wrap(@rarest[start + k]) & 7 }
+    for k in 0..32 { kept[k] = sieve[Int(byte[k] & 63)] & bits[Int(bit[k] & 7)] }
+    rows |= u64(masks.bitmask_x32(k => kept[k] != 0)) << start
+  }
+
+  rows & @all_rows()
 }
 
+pub fn Leaf.rarest_short(self, row: Int) -> u16 { @rarest[row] }
 pub fn Leaf.common_bits(self, row: Int) -> u64 { @common[row] }
 pub fn Leaf.rare_bits(self, row: Int) -> u64 { @rare[row] }
 
@@ -238,7 +252,11 @@ inline fn Leaf.rows_where(self, passes: fn(Int) -> Bool) -> u64 {
     rows |= u64(masks.bitmask_x16(k => passes(start + k))) << start
   }
 
-  if @rows.size == capacity { rows } else { rows & ((u64(1) << @rows.size) - 1) }
+  rows & @all_rows()
+}
+
+inline fn Leaf.all_rows(self) -> u64 {
+  if @rows.size == capacity { u64.max_value() } else { (u64(1) << @rows.size) - 1 }
 }
 
 // These definitions are for claims, and are never compiled.

@@ -3,7 +3,7 @@
 import masks
 import ./dictionary { Dictionary, Id, unknown }
 import ./keys { Ids, Signature, Span, crowded, rank_of, short_id }
-import ./leaf { Leaf, Row, each_bit }
+import ./leaf { Leaf, Row, Sieve, each_bit }
 import ./sets { is_subset }
 import ./trie { Fork, Node, Trie, root }
 
@@ -51,6 +51,7 @@ type Query {
   all_ranks: [Int],  // The dictionary's.
   signature: Signature,
   shorts: List<u64>,  // A bit for each of its short ids, and for that of `end`.
+  sieve: Sieve,       // Likewise.
 }
 
 internal fn Search.new(
@@ -150,7 +151,10 @@ simd fn Walk.sift_batch(edit self) {
   if query.goal is :subsets and query.signature.rare != 0 {
     for edit opened in @batch {
       leaf = leaves[opened.leaf]
-      opened.rows = leaf.rows_whose_rarest(short => query.has_short(short))
+      opened.rows = keep(
+        leaf.rows_whose_rarest_is_in(query.sieve),
+        row => query.has_short(leaf.rarest_short(row)),
+      )
       each_bit(opened.rows, row => leaf.prefetch_signature(row))
     }
   }
@@ -249,15 +253,18 @@ fn Query.new(goal: Goal, take ids: List<Int>, all_ranks: [Int]) -> Query {
   from all_ranks
 
   var shorts = List<u64>.filled(Int(short_id(all_ranks.size)) / 64 + 1, 0)
+  var sieve = [u8(0); 64]
   shorts[0] = 1
+  sieve[0] = 1
   for id in ids {
     short = Int(short_id(id))
     shorts[short / 64] |= u64(1) << (short % 64)
+    sieve[short / 8 % 64] |= u8(1) << (short % 8)
   }
 
   signature = Signature.of(ids)
   ranks = ids.map(id => all_ranks[id])
-  Query { goal, ids, ranks, all_ranks, signature, shorts }
+  Query { goal, ids, ranks, all_ranks, signature, shorts, sieve }
 }
 
 inline fn Query.rank_of(self, label: Int) -> Int { rank_of(label, @all_ranks) }
