@@ -16,7 +16,7 @@ const first_round = 2048  // How many candidates the first round tries.
 const sample_size = 32
 
 // A division has to save as much as this many queries' scans, to pay for itself.
-const division_cost = 12
+const division_cost = 32
 const fewest_to_divide = 128  // Candidates.
 const pairs_for_threads = 1 << 22
 

@@ -6,13 +6,14 @@
 
 import parallel
 import ./disjoint { Candidates, Query }
-import ./keys { Ids, Span, common_count, end }
+import ./keys { Ids, Span, common_count }
 import ./leaf { capacity, first_where_not }
 import ./trie { Trie }
 
 pub type Extreme = minimal | maximal
 
-const groups_in_a_batch = 64
+const parts_to_index = 8
+const groups_in_a_batch = 32
 const fewest_keys_for_threads = 4096
 
 // `row` counts `capacity` for each leaf before its own.
@@ -32,7 +33,7 @@ type Family {
 pub fn beaten_rows<V>(trie: Trie<V>, ranks: [Int], extreme: Extreme) -> List<u64> {
   family = Family.new(trie, ranks, extreme)
   var rows = List<u64>.filled(trie.leaves.size, 0)
-  for numbers in [family.beaten_by_common_groups(), family.beaten_by_rare_groups()] {
+  for numbers in [family.beaten_by_common_group(), family.beaten_by_rare_groups()] {
     for number in numbers {
       row = family.keys[number].row
       rows[row / capacity] |= u64(1) << (row % capacity)
@@ -46,7 +47,8 @@ fn Family.new<V>(trie: Trie<V>, ranks: [Int], extreme: Extreme) -> Family {
   from trie, ranks
 
   var starts = List<Size>(), count: Size = 0
-  for leaf in trie.leaves {
+  for number, leaf in trie.leaves {
+    if trie.leaves.get(number + 2) is some(later) { later.prefetch_rows(later.all_rows()) }
     for row in leaf.rows {
       starts.grow_to(row.key.size + 1, 0)
       starts[row.key.size] += 1
@@ -62,6 +64,7 @@ fn Family.new<V>(trie: Trie<V>, ranks: [Int], extreme: Extreme) -> Family {
   var keys =
     List.filled(count, Key { span: Span { start: 0, size: 0 }, common: 0, rare: 0, row: 0 })
   for number, leaf in trie.leaves {
+    if trie.leaves.get(number + 2) is some(later) { later.prefetch_from(0) }
     for at, row in leaf.rows {
       keys[next[row.key.size]] = Key {
         span: row.key,
@@ -77,7 +80,7 @@ fn Family.new<V>(trie: Trie<V>, ranks: [Int], extreme: Extreme) -> Family {
   Family { extreme, keys, starts, ids: trie.ids, ranks }
 }
 
-fn Family.beaten_by_common_groups(self) -> List<Size> {
+fn Family.beaten_by_common_group(self) -> List<Size> {
   all = List.filled_by(@keys.size, number => Size(number))
   @beaten(all.filter(number => @keys[number].rare == 0), all, key => key.common, (_, _) => true)
 }
@@ -85,35 +88,54 @@ fn Family.beaten_by_common_groups(self) -> List<Size> {
 fn Family.beaten_by_rare_groups(self) -> List<Size> {
   if @ranks.size <= common_count { return [] }
 
-  var rarest = List.filled(@keys.size, end)
-  holders = Groups.new(@ranks.size, add => {
-    for number, key in @keys {
-      if key.rare == 0 { continue }
-      @ids.each(key.span, id => {
-        if id >= common_count { add(id, number) }
-        rarest[number] = max(rarest[number], id)
-      })
-    }
+  is_large = @keys.size >= fewest_keys_for_threads
+  part_count = if is_large { parts_to_index } else { 1 }
+  parts = parallel.filled_by(part_count, part => {
+    @index(part * @keys.size / part_count, (part + 1) * @keys.size / part_count)
   })
 
-  groups = Groups.new(@ranks.size, add => {
-    for number, id in rarest {
-      if id != end { add(id, number) }
-    }
-  })
-
-  batch_size = if @keys.size < fewest_keys_for_threads { @ranks.size } else { groups_in_a_batch }
+  batch_size = if is_large { groups_in_a_batch } else { @ranks.size }
   batches = parallel.filled_by(@ranks.size.ceil_div(batch_size), batch => {
-    var beaten = List<Size>()
-    for id in batch * batch_size..min((batch + 1) * batch_size, @ranks.size) {
-      if groups.of(id).is_empty() or holders.of(id).size < 2 { continue }
-      beaten.append(@beaten_in_rare_group(groups.of(id), holders.of(id)))
+    var beaten = List<Size>(), inner = List<Size>(), outer = List<Size>()
+    for id in max(batch * batch_size, common_count)..min((batch + 1) * batch_size, @ranks.size) {
+      for part in parts { inner.extend(part.by_rarest.of(id)) }
+      if inner.is_empty() { continue }
+      for part in parts { outer.extend(part.by_each.of(id)) }
+      if outer.size > 1 { beaten.append(@beaten_in_rare_group(inner, outer)) }
+      inner.clear()
+      outer.clear()
     }
 
     beaten
   })
 
   batches.flatten()
+}
+
+// Some keys, listed under their rarest ids, and under each of their rare ones.
+data Index { by_rarest: Groups, by_each: Groups }
+
+fn Family.index(self, from: Size, to: Size) -> Index {
+  // The keys are scattered, so their rare ids are first gathered into one list, in one pass.
+  var rare_ids = List<Size>(), starts = List<Size>(), rarest = List<Size>()
+  for number in from..to {
+    if @keys.get(number + 16) is some(later) { @ids.prefetch(later.span) }
+    starts.push(rare_ids.size)
+    var largest = 0
+    @ids.each(@keys[number].span, id => {
+      rare_ids.push(id)
+      rare_ids.truncate(rare_ids.size - Int(id < common_count))
+      largest = max(largest, id)
+    })
+
+    rarest.push(largest)
+  }
+
+  starts.push(rare_ids.size)
+  Index {
+    by_rarest: Groups.new(@ranks.size, rarest, from, to, number => number - from),
+    by_each: Groups.new(@ranks.size, rare_ids, from, to, number => starts[number - from]),
+  }
 }
 
 fn Family.beaten_in_rare_group(self, inner: [Size], outer: [Size]) -> List<Size> {
@@ -174,18 +196,26 @@ fn Family.is_inside(self, inner: Key, outer: Key) -> Bool {
 // Lists of keys' numbers, one for each id, end to end.
 type Groups { starts: List<Size>, numbers: List<Size> }
 
-// `list` calls its argument with each id and a number for that id's list. It's run twice.
-inline fn Groups.new(id_count: Size, list: fn(fn(Size, Size))) -> Groups {
+// Lists each number in a range under its ids, which run from its own start to the next number's.
+fn Groups.new(
+  id_count: Size,
+  ids: [Size],
+  from: Size,
+  to: Size,
+  start_of: fn(Size) -> Size,
+) -> Groups {
   var starts = List<Size>.filled(id_count + 2, 0)
-  list((id, _) => { starts[id + 2] += 1 })
+  for id in ids { starts[id + 2] += 1 }
   for at in 1..starts.size { starts[at] += starts[at - 1] }
 
   // Each list's start is kept one place along, and has moved to the next list's when it's full.
-  var numbers = List<Size>.filled(starts[id_count + 1], 0)
-  list((id, number) => {
-    numbers[starts[id + 1]] = number
-    starts[id + 1] += 1
-  })
+  var numbers = List<Size>.filled(ids.size, 0)
+  for number in from..to {
+    for id in ids[start_of(number)..start_of(number + 1)] {
+      numbers[starts[id + 1]] = number
+      starts[id + 1] += 1
+    }
+  }
 
   Groups { starts, numbers }
 }
