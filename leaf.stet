@@ -177,6 +177,13 @@ pub fn Leaf.descend(edit self, ids: Ids) {
   for at, row in @rows { @heads[at] = @head_for(row.key, ids) }
 }
 
+// Visits the keys that have a rare id.
+pub inline fn Leaf.each_rare_key(self, visit: fn(Span)) {
+  for at, row in @rows {
+    if @rare[at] != 0 { visit(row.key) }
+  }
+}
+
 pub fn Leaf.into_rows(take self) -> List<Row<V>> { take @rows }
 
 // Starts to load the signatures that a search tests first.

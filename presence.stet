@@ -28,8 +28,8 @@ inline fn each_line(key: Span, ids: Ids, visit: fn(Int)) {
   ids.each(key, id => visit(line_of(id)))
 }
 
+// There has to be room for the leaf.
 pub fn Presence.add(edit self, leaf: Size, key: Span, ids: Ids) {
-  if leaf / 64 >= @stride { @widen(leaf / 64 + 1) }
   each_line(key, ids, line => {
     if line >= @line_count {
       @line_count = line + 1
@@ -47,7 +47,10 @@ pub fn Presence.erase(edit self, leaf: Size, key: Span, ids: Ids) {
   })
 }
 
-fn Presence.widen(edit self, least: Size) {
+pub fn Presence.make_room(edit self, leaf_count: Size) {
+  least = leaf_count.ceil_div(64)
+  if least <= @stride { return }
+
   // With an odd stride, one leaf's words don't compete for the same few places in the cache.
   stride = max(least, @stride * 3 / 2) | 1
   var words = List<u64>.filled(@line_count * stride, 0)

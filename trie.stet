@@ -121,7 +121,7 @@ pub fn Trie.put(edit self, key: [Int], take value: V, ranks: [Int]) -> V? {
   @leaves[place.leaf].prefetch_from(place.row)
   span = @ids.add(key)
   signature = Signature.of(key)
-  @presence.add(place.leaf, span, @ids)
+  if signature.rare != 0 { @presence.add(place.leaf, span, @ids) }
   @leaves[place.leaf].insert(place.row, Row { key: span, value }, signature, @ids)
   if key.size == @forks[place.fork].depth { @forks[place.fork].has_key = true }
   none
@@ -143,7 +143,7 @@ fn Trie.cover(edit self, fork: Size, at: Size, label: Int) {
 // under a new fork for each element that they share.
 fn Trie.split(edit self, place: Place) {
   leaf = place.leaf
-  for row in @leaves[leaf].rows { @ids.prefetch(row.key) }
+  @leaves[leaf].each_rare_key(key => @ids.prefetch(key))
 
   var fork = place.fork, branch = place.branch
   while @label_of(leaf, 0) == @label_of(leaf, @width - 1) {
@@ -163,9 +163,9 @@ fn Trie.split(edit self, place: Place) {
   }
 
   second = @add_leaf(@leaves[leaf].split_off(at))
-  for row in @leaves[second].rows { @presence.erase(leaf, row.key, @ids) }
+  @leaves[second].each_rare_key(key => @presence.erase(leaf, key, @ids))
   for half in [leaf, second] {
-    for row in @leaves[half].rows { @presence.add(half, row.key, @ids) }
+    @leaves[half].each_rare_key(key => @presence.add(half, key, @ids))
   }
 
   label = replace(edit @forks[fork].branches[branch].label, @label_of(leaf, at - 1))
@@ -177,6 +177,7 @@ fn Trie.label_of(self, leaf: Size, row: Int) -> Int {
 }
 
 fn Trie.add_leaf(edit self, take leaf: Leaf<V>) -> Size {
+  @presence.make_room(@leaves.size + 1)
   add(edit @leaves, edit @spare_leaves, leaf)
 }
 
