@@ -7,6 +7,9 @@
 import ./sets { can_order, is_set, refuse_nans }
 
 const page_capacity = 64
+
+// With more elements than this, a search mostly waits for memory, and a snapshot doesn't help.
+const largest_snapshot = 1 << 16
 const rank_limit = 1 << 62
 const largest_rank_step = 1 << 32
 
@@ -81,9 +84,10 @@ fn Dictionary.find_in_snapshot(self, elements: [T]) -> List<Int> {
 }
 
 fn Dictionary.take_snapshot(edit self) {
-  @snapshot_ids = @pages.flatten()
-  @snapshot = @snapshot_ids.map(id => @elements[id])
   @misses = 0
+  @snapshot_ids = if @elements.size <= largest_snapshot { @pages.flatten() } else { [] }
+  @snapshot = @snapshot_ids.map(id => @elements[id])
+  if @snapshot.is_empty() { return }
 
   // Elements that own memory are scattered among the keys'. Copying them gathers them together.
   @elements = @elements.map(element => copy element)

@@ -6,14 +6,14 @@
 
 import parallel
 import ./disjoint { Candidates, Query }
-import ./keys { Ids, Span, common_count }
-import ./leaf { capacity, first_where_not }
+import ./keys { Ids, Span, common_count, search_ratio }
+import ./leaf { capacity }
+import ./loops { push_if }
 import ./trie { Trie }
 
 pub type Extreme = minimal | maximal
 
-const parts_to_index = 8
-const groups_in_a_batch = 32
+const most_parts = 8
 const fewest_keys_for_threads = 4096
 
 // `row` counts `capacity` for each leaf before its own.
@@ -25,19 +25,20 @@ type Family {
   // key can only be beaten by one before it.
   keys: List<Key>,
   starts: List<Size>,  // For each size, the number of the first key that has it.
+  is_beaten: List<Bool>,
   ids: read Ids,
   ranks: [Int],
 }
 
 // Returns, for each leaf, the rows whose keys are beaten: they aren't minimal, or aren't maximal.
 pub fn beaten_rows<V>(trie: Trie<V>, ranks: [Int], extreme: Extreme) -> List<u64> {
-  family = Family.new(trie, ranks, extreme)
+  var family = Family.new(trie, ranks, extreme)
+  family.match_common_group()
+  if ranks.size > common_count { family.match_rare_groups() }
+
   var rows = List<u64>.filled(trie.leaves.size, 0)
-  for numbers in [family.beaten_by_common_group(), family.beaten_by_rare_groups()] {
-    for number in numbers {
-      row = family.keys[number].row
-      rows[row / capacity] |= u64(1) << (row % capacity)
-    }
+  for number, key in family.keys {
+    rows[key.row / capacity] |= u64(family.is_beaten[number]) << (key.row % capacity)
   }
 
   rows
@@ -77,39 +78,39 @@ fn Family.new<V>(trie: Trie<V>, ranks: [Int], extreme: Extreme) -> Family {
     }
   }
 
-  Family { extreme, keys, starts, ids: trie.ids, ranks }
+  Family { extreme, keys, starts, is_beaten: List.filled(count, false), ids: trie.ids, ranks }
 }
 
-fn Family.beaten_by_common_group(self) -> List<Size> {
+fn Family.match_common_group(edit self) {
   all = List.filled_by(@keys.size, number => Size(number))
-  @beaten(all.filter(number => @keys[number].rare == 0), all, key => key.common, (_, _) => true)
+  inner = all.filter(number => @keys[number].rare == 0)
+  for number in @beaten(inner, all, key => key.common, (_, _) => true) { @is_beaten[number] = true }
 }
 
-fn Family.beaten_by_rare_groups(self) -> List<Size> {
-  if @ranks.size <= common_count { return [] }
-
-  is_large = @keys.size >= fewest_keys_for_threads
-  part_count = if is_large { parts_to_index } else { 1 }
+// The groups are matched in waves, and a key that's beaten takes no part in later ones. Otherwise,
+// in a long chain of keys inside each other, every pair would be compared.
+fn Family.match_rare_groups(edit self) {
+  part_count = if @keys.size < fewest_keys_for_threads { 1 } else { most_parts }
   parts = parallel.filled_by(part_count, part => {
     @index(part * @keys.size / part_count, (part + 1) * @keys.size / part_count)
   })
 
-  batch_size = if is_large { groups_in_a_batch } else { @ranks.size }
-  batches = parallel.filled_by(@ranks.size.ceil_div(batch_size), batch => {
-    var beaten = List<Size>(), inner = List<Size>(), outer = List<Size>()
-    for id in max(batch * batch_size, common_count)..min((batch + 1) * batch_size, @ranks.size) {
-      for part in parts { inner.extend(part.by_rarest.of(id)) }
-      if inner.is_empty() { continue }
-      for part in parts { outer.extend(part.by_each.of(id)) }
-      if outer.size > 1 { beaten.append(@beaten_in_rare_group(inner, outer)) }
-      inner.clear()
-      outer.clear()
+  var wave = List<Size>(), wave_size = 0
+  for id in common_count..@ranks.size {
+    holders = parts.sum(part => Int(part.by_each.of(id).size))
+    if holders > 1 and parts.any(part => not part.by_rarest.of(id).is_empty()) {
+      wave.push(id)
+      wave_size += holders
     }
 
-    beaten
-  })
+    if wave_size < @keys.size / 2 and id + 1 < @ranks.size { continue }
+    for numbers in parallel.map(wave, rarest => @beaten_in_rare_group(rarest, parts)) {
+      for number in numbers { @is_beaten[number] = true }
+    }
 
-  batches.flatten()
+    wave.clear()
+    wave_size = 0
+  }
 }
 
 // Some keys, listed under their rarest ids, and under each of their rare ones.
@@ -123,8 +124,7 @@ fn Family.index(self, from: Size, to: Size) -> Index {
     starts.push(rare_ids.size)
     var largest = 0
     @ids.each(@keys[number].span, id => {
-      rare_ids.push(id)
-      rare_ids.truncate(rare_ids.size - Int(id < common_count))
+      push_if(id >= common_count, id, edit rare_ids)
       largest = max(largest, id)
     })
 
@@ -138,7 +138,12 @@ fn Family.index(self, from: Size, to: Size) -> Index {
   }
 }
 
-fn Family.beaten_in_rare_group(self, inner: [Size], outer: [Size]) -> List<Size> {
+fn Family.beaten_in_rare_group(self, rarest: Size, parts: [Index]) -> List<Size> {
+  inner = @unbeaten(parts, part => part.by_rarest.of(rarest))
+  if inner.is_empty() { return [] }
+  outer = @unbeaten(parts, part => part.by_each.of(rarest))
+  for number in outer { @keys.prefetch(number) }
+
   // A mask tells the most if about half of its bits are set, so long keys get only one of the two.
   typical = @keys[outer[outer.size / 2]]
   is_short = (typical.common | typical.rare).count_ones() <= 32
@@ -151,6 +156,16 @@ fn Family.beaten_in_rare_group(self, inner: [Size], outer: [Size]) -> List<Size>
     key => (key.common & common) | (key.rare & rare),
     (a, b) => @is_inside(@keys[a], @keys[b]),
   )
+}
+
+inline fn Family.unbeaten(self, parts: [Index], numbers_in: fn(Index) -> [Size]) -> List<Size> {
+  var numbers = List<Size>()
+  numbers.reserve_exact(parts.sum(part => Int(numbers_in(part).size)))
+  for part in parts {
+    for number in numbers_in(part) { push_if(not @is_beaten[number], number, edit numbers) }
+  }
+
+  numbers
 }
 
 // Looks for inner keys inside outer ones, and returns the side of each such pair that loses. A key
@@ -182,15 +197,15 @@ fn Family.beaten(
 fn Family.is_inside(self, inner: Key, outer: Key) -> Bool {
   if (inner.common & ~outer.common) | (inner.rare & ~outer.rare) != 0 { return false }
 
-  stop = outer.span.start + outer.span.size
-  for at in inner.span.start..inner.span.start + inner.span.size {
-    id = @ids.at(at)
-    if id < common_count { continue }
-    found = first_where_not(outer.span.start, stop, other => @ranks[@ids.at(other)] < @ranks[id])
-    if found == stop or @ids.at(found) != id { return false }
+  // A key that's far longer is searched, and any other is read from start to end.
+  var shared = 0
+  if outer.span.size > inner.span.size * search_ratio {
+    @ids.each(inner.span, id => { shared += Int(@ids.has(outer.span, id, @ranks)) })
+  } else {
+    @ids.each(outer.span, id => { shared += Int(id == @ids.after(inner.span, shared)) })
   }
 
-  true
+  shared == inner.span.size
 }
 
 // Lists of keys' numbers, one for each id, end to end.

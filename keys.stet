@@ -1,6 +1,7 @@
 // Keys as the trie sees them: runs of ids, each with a signature that rules out most comparisons.
 
 import ./dictionary { Id }
+import ./loops { first_where_not }
 
 // A key's place in a list that holds every key, end to end. Its elements are in ascending order.
 pub data Span { start: Size, size: Size }
@@ -35,6 +36,22 @@ pub inline fn Ids.each(self, key: Span, visit: fn(Id)) {
   } else {
     for id in @wide[key.start..key.start + key.size] { visit(id) }
   }
+}
+
+pub inline fn Ids.all(self, key: Span, passes: fn(Id) -> Bool) -> Bool {
+  for at in key.start..key.start + key.size {
+    if not passes(@at(at)) { return false }
+  }
+
+  true
+}
+
+// Searching a key for each of some ids beats reading it, if it's more than this many times as long.
+pub const search_ratio = 16
+
+// Searches a key that isn't empty.
+pub fn Ids.has(self, key: Span, id: Int, ranks: [Int]) -> Bool {
+  @after(key, first_where_not(0, key.size, depth => ranks[@after(key, depth)] < ranks[id])) == id
 }
 
 pub inline fn Ids.prefetch(self, key: Span) {

@@ -4,6 +4,7 @@
 import masks
 import ./dictionary { Id }
 import ./keys { Ids, Signature, Span, crowded, end, rank_of, short_id }
+import ./loops { each_bit, first_where_not, first_where_not_by_quarters }
 
 // A set of rows is a u64, with a bit for each.
 pub const capacity = 64
@@ -100,35 +101,6 @@ pub inline fn Leaf.prefetch_from(self, at: Int) {
   for row in at..@rows.size + 2 by 2 { @rows.prefetch(row) }
 }
 
-// Like `first_where_not`, for a test that's slow to answer. It asks three at a time, which don't
-// wait for each other.
-pub inline fn first_where_not_by_quarters(low: Int, high: Int, passes: fn(Int) -> Bool) -> Int {
-  var at = low, span = high - low
-  while span > 3 {
-    quarter = span / 4
-    var passed = 0
-    for n in 1..4 { passed += Int(passes(at + n * quarter - 1)) }
-    at += passed * quarter
-    span = if passed == 3 { span - 3 * quarter } else { quarter - 1 }
-  }
-
-  var passed = 0
-  for n in 0..span { passed += Int(passes(at + n)) }
-  at + passed
-}
-
-// A binary search of a range that isn't empty, and whose passing numbers come first.
-pub inline fn first_where_not(low: Int, high: Int, passes: fn(Int) -> Bool) -> Int {
-  var at = low, span = high - low
-  while span > 1 {
-    half = span / 2
-    at += half * Int(passes(at + half - 1))
-    span -= half
-  }
-
-  at + Int(passes(at))
-}
-
 pub fn Leaf.insert(edit self, at: Size, take row: Row<V>, signature: Signature, ids: Ids) {
   @move_summaries(at, at + 1, @rows.size - at)
   @heads[at] = @head_for(row.key, ids)
@@ -206,14 +178,6 @@ pub inline fn Leaf.prefetch_signature(self, row: Int) {
 pub inline fn Leaf.prefetch_rows(self, rows: u64) {
   // Neighbors usually share a cache line, so one of each pair is enough.
   each_bit((rows | (rows >> 1)) & 0x5555_5555_5555_5555, row => @rows.prefetch(row))
-}
-
-pub inline fn each_bit(bits: u64, visit: fn(Int)) {
-  var rest = bits
-  while rest != 0 {
-    visit(masks.first_set_bit(rest))
-    rest = masks.clear_first_set_bit(rest)
-  }
 }
 
 // Returns the rows whose signatures have every bit of the query's.

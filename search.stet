@@ -2,8 +2,9 @@
 
 import masks
 import ./dictionary { Dictionary, Id, unknown }
-import ./keys { Ids, Signature, Span, crowded, rank_of, short_id }
-import ./leaf { Leaf, Row, Sieve, each_bit }
+import ./keys { Ids, Signature, Span, crowded, rank_of, search_ratio, short_id }
+import ./leaf { Leaf, Row, Sieve }
+import ./loops { each_bit, keep, push_if }
 import ./sets { is_subset }
 import ./trie { Fork, Node, Trie, root }
 
@@ -50,8 +51,9 @@ type Query {
   ranks: List<Int>,  // Theirs.
   all_ranks: [Int],  // The dictionary's.
   signature: Signature,
-  shorts: List<u64>,  // A bit for each of its short ids, and for that of `end`.
-  sieve: Sieve,       // Likewise.
+  // For subsets of a query that has rare ids: its short ids, and that of `end`.
+  shorts: List<u64>,
+  sieve: Sieve,
 }
 
 internal fn Search.new(
@@ -153,7 +155,7 @@ simd fn Walk.sift_batch(edit self) {
       leaf = leaves[opened.leaf]
       opened.rows = keep(
         leaf.rows_whose_rarest_is_in(query.sieve),
-        row => query.has_short(leaf.rarest_short(row)),
+        row => query.may_have(leaf.rarest_short(row)),
       )
       each_bit(opened.rows, row => leaf.prefetch_signature(row))
     }
@@ -215,12 +217,6 @@ inline fn count_up_to(ranks: [Int], limit: Int) -> Size {
   ranks.partition_point(rank => rank <= limit)
 }
 
-// The processor can't guess which visits are wanted, so this doesn't ask it to.
-inline fn push_if(is_wanted: Bool, visit: Visit, edit pending: List<Visit>) {
-  pending.push(visit)
-  pending.truncate(pending.size - Int(not is_wanted))
-}
-
 // Takes a fork's branches in order, until one is a fork too or the batch is full. A branch can't
 // hold a superset if it goes past the next element that's needed.
 fn Walk.enter_for_supersets(edit self, fork: Fork, visit: Visit) {
@@ -252,31 +248,33 @@ inline fn Walk.may_open(self, leaf: Size) -> Bool {
 fn Query.new(goal: Goal, take ids: List<Int>, all_ranks: [Int]) -> Query {
   from all_ranks
 
-  var shorts = List<u64>.filled(Int(short_id(all_ranks.size)) / 64 + 1, 0)
-  var sieve = [u8(0); 64]
-  shorts[0] = 1
-  sieve[0] = 1
-  for id in ids {
-    short = Int(short_id(id))
-    shorts[short / 64] |= u64(1) << (short % 64)
-    sieve[short / 8 % 64] |= u8(1) << (short % 8)
+  signature = Signature.of(ids)
+  var shorts = List<u64>(), sieve = [u8(0); 64]
+  if goal is :subsets and signature.rare != 0 {
+    largest = ids.map(id => Int(short_id(id)) % crowded).max() else 0
+    shorts.grow_to(largest / 64 + 1, 0)
+    (shorts[0], sieve[0]) = (1, 1)
+    for id in ids {
+      short = Int(short_id(id))
+      sieve[short / 8 % 64] |= u8(1) << (short % 8)
+      if short != crowded { shorts[short / 64] |= u64(1) << (short % 64) }
+    }
   }
 
-  signature = Signature.of(ids)
   ranks = ids.map(id => all_ranks[id])
   Query { goal, ids, ranks, all_ranks, signature, shorts, sieve }
 }
 
 inline fn Query.rank_of(self, label: Int) -> Int { rank_of(label, @all_ranks) }
 
-inline fn Query.has_short(self, short: u16) -> Bool {
-  (@shorts[Int(short) / 64] >> (Int(short) % 64)) & 1 == 1
+// It can't tell crowded ids apart, so it allows for them all.
+inline fn Query.may_have(self, short: u16) -> Bool {
+  (short == crowded) | (((@shorts.get(Int(short) / 64) else 0) >> (Int(short) % 64)) & 1 == 1)
 }
 
 inline fn Query.has(self, id: Id) -> Bool {
-  short = short_id(id)
-  if short != crowded { return @has_short(short) }
-  @has_short(short) and @ids.get(count_up_to(@ranks, @all_ranks[id]) - 1) == id
+  if short_id(id) != crowded { return @may_have(short_id(id)) }
+  @ids.get(count_up_to(@ranks, @all_ranks[id]) - 1) == id
 }
 
 // Returns the rows whose signatures allow a match. If the goal is subsets of a query that has rare
@@ -292,18 +290,15 @@ inline fn Query.likely_rows<V>(self, leaf: Leaf<V>, rows: u64) -> u64 {
 }
 
 inline fn Query.matches(self, key: Span, ids: Ids) -> Bool {
-  needed = if @goal is :subsets { key.size } else { @ids.size }
-  if needed > min(key.size, @ids.size) { return false }
+  if @goal is :subsets {
+    return key.size <= @ids.size and ids.all(key, id => @has(id))
+  }
+
+  if key.size > @ids.size * search_ratio { return @ids.all(id => ids.has(key, id, @all_ranks)) }
 
   var shared = 0
-  ids.each(key, id => { shared += Int(@has(id)) })
-  shared == needed
-}
-
-inline fn keep(rows: u64, passes: fn(Int) -> Bool) -> u64 {
-  var kept: u64 = 0
-  each_bit(rows, row => { kept |= u64(passes(row)) << row })
-  kept
+  ids.each(key, id => { shared += Int(id == (@ids.get(shared) else unknown)) })
+  shared == @ids.size
 }
 
 // These definitions are for claims, and are never compiled.

@@ -127,7 +127,7 @@ pub fn SetTrie.remove(edit self, key: [T]) -> ignorable V? {
   row = @trie.remove(try @find(key))
   @size -= 1
   @unused += row.key.size
-  if @unused > (@elements.size - @unused) * 3 + 64 { @rebuild() }
+  if @unused > (@elements.size - @unused) * 3 + 256 { @rebuild() }
   some(take row.value)
 }
 

@@ -131,7 +131,7 @@ test "what removed keys leave behind is cleared away, even if the map stays the 
     map.remove([n - 100])
   }
 
-  expect map.dictionary.find_all([1500]) == [unknown] and map.elements.size <= 500
+  expect map.dictionary.find_all([1000]) == [unknown] and map.elements.size <= 100 * 4 + 256
   expect keys_of(map.entries().list()) == List.filled_by(100, n => [1900 + n].list())
 }
 

@@ -6,7 +6,8 @@
 
 import ./dictionary { Id }
 import ./keys { Ids, Signature, end, rank_of }
-import ./leaf { Leaf, Row, capacity, first_where_not_by_quarters }
+import ./leaf { Leaf, Row, capacity }
+import ./loops { first_where_not_by_quarters }
 import ./presence { Presence }
 import ./sets { is_set }
 
