@@ -4,6 +4,7 @@
 // kept in pages, so that a new one moves only those in its own page. One flat list is faster to
 // search, so there's a *snapshot* of the pages too, which may lack the newest elements.
 
+import ./loops { first_where_not_by_quarters }
 import ./sets { can_order, is_set, refuse_nans }
 
 const page_capacity = 64
@@ -99,7 +100,7 @@ data Slot { page: Size, at: Size, id: Int }
 fn Dictionary.find(self, element: T) -> Slot {
   page = @bounds.partition_point(bound => bound < element)
   ids = @pages.get(page) else return Slot { page, at: 0, id: unknown }
-  at = ids.partition_point(id => @elements[id] < element)
+  at = first_where_not_by_quarters(0, ids.size, n => @elements[ids[n]] < element)
   Slot {
     page,
     at,

@@ -123,10 +123,12 @@ fn Family.index(self, from: Size, to: Size) -> Index {
     if @keys.get(number + 16) is some(later) { @ids.prefetch(later.span) }
     starts.push(rare_ids.size)
     var largest = 0
-    @ids.each(@keys[number].span, id => {
-      push_if(id >= common_count, id, edit rare_ids)
-      largest = max(largest, id)
-    })
+    if not @is_beaten[number] {
+      @ids.each(@keys[number].span, id => {
+        push_if(id >= common_count, id, edit rare_ids)
+        largest = max(largest, id)
+      })
+    }
 
     rarest.push(largest)
   }

@@ -3,93 +3,76 @@
 
 import ./keys { Ids, Span, common_count }
 
-// Ids that differ by a multiple of this share a line, which bounds the memory for each leaf.
-const most_lines = 8192
+// Ids that differ by a multiple of this share a word, which bounds the memory for each leaf.
+const most_words = 8192
 
 // A longer key isn't recorded id by id, since that would make its leaf slow to divide.
 const longest_key = 256
-
-const line_for_long_keys = 0
+const word_for_long_keys = 0
 
 // Nothing reads this one. Writing to it is faster than a branch that tells which ids are common.
-const line_for_common_ids = 1
+const word_for_common_ids = 1
 
-// Each line is `stride` words long, and has a bit for each leaf.
-pub type Presence { words: List<u64> = [], stride: Size = 0, line_count: Size = 2 }
+// A tile is for 64 leaves. It has a word for each id, with a bit for each of those leaves. Words
+// past its end count as zeros.
+pub type Presence { tiles: List<List<u64>> = [] }
 
 pub fn Presence.new() -> Presence { Presence {} }
 
-inline fn line_of(id: Int) -> Int {
-  line_for_common_ids + Int(id >= common_count) * (1 + ((id - common_count) & (most_lines - 1)))
+inline fn word_for(id: Int) -> Int {
+  word_for_common_ids + Int(id >= common_count) * (1 + ((id - common_count) & (most_words - 1)))
 }
 
-inline fn each_line(key: Span, ids: Ids, visit: fn(Int)) {
-  if key.size > longest_key { return visit(line_for_long_keys) }
-  ids.each(key, id => visit(line_of(id)))
+inline fn each_word(key: Span, ids: Ids, visit: fn(Int)) {
+  if key.size > longest_key { return visit(word_for_long_keys) }
+  ids.each(key, id => visit(word_for(id)))
 }
 
-// There has to be room for the leaf.
 pub fn Presence.add(edit self, leaf: Size, key: Span, ids: Ids) {
-  each_line(key, ids, line => {
-    if line >= @line_count {
-      @line_count = line + 1
-      @words.grow_to(@line_count * @stride, 0)
-    }
-
-    @words[line * @stride + leaf / 64] |= u64(1) << (leaf % 64)
+  while @tiles.size <= leaf / 64 { @tiles.push([]) }
+  edit tile = @tiles[leaf / 64]
+  bit = u64(1) << (leaf % 64)
+  each_word(key, ids, word => {
+    if word >= tile.size { tile.grow_to(word + 1, 0) }
+    tile[word] |= bit
   })
 }
 
 // Takes back what `add` recorded. The leaf's other keys then have to be added again.
 pub fn Presence.erase(edit self, leaf: Size, key: Span, ids: Ids) {
-  each_line(key, ids, line => {
-    @words[line * @stride + leaf / 64] &= ~(u64(1) << (leaf % 64))
-  })
+  edit tile = @tiles[leaf / 64]
+  bit = u64(1) << (leaf % 64)
+  each_word(key, ids, word => { tile[word] &= ~bit })
 }
 
-pub fn Presence.make_room(edit self, leaf_count: Size) {
-  least = leaf_count.ceil_div(64)
-  if least <= @stride { return }
-
-  // With an odd stride, one leaf's words don't compete for the same few places in the cache.
-  stride = max(least, @stride * 3 / 2) | 1
-  var words = List<u64>.filled(@line_count * stride, 0)
-  for line in 0..@line_count { words.chunk(line, stride)[..@stride].copy_from(@line(line)) }
-  @words = words
-  @stride = stride
-}
-
-fn Presence.line(self, line: Int) -> [u64] { @words.chunk(line, @stride) }
-
-// Returns a bit for each leaf that may have all of these ids.
-pub simd fn Presence.leaves_with_all(self, ids: [Int]) -> List<u64> {
-  var leaves = List.filled(@stride, u64.max_value())
+// Returns a bit for each leaf that may have all of these ids. It may leave off words of zeros.
+pub fn Presence.leaves_with_all(self, ids: [Int]) -> List<u64> {
+  var leaves = List.filled(@tiles.size, u64.max_value())
   for id in ids {
     if id < common_count { continue }
-    if line_of(id) >= @line_count {
-      leaves.fill(0)
-      break
+    word = word_for(id)
+    var any_left: u64 = 0
+    for at, edit bits in leaves {
+      bits &= @tiles[at].get(word) else 0
+      any_left |= bits
     }
 
-    line = @line(line_of(id))
-    for at in 0..line.size { leaves[at] &= line[at] }
+    if any_left == 0 { break }
   }
 
-  long = @line(line_for_long_keys)
-  for at in 0..long.size { leaves[at] |= long[at] }
+  for at, edit bits in leaves { bits |= @tiles[at].get(word_for_long_keys) else 0 }
   leaves
 }
 
-// This definition is for claims, and is never compiled.
+// These definitions are for claims, and are never compiled.
 
 pub spec fn Presence.has(self, leaf: Size, key: [Int]) -> Bool {
-  lines = if key.size > longest_key {
-    [line_for_long_keys].list()
-  } else {
-    key.filter(id => id >= common_count).map(id => line_of(id))
+  every id in key {
+    id < common_count
+      or @has_bit(leaf, if key.size > longest_key { word_for_long_keys } else { word_for(id) })
   }
+}
 
-  @words.size == @line_count * @stride and leaf / 64 < @stride and every line in lines {
-    line < @line_count and (@line(line)[leaf / 64] >> (leaf % 64)) & 1 == 1
-  }
+spec fn Presence.has_bit(self, leaf: Size, word: Int) -> Bool {
+  leaf / 64 < @tiles.size and ((@tiles[leaf / 64].get(word) else 0) >> (leaf % 64)) & 1 == 1
 }

@@ -242,7 +242,7 @@ fn Walk.enter_for_supersets(edit self, fork: Fork, visit: Visit) {
 
 inline fn Walk.may_open(self, leaf: Size) -> Bool {
   leaves = @leaves_to_open else return true
-  (leaves[leaf / 64] >> (leaf % 64)) & 1 == 1
+  ((leaves.get(leaf / 64) else 0) >> (leaf % 64)) & 1 == 1
 }
 
 fn Query.new(goal: Goal, take ids: List<Int>, all_ranks: [Int]) -> Query {

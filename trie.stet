@@ -178,7 +178,6 @@ fn Trie.label_of(self, leaf: Size, row: Int) -> Int {
 }
 
 fn Trie.add_leaf(edit self, take leaf: Leaf<V>) -> Size {
-  @presence.make_room(@leaves.size + 1)
   add(edit @leaves, edit @spare_leaves, leaf)
 }
 
