@@ -14,7 +14,7 @@ import ./trie { Trie }
 pub type Extreme = minimal | maximal
 
 const most_parts = 8
-const fewest_keys_for_threads = 4096
+const fewest_keys_in_a_part = 4096
 
 // `row` counts `capacity` for each leaf before its own.
 data Key { span: Span, common: u64, rare: u64, row: Size }
@@ -90,7 +90,8 @@ fn Family.match_common_group(edit self) {
 // The groups are matched in waves, and a key that's beaten takes no part in later ones. Otherwise,
 // in a long chain of keys inside each other, every pair would be compared.
 fn Family.match_rare_groups(edit self) {
-  part_count = if @keys.size < fewest_keys_for_threads { 1 } else { most_parts }
+  // Each part takes memory for every id, so there are few parts if there are many ids.
+  part_count = (@keys.size / max(@ranks.size, fewest_keys_in_a_part)).clamp(1, most_parts)
   parts = parallel.filled_by(part_count, part => {
     @index(part * @keys.size / part_count, (part + 1) * @keys.size / part_count)
   })

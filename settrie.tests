@@ -143,6 +143,16 @@ test "an element that comes late, but is in many keys, gets a common id" {
   expect map.supersets_of([1004]).count() == 400 and map.subsets_of([7, 8]).count() == 2
 }
 
+test "the contents are in order, and are just what get finds" (
+  keys: List<List<u8>>,
+  key: List<u8>,
+) {
+  map = map_of(keys.map(digits))
+  proof map.contents_are_in_order()
+  proof map.contents_agree_with_get(digits(key))
+  expect map.has(digits(key)) == keys.any(other => Set.of(digits(other)) == Set.of(digits(key)))
+}
+
 test "a minimal key contains no other, at its start or anywhere else" {
   map = map_of([[1, 2], [1, 2, 3], [1, 3, 4], [2, 3], [4]])
   expect keys_of(map.minimal()) == [[1, 2], [2, 3], [4]]
@@ -155,7 +165,7 @@ test "no other key contains a maximal key" {
   expect keys_of(map_of([[]]).maximal()) == [[]] and map_of([]).maximal().is_empty()
 }
 
-// The proofs are checked for Ints, so this carries their answers over to other kinds of element.
+// The model has only Ints, so this carries its answers over to other kinds of element.
 test "texts and floats get the answers that Ints in the same order do" (
   keys: List<List<u8>>,
   query: List<u8>,

@@ -151,4 +151,13 @@ test "it agrees with a plain list on related keys of many elements" (seed: u64) 
   }
 
   expect_same_keys(map, model)
+
+  // Removing most of the keys has the map rebuilt, with its elements numbered afresh.
+  while model.rows.size > 5 {
+    key = model.rows[rng.below(model.rows.size)].key.keys()
+    expect map.remove(key) == model.remove(key)
+    if model.rows.size % 10 == 5 { expect_same_answers(map, model, key) }
+  }
+
+  expect_same_keys(map, model)
 }

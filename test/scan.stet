@@ -1,0 +1,91 @@
+// Compares the map with a scan of a plain list, on families that are large enough to use threads,
+// many tiles of leaves, and ids that don't fit in two bytes.
+import random
+import ../settrie { Entry, SetTrie }
+
+data WrongAnswer { family: Text, about: Text }
+
+// Both lists are in ascending order.
+fn is_subset(small: [Int], large: [Int]) -> Bool {
+  var found = 0
+  for element in large { found += Int(found < small.size and small[found] == element) }
+  found == small.size
+}
+
+fn as_set(elements: [Int]) -> List<Int> { Set.of(elements).keys().sorted() }
+
+fn keys_of(entries: [Entry<Int, Int>]) -> List<List<Int>> { entries.map(entry => entry.key.list()) }
+
+// `keys` is what the map should have, in ascending order.
+fn compare(family: Str, map: SetTrie<Int, Int>, keys: [List<Int>], edit rng: random.Rng) {
+  if keys_of(map.entries().list()) != keys { fail WrongAnswer { family, about: "entries" } }
+  if not keys.all(key => map.get(key.reversed()) == key.sum()) {
+    fail WrongAnswer { family, about: "get" }
+  }
+
+  minimal = Set.of(keys_of(map.minimal()))
+  maximal = Set.of(keys_of(map.maximal()))
+  for key in rng.sample(keys, 60) {
+    if minimal.has(key) != (keys.count(other => is_subset(other, key)) == 1) {
+      fail WrongAnswer { family, about: "whether {key} is minimal" }
+    }
+
+    if maximal.has(key) != (keys.count(other => is_subset(key, other)) == 1) {
+      fail WrongAnswer { family, about: "whether {key} is maximal" }
+    }
+
+    large = key + rng.sample(keys, rng.below(12)).flatten()
+    set = as_set(large)
+    if keys_of(map.subsets_of(large).list()) != keys.filter(other => is_subset(other, set)) {
+      fail WrongAnswer { family, about: "the subsets of {large}" }
+    }
+
+    small = as_set(rng.sample(key, min(1 + rng.below(3), key.size)))
+    if keys_of(map.supersets_of(small).list()) != keys.filter(other => is_subset(small, other)) {
+      fail WrongAnswer { family, about: "the supersets of {small}" }
+    }
+  }
+}
+
+// A third of the keys are parts of earlier ones, so that many aren't minimal or maximal.
+fn try_family(family: Str, count: Size, least: Size, most: Size, draw: fn(edit random.Rng) -> Int) {
+  var rng = random.new(count), map = SetTrie<Int, Int>.new(), keys = List<List<Int>>()
+  for n in 0..count {
+    key = if n % 3 == 2 {
+      keys[rng.below(n)].filter(_ => rng.chance(0.8))
+    } else {
+      List.filled_by(rng.between(least, most), _ => draw(edit rng))
+    }
+
+    keys.push(if key.is_empty() { [draw(edit rng)] } else { as_set(key) })
+    map.put(keys[n].reversed(), keys[n].sum())
+  }
+
+  keys.sort()
+  keys.dedup()
+  compare(family, map, keys, edit rng)
+
+  // The first removals leave gaps, and the later ones have the map rebuilt.
+  for share_kept in [0.5, 0.3] {
+    keys.retain(key => {
+      if rng.chance(share_kept) { return true }
+      if map.remove(key) != key.sum() { fail WrongAnswer { family, about: "removing {key}" } }
+      false
+    })
+
+    compare(family, map, keys, edit rng)
+  }
+}
+
+fn main() {
+  try_family(
+    "skewed",
+    60_000,
+    4,
+    14,
+    (edit rng) => 5000.0.pow(rng.float()).to_int_clamped(1, 5000) * 7919 % 10_007,
+  )
+  try_family("dense", 50_000, 12, 50, (edit rng) => rng.below(40))
+  try_family("wide", 60_000, 1, 6, (edit rng) => rng.below(1_000_000))
+  try_family("long", 3000, 100, 400, (edit rng) => rng.below(2000))
+}
