@@ -226,6 +226,7 @@ inline fn Leaf.rows_where(self, passes: fn(Int) -> Bool) -> u64 {
   rows & @all_rows()
 }
 
+// Returns a bit for each row.
 pub inline fn Leaf.all_rows(self) -> u64 {
   if @rows.size == capacity { u64.max_value() } else { (u64(1) << @rows.size) - 1 }
 }

@@ -42,7 +42,7 @@ pub type SetTrie<T: Ordered + Copy + Owned, V> {
   tested claim @size == @contents().size
 
 pub fn SetTrie.new() -> SetTrie<T, V> {
-  tested claim every key: List<T> { result.get(key) is none }
+  claim every key: List<T> { result.get(key) is none }
 
   SetTrie.with_width(leaf.capacity)
 }
