@@ -3,6 +3,9 @@
 ## Open questions
 - SPEC.md asks for "any element type the user can order". That's read as any type that has `<`. A
   variant has none, so its cases go in as `Int(case)`, and the map takes no comparison function.
+- SPEC.md says that keys live in a set-trie, and leaves the node layout to the builder. That's read
+  as allowing a burst trie, where a branch of up to 64 keys is one sorted table, and as letting
+  `minimal` and `maximal` match the keys in bulk instead of walking the trie for each.
 
 ## Rules that must always hold
 1. A search for subsets or supersets gives me exactly the keys that a scan of the whole map would,

@@ -40,25 +40,40 @@ demo/main.stet has more, including a solver's store of conflicts. To run it: `st
 - **An element** is of any type that has `<` and owns its data: a number, a Text, a tuple, or a record that says `is Ordered`. For a variant's case, use `Int(case)`. A NaN can't be ordered, so passing one panics. **A value** can be anything.
 - **An entry** has a `key`, in ascending order, and a `value`. Both are borrowed, so copy out what you need before you change the map.
 - **Results are in ascending order of key**, compared as sorted lists: {}, {1}, {1, 2}, {1, 3}, {2}.
-- **An iterator finds each match only when it's asked.** To stop early, call `first()` or leave the loop.
+- **An iterator searches as it's asked,** and stays at most a batch of leaves ahead. To stop early, call `first()` or leave the loop.
 
 ## Speed
-The keys are in a set-trie. A search skips a branch if its elements, or the sizes of its keys, rule it out. It can still visit most of the trie, and looking for the supersets of a few rare elements is the usual way to make it.
+The keys are in a set-trie, whose smallest branches are tables of up to 64 keys, called leaves. Each element is given a number, so that searches compare numbers and not texts.
+- **A search** skips a branch if its elements rule it out, and tests a leaf's keys side by side. One for supersets also skips the leaves that lack a rare element of the query, and if few are left, it checks those before it walks the trie. A search can still visit most of the trie.
+- **`minimal` and `maximal`** use every core. On one core they take two to three times as long.
+- **Now and then a `put` or a `remove` rebuilds the map,** in time that's spread over the calls before it. Until then, removed keys' elements stay in memory, and can take three times as much as the stored ones. A removed value is given back at once.
+- **A new element costs more than a known one,** so keys that hardly share any are the slowest to store.
 
-bench/main.stet times 200,000 random keys of Ints. On one machine:
+bench/jobs.stet times three jobs. On one machine with four cores, whose times vary by a third:
 
-| Keys | `put`, `get` or `remove` | Subsets, against a scan | Supersets, against a scan | `minimal` | `maximal` |
+| Job | Time | Before tuning | Peak memory, with the input | Before tuning |
+|-|-|-|-|-|
+| 300,000 recipes of 4 to 14 names: stored, looked up, searched 2,000 times, `minimal`, `maximal`, and removed | 2.8 s | 37 s | 325 MB | 540 MB |
+| 100,000 conflicts of 3 to 20 Ints, each checked against the others and stored | 0.5 s | 11 s | 30 MB | 32 MB |
+| 200,000 keys of 10 to 30 Ints out of 40: stored, searched 4,000 times, `minimal` and `maximal` | 0.6 s | 15 s | 110 MB | 190 MB |
+
+bench/main.stet times 200,000 random keys of Ints, beside a scan:
+
+| Keys | `put` | `get` or `remove` | Subsets, against a scan | Supersets, against a scan | `minimal` or `maximal` |
 |-|-|-|-|-|-|
-| 3 to 10 elements of 1,000 | 1 to 2 µs | 7 times as fast | 1 to 2 times | 0.6 s | 0.9 s |
-| 10 to 30 of 40 | 2 to 3 µs | 15 times | 5 times | 6 s | 2 s |
-| 1 or 2 of 1,000,000 | 1 µs | 45 times | about the same | 0.1 s | 0.3 s |
+| 3 to 10 elements of 1,000 | 1 µs | under 1 µs | 20 times as fast | 90 times | 40 ms |
+| 10 to 30 of 40 | 1.5 µs | 1.5 µs | 50 times | 50 times | 65 ms |
+| 1 or 2 of 1,000,000 | 3 µs | 1.5 µs | 60 times | 300 times | 35 ms |
 
 ## What's proved
-- `put` and `remove` return the key's old value, change what `get` finds for that key, and leave every other key alone. A new map has no keys.
+Only this: a new map has no keys. That's checked for maps from Int to Int, and is about calls that return.
+
+The code has been tuned since the rest was proved, so these are now `tested claim`s, which are checked on calls that the tests make:
+- `put` and `remove` return the key's old value, change what `get` finds for that key, and leave every other key alone.
 - The map's entries are just those that `get` finds, each once and in ascending order, and `size` counts them.
 - `entries`, `subsets_of`, `supersets_of`, `minimal` and `maximal` give exactly what a scan of those entries would, in that order. `has_subset_of` and `has_superset_of` agree with a scan too.
 - All of that holds whatever the order and repeats of the elements that you pass.
 
-The proofs are checked for maps from Int to Int, and are about calls that return. Other types run the same code, and some are tested.
+A caller's proof can't rely on a tested claim.
 
-These are only tested: that calls end and don't panic, that a search skips branches and stops early, and that the trie stays compact. The tests also compare every call with a plain list, and test/large.stet runs very wide, long and deeply nested keys. That an element isn't a NaN is checked on every call.
+These are only tested too: that calls end and don't panic, that a search skips branches and stops early, and that the trie stays compact. tests/model.tests compares every kind of call with a plain list, test/scan.stet compares large maps with a scan, and test/large.stet runs very wide, long and deeply nested keys. That an element isn't a NaN is checked on every call.

@@ -19,8 +19,8 @@ pub data Entry<T, V> { key: [T], value: read V }
 // The keys that a search is for, in relation to its query.
 internal type Goal = subsets | supersets
 
-// An iterator over the entries that match a query. It opens a leaf only when it needs another
-// match, so a caller stops a search just by asking for no more.
+// An iterator over the entries that match a query. It opens more leaves only when it needs
+// another match, so a caller stops a search just by asking for no more.
 pub type Search<T: Ordered + Copy + Owned, V> {
   walk: Walk<V>,
   elements: [T],  // Those of every key, in the same places as their ids.
