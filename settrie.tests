@@ -195,3 +195,9 @@ fn answers<T: Ordered + Copy + Owned>(map: SetTrie<T, Int>, query: [T]) -> List<
   ]
   found.map(entries => entries.map(entry => Int(entry.value)))
 }
+
+test "the first rare element counts, even when it's the only one" {
+  map = map_of([List.filled_by(common_count, n => n), [common_count], [63, common_count]])
+  expect keys_of(map.minimal()).map(key => key.size) == [common_count, 1]
+  expect keys_of(map.maximal()).map(key => key.size) == [common_count, 2]
+}

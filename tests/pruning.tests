@@ -1,0 +1,75 @@
+// A search that prunes nothing, or that never stops early, still gives the right answers. So these
+// count the leaves that a call opens, on maps that are made and searched as a caller would.
+import ../search
+import ../settrie { SetTrie }
+
+// A search opens this many leaves before it looks for a match in them.
+const first_batch = 4
+
+type Call = subsets | supersets | has_subset | has_superset
+
+// Returns the number of matches. Every leaf goes through `add_to_batch` to be opened, whether the
+// search walks to it or goes straight there.
+fn matches(map: SetTrie<Int, ()>, call: Call, query: [Int], most_leaves: Int) -> Int {
+  tested claim search.Walk.add_to_batch.calls.size <= most_leaves
+  tested claim if result > 0 { search.Walk.add_to_batch called }
+
+  match call {
+    :subsets => map.subsets_of(query).count()
+    :supersets => map.supersets_of(query).count()
+    :has_subset => Int(map.has_subset_of(query))
+    :has_superset => Int(map.has_superset_of(query))
+  }
+}
+
+fn numbers(count: Size) -> List<Int> { List.filled_by(count, n => n) }
+
+fn map_of(count: Size, key_for: fn(Int) -> List<Int>) -> SetTrie<Int, ()> {
+  var map = SetTrie<Int, ()>.new()
+  for n in 0..count { map.put(key_for(n), ()) }
+  map
+}
+
+// The 4,096 subsets of 0 to 11. A leaf holds up to 64 keys, so they fill at least 64 leaves.
+fn power_set() -> SetTrie<Int, ()> {
+  map_of(4096, bits => numbers(12).filter(n => (bits >> n) & 1 == 1))
+}
+
+test "a search leaves out the branches that can't qualify" {
+  map = power_set()
+  expect matches(map, :subsets, [2, 5, 7], 6) == 8
+  expect matches(map, :supersets, [0, 1, 2, 3], 10) == 256
+  expect matches(map, :supersets, [3, 12], 0) == 0
+}
+
+test "asking whether there's a match stops at the first" {
+  map = power_set()
+  expect matches(map, :has_subset, numbers(12), first_batch) == 1
+  expect matches(map, :has_superset, [], first_batch) == 1
+  expect matches(map, :has_superset, [1], first_batch) == 1
+}
+
+test "a subset search opens only the leaves for the query's elements" {
+  expect matches(map_of(4000, n => [n]), :subsets, [17, 3000], 2) == 2
+}
+
+// Each element from 5,000 on is in 40 keys that are side by side. Those past the first 64 are rare.
+fn stretches() -> SetTrie<Int, ()> { map_of(4000, n => [n, 5000 + n / 40]) }
+
+test "a superset search opens only the leaves that have its rare elements" {
+  // It opens each of them twice: to see that there's a match, and to give the matches in order.
+  map = stretches()
+  expect matches(map, :supersets, [5090], 2 * 2) == 40
+  expect matches(map, :supersets, [5080, 5090], 0) == 0
+}
+
+test "a superset search whose few leaves have no match opens each once" {
+  // Neighboring keys share a leaf, so it has both elements although no key does.
+  expect matches(stretches(), :supersets, [2000, 2001], 1) == 0
+}
+
+test "checking the few leaves that have a rare element stops at the first batch with a match" {
+  // Some 150 leaves have it, which is under an eighth of them all. A batch there is up to 95.
+  map = map_of(48_000, n => if n >= 43_000 { [n, 100_000] } else { [n] })
+  expect matches(map, :has_superset, [100_000], 95 + first_batch) == 1
+}
