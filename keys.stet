@@ -1,10 +1,18 @@
 // Keys as the trie sees them: runs of ids, each with a signature that rules out most comparisons.
 
+part proofs/keys
+
 import ./dictionary { Id }
 import ./loops { first_where_not }
+import ./order { are_ranks, is_key, label_at, rank_for }
+import ./sets { is_subset }
 
 // A key's place in a list that holds every key, end to end. Its elements are in ascending order.
-pub data Span { start: Size, size: Size }
+pub data Span {
+  start: Size,
+  size: Size,
+  ids: ProofOnly<List<Int>> = proof_only([]),  // What's there, as `Ids.holds` says.
+}
 
 // Stands for the element after a key's last. It comes before every real one.
 pub const end = -1
@@ -16,17 +24,30 @@ pub inline fn rank_of(label: Int, ranks: [Int]) -> Int {
 
 // A list of ids. They take two bytes each, until there's one that needs more.
 pub type Ids { narrow: List<u16> = [], wide: List<Id> = [] }
+  claim @narrow.size == 0 or @wide.size == 0
 
-pub fn Ids.new() -> Ids { Ids {} }
+pub fn Ids.new() -> Ids {
+  claim result.list().size == 0
 
-pub fn Ids.size(self) -> Size { @narrow.size + @wide.size }
+  Ids {}
+}
+
+pub fn Ids.size(self) -> Size {
+  claim result == @list().size
+
+  @narrow.size + @wide.size
+}
 
 pub inline fn Ids.at(self, at: Int) -> Id {
+  claim 0 <= at < @list().size and result == @list()[at]
+
   if @wide.is_empty() { @narrow[at] } else { @wide[at] }
 }
 
 // Returns the id that comes after a key's first `depth`, or `end`.
 pub inline fn Ids.after(self, key: Span, depth: Int) -> Int {
+  claim if @holds(key) and depth >= 0 { result == label_at(key.ids, depth) }
+
   if depth < key.size { @at(key.start + depth) } else { end }
 }
 
@@ -51,6 +72,10 @@ pub const search_ratio = 16
 
 // Searches a key that isn't empty.
 pub fn Ids.has(self, key: Span, id: Int, ranks: [Int]) -> Bool {
+  claim if @holds(key) and key.size > 0 and are_ranks(ranks) and is_key(key.ids, ranks) {
+    result == key.ids.has(id)
+  }
+
   @after(key, first_where_not(0, key.size, depth => ranks[@after(key, depth)] < ranks[id])) == id
 }
 
@@ -59,7 +84,10 @@ pub inline fn Ids.prefetch(self, key: Span) {
 }
 
 pub fn Ids.add(edit self, key: [Int]) -> Span {
-  span = Span { start: @size(), size: key.size }
+  claim @list() == (old self).list() + key
+  claim @holds(result) and result.ids == key and result.start == (old self).list().size
+
+  span = Span { start: @size(), size: key.size, ids: proof_only(key) }
   if @wide.is_empty() and key.all(id => id <= u16.max_value()) {
     for id in key { @narrow.push(u16(id)) }
   } else {
@@ -81,16 +109,33 @@ pub data Signature {
 }
 
 pub fn Signature.of(ids: [Int]) -> Signature {
+  claim result.describes(ids)
+
   var common: u64 = 0, rare: u64 = 0, rarest = end
-  for id in ids {
-    hash = u64.wrap(id) *% 0x9e37_79b9_7f4a_7c15
-    hashed = bit(hash >> 58) | bit(hash >> 52) | bit(hash >> 46)
-    common |= u64(id < common_count) << (id & 63)
-    rare |= hashed *% u64(id >= common_count)
+  for at, id in ids {
+    invariant common == common_of(ids[..at]) and rare == rare_of(ids[..at])
+    invariant rarest == end or ids.has(rarest)
+
+    proof {
+      unfold common_of(ids[..at + 1])
+      unfold rare_of(ids[..at + 1])
+    }
+
+    common |= common_bit(id)
+    rare |= rare_bits(id)
     rarest = max(rarest, id)
   }
 
   Signature { common, rare, rarest }
+}
+
+inline fn common_bit(id: Int) -> u64 { u64(id < common_count) << (id & 63) }
+
+inline fn rare_bits(id: Int) -> u64 {
+  claim (result == 0) == (id < common_count)
+
+  hash = u64.wrap(id) *% 0x9e37_79b9_7f4a_7c15
+  (bit(hash >> 58) | bit(hash >> 52) | bit(hash >> 46)) *% u64(id >= common_count)
 }
 
 inline fn bit(hash: u64) -> u64 { u64(1) << Int(hash & 63) }
@@ -102,7 +147,36 @@ pub const crowded = 0xffff
 
 // These definitions are for claims, and are never compiled.
 
-pub spec fn Ids.is_valid(self) -> Bool { @narrow.size == 0 or @wide.size == 0 }
+internal spec fn Ids.list(self) -> [Int] {
+  if @wide.size == 0 { @narrow.map(id => Int(id)) } else { @wide.map(id => Int(id)) }
+}
+
+internal spec fn Ids.holds(self, key: Span) -> Bool {
+  key.start + key.size <= @list().size and key.ids == @list()[key.start..key.start + key.size]
+}
+
+internal spec fn Signature.describes(self, ids: [Int]) -> Bool {
+  @common == common_of(ids) and @rare == rare_of(ids) and (@rarest == end or ids.has(@rarest))
+}
+
+internal spec fn common_of(ids: [Int]) -> u64 {
+  opaque
+
+  last = ids.last() else return 0
+  common_of(ids[..ids.size - 1]) | common_bit(last)
+}
+
+internal spec fn rare_of(ids: [Int]) -> u64 {
+  opaque
+
+  last = ids.last() else return 0
+  rare_of(ids[..ids.size - 1]) | rare_bits(last)
+}
+
+internal spec fn short_for(id: Int) -> Int { min(id + 1, crowded) }
+
+// For now.
+pub spec fn Ids.is_valid(self) -> Bool { true }
 
 pub spec fn Ids.of(self, key: Span) -> [Int] {
   List.filled_by(key.size, depth => @after(key, depth))

@@ -1,5 +1,7 @@
 // Sets, as the map keeps them: lists whose elements are in ascending order, with no repeats.
 
+part proofs/sets
+
 // Whether every element has a place in the order. Only a NaN, or a value that holds one, doesn't.
 pub fn can_order<T: Ordered>(elements: [T]) -> Bool { elements.all(element => element == element) }
 
@@ -8,7 +10,10 @@ pub fn refuse_nans<T: Ordered>(elements: [T]) { require can_order(elements) }
 
 // Returns the position of each different element, in ascending order of element.
 pub fn positions_in_order<T: Ordered>(elements: [T]) -> List<Int> {
+  claim if can_order(elements) { lists_all(elements, result) and ascends(elements, result) }
+
   var positions = place_few(elements) else elements.sorted_indexes((a, b) => a < b)
+  proof if can_order(elements) { repeats_are_dropped(elements, positions) }
   positions.dedup_by(at => elements[at..at + 1])
   positions
 }
@@ -17,12 +22,24 @@ pub fn positions_in_order<T: Ordered>(elements: [T]) -> List<Int> {
 // than a sort, since it has no branches to guess and no comparison waits for another. It returns
 // none if there are too many, or if a NaN has put two in one place.
 fn place_few<T: Ordered>(elements: [T]) -> List<Int>? {
+  claim if can_order(elements) and result is some(positions) {
+    lists_all(elements, positions) and never_descends(elements, positions)
+  }
+
   if elements.size > 32 { return none }
 
   var places = [0; 32]
   for later, element in elements {
+    invariant every at in 0..later { places[at] == place_among(elements, at, later) }
+
     var place = later
     for earlier in 0..later {
+      invariant every at in 0..later {
+        places[at] == place_among(elements, at, later + Int(at < earlier))
+      }
+
+      invariant place == place_among(elements, later, earlier) + later - earlier
+
       is_out_of_order = Int(element < elements[earlier])
       places[earlier] += is_out_of_order
       place -= is_out_of_order
@@ -31,13 +48,38 @@ fn place_few<T: Ordered>(elements: [T]) -> List<Int>? {
     places[later] = place
   }
 
+  prove every a in 0..elements.size {
+    every b in 0..elements.size {
+      if can_order(elements) and goes_before(elements, a, b) { places[a] < places[b] }
+    }
+  } by {
+    places_are_in_order(elements, a, b, elements.size)
+  }
+
   var positions = List.filled(elements.size, -1)
-  for at in 0..elements.size { positions[places[at]] = at }
+  for at in 0..elements.size {
+    invariant positions.size == elements.size
+    invariant every place, from in positions {
+      from == -1 or (0 <= from < at and places[from] == place)
+    }
+
+    invariant every from in 0..at {
+      0 <= places[from] < elements.size
+        and (positions[places[from]] == from or not can_order(elements))
+    }
+
+    positions[places[at]] = at
+  }
+
   if positions.has(-1) { none } else { positions }
 }
 
 // Whether a set is just the elements at these positions.
 pub fn is_at_positions<T: Ordered>(set: [T], elements: [T], positions: [Int]) -> Bool {
+  claim if every at in positions { 0 <= at < elements.size } {
+    result == (set.size == positions.size and every n, at in positions { set[n] == elements[at] })
+  }
+
   if set.size != positions.size { return false }
   for n, at in positions {
     if set[n] != elements[at] { return false }
@@ -65,4 +107,17 @@ pub spec fn is_same_set<T: Exact + Ordered>(a: [T], b: [T]) -> Bool {
 
 pub spec fn is_proper_subset<T: Exact + Ordered>(a: [T], b: [T]) -> Bool {
   is_subset(a, b) and not is_subset(b, a)
+}
+
+// Every element is at one of the positions, or equals one that is.
+internal spec fn lists_all<T: Ordered>(elements: [T], positions: [Int]) -> Bool {
+  (every at in positions { 0 <= at < elements.size }) and every element in elements {
+    any at in positions { elements[at] == element }
+  }
+}
+
+internal spec fn ascends<T: Ordered>(elements: [T], positions: [Int]) -> Bool {
+  (every at in positions { 0 <= at < elements.size }) and every j in 0..positions.size {
+    every i in 0..j { elements[positions[i]] < elements[positions[j]] }
+  }
 }
