@@ -10,7 +10,14 @@ fn key_of(bits: u8) -> List<Int> {
 fn find(leaf: Leaf<u8>, ids: Ids, key: [Int]) -> (Size, Bool) {
   found = leaf.find(key, ids, ranks)
   if found.1 {
-    expect leaf.narrow_down(ids, key.size, (id, depth) => id < key[depth]) == found.0
+    row = leaf.narrow_down(
+      ids,
+      key.size,
+      (id, depth) => id < key[depth],
+      proof_only(key),
+      proof_only(ranks),
+    )
+    expect row == found.0
   }
 
   found

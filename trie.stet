@@ -69,7 +69,7 @@ pub inline fn Trie.narrow_down(self, size: Size, is_before: fn(Id, Int) -> Bool)
           fork,
           branch: at,
           leaf,
-          row: try @leaves[leaf].narrow_down(@ids, size, is_before),
+          row: try @leaves[leaf].narrow_down(@ids, size, is_before, proof_only([]), proof_only([])),
         }
       }
     }
