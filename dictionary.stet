@@ -547,6 +547,3 @@ internal spec fn extends<T: Ordered>(after: [T], before: [T]) -> Bool {
 internal spec fn has_the_known(kept: [Int], given: [Int]) -> Bool {
   (every id in kept { given.has(id) }) and every id in given { id == unknown or kept.has(id) }
 }
-
-// For now.
-pub spec fn Dictionary.is_valid(self) -> Bool { true }

@@ -174,10 +174,3 @@ internal spec fn rare_of(ids: [Int]) -> u64 {
 }
 
 internal spec fn short_for(id: Int) -> Int { min(id + 1, crowded) }
-
-// For now.
-pub spec fn Ids.is_valid(self) -> Bool { true }
-
-pub spec fn Ids.of(self, key: Span) -> [Int] {
-  List.filled_by(key.size, depth => @after(key, depth))
-}

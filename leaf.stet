@@ -4,7 +4,6 @@
 part proofs/leaf
 
 import masks
-import ./dictionary { Id }
 import ./keys {
   Ids, Signature, Span, common_of, crowded, end, rank_of, rare_of, short_for, short_id,
 }
@@ -13,6 +12,7 @@ import ./order {
   are_ranks, is_key, label_at, order_at, order_is_strict, order_is_transitive, precedes, rank_at,
   start_alike,
 }
+import ./probe { Probe }
 
 // A set of rows is a u64, with a bit for each.
 pub const capacity = 64
@@ -52,24 +52,21 @@ pub inline fn Leaf.label(self, row: Int, depth: Int, ids: Ids) -> Int {
   ids.after(@rows[row].key, depth)
 }
 
-// Returns the only row that could have a key. The key has `size` elements, and `is_before` says
-// whether an id's element comes before the one that the key has at some depth. Proofs know the key
-// by its ids, which the code never works out.
-internal inline fn Leaf.narrow_down(
+// Returns the only row that could have a key. Proofs know the key by its ids, which the code never
+// works out.
+internal inline fn Leaf.narrow_down<V, T: Ordered>(
   self,
+  probe: Probe<T>,
   ids: Ids,
-  size: Size,
-  is_before: fn(Id, Int) -> Bool,
   key: ProofOnly<List<Int>>,
   ranks: ProofOnly<List<Int>>,
 ) -> Size? {
-  spec is_for_key = key.size == size and every depth in 0..size {
-    every id: Id {
-      id >= ranks.size or is_before(id, depth) == (ranks[id] < rank_at(key, depth, ranks))
-    }
-  }
+  spec is_for_key = probe.is_for(key, ranks)
 
+  proved require probe.known.size == ranks.size
   proved require @is_summarized(ids) and @is_sorted(ranks) and are_ranks(ranks) and @rows.size > 0
+  claim never panics
+  claim terminates
   claim if result is some(row) { row < @rows.size }
   claim if is_for_key {
     every at, row in @rows { row.key.ids != key or result == at }
@@ -79,7 +76,7 @@ internal inline fn Leaf.narrow_down(
 
   // These rows all start with the same `depth` elements.
   var low = 0, high = @rows.size, depth = @depth
-  while high - low > 1 and depth < size {
+  while high - low > 1 and depth < probe.size() {
     invariant 0 <= low < high <= @rows.size and depth >= @depth
     invariant all_start_alike(@rows, low, high, depth)
     invariant if is_for_key {
@@ -88,7 +85,11 @@ internal inline fn Leaf.narrow_down(
 
     proof labels_ascend(@rows, low, high, depth, ranks)
     if @label(low, depth, ids) == end { low += 1 }
-    low = first_where_not_by_quarters(low, high, row => is_before(@label(row, depth, ids), depth))
+    low = first_where_not_by_quarters(
+      low,
+      high,
+      row => probe.is_after(@label(row, depth, ids), depth),
+    )
     if low == high { return none }
     @rows.prefetch(low)
     label = @label(low, depth, ids)

@@ -1,6 +1,7 @@
 // Here an id stands for itself. The largest don't fit in a head, and nor do the longest keys.
 const some_ids = [0, 1, 2, 63, 64, 65_533, 65_534, 70_000]
 
+const elements: List<Int> = List.filled_by(70_001, id => id)
 const ranks: List<Int> = List.filled_by(70_001, id => id + 1)
 
 fn key_of(bits: u8) -> List<Int> {
@@ -10,13 +11,7 @@ fn key_of(bits: u8) -> List<Int> {
 fn find(leaf: Leaf<u8>, ids: Ids, key: [Int]) -> (Size, Bool) {
   found = leaf.find(key, ids, ranks)
   if found.1 {
-    row = leaf.narrow_down(
-      ids,
-      key.size,
-      (id, depth) => id < key[depth],
-      proof_only(key),
-      proof_only(ranks),
-    )
+    row = leaf.narrow_down(Probe.new(key, elements), ids, proof_only(key), proof_only(ranks))
     expect row == found.0
   }
 

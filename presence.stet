@@ -56,10 +56,9 @@ internal fn Presence.add(edit self, leaf: Size, key: Span, ids: Ids) {
 
 // Takes back what `add` recorded. The leaf's other keys then have to be added again.
 internal fn Presence.erase(edit self, leaf: Size, key: Span, ids: Ids) {
-  proved require ids.holds(key) and @has_room_for(leaf, key.ids)
+  proved require ids.holds(key) and key.size > 0 and @has_room_for(leaf, key.ids)
   claim @keeps_marks_of(old self, leaf) and (old self).keeps_marks_of(self, leaf)
-  claim @tiles.size == old @tiles.size
-    and every at, tile in @tiles { tile.size == (old @tiles)[at].size }
+  claim @has_room_of(old self)
 
   edit tile = @tiles[leaf / 64]
   bit = u64(1) << (leaf % 64)
@@ -132,12 +131,16 @@ internal spec fn has_leaf(leaves: [u64], leaf: Int) -> Bool {
 
 // `add` has been called for this key, and nothing has erased it.
 internal spec fn Presence.records(self, leaf: Int, key: [Int]) -> Bool {
-  leaf / 64 < @tiles.size and every at in 0..key.size { @marks(leaf, word_at(key, at)) }
+  every at in 0..key.size { @marks(leaf, word_at(key, at)) }
 }
 
 internal spec fn Presence.has_room_for(self, leaf: Int, key: [Int]) -> Bool {
   0 <= leaf / 64 < @tiles.size
     and every at in 0..key.size { word_at(key, at) < @tiles[leaf / 64].size }
+}
+
+internal spec fn Presence.has_room_of(self, other: Presence) -> Bool {
+  @tiles.size == other.tiles.size and every at, tile in @tiles { tile.size == other.tiles[at].size }
 }
 
 internal spec fn Presence.may_have(self, leaf: Int, id: Int) -> Bool {
@@ -196,6 +199,3 @@ spec fn differs_only_at(tile: [u64], was: [u64], bit: Int) -> Bool {
     }
   }
 }
-
-// For now.
-pub spec fn Presence.has(self, leaf: Size, key: [Int]) -> Bool { true }

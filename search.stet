@@ -312,8 +312,8 @@ pub spec fn Search.remaining(self) -> [Entry<T, V>] {
   }
 
   for visit in reverse @walk.pending {
-    below = trie.rows_below(visit.node, visit.branch, trie.forks.size)
-    rows = rows + below.filter(row => @walk.query.accepts(trie.ids.of(row.key)))
+    below = trie.rows_below(visit.node, visit.branch)
+    rows = rows + below.filter(row => @walk.query.accepts(row.key.ids))
   }
 
   entries_of(rows, @elements)
@@ -332,6 +332,10 @@ spec fn Query.accepts(self, key: [Int]) -> Bool {
   if @goal is :subsets { is_subset(key, @ids) } else { is_subset(@ids, key) }
 }
 
-pub spec fn entries_of<T, V>(rows: [Row<V>], elements: [T]) -> [Entry<T, V>] {
-  rows.map(row => entry_of(row, elements))
+internal spec fn entries_of<T, V>(rows: [Row<V>], elements: [T]) -> [Entry<T, V>] {
+  rows.map(row => Entry { key: key_in(row.key, elements), value: row.value })
+}
+
+internal spec fn key_in<T>(key: Span, elements: [T]) -> [T] {
+  if key.start + key.size <= elements.size { elements[key.start..key.start + key.size] } else { [] }
 }

@@ -71,8 +71,8 @@ test "a search leaves the rest of the trie alone once it has a match" {
 
   expect (try search.next()).key == [0, 1, 2, 3, 4]
 
-  unopened =
-    index.trie.leaves_in_order()[first_batch..].map(leaf => index.trie.leaves[leaf].rows.size)
+  unopened = index.trie.leaves_in_order(proof_only(index.dictionary.ranks))[first_batch..]
+    .map(leaf => index.trie.leaves[leaf].rows.size)
   expect search.walk.count_unopened() == unopened.sum(size => Int(size))
 }
 

@@ -10,10 +10,12 @@ pub fn refuse_nans<T: Ordered>(elements: [T]) { require can_order(elements) }
 
 // Returns the position of each different element, in ascending order of element.
 pub fn positions_in_order<T: Ordered>(elements: [T]) -> List<Int> {
+  claim every at in result { 0 <= at < elements.size }
   claim if can_order(elements) { lists_all(elements, result) and ascends(elements, result) }
 
   var positions = place_few(elements) else elements.sorted_indexes((a, b) => a < b)
   proof if can_order(elements) { repeats_are_dropped(elements, positions) }
+  proof nothing_is_added(elements, positions)
   positions.dedup_by(at => elements[at..at + 1])
   positions
 }
@@ -22,6 +24,10 @@ pub fn positions_in_order<T: Ordered>(elements: [T]) -> List<Int> {
 // than a sort, since it has no branches to guess and no comparison waits for another. It returns
 // none if there are too many, or if a NaN has put two in one place.
 fn place_few<T: Ordered>(elements: [T]) -> List<Int>? {
+  claim if result is some(positions) {
+    every at in positions { 0 <= at < elements.size }
+  }
+
   claim if can_order(elements) and result is some(positions) {
     lists_all(elements, positions) and never_descends(elements, positions)
   }

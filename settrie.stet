@@ -8,16 +8,20 @@
 
 pub module
 
-import ./dictionary { Dictionary }
+part proofs/settrie
+
+import ./dictionary { Dictionary, are_ranked, extends, stands_for }
 import ./extremes { Extreme }
-import ./keys { Span, common_count }
-import ./leaf
+import ./keys { Ids, Span, common_count }
+import ./leaf { Row }
+import ./order { is_key }
+import ./probe { Probe }
 import ./search { Goal }
-import ./sets {
-  is_proper_subset, is_same_set, is_set, is_subset, is_at_positions, positions_in_order,
-  refuse_nans,
+import ./sets { is_proper_subset, is_same_set, is_set, is_subset, refuse_nans }
+import ./trie {
+  Place, Trie, Width, contains, have_different_keys, held_rows_are_keys, keys_are_unique,
+  one_key_changes, total_size, walk_finds_every_row,
 }
-import ./trie { Place, Trie, Width }
 
 const first_review = 2048
 
@@ -38,8 +42,9 @@ pub type SetTrie<T: Ordered + Copy + Owned, V> {
   next_review: Size = first_review,
   pub readonly size: Size = 0,  // The number of keys.
 }
-  tested claim @dictionary.is_valid() and @trie.is_valid(@dictionary.ranks) and @has_elements()
-  tested claim @size == @contents().size
+  claim @trie.is_valid(@dictionary.ranks) and keys_are_apart(@trie)
+  claim spells(@elements, @trie.ids.list(), @dictionary.elements)
+  claim @size == @trie.rows().size and @elements.size - @unused == total_size(@trie.rows())
 
 pub fn SetTrie.new() -> SetTrie<T, V> {
   claim every key: List<T> { result.get(key) is none }
@@ -49,6 +54,8 @@ pub fn SetTrie.new() -> SetTrie<T, V> {
 
 // Tests use narrow leaves, so that a few keys are enough to divide them.
 internal fn SetTrie.with_width(width: Width) -> SetTrie<T, V> {
+  claim every row: Row<V> { not result.trie.holds(row) }
+
   SetTrie { dictionary: Dictionary.new(), trie: Trie.new(width) }
 }
 
@@ -56,34 +63,97 @@ pub fn SetTrie.is_empty(self) -> Bool { @size == 0 }
 
 // Stores a value under a key. Returns the value that it replaces, or none if the key is new.
 pub fn SetTrie.put(edit self, key: [T], take value: V) -> ignorable V? {
-  tested claim identical(result, (old self).get(key))
-  tested claim every other: List<T> {
+  claim identical(result, (old self).get(key))
+  claim every other: List<T> {
     identical(
       @get(other),
       if is_same_set(other, key) { some(old value) } else { (old self).get(other) },
     )
   }
 
-  var ids = @dictionary.add_all(key)
-  @dictionary.sort(edit ids)
-  replaced = @trie.put(ids, value, @dictionary.ranks)
-  if replaced is none {
-    for id in ids { @elements.push(@dictionary.elements[id]) }
-    @size += 1
-    if @elements.size > @next_review { @review_numbering() }
+  replaced = @store(key, value)
+  if @elements.size > @next_review { @review_numbering() }
+  replaced
+}
+
+inline fn SetTrie.store(edit self, key: [T], take value: V) -> V? {
+  claim (old self).answers(key, result)
+  claim every other: List<T> { @maps(other, old value) or not is_same_set(other, key) }
+  claim every other: List<T> {
+    every stored: V {
+      is_same_set(other, key) or @maps(other, stored) == (old self).maps(other, stored)
+    }
   }
 
+  var ids = @dictionary.add_all(key)
+  @dictionary.sort(edit ids)
+  spec known = @dictionary.elements
+  prove names(ids, key, known)
+  proof trie.validity_survives(@trie, old @dictionary.ranks, @dictionary.ranks)
+  proof names_survive(@trie, old @dictionary.elements, known, old @dictionary.ranks)
+  proof only_one_key_is_named(@trie, ids, key, known, @dictionary.ranks)
+  replaced = put_in(edit @trie, ids, value, @dictionary.ranks)
+  if replaced is none {
+    for at, id in ids {
+      invariant spells(@elements, old @trie.ids.list() + ids[..at], known)
+
+      @elements.push(@dictionary.elements[id])
+    }
+
+    @size += 1
+  }
+
+  proof same_sets_have_one_name(ids, key, known)
+  replaced
+}
+
+// This is `Trie.put`, with what it does to the totals and the spans.
+inline fn put_in<V>(edit trie: Trie<V>, key: [Int], take value: V, ranks: [Int]) -> V? {
+  spec before = old trie
+
+  proved require trie.is_valid(ranks) and is_key(key, ranks) and keys_are_apart(trie)
+  claim trie.is_valid(ranks) and keys_are_apart(trie)
+  claim if result is some(replaced) {
+    stores(before, key, replaced)
+  } else {
+    not before.has_key(key)
+  }
+
+  claim stores(trie, key, old value)
+  claim every row: Row<V> {
+    if row.key.ids == key {
+      not trie.holds(row) or identical(row.value, old value)
+    } else {
+      trie.holds(row) == before.holds(row)
+    }
+  }
+
+  claim trie.ids.list() == if result is none { before.ids.list() + key } else { before.ids.list() }
+  claim trie.rows().size == before.rows().size + Int(result is none)
+  claim total_size(trie.rows()) - total_size(before.rows())
+    == trie.ids.list().size - before.ids.list().size
+
+  proof held_rows_are_keys(trie, ranks)
+  replaced = trie.put(key, value, ranks)
+  proof one_key_changes(before, trie, key, ranks)
   replaced
 }
 
 // Renumbers the elements, if the common ids have gone to ones that are used noticeably less than
 // the most used. That's rare once the map has a fair sample of keys.
 fn SetTrie.review_numbering(edit self) {
+  claim @has_entries_of(old self)
+
   @next_review = @elements.size * 4
   if @dictionary.elements.size <= common_count { return }
 
   var uses = List.filled(@dictionary.elements.size, 0)
-  @trie.ids.each(Span { start: 0, size: @elements.size }, id => { uses[id] += 1 })
+  for at in 0..@elements.size {
+    invariant uses.size == @dictionary.elements.size and every count in uses { 0 <= count <= at }
+
+    uses[@trie.ids.at(at)] += 1
+  }
+
   current = uses[..common_count].sum()
   uses.sort_by_int(count => -count)
   if uses[..common_count].sum() - current > @elements.size / 128 { @rebuild() }
@@ -93,19 +163,49 @@ fn SetTrie.review_numbering(edit self) {
 pub fn SetTrie.get(self, key: [T]) -> read V? {
   from self
 
+  claim never panics except [refuse_nans]
+  claim terminates
+  claim if result is some(value) { @maps(key, value) }
+  claim every value: V { identical(result, some(value)) or not @maps(key, value) }
+
+  proof keys_are_unique(@trie, @dictionary.ranks)
   @trie.row_at(try @find(key)).value
 }
 
 pub fn SetTrie.has(self, key: [T]) -> Bool { @get(key) is not none }
 
-// Comparing the key with the trie's labels takes fewer comparisons than finding all of its ids.
 fn SetTrie.find(self, key: [T]) -> Place? {
-  positions = positions_in_order(key)
-  known = @dictionary.elements[..]
-  if @trie.narrow_down(positions.size, (id, depth) => known[id] < key[positions[depth]])
-      is some(place) {
+  claim never panics except [refuse_nans]
+  claim terminates
+  claim if result is some(place) {
+    @trie.is_row(place)
+      and @trie.holds(@trie.row_at(place))
+      and names(@trie.row_at(place).key.ids, key, @dictionary.elements)
+  }
+
+  claim every row: Row<V> {
+    if @trie.holds(row) and names(row.key.ids, key, @dictionary.elements) {
+      result is some(place) and @trie.row_at(place).key.ids == row.key.ids
+    }
+  }
+
+  probe = Probe.new(key, @dictionary.elements)
+  spec positions = probe.positions
+  spec known = @dictionary.elements
+  spec ids = positions.map(at => id_for(key, at, known))
+  proof rows_are_spelled(self)
+  prove every row: Row<V> {
+    if @trie.holds(row) and names(row.key.ids, key, known) {
+      row.key.ids == ids and every n, id in ids { stands_for(id, key[positions[n]], known) }
+    }
+  } by {
+    name_is_in_order(row.key.ids, key, positions, known, @dictionary.ranks)
+  }
+
+  if @trie.narrow_down(probe, proof_only(ids), proof_only(@dictionary.ranks)) is some(place) {
+    prove @trie.holds(@trie.row_at(place))
     stored = search.entry_of(@trie.row_at(place), @elements).key
-    if is_at_positions(stored, key, positions) { return place }
+    if probe.equals_set(stored) { return place }
   }
 
   // A NaN equals nothing, so a key that's found has none.
@@ -115,8 +215,8 @@ fn SetTrie.find(self, key: [T]) -> Place? {
 
 // Removes a key and returns its value, or returns none if the key isn't in the map.
 pub fn SetTrie.remove(edit self, key: [T]) -> ignorable V? {
-  tested claim identical(result, (old self).get(key))
-  tested claim every other: List<T> {
+  claim identical(result, (old self).get(key))
+  claim every other: List<T> {
     if is_same_set(other, key) {
       @get(other) is none
     } else {
@@ -124,41 +224,197 @@ pub fn SetTrie.remove(edit self, key: [T]) -> ignorable V? {
     }
   }
 
-  row = @trie.remove(try @find(key))
+  removed = @take_out(key)
+  if @unused > (@elements.size - @unused) * 3 + 256 { @rebuild() }
+  removed
+}
+
+inline fn SetTrie.take_out(edit self, key: [T]) -> V? {
+  claim (old self).answers(key, result)
+  claim every other: List<T> {
+    every value: V {
+      @maps(other, value) == ((old self).maps(other, value) and not is_same_set(other, key))
+    }
+  }
+
+  row = @trie.remove(try @find(key), proof_only(@dictionary.ranks))
+  proof held_rows_are_keys(old @trie, @dictionary.ranks)
+  proof one_key_changes(old @trie, @trie, row.key.ids, @dictionary.ranks)
+  proof same_sets_have_one_name(row.key.ids, key, @dictionary.elements)
+  proof sum_bounds(@trie.rows(), other => Int(other.key.size), 0, 1 << 56)
   @size -= 1
   @unused += row.key.size
-  if @unused > (@elements.size - @unused) * 3 + 256 { @rebuild() }
   some(take row.value)
 }
 
 // Stores the keys afresh, without what removed ones left behind, and with the most used elements
 // numbered first. That takes time in proportion to all of their elements, so it's seldom done.
 fn SetTrie.rebuild(edit self) {
-  (old_ids, rows) = replace(edit @trie, Trie.new(@trie.width)).into_rows()
-  var uses = List.filled(@dictionary.elements.size, 0)
-  for row in rows {
-    old_ids.each(row.key, id => { uses[id] += 1 })
-  }
+  claim @has_entries_of(old self)
 
-  (dictionary, new_ids) = @dictionary.renumbered(uses)
+  spec was = old @dictionary
+  proof rows_are_spelled(self)
+  proof walk_finds_every_row(@trie, was.ranks)
+  (old_ids, rows) = replace(edit @trie, Trie.new(@trie.width)).into_rows(proof_only(was.ranks))
+  prove every row in rows { (old @trie).holds(row) }
+  proof trie.only_one_key_counts(rows, (old @trie).rows(), [])
+  (dictionary, new_ids) =
+    @dictionary.renumbered(count_uses(rows, old_ids, @dictionary.elements.size))
   @dictionary = dictionary
 
-  var key = List<Int>(), kept = 0
-  for row in take rows {
-    for at in row.key.start..row.key.start + row.key.size {
-      key.push(new_ids[old_ids.at(at)])
-      @elements.swap(kept, at)
-      kept += 1
-    }
-
-    _ = @trie.put(key, take row.value, @dictionary.ranks)
-    key.clear()
-  }
-
+  prove every row in rows { is_key(renamed(row.key.ids, new_ids), @dictionary.ranks) }
+  proof trie.validity_survives(@trie, [], @dictionary.ranks)
+  spec moved = rows
+  kept = put_all(edit @trie, edit @elements, rows, old_ids, new_ids, @dictionary)
   @elements.truncate(kept)
   if @unused > kept { @elements.shrink_to_fit() }
   @unused = 0
   @next_review = max(kept * 4, first_review)
+  prove every row in moved {
+    every key: List<T> {
+      names(renamed(row.key.ids, new_ids), key, @dictionary.elements)
+        == names(row.key.ids, key, was.elements)
+    }
+  } by {
+    names_are_renamed(row.key.ids, new_ids, was.elements, @dictionary.elements)
+  }
+}
+
+// Returns how many of the keys have each id.
+inline fn count_uses<V>(rows: [Row<V>], ids: Ids, id_count: Size) -> List<Int> {
+  proved require every row in rows {
+    ids.holds(row.key) and every id in row.key.ids { 0 <= id < id_count }
+  }
+
+  proved require are_in_line(rows)
+  claim result.size == id_count and every count in result { count >= 0 }
+  claim every row in rows {
+    every id in row.key.ids { result[id] > 0 }
+  }
+
+  var uses = List.filled(id_count, 0)
+  spec var reached = 0
+  for n, row in rows {
+    invariant uses.size == id_count and every count in uses { 0 <= count <= reached }
+    invariant 0 <= reached and are_past(rows, n, reached)
+    invariant every done in 0..n {
+      every id in rows[done].key.ids { uses[id] > 0 }
+    }
+
+    for depth in 0..row.key.size {
+      invariant uses.size == id_count and every count in uses { 0 <= count <= reached + depth }
+      invariant every done in 0..n {
+        every id in rows[done].key.ids { uses[id] > 0 }
+      }
+
+      invariant every at in 0..depth { uses[row.key.ids[at]] > 0 }
+
+      uses[ids.after(row.key, depth)] += 1
+    }
+
+    spec reached += row.key.size
+  }
+
+  uses
+}
+
+// Puts the rows in an empty trie under their new ids, and moves their elements up to close the
+// gaps. Returns how many elements they have.
+inline fn put_all<T: Ordered + Copy + Owned, V>(
+  edit trie: Trie<V>,
+  edit elements: [T],
+  take rows: List<Row<V>>,
+  old_ids: Ids,
+  new_ids: [Int],
+  dictionary: Dictionary<T>,
+) -> Size {
+  spec given = old rows
+
+  proved require trie.is_valid(dictionary.ranks)
+    and trie.ids.list().size == 0
+    and trie.rows().size == 0
+  proved require every row: Row<V> { not trie.holds(row) }
+  proved require are_in_line(rows) and elements.size == old_ids.list().size
+  proved require every row in rows {
+    old_ids.holds(row.key)
+      and is_key(renamed(row.key.ids, new_ids), dictionary.ranks)
+      and spells(
+        elements[row.key.start..row.key.start + row.key.size],
+        renamed(row.key.ids, new_ids),
+        dictionary.elements,
+      )
+  }
+
+  proved require every j in 0..rows.size {
+    every i in 0..j {
+      renamed(rows[i].key.ids, new_ids) != renamed(rows[j].key.ids, new_ids)
+    }
+  }
+
+  claim trie.is_valid(dictionary.ranks)
+    and keys_are_apart(trie)
+    and has_renamed(trie, given, given.size, new_ids)
+  claim result <= elements.size and spells(elements[..result], trie.ids.list(), dictionary.elements)
+  claim trie.rows().size == given.size and total_size(trie.rows()) == result
+
+  var key = List<Int>(), kept: Size = 0
+  spec var reached = 0
+  for n, row in take rows {
+    invariant trie.is_valid(dictionary.ranks)
+      and keys_are_apart(trie)
+      and has_renamed(trie, given, n, new_ids)
+    invariant key.size == 0 and kept <= reached <= elements.size and are_past(given, n, reached)
+    invariant spells(elements[..kept], trie.ids.list(), dictionary.elements)
+    invariant every at in reached..elements.size { identical(elements[at], (old elements)[at]) }
+    invariant trie.rows().size == n and total_size(trie.rows()) == kept
+
+    move_key(row.key, old_ids, new_ids, edit key, edit elements, kept)
+    kept += row.key.size
+    spec reached = if row.key.size > 0 { row.key.start + row.key.size } else { reached }
+    prove not trie.has_key(key)
+    _ = put_in(edit trie, key, take row.value, dictionary.ranks)
+    key.clear()
+  }
+
+  kept
+}
+
+// Lists a key's new ids, and moves its elements back so that they start at `to`.
+inline fn move_key<T>(
+  span: Span,
+  old_ids: Ids,
+  new_ids: [Int],
+  edit key: List<Int>,
+  edit elements: [T],
+  to: Size,
+) {
+  proved require old_ids.holds(span) and elements.size == old_ids.list().size and key.size == 0
+  proved require (span.size == 0 or to <= span.start)
+    and every id in renamed(span.ids, new_ids) { id >= 0 }
+  claim key == renamed(span.ids, new_ids)
+  claim every at in 0..span.size {
+    identical(elements[to + at], (old elements)[span.start + at])
+  }
+
+  claim every at, element in old elements {
+    if at < to or at >= span.start + span.size or span.size == 0 {
+      identical(elements[at], element)
+    }
+  }
+
+  for depth in 0..span.size {
+    invariant key == renamed(span.ids, new_ids)[..depth]
+    invariant every at in 0..depth {
+      identical(elements[to + at], (old elements)[span.start + at])
+    }
+
+    invariant every at, element in old elements {
+      if at < to or at >= span.start + depth or depth == 0 { identical(elements[at], element) }
+    }
+
+    key.push(new_ids[old_ids.at(span.start + depth)])
+    elements.swap(to + depth, span.start + depth)
+  }
 }
 
 pub fn SetTrie.entries(self) -> Search<T, V> {
@@ -229,7 +485,7 @@ fn SetTrie.extreme_entries(self, extreme: Extreme) -> List<Entry<T, V>> {
   beaten = extremes.beaten_rows(@trie, @dictionary.ranks, extreme)
   var entries = List<Entry<T, V>>()
   entries.reserve_exact(@size - beaten.sum(rows => rows.count_ones()))
-  for number in @trie.leaves_in_order() {
+  for number in @trie.leaves_in_order(proof_only(@dictionary.ranks)) {
     for at, row in @trie.leaves[number].rows {
       if (beaten[number] >> at) & 1 == 0 { entries.push(search.entry_of(row, @elements)) }
     }
@@ -241,12 +497,6 @@ fn SetTrie.extreme_entries(self, extreme: Extreme) -> List<Entry<T, V>> {
 // Every entry, as an exhaustive scan finds them. It's for claims, and is never compiled.
 pub spec fn SetTrie.contents(self) -> [Entry<T, V>] { search.entries_of(@trie.rows(), @elements) }
 
-spec fn SetTrie.has_elements(self) -> Bool {
-  @elements.size == @trie.ids.size()
-    and @elements.size - @unused == @trie.rows().sum(row => Int(row.key.size))
-    and every at, element in @elements { element == @dictionary.elements[@trie.ids.at(at)] }
-}
-
 pub spec fn SetTrie.is_minimal(self, key: [T]) -> Bool {
   not any other in @contents() { is_proper_subset(other.key, key) }
 }
@@ -257,17 +507,38 @@ pub spec fn SetTrie.is_maximal(self, key: [T]) -> Bool {
 
 // The contents have each key once and in ascending order, and so does any query's share of them.
 pub proof fn SetTrie.contents_are_in_order(self) {
-  tested claim every entry in @contents() { is_set(entry.key) }
-  tested claim every j in 0..@contents().size {
+  claim every entry in @contents() { is_set(entry.key) }
+  claim every j in 0..@contents().size {
     every i in 0..j { @contents()[i].key < @contents()[j].key }
+  }
+
+  contents_are_rows(self)
+  prove every j in 0..@contents().size {
+    every i in 0..j { @contents()[i].key < @contents()[j].key }
+  } by {
+    spelling_keeps_order(
+      @contents()[i].key,
+      @contents()[j].key,
+      @trie.rows()[i].key.ids,
+      @trie.rows()[j].key.ids,
+      @dictionary.elements,
+      @dictionary.ranks,
+    )
   }
 }
 
 // The contents are just what `get` finds.
 pub proof fn SetTrie.contents_agree_with_get(self, key: [T]) {
-  tested claim every entry in @contents() {
+  claim every entry in @contents() {
     if is_same_set(entry.key, key) { identical(@get(key), some(entry.value)) }
   }
 
-  tested claim (@get(key) is not none) == any entry in @contents() { is_same_set(entry.key, key) }
+  claim (@get(key) is not none) == any entry in @contents() { is_same_set(entry.key, key) }
+
+  contents_are_rows(self)
+  prove every at, row in @trie.rows() {
+    is_same_set(@contents()[at].key, key) == names(row.key.ids, key, @dictionary.elements)
+  }
 }
+
+pub proof fn SetTrie.size_counts_the_contents(self) { claim @size == @contents().size }

@@ -2,6 +2,7 @@ type Element = Int where 0 <= it < 6
 type Elements = List<Element> where it.size <= 8
 
 // Here an id stands for itself.
+const known: List<Int> = List.filled_by(4000, id => id)
 const ranks: List<Int> = List.filled_by(4000, id => id + 1)
 
 fn key_of(elements: Elements) -> List<Int> {
@@ -45,8 +46,8 @@ fn expect_tidy(trie: Trie<Int>, at: Size, path: [Int]) -> Int {
 }
 
 fn remove(edit trie: Trie<Int>, key: [Int]) {
-  place = trie.narrow_down(key.size, (id, depth) => id < key[depth]) else return
-  if keys_in(trie, place.leaf)[place.row] == key { _ = trie.remove(place) }
+  place = trie.narrow_down(Probe.new(key, known), proof_only(key), proof_only(ranks)) else return
+  if keys_in(trie, place.leaf)[place.row] == key { _ = trie.remove(place, proof_only(ranks)) }
 }
 
 fn nodes_in_use(trie: Trie<Int>) -> Int {

@@ -29,6 +29,13 @@ proof fn places_are_in_order<T: Ordered>(elements: [T], a: Int, b: Int, count: I
   if count > 0 { places_are_in_order(elements, a, b, count - 1) }
 }
 
+proof fn nothing_is_added<T: Ordered>(elements: [T], positions: [Int]) {
+  require every at in positions { 0 <= at < elements.size }
+  claim every at in positions.deduped_by(at => elements[at..at + 1]) { 0 <= at < elements.size }
+
+  if positions.size > 0 { nothing_is_added(elements, positions[..positions.size - 1]) }
+}
+
 proof fn repeats_are_dropped<T: Ordered>(elements: [T], positions: [Int]) {
   spec kept = positions.deduped_by(at => elements[at..at + 1])
 
@@ -43,4 +50,23 @@ proof fn repeats_are_dropped<T: Ordered>(elements: [T], positions: [Int]) {
   if positions.size > 0 {
     repeats_are_dropped(elements, positions[..positions.size - 1])
   }
+}
+
+proof fn subset_is_no_larger<T: Exact + Ordered>(a: [T], b: [T]) {
+  require is_set(a), is_set(b), is_subset(a, b)
+  claim a.size <= b.size
+  claim if a.size == b.size { a == b }
+  decreases b.size
+
+  if a.size > 0 {
+    if a[0] == b[0] { subset_is_no_larger(a[1..], b[1..]) } else { subset_is_no_larger(a, b[1..]) }
+  }
+}
+
+internal proof fn same_sets_are_equal<T: Exact + Ordered>(a: [T], b: [T]) {
+  require is_set(a), is_set(b), is_same_set(a, b)
+  claim a == b
+
+  subset_is_no_larger(a, b)
+  subset_is_no_larger(b, a)
 }

@@ -1,0 +1,184 @@
+part of settrie
+
+// The map has this value under this set.
+spec fn SetTrie.maps(self, key: [T], value: V) -> Bool {
+  any row: Row<V> {
+    @trie.holds(row)
+      and names(row.key.ids, key, @dictionary.elements)
+      and identical(row.value, value)
+  }
+}
+
+spec fn SetTrie.answers(self, key: [T], answer: V?) -> Bool {
+  if answer is some(value) {
+    @maps(key, value)
+  } else {
+    every value: V { not @maps(key, value) }
+  }
+}
+
+spec fn SetTrie.has_entries_of(self, other: SetTrie<T, V>) -> Bool {
+  every key: List<T> {
+    every value: V { @maps(key, value) == other.maps(key, value) }
+  }
+}
+
+spec fn stores<V>(trie: Trie<V>, key: [Int], value: V) -> Bool {
+  any row: Row<V> {
+    trie.holds(row) and row.key.ids == key and identical(row.value, value)
+  }
+}
+
+// The ids stand for the same set as the key.
+spec fn names<T: Ordered>(ids: [Int], key: [T], known: [T]) -> Bool {
+  (every id in ids { 0 <= id < known.size and key.has(known[id]) }) and every element in key {
+    any id in ids { stands_for(id, element, known) }
+  }
+}
+
+// The ids stand for the elements, one for one.
+spec fn spells<T: Ordered>(elements: [T], ids: [Int], known: [T]) -> Bool {
+  elements.size == ids.size and every at, id in ids { stands_for(id, elements[at], known) }
+}
+
+spec fn id_for<T: Ordered>(key: [T], at: Int, known: [T]) -> Int {
+  if 0 <= at < key.size { known.find_where(element => element == key[at]) else -1 } else { -1 }
+}
+
+// No two keys' spans overlap.
+spec fn keys_are_apart<V>(trie: Trie<V>) -> Bool {
+  every a: Row<V> {
+    every b: Row<V> {
+      if trie.holds(a) and trie.holds(b) and a.key.ids != b.key.ids {
+        a.key.start + a.key.size <= b.key.start or b.key.start + b.key.size <= a.key.start
+      }
+    }
+  }
+}
+
+// Each span comes after those before it. An empty one may be anywhere.
+spec fn are_in_line<V>(rows: [Row<V>]) -> Bool {
+  every j in 0..rows.size {
+    every i in 0..j {
+      rows[j].key.size == 0 or rows[i].key.start + rows[i].key.size <= rows[j].key.start
+    }
+  }
+}
+
+spec fn are_past<V>(rows: [Row<V>], from: Int, reached: Int) -> Bool {
+  every at, row in rows { at < from or row.key.size == 0 or reached <= row.key.start }
+}
+
+spec fn renamed(ids: [Int], new_ids: [Int]) -> [Int] { ids.map(id => new_ids.get(id) else -1) }
+
+// The trie has just the first `count` rows, under their new ids.
+spec fn has_renamed<V>(trie: Trie<V>, rows: [Row<V>], count: Int, new_ids: [Int]) -> Bool {
+  (every at, row in rows {
+    at >= count or stores(trie, renamed(row.key.ids, new_ids), row.value)
+  })
+    and every stored: Row<V> {
+      not trie.holds(stored) or any at, row in rows {
+        at < count
+          and stored.key.ids == renamed(row.key.ids, new_ids)
+          and identical(stored.value, row.value)
+      }
+    }
+}
+
+proof fn rows_are_spelled<T: Ordered + Copy + Owned, V>(map: SetTrie<T, V>) {
+  claim every row: Row<V> {
+    if map.trie.holds(row) {
+      is_key(row.key.ids, map.dictionary.ranks)
+        and map.trie.ids.holds(row.key)
+        and spells(search.key_in(row.key, map.elements), row.key.ids, map.dictionary.elements)
+    }
+  }
+
+  held_rows_are_keys(map.trie, map.dictionary.ranks)
+}
+
+proof fn contents_are_rows<T: Ordered + Copy + Owned, V>(map: SetTrie<T, V>) {
+  claim map.contents().size == map.trie.rows().size
+    and leaf.are_sorted(map.trie.rows(), map.dictionary.ranks)
+  claim every row: Row<V> { contains(map.trie.rows(), row) == map.trie.holds(row) }
+  claim every at, row in map.trie.rows() {
+    map.trie.holds(row)
+      and identical(map.contents()[at].value, row.value)
+      and spells(map.contents()[at].key, row.key.ids, map.dictionary.elements)
+  }
+
+  walk_finds_every_row(map.trie, map.dictionary.ranks)
+  rows_are_spelled(map)
+}
+
+proof fn spelling_keeps_order<T: Ordered>(
+  a: [T],
+  b: [T],
+  a_ids: [Int],
+  b_ids: [Int],
+  known: [T],
+  ranks: [Int],
+) {
+  require are_ranked(known, ranks), spells(a, a_ids, known), spells(b, b_ids, known)
+  require order.precedes(a_ids, b_ids, ranks)
+  claim a < b
+
+  unfold order.precedes(a_ids, b_ids, ranks)
+}
+
+proof fn names_survive<T: Ordered, V>(trie: Trie<V>, before: [T], after: [T], ranks: [Int]) {
+  require trie.is_valid(ranks), ranks.size == before.size, extends(after, before)
+  claim every row: Row<V> {
+    every key: List<T> {
+      not trie.holds(row) or names(row.key.ids, key, after) == names(row.key.ids, key, before)
+    }
+  }
+
+  held_rows_are_keys(trie, ranks)
+}
+
+proof fn only_one_key_is_named<T: Ordered, V>(
+  trie: Trie<V>,
+  ids: [Int],
+  key: [T],
+  known: [T],
+  ranks: [Int],
+) {
+  require trie.is_valid(ranks), are_ranked(known, ranks), is_key(ids, ranks), names(ids, key, known)
+  claim every row: Row<V> {
+    if trie.holds(row) and names(row.key.ids, key, known) { row.key.ids == ids }
+  } by {
+    held_rows_are_keys(trie, ranks)
+    order.subset_is_no_longer(row.key.ids, ids, ranks)
+    order.subset_is_no_longer(ids, row.key.ids, ranks)
+  }
+}
+
+proof fn same_sets_have_one_name<T: Ordered>(ids: [Int], key: [T], known: [T]) {
+  require names(ids, key, known)
+  claim every other: List<T> { names(ids, other, known) == is_same_set(other, key) }
+}
+
+proof fn name_is_in_order<T: Ordered>(
+  ids: [Int],
+  key: [T],
+  positions: [Int],
+  known: [T],
+  ranks: [Int],
+) {
+  require are_ranked(known, ranks), is_key(ids, ranks), names(ids, key, known)
+  require sets.lists_all(key, positions), sets.ascends(key, positions)
+  claim ids.size == positions.size and every n, id in ids { known[id] == key[positions[n]] }
+
+  sets.same_sets_are_equal(ids.map(id => known[id]), positions.map(at => key[at]))
+}
+
+proof fn names_are_renamed<T: Ordered>(ids: [Int], new_ids: [Int], before: [T], after: [T]) {
+  require every id in ids {
+    0 <= id < min(before.size, new_ids.size) and stands_for(new_ids[id], before[id], after)
+  }
+
+  claim every key: List<T> {
+    names(renamed(ids, new_ids), key, after) == names(ids, key, before)
+  }
+}
