@@ -66,14 +66,12 @@ bench/main.stet times 200,000 random keys of Ints, beside a scan:
 | 1 or 2 of 1,000,000 | 3 µs | 1.5 µs | 60 times | 300 times | 35 ms |
 
 ## What's proved
-Only this: a new map has no keys. That's checked for maps from Int to Int, and is about calls that return.
-
-The code has been tuned since the rest was proved, so these are now `tested claim`s, which are checked on calls that the tests make:
-- `put` and `remove` return the key's old value, change what `get` finds for that key, and leave every other key alone.
+These are proved for maps from Int to Int, and are about calls that return:
+- A new map has no keys. `put` and `remove` return the key's old value, change what `get` finds for that key, and leave every other key alone, even when they rebuild the map.
 - The map's entries are just those that `get` finds, each once and in ascending order, and `size` counts them.
-- `entries`, `subsets_of`, `supersets_of`, `minimal` and `maximal` give exactly what a scan of those entries would, in that order. `has_subset_of` and `has_superset_of` agree with a scan too.
+- `entries`, `subsets_of` and `supersets_of` have exactly what a scan of those entries would, in that order, and a loop over one receives just that. `has_subset_of` and `has_superset_of` agree with a scan too, and ask their search for only one leaf of matches.
 - All of that holds whatever the order and repeats of the elements that you pass.
 
-A caller's proof can't rely on a tested claim.
+That `minimal` and `maximal` agree with a scan is a `tested claim`, which a caller's proof can't rely on.
 
-These are only tested too: that calls end and don't panic, that a search skips branches and stops early, and that the trie stays compact. tests/model.tests compares every kind of call with a plain list, test/scan.stet compares large maps with a scan, and test/large.stet runs very wide, long and deeply nested keys. That an element isn't a NaN is checked on every call.
+These are only tested too: that calls other than `get` end and don't panic, that a search skips branches, and that the trie stays compact. tests/model.tests compares every kind of call with a plain list, test/scan.stet compares large maps with a scan, and test/large.stet runs very wide, long and deeply nested keys. That an element isn't a NaN is checked on every call.

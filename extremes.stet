@@ -125,7 +125,7 @@ fn Family.index(self, from: Size, to: Size) -> Index {
     starts.push(rare_ids.size)
     var largest = 0
     if not @is_beaten[number] {
-      @ids.each(@keys[number].span, id => {
+      @ids.each(@keys[number].span, (_, id) => {
         push_if(id >= common_count, id, edit rare_ids)
         largest = max(largest, id)
       })
@@ -203,9 +203,9 @@ fn Family.is_inside(self, inner: Key, outer: Key) -> Bool {
   // A key that's far longer is searched, and any other is read from start to end.
   var shared = 0
   if outer.span.size > inner.span.size * search_ratio {
-    @ids.each(inner.span, id => { shared += Int(@ids.has(outer.span, id, @ranks)) })
+    @ids.each(inner.span, (_, id) => { shared += Int(@ids.has(outer.span, id, @ranks)) })
   } else {
-    @ids.each(outer.span, id => { shared += Int(id == @ids.after(inner.span, shared)) })
+    @ids.each(outer.span, (_, id) => { shared += Int(id == @ids.after(inner.span, shared)) })
   }
 
   shared == inner.span.size

@@ -51,20 +51,13 @@ pub inline fn Ids.after(self, key: Span, depth: Int) -> Int {
   if depth < key.size { @at(key.start + depth) } else { end }
 }
 
-pub inline fn Ids.each(self, key: Span, visit: fn(Id)) {
+// Visits each id of a key, with its depth.
+pub inline fn Ids.each(self, key: Span, visit: fn(Int, Id)) {
   if @wide.is_empty() {
-    for id in @narrow[key.start..key.start + key.size] { visit(id) }
+    for depth, id in @narrow[key.start..key.start + key.size] { visit(depth, id) }
   } else {
-    for id in @wide[key.start..key.start + key.size] { visit(id) }
+    for depth, id in @wide[key.start..key.start + key.size] { visit(depth, id) }
   }
-}
-
-pub inline fn Ids.all(self, key: Span, passes: fn(Id) -> Bool) -> Bool {
-  for at in key.start..key.start + key.size {
-    if not passes(@at(at)) { return false }
-  }
-
-  true
 }
 
 // Searching a key for each of some ids beats reading it, if it's more than this many times as long.
@@ -174,3 +167,20 @@ internal spec fn rare_of(ids: [Int]) -> u64 {
 }
 
 internal spec fn short_for(id: Int) -> Int { min(id + 1, crowded) }
+
+// A merge has read `depth` ids of the outer key, and found the inner key's first `shared` there.
+internal spec fn has_merged(
+  inner: [Int],
+  shared: Int,
+  outer: [Int],
+  depth: Int,
+  ranks: [Int],
+) -> Bool {
+  0 <= shared <= inner.size
+    and (every at in 0..shared { outer.has(inner[at]) })
+    and if shared < inner.size and is_subset(inner, outer) {
+      every at, id in outer {
+        at >= depth or rank_for(id, ranks) < rank_for(inner[shared], ranks)
+      }
+    }
+}

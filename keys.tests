@@ -1,6 +1,6 @@
 fn ids_of(all: Ids, key: Span) -> List<Int> {
   var ids = List<Int>()
-  all.each(key, id => ids.push(id))
+  all.each(key, (_, id) => ids.push(id))
   ids
 }
 

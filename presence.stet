@@ -31,7 +31,7 @@ inline fn word_for(id: Int) -> Int {
 
 inline fn each_word(key: Span, ids: Ids, visit: fn(Int)) {
   if key.size > longest_key { return visit(word_for_long_keys) }
-  ids.each(key, id => visit(word_for(id)))
+  ids.each(key, (_, id) => visit(word_for(id)))
 }
 
 internal fn Presence.add(edit self, leaf: Size, key: Span, ids: Ids) {
@@ -74,12 +74,12 @@ internal fn Presence.erase(edit self, leaf: Size, key: Span, ids: Ids) {
 pub fn Presence.leaves_with_all(self, ids: [Int]) -> List<u64> {
   claim every leaf: Size {
     if every id in ids { @may_have(leaf, id) } and any id in ids { id >= common_count } {
-      has_leaf(result, leaf)
+      is_in_words(result, leaf)
     }
   }
 
   claim every leaf: Size {
-    if has_leaf(result, leaf) and any id in ids { id >= common_count } { @is_marked(leaf) }
+    if is_in_words(result, leaf) and any id in ids { id >= common_count } { @is_marked(leaf) }
   }
 
   var leaves = List.filled(@tiles.size, u64.max_value())
@@ -125,7 +125,7 @@ pub fn Presence.leaves_with_all(self, ids: [Int]) -> List<u64> {
 
 // These definitions are for claims, and are never compiled.
 
-internal spec fn has_leaf(leaves: [u64], leaf: Int) -> Bool {
+internal spec fn is_in_words(leaves: [u64], leaf: Int) -> Bool {
   leaf >= 0 and has_bit(word_in(leaves, leaf / 64), leaf % 64)
 }
 

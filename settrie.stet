@@ -418,7 +418,7 @@ inline fn move_key<T>(
 }
 
 pub fn SetTrie.entries(self) -> Search<T, V> {
-  tested claim identical(result.remaining(), @contents())
+  claim identical(result.remaining(), @contents())
 
   @search(:supersets, [])
 }
@@ -427,17 +427,15 @@ pub fn SetTrie.entries(self) -> Search<T, V> {
 pub fn SetTrie.subsets_of(self, query: [T]) -> Search<T, V> {
   from self
 
-  tested claim identical(
-    result.remaining(),
-    @contents().filter(entry => is_subset(entry.key, query)),
-  )
+  claim identical(result.remaining(), @contents().filter(entry => is_subset(entry.key, query)))
 
   @search(:subsets, query)
 }
 
 // Stops at the first match.
 pub fn SetTrie.has_subset_of(self, query: [T]) -> Bool {
-  tested claim result == any entry in @contents() { is_subset(entry.key, query) }
+  claim result == any entry in @contents() { is_subset(entry.key, query) }
+  claim search.Walk.next_matches.calls.size <= 1
 
   @subsets_of(query).first() is not none
 }
@@ -446,17 +444,15 @@ pub fn SetTrie.has_subset_of(self, query: [T]) -> Bool {
 pub fn SetTrie.supersets_of(self, query: [T]) -> Search<T, V> {
   from self
 
-  tested claim identical(
-    result.remaining(),
-    @contents().filter(entry => is_subset(query, entry.key)),
-  )
+  claim identical(result.remaining(), @contents().filter(entry => is_subset(query, entry.key)))
 
   @search(:supersets, query)
 }
 
 // Stops at the first match.
 pub fn SetTrie.has_superset_of(self, query: [T]) -> Bool {
-  tested claim result == any entry in @contents() { is_subset(query, entry.key) }
+  claim result == any entry in @contents() { is_subset(query, entry.key) }
+  claim search.Walk.next_matches.calls.size <= 1
 
   @supersets_of(query).first() is not none
 }
@@ -464,6 +460,12 @@ pub fn SetTrie.has_superset_of(self, query: [T]) -> Bool {
 fn SetTrie.search(self, goal: Goal, query: [T]) -> Search<T, V> {
   from self
 
+  claim identical(
+    result.remaining(),
+    @contents().filter(entry => is_wanted(goal, entry.key, query)),
+  )
+
+  proof filters_agree(self, goal, query, @size)
   Search.new(@trie, @elements, @dictionary, goal, query)
 }
 

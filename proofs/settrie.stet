@@ -182,3 +182,37 @@ proof fn names_are_renamed<T: Ordered>(ids: [Int], new_ids: [Int], before: [T], 
     names(renamed(ids, new_ids), key, after) == names(ids, key, before)
   }
 }
+
+spec fn is_wanted<T: Ordered>(goal: Goal, key: [T], query: [T]) -> Bool {
+  if goal is :subsets { is_subset(key, query) } else { is_subset(query, key) }
+}
+
+// Choosing among the first rows is the same as choosing among their entries.
+proof fn filters_agree<T: Ordered + Copy + Owned, V>(
+  map: SetTrie<T, V>,
+  goal: Goal,
+  query: [T],
+  count: Int,
+) {
+  spec rows = map.trie.rows()[..count]
+  spec known = map.dictionary.elements
+
+  require 0 <= count <= map.trie.rows().size
+
+  claim identical(
+    search.entries_of(
+      rows.filter(row => search.is_match(goal, row.key.ids, known, query)),
+      map.elements,
+    ),
+    map.contents()[..count].filter(entry => is_wanted(goal, entry.key, query)),
+  )
+
+  if count > 0 {
+    prove search.is_match(goal, rows[count - 1].key.ids, known, query)
+        == is_wanted(goal, map.contents()[count - 1].key, query) by {
+      contents_are_rows(map)
+    }
+
+    filters_agree(map, goal, query, count - 1)
+  }
+}

@@ -347,3 +347,37 @@ proof fn leaves_rows_are_held<V>(trie: Trie<V>) {
     every row in leaf.rows { trie.holds(row) }
   }
 }
+
+internal proof fn own_key_is_first<V>(trie: Trie<V>, fork: Size, at: Int, ranks: [Int]) {
+  require trie.is_sound(ranks), fork < trie.forks.size, 0 <= at < trie.forks[fork].branches.size
+  claim every row in trie.rows_below(trie.forks[fork].branches[at].node, 0) {
+    row.key.ids.size > trie.forks[fork].depth or (at == 0 and trie.forks[fork].has_key)
+  }
+
+  fork_is_valid(trie, fork, ranks)
+  branch_leads_to_its_rows(trie, fork, at, ranks)
+  prove trie.forks[fork].places_at(at, trie.leaves, ranks)
+}
+
+// What a search needs to know about any leaf.
+internal proof fn leaf_is_summarized<V>(trie: Trie<V>, leaf: Size, ranks: [Int]) {
+  require trie.is_sound(ranks), leaf < trie.leaves.size
+  claim trie.leaves[leaf].is_summarized(trie.ids)
+  claim every row in trie.leaves[leaf].rows {
+    is_key(row.key.ids, ranks)
+      and (rare_of(row.key.ids) == 0 or trie.presence.records(leaf, row.key.ids))
+  }
+}
+
+internal proof fn rows_are_in_leaves<V>(trie: Trie<V>, ranks: [Int]) {
+  require trie.is_sound(ranks)
+  claim trie.presence.is_within(trie.leaves.size)
+    and trie.is_in_use(:fork(root))
+    and trie.forks[root].depth == 0
+  claim every row in trie.rows() {
+    any leaf in trie.leaves { contains(leaf.rows, row) }
+  }
+
+  walk_finds_every_row(trie, ranks)
+  prove every row in trie.rows() { trie.holds(row) }
+}
