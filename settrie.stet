@@ -163,7 +163,7 @@ fn SetTrie.review_numbering(edit self) {
 pub fn SetTrie.get(self, key: [T]) -> read V? {
   from self
 
-  claim never panics except [refuse_nans]
+  claim never panics
   claim terminates
   claim if result is some(value) { @maps(key, value) }
   claim every value: V { identical(result, some(value)) or not @maps(key, value) }
@@ -175,7 +175,7 @@ pub fn SetTrie.get(self, key: [T]) -> read V? {
 pub fn SetTrie.has(self, key: [T]) -> Bool { @get(key) is not none }
 
 fn SetTrie.find(self, key: [T]) -> Place? {
-  claim never panics except [refuse_nans]
+  claim never panics
   claim terminates
   claim if result is some(place) {
     @trie.is_row(place)
