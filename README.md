@@ -66,12 +66,19 @@ bench/main.stet times 200,000 random keys of Ints, beside a scan:
 | 1 or 2 of 1,000,000 | 3 µs | 1.5 µs | 60 times | 300 times | 35 ms |
 
 ## What's proved
-These are proved for maps from Int to Int, and are about calls that return:
+These are proved for maps from Int to Int, and are about calls that return. If your own proof relies on one for other types, it's proved again for those.
 - A new map has no keys. `put` and `remove` return the key's old value, change what `get` finds for that key, and leave every other key alone, even when they rebuild the map.
 - The map's entries are just those that `get` finds, each once and in ascending order, and `size` counts them.
-- `entries`, `subsets_of` and `supersets_of` have exactly what a scan of those entries would, in that order, and a loop over one receives just that. `has_subset_of` and `has_superset_of` agree with a scan too, and ask their search for only one leaf of matches.
+- `entries`, `subsets_of` and `supersets_of` have exactly what a scan of those entries would, in that order, and a loop over one receives just that.
+- `has_subset_of` and `has_superset_of` agree with a scan, and ask their search for only one leaf of matches.
+- `minimal` and `maximal` list exactly what a scan would, in that order.
 - All of that holds whatever the order and repeats of the elements that you pass.
+- `get` always ends, and never panics. That doesn't carry over to floats, since a NaN panics.
 
-That `minimal` and `maximal` agree with a scan is a `tested claim`, which a caller's proof can't rely on.
+These are only tested:
+- That the other calls end and don't panic. tests/model.tests compares every kind of call with a plain list, test/scan.stet compares large maps with a scan, test/large.stet runs very wide, long and deeply nested keys, and test/edges.stet tries each side of the layout's limits.
+- That a search skips the branches that can't qualify, and how far it runs ahead. tests/pruning.tests counts the leaves that each call opens.
+- That the trie stays compact.
+- That floats, records and tuples work as elements, and that a program which uses them, or values that can't be copied, can be released (test/importer.sh).
 
-These are only tested too: that calls other than `get` end and don't panic, that a search skips branches, and that the trie stays compact. tests/model.tests compares every kind of call with a plain list, test/scan.stet compares large maps with a scan, and test/large.stet runs very wide, long and deeply nested keys. That an element isn't a NaN is checked on every call.
+That an element isn't a NaN is checked on every call.

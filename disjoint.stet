@@ -5,6 +5,8 @@
 
 import masks
 import parallel
+import ./loops
+import ./rivals { Judge }
 
 // A query only looks at candidates whose numbers are below its limit.
 pub data Query { mask: u64, number: Size, limit: Size }
@@ -20,16 +22,46 @@ const division_cost = 32
 const fewest_to_divide = 128  // Candidates.
 const pairs_for_threads = 1 << 22
 
-// Returns the numbers of the queries that have a disjoint candidate which `confirms` accepts, given
-// the two numbers. They're in no particular order.
-pub fn matched(
-  take queries: List<Query>,
-  candidates: Candidates,
-  confirms: pure fn(Size, Size) -> Bool,
-) -> List<Size> {
+// Returns the numbers of the queries that have a disjoint candidate which the judge confirms.
+// They're in no particular order.
+pub fn matched(take queries: List<Query>, candidates: Candidates, judge: Judge) -> List<Size> {
+  spec given = old queries
+  spec is_ready = candidates.is_ready(judge)
+
+  claim if is_ready {
+    every number in result {
+      any query in given { query.number == number and query.is_met(candidates, judge) }
+    }
+  }
+
+  claim if is_ready {
+    every query in given {
+      result.has(query.number) or not query.is_met(candidates, judge)
+    }
+  }
+
   // Most queries that match do so early, so each round takes more candidates and fewer queries.
   var found = List<Size>(), rest = take queries, start = 0
   while start < candidates.masks.size {
+    invariant 0 <= start <= candidates.masks.size
+    invariant if is_ready {
+      every query in rest { query.limit == 0 or given.has(query) }
+    }
+
+    invariant if is_ready {
+      every number in found {
+        any query in given { query.number == number and query.is_met(candidates, judge) }
+      }
+    }
+
+    invariant if is_ready {
+      every query in given {
+        found.has(query.number)
+          or not query.is_met(candidates, judge)
+          or (rest.has(query) and not query.is_met_in(candidates, 0, start, judge))
+      }
+    }
+
     rest.retain(query => query.limit > candidates.numbers[start])
     stop = min(max(start * 4, first_round), candidates.masks.size)
     round = Candidates {
@@ -37,8 +69,22 @@ pub fn matched(
       numbers: candidates.numbers[start..stop],
     }
 
-    match_within(edit rest, round, confirms)
-    for query in rest {
+    prove if is_ready {
+      round.is_ready(judge) and every query in given {
+        query.is_met(round, judge) == query.is_met_in(candidates, start, stop, judge)
+      }
+    }
+
+    spec found_before = found
+    match_within(edit rest, round, judge)
+    for at, query in rest {
+      invariant every number in found {
+        found_before.has(number) or any done in rest { done.limit == 0 and done.number == number }
+      }
+
+      invariant every number in found_before { found.has(number) }
+      invariant every n in 0..at { rest[n].limit > 0 or found.has(rest[n].number) }
+
       if query.limit == 0 { found.push(query.number) }
     }
 
@@ -49,59 +95,111 @@ pub fn matched(
 }
 
 // Sets the limit of each query that matches to 0. This reorders the queries.
-fn match_within(
-  edit queries: [Query],
-  candidates: Candidates,
-  confirms: pure fn(Size, Size) -> Bool,
-) {
-  bit = best_bit(queries, candidates.masks) else return scan(edit queries, candidates, confirms)
-  bounds = [0, partition(edit queries, bit), queries.size]
+fn match_within(edit queries: [Query], candidates: Candidates, judge: Judge) {
+  spec is_ready = candidates.is_ready(judge)
+
+  claim if is_ready { are_settled(queries, old queries, candidates, judge) }
+
+  bit = best_bit(queries, candidates.masks) else return scan(edit queries, candidates, judge)
+  middle = partition(edit queries, bit)
+  spec parted = queries
   if queries.size < pairs_for_threads / candidates.masks.size {
-    for side in 0..2 {
-      match_side(edit queries[bounds[side]..bounds[side + 1]], side, bit, candidates, confirms)
-    }
+    match_side(edit queries[..middle], 0, bit, candidates, judge)
+    match_side(edit queries[middle..], 1, bit, candidates, judge)
   } else {
-    parallel.parts(
-      edit queries,
-      bounds,
-      (side, edit part) => match_side(edit part, side, bit, candidates, confirms),
-    )
+    parallel.parts(edit queries, [0, middle, queries.size], (side, edit part) => {
+      invariant side > 0 or queries[..middle] == parted[..middle]
+      invariant side > 1 or queries[middle..] == parted[middle..]
+      invariant if is_ready and side > 0 {
+        are_settled(queries[..middle], parted[..middle], candidates, judge)
+      }
+
+      invariant if is_ready and side > 1 {
+        are_settled(queries[middle..], parted[middle..], candidates, judge)
+      }
+
+      // allow(may-not-terminate): neither side can be divided by this bit again.
+      match_side(edit part, side, bit, candidates, judge)
+    })
+  }
+
+  proof if is_ready {
+    halves_settle_all(queries, parted, middle, candidates, judge)
   }
 }
 
 // Side 0 has the bit, and side 1 doesn't.
-fn match_side(
-  edit queries: [Query],
-  side: Int,
-  bit: u64,
-  candidates: Candidates,
-  confirms: pure fn(Size, Size) -> Bool,
-) {
-  // allow(may-not-terminate): neither side can be divided by this bit again, and there are 64.
-  if side == 1 { return match_within(edit queries, candidates, confirms) }
+fn match_side(edit queries: [Query], side: Int, bit: u64, candidates: Candidates, judge: Judge) {
+  spec is_ready = candidates.is_ready(judge)
+
+  claim if is_ready and (side == 1 or every query in old queries { query.mask & bit == bit }) {
+    are_settled(queries, old queries, candidates, judge)
+  }
+
+  if side == 1 { return match_within(edit queries, candidates, judge) }
 
   var masks = List<u64>.filled(candidates.masks.size, 0)
   var numbers = List<Size>.filled(masks.size, 0), count = 0
   for at, mask in candidates.masks {
+    invariant 0 <= count <= at
+      and masks.size == candidates.masks.size
+      and numbers.size == masks.size
+    invariant if is_ready {
+      every n in 0..count {
+        any from in 0..at {
+          masks[n] == candidates.masks[from] and numbers[n] == candidates.numbers[from]
+        }
+      }
+    }
+
+    invariant if is_ready {
+      every from in 0..at {
+        candidates.masks[from] & bit != 0 or any n in 0..count {
+          masks[n] == candidates.masks[from] and numbers[n] == candidates.numbers[from]
+        }
+      }
+    }
+
+    invariant if is_ready {
+      every j in 0..count {
+        every i in 0..j { numbers[i] <= numbers[j] }
+      }
+    }
+
     masks[count] = mask
     numbers[count] = candidates.numbers[at]
     count += Int(mask & bit == 0)
   }
 
-  match_within(
-    edit queries,
-    Candidates { masks: masks[..count], numbers: numbers[..count] },
-    confirms,
-  )
+  lacking = Candidates { masks: masks[..count], numbers: numbers[..count] }
+  prove every query in queries {
+    every mask in candidates.masks {
+      query.mask & bit != bit or mask & query.mask != 0 or mask & bit == 0
+    }
+  }
+
+  prove every query in queries {
+    if is_ready and query.mask & bit == bit {
+      query.is_met(lacking, judge) == query.is_met(candidates, judge)
+    }
+  }
+
+  match_within(edit queries, lacking, judge)
 }
 
 // Moves the queries that have the bit to the front, and returns how many there are.
 fn partition(edit queries: [Query], bit: u64) -> Int {
+  claim 0 <= result <= queries.size and is_permutation(queries, old queries)
+  claim every at in 0..result { queries[at].mask & bit == bit }
+
   var count = 0
   for at in 0..queries.size {
-    has_bit = queries[at].mask & bit != 0
+    invariant 0 <= count <= at and is_permutation(queries, old queries)
+    invariant every n in 0..count { queries[n].mask & bit == bit }
+
+    has_the_bit = queries[at].mask & bit == bit
     queries.swap(count, at)
-    count += Int(has_bit)
+    count += Int(has_the_bit)
   }
 
   count
@@ -144,32 +242,46 @@ fn count_bits(words: [u64; sample_size]) -> [u8; 64] {
   counts
 }
 
-simd fn scan(edit queries: [Query], candidates: Candidates, confirms: pure fn(Size, Size) -> Bool) {
-  for edit query in queries {
-    if has_match(query, candidates, confirms) { query.limit = 0 }
+simd fn scan(edit queries: [Query], candidates: Candidates, judge: Judge) {
+  spec is_ready = candidates.is_ready(judge)
+
+  claim if is_ready { are_settled(queries, old queries, candidates, judge) }
+
+  for at, edit query in queries {
+    invariant if is_ready {
+      every n in 0..at { queries[n] == (old queries)[n].settled(candidates, judge) }
+    }
+
+    if has_match(query, candidates, judge) { query.limit = 0 }
   }
 }
 
-inline fn has_match(
-  query: Query,
-  candidates: Candidates,
-  confirms: pure fn(Size, Size) -> Bool,
-) -> Bool {
+inline fn has_match(query: Query, candidates: Candidates, judge: Judge) -> Bool {
+  spec is_ready = candidates.is_ready(judge)
+
+  claim if is_ready { result == query.is_met(candidates, judge) }
+
   Candidates { masks: all, numbers } = candidates
   var start = 0
   while start < all.size and numbers[start] < query.limit {
-    var hits: u64 = 0
-    if start + 32 <= all.size {
-      block = all[start..start + 32]
-      hits = masks.bitmask_x32(k => block[k] & query.mask == 0)
-    } else {
-      for mask in reverse all[start..] { hits = hits *% 2 +% u64(mask & query.mask == 0) }
-    }
+    invariant start >= 0 and if is_ready { not query.is_met_in(candidates, 0, start, judge) }
 
+    var hits = disjoint_bits(all, start, query.mask)
     while hits != 0 {
+      invariant every k in 0..64 {
+        not has_bit(hits, k)
+          or (k < 32 and start + k < all.size and all[start + k] & query.mask == 0)
+      }
+
+      invariant if is_ready {
+        every at in start..start + 32 {
+          has_bit(hits, at - start) or not query.meets(candidates, at, judge)
+        }
+      }
+
       number = numbers[start + masks.first_set_bit(hits)]
       if number >= query.limit { return false }
-      if confirms(query.number, number) { return true }
+      if judge.confirms(query.number, number) { return true }
       hits = masks.clear_first_set_bit(hits)
     }
 
@@ -177,4 +289,74 @@ inline fn has_match(
   }
 
   false
+}
+
+// Returns a bit for each of the 32 masks from `start` on that's disjoint from this one.
+inline fn disjoint_bits(all: [u64], start: Size, mask: u64) -> u64 {
+  claim every k in 0..64 {
+    has_bit(result, k) == (k < 32 and start + k < all.size and all[start + k] & mask == 0)
+  }
+
+  if start + 32 <= all.size {
+    block = all[start..start + 32]
+    return masks.bitmask_x32(k => block[k] & mask == 0)
+  }
+
+  var hits: u64 = 0
+  for n, other in all[start..] {
+    invariant every k in 0..64 { has_bit(hits, k) == (k < n and all[start + k] & mask == 0) }
+
+    hits = loops.with_bit_if(hits, n, other & mask == 0)
+  }
+
+  hits
+}
+
+// These definitions are for claims, and are never compiled.
+
+internal spec fn Candidates.is_ready(self, judge: Judge) -> Bool {
+  judge.is_valid() and @masks.size == @numbers.size and every j in 0..@numbers.size {
+    every i in 0..j { @numbers[i] <= @numbers[j] }
+  }
+}
+
+internal spec fn Query.meets(self, candidates: Candidates, at: Int, judge: Judge) -> Bool {
+  0 <= at < min(candidates.masks.size, candidates.numbers.size)
+    and candidates.numbers[at] < @limit
+    and candidates.masks[at] & @mask == 0
+    and judge.accepts(@number, candidates.numbers[at])
+}
+
+spec fn Query.is_met_in(self, candidates: Candidates, from: Int, to: Int, judge: Judge) -> Bool {
+  any at in from..to { @meets(candidates, at, judge) }
+}
+
+internal spec fn Query.is_met(self, candidates: Candidates, judge: Judge) -> Bool {
+  @is_met_in(candidates, 0, candidates.masks.size, judge)
+}
+
+spec fn Query.settled(self, candidates: Candidates, judge: Judge) -> Query {
+  opaque
+
+  if @is_met(candidates, judge) { Query { ..self, limit: 0 } } else { self }
+}
+
+// They're the same queries in some order, with a limit of 0 for each that matches.
+spec fn are_settled(after: [Query], before: [Query], candidates: Candidates, judge: Judge) -> Bool {
+  (every query in before { after.has(query.settled(candidates, judge)) }) and every query in after {
+    any was in before { query == was.settled(candidates, judge) }
+  }
+}
+
+proof fn halves_settle_all(
+  after: [Query],
+  before: [Query],
+  middle: Int,
+  candidates: Candidates,
+  judge: Judge,
+) {
+  require 0 <= middle <= after.size == before.size
+  require are_settled(after[..middle], before[..middle], candidates, judge),
+    are_settled(after[middle..], before[middle..], candidates, judge)
+  claim are_settled(after, before, candidates, judge)
 }

@@ -1,4 +1,6 @@
 import random
+import ./keys { Ids, Signature }
+import ./rivals { Key }
 
 // Each bit is set with a chance of one half, one quarter or one eighth.
 fn random_mask(edit rng: random.Rng, halvings: Int, bits: Int) -> u64 {
@@ -7,7 +9,12 @@ fn random_mask(edit rng: random.Rng, halvings: Int, bits: Int) -> u64 {
   mask
 }
 
-fn confirms(query: Size, candidate: Size) -> Bool { (query + candidate) % 3 != 0 }
+// With these keys, the judge turns down nearly half of the pairs.
+fn key_for(n: Int) -> List<Int> { [[0].list(), [1], [0, 1]][n % 3] }
+
+fn confirms(query: Size, candidate: Size) -> Bool {
+  key_for(candidate).all(id => key_for(query).has(id))
+}
 
 fn expect_as_plain(seed: u64, query_count: Size, candidate_count: Size, halvings: Int, bits: Int) {
   var rng = random.new(seed)
@@ -27,7 +34,16 @@ fn expect_as_plain(seed: u64, query_count: Size, candidate_count: Size, halvings
     )
   })
 
-  found = matched(queries, Candidates { masks, numbers }, confirms)
+  var ids = Ids.new()
+  kinds = List.filled_by(3, n => {
+    signature = Signature.of(key_for(n))
+    Key { span: ids.add(key_for(n)), common: signature.common, rare: signature.rare, row: 0 }
+  })
+
+  keys = List.filled_by(max(query_count, candidate_count * 2), n => kinds[n % 3])
+  ranks = [1, 2]
+  judge = Judge { keys, ids, ranks, is_for_minimal: true, trusts_masks: false }
+  found = matched(queries, Candidates { masks, numbers }, judge)
   expect found.sorted() == expected.map(query => query.number)
 }
 

@@ -4,20 +4,23 @@
 // element, and each group is matched against the keys that have it. The keys that have no rare
 // element are one more group, which is matched against every key.
 
+part proofs/extremes
+
 import parallel
 import ./disjoint { Candidates, Query }
-import ./keys { Ids, Span, common_count, search_ratio }
+import ./groups { Groups, are_runs, is_in_order }
+import ./keys { Ids, common_count, no_rare_bits, signatures_tell }
 import ./leaf { capacity }
-import ./loops { push_if }
-import ./trie { Trie }
+import ./loops { push_if, with_bit_if }
+import ./order { are_ranks, subset_is_no_longer }
+import ./rivals { Judge, Key, lies_inside }
+import ./sets { is_proper_subset }
+import ./trie { Trie, leaf_is_summarized }
 
 pub type Extreme = minimal | maximal
 
 const most_parts = 8
 const fewest_keys_in_a_part = 4096
-
-// `row` counts `capacity` for each leaf before its own.
-data Key { span: Span, common: u64, rare: u64, row: Size }
 
 type Family {
   extreme: Extreme,
@@ -29,16 +32,54 @@ type Family {
   ids: read Ids,
   ranks: [Int],
 }
+  claim are_ranks(@ranks) and every key in @keys { key.is_valid(@ids, @ranks) }
+  claim are_starts(@starts, @keys, @extreme) and @is_beaten.size == @keys.size
+  claim every number, is_beaten in @is_beaten { not is_beaten or can_lose(@keys, @extreme, number) }
 
 // Returns, for each leaf, the rows whose keys are beaten: they aren't minimal, or aren't maximal.
-pub fn beaten_rows<V>(trie: Trie<V>, ranks: [Int], extreme: Extreme) -> List<u64> {
+internal fn beaten_rows<V>(trie: Trie<V>, ranks: [Int], extreme: Extreme) -> List<u64> {
+  proved require trie.is_valid(ranks)
+  claim result.size == trie.leaves.size and every number, leaf in trie.leaves {
+    leaf.rows.size <= capacity and every at, row in leaf.rows {
+      has_bit(result[number], at) == is_beaten_in(trie, extreme, row.key.ids)
+    }
+  }
+
   var family = Family.new(trie, ranks, extreme)
   family.match_common_group()
+  proof all_ids_may_be_common(family)
   if ranks.size > common_count { family.match_rare_groups() }
+  prove every number, key in family.keys {
+    family.is_beaten[number] == is_beaten_in(trie, extreme, key.span.ids)
+  } by {
+    losers_are_beaten(family, number, number)
+    family_loses_as_trie_does(family, trie, number)
+  }
 
   var rows = List<u64>.filled(trie.leaves.size, 0)
   for number, key in family.keys {
-    rows[key.row / capacity] |= u64(family.is_beaten[number]) << (key.row % capacity)
+    invariant rows.size == trie.leaves.size and every leaf, bits in rows {
+      every at in 0..capacity {
+        has_bit(bits, at) == any n in 0..number {
+          family.keys[n].row == leaf * capacity + at and family.is_beaten[n]
+        }
+      }
+    }
+
+    rows[key.row / capacity] =
+      with_bit_if(rows[key.row / capacity], key.row % capacity, family.is_beaten[number])
+  }
+
+  prove every number, leaf in trie.leaves {
+    every at, row in leaf.rows {
+      has_bit(rows[number], at) == is_beaten_in(trie, extreme, row.key.ids)
+    }
+  } by {
+    prove has_rows(family.keys, number, leaf.rows.size)
+    prove any key in family.keys { key.row == number * capacity + at }
+    prove every key in family.keys {
+      key.row != number * capacity + at or key.span.ids == row.key.ids
+    }
   }
 
   rows
@@ -47,139 +88,338 @@ pub fn beaten_rows<V>(trie: Trie<V>, ranks: [Int], extreme: Extreme) -> List<u64
 fn Family.new<V>(trie: Trie<V>, ranks: [Int], extreme: Extreme) -> Family {
   from trie, ranks
 
-  var starts = List<Size>(), count: Size = 0
-  for number, leaf in trie.leaves {
-    if trie.leaves.get(number + 2) is some(later) { later.prefetch_rows(later.all_rows()) }
-    for row in leaf.rows {
-      starts.grow_to(row.key.size + 1, 0)
-      starts[row.key.size] += 1
+  proved require trie.is_valid(ranks)
+  claim result.extreme == extreme and result.ranks == ranks and are_keys_of(result.keys, trie)
+
+  var keys = keys_of(trie, proof_only(ranks))
+  keys.sort_by_int(key => distance(extreme, key.span.size))
+
+  var starts = List<Size>()
+  for number, key in reverse keys {
+    invariant every later in number..keys.size {
+      size = keys[later].span.size
+      size < starts.size
+        and number <= starts[size] <= later
+        and keys[starts[size]].span.size == size
     }
+
+    starts.grow_to(key.span.size + 1, 0)
+    starts[key.span.size] = number
   }
 
-  for n in 0..starts.size {
-    size = if extreme is :minimal { n } else { starts.size - 1 - n }
-    count += replace(edit starts[size], count)
-  }
+  Family { extreme, is_beaten: List.filled(keys.size, false), keys, starts, ids: trie.ids, ranks }
+}
 
-  var next = copy starts
-  var keys =
-    List.filled(count, Key { span: Span { start: 0, size: 0 }, common: 0, rare: 0, row: 0 })
+// The smaller this is, the more extreme a size is.
+inline fn distance(extreme: Extreme, size: Size) -> Int {
+  if extreme is :minimal { size } else { -size }
+}
+
+inline fn keys_of<V>(trie: Trie<V>, ranks: ProofOnly<List<Int>>) -> List<Key> {
+  proved require trie.is_valid(ranks)
+  claim are_keys_of(result, trie) and every key in result { key.is_valid(trie.ids, ranks) }
+
+  var keys = List<Key>()
+  keys.reserve_exact(trie.leaves.sum(leaf => Int(leaf.rows.size)))
   for number, leaf in trie.leaves {
+    invariant every key in keys { is_key_of(key, trie) and key.is_valid(trie.ids, ranks) }
+    invariant every done in 0..number { has_rows(keys, done, trie.leaves[done].rows.size) }
+
+    proof leaf_is_summarized(trie, number, ranks)
     if trie.leaves.get(number + 2) is some(later) { later.prefetch_from(0) }
     for at, row in leaf.rows {
-      keys[next[row.key.size]] = Key {
+      invariant every key in keys { is_key_of(key, trie) and key.is_valid(trie.ids, ranks) }
+      invariant every done in 0..number { has_rows(keys, done, trie.leaves[done].rows.size) }
+      invariant has_rows(keys, number, at)
+
+      keys.push(Key {
         span: row.key,
         common: leaf.common_bits(at),
         rare: leaf.rare_bits(at),
         row: number * capacity + at,
-      }
-
-      next[row.key.size] += 1
+      })
     }
   }
 
-  Family { extreme, keys, starts, is_beaten: List.filled(count, false), ids: trie.ids, ranks }
+  keys
 }
 
 fn Family.match_common_group(edit self) {
+  claim @follows(old self) and @has_matched_common()
+
   all = List.filled_by(@keys.size, number => Size(number))
   inner = all.filter(number => @keys[number].rare == 0)
-  for number in @beaten(inner, all, key => key.common, (_, _) => true) { @is_beaten[number] = true }
+  prove is_in_order(inner, 0, @keys.size)
+    and every number, key in @keys { key.rare != 0 or inner.has(all[number]) }
+  @strike_out(@beaten(inner, all, u64.max_value(), 0, true))
+}
+
+inline fn Family.strike_out(edit self, numbers: [Size]) {
+  proved require every number in numbers { can_lose(@keys, @extreme, number) }
+  claim @follows(old self) and every number in numbers { @is_beaten[number] }
+
+  for at, number in numbers {
+    invariant @is_beaten.size == @keys.size and every other, is_beaten in @is_beaten {
+      is_beaten == ((old @is_beaten)[other] or any n in 0..at { numbers[n] == other })
+    }
+
+    @is_beaten[number] = true
+  }
 }
 
 // The groups are matched in waves, and a key that's beaten takes no part in later ones. Otherwise,
 // in a long chain of keys inside each other, every pair would be compared.
 fn Family.match_rare_groups(edit self) {
-  // Each part takes memory for every id, so there are few parts if there are many ids.
-  part_count = (@keys.size / max(@ranks.size, fewest_keys_in_a_part)).clamp(1, most_parts)
-  parts = parallel.filled_by(part_count, part => {
-    @index(part * @keys.size / part_count, (part + 1) * @keys.size / part_count)
-  })
+  proved require @has_matched_common() and @ranks.size > common_count
+  claim @follows(old self) and @has_matched_all()
 
+  parts = @index_in_parts()
   var wave = List<Size>(), wave_size = 0
   for id in common_count..@ranks.size {
+    invariant @follows(old self) and @is_indexed_by(parts)
+    invariant (id < @ranks.size or wave.size == 0)
+      and every rarest in wave { common_count <= rarest < @ranks.size }
+    invariant every done in common_count..id {
+      wave.has(Size(done)) or @has_matched_group(parts, done)
+    }
+
     holders = parts.sum(part => Int(part.by_each.of(id).size))
+    proof one_holder_needs_no_match(self, parts, id)
     if holders > 1 and parts.any(part => not part.by_rarest.of(id).is_empty()) {
       wave.push(id)
       wave_size += holders
     }
 
     if wave_size < @keys.size / 2 and id + 1 < @ranks.size { continue }
-    for numbers in parallel.map(wave, rarest => @beaten_in_rare_group(rarest, parts)) {
-      for number in numbers { @is_beaten[number] = true }
-    }
-
+    @match_wave(wave, parts)
     wave.clear()
     wave_size = 0
   }
+
+  proof every_key_is_in_a_group(self, parts)
 }
 
-// Some keys, listed under their rarest ids, and under each of their rare ones.
-data Index { by_rarest: Groups, by_each: Groups }
+fn Family.match_wave(edit self, wave: [Size], parts: [Index]) {
+  proved require @is_indexed_by(parts)
+    and every rarest in wave { common_count <= rarest < @ranks.size }
+  claim @follows(old self) and every rarest in wave { @has_matched_group(parts, rarest) }
 
-fn Family.index(self, from: Size, to: Size) -> Index {
-  // The keys are scattered, so their rare ids are first gathered into one list, in one pass.
-  var rare_ids = List<Size>(), starts = List<Size>(), rarest = List<Size>()
-  for number in from..to {
-    if @keys.get(number + 16) is some(later) { @ids.prefetch(later.span) }
-    starts.push(rare_ids.size)
-    var largest = 0
-    if not @is_beaten[number] {
-      @ids.each(@keys[number].span, (_, id) => {
-        push_if(id >= common_count, id, edit rare_ids)
-        largest = max(largest, id)
-      })
+  losers = parallel.map(wave, rarest => @beaten_in_rare_group(rarest, parts))
+  prove every at, rarest in wave { @are_losers_of_group(losers[at], parts, rarest) }
+  for at, numbers in losers {
+    invariant @follows(old self) and every n in 0..at {
+      every number in losers[n] { @is_beaten[number] }
     }
 
-    rarest.push(largest)
+    @strike_out(numbers)
+  }
+}
+
+// The keys from `from` up to `to`, listed under their rarest ids, and under each of their rare
+// ones.
+data Index { from: Size, to: Size, by_rarest: Groups, by_each: Groups }
+
+fn Family.index_in_parts(self) -> List<Index> {
+  claim @is_indexed_by(result)
+
+  // Each part takes memory for every id, so there are few parts if there are many ids.
+  count = (@keys.size / max(@ranks.size, fewest_keys_in_a_part)).clamp(1, most_parts)
+  size = @keys.size / count + 1
+  parts = parallel.filled_by(
+    count,
+    part => @index(min(part * size, @keys.size), min((part + 1) * size, @keys.size)),
+  )
+  prove every number in 0..@keys.size {
+    number / size < count and parts[number / size].from <= number < parts[number / size].to
   }
 
-  starts.push(rare_ids.size)
-  Index {
-    by_rarest: Groups.new(@ranks.size, rarest, from, to, number => number - from),
-    by_each: Groups.new(@ranks.size, rare_ids, from, to, number => starts[number - from]),
+  parts
+}
+
+fn Family.index(self, from: Size, to: Size) -> Index {
+  require from <= to <= @keys.size and @ranks.size > 0
+  claim result.from == from and result.to == to and @is_index(result)
+
+  // The keys are scattered, so their rare ids are first gathered into one list, in one pass.
+  var rare_ids = List<Size>(), starts: List<Size> = [0], rarest = List<Size>()
+  for number in from..to {
+    invariant starts.size == number - from + 1
+      and rarest.size == number - from
+      and are_runs(starts, rare_ids.size)
+    invariant (every id in rare_ids { id < @ranks.size })
+      and every id in rarest { id < @ranks.size }
+    invariant every n, largest in rarest {
+      @is_beaten[from + n]
+        or is_gathered(@keys[from + n].span.ids, rare_ids, starts[n], starts[n + 1], largest)
+    }
+
+    if @keys.get(number + 16) is some(later) { @ids.prefetch(later.span) }
+    rarest.push(if @is_beaten[number] { 0 } else { @gather_rare_ids(number, edit rare_ids) })
+    starts.push(rare_ids.size)
   }
+
+  each_alone = List.filled_by(rarest.size + 1, n => Size(n))
+  index = Index {
+    from,
+    to,
+    by_rarest: Groups.new(@ranks.size, rarest, each_alone, from),
+    by_each: Groups.new(@ranks.size, rare_ids, starts, from),
+  }
+
+  prove every n, largest in rarest {
+    each_alone[n] == n
+      and each_alone[n + 1] == n + 1
+      and index.by_rarest.members(largest).has(from + n)
+  }
+
+  prove every number in from..to {
+    @is_beaten[number]
+      or is_gathered(
+        @keys[number].span.ids,
+        rare_ids,
+        starts[number - from],
+        starts[number - from + 1],
+        rarest[number - from],
+      )
+  }
+
+  index
+}
+
+// Adds a key's rare ids to a list, and returns its largest id.
+inline fn Family.gather_rare_ids(self, number: Size, edit rare_ids: List<Size>) -> Size {
+  spec key = @keys[number].span.ids
+  spec was = old rare_ids
+
+  proved require number < @keys.size
+    and @ranks.size > 0
+    and every id in rare_ids { id < @ranks.size }
+  claim was.is_prefix_of(rare_ids)
+    and (every id in rare_ids { id < @ranks.size })
+    and result < @ranks.size
+  claim is_gathered(key, rare_ids, was.size, rare_ids.size, result)
+
+  var largest: Size = 0
+  @ids.each(@keys[number].span, (depth, id) => {
+    invariant was.is_prefix_of(rare_ids)
+      and (every other in rare_ids { other < @ranks.size })
+      and largest < @ranks.size
+    invariant 0 <= depth <= key.size
+      and is_gathered(key[..depth], rare_ids, was.size, rare_ids.size, largest)
+
+    push_if(id >= common_count, id, edit rare_ids)
+    largest = max(largest, id)
+  })
+
+  largest
 }
 
 fn Family.beaten_in_rare_group(self, rarest: Size, parts: [Index]) -> List<Size> {
-  inner = @unbeaten(parts, part => part.by_rarest.of(rarest))
-  if inner.is_empty() { return [] }
-  outer = @unbeaten(parts, part => part.by_each.of(rarest))
-  for number in outer { @keys.prefetch(number) }
+  spec is_ready = @is_indexed_by(parts) and common_count <= rarest < @ranks.size
 
-  // A mask tells the most if about half of its bits are set, so long keys get only one of the two.
-  typical = @keys[outer[outer.size / 2]]
+  claim if is_ready { @are_losers_of_group(result, parts, rarest) }
+
+  inner = @unbeaten(parts, rarest, true)
+  prove every number in 0..@keys.size {
+    if is_ready and @is_in_group(parts, rarest, number) and not @is_beaten[number] {
+      any other in inner { other == number }
+    }
+  }
+
+  if inner.is_empty() { return [] }
+  outer = @unbeaten(parts, rarest, false)
+  prove every number, key in @keys {
+    if is_ready and key.span.ids.has(rarest) and not @is_beaten[number] {
+      any other in outer { other == number }
+    }
+  } by {
+    prove any part in parts { part.from <= number < part.to }
+    prove any part in parts { is_listed(key.span.ids, number, part) }
+  }
+
+  for number in outer { @keys.prefetch(number) }
+  (common, rare) = telling_bits(@keys[outer[outer.size / 2]])
+  @beaten(inner, outer, common, rare, false)
+}
+
+// Chooses the signatures' bits that go in a mask. A mask tells the most if about half of its bits
+// are set, so long keys get only one of the two.
+fn telling_bits(typical: Key) -> (u64, u64) {
   is_short = (typical.common | typical.rare).count_ones() <= 32
   prefers_common = (typical.common.count_ones() - 32).abs() < (typical.rare.count_ones() - 32).abs()
   common = if is_short or prefers_common { u64.max_value() } else { 0 }
   rare = if is_short or not prefers_common { u64.max_value() } else { 0 }
-  @beaten(
-    inner,
-    outer,
-    key => (key.common & common) | (key.rare & rare),
-    (a, b) => @is_inside(@keys[a], @keys[b]),
-  )
+  (common, rare)
 }
 
-inline fn Family.unbeaten(self, parts: [Index], numbers_in: fn(Index) -> [Size]) -> List<Size> {
+inline fn Index.groups(self, is_by_rarest: Bool) -> read Groups {
+  if is_by_rarest { @by_rarest } else { @by_each }
+}
+
+inline fn Family.unbeaten(self, parts: [Index], id: Size, is_by_rarest: Bool) -> List<Size> {
+  spec is_ready = @is_indexed_by(parts) and id < @ranks.size
+
+  claim if is_ready {
+    is_in_order(result, 0, @keys.size)
+      and every part in parts { @has_unbeaten(result, part.groups(is_by_rarest).members(id)) }
+  }
+
   var numbers = List<Size>()
-  numbers.reserve_exact(parts.sum(part => Int(numbers_in(part).size)))
-  for part in parts {
-    for number in numbers_in(part) { push_if(not @is_beaten[number], number, edit numbers) }
+  numbers.reserve_exact(parts.sum(part => Int(part.groups(is_by_rarest).of(id).size)))
+  for n, part in parts {
+    invariant if is_ready {
+      is_in_order(numbers, 0, if n == 0 { 0 } else { parts[n - 1].to })
+    }
+
+    invariant if is_ready {
+      every done in 0..n {
+        @has_unbeaten(numbers, parts[done].groups(is_by_rarest).members(id))
+      }
+    }
+
+    spec was = numbers
+    members = part.groups(is_by_rarest).of(id)
+    for at, number in members {
+      invariant was.is_prefix_of(numbers) and @has_unbeaten(numbers, members[..at])
+      invariant if is_ready {
+        is_in_order(numbers, 0, if at == 0 { part.from } else { members[at - 1] + 1 })
+      }
+
+      push_if(not @is_beaten[number], number, edit numbers)
+    }
   }
 
   numbers
 }
 
-// Looks for inner keys inside outer ones, and returns the side of each such pair that loses. A key
-// is inside another if its mask is, and `is_inside` agrees.
+// Looks for inner keys inside outer ones, and returns the side of each such pair that loses. Their
+// masks have the bits of their signatures that `common` and `rare` choose.
 fn Family.beaten(
   self,
   inner: [Size],
   outer: [Size],
-  mask_of: fn(Key) -> u64,
-  is_inside: pure fn(Size, Size) -> Bool,
+  common: u64,
+  rare: u64,
+  trusts_masks: Bool,
 ) -> List<Size> {
+  spec is_ready = is_in_order(inner, 0, @keys.size)
+    and is_in_order(outer, 0, @keys.size)
+    and if trusts_masks {
+      common == u64.max_value() and rare == 0 and every number in inner { @keys[number].rare == 0 }
+    }
+
+  claim if is_ready {
+    every number in result { can_lose(@keys, @extreme, number) }
+  }
+
+  claim if is_ready {
+    every a in inner {
+      every b in outer {
+        not is_within(@keys, a, b) or result.has(if @extreme is :minimal { b } else { a })
+      }
+    }
+  }
+
   if inner.is_empty() { return [] }
 
   // One mask is inside another if it's disjoint from the other's opposite.
@@ -188,54 +428,43 @@ fn Family.beaten(
   flip = if is_minimal { u64.max_value() } else { 0 }
   queries = losers.map(number => {
     key = @keys[number]
-    Query { mask: mask_of(key) ^ flip, number, limit: @starts[key.span.size] }
+    Query { mask: mask_of(key, common, rare) ^ flip, number, limit: @starts[key.span.size] }
   })
 
-  masks = winners.map(number => mask_of(@keys[number]) ^ ~flip)
-  disjoint.matched(queries, Candidates { masks, numbers: winners }, (loser, winner) => {
-    if is_minimal { is_inside(winner, loser) } else { is_inside(loser, winner) }
-  })
-}
-
-fn Family.is_inside(self, inner: Key, outer: Key) -> Bool {
-  if (inner.common & ~outer.common) | (inner.rare & ~outer.rare) != 0 { return false }
-
-  // A key that's far longer is searched, and any other is read from start to end.
-  var shared = 0
-  if outer.span.size > inner.span.size * search_ratio {
-    @ids.each(inner.span, (_, id) => { shared += Int(@ids.has(outer.span, id, @ranks)) })
-  } else {
-    @ids.each(outer.span, (_, id) => { shared += Int(id == @ids.after(inner.span, shared)) })
+  masks = winners.map(number => mask_of(@keys[number], common, rare) ^ ~flip)
+  candidates = Candidates { masks, numbers: winners }
+  judge = Judge { keys: @keys, ids: @ids, ranks: @ranks, is_for_minimal: is_minimal, trusts_masks }
+  prove every i, query in queries {
+    every j, winner in winners {
+      if is_ready {
+        query.number == losers[i]
+          and query.meets(candidates, j, judge) == beats(@keys, @extreme, winner, losers[i])
+      }
+    }
+  } by {
+    prove query.number == losers[i] and query.limit == @starts[@keys[losers[i]].span.size]
+    prove query.mask == mask_of(@keys[losers[i]], common, rare) ^ flip
+    prove masks[j] == mask_of(@keys[winner], common, rare) ^ ~flip
+    pair_is_judged(self, judge, losers[i], winner, common, rare, query.mask, masks[j])
   }
 
-  shared == inner.span.size
+  disjoint.matched(queries, candidates, judge)
 }
 
-// Lists of keys' numbers, one for each id, end to end.
-type Groups { starts: List<Size>, numbers: List<Size> }
+inline fn mask_of(key: Key, common: u64, rare: u64) -> u64 {
+  (key.common & common) | (key.rare & rare)
+}
 
-// Lists each number in a range under its ids, which run from its own start to the next number's.
-fn Groups.new(
-  id_count: Size,
-  ids: [Size],
-  from: Size,
-  to: Size,
-  start_of: fn(Size) -> Size,
-) -> Groups {
-  var starts = List<Size>.filled(id_count + 2, 0)
-  for id in ids { starts[id + 2] += 1 }
-  for at in 1..starts.size { starts[at] += starts[at - 1] }
+// This definition is for claims, and is never compiled.
 
-  // Each list's start is kept one place along, and has moved to the next list's when it's full.
-  var numbers = List<Size>.filled(ids.size, 0)
-  for number in from..to {
-    for id in ids[start_of(number)..start_of(number + 1)] {
-      numbers[starts[id + 1]] = number
-      starts[id + 1] += 1
+internal spec fn is_beaten_in<V>(trie: Trie<V>, extreme: Extreme, key: [Int]) -> Bool {
+  any leaf in trie.leaves {
+    any row in leaf.rows {
+      if extreme is :minimal {
+        is_proper_subset(row.key.ids, key)
+      } else {
+        is_proper_subset(key, row.key.ids)
+      }
     }
   }
-
-  Groups { starts, numbers }
 }
-
-fn Groups.of(self, id: Size) -> [Size] { @numbers[@starts[id]..@starts[id + 1]] }

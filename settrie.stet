@@ -471,25 +471,41 @@ fn SetTrie.search(self, goal: Goal, query: [T]) -> Search<T, V> {
 
 // Returns the entries whose keys contain no other key.
 pub fn SetTrie.minimal(self) -> List<Entry<T, V>> {
-  tested claim identical(result, @contents().filter(entry => @is_minimal(entry.key)))
+  claim identical(result, @contents().filter(entry => @is_minimal(entry.key)))
 
   @extreme_entries(:minimal)
 }
 
 // Returns the entries whose keys no other key contains.
 pub fn SetTrie.maximal(self) -> List<Entry<T, V>> {
-  tested claim identical(result, @contents().filter(entry => @is_maximal(entry.key)))
+  claim identical(result, @contents().filter(entry => @is_maximal(entry.key)))
 
   @extreme_entries(:maximal)
 }
 
 fn SetTrie.extreme_entries(self, extreme: Extreme) -> List<Entry<T, V>> {
+  claim identical(result, @contents().filter(entry => @is_extreme(extreme, entry.key)))
+
   beaten = extremes.beaten_rows(@trie, @dictionary.ranks, extreme)
   var entries = List<Entry<T, V>>()
   entries.reserve_exact(@size - beaten.sum(rows => rows.count_ones()))
-  for number in @trie.leaves_in_order(proof_only(@dictionary.ranks)) {
+  leaves = @trie.leaves_in_order(proof_only(@dictionary.ranks))
+  spec var done = List<Entry<T, V>>()
+  for n, number in leaves {
+    invariant identical(done, search.entries_of(@trie.rows_in(leaves[..n]), @elements))
+    invariant identical(entries, done.filter(entry => @is_extreme(extreme, entry.key)))
+
+    spec before = done
     for at, row in @trie.leaves[number].rows {
+      invariant identical(
+        done,
+        before + search.entries_of(@trie.leaves[number].rows[..at], @elements),
+      )
+      invariant identical(entries, done.filter(entry => @is_extreme(extreme, entry.key)))
+
+      proof extremes_agree(self, extreme, number, at)
       if (beaten[number] >> at) & 1 == 0 { entries.push(search.entry_of(row, @elements)) }
+      spec done = done + [Entry { key: search.key_in(row.key, @elements), value: row.value }]
     }
   }
 

@@ -216,3 +216,56 @@ proof fn filters_agree<T: Ordered + Copy + Owned, V>(
     filters_agree(map, goal, query, count - 1)
   }
 }
+
+spec fn SetTrie.is_extreme(self, extreme: Extreme, key: [T]) -> Bool {
+  if extreme is :minimal { @is_minimal(key) } else { @is_maximal(key) }
+}
+
+proof fn spelling_keeps_subsets<T: Ordered>(
+  a: [T],
+  b: [T],
+  a_ids: [Int],
+  b_ids: [Int],
+  known: [T],
+  ranks: [Int],
+) {
+  require are_ranked(known, ranks), spells(a, a_ids, known), spells(b, b_ids, known)
+  claim is_subset(a, b) == is_subset(a_ids, b_ids) and is_subset(b, a) == is_subset(b_ids, a_ids)
+}
+
+// A row's ids are beaten just when its elements are.
+proof fn extremes_agree<T: Ordered + Copy + Owned, V>(
+  map: SetTrie<T, V>,
+  extreme: Extreme,
+  leaf: Size,
+  at: Int,
+) {
+  spec row = map.trie.leaves[leaf].rows[at]
+  spec key = search.key_in(row.key, map.elements)
+
+  require leaf < map.trie.leaves.size, 0 <= at < map.trie.leaves[leaf].rows.size
+
+  claim map.is_extreme(extreme, key) == not extremes.is_beaten_in(map.trie, extreme, row.key.ids)
+
+  contents_are_rows(map)
+  rows_are_spelled(map)
+  trie.rows_are_in_leaves(map.trie, map.dictionary.ranks)
+  prove every other in map.trie.leaves {
+    every held in other.rows { map.trie.holds(held) }
+  }
+
+  prove every n, other in map.trie.rows() {
+    is_proper_subset(map.contents()[n].key, key) == is_proper_subset(other.key.ids, row.key.ids)
+      and is_proper_subset(key, map.contents()[n].key)
+        == is_proper_subset(row.key.ids, other.key.ids)
+  } by {
+    spelling_keeps_subsets(
+      map.contents()[n].key,
+      key,
+      other.key.ids,
+      row.key.ids,
+      map.dictionary.elements,
+      map.dictionary.ranks,
+    )
+  }
+}

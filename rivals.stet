@@ -1,0 +1,93 @@
+// Says whether one key is inside another, for `minimal` and `maximal`.
+
+import ./keys { Ids, Span, common_of, has_merged, rare_of, search_ratio, signatures_tell }
+import ./order { are_ranks, is_key }
+import ./sets { is_subset }
+
+// `row` counts a leaf's capacity for each leaf before its own.
+pub data Key { span: Span, common: u64, rare: u64, row: Size }
+
+// Has the last word on a pair of keys whose masks allow one to beat the other. A key's number is
+// its place in `keys`.
+pub data Judge {
+  keys: [Key],
+  ids: read Ids,
+  ranks: [Int],
+  is_for_minimal: Bool,  // If so the inner key wins, and otherwise the outer one does.
+  trusts_masks: Bool,
+}
+
+pub inline fn Judge.confirms(self, loser: Size, winner: Size) -> Bool {
+  claim if @is_valid() { result == @accepts(loser, winner) }
+
+  if @trusts_masks { return true }
+  if @is_for_minimal {
+    @is_inside(@keys[winner], @keys[loser])
+  } else {
+    @is_inside(@keys[loser], @keys[winner])
+  }
+}
+
+fn Judge.is_inside(self, inner: Key, outer: Key) -> Bool {
+  spec is_valid =
+    are_ranks(@ranks) and inner.is_valid(@ids, @ranks) and outer.is_valid(@ids, @ranks)
+
+  claim if is_valid { result == is_subset(inner.span.ids, outer.span.ids) }
+
+  proof if is_valid { signatures_tell(inner.span.ids, outer.span.ids) }
+  if (inner.common & ~outer.common) | (inner.rare & ~outer.rare) != 0 { return false }
+
+  // A key that's far longer is searched, and any other is read from start to end.
+  if outer.span.size > inner.span.size * search_ratio {
+    for depth in 0..inner.span.size {
+      invariant if is_valid {
+        every at in 0..depth { outer.span.ids.has(inner.span.ids[at]) }
+      }
+
+      if not @ids.has(outer.span, @ids.after(inner.span, depth), @ranks) { return false }
+    }
+
+    return true
+  }
+
+  var shared = 0
+  @ids.each(outer.span, (depth, id) => {
+    invariant if is_valid {
+      has_merged(inner.span.ids, shared, outer.span.ids, depth, @ranks)
+    }
+
+    shared += Int(id == @ids.after(inner.span, shared))
+  })
+
+  shared == inner.span.size
+}
+
+// These definitions are for claims, and are never compiled.
+
+internal spec fn Key.is_valid(self, ids: Ids, ranks: [Int]) -> Bool {
+  ids.holds(@span)
+    and is_key(@span.ids, ranks)
+    and @common == common_of(@span.ids)
+    and @rare == rare_of(@span.ids)
+}
+
+internal spec fn Judge.is_valid(self) -> Bool {
+  are_ranks(@ranks) and every key in @keys { key.is_valid(@ids, @ranks) }
+}
+
+internal spec fn Judge.accepts(self, loser: Int, winner: Int) -> Bool {
+  opaque
+
+  @trusts_masks
+    or if @is_for_minimal {
+      lies_inside(@keys, winner, loser)
+    } else {
+      lies_inside(@keys, loser, winner)
+    }
+}
+
+internal spec fn lies_inside(keys: [Key], inner: Int, outer: Int) -> Bool {
+  0 <= inner < keys.size
+    and 0 <= outer < keys.size
+    and is_subset(keys[inner].span.ids, keys[outer].span.ids)
+}
