@@ -1,0 +1,44 @@
+// This file is only here for its proofs. An importer proves the map's claims again for its own
+// types, so they're proved here for each kind of element that the prover treats differently.
+
+import ./sets { can_order }
+import ./settrie { SetTrie }
+
+pub fn with_bytes(key: [u8]) -> Int { make_every_call(key) }
+pub fn with_floats(key: [F64]) -> Int { make_every_call(key) }
+pub fn with_lists_of_floats(key: [List<F64>]) -> Int { make_every_call(key) }
+pub fn with_pairs(key: [(Int, Text)]) -> Int { make_every_call(key) }
+
+fn make_every_call<T: Ordered + Copy + Owned>(key: [T]) -> Int {
+  claim result >= 0
+
+  var map = SetTrie<T, Int>.new()
+  map.put(key, 1)
+  proof {
+    // These are cited so that they're proved for T.
+    map.contents_are_in_order()
+    map.contents_agree_with_get(key)
+    map.size_counts_the_contents()
+  }
+
+  is_found = is_stored(map, key) and map.has_subset_of(key) and map.has_superset_of(key)
+  count = map.entries().count() + map.minimal().size + map.maximal().size
+  map.remove(key)
+  count + Int(is_found)
+}
+
+// A lookup ends, and doesn't panic, for any key that has no NaN.
+fn is_stored<T: Ordered + Copy + Owned>(map: SetTrie<T, Int>, key: [T]) -> Bool {
+  require can_order(key)
+  claim never panics
+  claim terminates
+
+  map.get(key) is not none
+}
+
+// An Int is never a NaN.
+pub fn has_ints(map: SetTrie<Int, Int>, key: [Int]) -> Bool {
+  claim never panics
+
+  is_stored(map, key)
+}

@@ -1,0 +1,152 @@
+// Relies on each thing that README.md calls proved, in a user's own words.
+import me/settrie { Entry, SetTrie }
+
+spec fn is_inside<T: Exact + Ordered>(a: [T], b: [T]) -> Bool {
+  every element in a { b.has(element) }
+}
+
+spec fn is_same<T: Exact + Ordered>(a: [T], b: [T]) -> Bool { is_inside(a, b) and is_inside(b, a) }
+
+fn empty<T: Ordered + Copy + Owned, V>() -> SetTrie<T, V> {
+  claim every key: List<T> { result.get(key) is none }
+  claim result.size == 0 and result.contents().size == 0
+
+  SetTrie.new()
+}
+
+fn store<T: Ordered + Copy + Owned, V>(edit map: SetTrie<T, V>, key: [T], take value: V) -> V? {
+  claim identical(result, (old map).get(key))
+  claim identical(map.get(key), some(old value))
+  claim every other: List<T> {
+    identical(
+      map.get(other),
+      if is_same(other, key) { some(old value) } else { (old map).get(other) },
+    )
+  }
+
+  map.put(key, value)
+}
+
+fn forget<T: Ordered + Copy + Owned, V>(edit map: SetTrie<T, V>, key: [T]) -> V? {
+  claim identical(result, (old map).get(key))
+  claim not map.has(key)
+  claim every other: List<T> {
+    if is_same(other, key) {
+      map.get(other) is none
+    } else {
+      identical(map.get(other), (old map).get(other))
+    }
+  }
+
+  map.remove(key)
+}
+
+fn is_stored<T: Ordered + Copy + Owned, V>(map: SetTrie<T, V>, key: [T]) -> Bool {
+  claim terminates
+  claim result == any entry in map.contents() { is_same(entry.key, key) }
+
+  proof map.contents_agree_with_get(key)
+  map.get(key) is not none
+}
+
+fn list_all<T: Ordered + Copy + Owned, V>(map: SetTrie<T, V>) -> List<Entry<T, V>> {
+  claim identical(result, map.contents()) and result.size == map.size
+  claim every j in 0..result.size {
+    every i in 0..j { result[i].key < result[j].key }
+  }
+
+  proof map.contents_are_in_order()
+  proof map.size_counts_the_contents()
+  var entries = List<Entry<T, V>>()
+  for entry in map.entries() { entries.push(entry) }
+  entries
+}
+
+fn list_subsets<T: Ordered + Copy + Owned, V>(map: SetTrie<T, V>, query: [T]) -> List<Entry<T, V>> {
+  from map
+
+  claim identical(result, map.contents().filter(entry => is_inside(entry.key, query)))
+
+  var entries = List<Entry<T, V>>()
+  for entry in map.subsets_of(query) { entries.push(entry) }
+  entries
+}
+
+fn list_supersets<T: Ordered + Copy + Owned, V>(
+  map: SetTrie<T, V>,
+  query: [T],
+) -> List<Entry<T, V>> {
+  from map
+
+  claim identical(result, map.contents().filter(entry => is_inside(query, entry.key)))
+
+  var entries = List<Entry<T, V>>()
+  for entry in map.supersets_of(query) { entries.push(entry) }
+  entries
+}
+
+fn has_relatives<T: Ordered + Copy + Owned, V>(map: SetTrie<T, V>, query: [T]) -> (Bool, Bool) {
+  claim result.0 == any entry in map.contents() { is_inside(entry.key, query) }
+  claim result.1 == any entry in map.contents() { is_inside(query, entry.key) }
+
+  (map.has_subset_of(query), map.has_superset_of(query))
+}
+
+fn smallest<T: Ordered + Copy + Owned, V>(map: SetTrie<T, V>) -> List<Entry<T, V>> {
+  claim identical(result, map.contents().filter(entry => map.is_minimal(entry.key)))
+
+  map.minimal()
+}
+
+fn largest<T: Ordered + Copy + Owned, V>(map: SetTrie<T, V>) -> List<Entry<T, V>> {
+  claim identical(result, map.contents().filter(entry => map.is_maximal(entry.key)))
+
+  map.maximal()
+}
+
+fn try_all<T: Ordered + Copy + Owned, V>(key: [T], take value: V) -> Bool {
+  var map = empty<T, V>()
+  store(edit map, key, value) is none
+    and is_stored(map, key)
+    and list_all(map).size == 1
+    and list_subsets(map, key).size == 1
+    and list_supersets(map, key).size == 1
+    and has_relatives(map, key) == (true, true)
+    and smallest(map).size == 1
+    and largest(map).size == 1
+    and forget(edit map, key) is not none
+}
+
+fn has_text(map: SetTrie<Text, Text>, key: [Text]) -> Bool {
+  claim never panics
+
+  map.has(key)
+}
+
+fn has_numbers(map: SetTrie<F64, F64>, key: [F64]) -> Bool {
+  require key.all(number => number == number)
+  claim never panics
+
+  map.has(key)
+}
+
+data Version { major: Size, tag: Text }
+Version is Ordered
+
+unique type Ticket { number: Int }
+
+fn main() {
+  answers = [
+    try_all<Int, Int>([1, 2], 3),
+    try_all<Text, Text>(["egg"], "boiled egg"),
+    try_all<F64, F64>([-0.0, 1.5], 2.5),
+    try_all<u8, ()>([1, 2], ()),
+    try_all<List<F64>, Int>([[0.5], []], 1),
+    try_all<(), Int>([()], 1),
+    try_all<Version, Ticket>([Version { major: 1, tag: "beta" }], Ticket { number: 7 }),
+    not has_text(SetTrie.new(), ["egg"]),
+    not has_numbers(SetTrie.new(), [0.5]),
+  ]
+
+  Console.print("{answers.all(is_right => is_right)}")  // Prints: true
+}
