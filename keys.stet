@@ -156,15 +156,27 @@ internal spec fn common_of(ids: [Int]) -> u64 {
   opaque
 
   last = ids.last() else return 0
-  common_of(ids[..ids.size - 1]) | common_bit(last)
+  common_of(ids[..ids.size - 1]) | common_bit_for(last)
 }
 
 internal spec fn rare_of(ids: [Int]) -> u64 {
   opaque
 
   last = ids.last() else return 0
-  rare_of(ids[..ids.size - 1]) | rare_bits(last)
+  rare_of(ids[..ids.size - 1]) | rare_bits_for(last)
 }
+
+// A proof's numbers have no limit, and code's do. An importer's proofs don't assume that one fits,
+// so these two also give bits for the ids that no program can hold.
+spec fn common_bit_for(id: Int) -> u64 {
+  if fits_int(id) { common_bit(id) } else { 0 }
+}
+
+spec fn rare_bits_for(id: Int) -> u64 {
+  if fits_int(id) { rare_bits(id) } else { u64(id >= common_count) }
+}
+
+spec fn fits_int(number: Int) -> Bool { Int.min_value() <= number <= Int.max_value() }
 
 internal spec fn short_for(id: Int) -> Int { min(id + 1, crowded) }
 

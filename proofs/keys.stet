@@ -16,8 +16,8 @@ internal proof fn common_bits_are_ids(ids: [Int]) {
   unfold common_of(ids)
   if ids.last() is some(id) {
     common_bits_are_ids(ids[..ids.size - 1])
-    bits_of_either(common_of(ids[..ids.size - 1]), common_bit(id))
-    prove every k in 0..64 { has_bit(common_bit(id), k) == (k == id) }
+    bits_of_either(common_of(ids[..ids.size - 1]), common_bit_for(id))
+    prove every k in 0..64 { has_bit(common_bit_for(id), k) == (k == id) }
   }
 }
 
@@ -26,12 +26,12 @@ proof fn both_are_inside(a: u64, b: u64, mask: u64) {
 }
 
 proof fn rare_bits_are_hashes(ids: [Int], mask: u64) {
-  claim (rare_of(ids) & ~mask == 0) == every id in ids { rare_bits(id) & ~mask == 0 }
+  claim (rare_of(ids) & ~mask == 0) == every id in ids { rare_bits_for(id) & ~mask == 0 }
 
   unfold rare_of(ids)
   if ids.last() is some(id) {
     rare_bits_are_hashes(ids[..ids.size - 1], mask)
-    both_are_inside(rare_of(ids[..ids.size - 1]), rare_bits(id), mask)
+    both_are_inside(rare_of(ids[..ids.size - 1]), rare_bits_for(id), mask)
   }
 }
 
