@@ -169,6 +169,8 @@ fn Dictionary.find(self, element: T) -> Slot {
       }
   }
 
+  proof lesser_elements_rank_first(@elements, @ranks, element)
+  proof sets.order_laws_among(@elements, @bounds, [element])
   page = @bounds.partition_point(bound => bound < element)
   ids = @pages.get(page) else return Slot { page, at: 0, id: unknown }
   at = first_where_not_by_quarters(0, ids.size, n => @elements[ids[n]] < element)
@@ -218,7 +220,7 @@ fn split_page<T: Ordered + Copy + Owned>(
 ) {
   proved require page < pages.size and pages[page].size == page_capacity
   proved require are_sorted(pages, ranks) and has_every_id(pages, ranks.size)
-  proved require are_bounds(bounds, pages, elements)
+  proved require are_bounds(bounds, pages, elements) and can_order(elements)
   proved require every at, ids in pages { at == page or 0 < ids.size < page_capacity }
   claim are_paged(pages, ranks) and are_bounds(bounds, pages, elements)
 
@@ -244,6 +246,18 @@ pub fn Dictionary.renumbered(self, uses: [Int]) -> (Dictionary<T>, List<Int>) {
     if count > 0 {
       id < @elements.size and stands_for(result.1[id], @elements[id], result.0.elements)
     }
+  }
+
+  claim every a in 0..uses.size {
+    every b in 0..uses.size {
+      if uses[a] > 0 and uses[b] > 0 {
+        (rank_for(result.1[a], result.0.ranks) < rank_for(result.1[b], result.0.ranks))
+          == (rank_for(a, @ranks) < rank_for(b, @ranks))
+      }
+    }
+  } by {
+    sets.order_laws(result.0.elements[result.1[a]], @elements[a], @elements[b])
+    sets.order_laws(result.0.elements[result.1[b]], @elements[b], result.0.elements[result.1[a]])
   }
 
   var used = List.filled_by(uses.size, id => id).into_filtered(id => uses[id] > 0)

@@ -3,7 +3,7 @@
 
 import ./dictionary { Id }
 import ./order { rank_at }
-import ./sets { ascends, can_order, is_at_positions, lists_all, positions_in_order }
+import ./sets { ascends, can_order, is_at_positions, lists_all, lists_nans, positions_in_order }
 
 internal type Probe<T: Ordered> {
   internal readonly key: [T],
@@ -12,6 +12,7 @@ internal type Probe<T: Ordered> {
 }
   claim every at in @positions { 0 <= at < @key.size }
   claim if can_order(@key) { lists_all(@key, @positions) and ascends(@key, @positions) }
+  claim lists_nans(@key, @positions)
 
 internal inline fn Probe.new(key: [T], known: [T]) -> Probe<T> {
   from key, known

@@ -12,10 +12,12 @@ pub fn refuse_nans<T: Ordered>(elements: [T]) { require can_order(elements) }
 pub fn positions_in_order<T: Ordered>(elements: [T]) -> List<Int> {
   claim every at in result { 0 <= at < elements.size }
   claim if can_order(elements) { lists_all(elements, result) and ascends(elements, result) }
+  claim lists_nans(elements, result)
 
   var positions = place_few(elements) else elements.sorted_indexes((a, b) => a < b)
   proof if can_order(elements) { repeats_are_dropped(elements, positions) }
   proof nothing_is_added(elements, positions)
+  proof nans_are_kept(elements, positions)
   positions.dedup_by(at => elements[at..at + 1])
   positions
 }
@@ -25,7 +27,8 @@ pub fn positions_in_order<T: Ordered>(elements: [T]) -> List<Int> {
 // none if there are too many, or if a NaN has put two in one place.
 fn place_few<T: Ordered>(elements: [T]) -> List<Int>? {
   claim if result is some(positions) {
-    every at in positions { 0 <= at < elements.size }
+    (every at in positions { 0 <= at < elements.size })
+      and every at in 0..elements.size { positions.has(at) }
   }
 
   claim if can_order(elements) and result is some(positions) {
@@ -77,6 +80,7 @@ fn place_few<T: Ordered>(elements: [T]) -> List<Int>? {
     positions[places[at]] = at
   }
 
+  proof if not positions.has(-1) { pigeonhole_in_range(positions, at => at, 0, elements.size) }
   if positions.has(-1) { none } else { positions }
 }
 
@@ -120,6 +124,11 @@ internal spec fn lists_all<T: Ordered>(elements: [T], positions: [Int]) -> Bool 
   (every at in positions { 0 <= at < elements.size }) and every element in elements {
     any at in positions { elements[at] == element }
   }
+}
+
+// Every element that doesn't equal itself is at one of the positions.
+internal spec fn lists_nans<T: Ordered>(elements: [T], positions: [Int]) -> Bool {
+  every at, element in elements { element == element or positions.has(at) }
 }
 
 internal spec fn ascends<T: Ordered>(elements: [T], positions: [Int]) -> Bool {

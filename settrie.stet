@@ -190,21 +190,20 @@ fn SetTrie.find(self, key: [T]) -> Place? {
   }
 
   probe = Probe.new(key, @dictionary.elements)
-  spec positions = probe.positions
-  spec known = @dictionary.elements
-  spec ids = positions.map(at => id_for(key, at, known))
+  spec ids = ids_for(probe)
   proof rows_are_spelled(self)
   prove every row: Row<V> {
-    if @trie.holds(row) and names(row.key.ids, key, known) {
-      row.key.ids == ids and every n, id in ids { stands_for(id, key[positions[n]], known) }
+    if @trie.holds(row) and names(row.key.ids, key, @dictionary.elements) {
+      row.key.ids == ids and probe.is_for(ids, @dictionary.ranks)
     }
   } by {
-    name_is_in_order(row.key.ids, key, positions, known, @dictionary.ranks)
+    probe_is_for_its_name(probe, row.key.ids, @dictionary.ranks)
   }
 
   if @trie.narrow_down(probe, proof_only(ids), proof_only(@dictionary.ranks)) is some(place) {
     prove @trie.holds(@trie.row_at(place))
     stored = search.entry_of(@trie.row_at(place), @elements).key
+    proof probe_equals_its_name(probe, stored, @trie.row_at(place).key.ids, @dictionary.ranks)
     if probe.equals_set(stored) { return place }
   }
 
@@ -235,6 +234,17 @@ inline fn SetTrie.take_out(edit self, key: [T]) -> V? {
     every value: V {
       @maps(other, value) == ((old self).maps(other, value) and not is_same_set(other, key))
     }
+  }
+
+  prove every held: Row<V> {
+    every other: List<T> {
+      if names(held.key.ids, other, @dictionary.elements) and is_same_set(other, key) {
+        names(held.key.ids, key, @dictionary.elements)
+      }
+    }
+  } by {
+    // Without this step, the proof only just passes for a list of floats.
+    same_sets_have_one_name(held.key.ids, other, @dictionary.elements)
   }
 
   row = @trie.remove(try @find(key), proof_only(@dictionary.ranks))

@@ -81,6 +81,17 @@ spec fn is_spread(ranks: [Int], was: [Int], low: Int, done: Int, top: Int) -> Bo
     }
 }
 
+proof fn lesser_elements_rank_first<T: Ordered>(elements: [T], ranks: [Int], element: T) {
+  require are_ranked(elements, ranks)
+  claim every a in 0..ranks.size {
+    every b in 0..ranks.size {
+      if ranks[a] < ranks[b] and (elements[b] < element or elements[b] == element) {
+        elements[a] < element
+      }
+    }
+  }
+}
+
 proof fn no_rank_is_between(pages: [List<Id>], ranks: [Int], page: Int, at: Int) {
   spec low = rank_below(pages, ranks, page, at)
   spec high = rank_above(pages, ranks, page, at)

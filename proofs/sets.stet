@@ -1,5 +1,35 @@
 part of sets
 
+// The prover knows these laws by itself for most types, but not for a list of floats.
+internal proof fn order_laws<T: Ordered>(a: T, b: T, c: T) {
+  claim (a == b) == (b == a) and (a == c) == (c == a) and (b == c) == (c == b)
+  claim if a == b {
+    (a == c) == (b == c) and (a < c) == (b < c) and (c < a) == (c < b)
+  }
+
+  claim if a < b { a != b and not b < a }
+  claim if a < b and b < c { a < c }
+  claim if a == a and b == b { a < b or a == b or b < a }
+}
+
+internal proof fn order_laws_among<T: Ordered>(xs: [T], ys: [T], zs: [T]) {
+  claim every a in xs {
+    every b in ys {
+      every c in zs {
+        if a == b {
+          b == a
+            and (a == c) == (b == c)
+            and (c == a) == (c == b)
+            and (a < c) == (b < c)
+            and (c < a) == (c < b)
+        }
+      }
+    }
+  } by {
+    order_laws(a, b, c)
+  }
+}
+
 spec fn never_descends<T: Ordered>(elements: [T], positions: [Int]) -> Bool {
   (every at in positions { 0 <= at < elements.size }) and every j in 0..positions.size {
     every i in 0..j { not elements[positions[j]] < elements[positions[i]] }
@@ -36,6 +66,16 @@ proof fn nothing_is_added<T: Ordered>(elements: [T], positions: [Int]) {
   if positions.size > 0 { nothing_is_added(elements, positions[..positions.size - 1]) }
 }
 
+proof fn nans_are_kept<T: Ordered>(elements: [T], positions: [Int]) {
+  spec kept = positions.deduped_by(at => elements[at..at + 1])
+
+  require every at in positions { 0 <= at < elements.size }
+
+  claim every at in positions { elements[at] == elements[at] or kept.has(at) }
+
+  if positions.size > 0 { nans_are_kept(elements, positions[..positions.size - 1]) }
+}
+
 proof fn repeats_are_dropped<T: Ordered>(elements: [T], positions: [Int]) {
   spec kept = positions.deduped_by(at => elements[at..at + 1])
 
@@ -49,13 +89,28 @@ proof fn repeats_are_dropped<T: Ordered>(elements: [T], positions: [Int]) {
 
   if positions.size > 0 {
     repeats_are_dropped(elements, positions[..positions.size - 1])
+    if positions.size > 1 {
+      spec last = elements[positions[positions.size - 1]]
+      spec before = elements[positions[positions.size - 2]]
+      prove every at in positions[..positions.size - 1] {
+        last == before or elements[at] < last
+      } by {
+        order_laws(elements[at], before, last)
+        order_laws(before, last, last)
+      }
+    }
   }
+}
+
+// This is `a == b` for lists of any size. On floats, that only takes lists that code could hold.
+spec fn are_equal<T: Exact + Ordered>(a: [T], b: [T]) -> Bool {
+  a.size == b.size and every at, element in a { element == b[at] }
 }
 
 proof fn subset_is_no_larger<T: Exact + Ordered>(a: [T], b: [T]) {
   require is_set(a), is_set(b), is_subset(a, b)
   claim a.size <= b.size
-  claim if a.size == b.size { a == b }
+  claim if a.size == b.size { are_equal(a, b) }
   decreases b.size
 
   if a.size > 0 {
@@ -65,7 +120,7 @@ proof fn subset_is_no_larger<T: Exact + Ordered>(a: [T], b: [T]) {
 
 internal proof fn same_sets_are_equal<T: Exact + Ordered>(a: [T], b: [T]) {
   require is_set(a), is_set(b), is_same_set(a, b)
-  claim a == b
+  claim are_equal(a, b)
 
   subset_is_no_larger(a, b)
   subset_is_no_larger(b, a)

@@ -31,6 +31,8 @@ spec fn stores<V>(trie: Trie<V>, key: [Int], value: V) -> Bool {
 
 // The ids stand for the same set as the key.
 spec fn names<T: Ordered>(ids: [Int], key: [T], known: [T]) -> Bool {
+  opaque
+
   (every id in ids { 0 <= id < known.size and key.has(known[id]) }) and every element in key {
     any id in ids { stands_for(id, element, known) }
   }
@@ -43,6 +45,10 @@ spec fn spells<T: Ordered>(elements: [T], ids: [Int], known: [T]) -> Bool {
 
 spec fn id_for<T: Ordered>(key: [T], at: Int, known: [T]) -> Int {
   if 0 <= at < key.size { known.find_where(element => element == key[at]) else -1 } else { -1 }
+}
+
+spec fn ids_for<T: Ordered>(probe: Probe<T>) -> [Int] {
+  probe.positions.map(at => id_for(probe.key, at, probe.known))
 }
 
 // No two keys' spans overlap.
@@ -124,6 +130,20 @@ proof fn spelling_keeps_order<T: Ordered>(
   claim a < b
 
   unfold order.precedes(a_ids, b_ids, ranks)
+  prove every depth in 0..b.size {
+    if order.start_alike(a_ids, b_ids, depth)
+        and order.rank_at(a_ids, depth, ranks) < order.rank_at(b_ids, depth, ranks) {
+      a < b
+    }
+  } by {
+    first_difference_decides(a, b, depth)
+  }
+}
+
+proof fn first_difference_decides<T: Ordered>(a: [T], b: [T], depth: Int) {
+  require 0 <= depth <= a.size, depth < b.size, every at in 0..depth { a[at] == b[at] }
+  require depth == a.size or a[depth] < b[depth]
+  claim a < b
 }
 
 proof fn names_survive<T: Ordered, V>(trie: Trie<V>, before: [T], after: [T], ranks: [Int]) {
@@ -135,6 +155,28 @@ proof fn names_survive<T: Ordered, V>(trie: Trie<V>, before: [T], after: [T], ra
   }
 
   held_rows_are_keys(trie, ranks)
+}
+
+proof fn an_element_has_one_id<T: Ordered>(key: [T], known: [T], ranks: [Int]) {
+  require are_ranked(known, ranks)
+  claim every element in key {
+    every other in known { (element == other) == (other == element) }
+  } by {
+    sets.order_laws(element, other, other)
+  }
+
+  claim every element in key {
+    every a in 0..known.size {
+      every b in 0..known.size {
+        if known[a] == element and known[b] == element { a == b }
+      }
+    }
+  } by {
+    sets.order_laws(known[a], element, known[b])
+    sets.order_laws(known[b], element, known[a])
+    sets.order_laws(known[a], known[b], element)
+    sets.order_laws(known[b], known[a], element)
+  }
 }
 
 proof fn only_one_key_is_named<T: Ordered, V>(
@@ -149,6 +191,7 @@ proof fn only_one_key_is_named<T: Ordered, V>(
     if trie.holds(row) and names(row.key.ids, key, known) { row.key.ids == ids }
   } by {
     held_rows_are_keys(trie, ranks)
+    an_element_has_one_id(key, known, ranks)
     order.subset_is_no_longer(row.key.ids, ids, ranks)
     order.subset_is_no_longer(ids, row.key.ids, ranks)
   }
@@ -170,7 +213,50 @@ proof fn name_is_in_order<T: Ordered>(
   require sets.lists_all(key, positions), sets.ascends(key, positions)
   claim ids.size == positions.size and every n, id in ids { known[id] == key[positions[n]] }
 
+  an_element_has_one_id(key, known, ranks)
   sets.same_sets_are_equal(ids.map(id => known[id]), positions.map(at => key[at]))
+}
+
+// A stored key that's the same set as the probe's is the one that the probe leads to.
+proof fn probe_is_for_its_name<T: Ordered>(probe: Probe<T>, ids: [Int], ranks: [Int]) {
+  require are_ranked(probe.known, ranks), is_key(ids, ranks), names(ids, probe.key, probe.known)
+  claim ids == ids_for(probe) and probe.is_for(ids, ranks)
+
+  an_element_has_one_id(probe.key, probe.known, ranks)
+  name_is_in_order(ids, probe.key, probe.positions, probe.known, ranks)
+  prove every n, at in probe.positions {
+    every id, element in probe.known { (element < probe.key[at]) == (ranks[id] < ranks[ids[n]]) }
+  } by {
+    sets.order_laws(probe.known[ids[n]], probe.key[at], element)
+  }
+}
+
+proof fn probe_equals_its_name<T: Ordered>(probe: Probe<T>, set: [T], ids: [Int], ranks: [Int]) {
+  spec is_equal = set.size == probe.positions.size
+    and every n, at in probe.positions { set[n] == probe.key[at] }
+
+  require are_ranked(probe.known, ranks), is_key(ids, ranks), spells(set, ids, probe.known)
+
+  claim is_equal == names(ids, probe.key, probe.known)
+
+  prove every n, at in probe.positions {
+    n >= set.size or (set[n] == probe.key[at]) == (probe.known[ids[n]] == probe.key[at])
+  } by {
+    sets.order_laws(probe.known[ids[n]], set[n], probe.key[at])
+  }
+
+  an_element_has_one_id(probe.key, probe.known, ranks)
+  if is_equal {
+    prove every at in probe.positions { probe.key[at] == probe.key[at] }
+    prove sets.can_order(probe.key)
+    prove every element in probe.key {
+      every n, at in probe.positions { probe.key[at] != element or probe.known[ids[n]] == element }
+    } by {
+      sets.order_laws(probe.known[ids[n]], probe.key[at], element)
+    }
+  } else if names(ids, probe.key, probe.known) {
+    name_is_in_order(ids, probe.key, probe.positions, probe.known, ranks)
+  }
 }
 
 proof fn names_are_renamed<T: Ordered>(ids: [Int], new_ids: [Int], before: [T], after: [T]) {
