@@ -163,16 +163,23 @@ fn SetTrie.review_numbering(edit self) {
 pub fn SetTrie.get(self, key: [T]) -> read V? {
   from self
 
-  claim never panics
+  claim never panics except [SetTrie.find_or_refuse]
   claim terminates
   claim if result is some(value) { @maps(key, value) }
   claim every value: V { identical(result, some(value)) or not @maps(key, value) }
 
   proof keys_are_unique(@trie, @dictionary.ranks)
-  @trie.row_at(try @find(key)).value
+  @trie.row_at(try @find_or_refuse(key)).value
 }
 
 pub fn SetTrie.has(self, key: [T]) -> Bool { @get(key) is not none }
+
+// Panics if there's a NaN. That equals nothing, so a key that's found has none.
+inline fn SetTrie.find_or_refuse(self, key: [T]) -> Place? {
+  place = @find(key)
+  if place is none { refuse_nans(key) }
+  place
+}
 
 fn SetTrie.find(self, key: [T]) -> Place? {
   claim never panics
@@ -207,8 +214,6 @@ fn SetTrie.find(self, key: [T]) -> Place? {
     if probe.equals_set(stored) { return place }
   }
 
-  // A NaN equals nothing, so a key that's found has none.
-  refuse_nans(key)
   none
 }
 
@@ -247,7 +252,7 @@ inline fn SetTrie.take_out(edit self, key: [T]) -> V? {
     same_sets_have_one_name(held.key.ids, other, @dictionary.elements)
   }
 
-  row = @trie.remove(try @find(key), proof_only(@dictionary.ranks))
+  row = @trie.remove(try @find_or_refuse(key), proof_only(@dictionary.ranks))
   proof held_rows_are_keys(old @trie, @dictionary.ranks)
   proof one_key_changes(old @trie, @trie, row.key.ids, @dictionary.ranks)
   proof same_sets_have_one_name(row.key.ids, key, @dictionary.elements)
