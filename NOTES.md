@@ -1,12 +1,5 @@
 # Notes
 
-## Open questions
-- SPEC.md asks for "any element type the user can order". That's read as any type that has `<`. A
-  variant has none, so its cases go in as `Int(case)`, and the map takes no comparison function.
-- SPEC.md says that keys live in a set-trie, and leaves the node layout to the builder. That's read
-  as allowing a burst trie, where a branch of up to 64 keys is one sorted table, and as letting
-  `minimal` and `maximal` match the keys in bulk instead of walking the trie for each.
-
 ## Rules that must always hold
 1. A search for subsets or supersets gives me exactly the keys that a scan of the whole map would,
    and a set counts as its own subset and superset.
@@ -17,6 +10,13 @@
    key never changes another.
 5. The order and repetition of the elements in a key or a query make no difference.
 6. A search doesn't go into branches that can't qualify, and I can stop it at its first match.
+7. A true claim on my own function that uses the map is never held up by a claim inside the package,
+   and a false one is refused without naming any of the package's.
+8. My own proofs can rely on all that README.md calls proved, with no hints about the package's
+   insides.
 
 ## Other rules
 - 0.0 and -0.0 are the same element, since they're equal. A key that's given back may have either.
+- An element is of any type that has `<`, and the map takes no comparison function.
+- The set-trie may keep its smallest branches as tables, and `minimal` and `maximal` may match the
+  keys in bulk instead of walking the trie for each.

@@ -66,19 +66,35 @@ bench/main.stet times 200,000 random keys of Ints, beside a scan:
 | 1 or 2 of 1,000,000 | 3 µs | 1.5 µs | 60 times | 300 times | 35 ms |
 
 ## What's proved
-These are proved for maps from Int to Int, and are about calls that return. If your own proof relies on one for other types, it's proved again for those.
+These are proved for maps whose values are Ints, and whose elements are Ints, bytes, floats, lists of floats, or pairs of an Int and a Text. They're about calls that return.
 - A new map has no keys. `put` and `remove` return the key's old value, change what `get` finds for that key, and leave every other key alone, even when they rebuild the map.
 - The map's entries are just those that `get` finds, each once and in ascending order, and `size` counts them.
 - `entries`, `subsets_of` and `supersets_of` have exactly what a scan of those entries would, in that order, and a loop over one receives just that.
 - `has_subset_of` and `has_superset_of` agree with a scan, and ask their search for only one leaf of matches.
 - `minimal` and `maximal` list exactly what a scan would, in that order.
 - All of that holds whatever the order and repeats of the elements that you pass.
-- `get` always ends, and never panics. That doesn't carry over to floats, since a NaN panics.
+- `get` always ends, and never panics unless its key has a NaN.
 
 These are only tested:
 - That the other calls end and don't panic. tests/model.tests compares every kind of call with a plain list, test/scan.stet compares large maps with a scan, test/large.stet runs very wide, long and deeply nested keys, and test/edges.stet tries each side of the layout's limits.
 - That a search skips the branches that can't qualify, and how far it runs ahead. tests/pruning.tests counts the leaves that each call opens.
 - That the trie stays compact.
-- That floats, records and tuples work as elements, and that a program which uses them, or values that can't be copied, can be released (test/importer.sh).
+- That a program which uses floats, records and tuples as elements, or values that can't be copied, can be released (test/importer.sh).
+- That a program with claims of its own can be released, and that a false one is refused alone (slow/importers.sh).
 
 That an element isn't a NaN is checked on every call.
+
+## Your own claims
+Your functions can have claims, and those can rely on all that's proved above:
+
+```stet
+fn store(edit map: SetTrie<Text, Int>, key: [Text], value: Int) {
+  claim map.get(key) == value
+
+  map.put(key, value)
+}
+```
+
+A claim can also use `contents()`, `is_minimal(key)`, `is_maximal(key)` and a search's `remaining()`. For the facts about the contents, cite `contents_are_in_order()`, `contents_agree_with_get(key)` or `size_counts_the_contents()`. slow/importers/every_promise.stet.txt has examples.
+
+Your release proves the map's claims again for your own types. That takes a minute or two for each type of map, the first time. Commit the proofs/found/ that it writes.
