@@ -19,6 +19,7 @@ fn make_every_call<T: Ordered + Copy + Owned>(key: [T]) -> Int {
     map.contents_are_in_order()
     map.contents_agree_with_get(key)
     map.size_counts_the_contents()
+    map.same_sets_have_one_value(key, key)
   }
 
   is_found = is_stored(map, key) and map.has_subset_of(key) and map.has_superset_of(key)

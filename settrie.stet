@@ -17,7 +17,7 @@ import ./leaf { Row }
 import ./order { is_key }
 import ./probe { Probe }
 import ./search { Goal }
-import ./sets { is_proper_subset, is_same_set, is_set, is_subset, refuse_nans }
+import ./sets { can_order, is_proper_subset, is_same_set, is_set, is_subset, refuse_nans }
 import ./trie {
   Place, Trie, Width, contains, have_different_keys, held_rows_are_keys, keys_are_unique,
   one_key_changes, total_size, walk_finds_every_row,
@@ -47,7 +47,7 @@ pub type SetTrie<T: Ordered + Copy + Owned, V> {
   claim @size == @trie.rows().size and @elements.size - @unused == total_size(@trie.rows())
 
 pub fn SetTrie.new() -> SetTrie<T, V> {
-  claim every key: List<T> { result.get(key) is none }
+  claim every key: List<T> { result.value_of(key) is none }
 
   SetTrie.with_width(leaf.capacity)
 }
@@ -63,21 +63,24 @@ pub fn SetTrie.is_empty(self) -> Bool { @size == 0 }
 
 // Stores a value under a key. Returns the value that it replaces, or none if the key is new.
 pub fn SetTrie.put(edit self, key: [T], take value: V) -> ignorable V? {
-  claim identical(result, (old self).get(key))
+  claim can_order(key)
+  claim identical(result, (old self).value_of(key))
   claim every other: List<T> {
     identical(
-      @get(other),
-      if is_same_set(other, key) { some(old value) } else { (old self).get(other) },
+      @value_of(other),
+      if is_same_set(other, key) { some(old value) } else { (old self).value_of(other) },
     )
   }
 
+  proof values_are_mapped(self)
   replaced = @store(key, value)
   if @elements.size > @next_review { @review_numbering() }
+  proof values_are_mapped(self)
   replaced
 }
 
 inline fn SetTrie.store(edit self, key: [T], take value: V) -> V? {
-  claim (old self).answers(key, result)
+  claim can_order(key) and (old self).answers(key, result)
   claim every other: List<T> { @maps(other, old value) or not is_same_set(other, key) }
   claim every other: List<T> {
     every stored: V {
@@ -165,10 +168,9 @@ pub fn SetTrie.get(self, key: [T]) -> read V? {
 
   claim never panics except [SetTrie.find_or_refuse]
   claim terminates
-  claim if result is some(value) { @maps(key, value) }
-  claim every value: V { identical(result, some(value)) or not @maps(key, value) }
+  claim identical(result, @value_of(key))
 
-  proof keys_are_unique(@trie, @dictionary.ranks)
+  proof value_is_in_its_row(self, key)
   @trie.row_at(try @find_or_refuse(key)).value
 }
 
@@ -219,22 +221,25 @@ fn SetTrie.find(self, key: [T]) -> Place? {
 
 // Removes a key and returns its value, or returns none if the key isn't in the map.
 pub fn SetTrie.remove(edit self, key: [T]) -> ignorable V? {
-  claim identical(result, (old self).get(key))
+  claim can_order(key)
+  claim identical(result, (old self).value_of(key))
   claim every other: List<T> {
     if is_same_set(other, key) {
-      @get(other) is none
+      @value_of(other) is none
     } else {
-      identical(@get(other), (old self).get(other))
+      identical(@value_of(other), (old self).value_of(other))
     }
   }
 
+  proof values_are_mapped(self)
   removed = @take_out(key)
   if @unused > (@elements.size - @unused) * 3 + 256 { @rebuild() }
+  proof values_are_mapped(self)
   removed
 }
 
 inline fn SetTrie.take_out(edit self, key: [T]) -> V? {
-  claim (old self).answers(key, result)
+  claim can_order(key) and (old self).answers(key, result)
   claim every other: List<T> {
     every value: V {
       @maps(other, value) == ((old self).maps(other, value) and not is_same_set(other, key))
@@ -530,12 +535,41 @@ fn SetTrie.extreme_entries(self, extreme: Extreme) -> List<Entry<T, V>> {
 // Every entry, as an exhaustive scan finds them. It's for claims, and is never compiled.
 pub spec fn SetTrie.contents(self) -> [Entry<T, V>] { search.entries_of(@trie.rows(), @elements) }
 
+// The value that a scan finds under a key, which is what `get` returns. The map's claims use this
+// and not `get`, which panics on a NaN: an importer's proof of them can't assume that it returns.
+pub spec fn SetTrie.value_of(self, key: [T]) -> V? {
+  opaque
+
+  entry = try @contents().first_where(entry => is_same_set(entry.key, key))
+  some(entry.value)
+}
+
 pub spec fn SetTrie.is_minimal(self, key: [T]) -> Bool {
   not any other in @contents() { is_proper_subset(other.key, key) }
 }
 
 pub spec fn SetTrie.is_maximal(self, key: [T]) -> Bool {
   not any other in @contents() { is_proper_subset(key, other.key) }
+}
+
+// The order and repeats of a key's elements make no difference. A proof needn't cite this.
+pub proof fn SetTrie.same_sets_have_one_value(self, a: [T], b: [T]) {
+  about @value_of(a), @value_of(b)
+  claim if is_same_set(a, b) { identical(@value_of(a), @value_of(b)) }
+
+  value_is_in_its_row(self, a)
+  value_is_in_its_row(self, b)
+  prove every row: Row<V> {
+    if is_same_set(a, b) {
+      names(row.key.ids, a, @dictionary.elements) == names(row.key.ids, b, @dictionary.elements)
+    }
+  } by {
+    if names(row.key.ids, a, @dictionary.elements) {
+      same_sets_have_one_name(row.key.ids, a, @dictionary.elements)
+    } else if names(row.key.ids, b, @dictionary.elements) {
+      same_sets_have_one_name(row.key.ids, b, @dictionary.elements)
+    }
+  }
 }
 
 // The contents have each key once and in ascending order, and so does any query's share of them.
@@ -563,14 +597,16 @@ pub proof fn SetTrie.contents_are_in_order(self) {
 // The contents are just what `get` finds.
 pub proof fn SetTrie.contents_agree_with_get(self, key: [T]) {
   claim every entry in @contents() {
-    if is_same_set(entry.key, key) { identical(@get(key), some(entry.value)) }
+    if is_same_set(entry.key, key) { identical(@value_of(key), some(entry.value)) }
   }
 
-  claim (@get(key) is not none) == any entry in @contents() { is_same_set(entry.key, key) }
+  claim (@value_of(key) is not none) == any entry in @contents() { is_same_set(entry.key, key) }
 
   contents_are_rows(self)
+  entries_are_named(self, key)
+  value_is_in_its_row(self, key)
   prove every at, row in @trie.rows() {
-    is_same_set(@contents()[at].key, key) == names(row.key.ids, key, @dictionary.elements)
+    if is_same_set(@contents()[at].key, key) { identical(@value_of(key), some(row.value)) }
   }
 }
 

@@ -117,6 +117,47 @@ proof fn contents_are_rows<T: Ordered + Copy + Owned, V>(map: SetTrie<T, V>) {
   rows_are_spelled(map)
 }
 
+proof fn entries_are_named<T: Ordered + Copy + Owned, V>(map: SetTrie<T, V>, key: [T]) {
+  claim map.contents().size == map.trie.rows().size and every at, row in map.trie.rows() {
+    is_same_set(map.contents()[at].key, key) == names(row.key.ids, key, map.dictionary.elements)
+  }
+
+  contents_are_rows(map)
+}
+
+// A scan finds the value of the one row that the key names, if there is one.
+proof fn value_is_in_its_row<T: Ordered + Copy + Owned, V>(map: SetTrie<T, V>, key: [T]) {
+  spec known = map.dictionary.elements
+
+  claim if map.value_of(key) is some(value) { map.maps(key, value) }
+  claim every row: Row<V> {
+    if map.trie.holds(row) and names(row.key.ids, key, known) {
+      identical(map.value_of(key), some(row.value))
+    }
+  }
+
+  unfold map.value_of(key)
+  contents_are_rows(map)
+  entries_are_named(map, key)
+  if map.contents().find_where(entry => is_same_set(entry.key, key)) is some(at) {
+    spec found = map.trie.rows()[at]
+    prove identical(map.value_of(key), some(found.value))
+    held_rows_are_keys(map.trie, map.dictionary.ranks)
+    keys_are_unique(map.trie, map.dictionary.ranks)
+    only_one_key_is_named(map.trie, found.key.ids, key, known, map.dictionary.ranks)
+  }
+}
+
+proof fn values_are_mapped<T: Ordered + Copy + Owned, V>(map: SetTrie<T, V>) {
+  claim every key: List<T> {
+    (if map.value_of(key) is some(value) { map.maps(key, value) }) and every value: V {
+      identical(map.value_of(key), some(value)) or not map.maps(key, value)
+    }
+  } by {
+    value_is_in_its_row(map, key)
+  }
+}
+
 proof fn spelling_keeps_order<T: Ordered>(
   a: [T],
   b: [T],

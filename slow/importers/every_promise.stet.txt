@@ -41,6 +41,59 @@ fn forget<T: Ordered + Copy + Owned, V>(edit map: SetTrie<T, V>, key: [T]) -> V?
   map.remove(key)
 }
 
+fn finds_the_same<T: Ordered + Copy + Owned, V>(map: SetTrie<T, V>, a: [T], b: [T]) -> Bool {
+  claim if is_same(a, b) { result and identical(map.value_of(a), map.value_of(b)) }
+
+  map.has(a) == map.has(b)
+}
+
+// Where an element can be a NaN, `get` can panic, so these three say the same with `value_of`.
+fn empty_for_floats<T: Ordered + Copy + Owned, V>() -> SetTrie<T, V> {
+  claim every key: List<T> { result.value_of(key) is none }
+  claim result.size == 0 and result.contents().size == 0
+
+  SetTrie.new()
+}
+
+fn store_floats<T: Ordered + Copy + Owned, V>(
+  edit map: SetTrie<T, V>,
+  key: [T],
+  take value: V,
+) -> V? {
+  claim identical(result, (old map).value_of(key))
+  claim identical(map.value_of(key), some(old value))
+  claim every other: List<T> {
+    identical(
+      map.value_of(other),
+      if is_same(other, key) { some(old value) } else { (old map).value_of(other) },
+    )
+  }
+
+  map.put(key, value)
+}
+
+fn forget_floats<T: Ordered + Copy + Owned, V>(edit map: SetTrie<T, V>, key: [T]) -> V? {
+  claim identical(result, (old map).value_of(key))
+  claim map.value_of(key) is none
+  claim every other: List<T> {
+    if is_same(other, key) {
+      map.value_of(other) is none
+    } else {
+      identical(map.value_of(other), (old map).value_of(other))
+    }
+  }
+
+  map.remove(key)
+}
+
+// The code itself still calls `get`.
+fn read_back(edit map: SetTrie<F64, F64>, key: [F64], value: F64) -> F64 {
+  claim identical(result, value)
+
+  map.put(key, value)
+  map.get(key) else 0.0
+}
+
 fn is_stored<T: Ordered + Copy + Owned, V>(map: SetTrie<T, V>, key: [T]) -> Bool {
   claim terminates
   claim result == any entry in map.contents() { is_same(entry.key, key) }
@@ -107,14 +160,27 @@ fn largest<T: Ordered + Copy + Owned, V>(map: SetTrie<T, V>) -> List<Entry<T, V>
 fn try_all<T: Ordered + Copy + Owned, V>(key: [T], take value: V) -> Bool {
   var map = empty<T, V>()
   store(edit map, key, value) is none
-    and is_stored(map, key)
+    and try_reading(map, key)
+    and forget(edit map, key) is not none
+}
+
+fn try_all_floats<T: Ordered + Copy + Owned, V>(key: [T], take value: V) -> Bool {
+  var map = empty_for_floats<T, V>()
+  store_floats(edit map, key, value) is none
+    and try_reading(map, key)
+    and forget_floats(edit map, key) is not none
+}
+
+// The map has just this key.
+fn try_reading<T: Ordered + Copy + Owned, V>(map: SetTrie<T, V>, key: [T]) -> Bool {
+  is_stored(map, key)
+    and finds_the_same(map, key, key)
     and list_all(map).size == 1
     and list_subsets(map, key).size == 1
     and list_supersets(map, key).size == 1
     and has_relatives(map, key) == (true, true)
     and smallest(map).size == 1
     and largest(map).size == 1
-    and forget(edit map, key) is not none
 }
 
 fn has_text(map: SetTrie<Text, Text>, key: [Text]) -> Bool {
@@ -136,14 +202,16 @@ Version is Ordered
 unique type Ticket { number: Int }
 
 fn main() {
+  var prices = SetTrie<F64, F64>.new()
   answers = [
     try_all<Int, Int>([1, 2], 3),
     try_all<Text, Text>(["egg"], "boiled egg"),
-    try_all<F64, F64>([-0.0, 1.5], 2.5),
+    try_all_floats<F64, F64>([-0.0, 1.5], 2.5),
     try_all<u8, ()>([1, 2], ()),
-    try_all<List<F64>, Int>([[0.5], []], 1),
+    try_all_floats<List<F64>, Int>([[0.5], []], 1),
     try_all<(), Int>([()], 1),
     try_all<Version, Ticket>([Version { major: 1, tag: "beta" }], Ticket { number: 7 }),
+    read_back(edit prices, [0.5], 2.5) == 2.5,
     not has_text(SetTrie.new(), ["egg"]),
     not has_numbers(SetTrie.new(), [0.5]),
   ]
