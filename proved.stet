@@ -4,6 +4,7 @@
 import ./sets { can_order }
 import ./settrie { SetTrie }
 
+pub fn with_arrays(key: [[u8; 4]]) -> Int { make_every_call(key) }
 pub fn with_bytes(key: [u8]) -> Int { make_every_call(key) }
 pub fn with_floats(key: [F64]) -> Int { make_every_call(key) }
 pub fn with_lists_of_floats(key: [List<F64>]) -> Int { make_every_call(key) }

@@ -209,6 +209,7 @@ fn main() {
     try_all_floats<F64, F64>([-0.0, 1.5], 2.5),
     try_all<u8, ()>([1, 2], ()),
     try_all_floats<List<F64>, Int>([[0.5], []], 1),
+    try_all<[u8; 4], Int>([[127, 0, 0, 1]], 1),
     try_all<(), Int>([()], 1),
     try_all<Version, Ticket>([Version { major: 1, tag: "beta" }], Ticket { number: 7 }),
     read_back(edit prices, [0.5], 2.5) == 2.5,
