@@ -66,7 +66,7 @@ bench/main.stet times 200,000 random keys of Ints, beside a scan:
 | 1 or 2 of 1,000,000 | 3 µs | 1.5 µs | 60 times | 300 times | 35 ms |
 
 ## What's proved
-These are proved for maps whose values are Ints, and whose elements are Ints, bytes, floats, lists of floats, or pairs of an Int and a Text. They're about calls that return.
+These are proved for maps whose values are Ints, and whose elements are Ints, bytes, floats, lists of floats, pairs of an Int and a Text, or arrays of four bytes. They're about calls that return.
 - A new map has no keys. `put` and `remove` return the key's old value, change what `get` finds for that key, and leave every other key alone, even when they rebuild the map.
 - The map's entries are just those that `get` finds, each once and in ascending order, and `size` counts them.
 - `entries`, `subsets_of` and `supersets_of` have exactly what a scan of those entries would, in that order, and a loop over one receives just that.
