@@ -10,10 +10,11 @@
    key never changes another.
 5. The order and repetition of the elements in a key or a query make no difference.
 6. A search doesn't go into branches that can't qualify, and I can stop it at its first match.
-7. A true claim on my own function that uses the map is never held up by a claim inside the package,
-   and a false one is refused without naming any of the package's.
-8. My own proofs can rely on all that README.md calls proved, with no hints about the package's
-   insides.
+7. Within the limits that README.md gives, a true claim on my own function that uses the map is
+   never held up by a claim inside the package, and a false one is refused without naming any of
+   the package's.
+8. Within those limits, my own proofs can rely on all that README.md calls proved, with no hints
+   about the package's insides.
 
 ## Other rules
 - 0.0 and -0.0 are the same element, since they're equal. A key that's given back may have either.

@@ -97,6 +97,8 @@ fn store(edit map: SetTrie<Text, Int>, key: [Text], value: Int) {
 
 A claim can also use `value_of(key)`, which is what `get` returns, as well as `contents()`, `is_minimal(key)`, `is_maximal(key)` and a search's `remaining()`. For the facts about the contents, cite `contents_are_in_order()`, `contents_agree_with_get(key)` or `size_counts_the_contents()`. slow/importers/every_promise.stet.txt has examples.
 
-**If your elements are floats, or hold any,** write `value_of(key)` in a claim in place of `get(key)` or `has(key)`. Those two panic on a NaN, so the prover seldom accepts a claim that calls them. Your code can still call them.
-
 Your release proves the map's claims again for your own types. That takes a minute or two for each type of map, the first time. Commit the proofs/found/ that it writes.
+
+There are two limits, both on the type of the elements:
+- **If it's a float or holds any,** write `value_of(key)` in a claim in place of `get(key)` or `has(key)`. Those two panic on a NaN, so the prover seldom accepts a claim that calls them. Your code can still call them.
+- **If it's recursive, or has a float more than one level down,** the map's claims can't be proved for it, and a program that has any claim of its own can't be released. A tuple, a record or a list of floats is fine, but a list of such tuples isn't, and nor is one inside another tuple. Flatten the type, or keep the elements in a list and use their positions. A program with no claims can use any type.

@@ -1,0 +1,13 @@
+// The map's claims can't be proved for these elements. As README.md says, a program that has no
+// claims can still use them.
+import me/settrie { SetTrie }
+
+data Tree { label: Int, children: List<Tree> }
+Tree is Ordered
+
+fn main() {
+  var trees = SetTrie<Tree, Int>.new(), paths = SetTrie<List<(F64, F64)>, Int>.new()
+  trees.put([Tree { label: 1, children: [] }], 3)
+  paths.put([[(0.5, 1.5)]], 3)
+  Console.print("{trees.size} {paths.size}")  // Prints: 1 1
+}
