@@ -146,12 +146,10 @@ fn Dictionary.take_snapshot(edit self) {
   @snapshot_ids = if @elements.size <= largest_snapshot { @pages.flatten() } else { [] }
   @snapshot = @snapshot_ids.map(id => @elements[id])
   if @snapshot.is_empty() { return }
-  prove every id in 0..@elements.size { @snapshot_ids.has(id) }
   proof snapshot_misses_nothing(@snapshot, @snapshot_ids, @elements)
 
   // Elements that own memory are scattered among the keys'. Copying them gathers them together.
   @elements = @elements.map(element => copy element)
-  prove identical(@elements, old @elements)
 }
 
 // Where an element is or belongs in the pages, and its id or `unknown`.

@@ -15,8 +15,9 @@ fn make_every_call<T: Ordered + Copy + Owned>(key: [T]) -> Int {
 
   var map = SetTrie<T, Int>.new()
   map.put(key, 1)
+
+  // These are cited so that they're proved for T.
   proof {
-    // These are cited so that they're proved for T.
     map.contents_are_in_order()
     map.contents_agree_with_get(key)
     map.size_counts_the_contents()

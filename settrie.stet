@@ -563,12 +563,6 @@ pub proof fn SetTrie.same_sets_have_one_value(self, a: [T], b: [T]) {
     if is_same_set(a, b) {
       names(row.key.ids, a, @dictionary.elements) == names(row.key.ids, b, @dictionary.elements)
     }
-  } by {
-    if names(row.key.ids, a, @dictionary.elements) {
-      same_sets_have_one_name(row.key.ids, a, @dictionary.elements)
-    } else if names(row.key.ids, b, @dictionary.elements) {
-      same_sets_have_one_name(row.key.ids, b, @dictionary.elements)
-    }
   }
 }
 
@@ -605,9 +599,6 @@ pub proof fn SetTrie.contents_agree_with_get(self, key: [T]) {
   contents_are_rows(self)
   entries_are_named(self, key)
   value_is_in_its_row(self, key)
-  prove every at, row in @trie.rows() {
-    if is_same_set(@contents()[at].key, key) { identical(@value_of(key), some(row.value)) }
-  }
 }
 
 pub proof fn SetTrie.size_counts_the_contents(self) { claim @size == @contents().size }

@@ -95,9 +95,7 @@ proof fn lesser_elements_rank_first<T: Ordered>(elements: [T], ranks: [Int], ele
 proof fn snapshot_misses_nothing<T: Ordered>(snapshot: [T], ids: [Id], elements: [T]) {
   require ids.size == snapshot.size, every id in 0..elements.size { ids.has(id) }
   require every at, id in ids { stands_for(id, snapshot[at], elements) }
-  claim every id in 0..elements.size { snapshot.has(elements[id]) } by {
-    if ids.find(id) is some(at) { sets.order_laws(elements[id], snapshot[at], snapshot[at]) }
-  }
+  claim every id in 0..elements.size { snapshot.has(elements[id]) }
 }
 
 proof fn no_rank_is_between(pages: [List<Id>], ranks: [Int], page: Int, at: Int) {

@@ -25,8 +25,6 @@ internal proof fn order_laws_among<T: Ordered>(xs: [T], ys: [T], zs: [T]) {
         }
       }
     }
-  } by {
-    order_laws(a, b, c)
   }
 }
 

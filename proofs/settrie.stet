@@ -99,8 +99,6 @@ proof fn rows_are_spelled<T: Ordered + Copy + Owned, V>(map: SetTrie<T, V>) {
         and spells(search.key_in(row.key, map.elements), row.key.ids, map.dictionary.elements)
     }
   }
-
-  held_rows_are_keys(map.trie, map.dictionary.ranks)
 }
 
 proof fn contents_are_rows<T: Ordered + Copy + Owned, V>(map: SetTrie<T, V>) {
@@ -136,13 +134,10 @@ proof fn value_is_in_its_row<T: Ordered + Copy + Owned, V>(map: SetTrie<T, V>, k
     }
   }
 
-  unfold map.value_of(key)
   contents_are_rows(map)
   entries_are_named(map, key)
   if map.contents().find_where(entry => is_same_set(entry.key, key)) is some(at) {
     spec found = map.trie.rows()[at]
-    prove identical(map.value_of(key), some(found.value))
-    held_rows_are_keys(map.trie, map.dictionary.ranks)
     keys_are_unique(map.trie, map.dictionary.ranks)
     only_one_key_is_named(map.trie, found.key.ids, key, known, map.dictionary.ranks)
   }
@@ -194,16 +189,12 @@ proof fn names_survive<T: Ordered, V>(trie: Trie<V>, before: [T], after: [T], ra
       not trie.holds(row) or names(row.key.ids, key, after) == names(row.key.ids, key, before)
     }
   }
-
-  held_rows_are_keys(trie, ranks)
 }
 
 proof fn an_element_has_one_id<T: Ordered>(key: [T], known: [T], ranks: [Int]) {
   require are_ranked(known, ranks)
   claim every element in key {
     every other in known { (element == other) == (other == element) }
-  } by {
-    sets.order_laws(element, other, other)
   }
 
   claim every element in key {
@@ -212,11 +203,6 @@ proof fn an_element_has_one_id<T: Ordered>(key: [T], known: [T], ranks: [Int]) {
         if known[a] == element and known[b] == element { a == b }
       }
     }
-  } by {
-    sets.order_laws(known[a], element, known[b])
-    sets.order_laws(known[b], element, known[a])
-    sets.order_laws(known[a], known[b], element)
-    sets.order_laws(known[b], known[a], element)
   }
 }
 
@@ -231,7 +217,6 @@ proof fn only_one_key_is_named<T: Ordered, V>(
   claim every row: Row<V> {
     if trie.holds(row) and names(row.key.ids, key, known) { row.key.ids == ids }
   } by {
-    held_rows_are_keys(trie, ranks)
     an_element_has_one_id(key, known, ranks)
     order.subset_is_no_longer(row.key.ids, ids, ranks)
     order.subset_is_no_longer(ids, row.key.ids, ranks)
@@ -254,7 +239,6 @@ proof fn name_is_in_order<T: Ordered>(
   require sets.lists_all(key, positions), sets.ascends(key, positions)
   claim ids.size == positions.size and every n, id in ids { known[id] == key[positions[n]] }
 
-  an_element_has_one_id(key, known, ranks)
   sets.same_sets_are_equal(ids.map(id => known[id]), positions.map(at => key[at]))
 }
 
@@ -375,7 +359,6 @@ proof fn extremes_agree<T: Ordered + Copy + Owned, V>(
   claim map.is_extreme(extreme, key) == not extremes.is_beaten_in(map.trie, extreme, row.key.ids)
 
   contents_are_rows(map)
-  rows_are_spelled(map)
   trie.rows_are_in_leaves(map.trie, map.dictionary.ranks)
   prove every other in map.trie.leaves {
     every held in other.rows { map.trie.holds(held) }
