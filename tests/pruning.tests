@@ -1,5 +1,8 @@
 // A search that prunes nothing, or that never stops early, still gives the right answers. So these
-// count the leaves that a call opens, on maps that are made and searched as a caller would.
+// count the work that a call does, on maps that are made and searched as a caller would.
+import random
+import ../extremes { Extreme }
+import ../rivals
 import ../search
 import ../settrie { SetTrie }
 
@@ -72,4 +75,22 @@ test "checking the few leaves that have a rare element stops at the first batch 
   // Some 150 leaves have it, which is under an eighth of them all. A batch there is up to 95.
   map = map_of(48_000, n => if n >= 43_000 { [n, 100_000] } else { [n] })
   expect matches(map, :has_superset, [100_000], 95 + first_batch) == 1
+}
+
+// Counts the minimal or the maximal keys. A pair that isn't ruled out in bulk goes to the judge.
+fn extreme_count(map: SetTrie<Int, ()>, extreme: Extreme, most_pairs: Int) -> Int {
+  tested claim rivals.Judge.confirms.calls.size <= most_pairs
+
+  if extreme is :minimal { map.minimal().size } else { map.maximal().size }
+}
+
+test "minimal and maximal don't compare every pair of keys that have nearly every element" {
+  // Half of them lack two even elements, and half lack three odd ones. So none is inside another.
+  var rng = random.new(1)
+  map = map_of(600, n => {
+    lacked = rng.sample(numbers(75), 2 + n % 2).map(half => 2 * half + n % 2)
+    numbers(150).filter(element => not lacked.has(element))
+  })
+
+  expect extreme_count(map, each(Extreme.all), 10 * map.size) == map.size
 }
