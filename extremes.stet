@@ -13,6 +13,7 @@ import ./keys { Ids, common_count, no_rare_bits, signatures_tell }
 import ./leaf { capacity }
 import ./loops { push_if, with_bit_if }
 import ./order { are_ranks, subset_is_no_longer }
+import ./quotas { Quotas, quotas_met, quotas_tell }
 import ./rivals { Judge, Key, lies_inside }
 import ./sets { is_proper_subset }
 import ./trie { Trie, leaf_is_summarized }
@@ -21,6 +22,13 @@ pub type Extreme = minimal | maximal
 
 const most_parts = 8
 const fewest_keys_in_a_part = 4096
+const sample_size = 32
+
+// Giving a key a mask by quotas takes about as long as judging this many pairs.
+const quota_cost = 8
+
+// A key's mask is some bits of its common and rare signatures, or else the quotas that it meets.
+type Masking = signature(u64, u64) | quotas(Quotas)
 
 type Family {
   extreme: Extreme,
@@ -151,7 +159,7 @@ fn Family.match_common_group(edit self) {
   inner = all.filter(number => @keys[number].rare == 0)
   prove is_in_order(inner, 0, @keys.size)
     and every number, key in @keys { key.rare != 0 or inner.has(all[number]) }
-  @strike_out(@beaten(inner, all, u64.max_value(), 0, true))
+  @strike_out(@beaten(inner, all, :signature(u64.max_value(), 0), true))
 }
 
 inline fn Family.strike_out(edit self, numbers: [Size]) {
@@ -338,8 +346,30 @@ fn Family.beaten_in_rare_group(self, rarest: Size, parts: [Index]) -> List<Size>
   }
 
   for number in outer { @keys.prefetch(number) }
+  @beaten(inner, outer, @masking_for(inner, outer), false)
+}
+
+// Signatures are at hand, so they're used unless a sample shows that they let too many pairs by.
+fn Family.masking_for(self, inner: [Size], outer: [Size]) -> Masking {
   (common, rare) = telling_bits(@keys[outer[outer.size / 2]])
-  @beaten(inner, outer, common, rare, false)
+  if inner.size < sample_size { return :signature(common, rare) }
+
+  inner_sample = @sample(inner)
+  outer_sample = @sample(outer)
+  passed = inner_sample.sum(small => outer_sample.count(large => {
+    (small.span.size < large.span.size)
+      & (mask_of(small, common, rare) & ~mask_of(large, common, rare) == 0)
+  }))
+
+  if passed * inner.size < quota_cost * sample_size * sample_size {
+    return :signature(common, rare)
+  }
+
+  :quotas(quotas.choose(inner.map(number => @keys[number].span), @ids))
+}
+
+fn Family.sample(self, numbers: [Size]) -> List<Key> {
+  List.filled_by(sample_size, n => @keys[numbers[n * numbers.size / sample_size]])
 }
 
 // Chooses the signatures' bits that go in a mask. A mask tells the most if about half of its bits
@@ -392,20 +422,19 @@ inline fn Family.unbeaten(self, parts: [Index], id: Size, is_by_rarest: Bool) ->
   numbers
 }
 
-// Looks for inner keys inside outer ones, and returns the side of each such pair that loses. Their
-// masks have the bits of their signatures that `common` and `rare` choose.
+// Looks for inner keys inside outer ones, and returns the side of each such pair that loses.
 fn Family.beaten(
   self,
   inner: [Size],
   outer: [Size],
-  common: u64,
-  rare: u64,
+  masking: Masking,
   trusts_masks: Bool,
 ) -> List<Size> {
   spec is_ready = is_in_order(inner, 0, @keys.size)
     and is_in_order(outer, 0, @keys.size)
     and if trusts_masks {
-      common == u64.max_value() and rare == 0 and every number in inner { @keys[number].rare == 0 }
+      masking == :signature(u64.max_value(), 0)
+        and every number in inner { @keys[number].rare == 0 }
     }
 
   claim if is_ready {
@@ -428,10 +457,10 @@ fn Family.beaten(
   flip = if is_minimal { u64.max_value() } else { 0 }
   queries = losers.map(number => {
     key = @keys[number]
-    Query { mask: mask_of(key, common, rare) ^ flip, number, limit: @starts[key.span.size] }
+    Query { mask: @mask(key, masking) ^ flip, number, limit: @starts[key.span.size] }
   })
 
-  masks = winners.map(number => mask_of(@keys[number], common, rare) ^ ~flip)
+  masks = winners.map(number => @mask(@keys[number], masking) ^ ~flip)
   candidates = Candidates { masks, numbers: winners }
   judge = Judge { keys: @keys, ids: @ids, ranks: @ranks, is_for_minimal: is_minimal, trusts_masks }
   prove every i, query in queries {
@@ -443,12 +472,21 @@ fn Family.beaten(
     }
   } by {
     prove query.number == losers[i] and query.limit == @starts[@keys[losers[i]].span.size]
-    prove query.mask == mask_of(@keys[losers[i]], common, rare) ^ flip
-    prove masks[j] == mask_of(@keys[winner], common, rare) ^ ~flip
-    pair_is_judged(self, judge, losers[i], winner, common, rare, query.mask, masks[j])
+    prove query.mask == mask_by(@keys[losers[i]], masking) ^ flip
+    prove masks[j] == mask_by(@keys[winner], masking) ^ ~flip
+    pair_is_judged(self, judge, losers[i], winner, masking, query.mask, masks[j])
   }
 
   disjoint.matched(queries, candidates, judge)
+}
+
+inline fn Family.mask(self, key: Key, masking: Masking) -> u64 {
+  claim if @ids.holds(key.span) { result == mask_by(key, masking) }
+
+  match masking {
+    :signature(common, rare) => mask_of(key, common, rare)
+    :quotas(chosen) => quotas.mask_for(key.span, @ids, chosen)
+  }
 }
 
 inline fn mask_of(key: Key, common: u64, rare: u64) -> u64 {

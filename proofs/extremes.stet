@@ -131,17 +131,27 @@ spec fn is_gathered(key: [Int], rare_ids: [Size], from: Int, to: Int, largest: I
   }
 }
 
-proof fn masks_tell(inner: Key, outer: Key, common: u64, rare: u64, ids: Ids, ranks: [Int]) {
-  spec is_disjoint = mask_of(inner, common, rare) & ~mask_of(outer, common, rare) == 0
+spec fn mask_by(key: Key, masking: Masking) -> u64 {
+  match masking {
+    :signature(common, rare) => mask_of(key, common, rare)
+    :quotas(chosen) => quotas_met(key.span.ids, chosen, quotas.pile_count)
+  }
+}
+
+proof fn masks_tell(inner: Key, outer: Key, masking: Masking, ids: Ids, ranks: [Int]) {
+  spec is_disjoint = mask_by(inner, masking) & ~mask_by(outer, masking) == 0
 
   require inner.is_valid(ids, ranks), outer.is_valid(ids, ranks)
 
   claim if sets.is_subset(inner.span.ids, outer.span.ids) { is_disjoint }
-  claim if common == u64.max_value() and rare == 0 and inner.rare == 0 and is_disjoint {
+  claim if masking == :signature(u64.max_value(), 0) and inner.rare == 0 and is_disjoint {
     sets.is_subset(inner.span.ids, outer.span.ids)
   }
 
   signatures_tell(inner.span.ids, outer.span.ids)
+  if masking is :quotas(chosen) and sets.is_subset(inner.span.ids, outer.span.ids) {
+    quotas_tell(inner.span.ids, outer.span.ids, ranks, chosen, quotas.pile_count)
+  }
 }
 
 // The limit, the masks and the judge together say just whether one key beats another.
@@ -150,8 +160,7 @@ proof fn pair_is_judged(
   judge: Judge,
   loser: Size,
   winner: Size,
-  common: u64,
-  rare: u64,
+  masking: Masking,
   asked: u64,
   offered: u64,
 ) {
@@ -165,10 +174,10 @@ proof fn pair_is_judged(
     winner < keys.size,
     identical(judge.keys, keys),
     judge.is_for_minimal == is_minimal
-  require asked == mask_of(keys[loser], common, rare) ^ flip,
-    offered == mask_of(keys[winner], common, rare) ^ ~flip
+  require asked == mask_by(keys[loser], masking) ^ flip,
+    offered == mask_by(keys[winner], masking) ^ ~flip
   require if judge.trusts_masks {
-    common == u64.max_value() and rare == 0 and keys[inner].rare == 0
+    masking == :signature(u64.max_value(), 0) and keys[inner].rare == 0
   }
 
   claim beats(keys, family.extreme, winner, loser)
@@ -176,9 +185,8 @@ proof fn pair_is_judged(
       and offered & asked == 0
       and judge.accepts(loser, winner))
 
-  flips_agree(mask_of(keys[loser], common, rare), mask_of(keys[winner], common, rare))
-  prove offered & asked
-      == mask_of(keys[inner], common, rare) & ~mask_of(keys[outer], common, rare) by {
+  flips_agree(mask_by(keys[loser], masking), mask_by(keys[winner], masking))
+  prove offered & asked == mask_by(keys[inner], masking) & ~mask_by(keys[outer], masking) by {
     cases is_minimal
   }
 
@@ -188,7 +196,7 @@ proof fn pair_is_judged(
     unfold judge.accepts(loser, winner)
   }
 
-  masks_tell(keys[inner], keys[outer], common, rare, family.ids, family.ranks)
+  masks_tell(keys[inner], keys[outer], masking, family.ids, family.ranks)
 }
 
 proof fn flips_agree(loser: u64, winner: u64) {

@@ -88,4 +88,5 @@ fn main() {
   try_family("dense", 50_000, 12, 50, (edit rng) => rng.below(40))
   try_family("wide", 60_000, 1, 6, (edit rng) => rng.below(1_000_000))
   try_family("long", 3000, 100, 400, (edit rng) => rng.below(2000))
+  try_family("nearly full", 3000, 600, 900, (edit rng) => rng.below(200))
 }
