@@ -2,6 +2,7 @@
 // count the work that a call does, on maps that are made and searched as a caller would.
 import random
 import ../extremes { Extreme }
+import ../keys { Ids }
 import ../rivals
 import ../search
 import ../settrie { SetTrie }
@@ -106,4 +107,20 @@ test "whatever the keys are like, minimal and maximal compare each with only a f
   })
 
   for extreme in Extreme.all { expect extreme_count(map, extreme, 40 * map.size) > 0 }
+}
+
+// An id is read by `at`, or else by `each`, which reads the whole of a key that's `longest` at
+// most.
+fn superset_count(map: SetTrie<Int, ()>, query: [Int], longest: Size, most_reads: Int) -> Int {
+  tested claim Ids.at.calls.size + Ids.each.calls.size * longest <= most_reads
+
+  map.supersets_of(query).count()
+}
+
+test "a superset search doesn't read on in a long key that has passed an element of the query" {
+  // The keys take turns with the numbers, so each of the others has passed 99 at its second
+  // element.
+  key_for = numbers(100).map(n => numbers(300).map(turn => turn * 100 + n))
+  map = map_of(100, n => key_for[n])
+  expect superset_count(map, key_for[99], 300, 300 + 2 * 99) == 1
 }
