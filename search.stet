@@ -642,11 +642,14 @@ inline fn Query.matches(self, key: Span, ids: Ids) -> Bool {
   }
 
   var shared = 0
-  ids.each(key, (depth, id) => {
+  for depth in 0..key.size {
     invariant keys.has_merged(@ids, shared, key.ids, depth, @all_ranks)
 
-    shared += Int(id == (@ids.get(shared) else unknown))
-  })
+    rank = @all_ranks[ids.at(key.start + depth)]
+    needed = @ranks.get(shared) else return true
+    if rank > needed { return false }
+    shared += Int(rank == needed)
+  }
 
   shared == @ids.size
 }
