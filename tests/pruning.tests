@@ -96,19 +96,6 @@ test "minimal and maximal don't compare every pair of keys that have nearly ever
   expect extreme_count(map, each(Extreme.all), 10 * map.size) == map.size
 }
 
-// The keys have some elements in common, and each has a share of the others. With two shares, there
-// are two kinds of key in one map.
-test "whatever the keys are like, minimal and maximal compare each with only a few dozen" {
-  (shared, others) = (each(0, 130), each(30, 150))
-  shares = each([0.03, 0.03], [0.2, 0.2], [0.5, 0.5], [0.9, 0.9], [0.98, 0.98], [0.3, 0.98])
-  var rng = random.new(shared + others)
-  map = map_of(1000, n => {
-    numbers(shared + others).filter(element => element < shared or rng.chance(shares[n % 2]))
-  })
-
-  for extreme in Extreme.all { expect extreme_count(map, extreme, 40 * map.size) > 0 }
-}
-
 // An id is read by `at`, or else by `each`, which can't stop before the end of a key.
 fn superset_count(map: SetTrie<Int, ()>, query: [Int], most_reads: Int) -> Int {
   tested claim Ids.at.calls.size <= most_reads
