@@ -1,5 +1,21 @@
 # Notes
 
+## Open questions
+- **Does the map have to stay fast with several million different elements?** The spec gives no
+  size. The dictionary's pages and a fork's branches are flat lists, so storing takes quadratic time
+  there (README.md has times). Making both into trees would mend that, but means proving them again,
+  and adds a step to every lookup.
+- **Is it enough that some element types only work in a program with no claims?** The spec allows
+  any type that can be ordered. With a recursive one, or a list of tuples that hold floats, a program
+  that has a claim is refused for the map's own claims, which the prover can't show for that type.
+  The alternative is to make those claims only tested, for every user.
+- **Should `get` require that its key has no NaN?** It now panics on one, so a user's claim about
+  floats has to say `value_of`. A `require` would let it say `get`, but would test every lookup, and
+  refuse some programs under `must only panic explicitly`.
+- **Does "values can be anything" include types that say `must finish`?** They're refused when the
+  program is checked, since `get` and the searches lend values, and those can't be lent. Allowing
+  them would take calls that don't, and one that empties the map.
+
 ## Rules that must always hold
 1. A search for subsets or supersets gives me exactly the keys that a scan of the whole map would,
    and a set counts as its own subset and superset.

@@ -37,17 +37,17 @@ demo/main.stet has more, including a solver's store of conflicts. To run it: `st
 | `maximal()` | Lists the entries whose keys no other key contains. |
 
 - **A key or a query** is a list whose order and repeats make no difference. It may be empty. A set is its own subset and superset.
-- **An element** is of any type that has `<` and owns its data: a number, a Text, a tuple, or a record that says `is Ordered`. For a variant's case, use `Int(case)`. A NaN can't be ordered, so passing one panics. **A value** can be anything.
+- **An element** is of any type that has `<` and owns its data: a number, a Text, a tuple, or a record that says `is Ordered`. For a variant's case, use `Int(case)`. A NaN can't be ordered, so passing one panics. **A value** can be of any type that doesn't say `must finish`.
 - **An entry** has a `key`, in ascending order, and a `value`. Both are borrowed, so copy out what you need before you change the map.
 - **Results are in ascending order of key**, compared as sorted lists: {}, {1}, {1, 2}, {1, 3}, {2}.
 - **An iterator searches as it's asked,** and stays at most a batch of leaves ahead. To stop early, call `first()` or leave the loop.
 
 ## Speed
 The keys are in a set-trie, whose smallest branches are tables of up to 64 keys, called leaves. Each element is given a number, so that searches compare numbers and not texts.
-- **A search** skips a branch if its elements rule it out, and tests a leaf's keys side by side. One for supersets also skips the leaves that lack a rare element of the query, and if few are left, it checks those before it walks the trie. A search can still visit most of the trie.
-- **`minimal` and `maximal`** use every core. On one core they take two to three times as long.
-- **Now and then a `put` or a `remove` rebuilds the map,** in time that's spread over the calls before it. Until then, removed keys' elements stay in memory, and can take three times as much as the stored ones. A removed value is given back at once.
-- **A new element costs more than a known one,** so keys that hardly share any are the slowest to store.
+- **A search** skips a branch if its elements rule it out, and tests a leaf's keys side by side. One for supersets also skips the leaves that lack a rare element of the query, and if few are left, it checks those before it walks the trie. It can't skip a leaf that way if a key there has more than 256 elements. A search can still visit most of the trie.
+- **`minimal` and `maximal`** use every core. On one core they take two to three times as long. They rule out most pairs of keys in bulk, but their time can grow faster than the number of keys: if each has all but a few of 200 elements, 50,000 keys take 0.2 s, and 200,000 take 1.5 s.
+- **Now and then a `put` or a `remove` rebuilds the map,** in time that's spread over the calls before it. Until then, removed keys' elements stay in memory, and there can be three times as many as the stored keys have, and 256 more, however large they are. A removed value is given back at once.
+- **A new element costs more than a known one,** so keys that hardly share any are the slowest to store. Past a million different elements, each costs more than the last. In the worst order, which is descending, two million take 4 s to store, and eight million take 80 s.
 
 bench/jobs.stet times three jobs. On one machine with four cores, whose times vary by a third:
 
@@ -78,6 +78,7 @@ These are proved for maps whose values are Ints, and whose elements are Ints, by
 These are only tested:
 - That the other calls end and don't panic. tests/model.tests compares every kind of call with a plain list, test/scan.stet compares large maps with a scan, test/large.stet runs very wide, long and deeply nested keys, and test/edges.stet tries each side of the layout's limits.
 - That a search skips the branches that can't qualify, and how far it runs ahead. tests/pruning.tests counts the leaves that each call opens.
+- That `minimal` and `maximal` compare few pairs of keys, and that a comparison stops once its answer is known. tests/pruning.tests counts both, and test/speed.stet times keys of every density.
 - That the trie stays compact.
 - That a program which uses floats, records and tuples as elements, or values that can't be copied, can be released (test/importer.sh).
 - That a program with claims of its own can be released, and that a false one is refused alone (slow/importers.sh).
