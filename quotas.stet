@@ -39,9 +39,9 @@ pub fn mask_for(key: Span, ids: Ids, quotas: Quotas) -> u64 {
   counts = tally(key, ids)
   var mask: u64 = 0
   for pile in 0..pile_count {
+    // The prover can do without this, but it says what the loop has built so far.
     invariant if ids.holds(key) { mask == quotas_met(key.ids, quotas, pile) }
 
-    proof unfold quotas_met(key.ids, quotas, pile + 1)
     mask = with_bit_if(mask, pile, counts[pile] >= quotas[pile])
   }
 
@@ -86,8 +86,6 @@ internal proof fn quotas_tell(inner: [Int], outer: [Int], ranks: [Int], quotas: 
   claim quotas_met(inner, quotas, stop) & ~quotas_met(outer, quotas, stop) == 0
   decreases max(stop, 0)
 
-  unfold quotas_met(inner, quotas, stop)
-  unfold quotas_met(outer, quotas, stop)
   if 0 < stop <= pile_count {
     pile = stop - 1
     quotas_tell(inner, outer, ranks, quotas, pile)
