@@ -37,7 +37,7 @@ demo/main.stet has more, including a solver's store of conflicts. To run it: `st
 | `maximal()` | Lists the entries whose keys no other key contains. |
 
 - **A key or a query** is a list whose order and repeats make no difference. It may be empty. A set is its own subset and superset.
-- **An element** is of any type that has `<` and owns its data: a number, a Text, a tuple, or a record that says `is Ordered`. For a variant's case, use `Int(case)`. A NaN can't be ordered, so passing one panics. **A value** can be of any type that doesn't say `must finish`.
+- **An element** is of any type that has `<` and owns its data: a number, a Text, a tuple, or a record that says `is Ordered`. For a variant's case, use `Int(case)`. A NaN can't be ordered, so passing one panics. **A value** can be of any type that doesn't say `must finish`. Keep values that do in a list of your own, and store their positions in the map.
 - **An entry** has a `key`, in ascending order, and a `value`. Both are borrowed, so copy out what you need before you change the map.
 - **Results are in ascending order of key**, compared as sorted lists: {}, {1}, {1, 2}, {1, 3}, {2}.
 - **An iterator searches as it's asked,** and stays at most a batch of leaves ahead. To stop early, call `first()` or leave the loop.
