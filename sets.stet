@@ -22,6 +22,12 @@ pub fn positions_in_order<T: Ordered>(elements: [T]) -> List<Int> {
   positions
 }
 
+// Returns each different element once, in ascending order. Panics if there's a NaN.
+pub fn set_of<T: Ordered + Copy + Owned>(elements: [T]) -> List<T> {
+  refuse_nans(elements)
+  positions_in_order(elements).map(at => elements[at])
+}
+
 // An element's place is the number that come before it. This compares every pair, but is faster
 // than a sort, since it has no branches to guess and no comparison waits for another. It returns
 // none if there are too many, or if a NaN has put two in one place.

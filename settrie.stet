@@ -12,12 +12,14 @@ part proofs/settrie
 
 import ./dictionary { Dictionary, are_ranked, extends, stands_for }
 import ./extremes { Extreme }
+import ./gaps { Query }
 import ./keys { Ids, Span, common_count }
 import ./leaf { Row }
+import ./near_walk { Walk }
 import ./order { is_key }
 import ./probe { Probe }
 import ./search { Goal }
-import ./sets { can_order, is_proper_subset, is_same_set, is_set, is_subset, refuse_nans }
+import ./sets { can_order, is_proper_subset, is_same_set, is_set, is_subset, refuse_nans, set_of }
 import ./trie {
   Place, Trie, Width, contains, have_different_keys, held_rows_are_keys, keys_are_unique,
   one_key_changes, total_size, walk_finds_every_row,
@@ -487,6 +489,27 @@ fn SetTrie.search(self, goal: Goal, query: [T]) -> Search<T, V> {
 
   proof filters_agree(self, goal, query, @size)
   Search.new(@trie, @elements, @dictionary, goal, query)
+}
+
+// Whether a key has at most `allowance` elements outside the query. Stops at the first that it
+// finds, which needn't be the nearest.
+pub fn SetTrie.has_near_subset_of(self, query: [T], allowance: Int) -> Bool {
+  require allowance >= 0
+
+  @has_near(:subsets, query, allowance)
+}
+
+// Whether a key lacks at most `allowance` of the query's elements. Stops at the first that it
+// finds, which needn't be the nearest.
+pub fn SetTrie.has_near_superset_of(self, query: [T], allowance: Int) -> Bool {
+  require allowance >= 0
+
+  @has_near(:supersets, query, allowance)
+}
+
+fn SetTrie.has_near(self, goal: Goal, query: [T], allowance: Int) -> Bool {
+  var walk = Walk.new(@trie, Query.new(goal, @dictionary.find_all(set_of(query))), allowance)
+  walk.next() is not none
 }
 
 // Returns the entries whose keys contain no other key.

@@ -1,5 +1,5 @@
-// Compares the map with a list that's scanned from end to end. The model is written from SPEC.md,
-// and calls nothing of the package's.
+// Compares the map with a list that's scanned from end to end. The model is written from SPEC.md
+// and the tickets, and calls nothing of the package's.
 import random
 import ../settrie { Entry, SetTrie }
 
@@ -39,6 +39,40 @@ fn Model.is_maximal(self, key: Set<Int>) -> Bool {
   not @rows.any(other => other.key != key and other.key.has_all(key))
 }
 
+data Near { key: List<Int>, value: Int, gap: List<Int> }
+
+// Returns every row with its gap, with the smaller gaps first.
+fn Model.nearest_first(self, gap_of: fn(Set<Int>) -> Set<Int>) -> List<Near> {
+  @rows
+    .map(row => Near {
+      key: row.key.keys().sorted(),
+      value: row.value,
+      gap: gap_of(row.key).keys().sorted(),
+    })
+    .sorted_by(near => (near.gap.size, near.key[..]))
+}
+
+// The allowances on each side of the smallest gap, a middling one, and the largest there is.
+fn allowances_for(all: [Near]) -> List<Int> {
+  nearest = all.first()?.gap.size else 0
+  [max(nearest - 1, 0), nearest, all.get(all.size / 2)?.gap.size else 1, Int.max_value()]
+}
+
+fn expect_same_near_answers(map: SetTrie<Int, Int>, model: Model, query: [Int]) {
+  set = Set.of(query)
+  subsets = model.nearest_first(key => key.difference(set))
+  for allowance in allowances_for(subsets) {
+    within = subsets.filter(near => near.gap.size <= allowance)
+    expect map.has_near_subset_of(query, allowance) == not within.is_empty()
+  }
+
+  supersets = model.nearest_first(key => set.difference(key))
+  for allowance in allowances_for(supersets) {
+    within = supersets.filter(near => near.gap.size <= allowance)
+    expect map.has_near_superset_of(query, allowance) == not within.is_empty()
+  }
+}
+
 fn pairs(entries: [Entry<Int, Int>]) -> List<(List<Int>, Int)> {
   entries.map(entry => (entry.key.list(), Int(entry.value)))
 }
@@ -67,6 +101,8 @@ fn expect_same_answers(map: SetTrie<Int, Int>, model: Model, query: [Int]) {
   supersets = model.scan(key => key.has_all(set))
   expect pairs(map.supersets_of(query).list()) == supersets
   expect map.has_superset_of(query) == not supersets.is_empty()
+
+  expect_same_near_answers(map, model, query)
 }
 
 test "it agrees with a plain list, for every query" (steps: List<Step>, query: Elements) {
