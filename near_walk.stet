@@ -9,7 +9,7 @@ internal type Walk<V> {
   trie: read Trie<V>,
   query: Query,
   least: Int,
-  most: Int,
+  internal readonly most: Int,
   pending: List<Visit>,  // With the next one last.
   // The rows of the latest leaf, and a bit for each of those that's still to be measured.
   rows: [Row<V>],
@@ -23,6 +23,12 @@ internal fn Walk.new(trie: Trie<V>, take query: Query, most: Int) -> Walk<V> {
   from trie
 
   Walk { trie, query, least: 0, most, pending: [Visit { fork: root }], rows: [] }
+}
+
+// Starts a walk that has ended again, for another range.
+internal fn Walk.start_again(edit self, least: Int, most: Int) {
+  (@least, @most) = (least, most)
+  @pending.push(Visit { fork: root })
 }
 
 // Returns the next row, and its gap.

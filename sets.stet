@@ -28,6 +28,17 @@ pub fn set_of<T: Ordered + Copy + Owned>(elements: [T]) -> List<T> {
   positions_in_order(elements).map(at => elements[at])
 }
 
+// Returns the elements of one set that another lacks. It searches the other for each of them, since
+// that may be far longer.
+pub fn difference<T: Ordered + Copy + Owned>(set: [T], other: [T]) -> List<T> {
+  set.filter(element => not is_in_set(element, other))
+}
+
+fn is_in_set<T: Ordered>(element: T, set: [T]) -> Bool {
+  at = set.partition_point(other => other < element)
+  at < set.size and set[at] == element
+}
+
 // An element's place is the number that come before it. This compares every pair, but is faster
 // than a sort, since it has no branches to guess and no comparison waits for another. It returns
 // none if there are too many, or if a NaN has put two in one place.

@@ -4,7 +4,8 @@
 // be of any type that has `<`, but passing a NaN is a panic.
 //
 // Every query gives its keys in ascending order, compared as lists of ascending elements. So {1}
-// comes before {1, 2}, then {1, 3}, and then {2}.
+// comes before {1, 2}, then {1, 3}, and then {2}. A near search gives the nearest keys first, and
+// uses that order for those that are equally near.
 
 pub module
 
@@ -15,6 +16,7 @@ import ./extremes { Extreme }
 import ./gaps { Query }
 import ./keys { Ids, Span, common_count }
 import ./leaf { Row }
+import ./near
 import ./near_walk { Walk }
 import ./order { is_key }
 import ./probe { Probe }
@@ -32,6 +34,13 @@ pub type Entry<T, V> = search.Entry<T, V>
 
 // An iterator over entries, which borrows the map. It searches only as far as it's asked to.
 pub type Search<T: Ordered + Copy + Owned, V> = search.Search<T, V>
+
+// An entry that a near search found, and its `gap`: the elements that keep it from being a plain
+// match, in ascending order and with no repeats.
+pub type Match<T, V> = near.Match<T, V>
+
+// An iterator over matches, nearest first. It too borrows the map, and searches as it's asked to.
+pub type NearSearch<T: Ordered + Copy + Owned, V> = near.NearSearch<T, V>
 
 pub type SetTrie<T: Ordered + Copy + Owned, V> {
   dictionary: Dictionary<T>,
@@ -491,6 +500,16 @@ fn SetTrie.search(self, goal: Goal, query: [T]) -> Search<T, V> {
   Search.new(@trie, @elements, @dictionary, goal, query)
 }
 
+// Finds the keys that have at most `allowance` elements outside the query, nearest first. Those
+// elements are a match's gap.
+pub fn SetTrie.near_subsets_of(self, query: [T], allowance: Int) -> NearSearch<T, V> {
+  from self
+
+  require allowance >= 0
+
+  @search_near(:subsets, query, allowance)
+}
+
 // Whether a key has at most `allowance` elements outside the query. Stops at the first that it
 // finds, which needn't be the nearest.
 pub fn SetTrie.has_near_subset_of(self, query: [T], allowance: Int) -> Bool {
@@ -499,12 +518,28 @@ pub fn SetTrie.has_near_subset_of(self, query: [T], allowance: Int) -> Bool {
   @has_near(:subsets, query, allowance)
 }
 
+// Finds the keys that lack at most `allowance` of the query's elements, nearest first. Those
+// elements are a match's gap.
+pub fn SetTrie.near_supersets_of(self, query: [T], allowance: Int) -> NearSearch<T, V> {
+  from self
+
+  require allowance >= 0
+
+  @search_near(:supersets, query, allowance)
+}
+
 // Whether a key lacks at most `allowance` of the query's elements. Stops at the first that it
 // finds, which needn't be the nearest.
 pub fn SetTrie.has_near_superset_of(self, query: [T], allowance: Int) -> Bool {
   require allowance >= 0
 
   @has_near(:supersets, query, allowance)
+}
+
+fn SetTrie.search_near(self, goal: Goal, query: [T], allowance: Int) -> NearSearch<T, V> {
+  from self
+
+  NearSearch.new(@trie, @size, @elements, @dictionary, goal, query, allowance)
 }
 
 fn SetTrie.has_near(self, goal: Goal, query: [T], allowance: Int) -> Bool {

@@ -1,7 +1,7 @@
 // Compares the map with a list that's scanned from end to end. The model is written from SPEC.md
 // and the tickets, and calls nothing of the package's.
 import random
-import ../settrie { Entry, SetTrie }
+import ../settrie { Entry, NearSearch, SetTrie }
 
 // With so few elements, generated keys often overlap.
 type Element = Int where 0 <= it < 6
@@ -52,6 +52,10 @@ fn Model.nearest_first(self, gap_of: fn(Set<Int>) -> Set<Int>) -> List<Near> {
     .sorted_by(near => (near.gap.size, near.key[..]))
 }
 
+fn list_near(take search: NearSearch<Int, Int>) -> List<Near> {
+  (take search).map(found => Near { key: found.key, value: found.value, gap: found.gap })
+}
+
 // The allowances on each side of the smallest gap, a middling one, and the largest there is.
 fn allowances_for(all: [Near]) -> List<Int> {
   nearest = all.first()?.gap.size else 0
@@ -63,12 +67,14 @@ fn expect_same_near_answers(map: SetTrie<Int, Int>, model: Model, query: [Int]) 
   subsets = model.nearest_first(key => key.difference(set))
   for allowance in allowances_for(subsets) {
     within = subsets.filter(near => near.gap.size <= allowance)
+    expect list_near(map.near_subsets_of(query, allowance)) == within
     expect map.has_near_subset_of(query, allowance) == not within.is_empty()
   }
 
   supersets = model.nearest_first(key => set.difference(key))
   for allowance in allowances_for(supersets) {
     within = supersets.filter(near => near.gap.size <= allowance)
+    expect list_near(map.near_supersets_of(query, allowance)) == within
     expect map.has_near_superset_of(query, allowance) == not within.is_empty()
   }
 }
