@@ -1,9 +1,10 @@
-// Times three jobs: a recipe finder, a solver's store of conflicts, and a dense family of keys.
-// Name one of them (recipes, solver or dense) to run it alone, as when measuring memory.
+// Times four jobs: a recipe finder, its near searches, a solver's store of conflicts, and a dense
+// family of keys. Name one of them (recipes, near, solver or dense) to run it alone, as when
+// measuring memory.
 //
 // Each line ends with a checksum of the answers and their order, to compare between builds.
 import random
-import ../settrie { Entry, SetTrie }
+import ../settrie { Entry, Match, NearSearch, SetTrie }
 
 fn timed(label: Str, work: fn() -> u64) {
   start = Clock.monotonic()
@@ -114,6 +115,113 @@ fn find_recipes() {
   timed("remove each key", () => u64(keys.sum(key => map.remove(key) else 0)))
 }
 
+type Goal = subsets | supersets
+
+fn search_near(
+  map: SetTrie<Text, Int>,
+  goal: Goal,
+  query: [Text],
+  allowance: Int,
+) -> NearSearch<Text, Int> {
+  from map
+
+  if goal is :subsets {
+    map.near_subsets_of(query, allowance)
+  } else {
+    map.near_supersets_of(query, allowance)
+  }
+}
+
+// What a caller would write without the near searches.
+fn scan_near(
+  map: SetTrie<Text, Int>,
+  goal: Goal,
+  query: [Text],
+  allowance: Int,
+) -> List<Match<Text, Int>> {
+  from map
+
+  (set, sorted) = (Set.of(query), query.sorted())
+  var matches = List<Match<Text, Int>>()
+  for Entry { key, value } in map.entries() {
+    size = if goal is :subsets { key.size } else { query.size }
+    if size - key.count(element => set.has(element)) > allowance { continue }
+    gap = if goal is :subsets {
+      key.filter(element => not set.has(element))
+    } else {
+      sorted.filter(element => not key.has(element))
+    }
+
+    matches.push(Match { key, value, gap })
+  }
+
+  matches.sort_by_int(found => found.gap.size)
+  matches
+}
+
+fn with_match(checksum: u64, found: Match<Text, Int>) -> u64 {
+  checksum *% 31 +% u64(found.value + found.gap.sum(element => Int(element.size)))
+}
+
+fn time_near(map: SetTrie<Text, Int>, goal: Goal, queries: [List<Text>]) {
+  for allowance in 1..=2 {
+    timed("{goal} within {allowance}", () => {
+      var checksum: u64 = 0
+      for query in queries {
+        for found in search_near(map, goal, query, allowance) {
+          checksum = with_match(checksum, found)
+        }
+      }
+
+      checksum
+    })
+
+    timed("  by a scan", () => {
+      var checksum: u64 = 0
+      for query in queries {
+        for found in scan_near(map, goal, query, allowance) {
+          checksum = with_match(checksum, found)
+        }
+      }
+
+      checksum
+    })
+  }
+
+  timed("the nearest ten", () => checksum_of_nearest(map, goal, queries, 10))
+  timed("all, for 5 queries", () => checksum_of_nearest(map, goal, queries[..5], map.size))
+}
+
+fn checksum_of_nearest(
+  map: SetTrie<Text, Int>,
+  goal: Goal,
+  queries: [List<Text>],
+  count: Int,
+) -> u64 {
+  var checksum: u64 = 0
+  for query in queries {
+    var search = search_near(map, goal, query, Int.max_value())
+    for _ in 0..count { checksum = with_match(checksum, search.next() else break) }
+  }
+
+  checksum
+}
+
+fn find_near_recipes() {
+  Console.print("The same recipes, for 100 pantries of 10 to 20, and 100 lists of 5 leftovers")
+  var rng = random.new(1)
+  names = random_names(edit rng, 5000)
+  skewed = Skewed.new(edit rng, names.size)
+  keys = sets(edit rng, 300_000, 4, 14, (edit from) => copy names[skewed.draw(edit from)])
+  pantries = sets(edit rng, 100, 10, 20, (edit from) => copy names[skewed.draw(edit from)])
+  leftovers = sets(edit rng, 100, 5, 5, (edit from) => copy names[skewed.draw(edit from)])
+
+  var map = SetTrie<Text, Int>.new()
+  store(edit map, keys)
+  time_near(map, :subsets, pantries)
+  time_near(map, :supersets, leftovers)
+}
+
 fn learn_conflicts() {
   Console.print("100,000 conflicts of 3 to 20 integers, out of 2,000")
   var rng = random.new(2)
@@ -149,6 +257,7 @@ fn search_dense_family() {
 fn main() {
   jobs = Env.args()
   if jobs.is_empty() or jobs.any(job => job == "recipes") { find_recipes() }
+  if jobs.is_empty() or jobs.any(job => job == "near") { find_near_recipes() }
   if jobs.is_empty() or jobs.any(job => job == "solver") { learn_conflicts() }
   if jobs.is_empty() or jobs.any(job => job == "dense") { search_dense_family() }
 }
