@@ -39,7 +39,7 @@ internal fn NearSearch.new(
   from trie, elements, dictionary
 
   set = set_of(query)
-  walk = Walk.new(trie, Query.new(goal, dictionary.find_all(set)), 0)
+  walk = Walk.new(trie, Query.new(goal, dictionary.find_all(set), dictionary.ranks), 0)
   NearSearch { rows: Nearest { walk, allowance, left: size }, elements, goal, query: set }
 }
 

@@ -1,4 +1,5 @@
-// Walks the trie in ascending order of key, for the rows whose gaps are in a range.
+// Walks the trie in ascending order of key, for the rows whose gaps are in a range. It leaves out
+// the branches whose keys are already too far from the query.
 
 import masks
 import ./gaps { Query }
@@ -16,11 +17,12 @@ internal type Walk<V> {
   likely: u64 = 0,
 }
 
-// A fork's branches, from `branch` on.
-data Visit { fork: Size, branch: Size = 0 }
+// A fork's branches, from `branch` on. Its path has `shared` of the query's ids, and the keys there
+// have gone past the query's first `used`.
+data Visit { fork: Size, branch: Size = 0, used: Size = 0, shared: Size = 0 }
 
 internal fn Walk.new(trie: Trie<V>, take query: Query, most: Int) -> Walk<V> {
-  from trie
+  from trie, query
 
   Walk { trie, query, least: 0, most, pending: [Visit { fork: root }], rows: [] }
 }
@@ -47,10 +49,30 @@ internal fn Walk.next(edit self) -> (read Row<V>, Int)? {
 // Goes into the visit's first branch, and schedules the others.
 inline fn Walk.take_branch(edit self, visit: Visit) {
   trie = @trie
-  branch = trie.forks[visit.fork].branches.get(visit.branch) else return
-  @pending.push(Visit { ..visit, branch: visit.branch + 1 })
+  fork = trie.forks[visit.fork]
+  branch = fork.branches.get(visit.branch) else return
+  used = @query.count_through(branch.label, visit.used)
+  @schedule(Visit { ..visit, branch: visit.branch + 1, used }, fork.depth)
   match branch.node {
-    :fork(fork) => @pending.push(Visit { fork })
-    :leaf(leaf) => (@rows, @likely) = (trie.leaves[leaf].rows[..], trie.leaves[leaf].all_rows())
+    :fork(below) => {
+      shared = visit.shared + Int(@query.has(branch.label))
+      @schedule(Visit { fork: below, used, shared }, fork.depth + 1)
+    }
+    :leaf(leaf) => {
+      // If each key goes on with an element that isn't the query's, that's one more to count.
+      goes_astray = used == visit.used and not (visit.branch == 0 and fork.has_key)
+      depth = fork.depth + Int(goes_astray)
+      if @query.gap_so_far(depth, visit.used, visit.shared) <= @most { @open(leaf) }
+    }
   }
+}
+
+inline fn Walk.schedule(edit self, visit: Visit, depth: Int) {
+  if @query.gap_so_far(depth, visit.used, visit.shared) <= @most { @pending.push(visit) }
+}
+
+fn Walk.open(edit self, number: Size) {
+  trie = @trie
+  leaf = trie.leaves[number]
+  (@rows, @likely) = (leaf.rows[..], leaf.all_rows())
 }

@@ -427,7 +427,7 @@ fn Walk.enter_for_subsets(edit self, fork: Size, used: Size) {
   }
 }
 
-inline fn count_up_to(ranks: [Int], limit: Int) -> Size {
+internal inline fn count_up_to(ranks: [Int], limit: Int) -> Size {
   proved require is_set(ranks)
   claim result <= ranks.size and every at, rank in ranks { (rank <= limit) == (at < result) }
 

@@ -543,7 +543,8 @@ fn SetTrie.search_near(self, goal: Goal, query: [T], allowance: Int) -> NearSear
 }
 
 fn SetTrie.has_near(self, goal: Goal, query: [T], allowance: Int) -> Bool {
-  var walk = Walk.new(@trie, Query.new(goal, @dictionary.find_all(set_of(query))), allowance)
+  found = @dictionary.find_all(set_of(query))
+  var walk = Walk.new(@trie, Query.new(goal, found, @dictionary.ranks), allowance)
   walk.next() is not none
 }
 

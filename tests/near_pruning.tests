@@ -1,0 +1,75 @@
+// A near search that prunes nothing, or that finds every match before it gives the first, still
+// gives the right answers. So these count the work that a call does.
+import ../near_walk { Walk }
+import ../search { Goal }
+import ../settrie { SetTrie }
+
+const huge = 1_000_000_000_000
+
+fn numbers(count: Size) -> List<Int> { List.filled_by(count, n => n) }
+
+fn map_of(count: Size, key_for: fn(Int) -> List<Int>) -> SetTrie<Int, ()> {
+  var map = SetTrie<Int, ()>.new()
+  for n in 0..count { map.put(key_for(n), ()) }
+  map
+}
+
+// The 4,096 subsets of 0 to 11. They're in 96 leaves.
+fn power_set() -> SetTrie<Int, ()> {
+  map_of(4096, bits => numbers(12).filter(n => (bits >> n) & 1 == 1))
+}
+
+// A search that's left once it has given `wanted` matches.
+data Ask { goal: Goal, query: List<Int>, allowance: Int, wanted: Int = huge }
+
+fn count_matches(map: SetTrie<Int, ()>, ask: Ask) -> Int {
+  var count = 0
+  var search = match ask.goal {
+    :subsets => map.near_subsets_of(ask.query, ask.allowance)
+    :supersets => map.near_supersets_of(ask.query, ask.allowance)
+  }
+
+  while count < ask.wanted and search.next() is not none { count += 1 }
+  count
+}
+
+fn count_opening(most_leaves: Int, map: SetTrie<Int, ()>, ask: Ask) -> Int {
+  tested claim Walk.open.calls.size <= most_leaves
+  tested claim if result > 0 { Walk.open called }
+
+  count_matches(map, ask)
+}
+
+test "a near search leaves out the branches that can't qualify" {
+  map = power_set()
+  expect count_opening(15, map, Ask { goal: :subsets, query: [7], allowance: 1 }) == 2 * 12
+  expect count_opening(30, map, Ask { goal: :supersets, query: numbers(6), allowance: 1 }) == 7 * 64
+  expect count_opening(0, map, Ask { goal: :supersets, query: [3, 12, 13], allowance: 1 }) == 0
+}
+
+test "a near search passes by the leaves whose keys all go on with an element too many" {
+  map = map_of(4000, n => [n])
+  expect count_opening(2, map, Ask { goal: :subsets, query: [17, 3000], allowance: 0 }) == 2
+}
+
+test "the nearest matches cost no more with a huge allowance" {
+  map = power_set()
+  allowance = each(1, huge)
+  expect count_opening(11, map, Ask { goal: :subsets, query: [7], allowance, wanted: 10 }) == 10
+  expect count_opening(18, map, Ask { goal: :supersets, query: numbers(12), allowance, wanted: 10 })
+    == 10
+}
+
+fn has_near_in_one_leaf(map: SetTrie<Int, ()>, goal: Goal, query: [Int], allowance: Int) -> Bool {
+  tested claim Walk.open.calls.size == 1
+
+  match goal {
+    :subsets => map.has_near_subset_of(query, allowance)
+    :supersets => map.has_near_superset_of(query, allowance)
+  }
+}
+
+test "asking whether there's a near match stops at the first, however far it is" {
+  map = map_of(4000, n => [n, n + 1])
+  expect has_near_in_one_leaf(map, each(Goal.all), [3000, 3001], each(2, huge))
+}
