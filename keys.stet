@@ -133,6 +133,12 @@ inline fn rare_bits(id: Int) -> u64 {
 
 inline fn bit(hash: u64) -> u64 { u64(1) << Int(hash & 63) }
 
+// It takes at least this many ids to set these bits of a signature, since a rare one sets up to
+// three.
+pub inline fn fewest_ids_for(common: u64, rare: u64) -> Int {
+  common.count_ones() + (rare.count_ones() + 2) / 3
+}
+
 // Returns an id in two bytes. `end` is 0, and every id from 65,534 on is `crowded`.
 pub inline fn short_id(id: Int) -> u16 { u16(min(id + 1, crowded)) }
 

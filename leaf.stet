@@ -5,7 +5,8 @@ part proofs/leaf
 
 import masks
 import ./keys {
-  Ids, Signature, Span, common_of, crowded, end, rank_of, rare_of, short_for, short_id,
+  Ids, Signature, Span, common_of, crowded, end, fewest_ids_for, rank_of, rare_of, short_for,
+  short_id,
 }
 import ./loops { each_bit, first_where_not_by_quarters }
 import ./order {
@@ -317,6 +318,17 @@ pub simd fn Leaf.rows_that_may_fit(self, query: Signature) -> u64 {
   }
 
   @rows_where(row => @common[row] & ~query.common == 0)
+}
+
+// Returns the rows whose signatures lack at most `most` of the query's ids, as far as they can
+// tell.
+pub simd fn Leaf.rows_that_may_nearly_hold(self, query: Signature, most: Int) -> u64 {
+  @rows_where(row => fewest_ids_for(query.common & ~@common[row], query.rare & ~@rare[row]) <= most)
+}
+
+// Returns the rows whose signatures show at most `most` ids outside the query's.
+pub simd fn Leaf.rows_that_may_nearly_fit(self, query: Signature, most: Int) -> u64 {
+  @rows_where(row => fewest_ids_for(@common[row] & ~query.common, @rare[row] & ~query.rare) <= most)
 }
 
 // A set of short ids in 512 bits, where ids that differ by a multiple of 512 share a bit. It's

@@ -74,5 +74,6 @@ inline fn Walk.schedule(edit self, visit: Visit, depth: Int) {
 fn Walk.open(edit self, number: Size) {
   trie = @trie
   leaf = trie.leaves[number]
-  (@rows, @likely) = (leaf.rows[..], leaf.all_rows())
+  (@rows, @likely) = (leaf.rows[..], @query.likely_rows(leaf, @most))
+  leaf.prefetch_rows(@likely)
 }

@@ -1,5 +1,6 @@
 // A near search that prunes nothing, or that finds every match before it gives the first, still
 // gives the right answers. So these count the work that a call does.
+import ../keys { Ids }
 import ../near_walk { Walk }
 import ../search { Goal }
 import ../settrie { SetTrie }
@@ -72,4 +73,38 @@ fn has_near_in_one_leaf(map: SetTrie<Int, ()>, goal: Goal, query: [Int], allowan
 test "asking whether there's a near match stops at the first, however far it is" {
   map = map_of(4000, n => [n, n + 1])
   expect has_near_in_one_leaf(map, each(Goal.all), [3000, 3001], each(2, huge))
+}
+
+fn count_reading(most_ids: Int, map: SetTrie<Int, ()>, ask: Ask) -> Int {
+  tested claim Ids.at.calls.size <= most_ids
+  tested claim Ids.each never called
+
+  count_matches(map, ask)
+}
+
+test "a near search reads few of the keys that their signatures rule out" {
+  // With only common ids, it reads each match once for each size of gap from its own on.
+  ask = Ask { goal: :subsets, query: [7], allowance: 1 }
+  expect count_reading(2 * 1 + 11 * 3, power_set(), ask) == 2 * 12
+
+  // Nearly all of these 3,000 ids are rare.
+  map = map_of(1000, n => [n, 1000 + n, 2000 + n])
+  expect count_reading(30, map, Ask {
+    goal: each(Goal.all),
+    query: [500, 1500, 2501],
+    allowance: 1,
+  }) == 1
+}
+
+test "a near search doesn't read on in a long key that's already too far" {
+  // The keys take turns with the numbers, so none has an element of another.
+  key_for = numbers(50).map(n => numbers(300).map(turn => turn * 50 + n))
+  map = map_of(50, n => key_for[n])
+  ask = Ask { goal: each(Goal.all), query: key_for[49], allowance: 1 }
+  expect count_reading(2 * (300 + 3 * 49), map, ask) == 1
+}
+
+test "a near search looks a short query up in a long key" {
+  map = map_of(2, n => numbers(2000 + n))
+  expect count_reading(200, map, Ask { goal: :supersets, query: [1999, 2000], allowance: 1 }) == 2
 }
