@@ -62,24 +62,26 @@ internal inline fn Query.likely_rows<V>(self, leaf: Leaf<V>, most: Int) -> u64 {
   }
 }
 
-// Returns a key's gap, or stops as soon as it's known to be more than `most`.
-internal inline fn Query.measure(self, key: Span, ids: Ids, most: Int) -> Int? {
+// Returns a key's gap, or stops as soon as it's known to be more than `most`. It adds the number
+// of ids that it reads to `work`.
+internal inline fn Query.measure(self, key: Span, ids: Ids, most: Int, edit work: Int) -> Int? {
   if @gap_so_far(key.size, @ids.size, min(key.size, @ids.size)) > most { return none }
-  if @goal is :subsets { return @count_extra(key, ids, most) }
+  if @goal is :subsets { return @count_extra(key, ids, most, edit work) }
 
   known = if key.size > @ids.size * search_ratio {
-    @count_missing_by_search(key, ids, most - @unknowns)
+    @count_missing_by_search(key, ids, most - @unknowns, edit work)
   } else {
-    @count_missing(key, ids, most - @unknowns)
+    @count_missing(key, ids, most - @unknowns, edit work)
   }
 
   @unknowns + try known
 }
 
 // Counts the key's ids that the query lacks.
-inline fn Query.count_extra(self, key: Span, ids: Ids, most: Int) -> Int? {
+inline fn Query.count_extra(self, key: Span, ids: Ids, most: Int, edit work: Int) -> Int? {
   var extra = 0
   for depth in 0..key.size {
+    work += 1
     extra += Int(not @has(ids.at(key.start + depth)))
     if extra > most { return none }
   }
@@ -88,9 +90,10 @@ inline fn Query.count_extra(self, key: Span, ids: Ids, most: Int) -> Int? {
 }
 
 // Counts the query's ids that the key lacks.
-inline fn Query.count_missing(self, key: Span, ids: Ids, most: Int) -> Int? {
+inline fn Query.count_missing(self, key: Span, ids: Ids, most: Int, edit work: Int) -> Int? {
   var shared = 0
   for depth in 0..key.size {
+    work += 1
     id = ids.at(key.start + depth)
     shared += Int(@has(id))
 
@@ -102,9 +105,16 @@ inline fn Query.count_missing(self, key: Span, ids: Ids, most: Int) -> Int? {
 }
 
 // The same, for a key that's much longer than the query.
-inline fn Query.count_missing_by_search(self, key: Span, ids: Ids, most: Int) -> Int? {
+inline fn Query.count_missing_by_search(
+  self,
+  key: Span,
+  ids: Ids,
+  most: Int,
+  edit work: Int,
+) -> Int? {
   var missing = 0
   for id in @ids {
+    work += search_ratio
     missing += Int(not ids.has(key, id, @all_ranks))
     if missing > most { return none }
   }

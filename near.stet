@@ -1,4 +1,8 @@
-// Gives the keys that are near a query, nearest first. It walks the trie once for each size of gap.
+// Gives the keys that are near a query, nearest first.
+//
+// It walks the trie once for each size of gap, so the nearest keys don't wait for the farther ones.
+// But there can be thousands of sizes. So once those walks have cost as much as a scan would, one
+// last walk finds all the keys that are left, and sorts them.
 
 import ./dictionary { Dictionary }
 import ./gaps { Query }
@@ -25,6 +29,7 @@ type Nearest<V> {
   allowance: Int,
   // How many keys haven't been given. A huge allowance would otherwise keep it looking for more.
   left: Size,
+  sorted: List<read Row<V>> = [],  // What the last walk found, with the next one last.
 }
 
 internal fn NearSearch.new(
@@ -58,14 +63,23 @@ pub NearSearch<T, V> is Iterator {
 
 fn Nearest.next(edit self) -> read Row<V>? {
   while @left > 0 {
-    if @walk.next() is some((row, _)) {
+    if (@sorted.pop() else @walk.next()?.0) is some(row) {
       @left -= 1
       return row
     }
 
     if @walk.most == @allowance { break }
-    @walk.start_again(@walk.most + 1, @walk.most + 1)
+    @look_farther()
   }
 
   none
+}
+
+fn Nearest.look_farther(edit self) {
+  gap = @walk.most + 1
+  if not @walk.has_cost_a_scan() { return @walk.start_again(gap, gap) }
+
+  @walk.start_again(gap, @allowance)
+  @sorted = @walk.sort_the_rest()
+  @sorted.reverse()
 }

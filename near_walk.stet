@@ -15,6 +15,7 @@ internal type Walk<V> {
   // The rows of the latest leaf, and a bit for each of those that's still to be measured.
   rows: [Row<V>],
   likely: u64 = 0,
+  work: Int = 0,  // Roughly how many branches, signatures and ids it has read, in all of its walks.
 }
 
 // A fork's branches, from `branch` on. Its path has `shared` of the query's ids, and the keys there
@@ -33,6 +34,20 @@ internal fn Walk.start_again(edit self, least: Int, most: Int) {
   @pending.push(Visit { fork: root })
 }
 
+// Whether it has done as much work as reading every key would take.
+internal fn Walk.has_cost_a_scan(self) -> Bool { @work > @trie.ids.size() }
+
+// Walks to the end, and returns the rows with the smaller gaps first.
+internal fn Walk.sort_the_rest(edit self) -> List<read Row<V>> {
+  var by_gap = List<List<read Row<V>>>()
+  while @next() is some((row, gap)) {
+    by_gap.grow_to(gap - @least + 1, [])
+    by_gap[gap - @least].push(row)
+  }
+
+  by_gap.flatten()
+}
+
 // Returns the next row, and its gap.
 internal fn Walk.next(edit self) -> (read Row<V>, Int)? {
   loop {
@@ -40,7 +55,7 @@ internal fn Walk.next(edit self) -> (read Row<V>, Int)? {
     rows = @rows
     row = rows[masks.first_set_bit(@likely)]
     @likely = masks.clear_first_set_bit(@likely)
-    if @query.measure(row.key, @trie.ids, @most) is some(gap) and gap >= @least {
+    if @query.measure(row.key, @trie.ids, @most, edit @work) is some(gap) and gap >= @least {
       return (row, gap)
     }
   }
@@ -49,6 +64,7 @@ internal fn Walk.next(edit self) -> (read Row<V>, Int)? {
 // Goes into the visit's first branch, and schedules the others.
 inline fn Walk.take_branch(edit self, visit: Visit) {
   trie = @trie
+  @work += 1
   fork = trie.forks[visit.fork]
   branch = fork.branches.get(visit.branch) else return
   used = @query.count_through(branch.label, visit.used)
@@ -76,4 +92,5 @@ fn Walk.open(edit self, number: Size) {
   leaf = trie.leaves[number]
   (@rows, @likely) = (leaf.rows[..], @query.likely_rows(leaf, @most))
   leaf.prefetch_rows(@likely)
+  @work += leaf.rows.size
 }

@@ -61,6 +61,24 @@ test "the nearest matches cost no more with a huge allowance" {
     == 10
 }
 
+fn count_walking(most_walks: Int, map: SetTrie<Int, ()>, ask: Ask) -> Int {
+  tested claim 1 + Walk.start_again.calls.size <= most_walks
+
+  count_matches(map, ask)
+}
+
+test "a huge allowance stops at the farthest key" {
+  map = map_of(100, n => [n, 100, 101, 102, 103, 104, 105, 106, 107, 108, 109, 110, 111].list())
+  ask = Ask { goal: :supersets, query: [], allowance: huge }
+  expect count_walking(1, map, ask) == 100
+}
+
+test "a near search doesn't walk the trie for each of many sizes of gap" {
+  map = map_of(100, n => numbers(n))
+  ask = Ask { goal: each(Goal.all), query: numbers(50), allowance: each(99, huge) }
+  expect count_walking(10, map, ask) == 100
+}
+
 fn has_near_in_one_leaf(map: SetTrie<Int, ()>, goal: Goal, query: [Int], allowance: Int) -> Bool {
   tested claim Walk.open.calls.size == 1
 
