@@ -25,6 +25,12 @@ fn try_last_id(last: Int) {
     fail WrongAnswer { about: "supersets", last }
   }
 
+  if map.near_subsets_of([last], 1).first()?.gap != [0].list()
+      or map.near_supersets_of([last - 1, last], 1).map(found => found.gap)
+        != [[last - 1], [last]] {
+    fail WrongAnswer { about: "near matches", last }
+  }
+
   if map.minimal().size != last or map.maximal().size != last {
     fail WrongAnswer { about: "minimal and maximal", last }
   }

@@ -2,6 +2,8 @@
 import random
 import ../settrie { SetTrie }
 
+const huge = Int.max_value()
+
 data WrongAnswer { about: Text }
 
 fn check(about: Str, is_right: Bool) {
@@ -18,6 +20,11 @@ fn many_keys_that_start_differently() {
   check("wide: order", map.entries().map(entry => Int(entry.value)) == numbers(count))
   check("wide: subsets", map.subsets_of(elements).count() == count)
   check("wide: supersets", map.supersets_of([count / 2]).count() == 1)
+  check("wide: near subsets", map.near_subsets_of(elements[1..], huge).count() == count)
+  check(
+    "wide: near supersets",
+    map.near_supersets_of(elements, huge).first()?.gap.size == count - 1,
+  )
   check("wide: extremes", map.minimal().size == count and map.maximal().size == count)
   for element in 0..count { check("wide: removal", map.remove([element]) == element) }
   check("wide: left empty", map.is_empty() and not map.has_superset_of([]))
@@ -29,6 +36,10 @@ fn one_very_long_key() {
   map.put(key.reversed(), 1)
   map.put(key[1..], 2)
   check("long: searches", map.subsets_of(key).count() == 2 and map.supersets_of(key).count() == 1)
+  sizes = map.near_subsets_of([], huge).map(found => found.gap.size)
+  check("long: near subsets", sizes == [key.size - 1, key.size])
+  gaps = map.near_supersets_of(key + [-1], huge).map(found => found.gap)
+  check("long: near supersets", gaps == [[-1], [-1, 0]])
   check("long: extremes", map.minimal().size == 1 and map.maximal().size == 1)
 
   // Small edits mustn't each pay for the long keys.
@@ -45,6 +56,12 @@ fn keys_nested_in_each_other() {
   var map = SetTrie<Int, Int>.new()
   for size in 1..=all.size { map.put(all[..size], size) }
   check("deep: searches", map.subsets_of(all).count() == all.size and map.has_superset_of(all))
+  sizes = map.near_subsets_of([0], huge).map(found => found.gap.size)
+  check("deep: near subsets", sizes == all)
+  check(
+    "deep: near supersets",
+    map.near_supersets_of(all, huge).map(found => found.gap.size) == all,
+  )
   check("deep: minimal", map.minimal().map(entry => entry.key.size) == [1])
   check("deep: maximal", map.maximal().map(entry => entry.key.size) == [all.size])
   for size in reverse 1..=all.size { check("deep: removal", map.remove(all[..size]) == size) }
@@ -56,6 +73,8 @@ fn every_subset_of_a_set() {
   for bits in 1..(1 << 17) - 1 { map.put(all.filter(n => (bits >> n) & 1 == 1), ()) }
   check("dense: subsets", map.subsets_of(all[3..13]).count() == (1 << 10) - 1)
   check("dense: supersets", map.supersets_of(all[3..13]).count() == (1 << 7) - 1)
+  check("dense: near subsets", map.near_subsets_of(all[3..13], 1).count() == 8 * (1 << 10) - 1)
+  check("dense: near supersets", map.near_supersets_of(all[3..13], 1).count() == 11 * (1 << 7) - 1)
   check("dense: extremes", map.minimal().size == 17 and map.maximal().size == 17)
 }
 

@@ -1,7 +1,7 @@
 // Compares the map with a scan of a plain list, on families that are large enough to use threads,
 // many tiles of leaves, and ids that don't fit in two bytes.
 import random
-import ../settrie { Entry, SetTrie }
+import ../settrie { Entry, NearSearch, SetTrie }
 
 data WrongAnswer { family: Text, about: Text }
 
@@ -16,6 +16,43 @@ fn as_set(elements: [Int]) -> List<Int> { Set.of(elements).keys().sorted() }
 
 fn keys_of(entries: [Entry<Int, Int>]) -> List<List<Int>> { entries.map(entry => entry.key.list()) }
 
+// Both lists are in ascending order.
+fn without(set: [Int], other: [Int]) -> List<Int> {
+  var at = 0
+  set.filter(element => {
+    while at < other.size and other[at] < element { at += 1 }
+    other.get(at) != element
+  })
+}
+
+// `all` has each key with its gap, in ascending order of key.
+fn has_the_nearest(
+  take search: NearSearch<Int, Int>,
+  all: [(List<Int>, List<Int>)],
+  allowance: Int,
+) -> Bool {
+  expected = all.filter(((_, gap)) => gap.size <= allowance).sorted_by(((_, gap)) => gap.size)
+  (take search).map(found => (found.key.list(), found.gap)) == expected
+}
+
+fn compare_near(family: Str, map: SetTrie<Int, Int>, keys: [List<Int>], edit rng: random.Rng) {
+  for allowance in [0, 1, 2, 3, 8, Int.max_value()] {
+    // It's most of one key, a little of another, and an element that no key has.
+    [key, other] = rng.sample(keys, 2) else panic("a family has many keys")
+    query = key.filter(_ => rng.chance(0.9)) + other.first_items(rng.below(3)) + [-1]
+    set = as_set(query)
+    extra = keys.map(stored => (copy stored, without(stored, set)))
+    if not has_the_nearest(map.near_subsets_of(query, allowance), extra, allowance) {
+      fail WrongAnswer { family, about: "the subsets within {allowance} of {query}" }
+    }
+
+    missing = keys.map(stored => (copy stored, without(set, stored)))
+    if not has_the_nearest(map.near_supersets_of(query, allowance), missing, allowance) {
+      fail WrongAnswer { family, about: "the supersets within {allowance} of {query}" }
+    }
+  }
+}
+
 // `keys` is what the map should have, in ascending order.
 fn compare(family: Str, map: SetTrie<Int, Int>, keys: [List<Int>], edit rng: random.Rng) {
   if keys_of(map.entries().list()) != keys { fail WrongAnswer { family, about: "entries" } }
@@ -23,6 +60,7 @@ fn compare(family: Str, map: SetTrie<Int, Int>, keys: [List<Int>], edit rng: ran
     fail WrongAnswer { family, about: "get" }
   }
 
+  compare_near(family, map, keys, edit rng)
   minimal = Set.of(keys_of(map.minimal()))
   maximal = Set.of(keys_of(map.maximal()))
   for key in rng.sample(keys, 60) {

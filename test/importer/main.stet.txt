@@ -23,6 +23,10 @@ fn try_every_call<T: Ordered + Copy + Owned, V>(about: Str, a: T, b: T, make: fn
     and map.supersets_of([a]).count() == 2
     and map.has_superset_of([b])
     and not map.has_subset_of([b])
+    and map.near_subsets_of([a], 1).map(found => found.gap.size) == [0, 1]
+    and map.near_supersets_of([b], 1).map(found => found.key.size) == [2, 1]
+    and map.has_near_subset_of([b], 1)
+    and map.has_near_superset_of([b], 0)
     and map.minimal().map(entry => entry.key.size) == [1]
     and map.maximal().map(entry => entry.key.size) == [2]
     and map.remove([a]) is not none
