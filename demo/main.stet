@@ -16,6 +16,16 @@ fn find_recipes() {
   Console.print("To use up the sugar: {names(recipes.supersets_of(["sugar"]).list())}")
   Console.print("Simplest: {names(recipes.minimal())}")
   Console.print("Richest: {names(recipes.maximal())}")
+
+  for recipe in recipes.near_subsets_of(["egg", "butter", "flour"], 1) {
+    if recipe.gap is [needed] { Console.print("Buy {needed} to make {recipe.value}") }
+  }
+
+  // With a huge allowance, the first match is the nearest key however far it is.
+  leftovers: List<Text> = ["sugar", "egg", "saffron"]
+  if recipes.near_supersets_of(leftovers, Int.max_value()).first() is some(best) {
+    Console.print("For the leftovers: {best.value}, which leaves {best.gap.join(", ")}")
+  }
 }
 
 // Keeps only the conflicts that no smaller one covers.
@@ -41,4 +51,7 @@ fn main() {
   learn(edit conflicts, [1, 4, 7])
   learn(edit conflicts, [7, 4])
   learn(edit conflicts, [2, 4, 7])
+  if conflicts.has_near_subset_of([2, 4], 1) {
+    Console.print("[2, 4] is one choice from a conflict")
+  }
 }
