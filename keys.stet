@@ -184,6 +184,9 @@ spec fn rare_bits_for(id: Int) -> u64 {
 
 spec fn fits_int(number: Int) -> Bool { Int.min_value() <= number <= Int.max_value() }
 
+// How many of the first key's ids the second has.
+internal spec fn count_shared(a: [Int], b: [Int]) -> Int { a.count(id => b.has(id)) }
+
 internal spec fn short_for(id: Int) -> Int { min(id + 1, crowded) }
 
 // A merge has read `depth` ids of the outer key, and found the inner key's first `shared` there.

@@ -323,11 +323,25 @@ pub simd fn Leaf.rows_that_may_fit(self, query: Signature) -> u64 {
 // Returns the rows whose signatures lack at most `most` of the query's ids, as far as they can
 // tell.
 pub simd fn Leaf.rows_that_may_nearly_hold(self, query: Signature, most: Int) -> u64 {
+  claim every row in 0..capacity {
+    has_bit(result, row)
+      == (row < @rows.size
+        and fewest_ids_for(query.common & ~@common_bits(row), query.rare & ~@rare_bits(row))
+          <= most)
+  }
+
   @rows_where(row => fewest_ids_for(query.common & ~@common[row], query.rare & ~@rare[row]) <= most)
 }
 
 // Returns the rows whose signatures show at most `most` ids outside the query's.
 pub simd fn Leaf.rows_that_may_nearly_fit(self, query: Signature, most: Int) -> u64 {
+  claim every row in 0..capacity {
+    has_bit(result, row)
+      == (row < @rows.size
+        and fewest_ids_for(@common_bits(row) & ~query.common, @rare_bits(row) & ~query.rare)
+          <= most)
+  }
+
   @rows_where(row => fewest_ids_for(@common[row] & ~query.common, @rare[row] & ~query.rare) <= most)
 }
 

@@ -58,3 +58,83 @@ internal proof fn signatures_tell(a: [Int], b: [Int]) {
   rare_bits_are_hashes(b, rare_of(b))
   no_rare_bits(a)
 }
+
+proof fn a_bit_counts_once(bits: u64, hash: u64, mask: u64) {
+  claim ((bits | bit(hash)) & ~mask).count_ones() <= (bits & ~mask).count_ones() + 1 by bits
+}
+
+proof fn three_bits_count_thrice(bits: u64, a: u64, b: u64, c: u64, mask: u64) {
+  claim ((bits | (bit(a) | bit(b) | bit(c))) & ~mask).count_ones()
+    <= (bits & ~mask).count_ones() + 3
+
+  prove bits | (bit(a) | bit(b) | bit(c)) == bits | bit(a) | bit(b) | bit(c) by bits
+
+  a_bit_counts_once(bits, a, mask)
+  a_bit_counts_once(bits | bit(a), b, mask)
+  a_bit_counts_once(bits | bit(a) | bit(b), c, mask)
+}
+
+proof fn bits_inside_add_nothing(bits: u64, more: u64, mask: u64) {
+  claim if more & ~mask == 0 { (bits | more) & ~mask == bits & ~mask } by bits
+}
+
+// Counts the bits of a signature that another lacks. A common bit is worth three rare ones.
+spec fn weigh_outside(common: u64, rare: u64, other: [Int]) -> Int {
+  3 * (common & ~common_of(other)).count_ones() + (rare & ~rare_of(other)).count_ones()
+}
+
+proof fn an_id_weighs_three(common: u64, rare: u64, id: Int, other: [Int]) {
+  require id >= 0, every known in other { known >= 0 }
+  claim weigh_outside(common | common_bit_for(id), rare | rare_bits_for(id), other)
+    <= weigh_outside(common, rare, other) + 3 * Int(not other.has(id))
+
+  bits_inside_add_nothing(common, common_bit_for(id), common_of(other))
+  bits_inside_add_nothing(rare, rare_bits_for(id), rare_of(other))
+  if other.has(id) {
+    common_bits_are_ids(other)
+    prove every k in 0..64 { has_bit(common_bit_for(id), k) == (k == id) }
+    inside_by_bits(common_bit_for(id), common_of(other))
+    rare_bits_are_hashes(other, rare_of(other))
+  } else if id < common_count {
+    prove common_bit_for(id) == bit(u64(id)) and rare_bits_for(id) == 0
+    a_bit_counts_once(common, u64(id), common_of(other))
+  } else if fits_int(id) {
+    spec hash = u64.wrap(id) *% 0x9e37_79b9_7f4a_7c15
+    prove common_bit_for(id) == 0
+    prove rare_bits_for(id) == bit(hash >> 58) | bit(hash >> 52) | bit(hash >> 46)
+    three_bits_count_thrice(rare, hash >> 58, hash >> 52, hash >> 46, rare_of(other))
+  } else {
+    prove rare_bits_for(id) == bit(0)
+    a_bit_counts_once(rare, 0, rare_of(other))
+  }
+}
+
+// Two signatures never show more ids of one key outside the other than there are.
+internal proof fn signatures_undercount(a: [Int], b: [Int]) {
+  require every id in a { id >= 0 }
+  require every id in b { id >= 0 }
+  claim weigh_outside(common_of(a), rare_of(a), b) <= 3 * (a.size - count_shared(a, b))
+
+  unfold common_of(a)
+  unfold rare_of(a)
+  if a.last() is some(id) {
+    spec before = a[..a.size - 1]
+    signatures_undercount(before, b)
+    an_id_weighs_three(common_of(before), rare_of(before), id, b)
+  }
+}
+
+internal proof fn sharing_is_mutual(a: [Int], b: [Int], ranks: [Int]) {
+  require is_key(a, ranks), is_key(b, ranks)
+  claim count_shared(a, b) == count_shared(b, a)
+
+  if a.last() is some(last) {
+    spec before = a[..a.size - 1]
+    sharing_is_mutual(before, b, ranks)
+    if b.find(last) is some(at) {
+      count_differs_at(b, at, id => a.has(id), id => before.has(id))
+    } else {
+      count_same(b, id => a.has(id), id => before.has(id))
+    }
+  }
+}
