@@ -1,15 +1,23 @@
 // Walks the trie in ascending order of key, for the rows whose gaps are in a range. It leaves out
 // the branches whose keys are already too far from the query.
 
+part proofs/near_walk
+
 import masks
-import ./gaps { Query }
-import ./leaf { Row }
-import ./trie { Trie, root }
+import ./gaps { Query, the_rest_shares_little }
+import ./keys { count_shared }
+import ./leaf { Row, capacity }
+import ./order { is_key, rank_at, rank_for }
+import ./search { first_bit_comes_first, rows_among }
+import ./trie {
+  Trie, branch_leads_to_its_rows, fork_is_valid, held_rows_are_keys, leaf_is_summarized,
+  own_key_is_first, root, rows_are_in_leaves, rows_are_led_to,
+}
 
 internal type Walk<V> {
-  trie: read Trie<V>,
-  query: Query,
-  least: Int,
+  internal readonly trie: read Trie<V>,
+  internal readonly query: Query,
+  internal readonly least: Int,
   internal readonly most: Int,
   pending: List<Visit>,  // With the next one last.
   // The rows of the latest leaf, and a bit for each of those that's still to be measured.
@@ -25,11 +33,24 @@ data Visit { fork: Size, branch: Size = 0, used: Size = 0, shared: Size = 0 }
 internal fn Walk.new(trie: Trie<V>, take query: Query, most: Int) -> Walk<V> {
   from trie, query
 
+  proved require trie.is_valid(query.all_ranks)
+  claim result.is_valid() and identical(result.trie, trie) and identical(result.query, old query)
+  claim result.least == 0 and result.most == most
+  claim identical(result.remaining(), within((old query), trie.rows(), 0, most))
+
+  proof rows_are_in_leaves(trie, query.all_ranks)
+  proof first_bit_comes_first<V>([], 0)
   Walk { trie, query, least: 0, most, pending: [Visit { fork: root }], rows: [] }
 }
 
 // Starts a walk that has ended again, for another range.
 internal fn Walk.start_again(edit self, least: Int, most: Int) {
+  proved require @is_valid() and @has_ended()
+  claim @is_valid() and @is_for(old self) and @least == least and @most == most
+  claim identical(@remaining(), within(@query, @trie.rows(), least, most))
+
+  proof rows_are_in_leaves(@trie, @query.all_ranks)
+  proof first_bit_comes_first(@rows, 0)
   (@least, @most) = (least, most)
   @pending.push(Visit { fork: root })
 }
@@ -39,19 +60,50 @@ internal fn Walk.has_cost_a_scan(self) -> Bool { @work > @trie.ids.size() }
 
 // Walks to the end, and returns the rows with the smaller gaps first.
 internal fn Walk.sort_the_rest(edit self) -> List<read Row<V>> {
+  proved require @is_valid() and 0 <= @least <= @most
+  claim @is_valid() and @is_like(old self) and @has_ended() and @remaining().size == 0
+  claim identical(result, nearest_first(@query, (old self).remaining(), @least, @most))
+
   var by_gap = List<List<read Row<V>>>()
+  spec var done = List<Row<V>>()
   while @next() is some((row, gap)) {
+    invariant @is_valid() and @is_like(old self)
+    invariant identical(done + @remaining(), (old self).remaining())
+    invariant are_by_gap(by_gap, @query, done, @least) and @least + by_gap.size <= @most + 1
+
+    spec before = by_gap
     by_gap.grow_to(gap - @least + 1, [])
     by_gap[gap - @least].push(row)
+    proof a_row_joins_its_gap(before, by_gap, @query, done, row, @least)
+    spec done = done + [row]
   }
 
+  proof gaps_are_flattened(by_gap, @query, done, @least, @most)
   by_gap.flatten()
 }
 
 // Returns the next row, and its gap.
 internal fn Walk.next(edit self) -> (read Row<V>, Int)? {
+  proved require @is_valid()
+  claim @is_valid() and @is_like(old self)
+  claim if result is some((row, gap)) {
+    identical((old self).remaining(), [row] + @remaining())
+      and gap == @query.gap_of(row.key.ids)
+      and @least <= gap <= @most
+  } else {
+    (old self).remaining().size == 0 and @remaining().size == 0 and @has_ended()
+  }
+
   loop {
-    while @likely == 0 { @take_branch(try @pending.pop()) }
+    invariant @is_valid() and @is_like(old self) and identical(@remaining(), (old self).remaining())
+
+    proof first_bit_comes_first(@rows, @likely)
+    if @likely == 0 {
+      @take_branch(try @pending.pop())
+      continue
+    }
+
+    proof first_row_comes_first(self)
     rows = @rows
     row = rows[masks.first_set_bit(@likely)]
     @likely = masks.clear_first_set_bit(@likely)
@@ -63,11 +115,18 @@ internal fn Walk.next(edit self) -> (read Row<V>, Int)? {
 
 // Goes into the visit's first branch, and schedules the others.
 inline fn Walk.take_branch(edit self, visit: Visit) {
+  proved require @is_valid() and @likely == 0 and @may_visit(visit)
+  claim @is_valid() and @is_like(old self)
+  claim identical(@remaining(), (old self).matches_for(visit) + (old self).to_come())
+
   trie = @trie
+  proof first_bit_comes_first(@rows, 0)
+  proof fork_is_valid(trie, visit.fork, @query.all_ranks)
   @work += 1
   fork = trie.forks[visit.fork]
   branch = fork.branches.get(visit.branch) else return
   used = @query.count_through(branch.label, visit.used)
+  proof branch_comes_first(self, visit)
   @schedule(Visit { ..visit, branch: visit.branch + 1, used }, fork.depth)
   match branch.node {
     :fork(below) => {
@@ -78,19 +137,50 @@ inline fn Walk.take_branch(edit self, visit: Visit) {
       // If each key goes on with an element that isn't the query's, that's one more to count.
       goes_astray = used == visit.used and not (visit.branch == 0 and fork.has_key)
       depth = fork.depth + Int(goes_astray)
+      proof leaf_is_no_nearer(self, visit, used, depth)
       if @query.gap_so_far(depth, visit.used, visit.shared) <= @most { @open(leaf) }
     }
   }
 }
 
 inline fn Walk.schedule(edit self, visit: Visit, depth: Int) {
+  proved require @is_valid() and @may_visit(visit) and depth == @trie.forks[visit.fork].depth
+  claim @is_valid() and identical(self, Walk { ..old self, pending: @pending })
+  claim identical(@to_come(), @matches_for(visit) + (old self).to_come())
+
+  proof visit_is_no_nearer(self, visit)
   if @query.gap_so_far(depth, visit.used, visit.shared) <= @most { @pending.push(visit) }
 }
 
 fn Walk.open(edit self, number: Size) {
+  proved require @is_valid() and number < @trie.leaves.size
+  claim @is_valid() and @is_like(old self) and @pending == old @pending
+  claim identical(@in_leaf(), @matches_among(@trie.rows_of(number)))
+
   trie = @trie
   leaf = trie.leaves[number]
+  proof leaf_is_summarized(trie, number, @query.all_ranks)
   (@rows, @likely) = (leaf.rows[..], @query.likely_rows(leaf, @most))
+  proof unlikely_rows_add_nothing(@query, @rows, @likely, @least, @most)
   leaf.prefetch_rows(@likely)
   @work += leaf.rows.size
+}
+
+// These definitions are for claims, and are never compiled.
+
+// The rows that it has yet to give.
+internal spec fn Walk.remaining(self) -> [Row<V>] { @in_leaf() + @to_come() }
+
+internal spec fn Walk.has_ended(self) -> Bool { @likely == 0 and @pending.size == 0 }
+
+internal spec fn within<V>(query: Query, rows: [Row<V>], least: Int, most: Int) -> [Row<V>] {
+  rows.filter(row => least <= query.gap_of(row.key.ids) <= most)
+}
+
+// The same rows, with the smaller gaps first.
+internal spec fn nearest_first<V>(query: Query, rows: [Row<V>], least: Int, most: Int) -> [Row<V>] {
+  decreases most - least + 1
+
+  if most < least { return [] }
+  nearest_first(query, rows, least, most - 1) + within(query, rows, most, most)
 }

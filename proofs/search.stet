@@ -88,7 +88,7 @@ spec fn steps_for<V>(trie: Trie<V>, pending: [Visit]) -> Int {
   trie.steps_below(last.node, last.branch) + steps_for(trie, pending[..pending.size - 1])
 }
 
-spec fn rows_among<V>(rows: [Row<V>], chosen: u64) -> [Row<V>] {
+internal spec fn rows_among<V>(rows: [Row<V>], chosen: u64) -> [Row<V>] {
   last = rows.last() else return []
   rows_among(rows[..rows.size - 1], chosen)
     + if has_bit(chosen, rows.size - 1) { [last] } else { [] }
@@ -202,7 +202,7 @@ proof fn no_leaf_has_a_match<V>(trie: Trie<V>, query: Query) {
   filter_none(trie.rows(), row => query.accepts(row.key.ids))
 }
 
-proof fn first_bit_comes_first<V>(rows: [Row<V>], chosen: u64) {
+internal proof fn first_bit_comes_first<V>(rows: [Row<V>], chosen: u64) {
   spec first = masks.first_set_bit(chosen)
   spec rest = rows_among(rows, masks.clear_first_set_bit(chosen))
 
