@@ -32,8 +32,7 @@ internal fn Query.new(goal: Goal, found: [Int], all_ranks: [Int]) -> Query {
   from all_ranks
 
   proved require are_ranks(all_ranks) and is_key(known_among(found), all_ranks)
-  claim result.goal == goal and result.all_ranks == all_ranks
-  claim result.ids == known_among(found) and result.unknowns + result.ids.size == found.size
+  claim result.goal == goal and result.is_made_from(found, all_ranks)
 
   ids = found.filter(id => id != unknown)
   Query {
@@ -201,6 +200,10 @@ internal spec fn Query.gap_of(self, key: [Int]) -> Int {
 }
 
 internal spec fn known_among(found: [Int]) -> [Int] { found.filter(id => id != unknown) }
+
+internal spec fn Query.is_made_from(self, found: [Int], all_ranks: [Int]) -> Bool {
+  @all_ranks == all_ranks and @ids == known_among(found) and @unknowns + @ids.size == found.size
+}
 
 // The rank of the last of its first `used` ids, or 0 if there are none.
 internal spec fn Query.rank_used(self, used: Int) -> Int { rank_at(@ids, used - 1, @all_ranks) }

@@ -27,7 +27,7 @@ const largest_batch = 32
 pub data Entry<T, V> { key: [T], value: read V }
 
 // The keys that a search is for, in relation to its query.
-internal type Goal = subsets | supersets
+pub type Goal = subsets | supersets
 
 // An iterator over the entries that match a query. It opens more leaves only when it needs
 // another match, so a caller stops a search just by asking for no more.

@@ -24,6 +24,8 @@ pub fn positions_in_order<T: Ordered>(elements: [T]) -> List<Int> {
 
 // Returns each different element once, in ascending order. Panics if there's a NaN.
 pub fn set_of<T: Ordered + Copy + Owned>(elements: [T]) -> List<T> {
+  claim can_order(elements) and is_set(result) and is_same_set(result, elements)
+
   refuse_nans(elements)
   positions_in_order(elements).map(at => elements[at])
 }
@@ -31,10 +33,15 @@ pub fn set_of<T: Ordered + Copy + Owned>(elements: [T]) -> List<T> {
 // Returns the elements of one set that another lacks. It searches the other for each of them, since
 // that may be far longer.
 pub fn difference<T: Ordered + Copy + Owned>(set: [T], other: [T]) -> List<T> {
+  claim if is_set(other) { identical(result, outside(set, other)) }
+
   set.filter(element => not is_in_set(element, other))
 }
 
 fn is_in_set<T: Ordered>(element: T, set: [T]) -> Bool {
+  claim if is_set(set) { result == set.has(element) }
+
+  proof order_laws_among(set, [element], set)
   at = set.partition_point(other => other < element)
   at < set.size and set[at] == element
 }
@@ -134,6 +141,27 @@ pub spec fn is_same_set<T: Exact + Ordered>(a: [T], b: [T]) -> Bool {
 
 pub spec fn is_proper_subset<T: Exact + Ordered>(a: [T], b: [T]) -> Bool {
   is_subset(a, b) and not is_subset(b, a)
+}
+
+// The elements of `a` that `b` lacks, as they come.
+internal spec fn outside<T: Ordered>(a: [T], b: [T]) -> [T] {
+  a.filter(element => not b.has(element))
+}
+
+// The set of the elements of `a` that `b` lacks. Those two may be in any order, and have repeats.
+pub spec fn is_difference<T: Exact + Ordered>(set: [T], a: [T], b: [T]) -> Bool {
+  is_set(set)
+    and (every element in set { a.has(element) and not b.has(element) })
+    and every element in a { b.has(element) or set.has(element) }
+}
+
+// How many different elements of `a` aren't in `b`.
+pub spec fn count_outside<T: Exact + Ordered>(a: [T], b: [T]) -> Int {
+  claim result >= 0
+
+  last = a.last() else return 0
+  before = a[..a.size - 1]
+  count_outside(before, b) + Int(not b.has(last) and not before.has(last))
 }
 
 // Every element is at one of the positions, or equals one that is.

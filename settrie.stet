@@ -9,18 +9,18 @@
 
 pub module
 
-part proofs/settrie
+part proofs/settrie, proofs/settrie_near
 
 import ./dictionary { Dictionary, are_ranked, extends, stands_for }
 import ./extremes { Extreme }
-import ./gaps { Query }
-import ./keys { Ids, Span, common_count }
+import ./gaps { Query, known_among }
+import ./keys { Ids, Span, common_count, count_shared }
 import ./leaf { Row }
-import ./near
-import ./near_walk { Walk }
+import ./near { gap_between, matches_of }
+import ./near_walk { Walk, nearest_first, within }
 import ./order { is_key }
 import ./probe { Probe }
-import ./search { Goal }
+import ./search
 import ./sets { can_order, is_proper_subset, is_same_set, is_set, is_subset, refuse_nans, set_of }
 import ./trie {
   Place, Trie, Width, contains, have_different_keys, held_rows_are_keys, keys_are_unique,
@@ -38,6 +38,9 @@ pub type Search<T: Ordered + Copy + Owned, V> = search.Search<T, V>
 // An entry that a near search found, and its `gap`: the elements that keep it from being a plain
 // match, in ascending order and with no repeats.
 pub type Match<T, V> = near.Match<T, V>
+
+// Which kind of key a claim is about: `:subsets` or `:supersets`.
+pub type Goal = search.Goal
 
 // An iterator over matches, nearest first. It too borrows the map, and searches as it's asked to.
 pub type NearSearch<T: Ordered + Copy + Owned, V> = near.NearSearch<T, V>
@@ -506,6 +509,7 @@ pub fn SetTrie.near_subsets_of(self, query: [T], allowance: Int) -> NearSearch<T
   from self
 
   require allowance >= 0
+  claim @are_nearest(result.remaining(), :subsets, query, allowance)
 
   @search_near(:subsets, query, allowance)
 }
@@ -514,6 +518,7 @@ pub fn SetTrie.near_subsets_of(self, query: [T], allowance: Int) -> NearSearch<T
 // finds, which needn't be the nearest.
 pub fn SetTrie.has_near_subset_of(self, query: [T], allowance: Int) -> Bool {
   require allowance >= 0
+  claim result == any entry in @contents() { gap_size(:subsets, entry.key, query) <= allowance }
 
   @has_near(:subsets, query, allowance)
 }
@@ -524,6 +529,7 @@ pub fn SetTrie.near_supersets_of(self, query: [T], allowance: Int) -> NearSearch
   from self
 
   require allowance >= 0
+  claim @are_nearest(result.remaining(), :supersets, query, allowance)
 
   @search_near(:supersets, query, allowance)
 }
@@ -532,6 +538,7 @@ pub fn SetTrie.near_supersets_of(self, query: [T], allowance: Int) -> NearSearch
 // finds, which needn't be the nearest.
 pub fn SetTrie.has_near_superset_of(self, query: [T], allowance: Int) -> Bool {
   require allowance >= 0
+  claim result == any entry in @contents() { gap_size(:supersets, entry.key, query) <= allowance }
 
   @has_near(:supersets, query, allowance)
 }
@@ -539,13 +546,37 @@ pub fn SetTrie.has_near_superset_of(self, query: [T], allowance: Int) -> Bool {
 fn SetTrie.search_near(self, goal: Goal, query: [T], allowance: Int) -> NearSearch<T, V> {
   from self
 
-  NearSearch.new(@trie, @size, @elements, @dictionary, goal, query, allowance)
+  proved require allowance >= 0
+  claim @are_nearest(result.remaining(), goal, query, allowance)
+
+  set = set_of(query)
+  measure = @measure_from(goal, set)
+  proof keys_are_sets(self)
+  proof matches_are_the_nearest(self, measure, set, query, allowance)
+  NearSearch.new(@trie, @size, @elements, set, measure, allowance)
 }
 
 fn SetTrie.has_near(self, goal: Goal, query: [T], allowance: Int) -> Bool {
-  found = @dictionary.find_all(set_of(query))
-  var walk = Walk.new(@trie, Query.new(goal, found, @dictionary.ranks), allowance)
+  claim result == any entry in @contents() { gap_size(goal, entry.key, query) <= allowance }
+
+  set = set_of(query)
+  measure = @measure_from(goal, set)
+  proof some_row_is_within(self, measure, set, query, allowance)
+  var walk = Walk.new(@trie, measure, allowance)
   walk.next() is not none
+}
+
+fn SetTrie.measure_from(self, goal: Goal, set: [T]) -> Query {
+  from self
+
+  proved require is_set(set)
+  claim result.goal == goal and @is_measured_by(result, set)
+
+  found = @dictionary.find_all(set)
+  proof known_ids_are_a_key(set, found, @dictionary.elements, @dictionary.ranks)
+  measure = Query.new(goal, found, @dictionary.ranks)
+  proof gaps_agree(self, measure, set, found)
+  measure
 }
 
 // Returns the entries whose keys contain no other key.
@@ -609,6 +640,46 @@ pub spec fn SetTrie.is_minimal(self, key: [T]) -> Bool {
 
 pub spec fn SetTrie.is_maximal(self, key: [T]) -> Bool {
   not any other in @contents() { is_proper_subset(key, other.key) }
+}
+
+// A key's gap is its elements that aren't in the query if the goal is `:subsets`, and the query's
+// that aren't in the key if it's `:supersets`. It's in ascending order, with no repeats.
+pub spec fn is_gap<T: Exact + Ordered>(gap: [T], goal: Goal, key: [T], query: [T]) -> Bool {
+  if goal is :subsets {
+    sets.is_difference(gap, key, query)
+  } else {
+    sets.is_difference(gap, query, key)
+  }
+}
+
+pub spec fn gap_size<T: Exact + Ordered>(goal: Goal, key: [T], query: [T]) -> Int {
+  if goal is :subsets { sets.count_outside(key, query) } else { sets.count_outside(query, key) }
+}
+
+// The entries within an allowance, as a scan for each size of gap would find them.
+pub spec fn SetTrie.nearest(self, goal: Goal, query: [T], allowance: Int) -> [Entry<T, V>] {
+  decreases allowance + 1
+
+  if allowance < 0 { return [] }
+  @nearest(goal, query, allowance - 1)
+    + @contents().filter(entry => gap_size(goal, entry.key, query) == allowance)
+}
+
+// The matches are just those entries, each with its gap.
+pub spec fn SetTrie.are_nearest(
+  self,
+  matches: [Match<T, V>],
+  goal: Goal,
+  query: [T],
+  allowance: Int,
+) -> Bool {
+  entries = @nearest(goal, query, allowance)
+  matches.size == entries.size and every at, found in matches {
+    identical(found.key, entries[at].key)
+      and identical(found.value, entries[at].value)
+      and is_gap(found.gap, goal, found.key, query)
+      and found.gap.size == gap_size(goal, found.key, query)
+  }
 }
 
 // The order and repeats of a key's elements make no difference. A proof needn't cite this.

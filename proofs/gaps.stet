@@ -28,3 +28,37 @@ internal proof fn the_rest_shares_little(query: Query, key: [Int], depth: Int, u
   count_same(key[depth..], id => query.ids.has(id), id => later.has(id))
   sharing_is_mutual(key[depth..], later, query.all_ranks)
 }
+
+internal proof fn dropping_unknowns_leaves_a_key(found: [Int], ranks: [Int]) {
+  require every id in found { unknown <= id < ranks.size }
+  require every j in 0..found.size {
+    every i in 0..j {
+      found[i] == unknown or found[j] == unknown or ranks[found[i]] < ranks[found[j]]
+    }
+  }
+
+  claim is_key(known_among(found), ranks)
+
+  if found.size > 0 {
+    dropping_unknowns_leaves_a_key(found[..found.size - 1], ranks)
+  }
+}
+
+internal proof fn unknowns_are_not_shared(key: [Int], found: [Int], ranks: [Int]) {
+  spec known = known_among(found)
+
+  require is_key(key, ranks), is_key(known, ranks)
+
+  claim count_shared(key, found) == count_shared(key, known) == count_shared(found, key)
+
+  count_same(key, id => found.has(id), id => known.has(id))
+  sharing_is_mutual(key, known, ranks)
+  only_the_known_count(found, key)
+}
+
+proof fn only_the_known_count(found: [Int], key: [Int]) {
+  require not key.has(unknown)
+  claim count_shared(known_among(found), key) == count_shared(found, key)
+
+  if found.size > 0 { only_the_known_count(found[..found.size - 1], key) }
+}

@@ -123,3 +123,86 @@ internal proof fn same_sets_are_equal<T: Exact + Ordered>(a: [T], b: [T]) {
   subset_is_no_larger(a, b)
   subset_is_no_larger(b, a)
 }
+
+internal proof fn outside_is_the_difference<T: Ordered>(set: [T], other: [T], a: [T], b: [T]) {
+  require is_set(set), is_same_set(set, a), is_same_set(other, b)
+  claim is_difference(outside(set, other), a, b) and outside(set, other).size == count_outside(a, b)
+
+  filtering_keeps_a_set(set, other)
+  prove every element in set { other.has(element) == b.has(element) } by {
+    same_sets_have_the_same(other, b, element)
+  }
+
+  prove every element in a { b.has(element) or outside(set, other).has(element) } by {
+    same_sets_have_the_same(other, b, element)
+    if set.find_where(same => same == element) is some(at) {
+      equals_are_had_alike(other, set[at], element)
+      equals_are_had_alike(outside(set, other), set[at], element)
+    }
+  }
+
+  a_difference_is_counted(outside(set, other), a, b)
+}
+
+proof fn equals_are_had_alike<T: Ordered>(elements: [T], a: T, b: T) {
+  claim if a == b { b == a and a == a and elements.has(a) == elements.has(b) }
+
+  order_laws(a, b, a)
+  order_laws_among([a], [b], elements)
+}
+
+proof fn same_sets_have_the_same<T: Ordered>(a: [T], b: [T], element: T) {
+  require is_same_set(a, b)
+  claim a.has(element) == b.has(element)
+
+  if a.find_where(same => same == element) is some(at) { equals_are_had_alike(b, a[at], element) }
+  if b.find_where(same => same == element) is some(at) { equals_are_had_alike(a, b[at], element) }
+}
+
+proof fn filtering_keeps_a_set<T: Ordered>(set: [T], other: [T]) {
+  require is_set(set)
+  claim is_set(outside(set, other))
+  claim every element in outside(set, other) {
+    not other.has(element) and any same in set { identical(same, element) }
+  }
+
+  claim every element in set {
+    other.has(element) or any same in outside(set, other) { identical(same, element) }
+  }
+
+  if set.size > 0 { filtering_keeps_a_set(set[..set.size - 1], other) }
+}
+
+proof fn a_difference_is_counted<T: Ordered>(set: [T], a: [T], b: [T]) {
+  require is_difference(set, a, b)
+  claim set.size == count_outside(a, b)
+  decreases a.size
+
+  if a.last() is some(last) {
+    spec before = a[..a.size - 1]
+    prove every element in set { before.has(element) or last == element }
+    if b.has(last) or before.has(last) {
+      prove every element in set { before.has(element) } by {
+        equals_are_had_alike(before, last, element)
+        equals_are_had_alike(b, last, element)
+      }
+
+      a_difference_is_counted(set, before, b)
+    } else if set.find_where(element => element == last) is some(at) {
+      spec rest = set.without(at)
+      prove every n, element in set { n == at or identical(rest[n - Int(n > at)], element) }
+      prove every n, element in set { n == at or before.has(element) } by {
+        order_laws(set[at], last, element)
+      }
+
+      prove every element in before { set[at] != element } by {
+        order_laws(set[at], last, element)
+        order_laws(element, set[at], last)
+      }
+
+      a_difference_is_counted(rest, before, b)
+    }
+  } else if set.size > 0 {
+    prove a.has(set[0])
+  }
+}
