@@ -22,12 +22,16 @@ fn make_every_call<T: Ordered + Copy + Owned>(key: [T]) -> Int {
     map.contents_agree_with_get(key)
     map.size_counts_the_contents()
     map.same_sets_have_one_value(key, key)
+    map.nearest_come_first(:subsets, key, 1)
+    map.a_larger_allowance_only_adds(:subsets, key, 1, 2)
   }
 
   is_found = is_stored(map, key) and map.has_subset_of(key) and map.has_superset_of(key)
   count = map.entries().count() + map.minimal().size + map.maximal().size
+  is_near = map.has_near_subset_of(key, 1) and map.has_near_superset_of(key, 1)
+  near_count = map.near_subsets_of(key, 1).count() + map.near_supersets_of(key, 1).count()
   map.remove(key)
-  count + Int(is_found)
+  count + near_count + Int(is_found and is_near)
 }
 
 // A lookup ends, and doesn't panic, for any key that has no NaN.

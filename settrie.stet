@@ -682,6 +682,15 @@ pub spec fn SetTrie.are_nearest(
   }
 }
 
+spec fn is_among<T, V>(entry: Entry<T, V>, entries: [Entry<T, V>]) -> Bool {
+  any other in entries { identical(other, entry) }
+}
+
+spec fn comes_before<T: Ordered>(goal: Goal, a: [T], b: [T], query: [T]) -> Bool {
+  gap_size(goal, a, query) < gap_size(goal, b, query)
+    or (gap_size(goal, a, query) == gap_size(goal, b, query) and a < b)
+}
+
 // The order and repeats of a key's elements make no difference. A proof needn't cite this.
 pub proof fn SetTrie.same_sets_have_one_value(self, a: [T], b: [T]) {
   about @value_of(a), @value_of(b)
@@ -732,3 +741,49 @@ pub proof fn SetTrie.contents_agree_with_get(self, key: [T]) {
 }
 
 pub proof fn SetTrie.size_counts_the_contents(self) { claim @size == @contents().size }
+
+// A near search has each entry that's within its allowance, and no other. None comes before a
+// nearer one, and those that are equally near ascend, so none comes twice.
+pub proof fn SetTrie.nearest_come_first(self, goal: Goal, query: [T], allowance: Int) {
+  spec entries = @nearest(goal, query, allowance)
+
+  claim every entry in entries {
+    gap_size(goal, entry.key, query) <= allowance and is_among(entry, @contents())
+  }
+
+  claim every entry in @contents() {
+    gap_size(goal, entry.key, query) > allowance or is_among(entry, entries)
+  }
+
+  claim every j in 0..entries.size {
+    every i in 0..j { comes_before(goal, entries[i].key, entries[j].key, query) }
+  }
+
+  decreases allowance + 1
+
+  if allowance >= 0 {
+    @nearest_come_first(goal, query, allowance - 1)
+    @contents_are_in_order()
+    equally_near_entries_ascend(@contents(), goal, query, allowance)
+  }
+}
+
+// Raising the allowance only adds entries at the end.
+pub proof fn SetTrie.a_larger_allowance_only_adds(
+  self,
+  goal: Goal,
+  query: [T],
+  small: Int,
+  large: Int,
+) {
+  spec fewer = @nearest(goal, query, small)
+  spec more = @nearest(goal, query, large)
+
+  require small <= large
+
+  claim fewer.size <= more.size and identical(more[..fewer.size], fewer)
+
+  decreases large - small
+
+  if small < large { @a_larger_allowance_only_adds(goal, query, small, large - 1) }
+}

@@ -233,3 +233,32 @@ proof fn some_row_is_within<T: Ordered + Copy + Owned, V>(
     0 <= measure.gap_of(row.key.ids) == gap_size(measure.goal, map.contents()[at].key, query)
   }
 }
+
+proof fn equally_near_entries_ascend<T: Ordered, V>(
+  entries: [Entry<T, V>],
+  goal: Goal,
+  query: [T],
+  size: Int,
+) {
+  spec chosen = entries.filter(entry => gap_size(goal, entry.key, query) == size)
+
+  require every j in 0..entries.size {
+    every i in 0..j { entries[i].key < entries[j].key }
+  }
+
+  claim every entry in chosen {
+    gap_size(goal, entry.key, query) == size and is_among(entry, entries)
+  }
+
+  claim every entry in entries {
+    gap_size(goal, entry.key, query) != size or is_among(entry, chosen)
+  }
+
+  claim every j in 0..chosen.size {
+    every i in 0..j { chosen[i].key < chosen[j].key }
+  }
+
+  if entries.size > 0 {
+    equally_near_entries_ascend(entries[..entries.size - 1], goal, query, size)
+  }
+}
