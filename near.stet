@@ -142,11 +142,18 @@ internal spec fn matches_of<T: Ordered, V>(
   goal: Goal,
   set: [T],
 ) -> [Match<T, V>] {
+  claim result.size == rows.size
+
   rows.map(row => Match {
-    key: key_in(row.key, elements),
+    key: as_list(key_in(row.key, elements)),
     value: row.value,
-    gap: gap_between(goal, key_in(row.key, elements), set),
+    gap: as_list(gap_between(goal, key_in(row.key, elements), set)),
   })
+}
+
+// A proof's lists have no limit, and a match's have. Any real key or gap is within it.
+spec fn as_list<T>(items: [T]) -> [T] {
+  if items.size <= Size.max_items() { items } else { [] }
 }
 
 internal spec fn gap_between<T: Ordered>(goal: Goal, key: [T], set: [T]) -> [T] {

@@ -145,6 +145,8 @@ pub spec fn is_proper_subset<T: Exact + Ordered>(a: [T], b: [T]) -> Bool {
 
 // The elements of `a` that `b` lacks, as they come.
 internal spec fn outside<T: Ordered>(a: [T], b: [T]) -> [T] {
+  claim result.size <= a.size
+
   a.filter(element => not b.has(element))
 }
 

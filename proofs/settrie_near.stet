@@ -201,6 +201,7 @@ proof fn matches_are_the_nearest<T: Ordered + Copy + Owned, V>(
   spec rows = nearest_first(measure, map.trie.rows(), 0, allowance)
 
   require is_set(set), is_same_set(set, query), map.is_measured_by(measure, set)
+  require set.size <= Size.max_items()
 
   claim map.are_nearest(
     matches_of(rows, map.elements, measure.goal, set),
@@ -214,6 +215,13 @@ proof fn matches_are_the_nearest<T: Ordered + Copy + Owned, V>(
   near.nearest_are_among_the_rows(measure, map.trie.rows(), 0, allowance)
   prove every row in rows {
     has_exact_gap(measure.goal, search.key_in(row.key, map.elements), set, query)
+  }
+
+  // Without this step, an importer's proof for some types doesn't find that the gaps fit.
+  prove every row in rows {
+    search.key_in(row.key, map.elements).size <= Size.max_items()
+      and gap_between(measure.goal, search.key_in(row.key, map.elements), set).size
+        <= Size.max_items()
   }
 }
 

@@ -10,4 +10,6 @@ fn main() {
   trees.put([Tree { label: 1, children: [] }], 3)
   paths.put([[(0.5, 1.5)]], 3)
   Console.print("{trees.size} {paths.size}")  // Prints: 1 1
+  near = trees.near_subsets_of([], 1).count() + paths.near_supersets_of([[]], 1).count()
+  Console.print("{near}")  // Prints: 2
 }

@@ -1,5 +1,5 @@
 // Relies on each thing that README.md calls proved, in a user's own words.
-import me/settrie { Entry, SetTrie }
+import me/settrie { Entry, Match, SetTrie, gap_size }
 
 spec fn is_inside<T: Exact + Ordered>(a: [T], b: [T]) -> Bool {
   every element in a { b.has(element) }
@@ -145,6 +145,57 @@ fn has_relatives<T: Ordered + Copy + Owned, V>(map: SetTrie<T, V>, query: [T]) -
   (map.has_subset_of(query), map.has_superset_of(query))
 }
 
+fn list_near_subsets<T: Ordered + Copy + Owned, V>(
+  map: SetTrie<T, V>,
+  query: [T],
+  allowance: Size,
+) -> List<Match<T, V>> {
+  from map
+
+  claim map.are_nearest(result, :subsets, query, allowance)
+  claim every found in result {
+    found.gap.size <= allowance and every element in found.key {
+      query.has(element) or found.gap.has(element)
+    }
+  }
+
+  claim every j in 0..result.size {
+    every i in 0..j { result[i].gap.size <= result[j].gap.size }
+  }
+
+  proof map.nearest_come_first(:subsets, query, allowance)
+  var matches = List<Match<T, V>>()
+  for found in map.near_subsets_of(query, allowance) { matches.push(found) }
+  matches
+}
+
+fn list_near_supersets<T: Ordered + Copy + Owned, V>(
+  map: SetTrie<T, V>,
+  query: [T],
+  allowance: Size,
+) -> List<Match<T, V>> {
+  from map
+
+  claim map.are_nearest(result, :supersets, query, allowance)
+  claim every found in result {
+    every element in found.gap { query.has(element) and not found.key.has(element) }
+  }
+
+  claim result.size <= map.nearest(:supersets, query, allowance + 5).size
+
+  proof map.a_larger_allowance_only_adds(:supersets, query, allowance, allowance + 5)
+  var matches = List<Match<T, V>>()
+  for found in map.near_supersets_of(query, allowance) { matches.push(found) }
+  matches
+}
+
+fn has_near_relatives<T: Ordered + Copy + Owned, V>(map: SetTrie<T, V>, query: [T]) -> (Bool, Bool) {
+  claim result.0 == any entry in map.contents() { gap_size(:subsets, entry.key, query) <= 1 }
+  claim result.1 == any entry in map.contents() { gap_size(:supersets, entry.key, query) <= 1 }
+
+  (map.has_near_subset_of(query, 1), map.has_near_superset_of(query, 1))
+}
+
 fn smallest<T: Ordered + Copy + Owned, V>(map: SetTrie<T, V>) -> List<Entry<T, V>> {
   claim identical(result, map.contents().filter(entry => map.is_minimal(entry.key)))
 
@@ -179,6 +230,9 @@ fn try_reading<T: Ordered + Copy + Owned, V>(map: SetTrie<T, V>, key: [T]) -> Bo
     and list_subsets(map, key).size == 1
     and list_supersets(map, key).size == 1
     and has_relatives(map, key) == (true, true)
+    and list_near_subsets(map, key, 1).size == 1
+    and list_near_supersets(map, key, 1).size == 1
+    and has_near_relatives(map, key) == (true, true)
     and smallest(map).size == 1
     and largest(map).size == 1
 }
