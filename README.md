@@ -1,5 +1,5 @@
 # settrie
-A map keyed by sets. Besides storing, finding and removing a key, it finds the stored subsets or supersets of a query, and its minimal and maximal keys.
+A map keyed by sets. Besides storing, finding and removing a key, it finds the stored subsets or supersets of a query, the keys that are nearly so, and its minimal and maximal keys.
 
 Add it to a program with `stet add DIR me/settrie`, where DIR is this folder. Then:
 
@@ -18,6 +18,16 @@ fn main() {
   }
 
   if recipes.has_superset_of(["sugar"]) { Console.print("something uses up the sugar") }
+
+  // What if one more ingredient is bought? This prints omelette [], and then pancakes [flour].
+  for recipe in recipes.near_subsets_of(["milk", "egg", "butter"], 1) {
+    Console.print("{recipe.value} [{recipe.gap.join(", ")}]")
+  }
+
+  // What comes closest to using all the leftovers? This prints pancakes leave saffron.
+  if recipes.near_supersets_of(["egg", "milk", "saffron"], Int.max_value()).first() is some(best) {
+    Console.print("{best.value} leave {best.gap.join(", ")}")
+  }
 }
 ```
 
@@ -33,29 +43,42 @@ demo/main.stet has more, including a solver's store of conflicts. To run it: `st
 | `subsets_of(query)` | Iterates over those whose keys fit inside the query. |
 | `supersets_of(query)` | Iterates over those whose keys contain the query. |
 | `has_subset_of(query)`, `has_superset_of(query)` | Says whether there's one, and stops at the first. |
+| `near_subsets_of(query, allowance)` | Iterates over the keys that have at most `allowance` elements outside the query, nearest first. |
+| `near_supersets_of(query, allowance)` | Iterates over those that lack at most `allowance` of the query's elements, nearest first. |
+| `has_near_subset_of(query, allowance)`, `has_near_superset_of(query, allowance)` | Says whether there's one, and stops at the first that it finds. |
 | `minimal()` | Lists the entries whose keys contain no other key. |
 | `maximal()` | Lists the entries whose keys no other key contains. |
 
 - **A key or a query** is a list whose order and repeats make no difference. It may be empty. A set is its own subset and superset.
 - **An element** is of any type that has `<` and owns its data: a number, a Text, a tuple, or a record that says `is Ordered`. For a variant's case, use `Int(case)`. A NaN can't be ordered, so passing one panics. **A value** can be of any type that doesn't say `must finish`. Keep values that do in a list of your own, and store their positions in the map.
 - **An entry** has a `key`, in ascending order, and a `value`. Both are borrowed, so copy out what you need before you change the map.
-- **Results are in ascending order of key**, compared as sorted lists: {}, {1}, {1, 2}, {1, 3}, {2}.
-- **An iterator searches as it's asked,** and stays at most a batch of leaves ahead. To stop early, call `first()` or leave the loop.
+- **A near search's match** also has a `gap`, which is a list of its own, in ascending order. For subsets, it's the key's elements that aren't in the query. For supersets, it's the query's elements that aren't in the key, including any that no key has.
+- **An allowance** is an Int from 0 up, and a negative one panics. With 0, a near search finds what the plain one does. To get the nearest keys however far they are, pass a huge one, such as `Int.max_value()`.
+- **Results are in ascending order of key**, compared as sorted lists: {}, {1}, {1, 2}, {1, 3}, {2}. A near search gives the smaller gaps first, and uses that order for gaps of one size.
+- **An iterator searches as it's asked,** and a plain search stays at most a batch of leaves ahead. To stop early, call `first()` or leave the loop.
 
 ## Speed
 The keys are in a set-trie, whose smallest branches are tables of up to 64 keys, called leaves. Each element is given a number, so that searches compare numbers and not texts.
 - **A search** skips a branch if its elements rule it out, and tests a leaf's keys side by side. One for supersets also skips the leaves that lack a rare element of the query, and if few are left, it checks those before it walks the trie. It can't skip a leaf that way if a key there has more than 256 elements. A search can still visit most of the trie.
+- **A near search** walks the trie once for each size of gap, as far as you ask, and stops when it has given every key. It skips a branch whose keys are already too far from the query, so it skips less as the gap grows. Once its walks have cost as much as a scan, one last walk finds and sorts all the remaining matches, with a pointer in memory for each. So even keys that are all far away cost only a few scans. A gap's elements are copied only when its match is given.
 - **`minimal` and `maximal`** use every core. On one core they take two to three times as long. They rule out most pairs of keys in bulk, but their time can grow faster than the number of keys: if each has all but a few of 200 elements, 50,000 keys take 0.2 s, and 200,000 take 1.5 s.
 - **Now and then a `put` or a `remove` rebuilds the map,** in time that's spread over the calls before it. Until then, removed keys' elements stay in memory, and there can be three times as many as the stored keys have, and 256 more, however large they are. A removed value is given back at once.
 - **A new element costs more than a known one,** so keys that hardly share any are the slowest to store. Past a million different elements, each costs more than the last. In the worst order, which is descending, two million take 4 s to store, and eight million take 80 s.
 
-bench/jobs.stet times three jobs. On one machine with four cores, whose times vary by a third:
+bench/jobs.stet times three jobs, and the near searches. On one machine with four cores, whose times vary by a third:
 
 | Job | Time | Before tuning | Peak memory, with the input | Before tuning |
 |-|-|-|-|-|
 | 300,000 recipes of 4 to 14 names: stored, looked up, searched 2,000 times, `minimal`, `maximal`, and removed | 2.8 s | 37 s | 325 MB | 540 MB |
 | 100,000 conflicts of 3 to 20 Ints, each checked against the others and stored | 0.5 s | 11 s | 30 MB | 32 MB |
 | 200,000 keys of 10 to 30 Ints out of 40: stored, searched 4,000 times, `minimal` and `maximal` | 0.6 s | 15 s | 110 MB | 190 MB |
+
+On those recipes, these are the average times for one question. The scan tests each entry against a `Set` of the query, and then sorts the matches.
+
+| Near search | Allowance of 1 | Allowance of 2 | A scan, for either | The nearest ten, however far | All 300,000 |
+|-|-|-|-|-|-|
+| Subsets of a pantry of 10 to 20 | 0.7 ms | 3.4 ms | 115 ms | 0.15 ms | 270 ms |
+| Supersets of 5 leftovers | 0.8 ms | 4 ms | 80 ms | 1.3 ms | 200 ms |
 
 bench/main.stet times 200,000 random keys of Ints, beside a scan:
 
@@ -72,18 +95,21 @@ These are proved for maps whose values are Ints, and whose elements are Ints, by
 - `entries`, `subsets_of` and `supersets_of` have exactly what a scan of those entries would, in that order, and a loop over one receives just that.
 - `has_subset_of` and `has_superset_of` agree with a scan, and ask their search for only one leaf of matches.
 - `minimal` and `maximal` list exactly what a scan would, in that order.
+- `near_subsets_of` and `near_supersets_of` have exactly the entries that a scan would find within the allowance, each once and with its exact gap, and a loop over one receives just that. Smaller gaps come first, and gaps of one size are in ascending order of key. Raising the allowance only adds matches at the end.
+- `has_near_subset_of` and `has_near_superset_of` agree with a scan.
 - All of that holds whatever the order and repeats of the elements that you pass.
 - `get` always ends, and never panics unless its key has a NaN.
 
 These are only tested:
 - That the other calls end and don't panic. tests/model.tests compares every kind of call with a plain list, test/scan.stet compares large maps with a scan, test/large.stet runs very wide, long and deeply nested keys, and test/edges.stet tries each side of the layout's limits.
 - That a search skips the branches that can't qualify, and how far it runs ahead. tests/pruning.tests counts the leaves that each call opens.
+- That a near search skips the branches that can't qualify, leaves the farther keys alone until they're asked for, and does no more for a huge allowance, and that its yes-or-no form stops at the first match. tests/near_pruning.tests counts the walks, the leaves and the ids that are read.
 - That `minimal` and `maximal` compare few pairs of keys, and that a comparison stops once its answer is known. tests/pruning.tests counts both, and test/speed.stet times keys of every density.
 - That the trie stays compact.
 - That a program which uses floats, records and tuples as elements, or values that can't be copied, can be released (test/importer.sh).
 - That a program with claims of its own can be released, and that a false one is refused alone (slow/importers.sh).
 
-That an element isn't a NaN is checked on every call.
+That an element isn't a NaN, and that an allowance isn't negative, is checked on every call.
 
 ## Your own claims
 Your functions can have claims, and those can rely on all that's proved above:
@@ -97,6 +123,8 @@ fn store(edit map: SetTrie<Text, Int>, key: [Text], value: Int) {
 ```
 
 A claim can also use `value_of(key)`, which is what `get` returns, as well as `contents()`, `is_minimal(key)`, `is_maximal(key)` and a search's `remaining()`. For the facts about the contents, cite `contents_are_in_order()`, `contents_agree_with_get(key)` or `size_counts_the_contents()`. slow/importers/every_promise.stet.txt has examples.
+
+For the near searches, the goal is `:subsets` or `:supersets`. `nearest(goal, query, allowance)` lists the entries that one finds, and `are_nearest(matches, goal, query, allowance)` says that some matches are those entries with their gaps. Import `gap_size(goal, key, query)` and `is_gap(gap, goal, key, query)` to speak of one key. For the facts about the list, cite `nearest_come_first(goal, query, allowance)` or `a_larger_allowance_only_adds(goal, query, small, large)`.
 
 Your release proves the map's claims again for your own types. That takes a minute or two for each type of map, the first time. Commit the proofs/found/ that it writes.
 
