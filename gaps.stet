@@ -51,11 +51,7 @@ fn bits_for(ids: [Int]) -> List<u64> {
   claim every id: Id { is_in_words(result, id) == ids.has(id) }
 
   var words = List.filled((ids.max() else 0) / 64 + 1, u64(0))
-  for at, id in ids {
-    invariant every other: Id { is_in_words(words, other) == ids[..at].has(other) }
-
-    words[id / 64] = with_bit_if(words[id / 64], id % 64, true)
-  }
+  for id in ids { words[id / 64] = with_bit_if(words[id / 64], id % 64, true) }
 
   words
 }
@@ -136,7 +132,6 @@ inline fn Query.count_extra(self, key: Span, ids: Ids, most: Int, edit work: Int
   for depth in 0..key.size {
     invariant extra == depth - count_shared(key.ids[..depth], @ids) and extra <= most
 
-    proof the_rest_shares_little(self, key.ids, depth + 1, 0)
     work += 1
     extra += Int(not @has(ids.at(key.start + depth)))
     if extra > most { return none }
@@ -184,7 +179,6 @@ inline fn Query.count_missing_by_search(
   for at, id in @ids {
     invariant missing == at - count_shared(@ids[..at], key.ids) and missing <= most
 
-    proof counts_by_parts(@ids, key.ids, at + 1)
     work += search_ratio
     missing += Int(not ids.has(key, id, @all_ranks))
     if missing > most { return none }

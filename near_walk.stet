@@ -38,8 +38,6 @@ internal fn Walk.new(trie: Trie<V>, take query: Query, most: Int) -> Walk<V> {
   claim result.least == 0 and result.most == most
   claim identical(result.remaining(), within((old query), trie.rows(), 0, most))
 
-  proof rows_are_in_leaves(trie, query.all_ranks)
-  proof first_bit_comes_first<V>([], 0)
   Walk { trie, query, least: 0, most, pending: [Visit { fork: root }], rows: [] }
 }
 
@@ -49,7 +47,6 @@ internal fn Walk.start_again(edit self, least: Int, most: Int) {
   claim @is_valid() and @is_for(old self) and @least == least and @most == most
   claim identical(@remaining(), within(@query, @trie.rows(), least, most))
 
-  proof rows_are_in_leaves(@trie, @query.all_ranks)
   proof first_bit_comes_first(@rows, 0)
   (@least, @most) = (least, most)
   @pending.push(Visit { fork: root })
@@ -67,7 +64,6 @@ internal fn Walk.sort_the_rest(edit self) -> List<read Row<V>> {
   var by_gap = List<List<read Row<V>>>()
   spec var done = List<Row<V>>()
   while @next() is some((row, gap)) {
-    invariant @is_valid() and @is_like(old self)
     invariant identical(done + @remaining(), (old self).remaining())
     invariant are_by_gap(by_gap, @query, done, @least) and @least + by_gap.size <= @most + 1
 
@@ -159,7 +155,6 @@ fn Walk.open(edit self, number: Size) {
 
   trie = @trie
   leaf = trie.leaves[number]
-  proof leaf_is_summarized(trie, number, @query.all_ranks)
   (@rows, @likely) = (leaf.rows[..], @query.likely_rows(leaf, @most))
   proof unlikely_rows_add_nothing(@query, @rows, @likely, @least, @most)
   leaf.prefetch_rows(@likely)

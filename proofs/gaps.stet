@@ -8,14 +8,6 @@ spec fn Query.fewest_by_signature(self, common: u64, rare: u64) -> Int {
   }
 }
 
-proof fn counts_by_parts(a: [Int], b: [Int], at: Int) {
-  require 0 <= at <= a.size
-  claim count_shared(a, b) == count_shared(a[..at], b) + count_shared(a[at..], b)
-  claim 0 <= count_shared(a[at..], b) <= a.size - at
-
-  count_join(a[..at], a[at..], id => b.has(id))
-}
-
 // If the rest of a key comes after the query's first `used` ids, it can only share the others.
 internal proof fn the_rest_shares_little(query: Query, key: [Int], depth: Int, used: Int) {
   require is_key(key, query.all_ranks), 0 <= depth <= key.size, 0 <= used <= query.ids.size
@@ -24,7 +16,6 @@ internal proof fn the_rest_shares_little(query: Query, key: [Int], depth: Int, u
     <= count_shared(key[..depth], query.ids) + min(key.size - depth, query.ids.size - used)
 
   spec later = query.ids[used..]
-  counts_by_parts(key, query.ids, depth)
   count_same(key[depth..], id => query.ids.has(id), id => later.has(id))
   sharing_is_mutual(key[depth..], later, query.all_ranks)
 }
@@ -51,14 +42,5 @@ internal proof fn unknowns_are_not_shared(key: [Int], found: [Int], ranks: [Int]
 
   claim count_shared(key, found) == count_shared(key, known) == count_shared(found, key)
 
-  count_same(key, id => found.has(id), id => known.has(id))
   sharing_is_mutual(key, known, ranks)
-  only_the_known_count(found, key)
-}
-
-proof fn only_the_known_count(found: [Int], key: [Int]) {
-  require not key.has(unknown)
-  claim count_shared(known_among(found), key) == count_shared(found, key)
-
-  if found.size > 0 { only_the_known_count(found[..found.size - 1], key) }
 }

@@ -92,12 +92,10 @@ proof fn an_id_weighs_three(common: u64, rare: u64, id: Int, other: [Int]) {
   bits_inside_add_nothing(rare, rare_bits_for(id), rare_of(other))
   if other.has(id) {
     common_bits_are_ids(other)
-    prove every k in 0..64 { has_bit(common_bit_for(id), k) == (k == id) }
     inside_by_bits(common_bit_for(id), common_of(other))
     rare_bits_are_hashes(other, rare_of(other))
   } else if id < common_count {
     prove common_bit_for(id) == bit(u64(id)) and rare_bits_for(id) == 0
-    a_bit_counts_once(common, u64(id), common_of(other))
   } else if fits_int(id) {
     spec hash = u64.wrap(id) *% 0x9e37_79b9_7f4a_7c15
     prove common_bit_for(id) == 0
@@ -105,7 +103,6 @@ proof fn an_id_weighs_three(common: u64, rare: u64, id: Int, other: [Int]) {
     three_bits_count_thrice(rare, hash >> 58, hash >> 52, hash >> 46, rare_of(other))
   } else {
     prove rare_bits_for(id) == bit(0)
-    a_bit_counts_once(rare, 0, rare_of(other))
   }
 }
 
@@ -115,8 +112,6 @@ internal proof fn signatures_undercount(a: [Int], b: [Int]) {
   require every id in b { id >= 0 }
   claim weigh_outside(common_of(a), rare_of(a), b) <= 3 * (a.size - count_shared(a, b))
 
-  unfold common_of(a)
-  unfold rare_of(a)
   if a.last() is some(id) {
     spec before = a[..a.size - 1]
     signatures_undercount(before, b)
@@ -128,13 +123,5 @@ internal proof fn sharing_is_mutual(a: [Int], b: [Int], ranks: [Int]) {
   require is_key(a, ranks), is_key(b, ranks)
   claim count_shared(a, b) == count_shared(b, a)
 
-  if a.last() is some(last) {
-    spec before = a[..a.size - 1]
-    sharing_is_mutual(before, b, ranks)
-    if b.find(last) is some(at) {
-      count_differs_at(b, at, id => a.has(id), id => before.has(id))
-    } else {
-      count_same(b, id => a.has(id), id => before.has(id))
-    }
-  }
+  if a.size > 0 { sharing_is_mutual(a[..a.size - 1], b, ranks) }
 }

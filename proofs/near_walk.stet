@@ -73,8 +73,6 @@ proof fn ranges_join<V>(query: Query, a: [Row<V>], b: [Row<V>], least: Int, most
     within(query, a + b, least, most),
     within(query, a, least, most) + within(query, b, least, most),
   )
-
-  filter_join(a, b, row => least <= query.gap_of(row.key.ids) <= most)
 }
 
 proof fn unlikely_rows_add_nothing<V>(
@@ -104,9 +102,6 @@ proof fn branch_comes_first<V>(walk: Walk<V>, visit: Visit) {
     visit.branch < walk.trie.forks[visit.fork].branches.size
 
   claim identical(walk.matches_for(visit), walk.matches_among(first) + walk.matches_among(rest))
-
-  fork_is_valid(walk.trie, visit.fork, walk.query.all_ranks)
-  ranges_join(walk.query, first, rest, walk.least, walk.most)
 }
 
 // A key that's led into one of a visit's branches is at least as far as the visit says.
@@ -134,9 +129,7 @@ proof fn visit_is_no_nearer<V>(walk: Walk<V>, visit: Visit) {
   claim gap_for(walk.query, fork.depth, visit) <= walk.most or walk.matches_for(visit).size == 0
 
   if walk.matches_for(visit).first() is some(row) {
-    fork_is_valid(walk.trie, visit.fork, ranks)
     rows_are_led_to(walk.trie, visit.fork, visit.branch, ranks)
-    held_rows_are_keys(walk.trie, ranks)
     prove walk.trie.holds(row) and walk.query.gap_of(row.key.ids) <= walk.most
     prove every at in visit.branch..fork.branches.size {
       if fork.leads(at, row.key.ids, ranks) { gap_for(walk.query, fork.depth, visit) <= walk.most }
@@ -166,14 +159,12 @@ proof fn leaf_is_no_nearer<V>(walk: Walk<V>, visit: Visit, used: Int, depth: Int
   if matches.first() is some(row) {
     fork_is_valid(walk.trie, visit.fork, query.all_ranks)
     branch_leads_to_its_rows(walk.trie, visit.fork, visit.branch, query.all_ranks)
-    own_key_is_first(walk.trie, visit.fork, visit.branch, query.all_ranks)
-    held_rows_are_keys(walk.trie, query.all_ranks)
     prove walk.trie.holds(row) and query.gap_of(row.key.ids) <= walk.most
     key_is_no_nearer(fork, query, visit, visit.branch, row.key.ids)
     if depth > fork.depth {
-      prove row.key.ids.size > fork.depth
+      // The key isn't the fork's own, so it has a next id, and that adds one to its gap.
+      own_key_is_first(walk.trie, visit.fork, visit.branch, query.all_ranks)
       prove not query.ids.has(row.key.ids[fork.depth])
-      the_rest_shares_little(query, row.key.ids, depth, 0)
     }
   }
 }
@@ -210,13 +201,6 @@ proof fn a_row_joins_its_gap<V>(
   }
 
   claim are_by_gap(after, query, rows + [row], least)
-
-  prove every at, same in after {
-    identical(same, within(query, rows + [row], least + at, least + at))
-  } by {
-    ranges_join(query, rows, [row], least + at, least + at)
-    prove at < before.size or within(query, rows, least + at, least + at).size == 0
-  }
 }
 
 proof fn gaps_are_flattened<V>(
@@ -234,8 +218,5 @@ proof fn gaps_are_flattened<V>(
 
   decreases most - least + 1
 
-  if least <= most {
-    gaps_are_flattened(by_gap, query, rows, least, most - 1)
-    prove most - least < by_gap.size or within(query, rows, most, most).size == 0
-  }
+  if least <= most { gaps_are_flattened(by_gap, query, rows, least, most - 1) }
 }

@@ -124,6 +124,9 @@ internal proof fn same_sets_are_equal<T: Exact + Ordered>(a: [T], b: [T]) {
   subset_is_no_larger(b, a)
 }
 
+// An importer proves the rest again for its own elements, so they keep some steps that the
+// package's own types can do without.
+
 internal proof fn outside_is_the_difference<T: Ordered>(set: [T], other: [T], a: [T], b: [T]) {
   require is_set(set), is_same_set(set, a), is_same_set(other, b)
   claim is_difference(outside(set, other), a, b) and outside(set, other).size == count_outside(a, b)

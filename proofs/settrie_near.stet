@@ -1,7 +1,8 @@
 part of settrie
 
 // The near searches work on rows and ids. These lemmas carry their claims over to entries and
-// elements.
+// elements. An importer proves them again for its own elements, so they keep some steps that the
+// package's own types can do without.
 
 // It gives each row the size of its key's gap from this set.
 spec fn SetTrie.is_measured_by(self, measure: Query, set: [T]) -> Bool {
