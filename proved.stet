@@ -7,6 +7,7 @@ import ./settrie { SetTrie }
 pub fn with_arrays(key: [[u8; 4]]) -> Int { make_every_call(key) }
 pub fn with_bytes(key: [u8]) -> Int { make_every_call(key) }
 pub fn with_floats(key: [F64]) -> Int { make_every_call(key) }
+pub fn with_ints(key: [Int]) -> Int { make_every_call(key) }
 pub fn with_lists_of_floats(key: [List<F64>]) -> Int { make_every_call(key) }
 pub fn with_pairs(key: [(Int, Text)]) -> Int { make_every_call(key) }
 
