@@ -1,7 +1,11 @@
 # Notes
 
 ## Open questions
-None.
+- **Is it enough that a tuple of an Int and a float only works in a program with no claims?** Its
+  float is only one level down, so it's outside the limit that was settled, and it failed before the
+  near searches too. A record with the same fields works. The prover gets stuck on `dedup_by` in
+  `positions_in_order`. Writing that loop out gets past it, but a proof in `get`'s binary search
+  then fails, so mending it means reworking the lookup's proofs.
 
 ## Rules that must always hold
 1. A search for subsets or supersets gives me exactly the keys that a scan of the whole map would,

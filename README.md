@@ -60,7 +60,7 @@ demo/main.stet has more, including a solver's store of conflicts. To run it: `st
 ## Speed
 The keys are in a set-trie, whose smallest branches are tables of up to 64 keys, called leaves. Each element is given a number, so that searches compare numbers and not texts.
 - **A search** skips a branch if its elements rule it out, and tests a leaf's keys side by side. One for supersets also skips the leaves that lack a rare element of the query, and if few are left, it checks those before it walks the trie. It can't skip a leaf that way if a key there has more than 256 elements. A search can still visit most of the trie.
-- **A near search** walks the trie once for each size of gap, as far as you ask, and stops when it has given every key. It skips a branch whose keys are already too far from the query, so it skips less as the gap grows. Once its walks have cost as much as a scan, one last walk finds and sorts all the remaining matches, with a pointer in memory for each. So even keys that are all far away cost only a few scans. A gap's elements are copied only when its match is given.
+- **A near search** walks the trie once for each size of gap, as far as you ask, and stops when it has given every key. It skips a branch whose keys are already too far from the query, so it skips less as the gap grows. Once its walks have cost as much as a scan, one last walk finds and sorts all the remaining matches, and keeps a list of them. So even keys that are all far away cost only a few scans. A gap's elements are copied only when its match is given.
 - **`minimal` and `maximal`** use every core. On one core they take two to three times as long. They rule out most pairs of keys in bulk, but their time can grow faster than the number of keys: if each has all but a few of 200 elements, 50,000 keys take 0.2 s, and 200,000 take 1.5 s.
 - **Now and then a `put` or a `remove` rebuilds the map,** in time that's spread over the calls before it. Until then, removed keys' elements stay in memory, and there can be three times as many as the stored keys have, and 256 more, however large they are. A removed value is given back at once.
 - **A new element costs more than a known one,** so keys that hardly share any are the slowest to store. Past a million different elements, each costs more than the last. In the worst order, which is descending, two million take 4 s to store, and eight million take 80 s.
@@ -128,6 +128,7 @@ For the near searches, the goal is `:subsets` or `:supersets`. `nearest(goal, qu
 
 Your release proves the map's claims again for your own types. That takes a minute or two for each type of map, the first time. Commit the proofs/found/ that it writes.
 
-There are two limits, both on the type of the elements:
+There are three limits, all on the type of the elements:
 - **If it's a float or holds any,** write `value_of(key)` in a claim in place of `get(key)` or `has(key)`. Those two panic on a NaN, so the prover seldom accepts a claim that calls them. Your code can still call them.
 - **If it's recursive, or has a float more than one level down,** the map's claims can't be proved for it, and a program that has any claim of its own can't be released. A tuple, a record or a list of floats is fine, but a list of such tuples isn't, and nor is one inside another tuple. Flatten the type, or keep the elements in a list and use their positions. A program with no claims can use any type.
+- **If it's a tuple that has both an Int and a float,** the same goes. Use a record with those fields instead.
