@@ -1,11 +1,12 @@
 # Notes
 
 ## Open questions
-- **Is it enough that a tuple of an Int and a float only works in a program with no claims?** Its
-  float is only one level down, so it's outside the limit that was settled, and it failed before the
-  near searches too. A record with the same fields works. The prover gets stuck on `dedup_by` in
-  `positions_in_order`. Writing that loop out gets past it, but a proof in `get`'s binary search
-  then fails, so mending it means reworking the lookup's proofs.
+- **What should a rename do if it would make two keys the same?** Renaming butter to oil does that
+  to {bread, butter} and {bread, oil}, or to either and {bread, butter, oil}. The ticket says that
+  each key keeps its value, but one key can't keep two, and dropping one would break rule 4. So for
+  now the whole rename fails, changes nothing, and lists the keys to remove before trying again. It
+  does so even if the values are equal, since a value needn't have `==`. A solver whose values are
+  all `()` might rather have the keys merged, which could be a second call that's told how.
 
 ## Rules that must always hold
 1. A search for subsets or supersets gives me exactly the keys that a scan of the whole map would,
@@ -25,6 +26,9 @@
 9. A near search gives me exactly the keys that a scan would find within my allowance, each once,
    with its current value and its exact gap.
 10. No match comes before a nearer one, and raising the allowance only adds matches at the end.
+11. Once an element has been given another name, no key has the old one, and every lookup and search
+    finds the changed keys under the new one.
+12. A rename never loses a value. If it's refused, the map is as it was.
 
 ## Other rules
 - 0.0 and -0.0 are the same element, since they're equal. A key that's given back may have either.
@@ -35,3 +39,4 @@
   map, and whether or not a match is ever asked for.
 - The yes-or-no form of a near search stops at the first match in the order of keys, and doesn't
   look for the nearest.
+- A rename panics on a NaN even if the map is empty, or no key has the old element.
