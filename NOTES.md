@@ -4,9 +4,9 @@
 - **What should a rename do if it would make two keys the same?** Renaming butter to oil does that
   to {bread, butter} and {bread, oil}, or to either and {bread, butter, oil}. The ticket says that
   each key keeps its value, but one key can't keep two, and dropping one would break rule 4. So for
-  now the whole rename fails, changes nothing, and lists the keys to remove before trying again. It
-  does so even if the values are equal, since a value needn't have `==`. A solver whose values are
-  all `()` might rather have the keys merged, which could be a second call that's told how.
+  now the whole rename fails, and changes nothing. `clashes` lists the keys to remove before trying
+  again. It fails even if the values are equal, since a value needn't have `==`. A solver whose
+  values are all `()` might rather have the keys merged, which could be a call that's told how.
 
 ## Rules that must always hold
 1. A search for subsets or supersets gives me exactly the keys that a scan of the whole map would,

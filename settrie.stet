@@ -45,6 +45,15 @@ pub type Goal = search.Goal
 // An iterator over matches, nearest first. It too borrows the map, and searches as it's asked to.
 pub type NearSearch<T: Ordered + Copy + Owned, V> = near.NearSearch<T, V>
 
+// A rename was refused because it would have made two keys the same, and so lost a value. `clashes`
+// lists the keys. They aren't in here, since a function can't fail with a Clash<T> for each of two
+// types.
+pub data Clash {}
+
+Clash is Shown {
+  fn text(self) -> LogLine { "the rename would make two keys the same" }
+}
+
 pub type SetTrie<T: Ordered + Copy + Owned, V> {
   dictionary: Dictionary<T>,
   trie: Trie<V>,
@@ -279,6 +288,40 @@ inline fn SetTrie.take_out(edit self, key: [T]) -> V? {
   @size -= 1
   @unused += row.key.size
   some(take row.value)
+}
+
+// Puts one element in place of another in every key, and returns how many keys changed. Each keeps
+// its value. If two keys would become the same, it fails and changes nothing.
+pub fn SetTrie.rename(edit self, old_name: T, new_name: T) -> ignorable Int fails Clash {
+  if not @clashes(old_name, new_name).is_empty() { fail Clash {} }
+  if old_name == new_name { return 0 }
+
+  keys = @supersets_of([old_name]).map(entry => entry.key.list())
+  for key in keys {
+    value = @remove(key) else panic("a key that a search found is in the map")
+    _ = @put(with_new_name(key, old_name, new_name), value)
+  }
+
+  keys.size
+}
+
+// Returns the entries that have to be removed before this rename can be done.
+pub fn SetTrie.clashes(self, old_name: T, new_name: T) -> List<Entry<T, V>> {
+  from self
+
+  refuse_nans([old_name, new_name])
+  if old_name == new_name { return [] }
+  @supersets_of([old_name]).filter(entry => @would_clash(entry.key, old_name, new_name))
+}
+
+// Whether a key that has the old name would become the same as one that already has the new name.
+// That one may have the old name too.
+fn SetTrie.would_clash(self, key: [T], old_name: T, new_name: T) -> Bool {
+  @has(with_new_name(key, old_name, new_name)) or (not key.has(new_name) and @has(key + [new_name]))
+}
+
+fn with_new_name<T: Ordered + Copy + Owned>(key: [T], old_name: T, new_name: T) -> List<T> {
+  key.map(element => if element == old_name { new_name } else { element })
 }
 
 // Stores the keys afresh, without what removed ones left behind, and with the most used elements

@@ -30,6 +30,8 @@ fn try_every_call<T: Ordered + Copy + Owned, V>(about: Str, a: T, b: T, make: fn
     and map.minimal().map(entry => entry.key.size) == [1]
     and map.maximal().map(entry => entry.key.size) == [2]
     and map.remove([a]) is not none
+    and map.rename(a, b) == 1
+    and map.has([b])
     and map.size == 1
   if not is_right { fail WrongAnswer { about } }
 }
