@@ -135,6 +135,13 @@ test "what removed keys leave behind is cleared away, even if the map stays the 
   expect keys_of(map.entries().list()) == List.filled_by(100, n => [1900 + n].list())
 }
 
+test "old names are cleared away too, partway through a rename if need be" {
+  var map = map_of(List.filled_by(100, n => [-1, n].list()))
+  for n in 1..=20 { expect map.rename(-n, -n - 1) == 100 }
+  expect map.dictionary.find_all([-1]) == [unknown] and map.elements.size <= 200 * 4 + 256
+  expect keys_of(map.entries().list()) == List.filled_by(100, n => [-21, n].list())
+}
+
 test "an element that comes late, but is in many keys, gets a common id" {
   var map = SetTrie<Int, ()>.new()
   for n in 0..100 { map.put([n], ()) }

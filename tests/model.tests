@@ -1,14 +1,14 @@
 // Compares the map with a list that's scanned from end to end. The model is written from SPEC.md
 // and the tickets, and calls nothing of the package's.
 import random
-import ../settrie { Entry, NearSearch, SetTrie }
+import ../settrie { Clash, Entry, NearSearch, SetTrie }
 
 // With so few elements, generated keys often overlap.
 type Element = Int where 0 <= it < 6
 type Elements = List<Element> where it.size <= 8
 
 // `remove_stored` picks one of the keys in the map, which a generated key seldom is.
-type Step = put(Elements) | remove(Elements) | remove_stored(u8)
+type Step = put(Elements) | remove(Elements) | remove_stored(u8) | rename(Element, Element)
 
 data Row { key: Set<Int>, value: Int }
 type Model { rows: List<Row> = [] }
@@ -24,6 +24,27 @@ fn Model.put(edit self, key: [Int], value: Int) -> Int? {
   replaced = @remove(key)
   @rows.push(Row { key: Set.of(key), value })
   replaced
+}
+
+fn renamed(key: Set<Int>, old_name: Int, new_name: Int) -> Set<Int> {
+  if key.has(old_name) { key.difference(Set.of([old_name])).union(Set.of([new_name])) } else { key }
+}
+
+// Returns how many keys changed, or none if that would leave fewer different keys than there were.
+fn Model.rename(edit self, old_name: Int, new_name: Int) -> Int? {
+  rows = @rows.map(row => Row { ..row, key: renamed(row.key, old_name, new_name) })
+  if Set.of(rows.map(row => row.key.keys().sorted())).size < rows.size { return none }
+  count = @rows.count(row => renamed(row.key, old_name, new_name) != row.key)
+  @rows = rows
+  count
+}
+
+// Of the keys that would become the same, one that already has the new name may stay.
+fn Model.must_go(self, key: Set<Int>, old_name: Int, new_name: Int) -> Bool {
+  after = renamed(key, old_name, new_name)
+  after != key and @rows.any(other => {
+    other.key != key and other.key.has(new_name) and renamed(other.key, old_name, new_name) == after
+  })
 }
 
 // Returns the rows whose keys pass a test, in the order that the package promises.
@@ -111,6 +132,26 @@ fn expect_same_answers(map: SetTrie<Int, Int>, model: Model, query: [Int]) {
   expect_same_near_answers(map, model, query)
 }
 
+// If the rename is refused, this checks that nothing changed, and tries again without the clashes.
+fn expect_same_rename(
+  edit map: SetTrie<Int, Int>,
+  edit model: Model,
+  old_name: Int,
+  new_name: Int,
+) {
+  clashes = pairs(map.clashes(old_name, new_name))
+  expect clashes == model.scan(key => model.must_go(key, old_name, new_name))
+  if not clashes.is_empty() {
+    expect model.rename(old_name, new_name) is none
+    expect map.rename(old_name, new_name) fails Clash {}
+    expect pairs(map.entries().list()) == model.scan(_ => true)
+    for (key, _) in clashes { expect map.remove(key) == model.remove(key) }
+  }
+
+  expect map.rename(old_name, new_name) == model.rename(old_name, new_name)
+  expect map.size == model.rows.size
+}
+
 test "it agrees with a plain list, for every query" (steps: List<Step>, query: Elements) {
   var map = SetTrie<Int, Int>.with_width(each(2, 3, 64)), model = Model {}
   for value, step in steps {
@@ -121,6 +162,7 @@ test "it agrees with a plain list, for every query" (steps: List<Step>, query: E
         key = model.rows[Int(pick) % model.rows.size].key.keys()
         expect map.remove(key) == model.remove(key)
       }
+      :rename(old_name, new_name) => expect_same_rename(edit map, edit model, old_name, new_name)
     }
 
     expect map.size == model.rows.size
@@ -199,6 +241,30 @@ test "it agrees with a plain list on related keys of many elements" (seed: u64) 
     key = model.rows[rng.below(model.rows.size)].key.keys()
     expect map.remove(key) == model.remove(key)
     if model.rows.size % 10 == 5 { expect_same_answers(map, model, key) }
+  }
+
+  expect_same_keys(map, model)
+}
+
+// Renames alone leave enough behind to have the map rebuilt, which then happens partway through
+// one.
+test "it agrees with a plain list through many renames" (seed: u64) {
+  var rng = random.new(seed), model = Model {}
+  var map = SetTrie<Int, Int>.with_width(try rng.choice([2, 5, 64]))
+  (universe, longest) = try rng.choice([(8, 5), (20, 12), (150, 60), (600, 500)])
+  for value in 0..min(3000 / longest, 40) {
+    key = random_list(edit rng, longest, universe)
+    expect map.put(key, value) == model.put(key, value)
+  }
+
+  for _ in 0..30 {
+    old_name = rng.choice(try rng.choice(model.rows.map(row => row.key.keys()))) else 0
+    new_name = rng.between(-universe, universe)
+    expect_same_rename(edit map, edit model, old_name, new_name)
+    expect pairs(map.entries().list()) == model.scan(_ => true)
+    if rng.chance(0.1) {
+      expect_same_answers(map, model, [try rng.choice([old_name, new_name])])
+    }
   }
 
   expect_same_keys(map, model)
