@@ -1,6 +1,6 @@
-// Times four jobs: a recipe finder, its near searches, a solver's store of conflicts, and a dense
-// family of keys. Name one of them (recipes, near, solver or dense) to run it alone, as when
-// measuring memory.
+// Times five jobs: a recipe finder, its near searches, its renames, a solver's store of conflicts,
+// and a dense family of keys. Name one of them (recipes, near, rename, solver or dense) to run it
+// alone, as when measuring memory.
 //
 // Each line ends with a checksum of the answers and their order, to compare between builds.
 import random
@@ -222,6 +222,33 @@ fn find_near_recipes() {
   time_near(map, :supersets, leftovers)
 }
 
+fn rename_ingredients() {
+  Console.print("The same recipes, with ingredients renamed. A rename's checksum counts its keys")
+  var rng = random.new(1)
+  names = random_names(edit rng, 5000)
+  skewed = Skewed.new(edit rng, names.size)
+  keys = sets(edit rng, 300_000, 4, 14, (edit from) => copy names[skewed.draw(edit from)])
+  pantries = sets(edit rng, 1000, 30, 150, (edit from) => copy names[skewed.draw(edit from)])
+  leftovers = sets(edit rng, 1000, 1, 3, (edit from) => copy names[skewed.draw(edit from)])
+
+  var map = SetTrie<Text, Int>.new()
+  store(edit map, keys)
+  for nth in [5000, 500, 50, 1] {
+    name = names[skewed.numbers[nth - 1]]
+    timed("number {nth} by use", () => u64(map.rename(name, "new {name}") catch _ {
+      panic("the name is new")
+    }))
+  }
+
+  // A new name starts out as a rare element, however many keys have it.
+  name = names[skewed.numbers[0]]
+  search(map, pantries.map(key => renamed(key, name)), leftovers.map(key => renamed(key, name)))
+}
+
+fn renamed(key: [Text], name: Str) -> List<Text> {
+  key.map(element => if element == name { "new {name}" } else { element })
+}
+
 fn learn_conflicts() {
   Console.print("100,000 conflicts of 3 to 20 integers, out of 2,000")
   var rng = random.new(2)
@@ -258,6 +285,7 @@ fn main() {
   jobs = Env.args()
   if jobs.is_empty() or jobs.any(job => job == "recipes") { find_recipes() }
   if jobs.is_empty() or jobs.any(job => job == "near") { find_near_recipes() }
+  if jobs.is_empty() or jobs.any(job => job == "rename") { rename_ingredients() }
   if jobs.is_empty() or jobs.any(job => job == "solver") { learn_conflicts() }
   if jobs.is_empty() or jobs.any(job => job == "dense") { search_dense_family() }
 }

@@ -26,6 +26,8 @@ fn many_keys_that_start_differently() {
     map.near_supersets_of(elements, huge).first()?.gap.size == count - 1,
   )
   check("wide: extremes", map.minimal().size == count and map.maximal().size == count)
+  check("wide: clashes", map.clashes(0, 1).size == 1)
+  check("wide: renames", map.rename(0, count) == 1 and map.rename(count, 0) == 1)
   for element in 0..count { check("wide: removal", map.remove([element]) == element) }
   check("wide: left empty", map.is_empty() and not map.has_superset_of([]))
 }
@@ -41,6 +43,10 @@ fn one_very_long_key() {
   gaps = map.near_supersets_of(key + [-1], huge).map(found => found.gap)
   check("long: near supersets", gaps == [[-1], [-1, 0]])
   check("long: extremes", map.minimal().size == 1 and map.maximal().size == 1)
+
+  check("long: clashes", map.clashes(0, 1).size == 1)
+  check("long: rename", map.rename(1, -1) == 2 and map.entries().all(entry => entry.key[0] == -1))
+  check("long: rename back", map.rename(-1, 1) == 2)
 
   // Small edits mustn't each pay for the long keys.
   for n in 1..100_000 {
@@ -64,6 +70,8 @@ fn keys_nested_in_each_other() {
   )
   check("deep: minimal", map.minimal().map(entry => entry.key.size) == [1])
   check("deep: maximal", map.maximal().map(entry => entry.key.size) == [all.size])
+  check("deep: rename", map.rename(0, all.size) == all.size and map.get([all.size, 1]) == 2)
+  check("deep: rename back", map.rename(all.size, 0) == all.size)
   for size in reverse 1..=all.size { check("deep: removal", map.remove(all[..size]) == size) }
 }
 
@@ -76,6 +84,8 @@ fn every_subset_of_a_set() {
   check("dense: near subsets", map.near_subsets_of(all[3..13], 1).count() == 8 * (1 << 10) - 1)
   check("dense: near supersets", map.near_supersets_of(all[3..13], 1).count() == 11 * (1 << 7) - 1)
   check("dense: extremes", map.minimal().size == 17 and map.maximal().size == 17)
+  check("dense: clashes", map.clashes(0, 1).size == (1 << 16) - 1)
+  check("dense: rename", map.rename(0, 17) == (1 << 16) - 1 and not map.has_superset_of([0]))
 }
 
 fn main() {

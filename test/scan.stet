@@ -85,6 +85,28 @@ fn compare(family: Str, map: SetTrie<Int, Int>, keys: [List<Int>], edit rng: ran
   }
 }
 
+// Renames an element, and sets the changed keys' values to the sums that `compare` expects.
+fn rename(
+  family: Str,
+  edit map: SetTrie<Int, Int>,
+  edit keys: List<List<Int>>,
+  old_name: Int,
+  new_name: Int,
+) {
+  if map.rename(old_name, new_name) != keys.count(key => key.has(old_name)) {
+    fail WrongAnswer { family, about: "how many keys had {old_name}" }
+  }
+
+  for edit key in keys {
+    if not key.has(old_name) { continue }
+    value = key.sum()
+    key = as_set(without(key, [old_name]) + [new_name])
+    if map.put(key, key.sum()) != value { fail WrongAnswer { family, about: "renaming to {key}" } }
+  }
+
+  keys.sort()
+}
+
 // A third of the keys are parts of earlier ones, so that many aren't minimal or maximal.
 fn try_family(family: Str, count: Size, least: Size, most: Size, draw: fn(edit random.Rng) -> Int) {
   var rng = random.new(count), map = SetTrie<Int, Int>.new(), keys = List<List<Int>>()
@@ -101,6 +123,14 @@ fn try_family(family: Str, count: Size, least: Size, most: Size, draw: fn(edit r
 
   keys.sort()
   keys.dedup()
+  compare(family, map, keys, edit rng)
+
+  // No key has these names yet. Some come before all the others, and some after.
+  for new_name in [-2, 2_000_000, -3, 2_000_001] {
+    old_name = rng.choice(keys[rng.below(keys.size)]) else panic("no key is empty")
+    rename(family, edit map, edit keys, old_name, new_name)
+  }
+
   compare(family, map, keys, edit rng)
 
   // The first removals leave gaps, and the later ones have the map rebuilt.

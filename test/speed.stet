@@ -1,11 +1,20 @@
 // Times `minimal` and `maximal` on keys of every density, beside storing those keys. They take a
 // few times as long at most, and would take a hundred times if they compared most of the pairs.
+// It also times renames of an element that few keys have, which are far quicker than the storing.
 import random
 import ../settrie { SetTrie }
 
 const key_count = 20_000
 
 data TooSlow { shared: Size, others: Size, shares: [F64; 2], storing: Duration, matching: Duration }
+
+data SlowRename {
+  shared: Size,
+  others: Size,
+  shares: [F64; 2],
+  storing: Duration,
+  renaming: Duration,
+}
 
 fn time_of(work: fn()) -> Duration {
   start = Clock.monotonic()
@@ -28,6 +37,19 @@ fn try_family(shared: Size, others: Size, shares: [F64; 2]) {
 
   // The extra second allows for a busy machine.
   if matching > storing * 15 + 1s { fail TooSlow { shared, others, shares, storing, matching } }
+
+  // The quickest of several is taken, since a busy machine can hold up any one of them.
+  for _ in 0..5 { map.put(all.filter(_ => rng.chance(shares[0])) + [-1], ()) }
+  var renaming = storing
+  for n in 1..=20 {
+    start = Clock.monotonic()
+    map.rename(-n, -n - 1)
+    renaming = min(renaming, Clock.monotonic() - start)
+  }
+
+  if renaming > storing / 10 {
+    fail SlowRename { shared, others, shares, storing, renaming }
+  }
 }
 
 fn main() {
