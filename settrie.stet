@@ -302,6 +302,9 @@ pub fn SetTrie.rename(edit self, old_name: T, new_name: T) -> ignorable Int fail
     _ = @put(with_new_name(key, old_name, new_name), value)
   }
 
+  // A new name starts out as a rare element, which slows searches if many keys have it. A review
+  // reads the whole map, so it's only made after a rename that has moved a fair part of it.
+  if keys.sum(key => key.size) > @elements.size / 8 { @review_numbering() }
   keys.size
 }
 

@@ -150,6 +150,12 @@ test "an element that comes late, but is in many keys, gets a common id" {
   expect map.supersets_of([1004]).count() == 400 and map.subsets_of([7, 8]).count() == 2
 }
 
+test "a new name that many keys have gets a common id" {
+  var map = map_of(List.filled_by(400, n => [-1, n].list()))
+  expect map.rename(-1, 1000) == 400
+  expect map.dictionary.find_all([1000]).all(id => 0 <= id < common_count)
+}
+
 test "the contents are in order, and are just what get finds" (
   keys: List<List<u8>>,
   key: List<u8>,

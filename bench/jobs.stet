@@ -240,7 +240,7 @@ fn rename_ingredients() {
     }))
   }
 
-  // A new name starts out as a rare element, however many keys have it.
+  // These should take no longer than they do in the recipe finder.
   name = names[skewed.numbers[0]]
   search(map, pantries.map(key => renamed(key, name)), leftovers.map(key => renamed(key, name)))
 }

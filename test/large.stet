@@ -51,7 +51,8 @@ fn one_very_long_key() {
   // Small edits mustn't each pay for the long keys.
   for n in 1..100_000 {
     map.put([-n], 0)
-    map.remove([-n])
+    map.rename(-n, -n - 1)
+    map.remove([-n - 1])
   }
 
   check("long: removal", map.remove(key) == 1 and map.size == 1)
