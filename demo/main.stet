@@ -26,6 +26,9 @@ fn find_recipes() {
   if recipes.near_supersets_of(leftovers, Int.max_value()).first() is some(best) {
     Console.print("For the leftovers: {best.value}, which leaves {best.gap.join(", ")}")
   }
+
+  changed = recipes.rename("butter", "oil")
+  Console.print("With oil in {changed} recipes: {names(recipes.supersets_of(["oil"]).list())}")
 }
 
 // Keeps only the conflicts that no smaller one covers.
@@ -44,6 +47,14 @@ fn learn(edit conflicts: SetTrie<Int, ()>, choices: [Int]) {
   )
 }
 
+// Two conflicts may become the same, and then it's enough to keep one.
+fn substitute(edit conflicts: SetTrie<Int, ()>, variable: Int, other: Int) {
+  repeats = conflicts.clashes(variable, other).map(entry => entry.key.list())
+  for key in repeats { conflicts.remove(key) }
+  changed = conflicts.rename(variable, other)
+  Console.print("Replacing {variable} by {other} drops {repeats}, and changes {changed}")
+}
+
 fn main() {
   find_recipes()
 
@@ -54,4 +65,8 @@ fn main() {
   if conflicts.has_near_subset_of([2, 4], 1) {
     Console.print("[2, 4] is one choice from a conflict")
   }
+
+  learn(edit conflicts, [4, 9])
+  learn(edit conflicts, [5, 9])
+  substitute(edit conflicts, 9, 7)
 }
