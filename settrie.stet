@@ -9,7 +9,7 @@
 
 pub module
 
-part proofs/settrie, proofs/settrie_near
+part proofs/settrie, proofs/settrie_near, proofs/settrie_rename
 
 import ./dictionary { Dictionary, are_ranked, extends, stands_for }
 import ./extremes { Extreme }
@@ -296,7 +296,7 @@ pub fn SetTrie.rename(edit self, old_name: T, new_name: T) -> ignorable Int fail
   if not @clashes(old_name, new_name).is_empty() { fail Clash {} }
   if old_name == new_name { return 0 }
 
-  keys = @supersets_of([old_name]).map(entry => entry.key.list())
+  keys = @entries_with(old_name).map(entry => entry.key.list())
   for key in keys {
     value = @remove(key) else panic("a key that a search found is in the map")
     _ = @put(with_new_name(key, old_name, new_name), value)
@@ -312,18 +312,60 @@ pub fn SetTrie.rename(edit self, old_name: T, new_name: T) -> ignorable Int fail
 pub fn SetTrie.clashes(self, old_name: T, new_name: T) -> List<Entry<T, V>> {
   from self
 
+  claim old_name == old_name and new_name == new_name
+  claim identical(result, @contents().filter(entry => @is_clash(entry.key, old_name, new_name)))
+
   refuse_nans([old_name, new_name])
+  proof clashes_are_found(self, old_name, new_name)
   if old_name == new_name { return [] }
-  @supersets_of([old_name]).filter(entry => @would_clash(entry.key, old_name, new_name))
+  @clashes_among(@entries_with(old_name), old_name, new_name)
+}
+
+fn SetTrie.entries_with(self, element: T) -> List<Entry<T, V>> {
+  from self
+
+  claim identical(result, @contents().filter(entry => is_subset([element], entry.key)))
+
+  @supersets_of([element]).list()
+}
+
+fn SetTrie.clashes_among(
+  self,
+  take entries: List<Entry<T, V>>,
+  old_name: T,
+  new_name: T,
+) -> List<Entry<T, V>> {
+  from entries
+
+  claim identical(
+    result,
+    (old entries).filter(entry => @finds_a_clash(entry.key, old_name, new_name)),
+  )
+
+  var clashes = List<Entry<T, V>>()
+  for at, entry in take entries {
+    invariant identical(
+      clashes,
+      (old entries)[..at].filter(other => @finds_a_clash(other.key, old_name, new_name)),
+    )
+
+    if @would_clash(entry.key, old_name, new_name) { clashes.push(entry) }
+  }
+
+  clashes
 }
 
 // Whether a key that has the old name would become the same as one that already has the new name.
 // That one may have the old name too.
 fn SetTrie.would_clash(self, key: [T], old_name: T, new_name: T) -> Bool {
+  claim result == @finds_a_clash(key, old_name, new_name)
+
   @has(with_new_name(key, old_name, new_name)) or (not key.has(new_name) and @has(key + [new_name]))
 }
 
 fn with_new_name<T: Ordered + Copy + Owned>(key: [T], old_name: T, new_name: T) -> List<T> {
+  claim identical(result, renamed_key(key, old_name, new_name))
+
   key.map(element => if element == old_name { new_name } else { element })
 }
 
@@ -686,6 +728,26 @@ pub spec fn SetTrie.is_minimal(self, key: [T]) -> Bool {
 
 pub spec fn SetTrie.is_maximal(self, key: [T]) -> Bool {
   not any other in @contents() { is_proper_subset(key, other.key) }
+}
+
+// What a key becomes in a rename. It may be out of order, and have repeats.
+pub spec fn renamed_key<T: Ordered>(key: [T], old_name: T, new_name: T) -> [T] {
+  key.map(element => if element == old_name { new_name } else { element })
+}
+
+// Two different keys would become the same.
+pub spec fn would_merge<T: Ordered>(a: [T], b: [T], old_name: T, new_name: T) -> Bool {
+  opaque
+
+  not is_same_set(a, b)
+    and is_same_set(renamed_key(a, old_name, new_name), renamed_key(b, old_name, new_name))
+}
+
+// The key has the old name, and would merge with one that has the new name.
+pub spec fn SetTrie.is_clash(self, key: [T], old_name: T, new_name: T) -> Bool {
+  key.has(old_name) and any other in @contents() {
+    other.key.has(new_name) and would_merge(key, other.key, old_name, new_name)
+  }
 }
 
 // A key's gap is its elements that aren't in the query if the goal is `:subsets`, and the query's

@@ -147,7 +147,7 @@ internal proof fn outside_is_the_difference<T: Ordered>(set: [T], other: [T], a:
   a_difference_is_counted(outside(set, other), a, b)
 }
 
-proof fn equals_are_had_alike<T: Ordered>(elements: [T], a: T, b: T) {
+internal proof fn equals_are_had_alike<T: Ordered>(elements: [T], a: T, b: T) {
   claim if a == b { b == a and a == a and elements.has(a) == elements.has(b) }
 
   order_laws(a, b, a)
