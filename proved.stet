@@ -31,7 +31,10 @@ fn make_every_call<T: Ordered + Copy + Owned>(key: [T]) -> Int {
   count = map.entries().count() + map.minimal().size + map.maximal().size
   is_near = map.has_near_subset_of(key, 1) and map.has_near_superset_of(key, 1)
   near_count = map.near_subsets_of(key, 1).count() + map.near_supersets_of(key, 1).count()
-  if key is [first, .., last] { _ = map.clashes(first, last) }
+  if key is [first, .., last] {
+    map.rename(first, last) catch _ { return 0 }
+  }
+
   map.remove(key)
   count + near_count + Int(is_found and is_near)
 }

@@ -95,6 +95,8 @@ pub fn SetTrie.put(edit self, key: [T], take value: V) -> ignorable V? {
     )
   }
 
+  claim @size == old @size + Int(result is none)
+
   proof values_are_mapped(self)
   replaced = @store(key, value)
   if @elements.size > @next_review { @review_numbering() }
@@ -104,6 +106,7 @@ pub fn SetTrie.put(edit self, key: [T], take value: V) -> ignorable V? {
 
 inline fn SetTrie.store(edit self, key: [T], take value: V) -> V? {
   claim can_order(key) and (old self).answers(key, result)
+  claim @size == old @size + Int(result is none)
   claim every other: List<T> { @maps(other, old value) or not is_same_set(other, key) }
   claim every other: List<T> {
     every stored: V {
@@ -254,6 +257,8 @@ pub fn SetTrie.remove(edit self, key: [T]) -> ignorable V? {
     }
   }
 
+  claim @size == old @size - Int(result is not none)
+
   proof values_are_mapped(self)
   removed = @take_out(key)
   if @unused > (@elements.size - @unused) * 3 + 256 { @rebuild() }
@@ -263,6 +268,7 @@ pub fn SetTrie.remove(edit self, key: [T]) -> ignorable V? {
 
 inline fn SetTrie.take_out(edit self, key: [T]) -> V? {
   claim can_order(key) and (old self).answers(key, result)
+  claim @size == old @size - Int(result is not none)
   claim every other: List<T> {
     every value: V {
       @maps(other, value) == ((old self).maps(other, value) and not is_same_set(other, key))
@@ -293,19 +299,96 @@ inline fn SetTrie.take_out(edit self, key: [T]) -> V? {
 // Puts one element in place of another in every key, and returns how many keys changed. Each keeps
 // its value. If two keys would become the same, it fails and changes nothing.
 pub fn SetTrie.rename(edit self, old_name: T, new_name: T) -> ignorable Int fails Clash {
-  if not @clashes(old_name, new_name).is_empty() { fail Clash {} }
-  if old_name == new_name { return 0 }
+  spec before = old self
 
-  keys = @entries_with(old_name).map(entry => entry.key.list())
-  for key in keys {
-    value = @remove(key) else panic("a key that a search found is in the map")
-    _ = @put(with_new_name(key, old_name, new_name), value)
+  claim fails == before.has_keys_that_merge(old_name, new_name)
+  claim if fails or old_name == new_name or result == 0 { identical(self, before) }
+  claim if succeeds {
+    result
+      == if old_name == new_name {
+        0
+      } else {
+        before.contents().count(entry => entry.key.has(old_name))
+      }
+  }
+
+  // Each value is under its key's new name, and there are no other keys.
+  claim if succeeds { @is_renaming_of(before, old_name, new_name) }
+  claim if succeeds {
+    every key: List<T> {
+      before.value_of(key) is none
+        or identical(@value_of(renamed_key(key, old_name, new_name)), before.value_of(key))
+    }
+  }
+
+  // No key is lost, none keeps the old name, and one that has neither name is left alone.
+  claim @size == before.size
+  claim if succeeds and old_name != new_name {
+    (every entry in @contents() { not entry.key.has(old_name) })
+      and every key: List<T> { not key.has(old_name) or @value_of(key) is none }
+  }
+
+  claim every key: List<T> {
+    key.has(old_name) or key.has(new_name) or identical(@value_of(key), before.value_of(key))
+  }
+
+  is_refused = not @clashes(old_name, new_name).is_empty()
+  proof merging_keys_clash(self, old_name, new_name)
+  if is_refused { fail Clash {} }
+  if old_name == new_name {
+    proof equal_names_change_nothing(self, old_name, new_name)
+    return 0
+  }
+
+  keys = @keys_with(old_name)
+  proof keys_can_move(self, keys, old_name, new_name)
+  @move_all(keys, old_name, new_name)
+  proof lookups_are_renamed(self, before, keys, old_name, new_name)
+  proof entries_are_renamed(self, before, keys, old_name, new_name)
+  keys.size
+}
+
+fn SetTrie.keys_with(self, element: T) -> List<List<T>> {
+  claim @are_keys_with(result, element)
+  claim result.size == @contents().count(entry => entry.key.has(element))
+
+  keys = @entries_with(element).map(entry => entry.key.list())
+  proof chosen_keys_are_listed(self, keys, element)
+  keys
+}
+
+fn SetTrie.move_all(edit self, keys: [List<T>], old_name: T, new_name: T) {
+  spec before = old self
+
+  proved require @can_move(keys, old_name, new_name)
+  claim @has_moved(before, keys, keys.size, old_name, new_name) and @size == before.size
+  claim keys.size > 0 or identical(self, before)
+
+  for at, key in keys {
+    invariant @has_moved(before, keys, at, old_name, new_name) and @size == before.size
+    invariant at > 0 or identical(self, before)
+
+    spec was = self
+    new_key = with_new_name(key, old_name, new_name)
+    @move(key, new_key)
+    proof one_more_has_moved(self, was, before, keys, at, new_key, old_name, new_name)
   }
 
   // A new name starts out as a rare element, which slows searches if many keys have it. A review
   // reads the whole map, so it's only made after a rename that has moved a fair part of it.
-  if keys.sum(key => key.size) > @elements.size / 8 { @review_numbering() }
-  keys.size
+  if keys.sum(key => key.size) > @elements.size / 8 {
+    spec was = self
+    @review_numbering()
+    proof renumbering_moves_nothing(self, was, before, keys, old_name, new_name)
+  }
+}
+
+fn SetTrie.move(edit self, key: [T], new_key: [T]) {
+  claim @is_after_move(old self, key, new_key)
+  claim if (old self).value_of(new_key) is none { @size == old @size }
+
+  value = @remove(key) else panic("a key that a search found is in the map")
+  _ = @put(new_key, value)
 }
 
 // Returns the entries that have to be removed before this rename can be done.
@@ -741,6 +824,27 @@ pub spec fn would_merge<T: Ordered>(a: [T], b: [T], old_name: T, new_name: T) ->
 
   not is_same_set(a, b)
     and is_same_set(renamed_key(a, old_name, new_name), renamed_key(b, old_name, new_name))
+}
+
+pub spec fn SetTrie.has_keys_that_merge(self, old_name: T, new_name: T) -> Bool {
+  any a in @contents() {
+    any b in @contents() { would_merge(a.key, b.key, old_name, new_name) }
+  }
+}
+
+// The map has each of the other's entries under its renamed key, and no more.
+pub spec fn SetTrie.is_renaming_of(self, other: SetTrie<T, V>, old_name: T, new_name: T) -> Bool {
+  (every was in other.contents() {
+    any entry in @contents() {
+      is_same_set(entry.key, renamed_key(was.key, old_name, new_name))
+        and identical(entry.value, was.value)
+    }
+  })
+    and every entry in @contents() {
+      any was in other.contents() {
+        is_same_set(entry.key, renamed_key(was.key, old_name, new_name))
+      }
+    }
 }
 
 // The key has the old name, and would merge with one that has the new name.
