@@ -449,7 +449,7 @@ fn SetTrie.would_clash(self, key: [T], old_name: T, new_name: T) -> Bool {
 fn with_new_name<T: Ordered + Copy + Owned>(key: [T], old_name: T, new_name: T) -> List<T> {
   claim identical(result, renamed_key(key, old_name, new_name))
 
-  key.map(element => if element == old_name { new_name } else { element })
+  if key.has(old_name) { key.filter(element => element != old_name) + [new_name] } else { key }
 }
 
 // Stores the keys afresh, without what removed ones left behind, and with the most used elements
@@ -815,7 +815,10 @@ pub spec fn SetTrie.is_maximal(self, key: [T]) -> Bool {
 
 // What a key becomes in a rename. It may be out of order, and have repeats.
 pub spec fn renamed_key<T: Ordered>(key: [T], old_name: T, new_name: T) -> [T] {
-  key.map(element => if element == old_name { new_name } else { element })
+  claim result.size <= key.size
+
+  // A `map` would be plainer, but an importer's proofs can't follow one if T is `()`.
+  if key.has(old_name) { key.filter(element => element != old_name) + [new_name] } else { key }
 }
 
 // Two different keys would become the same.

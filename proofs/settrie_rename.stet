@@ -516,7 +516,8 @@ proof fn one_more_has_moved<T: Ordered + Copy + Owned, V>(
   require 0 <= at < keys.size, identical(new_key, renamed_key(keys[at], old_name, new_name))
   require before.can_move(keys, old_name, new_name),
     was.has_moved(before, keys, at, old_name, new_name)
-  require map.is_after_move(was, keys[at], new_key), new_key.size <= Size.max_items()
+  require map.is_after_move(was, keys[at], new_key)
+  require keys[at].size <= Size.max_items(), new_key.size <= Size.max_items()
   claim map.has_moved(before, keys, at + 1, old_name, new_name) and was.value_of(new_key) is none
 
   the_next_can_move(before, keys, at, new_key, old_name, new_name)
