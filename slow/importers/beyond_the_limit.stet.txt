@@ -12,4 +12,9 @@ fn main() {
   Console.print("{trees.size} {paths.size}")  // Prints: 1 1
   near = trees.near_subsets_of([], 1).count() + paths.near_supersets_of([[]], 1).count()
   Console.print("{near}")  // Prints: 2
+
+  var weights = SetTrie<(Int, F64), Int>.new()
+  weights.put([(1, 0.5)], 3)
+  changed = weights.rename((1, 0.5), (2, 0.5)) + paths.rename([(0.5, 1.5)], [])
+  Console.print("{changed}")  // Prints: 2
 }

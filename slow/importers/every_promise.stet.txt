@@ -1,5 +1,5 @@
 // Relies on each thing that README.md calls proved, in a user's own words.
-import me/settrie { Entry, Match, SetTrie, gap_size }
+import me/settrie { Entry, Match, SetTrie, gap_size, renamed_key }
 
 spec fn is_inside<T: Exact + Ordered>(a: [T], b: [T]) -> Bool {
   every element in a { b.has(element) }
@@ -208,10 +208,69 @@ fn largest<T: Ordered + Copy + Owned, V>(map: SetTrie<T, V>) -> List<Entry<T, V>
   map.maximal()
 }
 
+fn rename<T: Ordered + Copy + Owned, V>(edit map: SetTrie<T, V>, was: T, now: T) -> Int {
+  claim fails == (old map).has_keys_that_merge(was, now)
+  claim if fails or was == now or result == 0 { identical(map, old map) }
+  claim if succeeds and was != now {
+    result == (old map).contents().count(entry => entry.key.has(was))
+  }
+
+  claim map.size == (old map).size
+  claim if succeeds {
+    every key: List<T> {
+      (old map).value_of(key) is none
+        or identical(map.value_of(renamed_key(key, was, now)), (old map).value_of(key))
+    }
+  }
+
+  claim if succeeds {
+    every entry in map.contents() {
+      any other in (old map).contents() { is_same(entry.key, renamed_key(other.key, was, now)) }
+    }
+  }
+
+  claim every key: List<T> {
+    key.has(was) or key.has(now) or identical(map.value_of(key), (old map).value_of(key))
+  }
+
+  map.rename(was, now)
+}
+
+fn is_left_over<T: Ordered + Copy + Owned, V>(edit map: SetTrie<T, V>, was: T, now: T) -> Bool {
+  claim if succeeds and was != now { not result }
+
+  map.rename(was, now)
+  map.has_superset_of([was])
+}
+
+fn in_the_way<T: Ordered + Copy + Owned, V>(map: SetTrie<T, V>, was: T, now: T) -> List<Entry<T, V>> {
+  from map
+
+  claim identical(result, map.contents().filter(entry => map.is_clash(entry.key, was, now)))
+
+  map.clashes(was, now)
+}
+
+// The map has just this key.
+fn try_renaming<T: Ordered + Copy + Owned, V>(edit map: SetTrie<T, V>, key: [T]) -> Bool {
+  in_the_way(map, key[0], key[0]).is_empty()
+    and rename(edit map, key[0], key[0]) == 0
+    and is_left_over(edit map, key[0], key[0])
+}
+
+// A lookup finds the value under the new name.
+fn with_oil(edit map: SetTrie<Text, Int>) {
+  require map.has(["butter", "egg"])
+  claim if succeeds { map.get(["egg", "oil"]) == (old map).get(["butter", "egg"]) }
+
+  map.rename("butter", "oil")
+}
+
 fn try_all<T: Ordered + Copy + Owned, V>(key: [T], take value: V) -> Bool {
   var map = empty<T, V>()
   store(edit map, key, value) is none
     and try_reading(map, key)
+    and try_renaming(edit map, key)
     and forget(edit map, key) is not none
 }
 
@@ -219,6 +278,7 @@ fn try_all_floats<T: Ordered + Copy + Owned, V>(key: [T], take value: V) -> Bool
   var map = empty_for_floats<T, V>()
   store_floats(edit map, key, value) is none
     and try_reading(map, key)
+    and try_renaming(edit map, key)
     and forget_floats(edit map, key) is not none
 }
 
@@ -256,7 +316,9 @@ Version is Ordered
 unique type Ticket { number: Int }
 
 fn main() {
-  var prices = SetTrie<F64, F64>.new()
+  var prices = SetTrie<F64, F64>.new(), recipes = SetTrie<Text, Int>.new()
+  recipes.put(["butter", "egg"], 1)
+  with_oil(edit recipes)
   answers = [
     try_all<Int, Int>([1, 2], 3),
     try_all<Text, Text>(["egg"], "boiled egg"),
