@@ -365,6 +365,7 @@ fn SetTrie.move_all(edit self, keys: [List<T>], old_name: T, new_name: T) {
   claim keys.size > 0 or identical(self, before)
 
   for at, key in keys {
+    // The earlier keys have moved, and the rest of the map is as it was.
     invariant @has_moved(before, keys, at, old_name, new_name) and @size == before.size
     invariant at > 0 or identical(self, before)
 
@@ -426,12 +427,7 @@ fn SetTrie.clashes_among(
   )
 
   var clashes = List<Entry<T, V>>()
-  for at, entry in take entries {
-    invariant identical(
-      clashes,
-      (old entries)[..at].filter(other => @finds_a_clash(other.key, old_name, new_name)),
-    )
-
+  for entry in take entries {
     if @would_clash(entry.key, old_name, new_name) { clashes.push(entry) }
   }
 

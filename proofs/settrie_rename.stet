@@ -1,7 +1,8 @@
 part of settrie
 
 // An importer proves these again for its own elements, so they keep some steps that the package's
-// own types can do without.
+// own types can do without. A lemma's lists have no limit on their size, so some require one, in
+// order to use a fact about every key.
 
 // What `would_clash` looks up.
 spec fn SetTrie.finds_a_clash(self, key: [T], old_name: T, new_name: T) -> Bool {
@@ -243,7 +244,6 @@ spec fn SetTrie.are_keys_with(self, keys: [List<T>], element: T) -> Bool {
 proof fn keys_differ<T: Ordered + Copy + Owned, V>(map: SetTrie<T, V>) {
   claim are_different(map.contents())
 
-  map.contents_are_in_order()
   prove every j in 0..map.contents().size {
     every i in 0..j {
       not is_same_set(map.contents()[i].key, map.contents()[j].key)
@@ -267,11 +267,6 @@ proof fn keys_differ<T: Ordered + Copy + Owned, V>(map: SetTrie<T, V>) {
       order.subset_is_no_longer(
         map.trie.rows()[j].key.ids,
         map.trie.rows()[i].key.ids,
-        map.dictionary.ranks,
-      )
-      order.order_is_strict(
-        map.trie.rows()[i].key.ids,
-        map.trie.rows()[j].key.ids,
         map.dictionary.ranks,
       )
     }
@@ -315,7 +310,6 @@ proof fn chosen_keys_are_listed<T: Ordered + Copy + Owned, V>(
   claim map.are_keys_with(keys, element)
   claim keys.size == map.contents().count(entry => entry.key.has(element))
 
-  unfold map.are_keys_with(keys, element)
   keys_differ(map)
   choosing_keeps_keys_different(map.contents(), element)
 }
@@ -455,7 +449,6 @@ proof fn what_moves_do<T: Ordered + Copy + Owned, V>(
 
   decreases count
 
-  unfold map.value_after(keys, count, key, old_name, new_name)
   if count > 0 { what_moves_do(map, keys, count - 1, key, old_name, new_name) }
 }
 
@@ -474,7 +467,6 @@ proof fn a_moved_value_stays<T: Ordered + Copy + Owned, V>(
   claim identical(map.value_after(keys, count, key, old_name, new_name), map.value_of(keys[at]))
   decreases count
 
-  unfold map.value_after(keys, count, key, old_name, new_name)
   if at < count - 1 {
     spec moved = renamed_key(keys[at], old_name, new_name)
     unfold map.can_move(keys, old_name, new_name)
@@ -521,12 +513,6 @@ proof fn one_more_has_moved<T: Ordered + Copy + Owned, V>(
   claim map.has_moved(before, keys, at + 1, old_name, new_name) and was.value_of(new_key) is none
 
   the_next_can_move(before, keys, at, new_key, old_name, new_name)
-  prove identical(was.value_of(keys[at]), before.value_of(keys[at]))
-  prove every key: List<T> {
-    identical(map.value_of(key), before.value_after(keys, at + 1, key, old_name, new_name))
-  } by {
-    unfold before.value_after(keys, at + 1, key, old_name, new_name)
-  }
 }
 
 proof fn renumbering_moves_nothing<T: Ordered + Copy + Owned, V>(
@@ -691,8 +677,6 @@ proof fn what_a_key_has<T: Ordered + Copy + Owned, V>(
     identical(map.value_of(key), before.value_of(key))
   }
 
-  prove identical(map.value_of(key), before.value_after(keys, keys.size, key, old_name, new_name))
-
   what_moves_do(before, keys, keys.size, key, old_name, new_name)
   where_moves_start(before, keys, key, old_name)
   where_moves_end(before, keys, key, old_name, new_name)
@@ -729,10 +713,6 @@ proof fn where_a_value_goes<T: Ordered + Copy + Owned, V>(
     same_sets_stay_the_same(key, keys[at], old_name, new_name)
     before.same_sets_have_one_value(key, keys[at])
     a_moved_value_stays(before, keys, keys.size, at, after, old_name, new_name)
-    prove identical(
-      map.value_of(after),
-      before.value_after(keys, keys.size, after, old_name, new_name),
-    )
   } else {
     what_a_key_has(map, before, keys, key, old_name, new_name)
     a_value_has_an_entry(before, key)
