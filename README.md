@@ -107,7 +107,7 @@ These are proved for maps whose values are Ints, and whose elements are Ints, by
 - `minimal` and `maximal` list exactly what a scan would, in that order.
 - `near_subsets_of` and `near_supersets_of` have exactly the entries that a scan would find within the allowance, each once and with its exact gap, and a loop over one receives just that. Smaller gaps come first, and gaps of one size are in ascending order of key. Raising the allowance only adds matches at the end.
 - `has_near_subset_of` and `has_near_superset_of` agree with a scan.
-- `rename` fails just when two keys would become the same, and then changes nothing. Otherwise each value is under its renamed key, there are no other keys, and the count is that of the keys that had the old name. No key still has it, and a lookup with it finds nothing. If the names are equal, the count is 0, and a count of 0 means that nothing changed. The size always stays the same. The lookups and searches are proved for any map, and so for a renamed one.
+- `rename` fails just when two keys would become the same, and then changes nothing. Otherwise each value is under its renamed key, and there are no other keys. If the names differ, the count is that of the keys that had the old one, no key still has it, and a lookup with it finds nothing. If they're equal, the count is 0. A count of 0 means that nothing changed. The size always stays the same. The lookups and searches are proved for any map, and so for a renamed one.
 - `clashes` lists exactly the entries that have the old name and would become the same as another that has the new one, in ascending order.
 - All of that holds whatever the order and repeats of the elements that you pass.
 - `get` always ends, and never panics unless its key has a NaN.
