@@ -99,22 +99,24 @@ bench/main.stet times 200,000 random keys of Ints, beside a scan:
 | 1 or 2 of 1,000,000 | 3 µs | 1.5 µs | 60 times | 300 times | 35 ms |
 
 ## What's proved
-These are proved for maps whose values are Ints, and whose elements are Ints, bytes, floats, lists of floats, pairs of an Int and a Text, or arrays of four bytes. They're about calls that return.
+These are proved for maps whose values are Ints, and whose elements are Ints, bytes, floats, lists of floats, pairs of an Int and a Text, or arrays of four bytes. For other types, such as Text, they're proved when you release a program that has claims of its own, within the limits under "Your own claims". They say what a call gives if it returns, and not how fast it is.
 - A new map has no keys. `put` and `remove` return the key's old value, change what `get` finds for that key, and leave every other key alone, even when they rebuild the map.
 - The map's entries are just those that `get` finds, each once and in ascending order, and `size` counts them.
 - `entries`, `subsets_of` and `supersets_of` have exactly what a scan of those entries would, in that order, and a loop over one receives just that.
-- `has_subset_of` and `has_superset_of` agree with a scan, and ask their search for only one leaf of matches.
+- `has_subset_of` and `has_superset_of` agree with a scan.
 - `minimal` and `maximal` list exactly what a scan would, in that order.
 - `near_subsets_of` and `near_supersets_of` have exactly the entries that a scan would find within the allowance, each once and with its exact gap, and a loop over one receives just that. Smaller gaps come first, and gaps of one size are in ascending order of key. Raising the allowance only adds matches at the end.
 - `has_near_subset_of` and `has_near_superset_of` agree with a scan.
-- `rename` fails just when two keys would become the same, and then changes nothing. Otherwise each value is under its renamed key, and there are no other keys. If the names differ, the count is that of the keys that had the old one, no key still has it, and a lookup with it finds nothing. If they're equal, the count is 0. A count of 0 means that nothing changed. The size always stays the same. The lookups and searches are proved for any map, and so for a renamed one.
+- `rename` fails just when two keys would become the same, and then changes nothing.
+- After a rename that succeeds, each value is under its renamed key, there are no other keys, and the size is the same. Lookups and searches find the keys by their new names.
+- If the two names differ, such a rename returns how many keys had the old one, and no key has it afterward. If they're equal, it returns 0. A count of 0 means that nothing changed.
 - `clashes` lists exactly the entries that have the old name and would become the same as another that has the new one, in ascending order.
 - All of that holds whatever the order and repeats of the elements that you pass.
 - `get` always ends, and never panics unless its key has a NaN.
 
 These are only tested:
 - That the other calls end and don't panic. tests/model.tests compares every kind of call with a plain list, test/scan.stet compares large maps with a scan, test/large.stet runs very wide, long and deeply nested keys, and test/edges.stet tries each side of the layout's limits.
-- That a search skips the branches that can't qualify, and how far it runs ahead. tests/pruning.tests counts the leaves that each call opens.
+- That a search skips the branches that can't qualify, how far it runs ahead, and that its yes-or-no form stops at the first match. tests/pruning.tests counts the leaves that each call opens.
 - That a near search skips the branches that can't qualify, leaves the farther keys alone until they're asked for, and does no more for a huge allowance, and that its yes-or-no form stops at the first match. tests/near_pruning.tests counts the walks, the leaves and the ids that are read.
 - That `minimal` and `maximal` compare few pairs of keys, and that a comparison stops once its answer is known. tests/pruning.tests counts both, and test/speed.stet times keys of every density.
 - That renaming an element that few keys have is far quicker than storing the map (test/speed.stet), and that a much used new name is numbered so that searches stay fast (settrie.tests).
