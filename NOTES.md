@@ -1,13 +1,5 @@
 # Notes
 
-## Open questions
-- **What should a rename do if it would make two keys the same?** Renaming butter to oil does that
-  to {bread, butter} and {bread, oil}, or to either and {bread, butter, oil}. The ticket says that
-  each key keeps its value, but one key can't keep two, and dropping one would break rule 4. So for
-  now the whole rename fails, and changes nothing. `clashes` lists the keys to remove before trying
-  again. It fails even if the values are equal, since a value needn't have `==`. A solver whose
-  values are all `()` might rather have the keys merged, which could be a call that's told how.
-
 ## Rules that must always hold
 1. A search for subsets or supersets gives me exactly the keys that a scan of the whole map would,
    and a set counts as its own subset and superset.
@@ -28,7 +20,8 @@
 10. No match comes before a nearer one, and raising the allowance only adds matches at the end.
 11. Once an element has been given another name, no key has the old one, and every lookup and search
     finds the changed keys under the new one.
-12. A rename never loses a value. If it's refused, the map is as it was.
+12. A rename never loses a value. One that would make two keys the same is refused whole, even if
+    their values are equal, and the map is as it was. I can list the clashes, and no call merges keys.
 
 ## Other rules
 - 0.0 and -0.0 are the same element, since they're equal. A key that's given back may have either.
