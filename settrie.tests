@@ -142,6 +142,13 @@ test "old names are cleared away too, partway through a rename if need be" {
   expect keys_of(map.entries().list()) == List.filled_by(100, n => [-21, n].list())
 }
 
+test "keys that ascend towards a nearly full leaf don't get a leaf each" {
+  var map = SetTrie<Text, Int>.new()
+  for n in 0..each(60, 63) { map.put(["staff", "team{n}"], n) }
+  for n in 0..2000 { map.put(["order{n.zero_pad(7)}", "paid"], n) }
+  expect map.trie.leaves.size <= map.size / (leaf.capacity / 2) + 2
+}
+
 test "an element that comes late, but is in many keys, gets a common id" {
   var map = SetTrie<Int, ()>.new()
   for n in 0..100 { map.put([n], ()) }
