@@ -82,3 +82,32 @@ test "the trie stays small while keys pass through in either order" {
   // Each leaf is at least half full, apart from those at the ends.
   expect trie.forks.size == 1 and trie.leaves.size <= 1000 / 4 + 2
 }
+
+// Some keys that start with one label, and then some with a label each, which come closer and
+// closer to it or else move away. They all have the same path before that.
+data Run { path: Elements, place: Element, alike: u8, others: u8, is_below: Bool, approaches: Bool }
+
+fn Run.keys(self, width: Width) -> List<List<Int>> {
+  path = key_of(@path.first_items(2))
+  label = 300 + 600 * @place
+  alike = List.filled_by(@alike % (width + 2), n => path + [label, 3900 + n])
+  alike + List.filled_by(@others, n => {
+    distance = if @approaches { @others - n } else { n + 1 }
+    path + [if @is_below { label - distance } else { label + distance }]
+  })
+}
+
+// A node takes about as much memory whether it's full or nearly empty. A fork is paid for by the
+// elements of the keys that share its path, and may have a small leaf at either end.
+fn expect_compact(runs: [Run], width: Width) {
+  var trie = Trie<Int>.new(width), size = 0
+  for run in runs {
+    for key in run.keys(width) { size += Int(trie.put(key, 0, ranks) is none) }
+    expect (trie.forks.size - 1) * width <= trie.ids.size()
+    expect trie.leaves.size <= 3 * size / width + 2 * trie.forks.size
+  }
+}
+
+test "the nodes are in proportion to the keys, in whatever order they're stored" (runs: List<Run>) {
+  expect_compact(runs.first_items(8), each(8, 16, 64))
+}
