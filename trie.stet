@@ -149,7 +149,9 @@ fn Trie.place_for(edit self, key: [Int], ranks: [Int]) -> (Place, Bool) {
     rank = rank_of(label, ranks)
     var at = if label == end { 0 } else { first_branch_not(branches, id => ranks[id] < rank) }
     prove every n, branch in branches { (n < at) == (rank_for(branch.label, ranks) < rank) }
-    if at == branches.size or not branches[at].takes(label) {
+    if at == branches.size
+        or not branches[at].takes(label)
+        or @prefers_leaf_before(fork, at, rank, ranks) {
       at = @cover(fork, at, label, proof_only(ranks))
     }
 
@@ -164,6 +166,23 @@ fn Trie.place_for(edit self, key: [Int], ranks: [Int]) -> (Place, Bool) {
       }
     }
   }
+}
+
+// A label that falls between two leaves' keys goes to the one that has fewer. A leaf can't be
+// divided among keys with one label, so one that's nearly full of those would otherwise shed a
+// tiny leaf for every few keys that it's given.
+inline fn Trie.prefers_leaf_before(self, fork: Size, at: Size, rank: Int, ranks: [Int]) -> Bool {
+  proved require @is_valid(ranks) and fork < @forks.size and at < @forks[fork].branches.size
+  claim if result { @is_between_leaves(fork, at, rank, ranks) }
+
+  branches = @forks[fork].branches[..]
+  :leaf(after) = branches[at].node else return false
+  proof leaf_is_valid(self, fork, at, ranks)
+  proof labels_ascend(@leaves[after].rows, 0, @leaves[after].rows.size, @forks[fork].depth, ranks)
+  at > 0
+    and rank < rank_of(@label_of(after, 0), ranks)
+    and branches[at - 1].node is :leaf(before)
+    and @leaves[before].rows.size < @leaves[after].rows.size
 }
 
 pub fn Trie.row_at(self, place: Place) -> read Row<V> { @leaves[place.leaf].rows[place.row] }
@@ -287,7 +306,9 @@ fn Trie.cover(edit self, fork: Size, at: Size, label: Int, ranks: ProofOnly<List
     (n < at) == (rank_for(branch.label, ranks) < rank_for(label, ranks))
   }
 
-  proved require at == branches.size or not branches[at].takes(label)
+  proved require at == branches.size
+    or not branches[at].takes(label)
+    or @is_between_leaves(fork, at, rank_for(label, ranks), ranks)
   claim @is_sound(ranks) and @has_rows_of(old self) and @count_full() == (old self).count_full()
   claim @is_in_use(:fork(fork))
     and @forks[fork].path == (old @forks)[fork].path

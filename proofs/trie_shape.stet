@@ -114,6 +114,16 @@ internal spec fn Fork.leads(self, at: Int, key: [Int], ranks: [Int]) -> Bool {
     and (@branches[at].node is :leaf(_) or @branches[at].label == label_at(key, @depth))
 }
 
+// This branch and the one before are to leaves, and all of this one's keys are past the rank.
+spec fn Trie.is_between_leaves(self, fork: Size, at: Size, rank: Int, ranks: [Int]) -> Bool {
+  branches = @branches_of(:fork(fork))
+  0 < at < branches.size
+    and rank < rank_for(branches[at].label, ranks)
+    and branches[at - 1].node is :leaf(_)
+    and branches[at].node is :leaf(leaf)
+    and every row in @rows_of(leaf) { rank < rank_at(row.key.ids, @forks[fork].depth, ranks) }
+}
+
 spec fn share_no_key<V>(leaves: [Leaf<V>]) -> Bool {
   every m, one in leaves {
     every n, other in leaves {
