@@ -96,6 +96,27 @@ test "minimal and maximal don't compare every pair of keys that have nearly ever
   expect extreme_count(map, each(Extreme.all), 10 * map.size) == map.size
 }
 
+// A host has the packages below 100, one of its own, and another if its number is even.
+fn packages(host: Int) -> List<Int> {
+  numbers(100) + [1000 + host] + if host % 2 == 0 { [100_000 + host].list() } else { [] }
+}
+
+test "minimal and maximal don't compare every pair of keys after a shared element is renamed" {
+  var map = map_of(300, packages)
+  expect map.rename(0, -1) == 300
+  expect extreme_count(map, each(Extreme.all), map.size) == map.size
+}
+
+test "nor do they after each key is removed, and stored again with one more element" {
+  var map = map_of(300, packages)
+  for host in 0..300 {
+    map.remove(packages(host))
+    map.put(packages(host) + [-1], ())
+  }
+
+  expect extreme_count(map, each(Extreme.all), map.size) == map.size
+}
+
 // An id is read by `at`, or else by `each`, which can't stop before the end of a key.
 fn superset_count(map: SetTrie<Int, ()>, query: [Int], most_reads: Int) -> Int {
   tested claim Ids.at.calls.size <= most_reads
