@@ -117,6 +117,50 @@ test "nor do they after each key is removed, and stored again with one more elem
   expect extreme_count(map, each(Extreme.all), map.size) == map.size
 }
 
+// A rename or a removal is of one of the elements that every key has.
+type Change = rename(u8) | add_to_each | remove_from_each(u8) | store_and_remove(u8)
+type Changes = List<Change> where it.size <= 3
+
+// Every key has 80 shared elements, and one or two of its own. Returns the map after the changes.
+fn hosts_after(changes: [Change], own_come_first: Bool) -> SetTrie<Int, ()> {
+  own = List.filled_by(12, host => numbers(1 + host % 2).map(n => 1000 + 2 * host + n))
+  var shared = numbers(80), map = SetTrie<Int, ()>.new()
+  if own_come_first { map.put(own.flatten(), ()) }
+  for elements in own { map.put(shared + elements, ()) }
+  map.remove(own.flatten())
+  for n, change in changes {
+    before = copy shared
+    match change {
+      :rename(at) => {
+        map.rename(replace(edit shared[at % shared.size], -1 - n), -1 - n)
+        continue
+      }
+      :add_to_each => shared.push(-1 - n)
+      :remove_from_each(at) => _ = shared.remove(at % shared.size)
+      :store_and_remove(count) => {
+        map.put(numbers(count), ())
+        map.remove(numbers(count))
+        continue
+      }
+    }
+
+    for elements in own {
+      map.remove(before + elements)
+      map.put(shared + elements, ())
+    }
+  }
+
+  map
+}
+
+test "keys that each have an element of their own are never compared, whatever was done before" (
+  changes: Changes,
+  own_come_first: Bool,
+) {
+  map = hosts_after(changes, own_come_first)
+  expect extreme_count(map, each(Extreme.all), 0) == 12
+}
+
 // An id is read by `at`, or else by `each`, which can't stop before the end of a key.
 fn superset_count(map: SetTrie<Int, ()>, query: [Int], most_reads: Int) -> Int {
   tested claim Ids.at.calls.size <= most_reads
