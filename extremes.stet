@@ -7,6 +7,7 @@
 part proofs/extremes
 
 import parallel
+import ./codes
 import ./disjoint { Candidates, Query }
 import ./groups { Groups, are_runs, is_in_order }
 import ./keys { Ids, common_count, no_rare_bits, signatures_tell }
@@ -53,7 +54,26 @@ internal fn beaten_rows<V>(trie: Trie<V>, ranks: [Int], extreme: Extreme) -> Lis
     }
   }
 
-  var family = Family.new(trie, ranks, extreme)
+  keys = keys_of(trie, proof_only(ranks))
+
+  // If every id is common, signatures say all that there is to know, however the ids are numbered.
+  if ranks.size <= common_count {
+    return rows_beaten_among(keys, trie.ids, ranks, trie, extreme)
+  }
+
+  coded = codes.encode(keys, trie.ids, ranks)
+  rows_beaten_among(take coded.keys, coded.ids, coded.ranks, trie, extreme)
+}
+
+// The keys stand for the trie's, but may be written in other ids.
+fn rows_beaten_among<V>(
+  take keys: List<Key>,
+  ids: Ids,
+  ranks: [Int],
+  trie: Trie<V>,
+  extreme: Extreme,
+) -> List<u64> {
+  var family = Family.new(keys, ids, ranks, extreme)
   family.match_common_group()
   proof all_ids_may_be_common(family)
   if ranks.size > common_count { family.match_rare_groups() }
@@ -93,13 +113,14 @@ internal fn beaten_rows<V>(trie: Trie<V>, ranks: [Int], extreme: Extreme) -> Lis
   rows
 }
 
-fn Family.new<V>(trie: Trie<V>, ranks: [Int], extreme: Extreme) -> Family {
-  from trie, ranks
+fn Family.new(take keys: List<Key>, ids: Ids, ranks: [Int], extreme: Extreme) -> Family {
+  from ids, ranks
 
-  proved require trie.is_valid(ranks)
-  claim result.extreme == extreme and result.ranks == ranks and are_keys_of(result.keys, trie)
+  proved require are_ranks(ranks) and every key in keys { key.is_valid(ids, ranks) }
+  claim result.extreme == extreme
+    and result.ranks == ranks
+    and is_permutation(result.keys, old keys)
 
-  var keys = keys_of(trie, proof_only(ranks))
   keys.sort_by_int(key => distance(extreme, key.span.size))
 
   var starts = List<Size>()
@@ -115,7 +136,7 @@ fn Family.new<V>(trie: Trie<V>, ranks: [Int], extreme: Extreme) -> Family {
     starts[key.span.size] = number
   }
 
-  Family { extreme, is_beaten: List.filled(keys.size, false), keys, starts, ids: trie.ids, ranks }
+  Family { extreme, is_beaten: List.filled(keys.size, false), keys, starts, ids, ranks }
 }
 
 // The smaller this is, the more extreme a size is.

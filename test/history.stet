@@ -2,6 +2,8 @@
 // gives no wrong answer, and only shows at this size.
 import ../settrie { Entry, SetTrie }
 
+const host_count = 100_000
+
 data WrongAnswer { about: Text }
 data TooSlow { about: Text, taken: Duration, usual: Duration }
 
@@ -53,6 +55,46 @@ fn time_rename(is_staff_first: Bool) -> Duration {
   Clock.monotonic() - start
 }
 
+fn packages(host: Int) -> List<Text> {
+  own: List<Text> = if host % 2 == 0 { ["host{host}", "extra{host}"] } else { ["host{host}"] }
+  List.filled_by(100, n => "base{n}") + own
+}
+
+fn hosts() -> SetTrie<Text, Int> {
+  var map = SetTrie<Text, Int>.new()
+  for n in 0..host_count { map.put(packages(n), n) }
+  map
+}
+
+fn time_extremes(map: SetTrie<Text, Int>) -> Duration {
+  start = Clock.monotonic()
+  check("hosts: extremes", map.minimal().size == host_count and map.maximal().size == host_count)
+  Clock.monotonic() - start
+}
+
+fn rename_a_package() {
+  var map = hosts()
+  usual = time_extremes(map)
+  check("hosts: rename", map.rename("base0", "core") == host_count)
+  check_time("extremes after a rename", time_extremes(map), usual)
+
+  map.put(packages(0)[1..100] + ["core"], -1)
+  check("hosts: minimal", map.minimal().map(entry => Int(entry.value)) == [-1])
+  maximal = map.maximal()
+  check("hosts: maximal", maximal.size == host_count and maximal.all(entry => entry.value >= 0))
+}
+
+fn store_each_host_again() {
+  var map = hosts()
+  usual = time_extremes(map)
+  for n in 0..host_count {
+    map.remove(packages(n))
+    map.put(packages(n) + ["core"], n)
+  }
+
+  check_time("extremes after storing again", time_extremes(map), usual)
+}
+
 fn main() {
   for (staff, orders) in [(63, 1_000_000), (60, 250_000)] {
     usual = time_removal(staff, orders, false)
@@ -60,4 +102,6 @@ fn main() {
   }
 
   check_time("renaming in orders", time_rename(true), time_rename(false))
+  rename_a_package()
+  store_each_host_again()
 }
