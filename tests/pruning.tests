@@ -161,6 +161,17 @@ test "keys that each have an element of their own are never compared, whatever w
   expect extreme_count(map, each(Extreme.all), 0) == 12
 }
 
+// Everyone has the permissions below 200, and each role gives a run of others.
+fn permissions(roles: [Int]) -> List<Int> {
+  numbers(200) + roles.flat_map(role => numbers(30 + 3 * role).map(n => 200 + 100 * role + n))
+}
+
+test "minimal and maximal don't compare every pair of keys whose elements come in bundles" {
+  choices = numbers(1 << 9).filter(bits => bits.count_ones() == 4)
+  map = map_of(choices.size, n => permissions(numbers(9).filter(r => (choices[n] >> r) & 1 == 1)))
+  expect extreme_count(map, each(Extreme.all), map.size) == map.size
+}
+
 // An id is read by `at`, or else by `each`, which can't stop before the end of a key.
 fn superset_count(map: SetTrie<Int, ()>, query: [Int], most_reads: Int) -> Int {
   tested claim Ids.at.calls.size <= most_reads
