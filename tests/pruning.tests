@@ -172,6 +172,22 @@ test "minimal and maximal don't compare every pair of keys whose elements come i
   expect extreme_count(map, each(Extreme.all), map.size) == map.size
 }
 
+// Each of 16 roles gives up to 40 elements, which may be scattered among the others', and may be
+// another role's too. The users have two to four roles each.
+test "keys made of a few bundles take at most one comparison each, and rank as their bundles do" (
+  seed: u64,
+) {
+  var rng = random.new(seed), elements = numbers(800)
+  if rng.chance(0.5) { rng.shuffle(edit elements) }
+  (everyones, overlap) = (elements[..rng.below(100)], rng.below(5))
+  roles = List.filled_by(16, role => elements[100 + 40 * role..][..20 + rng.below(21) + overlap])
+  users = List.filled_by(30, _ => rng.sample(roles, rng.between(2, 4)).map(role => role.list()))
+  map = map_of(users.size, n => everyones.list() + users[n].flatten())
+  plain = map_of(users.size, n => users[n].map(role => role[overlap]))
+  extreme = each(Extreme.all)
+  expect extreme_count(map, extreme, map.size) == extreme_count(plain, extreme, map.size)
+}
+
 // An id is read by `at`, or else by `each`, which can't stop before the end of a key.
 fn superset_count(map: SetTrie<Int, ()>, query: [Int], most_reads: Int) -> Int {
   tested claim Ids.at.calls.size <= most_reads
