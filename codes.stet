@@ -1,49 +1,117 @@
-// Gives the ids new numbers, called *codes*, for one call of `minimal` or `maximal`.
+// Writes the keys afresh for one call of `minimal` or `maximal`, with *codes* in place of ids.
 //
-// Those two are quick if the largest id in a key is one that few others have. The dictionary can't
-// promise that, since it numbers the elements as they come. Codes go by the keys that there are
-// now.
+// Those two are quick if the keys are short, and the largest id in each is one that few others
+// have. The dictionary can't promise that, since it numbers the elements as they come. Codes go by
+// the keys that there are now. The ids that are in just the same keys make a *bundle*, which has
+// one code, and the bundles that most keys have come first.
 
 import ./dictionary { Id }
 import ./keys { Ids, Signature }
 import ./rivals { Key }
 
-// Keys that are written in codes, with the list that holds those and their ranks.
+// With more ids than this, codes are slow to look up, and take eight bytes each. Writing a key in
+// them then costs about as much as matching it with `coding_cost` others.
+const many_ids = 1 << 16
+const coding_cost = 64
+
+// A bundle's *leader* is the id that comes first in a key.
+pub type Codes { by_id: List<Size>, leaders: List<Id> }
+
+// Keys that are written in codes, with the list that holds those, and their ranks.
 pub data Coded { keys: List<Key>, ids: Ids, ranks: List<Int> }
 
-// Any codes give the right answers, so long as no two ids share one.
-data Codes { by_id: List<Size>, owners: List<Id> }
+// How many keys have an id, and a hash of which ones.
+data Holders { count: Int, hash: u64 }
 
-pub fn encode(take keys: List<Key>, ids: Ids, ranks: [Int]) -> Coded {
-  codes = choose_codes(count_holders(keys, ids, ranks.size))
-  var coded = Ids.new(), written = List<Int>()
+// Returns none if codes wouldn't pay, or if two hashes collide.
+pub fn choose(keys: [Key], ids: Ids, ranks: [Int]) -> Codes? {
+  (holders, largest_ids) = find_holders(keys, ids, ranks.size)
+  pairs = largest_ids.sum(id => holders[id].count)
+  if ranks.size > many_ids and pairs <= coding_cost * keys.size { return none }
+
+  codes = propose(holders, ranks)
+  if codes.agree_with(holders) { codes } else { none }
+}
+
+// Takes the ids with one hash for a bundle. Ties go by rank, since ids depend on the map's history.
+fn propose(holders: [Holders], ranks: [Int]) -> Codes {
+  var by_hash = Map<u64, Size>(), bundles = List<Size>(), leaders = List<Id>()
+  for id, Holders { hash, .. } in holders {
+    bundle = by_hash.get_or_insert(hash, leaders.size)
+    if bundle == leaders.size { leaders.push(id) }
+    if ranks[id] < ranks[leaders[bundle]] { leaders[bundle] = id }
+    bundles.push(bundle)
+  }
+
+  leaders.sort_by_int(id => ranks[id])
+  leaders.sort_by_int(id => -holders[id].count)
+  var by_bundle = List<Size>.filled(leaders.size, 0)
+  for code, id in leaders { by_bundle[bundles[id]] = code }
+  Codes { by_id: bundles.map(bundle => by_bundle[bundle]), leaders }
+}
+
+// Whether each leader has its own code, and each id is in as many keys as its leader.
+fn Codes.agree_with(self, holders: [Holders]) -> Bool {
+  for code, id in @leaders {
+    if @by_id[id] != code { return false }
+  }
+
+  for id, code in @by_id {
+    if holders[id].count != holders[@leaders[code]].count { return false }
+  }
+
+  true
+}
+
+// One key is inside another afterward just when it was before. Returns none if a key has an id
+// without its leader, which only a collision of hashes can cause.
+pub fn Codes.encode(self, take keys: List<Key>, ids: Ids, ranks: [Int]) -> Coded? {
+  var coded = Ids.new(), written = List<Int>(), last_holder = List.filled(@leaders.size, -1)
   for n in 0..keys.size {
     if keys.get(n + 16) is some(later) { ids.prefetch(later.span) }
     written.clear()
-    ids.each(keys[n].span, (_, id) => written.push(codes.by_id[id]))
+    var is_whole = true
+    ids.each(keys[n].span, (_, id) => {
+      code = @by_id[id]
+      if @leaders[code] == id {
+        written.push(code)
+        last_holder[code] = n
+      } else {
+        is_whole = is_whole & (last_holder[code] == n)
+      }
+    })
+
+    if not is_whole { return none }
     Signature { common, rare, .. } = Signature.of(written)
     keys[n] = Key { span: coded.add(written), common, rare, row: keys[n].row }
   }
 
-  Coded { keys, ids: coded, ranks: codes.owners.map(id => ranks[id]) }
+  Coded { keys, ids: coded, ranks: @leaders.map(id => ranks[id]) }
 }
 
-// Returns how many of the keys have each id.
-fn count_holders(keys: [Key], ids: Ids, id_count: Size) -> List<Int> {
-  var holders = List.filled(id_count, 0)
+// Returns each id's holders, and each key's largest id.
+fn find_holders(keys: [Key], ids: Ids, id_count: Size) -> (List<Holders>, List<Id>) {
+  var holders = List.filled(id_count, Holders { count: 0, hash: 0 }), largest_ids = List<Id>()
   for n, key in keys {
     if keys.get(n + 16) is some(later) { ids.prefetch(later.span) }
-    ids.each(key.span, (_, id) => { holders[id] += 1 })
+    hash = hash_of(n)
+    var largest: Id = 0
+    ids.each(key.span, (_, id) => {
+      holders[id].count += 1
+      holders[id].hash +%= hash
+      largest = max(largest, id)
+    })
+
+    largest_ids.push(largest)
   }
 
-  holders
+  (holders, largest_ids)
 }
 
-// The ids that most keys have come first.
-fn choose_codes(holders: [Int]) -> Codes {
-  var owners = List.filled_by(holders.size, id => Id(id))
-  owners.sort_by_int(id => -holders[id])
-  var by_id = List<Size>.filled(holders.size, 0)
-  for code, id in owners { by_id[id] = code }
-  Codes { by_id, owners }
+// SplitMix64's mixing.
+inline fn hash_of(number: Int) -> u64 {
+  var hash = u64.wrap(number + 1) *% 0x9e37_79b9_7f4a_7c15
+  hash = (hash ^ (hash >> 30)) *% 0xbf58_476d_1ce4_e5b9
+  hash = (hash ^ (hash >> 27)) *% 0x94d0_49bb_1331_11eb
+  hash ^ (hash >> 31)
 }

@@ -21,7 +21,7 @@ import ./trie { Trie, leaf_is_summarized }
 
 pub type Extreme = minimal | maximal
 
-const most_parts = 8
+const most_parts = 16
 const fewest_keys_in_a_part = 4096
 const sample_size = 32
 
@@ -54,15 +54,18 @@ internal fn beaten_rows<V>(trie: Trie<V>, ranks: [Int], extreme: Extreme) -> Lis
     }
   }
 
-  keys = keys_of(trie, proof_only(ranks))
+  var keys = keys_of(trie, proof_only(ranks))
 
   // If every id is common, signatures say all that there is to know, however the ids are numbered.
-  if ranks.size <= common_count {
-    return rows_beaten_among(keys, trie.ids, ranks, trie, extreme)
+  if ranks.size > common_count and codes.choose(keys, trie.ids, ranks) is some(chosen) {
+    if chosen.encode(keys, trie.ids, ranks) is some(coded) {
+      return rows_beaten_among(take coded.keys, coded.ids, coded.ranks, trie, extreme)
+    }
+
+    keys = keys_of(trie, proof_only(ranks))
   }
 
-  coded = codes.encode(keys, trie.ids, ranks)
-  rows_beaten_among(take coded.keys, coded.ids, coded.ranks, trie, extreme)
+  rows_beaten_among(keys, trie.ids, ranks, trie, extreme)
 }
 
 // The keys stand for the trie's, but may be written in other ids.

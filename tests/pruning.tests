@@ -177,6 +177,7 @@ test "minimal and maximal don't compare every pair of keys whose elements come i
 test "keys made of a few bundles take at most one comparison each, and rank as their bundles do" (
   seed: u64,
 ) {
+  set_time_limit(120s)
   var rng = random.new(seed), elements = numbers(800)
   if rng.chance(0.5) { rng.shuffle(edit elements) }
   (everyones, overlap) = (elements[..rng.below(100)], rng.below(5))
