@@ -14,6 +14,10 @@ import ./rivals { Key }
 const many_ids = 1 << 16
 const coding_cost = 64
 
+// If this many leaders are in just the same keys of a sample, and in this many, it's seldom by
+// chance.
+const fewest_alike = 3
+
 // A bundle's *leader* is the id that comes first in a key.
 pub type Codes { by_id: List<Size>, leaders: List<Id> }
 
@@ -29,12 +33,12 @@ pub fn choose(keys: [Key], ids: Ids, ranks: [Int]) -> Codes? {
   pairs = largest_ids.sum(id => holders[id].count)
   if ranks.size > many_ids and pairs <= coding_cost * keys.size { return none }
 
-  codes = propose(holders, ranks)
+  codes = propose(holders, sample_holders(keys, ids, ranks.size), ranks)
   if codes.agree_with(holders) { codes } else { none }
 }
 
 // Takes the ids with one hash for a bundle. Ties go by rank, since ids depend on the map's history.
-fn propose(holders: [Holders], ranks: [Int]) -> Codes {
+fn propose(holders: [Holders], sampled: [u64], ranks: [Int]) -> Codes {
   var by_hash = Map<u64, Size>(), bundles = List<Size>(), leaders = List<Id>()
   for id, Holders { hash, .. } in holders {
     bundle = by_hash.get_or_insert(hash, leaders.size)
@@ -45,9 +49,28 @@ fn propose(holders: [Holders], ranks: [Int]) -> Codes {
 
   leaders.sort_by_int(id => ranks[id])
   leaders.sort_by_int(id => -holders[id].count)
+  leaders = with_clusters_first(leaders, sampled)
   var by_bundle = List<Size>.filled(leaders.size, 0)
   for code, id in leaders { by_bundle[bundles[id]] = code }
   Codes { by_id: bundles.map(bundle => by_bundle[bundle]), leaders }
+}
+
+// A few odd keys are enough to break a bundle into a *cluster* of codes that are in nearly the same
+// keys. One cluster could take all the common codes, which would then tell few keys apart. So this
+// moves one leader from each to the front, and leaves the rest in their order.
+fn with_clusters_first(leaders: [Id], sampled: [u64]) -> List<Id> {
+  var first = List<Id>(), rest = List<Id>(), alike = Map<u64, Int>()
+  for id in leaders {
+    is_well_sampled = sampled[id].count_ones() >= fewest_alike
+    if is_well_sampled { alike.increment(sampled[id]) }
+    if is_well_sampled and alike.get(sampled[id]) == fewest_alike {
+      first.push(id)
+    } else {
+      rest.push(id)
+    }
+  }
+
+  first + rest
 }
 
 // Whether each leader has its own code, and each id is in as many keys as its leader.
@@ -106,6 +129,17 @@ fn find_holders(keys: [Key], ids: Ids, id_count: Size) -> (List<Holders>, List<I
   }
 
   (holders, largest_ids)
+}
+
+// Returns, for each id, a bit for each of up to 64 keys that says whether it has the id.
+fn sample_holders(keys: [Key], ids: Ids, id_count: Size) -> List<u64> {
+  var sampled = List<u64>.filled(id_count, 0)
+  count = min(keys.size, 64)
+  for n in 0..count {
+    ids.each(keys[n * keys.size / count].span, (_, id) => { sampled[id] |= u64(1) << n })
+  }
+
+  sampled
 }
 
 // SplitMix64's mixing.

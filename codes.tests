@@ -48,9 +48,15 @@ test "the codes don't depend on how the elements were numbered" (family: Family,
   expect in_codes(as_ints(family), 12, first) == in_codes(as_ints(family), 12)
 }
 
+test "one leader from each cluster comes first" {
+  sampled: List<u64> = [0b111, 0b111, 0b111, 0b111, 0b1101, 0b1110, 0b1110, 0b1110, 1, 1, 1]
+  leaders = List.filled_by(sampled.size, id => Id(id))
+  expect with_clusters_first(leaders, sampled) == [2, 7, 0, 1, 3, 4, 5, 6, 8, 9, 10]
+}
+
 test "ids whose hashes collide aren't taken for a bundle" {
   holders = [Holders { count: 2, hash: 7 }, Holders { count: 1, hash: 7 }]
-  expect not propose(holders, [1, 2]).agree_with(holders)
+  expect not propose(holders, [0, 0], [1, 2]).agree_with(holders)
 
   // These are each in one key, so it takes a look at the keys to tell.
   expect written(stored([[0], [1]], 2), Codes { by_id: [0, 0], leaders: [0] }) is none

@@ -54,7 +54,14 @@ fn race(about: Str, map: SetTrie<Int, Int>, minimal: [Int], maximal: [Int]) {
 fn main() {
   (four, five) = (choices(4), choices(5))
   if four.size != 10_626 or five.size != 42_504 { fail WrongAnswer { about: "the choices" } }
-  race("five roles", users(five), five, five)
+  var map = users(five)
+  race("five roles", map, five, five)
+
+  // Each permission also gets a key of its own, so that no two are in just the same keys.
+  all = permissions((1 << 24) - 1)
+  for permission in all { map.put([-1, permission], -1) }
+  values = all.map(_ => -1) + five
+  race("broken bundles", map, values, values)
 
   var shuffled = four + five, rng = random.new(1)
   rng.shuffle(edit shuffled)
