@@ -9,6 +9,7 @@ pub fn with_bytes(key: [u8]) -> Int { make_every_call(key) }
 pub fn with_floats(key: [F64]) -> Int { make_every_call(key) }
 pub fn with_ints(key: [Int]) -> Int { make_every_call(key) }
 pub fn with_lists_of_floats(key: [List<F64>]) -> Int { make_every_call(key) }
+pub fn with_mixed_tuples(key: [(Int, F64, List<Text>)]) -> Int { make_every_call(key) }
 pub fn with_pairs(key: [(Int, Text)]) -> Int { make_every_call(key) }
 
 fn make_every_call<T: Ordered + Copy + Owned>(key: [T]) -> Int {

@@ -325,6 +325,8 @@ fn main() {
     try_all_floats<F64, F64>([-0.0, 1.5], 2.5),
     try_all<u8, ()>([1, 2], ()),
     try_all_floats<List<F64>, Int>([[0.5], []], 1),
+    try_all_floats<(Int, F64), Int>([(1, 0.5)], 1),
+    try_all_floats<(F32, Version, List<Int>), Int>([(0.5, Version { major: 1, tag: "" }, [])], 1),
     try_all<[u8; 4], Int>([[127, 0, 0, 1]], 1),
     try_all<(), Int>([()], 1),
     try_all<Version, Ticket>([Version { major: 1, tag: "beta" }], Ticket { number: 7 }),
