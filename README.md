@@ -99,7 +99,7 @@ bench/main.stet times 200,000 random keys of Ints, beside a scan:
 | 1 or 2 of 1,000,000 | 3 µs | 1.5 µs | 60 times | 300 times | 35 ms |
 
 ## What's proved
-These are proved for maps whose values are Ints, and whose elements are Ints, bytes, floats, lists of floats, pairs of an Int and a Text, or arrays of four bytes. For other types, such as Text, they're proved when you release a program that has claims of its own, within the limits under "Your own claims". They say what a call gives if it returns, and not how fast it is.
+These are proved for maps whose values are Ints, and whose elements are Ints, bytes, floats, lists of floats, pairs of an Int and a Text, tuples of an Int, a float and a list of Texts, or arrays of four bytes. For other types, such as Text, they're proved when you release a program that has claims of its own, within the limits under "Your own claims". They say what a call gives if it returns, and not how fast it is.
 - A new map has no keys. `put` and `remove` return the key's old value, change what `get` finds for that key, and leave every other key alone, even when they rebuild the map.
 - The map's entries are just those that `get` finds, each once and in ascending order, and `size` counts them.
 - `entries`, `subsets_of` and `supersets_of` have exactly what a scan of those entries would, in that order, and a loop over one receives just that.
@@ -146,7 +146,6 @@ A call that fails has no result, so if your function passes a `Clash` on, put a 
 
 Your release proves the map's claims again for your own types. That takes a minute or two for each type of map, the first time. Commit the proofs/found/ that it writes.
 
-There are three limits, all on the type of the elements:
+There are two limits, all on the type of the elements:
 - **If it's a float or holds any,** write `value_of(key)` in a claim in place of `get(key)` or `has(key)`. Those two panic on a NaN, so the prover seldom accepts a claim that calls them. Your code can still call them.
 - **If it's recursive, or has a float more than one level down,** the map's claims can't be proved for it, and a program that has any claim of its own can't be released. A tuple, a record or a list of floats is fine, but a list of such tuples isn't, and nor is one inside another tuple. Flatten the type, or keep the elements in a list and use their positions. A program with no claims can use any type.
-- **If it's a tuple that has both an Int and a float,** the same goes. Use a record with those fields instead.

@@ -15,11 +15,60 @@ pub fn positions_in_order<T: Ordered>(elements: [T]) -> List<Int> {
   claim lists_nans(elements, result)
 
   var positions = place_few(elements) else elements.sorted_indexes((a, b) => a < b)
-  proof if can_order(elements) { repeats_are_dropped(elements, positions) }
-  proof nothing_is_added(elements, positions)
-  proof nans_are_kept(elements, positions)
-  positions.dedup_by(at => elements[at..at + 1])
+  drop_repeats(edit positions, elements)
   positions
+}
+
+// Drops each position whose element equals the last one that was kept. `dedup_by` would have to
+// copy the elements, or else take each as a slice, which its own proof can't follow for some
+// tuples.
+inline fn drop_repeats<T: Ordered>(edit positions: List<Int>, elements: [T]) {
+  spec given = old positions
+  spec is_sorted = can_order(elements) and never_descends(elements, given)
+
+  proved require every at in positions { 0 <= at < elements.size }
+  claim every at in positions { 0 <= at < elements.size }
+  claim if is_sorted { ascends(elements, positions) }
+  claim every at in given {
+    any other in positions { other == at or elements[other] == elements[at] }
+  }
+
+  if positions.is_empty() { return }
+
+  var last = 0
+  spec var last_from = 0
+  for n in 1..positions.size {
+    invariant positions.size == given.size and 0 <= last <= last_from < n
+    invariant every at in positions { 0 <= at < elements.size }
+    invariant positions[last] == given[last_from]
+    invariant every later in n..given.size { positions[later] == given[later] }
+    invariant if is_sorted {
+      every j in 0..last + 1 {
+        every i in 0..j { elements[positions[i]] < elements[positions[j]] }
+      }
+    }
+
+    invariant every done in 0..n {
+      any k in 0..last + 1 {
+        positions[k] == given[done] or elements[positions[k]] == elements[given[done]]
+      }
+    }
+
+    at = positions[n]
+    is_new = elements[positions[last]] != elements[at]
+    prove every k in 0..last + 1 {
+      if is_sorted and is_new { elements[positions[k]] < elements[at] }
+    } by {
+      order_laws(elements[positions[last]], elements[at], elements[at])
+      order_laws(elements[positions[k]], elements[positions[last]], elements[at])
+    }
+
+    positions[last + 1] = at
+    last += Int(is_new)
+    spec last_from = if is_new { n } else { last_from }
+  }
+
+  positions.truncate(last + 1)
 }
 
 // Returns each different element once, in ascending order. Panics if there's a NaN.

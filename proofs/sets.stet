@@ -57,49 +57,6 @@ proof fn places_are_in_order<T: Ordered>(elements: [T], a: Int, b: Int, count: I
   if count > 0 { places_are_in_order(elements, a, b, count - 1) }
 }
 
-proof fn nothing_is_added<T: Ordered>(elements: [T], positions: [Int]) {
-  require every at in positions { 0 <= at < elements.size }
-  claim every at in positions.deduped_by(at => elements[at..at + 1]) { 0 <= at < elements.size }
-
-  if positions.size > 0 { nothing_is_added(elements, positions[..positions.size - 1]) }
-}
-
-proof fn nans_are_kept<T: Ordered>(elements: [T], positions: [Int]) {
-  spec kept = positions.deduped_by(at => elements[at..at + 1])
-
-  require every at in positions { 0 <= at < elements.size }
-
-  claim every at in positions { elements[at] == elements[at] or kept.has(at) }
-
-  if positions.size > 0 { nans_are_kept(elements, positions[..positions.size - 1]) }
-}
-
-proof fn repeats_are_dropped<T: Ordered>(elements: [T], positions: [Int]) {
-  spec kept = positions.deduped_by(at => elements[at..at + 1])
-
-  require can_order(elements), never_descends(elements, positions)
-
-  claim ascends(elements, kept)
-  claim every at in kept { positions.has(at) }
-  claim every at in positions {
-    any other in kept { elements[other] == elements[at] }
-  }
-
-  if positions.size > 0 {
-    repeats_are_dropped(elements, positions[..positions.size - 1])
-    if positions.size > 1 {
-      spec last = elements[positions[positions.size - 1]]
-      spec before = elements[positions[positions.size - 2]]
-      prove every at in positions[..positions.size - 1] {
-        last == before or elements[at] < last
-      } by {
-        order_laws(elements[at], before, last)
-        order_laws(before, last, last)
-      }
-    }
-  }
-}
-
 // This is `a == b` for lists of any size. On floats, that only takes lists that code could hold.
 spec fn are_equal<T: Exact + Ordered>(a: [T], b: [T]) -> Bool {
   a.size == b.size and every at, element in a { element == b[at] }
