@@ -5,9 +5,13 @@
 // the keys that there are now. The ids that are in just the same keys make a *bundle*, which has
 // one code, and the bundles that most keys have come first.
 
+part proofs/codes
+
 import ./dictionary { Id }
-import ./keys { Ids, Signature }
+import ./keys { Ids, Signature, Span }
+import ./order { are_ranks, is_key }
 import ./rivals { Key }
+import ./sets { is_subset }
 
 // With more ids than this, codes are slow to look up, and take eight bytes each. Writing a key in
 // them then costs about as much as matching it with `coding_cost` others.
@@ -28,8 +32,11 @@ pub data Coded { keys: List<Key>, ids: Ids, ranks: List<Int> }
 data Holders { count: Int, hash: u64 }
 
 // Returns none if codes wouldn't pay, or if two hashes collide.
-pub fn choose(keys: [Key], ids: Ids, ranks: [Int]) -> Codes? {
-  (holders, largest_ids) = find_holders(keys, ids, ranks.size)
+internal fn choose(keys: [Key], ids: Ids, ranks: [Int]) -> Codes? {
+  proved require every key in keys { key.is_valid(ids, ranks) }
+  claim if result is some(codes) { codes.suit(keys, ranks) }
+
+  (holders, largest_ids) = find_holders(keys, ids, ranks)
   pairs = largest_ids.sum(id => holders[id].count)
   if ranks.size > many_ids and pairs <= coding_cost * keys.size { return none }
 
@@ -75,6 +82,11 @@ fn with_clusters_first(leaders: [Id], sampled: [u64]) -> List<Id> {
 
 // Whether each leader has its own code, and each id is in as many keys as its leader.
 fn Codes.agree_with(self, holders: [Holders]) -> Bool {
+  claim if result {
+    @are_for(holders.size)
+      and every id, code in @by_id { holders[id].count == holders[@leaders[code]].count }
+  }
+
   for code, id in @leaders {
     if @by_id[id] != code { return false }
   }
@@ -83,43 +95,115 @@ fn Codes.agree_with(self, holders: [Holders]) -> Bool {
     if holders[id].count != holders[@leaders[code]].count { return false }
   }
 
-  true
+  @by_id.size == holders.size
 }
 
 // One key is inside another afterward just when it was before. Returns none if a key has an id
 // without its leader, which only a collision of hashes can cause.
-pub fn Codes.encode(self, take keys: List<Key>, ids: Ids, ranks: [Int]) -> Coded? {
-  var coded = Ids.new(), written = List<Int>(), last_holder = List.filled(@leaders.size, -1)
-  for n in 0..keys.size {
-    if keys.get(n + 16) is some(later) { ids.prefetch(later.span) }
-    written.clear()
-    var is_whole = true
-    ids.each(keys[n].span, (_, id) => {
-      code = @by_id[id]
-      if @leaders[code] == id {
-        written.push(code)
-        last_holder[code] = n
-      } else {
-        is_whole = is_whole & (last_holder[code] == n)
-      }
-    })
+internal fn Codes.encode(self, take keys: List<Key>, ids: Ids, ranks: [Int]) -> Coded? {
+  spec given = old keys
 
-    if not is_whole { return none }
-    Signature { common, rare, .. } = Signature.of(written)
-    keys[n] = Key { span: coded.add(written), common, rare, row: keys[n].row }
+  proved require are_ranks(ranks) and @suit(keys, ranks)
+  proved require every key in keys { key.is_valid(ids, ranks) }
+  claim if result is some(coded) {
+    are_ranks(coded.ranks)
+      and (every key in coded.keys { key.is_valid(coded.ids, coded.ranks) })
+      and nest_alike(coded.keys, given)
   }
 
-  Coded { keys, ids: coded, ranks: @leaders.map(id => ranks[id]) }
+  coded_ranks = @leaders.map(id => ranks[id])
+  var coded = Ids.new(), written = List<Int>(), last_holder = List.filled(@leaders.size, -1)
+  for n in 0..keys.size {
+    invariant keys.size == given.size and last_holder.size == @leaders.size
+    invariant every holder in last_holder { holder < n }
+    invariant every later in n..keys.size { identical(keys[later], given[later]) }
+    invariant every done in 0..n {
+      keys[done].is_valid(coded, coded_ranks)
+        and keys[done].row == given[done].row
+        and @spell(keys[done].span.ids, given[done].span.ids)
+    }
+
+    if keys.get(n + 16) is some(later) { ids.prefetch(later.span) }
+    if not @write(keys[n].span, n, ids, edit written, edit last_holder, proof_only(ranks)) {
+      return none
+    }
+
+    prove is_key(written, coded_ranks)
+    Signature { common, rare, .. } = Signature.of(written)
+    spec before = coded
+    span = coded.add(written)
+    prove every other: Span { coded.holds(other) or not before.holds(other) }
+    keys[n] = Key { span, common, rare, row: keys[n].row }
+  }
+
+  proof codes_keep_subsets(self, keys, given, ranks)
+  Coded { keys, ids: coded, ranks: coded_ranks }
+}
+
+// Lists the codes of the leaders in the nth key, and returns whether each of its ids has one of
+// them.
+inline fn Codes.write(
+  self,
+  key: Span,
+  n: Int,
+  ids: Ids,
+  edit written: List<Int>,
+  edit last_holder: [Int],
+  ranks: ProofOnly<List<Int>>,
+) -> Bool {
+  proved require @are_for(ranks.size) and ids.holds(key) and is_key(key.ids, ranks)
+  proved require last_holder.size == @leaders.size and every holder in last_holder { holder < n }
+  claim every holder in last_holder { holder <= n }
+  claim @are_in_order(written, ranks) and if result { @spell(written, key.ids) }
+
+  written.clear()
+  var is_whole = true
+  ids.each(key, (depth, id) => {
+    invariant 0 <= depth <= key.size and @are_in_order(written, ranks)
+    invariant every code in written {
+      any at in 0..depth { key.ids[at] == @leaders[code] }
+    }
+
+    invariant every code, holder in last_holder {
+      holder < n or (holder == n and written.has(code))
+    }
+
+    invariant if is_whole {
+      every at in 0..depth { written.has(@by_id[key.ids[at]]) }
+    }
+
+    code = @by_id[id]
+    if @leaders[code] == id {
+      written.push(code)
+      last_holder[code] = n
+    } else {
+      is_whole = is_whole & (last_holder[code] == n)
+    }
+  })
+
+  is_whole
 }
 
 // Returns each id's holders, and each key's largest id.
-fn find_holders(keys: [Key], ids: Ids, id_count: Size) -> (List<Holders>, List<Id>) {
-  var holders = List.filled(id_count, Holders { count: 0, hash: 0 }), largest_ids = List<Id>()
+fn find_holders(keys: [Key], ids: Ids, ranks: [Int]) -> (List<Holders>, List<Id>) {
+  proved require every key in keys { key.is_valid(ids, ranks) }
+  claim result.0.size == ranks.size
+  claim every id, holding in result.0 { holding.count == count_holders(keys, id) }
+
+  var holders = List.filled(ranks.size, Holders { count: 0, hash: 0 }), largest_ids = List<Id>()
   for n, key in keys {
+    invariant holders.size == ranks.size
+    invariant every id, holding in holders { holding.count == count_holders(keys[..n], id) }
+
     if keys.get(n + 16) is some(later) { ids.prefetch(later.span) }
     hash = hash_of(n)
     var largest: Id = 0
-    ids.each(key.span, (_, id) => {
+    ids.each(key.span, (depth, id) => {
+      invariant holders.size == ranks.size and 0 <= depth <= key.span.size
+      invariant every other, holding in holders {
+        holding.count == count_holders(keys[..n], other) + Int(key.span.ids[..depth].has(other))
+      }
+
       holders[id].count += 1
       holders[id].hash +%= hash
       largest = max(largest, id)
@@ -148,4 +232,22 @@ inline fn hash_of(number: Int) -> u64 {
   hash = (hash ^ (hash >> 30)) *% 0xbf58_476d_1ce4_e5b9
   hash = (hash ^ (hash >> 27)) *% 0x94d0_49bb_1331_11eb
   hash ^ (hash >> 31)
+}
+
+// These definitions are for claims, and are never compiled.
+
+// They're for the same rows, and one is inside another in just the same cases.
+internal spec fn nest_alike(keys: [Key], others: [Key]) -> Bool {
+  keys.size == others.size and every a, inner in keys {
+    inner.row == others[a].row and every b, outer in keys {
+      is_subset(inner.span.ids, outer.span.ids) == is_subset(others[a].span.ids, others[b].span.ids)
+    }
+  }
+}
+
+// Each id is in as many of the keys as its leader is.
+internal spec fn Codes.suit(self, keys: [Key], ranks: [Int]) -> Bool {
+  @are_for(ranks.size) and every id, code in @by_id {
+    count_holders(keys, id) == count_holders(keys, @leaders[code])
+  }
 }

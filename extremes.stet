@@ -48,11 +48,7 @@ type Family {
 // Returns, for each leaf, the rows whose keys are beaten: they aren't minimal, or aren't maximal.
 internal fn beaten_rows<V>(trie: Trie<V>, ranks: [Int], extreme: Extreme) -> List<u64> {
   proved require trie.is_valid(ranks)
-  claim result.size == trie.leaves.size and every number, leaf in trie.leaves {
-    leaf.rows.size <= capacity and every at, row in leaf.rows {
-      has_bit(result[number], at) == is_beaten_in(trie, extreme, row.key.ids)
-    }
-  }
+  claim are_beaten_rows(result, trie, extreme)
 
   var keys = keys_of(trie, proof_only(ranks))
 
@@ -76,12 +72,17 @@ fn rows_beaten_among<V>(
   trie: Trie<V>,
   extreme: Extreme,
 ) -> List<u64> {
+  proved require are_ranks(ranks) and every key in keys { key.is_valid(ids, ranks) }
+  proved require stand_for(keys, trie)
+  claim are_beaten_rows(result, trie, extreme)
+
   var family = Family.new(keys, ids, ranks, extreme)
+  proof order_makes_no_difference(old keys, family.keys, trie)
   family.match_common_group()
   proof all_ids_may_be_common(family)
   if ranks.size > common_count { family.match_rare_groups() }
   prove every number, key in family.keys {
-    family.is_beaten[number] == is_beaten_in(trie, extreme, key.span.ids)
+    family.is_beaten[number] == is_beaten_in(trie, extreme, ids_in_row(trie, key.row))
   } by {
     losers_are_beaten(family, number, number)
     family_loses_as_trie_does(family, trie, number)
@@ -108,9 +109,7 @@ fn rows_beaten_among<V>(
   } by {
     prove has_rows(family.keys, number, leaf.rows.size)
     prove any key in family.keys { key.row == number * capacity + at }
-    prove every key in family.keys {
-      key.row != number * capacity + at or key.span.ids == row.key.ids
-    }
+    prove ids_in_row(trie, number * capacity + at) == row.key.ids
   }
 
   rows
@@ -149,7 +148,7 @@ inline fn distance(extreme: Extreme, size: Size) -> Int {
 
 inline fn keys_of<V>(trie: Trie<V>, ranks: ProofOnly<List<Int>>) -> List<Key> {
   proved require trie.is_valid(ranks)
-  claim are_keys_of(result, trie) and every key in result { key.is_valid(trie.ids, ranks) }
+  claim stand_for(result, trie) and every key in result { key.is_valid(trie.ids, ranks) }
 
   var keys = List<Key>()
   keys.reserve_exact(trie.leaves.sum(leaf => Int(leaf.rows.size)))
@@ -517,7 +516,15 @@ inline fn mask_of(key: Key, common: u64, rare: u64) -> u64 {
   (key.common & common) | (key.rare & rare)
 }
 
-// This definition is for claims, and is never compiled.
+// These definitions are for claims, and are never compiled.
+
+internal spec fn are_beaten_rows<V>(rows: [u64], trie: Trie<V>, extreme: Extreme) -> Bool {
+  rows.size == trie.leaves.size and every number, leaf in trie.leaves {
+    leaf.rows.size <= capacity and every at, row in leaf.rows {
+      has_bit(rows[number], at) == is_beaten_in(trie, extreme, row.key.ids)
+    }
+  }
+}
 
 internal spec fn is_beaten_in<V>(trie: Trie<V>, extreme: Extreme, key: [Int]) -> Bool {
   any leaf in trie.leaves {

@@ -36,9 +36,21 @@ spec fn has_rows(keys: [Key], leaf: Int, count: Int) -> Bool {
   }
 }
 
-spec fn are_keys_of<V>(keys: [Key], trie: Trie<V>) -> Bool {
-  (every key in keys { is_key_of(key, trie) })
-    and every number, leaf in trie.leaves { has_rows(keys, number, leaf.rows.size) }
+spec fn ids_in_row<V>(trie: Trie<V>, row: Int) -> [Int] {
+  rows = trie.rows_of(row / capacity)
+  if 0 <= row % capacity < rows.size { rows[row % capacity].key.ids } else { [] }
+}
+
+// The keys are for just the trie's rows, and one is inside another just when its row's key is.
+spec fn stand_for<V>(keys: [Key], trie: Trie<V>) -> Bool {
+  (every key in keys { key.row % capacity < trie.rows_of(key.row / capacity).size })
+    and (every number, leaf in trie.leaves { has_rows(keys, number, leaf.rows.size) })
+    and every a in keys {
+      every b in keys {
+        sets.is_subset(a.span.ids, b.span.ids)
+          == sets.is_subset(ids_in_row(trie, a.row), ids_in_row(trie, b.row))
+      }
+    }
 }
 
 // It's the same family, perhaps with more keys marked.
@@ -257,16 +269,31 @@ proof fn losers_are_beaten(family: Family, loser: Int, winner: Int) {
   if winner >= 0 { losers_are_beaten(family, loser, winner - 1) }
 }
 
+proof fn order_makes_no_difference<V>(keys: [Key], sorted: [Key], trie: Trie<V>) {
+  require stand_for(keys, trie), is_permutation(sorted, keys)
+  claim stand_for(sorted, trie)
+
+  prove every key in sorted {
+    any other in keys { identical(other, key) }
+  }
+
+  prove every key in keys {
+    any other in sorted { identical(other, key) }
+  }
+}
+
 proof fn family_loses_as_trie_does<V>(family: Family, trie: Trie<V>, number: Int) {
   spec ids = family.keys[number].span.ids
+  spec stored = ids_in_row(trie, family.keys[number].row)
 
-  require are_keys_of(family.keys, trie), 0 <= number < family.keys.size
+  require stand_for(family.keys, trie), 0 <= number < family.keys.size
 
-  claim can_lose(family.keys, family.extreme, number) == is_beaten_in(trie, family.extreme, ids)
+  claim can_lose(family.keys, family.extreme, number) == is_beaten_in(trie, family.extreme, stored)
 
   prove every other, key in family.keys {
-    is_within(family.keys, other, number) == is_proper_subset(key.span.ids, ids)
-      and is_within(family.keys, number, other) == is_proper_subset(ids, key.span.ids)
+    is_within(family.keys, other, number) == is_proper_subset(ids_in_row(trie, key.row), stored)
+      and is_within(family.keys, number, other)
+        == is_proper_subset(stored, ids_in_row(trie, key.row))
   } by {
     if sets.is_subset(key.span.ids, ids) { subset_is_no_longer(key.span.ids, ids, family.ranks) }
     if sets.is_subset(ids, key.span.ids) { subset_is_no_longer(ids, key.span.ids, family.ranks) }
@@ -274,7 +301,9 @@ proof fn family_loses_as_trie_does<V>(family: Family, trie: Trie<V>, number: Int
 
   prove every n, leaf in trie.leaves {
     every at, row in leaf.rows {
-      any key in family.keys { key.row == n * capacity + at and key.span.ids == row.key.ids }
+      any key in family.keys {
+        key.row == n * capacity + at and ids_in_row(trie, key.row) == row.key.ids
+      }
     }
   }
 }
