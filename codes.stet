@@ -18,8 +18,8 @@ import ./sets { is_subset }
 const many_ids = 1 << 16
 const coding_cost = 64
 
-// If this many leaders are in just the same keys of a sample, and in this many, it's seldom by
-// chance.
+// It's seldom by chance that this many leaders are in just the same keys of a sample, if there are
+// at least this many of those keys.
 const fewest_alike = 3
 
 // A bundle's *leader* is the id that comes first in a key.
@@ -114,9 +114,6 @@ internal fn Codes.encode(self, take keys: List<Key>, ids: Ids, ranks: [Int]) -> 
   coded_ranks = @leaders.map(id => ranks[id])
   var coded = Ids.new(), written = List<Int>(), last_holder = List.filled(@leaders.size, -1)
   for n in 0..keys.size {
-    invariant keys.size == given.size and last_holder.size == @leaders.size
-    invariant every holder in last_holder { holder < n }
-    invariant every later in n..keys.size { identical(keys[later], given[later]) }
     invariant every done in 0..n {
       keys[done].is_valid(coded, coded_ranks)
         and keys[done].row == given[done].row
@@ -128,11 +125,8 @@ internal fn Codes.encode(self, take keys: List<Key>, ids: Ids, ranks: [Int]) -> 
       return none
     }
 
-    prove is_key(written, coded_ranks)
     Signature { common, rare, .. } = Signature.of(written)
-    spec before = coded
     span = coded.add(written)
-    prove every other: Span { coded.holds(other) or not before.holds(other) }
     keys[n] = Key { span, common, rare, row: keys[n].row }
   }
 

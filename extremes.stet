@@ -2,7 +2,8 @@
 //
 // A key can only be inside those that have its rarest element. So the keys are grouped by that
 // element, and each group is matched against the keys that have it. The keys that have no rare
-// element are one more group, which is matched against every key.
+// element are one more group, which is matched against every key. A key's largest id is taken for
+// its rarest, so the keys are usually first written in codes, for which that's so.
 
 part proofs/extremes
 
@@ -58,7 +59,7 @@ internal fn beaten_rows<V>(trie: Trie<V>, ranks: [Int], extreme: Extreme) -> Lis
       return rows_beaten_among(take coded.keys, coded.ids, coded.ranks, trie, extreme)
     }
 
-    keys = keys_of(trie, proof_only(ranks))
+    keys = keys_of(trie, proof_only(ranks))  // Hashes collided, after `encode` took the keys.
   }
 
   rows_beaten_among(keys, trie.ids, ranks, trie, extreme)

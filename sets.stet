@@ -35,6 +35,8 @@ inline fn drop_repeats<T: Ordered>(edit positions: List<Int>, elements: [T]) {
 
   if positions.is_empty() { return }
 
+  // An importer proves this again for its own elements, so it keeps some steps that the package's
+  // own types can do without.
   var last = 0
   spec var last_from = 0
   for n in 1..positions.size {

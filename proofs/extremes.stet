@@ -272,14 +272,6 @@ proof fn losers_are_beaten(family: Family, loser: Int, winner: Int) {
 proof fn order_makes_no_difference<V>(keys: [Key], sorted: [Key], trie: Trie<V>) {
   require stand_for(keys, trie), is_permutation(sorted, keys)
   claim stand_for(sorted, trie)
-
-  prove every key in sorted {
-    any other in keys { identical(other, key) }
-  }
-
-  prove every key in keys {
-    any other in sorted { identical(other, key) }
-  }
 }
 
 proof fn family_loses_as_trie_does<V>(family: Family, trie: Trie<V>, number: Int) {
