@@ -21,7 +21,11 @@
 11. Once an element has been given another name, no key has the old one, and every lookup and search
     finds the changed keys under the new one.
 12. A rename never loses a value. One that would make two keys the same is refused whole, even if
-    their values are equal, and the map is as it was. I can list the clashes, and no call merges keys.
+    their values are equal, and the map is as it was. I can list the clashes, and no call merges
+    keys.
+13. The map's memory stays in proportion to what it holds, whatever order I stored the keys in.
+14. Renaming, removing and storing again never leave the minimal and maximal keys far slower to find
+    than in a new map with the same entries.
 
 ## Other rules
 - 0.0 and -0.0 are the same element, since they're equal. A key that's given back may have either.

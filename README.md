@@ -65,10 +65,10 @@ demo/main.stet has more, including a solver's store of conflicts. To run it: `st
 - **An iterator searches as it's asked,** and a plain search stays at most a batch of leaves ahead. To stop early, call `first()` or leave the loop.
 
 ## Speed
-The keys are in a set-trie, whose smallest branches are tables of up to 64 keys, called leaves. Each element is given a number, so that searches compare numbers and not texts.
+The keys are in a set-trie, whose smallest branches are tables of up to 64 keys, called leaves. Each element is given a number, so that searches compare numbers and not texts. The map's memory is in proportion to its keys and their elements, in whatever order they're stored.
 - **A search** skips a branch if its elements rule it out, and tests a leaf's keys side by side. One for supersets also skips the leaves that lack a rare element of the query, and if few are left, it checks those before it walks the trie. It can't skip a leaf that way if a key there has more than 256 elements. A search can still visit most of the trie.
 - **A near search** walks the trie once for each size of gap, as far as you ask, and stops when it has given every key. It skips a branch whose keys are already too far from the query, so it skips less as the gap grows. Once its walks have cost as much as a scan, one last walk finds and sorts all the remaining matches, and keeps a list of them. So even keys that are all far away cost only a few scans. A gap's elements are copied only when its match is given.
-- **`minimal` and `maximal`** use every core. On one core they take two to three times as long. They rule out most pairs of keys in bulk, but their time can grow faster than the number of keys: if each has all but a few of 200 elements, 50,000 keys take 0.2 s, and 200,000 take 1.5 s.
+- **`minimal` and `maximal`** first count the keys that have each element, so their time goes by the entries that there are, and not by what was renamed or removed. Elements that are in just the same keys count as one: 42,504 users with some 500 permissions each, from five roles out of 24, take 0.1 s. The matching then uses every core, and on one core a call takes up to three times as long. They rule out most pairs of keys in bulk, but their time can grow faster than the number of keys: if each has all but a few of 200 elements, 50,000 keys take 0.2 s, and 200,000 take 1.5 s.
 - **A rename** searches for the keys that have the old name, and moves just those. It holds a copy of them while it does.
 - **Now and then a `put`, a `remove` or a `rename` rebuilds the map,** in time that's spread over the calls before it. Until then, removed keys' elements stay in memory, and there can be three times as many as the stored keys have, and 256 more, however large they are. A removed value is given back at once.
 - **A new element costs more than a known one,** so keys that hardly share any are the slowest to store. Past a million different elements, each costs more than the last. In the worst order, which is descending, two million take 4 s to store, and eight million take 80 s.
@@ -77,7 +77,7 @@ bench/jobs.stet times three jobs, the near searches and renames. On one machine 
 
 | Job | Time | Before tuning | Peak memory, with the input | Before tuning |
 |-|-|-|-|-|
-| 300,000 recipes of 4 to 14 names: stored, looked up, searched 2,000 times, `minimal`, `maximal`, and removed | 2.8 s | 37 s | 325 MB | 540 MB |
+| 300,000 recipes of 4 to 14 names: stored, looked up, searched 2,000 times, `minimal`, `maximal`, and removed | 2.9 s | 37 s | 335 MB | 540 MB |
 | 100,000 conflicts of 3 to 20 Ints, each checked against the others and stored | 0.5 s | 11 s | 30 MB | 32 MB |
 | 200,000 keys of 10 to 30 Ints out of 40: stored, searched 4,000 times, `minimal` and `maximal` | 0.6 s | 15 s | 110 MB | 190 MB |
 
@@ -94,9 +94,9 @@ bench/main.stet times 200,000 random keys of Ints, beside a scan:
 
 | Keys | `put` | `get` or `remove` | Subsets, against a scan | Supersets, against a scan | `minimal` or `maximal` |
 |-|-|-|-|-|-|
-| 3 to 10 elements of 1,000 | 1 µs | under 1 µs | 20 times as fast | 90 times | 40 ms |
+| 3 to 10 elements of 1,000 | 1 µs | under 1 µs | 20 times as fast | 90 times | 60 ms |
 | 10 to 30 of 40 | 1.5 µs | 1.5 µs | 50 times | 50 times | 65 ms |
-| 1 or 2 of 1,000,000 | 3 µs | 1.5 µs | 60 times | 300 times | 35 ms |
+| 1 or 2 of 1,000,000 | 3 µs | 1.5 µs | 60 times | 300 times | 45 ms |
 
 ## What's proved
 These are proved for maps whose values are Ints, and whose elements are Ints, bytes, floats, lists of floats, pairs of an Int and a Text, tuples of an Int, a float and a list of Texts, or arrays of four bytes. For other types, such as Text, they're proved when you release a program that has claims of its own, within the limits under "Your own claims". They say what a call gives if it returns, and not how fast it is.
@@ -118,10 +118,11 @@ These are only tested:
 - That the other calls end and don't panic. tests/model.tests compares every kind of call with a plain list, test/scan.stet compares large maps with a scan, test/large.stet runs very wide, long and deeply nested keys, and test/edges.stet tries each side of the layout's limits.
 - That a search skips the branches that can't qualify, how far it runs ahead, and that its yes-or-no form stops at the first match. tests/pruning.tests counts the leaves that each call opens.
 - That a near search skips the branches that can't qualify, leaves the farther keys alone until they're asked for, and does no more for a huge allowance, and that its yes-or-no form stops at the first match. tests/near_pruning.tests counts the walks, the leaves and the ids that are read.
-- That `minimal` and `maximal` compare few pairs of keys, and that a comparison stops once its answer is known. tests/pruning.tests counts both, and test/speed.stet times keys of every density.
+- That `minimal` and `maximal` compare few pairs of keys, and that a comparison stops once its answer is known. tests/pruning.tests counts both, test/speed.stet times keys of every density, and test/roles.stet times keys made of bundles against a loop of searches.
+- That those two are as quick after renames and removals as in a new map (tests/pruning.tests and test/history.stet).
 - That renaming an element that few keys have is far quicker than storing the map (test/speed.stet), and that a much used new name is numbered so that searches stay fast (settrie.tests).
 - That a rename succeeds once its clashes have been removed (tests/model.tests).
-- That the trie stays compact.
+- That the trie stays compact, in whatever order the keys are stored. trie.tests counts its nodes, and test/history.stet times a million keys. Memory is only measured by hand.
 - That a program which uses floats, records and tuples as elements, or values that can't be copied, can be released (test/importer.sh).
 - That a program with claims of its own can be released, and that a false one is refused alone (slow/importers.sh).
 
@@ -148,4 +149,4 @@ Your release proves the map's claims again for your own types. That takes a minu
 
 There are two limits, all on the type of the elements:
 - **If it's a float or holds any,** write `value_of(key)` in a claim in place of `get(key)` or `has(key)`. Those two panic on a NaN, so the prover seldom accepts a claim that calls them. Your code can still call them.
-- **If it's recursive, or has a float more than one level down,** the map's claims can't be proved for it, and a program that has any claim of its own can't be released. A tuple, a record or a list of floats is fine, but a list of such tuples isn't, and nor is one inside another tuple. Flatten the type, or keep the elements in a list and use their positions. A program with no claims can use any type.
+- **If it's recursive, or has a float more than one level down,** the map's claims may not be proved for it, and then a program that has any claim of its own can't be released. A list of floats is fine, and so is a tuple or a record that has floats beside other fields, such as `(List<Text>, F64)` or `(Int, F64)`. But a list of such tuples isn't, and nor is one inside another tuple. Flatten the type, or keep the elements in a list and use their positions. A program with no claims can use any type.

@@ -1,5 +1,5 @@
-// The map's claims can't be proved for these elements. As README.md says, a program that has no
-// claims can still use them.
+// The map's claims can't be proved for trees or for lists of pairs of floats. As README.md says, a
+// program that has no claims can still use them.
 import me/settrie { SetTrie }
 
 data Tree { label: Int, children: List<Tree> }
