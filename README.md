@@ -147,6 +147,6 @@ A call that fails has no result, so if your function passes a `Clash` on, put a 
 
 Your release proves the map's claims again for your own types. That takes a minute or two for each type of map, the first time. Commit the proofs/found/ that it writes.
 
-There are two limits, all on the type of the elements:
+There are two limits, both on the type of the elements:
 - **If it's a float or holds any,** write `value_of(key)` in a claim in place of `get(key)` or `has(key)`. Those two panic on a NaN, so the prover seldom accepts a claim that calls them. Your code can still call them.
 - **If it's recursive, or has a float more than one level down,** the map's claims may not be proved for it, and then a program that has any claim of its own can't be released. A list of floats is fine, and so is a tuple or a record that has floats beside other fields, such as `(List<Text>, F64)` or `(Int, F64)`. But a list of such tuples isn't, and nor is one inside another tuple. Flatten the type, or keep the elements in a list and use their positions. A program with no claims can use any type.
