@@ -20,7 +20,7 @@ import ./trie {
 
 // A search spends most of its time waiting for memory, so it opens leaves in batches, whose loads
 // overlap. The first is small, in case one match is all that's wanted, and each is twice the last.
-const first_batch = 4
+internal const first_batch = 4
 const largest_batch = 32
 
 // A key and its value, both borrowed from the map. The key is in ascending order, with no repeats.

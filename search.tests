@@ -1,5 +1,6 @@
 // A search that prunes nothing still gives the right answers, so these count the keys in the leaves
 // that it opens.
+import ./tests/helpers { numbers, power_set }
 
 data Index { dictionary: Dictionary<Int>, trie: Trie<()>, elements: List<Int> }
 
@@ -37,15 +38,8 @@ fn Index.count_opened(self, goal: Goal, query: [Int]) -> Int {
   @search(goal, query).walk.count_unopened()
 }
 
-fn numbers(from: Int, to: Int) -> List<Int> { List.filled_by(to - from, n => from + n) }
-
-// The 1,024 subsets of 0 to 9.
-fn power_set() -> List<List<Int>> {
-  List.filled_by(1024, bits => numbers(0, 10).filter(n => (bits >> n) & 1 == 1))
-}
-
 test "a subset search takes only the branches for the query's elements" {
-  expect index_of(power_set()).count_opened(:subsets, [2, 5, 7]) == 8
+  expect index_of(power_set(10)).count_opened(:subsets, [2, 5, 7]) == 8
 }
 
 test "a subset search opens only the leaves for the query's elements" {
@@ -54,19 +48,19 @@ test "a subset search opens only the leaves for the query's elements" {
 
 test "a superset search takes no branch that has gone past an element that it needs" {
   // It opens {}, {0}, {0, 1} and the 128 matches.
-  expect index_of(power_set()).count_opened(:supersets, [0, 1, 2]) == 3 + 128
+  expect index_of(power_set(10)).count_opened(:supersets, [0, 1, 2]) == 3 + 128
 }
 
 test "a superset search for an element that no key has opens nothing" {
-  expect index_of(power_set().filter(key => not key.has(9))).count_opened(:supersets, [9]) == 0
+  expect index_of(power_set(10).filter(key => not key.has(9))).count_opened(:supersets, [9]) == 0
 }
 
 test "a search leaves the rest of the trie alone once it has a match" {
-  index = index_of(power_set().filter(key => key.size == 5))
+  index = index_of(power_set(10).filter(key => key.size == 5))
   var search = if each(true, false) {
     index.search(:supersets, [])
   } else {
-    index.search(:subsets, numbers(0, 10))
+    index.search(:subsets, numbers(10))
   }
 
   expect (try search.next()).key == [0, 1, 2, 3, 4]

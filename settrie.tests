@@ -1,6 +1,7 @@
 import sim
 import tasks
 import ./dictionary { unknown }
+import ./tests/helpers { Ticket, keys_of, map_of }
 
 test "the order and repeats of a key's elements make no difference" {
   var map = SetTrie<Text, Int>.new()
@@ -60,8 +61,6 @@ test "every call refuses a NaN, wherever it is among elements that the map has" 
 data Version { major: Int, minor: Int }
 Version is Ordered
 
-unique type Ticket { number: Int }
-
 test "an element can be a record, and a value can be impossible to copy" {
   var map = SetTrie<Version, Ticket>.new()
   key = [Version { major: 2, minor: 0 }, Version { major: 1, minor: 9 }]
@@ -86,14 +85,6 @@ test "removing a key leaves the keys that it's a part of, and those that are a p
   expect map.get([1]) == "a" and map.get([1, 2, 3]) == "c" and map.size == 2
 }
 
-fn map_of(keys: [List<Int>]) -> SetTrie<Int, ()> {
-  var map = SetTrie<Int, ()>.new()
-  for key in keys { map.put(key, ()) }
-  map
-}
-
-fn keys_of(entries: [Entry<Int, ()>]) -> List<List<Int>> { entries.map(entry => entry.key.list()) }
-
 test "entries come in ascending order of key" {
   map = map_of([[2], [3, 1], [], [2, 1], [1]])
   expect keys_of(map.entries().list()) == [[], [1], [1, 2], [1, 3], [2]]
@@ -113,8 +104,8 @@ test "a set is its own subset" {
 
 test "the empty key is a subset of every query, but an empty map has no matches" {
   query = each(List<Int>(), [1, 2])
-  expect keys_of(map_of([[]]).subsets_of(query).list()) == [[]]
-  expect not map_of([]).has_subset_of(query) and not map_of([]).has_superset_of(query)
+  expect keys_of(map_of<Int>([[]]).subsets_of(query).list()) == [[]]
+  expect not map_of<Int>([]).has_subset_of(query) and not map_of<Int>([]).has_superset_of(query)
 }
 
 test "a search can be left, and taken up again where it stopped" {
@@ -176,13 +167,13 @@ test "the contents are in order, and are just what get finds" (
 test "a minimal key contains no other, at its start or anywhere else" {
   map = map_of([[1, 2], [1, 2, 3], [1, 3, 4], [2, 3], [4]])
   expect keys_of(map.minimal()) == [[1, 2], [2, 3], [4]]
-  expect keys_of(map_of([[], [1]]).minimal()) == [[]] and map_of([]).minimal().is_empty()
+  expect keys_of(map_of([[], [1]]).minimal()) == [[]] and map_of<Int>([]).minimal().is_empty()
 }
 
 test "no other key contains a maximal key" {
   map = map_of([[], [1, 2], [1, 2, 3], [1, 3, 4], [2, 3], [4], [5]])
   expect keys_of(map.maximal()) == [[1, 2, 3], [1, 3, 4], [5]]
-  expect keys_of(map_of([[]]).maximal()) == [[]] and map_of([]).maximal().is_empty()
+  expect keys_of(map_of<Int>([[]]).maximal()) == [[]] and map_of<Int>([]).maximal().is_empty()
 }
 
 // The model has only Ints, so this carries its answers over to other kinds of element.

@@ -2,18 +2,7 @@
 import sim
 import tasks
 import ../settrie { NearSearch, SetTrie }
-
-const huge = 1_000_000_000_000
-
-fn recipes() -> SetTrie<Text, Text> {
-  var map = SetTrie<Text, Text>.new()
-  map.put(["butter", "egg"], "omelette")
-  map.put(["egg", "flour", "milk"], "pancakes")
-  map.put(["butter", "flour", "sugar"], "shortbread")
-  map.put(["butter", "egg", "flour", "sugar"], "pound cake")
-  map.put(["bread", "butter"], "toast")
-  map
-}
+import ./helpers { Ticket, huge, recipes }
 
 fn letters() -> SetTrie<Int, Text> {
   var map = SetTrie<Int, Text>.new()
@@ -26,7 +15,7 @@ fn letters() -> SetTrie<Int, Text> {
 }
 
 // Writes each match as its value, and then its gap.
-fn written<T: Ordered + Copy + Owned + Shown>(take search: NearSearch<T, Text>) -> Text {
+fn with_gaps<T: Ordered + Copy + Owned + Shown>(take search: NearSearch<T, Text>) -> Text {
   (take search)
     .map(found => "{found.value} [{found.gap.map(element => "{element}").join(" ")}]")
     .join(", ")
@@ -35,49 +24,48 @@ fn written<T: Ordered + Copy + Owned + Shown>(take search: NearSearch<T, Text>) 
 test "near subsets say what has to be bought" {
   map = recipes()
   pantry: List<Text> = ["milk", "egg", "butter", "egg"]
-  expect written(map.near_subsets_of(pantry, 0)) == "omelette []"
+  expect with_gaps(map.near_subsets_of(pantry, 0)) == "omelette []"
 
   within_one = "omelette [], toast [bread], pancakes [flour]"
-  expect written(map.near_subsets_of(pantry, 1)) == within_one
-  expect written(map.near_subsets_of(pantry, each(2, huge, Int.max_value())))
+  expect with_gaps(map.near_subsets_of(pantry, 1)) == within_one
+  expect with_gaps(map.near_subsets_of(pantry, each(2, huge, Int.max_value())))
     == "{within_one}, pound cake [flour sugar], shortbread [flour sugar]"
 }
 
 test "near supersets say what stays unused, even if no key has it" {
   map = recipes()
   leftovers: List<Text> = ["sugar", "egg", "saffron", "saffron"]
-  expect written(map.near_supersets_of(leftovers, 0)) == ""
+  expect with_gaps(map.near_supersets_of(leftovers, 0)) == ""
   expect not map.has_near_superset_of(leftovers, 0) and map.has_near_superset_of(leftovers, 1)
-  expect written(map.near_supersets_of(leftovers, 1)) == "pound cake [saffron]"
+  expect with_gaps(map.near_supersets_of(leftovers, 1)) == "pound cake [saffron]"
 
   within_two = "pound cake [saffron], omelette [saffron sugar], shortbread [egg saffron], "
     + "pancakes [saffron sugar]"
-  expect written(map.near_supersets_of(leftovers, 2)) == within_two
-  expect written(map.near_supersets_of(leftovers, 3)) == "{within_two}, toast [egg saffron sugar]"
+  expect with_gaps(map.near_supersets_of(leftovers, 2)) == within_two
+  expect with_gaps(map.near_supersets_of(leftovers, 3)) == "{within_two}, toast [egg saffron sugar]"
 }
 
 test "a near search sees what was removed and replaced" {
   var map = recipes()
   map.remove(["egg", "flour", "milk"])
   map.put(["butter", "bread"], "fried bread")
-  expect written(map.near_subsets_of(["milk", "egg", "butter"], 1))
+  expect with_gaps(map.near_subsets_of(["milk", "egg", "butter"], 1))
     == "omelette [], fried bread [bread]"
-  expect written(map.near_supersets_of(["milk", "egg"], 1)) == "omelette [milk], pound cake [milk]"
+  expect with_gaps(map.near_supersets_of(["milk", "egg"], 1))
+    == "omelette [milk], pound cake [milk]"
 }
 
 test "the near subsets of the empty query come in order of size" {
   map = letters()
-  expect written(map.near_subsets_of([], 0)) == "a []"
-  expect written(map.near_subsets_of([], 3)) == "a [], b [1], e [5], c [1 2], d [2 3 4]"
+  expect with_gaps(map.near_subsets_of([], 0)) == "a []"
+  expect with_gaps(map.near_subsets_of([], 3)) == "a [], b [1], e [5], c [1 2], d [2 3 4]"
 }
 
 test "near supersets that are equally near come in order of key" {
   map = letters()
-  expect written(map.near_supersets_of([], 0)) == "a [], b [], c [], d [], e []"
-  expect written(map.near_supersets_of([2, 1], 2)) == "c [], b [2], d [1], a [1 2], e [1 2]"
+  expect with_gaps(map.near_supersets_of([], 0)) == "a [], b [], c [], d [], e []"
+  expect with_gaps(map.near_supersets_of([2, 1], 2)) == "c [], b [2], d [1], a [1 2], e [1 2]"
 }
-
-unique type Ticket { number: Int }
 
 test "a match lends a value that can't be copied, and outlives the query and the search" {
   var map = SetTrie<F64, Ticket>.new()

@@ -4,21 +4,7 @@ import ../keys { Ids }
 import ../near_walk { Walk }
 import ../search { Goal }
 import ../settrie { SetTrie }
-
-const huge = 1_000_000_000_000
-
-fn numbers(count: Size) -> List<Int> { List.filled_by(count, n => n) }
-
-fn map_of(count: Size, key_for: fn(Int) -> List<Int>) -> SetTrie<Int, ()> {
-  var map = SetTrie<Int, ()>.new()
-  for n in 0..count { map.put(key_for(n), ()) }
-  map
-}
-
-// The 4,096 subsets of 0 to 11. They're in 96 leaves.
-fn power_set() -> SetTrie<Int, ()> {
-  map_of(4096, bits => numbers(12).filter(n => (bits >> n) & 1 == 1))
-}
+import ./helpers { huge, map_of, numbers, power_set }
 
 // A search that's left once it has given `wanted` matches.
 data Ask { goal: Goal, query: List<Int>, allowance: Int, wanted: Int = huge }
@@ -42,19 +28,20 @@ fn count_opening(most_leaves: Int, map: SetTrie<Int, ()>, ask: Ask) -> Int {
 }
 
 test "a near search leaves out the branches that can't qualify" {
-  map = power_set()
+  // These 4,096 keys are in 96 leaves.
+  map = map_of(power_set(12))
   expect count_opening(15, map, Ask { goal: :subsets, query: [7], allowance: 1 }) == 2 * 12
   expect count_opening(30, map, Ask { goal: :supersets, query: numbers(6), allowance: 1 }) == 7 * 64
   expect count_opening(0, map, Ask { goal: :supersets, query: [3, 12, 13], allowance: 1 }) == 0
 }
 
 test "a near search passes by the leaves whose keys all go on with an element too many" {
-  map = map_of(4000, n => [n])
+  map = map_of<Int>(List.filled_by(4000, n => [n]))
   expect count_opening(2, map, Ask { goal: :subsets, query: [17, 3000], allowance: 0 }) == 2
 }
 
 test "the nearest matches cost no more with a huge allowance" {
-  map = power_set()
+  map = map_of(power_set(12))
   allowance = each(1, huge)
   expect count_opening(11, map, Ask { goal: :subsets, query: [7], allowance, wanted: 10 }) == 10
   expect count_opening(18, map, Ask { goal: :supersets, query: numbers(12), allowance, wanted: 10 })
@@ -68,13 +55,13 @@ fn count_walking(most_walks: Int, map: SetTrie<Int, ()>, ask: Ask) -> Int {
 }
 
 test "a huge allowance stops at the farthest key" {
-  map = map_of(100, n => [n, 100, 101, 102, 103, 104, 105, 106, 107, 108, 109, 110, 111].list())
+  map = map_of(numbers(100).map(n => numbers(12).map(shared => 100 + shared) + [n]))
   ask = Ask { goal: :supersets, query: [], allowance: huge }
   expect count_walking(1, map, ask) == 100
 }
 
 test "a near search doesn't walk the trie for each of many sizes of gap" {
-  map = map_of(100, n => numbers(n))
+  map = map_of(numbers(100).map(size => numbers(size)))
   ask = Ask { goal: each(Goal.all), query: numbers(50), allowance: each(99, huge) }
   expect count_walking(10, map, ask) == 100
 }
@@ -89,7 +76,7 @@ fn has_near_in_one_leaf(map: SetTrie<Int, ()>, goal: Goal, query: [Int], allowan
 }
 
 test "asking whether there's a near match stops at the first, however far it is" {
-  map = map_of(4000, n => [n, n + 1])
+  map = map_of<Int>(List.filled_by(4000, n => [n, n + 1]))
   expect has_near_in_one_leaf(map, each(Goal.all), [3000, 3001], each(2, huge))
 }
 
@@ -103,10 +90,10 @@ fn count_reading(most_ids: Int, map: SetTrie<Int, ()>, ask: Ask) -> Int {
 test "a near search reads few of the keys that their signatures rule out" {
   // With only common ids, it reads each match once for each size of gap from its own on.
   ask = Ask { goal: :subsets, query: [7], allowance: 1 }
-  expect count_reading(2 * 1 + 11 * 3, power_set(), ask) == 2 * 12
+  expect count_reading(2 * 1 + 11 * 3, map_of(power_set(12)), ask) == 2 * 12
 
   // Nearly all of these 3,000 ids are rare.
-  map = map_of(1000, n => [n, 1000 + n, 2000 + n])
+  map = map_of<Int>(List.filled_by(1000, n => [n, 1000 + n, 2000 + n]))
   expect count_reading(30, map, Ask {
     goal: each(Goal.all),
     query: [500, 1500, 2501],
@@ -116,13 +103,13 @@ test "a near search reads few of the keys that their signatures rule out" {
 
 test "a near search doesn't read on in a long key that's already too far" {
   // The keys take turns with the numbers, so none has an element of another.
-  key_for = numbers(50).map(n => numbers(300).map(turn => turn * 50 + n))
-  map = map_of(50, n => key_for[n])
-  ask = Ask { goal: each(Goal.all), query: key_for[49], allowance: 1 }
+  keys = numbers(50).map(n => numbers(300).map(turn => turn * 50 + n))
+  map = map_of(keys)
+  ask = Ask { goal: each(Goal.all), query: keys[49], allowance: 1 }
   expect count_reading(2 * (300 + 3 * 49), map, ask) == 1
 }
 
 test "a near search looks a short query up in a long key" {
-  map = map_of(2, n => numbers(2000 + n))
+  map = map_of(List.filled_by(2, n => numbers(2000 + n)))
   expect count_reading(200, map, Ask { goal: :supersets, query: [1999, 2000], allowance: 1 }) == 2
 }

@@ -4,11 +4,9 @@ import random
 import ../extremes { Extreme }
 import ../keys { Ids, Signature, common_count }
 import ../rivals
-import ../search
+import ../search { first_batch }
 import ../settrie { SetTrie }
-
-// A search opens this many leaves before it looks for a match in them.
-const first_batch = 4
+import ./helpers { map_of, numbers, packages, permissions, power_set }
 
 type Call = subsets | supersets | has_subset | has_superset
 
@@ -26,39 +24,28 @@ fn matches(map: SetTrie<Int, ()>, call: Call, query: [Int], most_leaves: Int) ->
   }
 }
 
-fn numbers(count: Size) -> List<Int> { List.filled_by(count, n => n) }
-
-fn map_of(count: Size, key_for: fn(Int) -> List<Int>) -> SetTrie<Int, ()> {
-  var map = SetTrie<Int, ()>.new()
-  for n in 0..count { map.put(key_for(n), ()) }
-  map
-}
-
-// The 4,096 subsets of 0 to 11. A leaf holds up to 64 keys, so they fill at least 64 leaves.
-fn power_set() -> SetTrie<Int, ()> {
-  map_of(4096, bits => numbers(12).filter(n => (bits >> n) & 1 == 1))
-}
-
 test "a search leaves out the branches that can't qualify" {
-  map = power_set()
+  // A leaf holds up to 64 keys, so these 4,096 fill at least 64 leaves.
+  map = map_of(power_set(12))
   expect matches(map, :subsets, [2, 5, 7], 6) == 8
   expect matches(map, :supersets, [0, 1, 2, 3], 10) == 256
   expect matches(map, :supersets, [3, 12], 0) == 0
 }
 
 test "asking whether there's a match stops at the first" {
-  map = power_set()
+  expect first_batch <= 4  // A larger one would loosen the limits in this file.
+  map = map_of(power_set(12))
   expect matches(map, :has_subset, numbers(12), first_batch) == 1
   expect matches(map, :has_superset, [], first_batch) == 1
   expect matches(map, :has_superset, [1], first_batch) == 1
 }
 
 test "a subset search opens only the leaves for the query's elements" {
-  expect matches(map_of(4000, n => [n]), :subsets, [17, 3000], 2) == 2
+  expect matches(map_of<Int>(List.filled_by(4000, n => [n])), :subsets, [17, 3000], 2) == 2
 }
 
 // Each element from 5,000 on is in 40 keys that are side by side. Those past the first 64 are rare.
-fn stretches() -> SetTrie<Int, ()> { map_of(4000, n => [n, 5000 + n / 40]) }
+fn stretches() -> SetTrie<Int, ()> { map_of<Int>(List.filled_by(4000, n => [n, 5000 + n / 40])) }
 
 test "a superset search opens only the leaves that have its rare elements" {
   // It opens each of them twice: to see that there's a match, and to give the matches in order.
@@ -74,12 +61,16 @@ test "a superset search whose few leaves have no match opens each once" {
 
 test "checking the few leaves that have a rare element stops at the first batch with a match" {
   // Some 150 leaves have it, which is under an eighth of them all. A batch there is up to 95.
-  map = map_of(48_000, n => if n >= 43_000 { [n, 100_000] } else { [n] })
+  map = map_of<Int>(List.filled_by(48_000, n => if n >= 43_000 { [n, 100_000] } else { [n] }))
   expect matches(map, :has_superset, [100_000], 95 + first_batch) == 1
 }
 
 // Counts the minimal or the maximal keys. A pair that isn't ruled out in bulk goes to the judge.
-fn extreme_count(map: SetTrie<Int, ()>, extreme: Extreme, most_pairs: Int) -> Int {
+fn extreme_count<T: Ordered + Copy + Owned>(
+  map: SetTrie<T, ()>,
+  extreme: Extreme,
+  most_pairs: Int,
+) -> Int {
   tested claim rivals.Judge.confirms.calls.size <= most_pairs
 
   if extreme is :minimal { map.minimal().size } else { map.maximal().size }
@@ -88,30 +79,25 @@ fn extreme_count(map: SetTrie<Int, ()>, extreme: Extreme, most_pairs: Int) -> In
 test "minimal and maximal don't compare every pair of keys that have nearly every element" {
   // Half of them lack two even elements, and half lack three odd ones. So none is inside another.
   var rng = random.new(1)
-  map = map_of(600, n => {
+  map = map_of(List.filled_by(600, n => {
     lacked = rng.sample(numbers(75), 2 + n % 2).map(half => 2 * half + n % 2)
     numbers(150).filter(element => not lacked.has(element))
-  })
+  }))
 
   expect extreme_count(map, each(Extreme.all), 10 * map.size) == map.size
 }
 
-// A host has the packages below 100, one of its own, and another if its number is even.
-fn packages(host: Int) -> List<Int> {
-  numbers(100) + [1000 + host] + if host % 2 == 0 { [100_000 + host].list() } else { [] }
-}
-
 test "minimal and maximal don't compare every pair of keys after a shared element is renamed" {
-  var map = map_of(300, packages)
-  expect map.rename(0, -1) == 300
+  var map = map_of(List.filled_by(300, packages))
+  expect map.rename("base0", "core") == 300
   expect extreme_count(map, each(Extreme.all), map.size) == map.size
 }
 
 test "nor do they after each key is removed, and stored again with one more element" {
-  var map = map_of(300, packages)
+  var map = map_of(List.filled_by(300, packages))
   for host in 0..300 {
     map.remove(packages(host))
-    map.put(packages(host) + [-1], ())
+    map.put(packages(host) + ["core"], ())
   }
 
   expect extreme_count(map, each(Extreme.all), map.size) == map.size
@@ -161,14 +147,9 @@ test "keys that each have an element of their own are never compared, whatever w
   expect extreme_count(map, each(Extreme.all), 0) == 12
 }
 
-// Everyone has the permissions below 200, and each role gives a run of others.
-fn permissions(roles: [Int]) -> List<Int> {
-  numbers(200) + roles.flat_map(role => numbers(30 + 3 * role).map(n => 200 + 100 * role + n))
-}
-
 test "minimal and maximal don't compare every pair of keys whose elements come in bundles" {
   choices = numbers(1 << 9).filter(bits => bits.count_ones() == 4)
-  map = map_of(choices.size, n => permissions(numbers(9).filter(r => (choices[n] >> r) & 1 == 1)))
+  map = map_of(choices.map(permissions))
   expect extreme_count(map, each(Extreme.all), map.size) == map.size
 }
 
@@ -183,8 +164,8 @@ test "keys made of a few bundles take at most one comparison each, and rank as t
   (everyones, overlap) = (elements[..rng.below(100)], rng.below(5))
   roles = List.filled_by(16, role => elements[100 + 40 * role..][..20 + rng.below(21) + overlap])
   users = List.filled_by(30, _ => rng.sample(roles, rng.between(2, 4)).map(role => role.list()))
-  map = map_of(users.size, n => everyones.list() + users[n].flatten())
-  plain = map_of(users.size, n => users[n].map(role => role[overlap]))
+  map = map_of(users.map(user => everyones.list() + user.flatten()))
+  plain = map_of(users.map(user => user.map(role => role[overlap])))
   extreme = each(Extreme.all)
   expect extreme_count(map, extreme, map.size) == extreme_count(plain, extreme, map.size)
 }
@@ -200,9 +181,9 @@ fn superset_count(map: SetTrie<Int, ()>, query: [Int], most_reads: Int) -> Int {
 test "a superset search doesn't read on in a long key that has passed an element of the query" {
   // The keys take turns with the numbers, so each of the others has passed 99 at its second
   // element.
-  key_for = numbers(100).map(n => numbers(300).map(turn => turn * 100 + n))
-  map = map_of(100, n => key_for[n])
-  expect superset_count(map, key_for[99], 300 + 2 * 99) == 1
+  keys = numbers(100).map(n => numbers(300).map(turn => turn * 100 + n))
+  map = map_of(keys)
+  expect superset_count(map, keys[99], 300 + 2 * 99) == 1
 }
 
 // Two sets of rare ids below `limit`. The large one has every element of the small one but
@@ -246,7 +227,7 @@ test "comparing two sets stops at the first element that one of them lacks" (see
 
   // Storing every number first gives each one itself as its id.
   pair = pair_for(seed)
-  var map = map_of(2, n => if n == 0 { numbers(pair.limit) } else { pair.large })
+  var map = map_of([numbers(pair.limit), pair.large])
   map.remove(numbers(pair.limit))
   expect superset_count(map, pair.small, pair.most_reads()) == 0
 }

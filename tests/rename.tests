@@ -1,26 +1,8 @@
 // Renaming an element, as a caller sees it.
 import sim
 import tasks
-import ../settrie { Clash, Entry, SetTrie }
-
-fn recipes() -> SetTrie<Text, Text> {
-  var map = SetTrie<Text, Text>.new()
-  map.put(["butter", "egg"], "omelette")
-  map.put(["egg", "flour", "milk"], "pancakes")
-  map.put(["butter", "flour", "sugar"], "shortbread")
-  map.put(["butter", "egg", "flour", "sugar"], "pound cake")
-  map.put(["bread", "butter"], "toast")
-  map
-}
-
-// Writes each entry as its key, and then its value.
-fn written<T: Ordered + Copy + Owned + Shown>(map: SetTrie<T, Text>) -> Text {
-  map.entries()
-    .map(entry => "[{entry.key.map(element => "{element}").join(" ")}] {entry.value}")
-    .join(", ")
-}
-
-fn values(entries: [Entry<Text, Text>]) -> List<Text> { entries.map(entry => copy entry.value) }
+import ../settrie { Clash, SetTrie }
+import ./helpers { Ticket, recipes, values_of, written }
 
 test "each key gets the new name, and keeps its value" {
   var map = recipes()
@@ -43,10 +25,10 @@ test "a near search sees the new name, and the old one isn't remembered" {
 test "the new name can be one that other keys have" {
   var map = recipes()
   expect map.rename("milk", "butter") == 1
-  expect values(map.supersets_of(["butter", "egg"]).list())
+  expect values_of(map.supersets_of(["butter", "egg"]).list())
     == ["omelette", "pancakes", "pound cake"]
-  expect values(map.minimal()) == ["toast", "omelette", "shortbread"]
-  expect values(map.maximal()) == ["toast", "pound cake"]
+  expect values_of(map.minimal()) == ["toast", "omelette", "shortbread"]
+  expect values_of(map.maximal()) == ["toast", "pound cake"]
 }
 
 test "a key that had both names has the new one once" {
@@ -87,7 +69,7 @@ test "a rename that would make two keys the same is refused, and changes nothing
   map.put([each("egg", "butter"), "egg", "oil"], "fried egg")
   before = written(map)
   expect map.rename("butter", "oil") fails Clash {}
-  expect written(map) == before and values(map.clashes("butter", "oil")) == ["omelette"]
+  expect written(map) == before and values_of(map.clashes("butter", "oil")) == ["omelette"]
 }
 
 test "the clashes are just the keys that have to be removed" {
@@ -95,15 +77,13 @@ test "the clashes are just the keys that have to be removed" {
   map.put(["egg", "oil"], "fried egg")
   map.put(["butter", "egg", "oil"], "rich fried egg")
   map.put(["bread", "butter", "oil"], "fried bread")
-  expect values(map.clashes("butter", "oil")) == ["toast", "omelette", "rich fried egg"]
+  expect values_of(map.clashes("butter", "oil")) == ["toast", "omelette", "rich fried egg"]
   expect map.clashes("butter", "butter").is_empty()
 
   for key in map.clashes("butter", "oil").map(entry => entry.key.list()) { map.remove(key) }
   expect map.rename("butter", "oil") == 3 and map.size == 5
   expect map.get(["bread", "oil"]) == "fried bread" and map.get(["egg", "oil"]) == "fried egg"
 }
-
-unique type Ticket { number: Int }
 
 test "a value that can't be copied moves to its new key, and either zero names the same element" {
   var map = SetTrie<F64, Ticket>.new()

@@ -1,5 +1,6 @@
 // Short stories that each use several kinds of call, with the exact answers that a caller gets.
-import ../settrie { Clash, Entry, SetTrie }
+import ../settrie { Clash, SetTrie }
+import ./helpers { values_of, written }
 
 fn small_map() -> SetTrie<Int, Text> {
   var map = SetTrie<Int, Text>.new()
@@ -8,15 +9,6 @@ fn small_map() -> SetTrie<Int, Text> {
   map.put([2, 3], "c")
   map
 }
-
-// Writes each entry as its key, and then its value.
-fn written(map: SetTrie<Int, Text>) -> Text {
-  map.entries()
-    .map(entry => "[{entry.key.map(element => "{element}").join(" ")}] {entry.value}")
-    .join(", ")
-}
-
-fn values_of<T>(entries: [Entry<T, Text>]) -> List<Text> { entries.map(entry => copy entry.value) }
 
 test "editing a copy of a map leaves the original alone" {
   original = small_map()
