@@ -1,22 +1,17 @@
 // Times large maps that have the same entries, but came by them in different ways. A wrong layout
 // gives no wrong answer, and only shows at this size.
-import ../settrie { Entry, SetTrie }
+import ../settrie { SetTrie }
+import ../tests/helpers { keys_of, packages, values_of }
+import ./checks { check }
 
 const host_count = 100_000
 
-data WrongAnswer { about: Text }
 data TooSlow { about: Text, taken: Duration, usual: Duration }
-
-fn check(about: Str, is_right: Bool) {
-  if not is_right { fail WrongAnswer { about } }
-}
 
 // This allows for a busy machine. The faults that it's for take fifty times as long.
 fn check_time(about: Str, taken: Duration, usual: Duration) {
   if taken > usual * 4 + 2s { fail TooSlow { about, taken, usual } }
 }
-
-fn keys_of(entries: [Entry<Text, Int>]) -> List<Text> { entries.map(entry => entry.key.join(" ")) }
 
 fn order(n: Int) -> List<Text> { ["order{n.zero_pad(7)}", "paid"] }
 
@@ -38,11 +33,11 @@ fn time_removal(staff: Size, orders: Size, is_staff_first: Bool) -> Duration {
   var map = staff_and_orders(staff, orders, is_staff_first)
   check("orders: size", map.size == staff + orders)
   found = map.supersets_of(["order0000007"]).list()
-  check("orders: search", keys_of(found) == ["order0000007 paid"] and found[0].value == 7)
+  check("orders: search", keys_of(found) == [["order0000007", "paid"]] and found[0].value == 7)
   for n in 0..orders { map.remove(order(n)) }
   check("orders: size after removal", map.size == staff)
   first = keys_of(map.entries().list()[..3])
-  check("orders: entries", first == ["staff team0", "staff team1", "staff team10"])
+  check("orders: entries", first == [["staff", "team0"], ["staff", "team1"], ["staff", "team10"]])
   Clock.monotonic() - start
 }
 
@@ -53,11 +48,6 @@ fn time_rename(is_staff_first: Bool) -> Duration {
   check("orders: old name", not map.has_superset_of(["paid"]))
   check("orders: new name", map.get(["order0999999", "settled"]) == 999_999)
   Clock.monotonic() - start
-}
-
-fn packages(host: Int) -> List<Text> {
-  own: List<Text> = if host % 2 == 0 { ["host{host}", "extra{host}"] } else { ["host{host}"] }
-  List.filled_by(100, n => "base{n}") + own
 }
 
 fn hosts() -> SetTrie<Text, Int> {
@@ -79,7 +69,7 @@ fn rename_a_package() {
   check_time("extremes after a rename", time_extremes(map), usual)
 
   map.put(packages(0)[1..100] + ["core"], -1)
-  check("hosts: minimal", map.minimal().map(entry => Int(entry.value)) == [-1])
+  check("hosts: minimal", values_of(map.minimal()) == [-1])
   maximal = map.maximal()
   check("hosts: maximal", maximal.size == host_count and maximal.all(entry => entry.value >= 0))
 }

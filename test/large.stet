@@ -1,16 +1,10 @@
 // Runs the shapes of input that are hardest on a trie, at sizes that a plain test is too slow for.
 import random
 import ../settrie { SetTrie }
+import ../tests/helpers { numbers }
+import ./checks { check }
 
-const huge = Int.max_value()
-
-data WrongAnswer { about: Text }
-
-fn check(about: Str, is_right: Bool) {
-  if not is_right { fail WrongAnswer { about } }
-}
-
-fn numbers(count: Size) -> List<Int> { List.filled_by(count, n => n) }
+const no_limit = Int.max_value()
 
 fn many_keys_that_start_differently() {
   count = 300_000
@@ -20,10 +14,10 @@ fn many_keys_that_start_differently() {
   check("wide: order", map.entries().map(entry => Int(entry.value)) == numbers(count))
   check("wide: subsets", map.subsets_of(elements).count() == count)
   check("wide: supersets", map.supersets_of([count / 2]).count() == 1)
-  check("wide: near subsets", map.near_subsets_of(elements[1..], huge).count() == count)
+  check("wide: near subsets", map.near_subsets_of(elements[1..], no_limit).count() == count)
   check(
     "wide: near supersets",
-    map.near_supersets_of(elements, huge).first()?.gap.size == count - 1,
+    map.near_supersets_of(elements, no_limit).first()?.gap.size == count - 1,
   )
   check("wide: extremes", map.minimal().size == count and map.maximal().size == count)
   check("wide: clashes", map.clashes(0, 1).size == 1)
@@ -38,9 +32,9 @@ fn one_very_long_key() {
   map.put(key.reversed(), 1)
   map.put(key[1..], 2)
   check("long: searches", map.subsets_of(key).count() == 2 and map.supersets_of(key).count() == 1)
-  sizes = map.near_subsets_of([], huge).map(found => found.gap.size)
+  sizes = map.near_subsets_of([], no_limit).map(found => found.gap.size)
   check("long: near subsets", sizes == [key.size - 1, key.size])
-  gaps = map.near_supersets_of(key + [-1], huge).map(found => found.gap)
+  gaps = map.near_supersets_of(key + [-1], no_limit).map(found => found.gap)
   check("long: near supersets", gaps == [[-1], [-1, 0]])
   check("long: extremes", map.minimal().size == 1 and map.maximal().size == 1)
 
@@ -63,11 +57,11 @@ fn keys_nested_in_each_other() {
   var map = SetTrie<Int, Int>.new()
   for size in 1..=all.size { map.put(all[..size], size) }
   check("deep: searches", map.subsets_of(all).count() == all.size and map.has_superset_of(all))
-  sizes = map.near_subsets_of([0], huge).map(found => found.gap.size)
+  sizes = map.near_subsets_of([0], no_limit).map(found => found.gap.size)
   check("deep: near subsets", sizes == all)
   check(
     "deep: near supersets",
-    map.near_supersets_of(all, huge).map(found => found.gap.size) == all,
+    map.near_supersets_of(all, no_limit).map(found => found.gap.size) == all,
   )
   check("deep: minimal", map.minimal().map(entry => entry.key.size) == [1])
   check("deep: maximal", map.maximal().map(entry => entry.key.size) == [all.size])

@@ -1,9 +1,10 @@
 // Compares the map with a scan of a plain list, on families that are large enough to use threads,
-// many tiles of leaves, and ids that don't fit in two bytes.
+// many tiles of leaves, and ids that don't fit in two bytes. The scan calls nothing of the
+// package's, and has to stay that way, or one slip could change both.
 import random
-import ../settrie { Entry, NearSearch, SetTrie }
-
-data WrongAnswer { family: Text, about: Text }
+import ../settrie { NearSearch, SetTrie }
+import ../tests/helpers { keys_of }
+import ./checks { WrongAnswer }
 
 // Both lists are in ascending order.
 fn is_subset(small: [Int], large: [Int]) -> Bool {
@@ -13,8 +14,6 @@ fn is_subset(small: [Int], large: [Int]) -> Bool {
 }
 
 fn as_set(elements: [Int]) -> List<Int> { Set.of(elements).keys().sorted() }
-
-fn keys_of(entries: [Entry<Int, Int>]) -> List<List<Int>> { entries.map(entry => entry.key.list()) }
 
 // Both lists are in ascending order.
 fn without(set: [Int], other: [Int]) -> List<Int> {
@@ -43,21 +42,21 @@ fn compare_near(family: Str, map: SetTrie<Int, Int>, keys: [List<Int>], edit rng
     set = as_set(query)
     extra = keys.map(stored => (copy stored, without(stored, set)))
     if not has_the_nearest(map.near_subsets_of(query, allowance), extra, allowance) {
-      fail WrongAnswer { family, about: "the subsets within {allowance} of {query}" }
+      fail WrongAnswer { about: "{family}: the subsets within {allowance} of {query}" }
     }
 
     missing = keys.map(stored => (copy stored, without(set, stored)))
     if not has_the_nearest(map.near_supersets_of(query, allowance), missing, allowance) {
-      fail WrongAnswer { family, about: "the supersets within {allowance} of {query}" }
+      fail WrongAnswer { about: "{family}: the supersets within {allowance} of {query}" }
     }
   }
 }
 
 // `keys` is what the map should have, in ascending order.
 fn compare(family: Str, map: SetTrie<Int, Int>, keys: [List<Int>], edit rng: random.Rng) {
-  if keys_of(map.entries().list()) != keys { fail WrongAnswer { family, about: "entries" } }
+  if keys_of(map.entries().list()) != keys { fail WrongAnswer { about: "{family}: entries" } }
   if not keys.all(key => map.get(key.reversed()) == key.sum()) {
-    fail WrongAnswer { family, about: "get" }
+    fail WrongAnswer { about: "{family}: get" }
   }
 
   compare_near(family, map, keys, edit rng)
@@ -65,22 +64,22 @@ fn compare(family: Str, map: SetTrie<Int, Int>, keys: [List<Int>], edit rng: ran
   maximal = Set.of(keys_of(map.maximal()))
   for key in rng.sample(keys, 60) {
     if minimal.has(key) != (keys.count(other => is_subset(other, key)) == 1) {
-      fail WrongAnswer { family, about: "whether {key} is minimal" }
+      fail WrongAnswer { about: "{family}: whether {key} is minimal" }
     }
 
     if maximal.has(key) != (keys.count(other => is_subset(key, other)) == 1) {
-      fail WrongAnswer { family, about: "whether {key} is maximal" }
+      fail WrongAnswer { about: "{family}: whether {key} is maximal" }
     }
 
     large = key + rng.sample(keys, rng.below(12)).flatten()
     set = as_set(large)
     if keys_of(map.subsets_of(large).list()) != keys.filter(other => is_subset(other, set)) {
-      fail WrongAnswer { family, about: "the subsets of {large}" }
+      fail WrongAnswer { about: "{family}: the subsets of {large}" }
     }
 
     small = as_set(rng.sample(key, min(1 + rng.below(3), key.size)))
     if keys_of(map.supersets_of(small).list()) != keys.filter(other => is_subset(small, other)) {
-      fail WrongAnswer { family, about: "the supersets of {small}" }
+      fail WrongAnswer { about: "{family}: the supersets of {small}" }
     }
   }
 }
@@ -94,14 +93,16 @@ fn rename(
   new_name: Int,
 ) {
   if map.rename(old_name, new_name) != keys.count(key => key.has(old_name)) {
-    fail WrongAnswer { family, about: "how many keys had {old_name}" }
+    fail WrongAnswer { about: "{family}: how many keys had {old_name}" }
   }
 
   for edit key in keys {
     if not key.has(old_name) { continue }
     value = key.sum()
     key = as_set(without(key, [old_name]) + [new_name])
-    if map.put(key, key.sum()) != value { fail WrongAnswer { family, about: "renaming to {key}" } }
+    if map.put(key, key.sum()) != value {
+      fail WrongAnswer { about: "{family}: renaming to {key}" }
+    }
   }
 
   keys.sort()
@@ -137,7 +138,7 @@ fn try_family(family: Str, count: Size, least: Size, most: Size, draw: fn(edit r
   for share_kept in [0.5, 0.3] {
     keys.retain(key => {
       if rng.chance(share_kept) { return true }
-      if map.remove(key) != key.sum() { fail WrongAnswer { family, about: "removing {key}" } }
+      if map.remove(key) != key.sum() { fail WrongAnswer { about: "{family}: removing {key}" } }
       false
     })
 
