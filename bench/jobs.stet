@@ -4,23 +4,31 @@
 //
 // Each line ends with a checksum of the answers and their order, to compare between builds.
 import random
-import ../settrie { Entry, Match, NearSearch, SetTrie }
+import ../settrie { Entry, Goal, Match, NearSearch, SetTrie }
+import ./harness { sets, timed }
 
-fn timed(label: Str, work: fn() -> u64) {
-  start = Clock.monotonic()
-  checksum = work()
-  elapsed = (Clock.monotonic() - start).float_seconds() * 1000.0
-  Console.print("  {label.pad_end(24)}{elapsed.to_fixed(1).pad_start(9)} ms  ({checksum})")
+type Checksum { total: u64 = 0 }
+
+fn Checksum.add(edit self, number: Int) { @total = @total *% 31 +% u64(number) }
+fn Checksum.add_entry<T>(edit self, entry: Entry<T, Int>) { @add(entry.value + entry.key.size) }
+
+fn Checksum.add_match(edit self, found: Match<Text, Int>) {
+  @add(found.value + found.gap.sum(element => Int(element.size)))
 }
 
-fn with_entry<T>(checksum: u64, entry: Entry<T, Int>) -> u64 {
-  checksum *% 31 +% u64(entry.value + entry.key.size)
+// Times some questions. `ask` adds each one's answers to the checksum.
+fn time_each<Q>(label: Str, questions: [Q], ask: fn(Q, edit Checksum)) {
+  timed(label, () => {
+    var checksum = Checksum {}
+    for question in questions { ask(question, edit checksum) }
+    checksum.total
+  })
 }
 
 fn checksum_of<T>(entries: [Entry<T, Int>]) -> u64 {
-  var checksum: u64 = 0
-  for entry in entries { checksum = with_entry(checksum, entry) }
-  checksum
+  var checksum = Checksum {}
+  for entry in entries { checksum.add_entry(entry) }
+  checksum.total
 }
 
 // Draws numbers below a limit, where the nth most common has a chance in proportion to 1/n.
@@ -42,22 +50,6 @@ fn Skewed.draw(self, edit rng: random.Rng) -> Int {
   @numbers[@totals.partition_point(total => total < point)]
 }
 
-// Each set has from `least` to `most` different elements, in the order that they were drawn.
-fn sets<T: Key + Copy + Owned>(
-  edit rng: random.Rng,
-  count: Size,
-  least: Size,
-  most: Size,
-  draw: fn(edit random.Rng) -> T,
-) -> List<List<T>> {
-  List.filled_by(count, _ => {
-    size = least + rng.below(most - least + 1)
-    var set = Set<T>()
-    while set.size < size { set.add(draw(edit rng)) }
-    set.keys()
-  })
-}
-
 fn random_names(edit rng: random.Rng, count: Size) -> List<Text> {
   var names = Set<Text>()
   while names.size < count {
@@ -69,30 +61,43 @@ fn random_names(edit rng: random.Rng, count: Size) -> List<Text> {
   names.keys()
 }
 
-fn store<T: Ordered + Copy + Owned>(edit map: SetTrie<T, Int>, keys: [List<T>]) {
+// The recipes of the first three jobs. Each job then draws its own queries from `rng`.
+type Cookbook { rng: random.Rng, names: List<Text>, skewed: Skewed, recipes: List<List<Text>> }
+
+fn Cookbook.new() -> Cookbook {
+  var rng = random.new(1)
+  names = random_names(edit rng, 5000)
+  skewed = Skewed.new(edit rng, names.size)
+  var book = Cookbook { rng, names, skewed, recipes: [] }
+  book.recipes = book.draw(300_000, 4, 14)
+  book
+}
+
+// Returns `count` sets of ingredients.
+fn Cookbook.draw(edit self, count: Size, least: Size, most: Size) -> List<List<Text>> {
+  sets(edit @rng, count, least, most, (edit from) => copy @names[@skewed.draw(edit from)])
+}
+
+// The most used ingredient is the first.
+fn Cookbook.nth_by_use(self, nth: Int) -> Str { @names[@skewed.numbers[nth - 1]] }
+
+fn store<T: Ordered + Copy + Owned>(keys: [List<T>]) -> SetTrie<T, Int> {
+  var map = SetTrie<T, Int>.new()
   timed("put each key", () => {
     for value, key in keys { map.put(key, value) }
-    u64(map.size)
+    map.size
   })
+
+  map
 }
 
 fn search<T: Ordered + Copy + Owned>(map: SetTrie<T, Int>, large: [List<T>], small: [List<T>]) {
-  timed("subset searches", () => {
-    var checksum: u64 = 0
-    for query in large {
-      for entry in map.subsets_of(query) { checksum = with_entry(checksum, entry) }
-    }
-
-    checksum
+  time_each("subset searches", large, (query, edit checksum) => {
+    for entry in map.subsets_of(query) { checksum.add_entry(entry) }
   })
 
-  timed("superset searches", () => {
-    var checksum: u64 = 0
-    for query in small {
-      for entry in map.supersets_of(query) { checksum = with_entry(checksum, entry) }
-    }
-
-    checksum
+  time_each("superset searches", small, (query, edit checksum) => {
+    for entry in map.supersets_of(query) { checksum.add_entry(entry) }
   })
 
   timed("minimal keys", () => checksum_of(map.minimal()))
@@ -101,21 +106,15 @@ fn search<T: Ordered + Copy + Owned>(map: SetTrie<T, Int>, large: [List<T>], sma
 
 fn find_recipes() {
   Console.print("300,000 recipes of 4 to 14 ingredients, out of 5,000")
-  var rng = random.new(1)
-  names = random_names(edit rng, 5000)
-  skewed = Skewed.new(edit rng, names.size)
-  keys = sets(edit rng, 300_000, 4, 14, (edit from) => copy names[skewed.draw(edit from)])
-  pantries = sets(edit rng, 1000, 30, 150, (edit from) => copy names[skewed.draw(edit from)])
-  leftovers = sets(edit rng, 1000, 1, 3, (edit from) => copy names[skewed.draw(edit from)])
+  var book = Cookbook.new()
+  pantries = book.draw(1000, 30, 150)
+  leftovers = book.draw(1000, 1, 3)
 
-  var map = SetTrie<Text, Int>.new()
-  store(edit map, keys)
-  timed("get each key", () => u64(keys.sum(key => map.get(key) else 0)))
+  var map = store(book.recipes)
+  timed("get each key", () => book.recipes.sum(key => map.get(key) else 0))
   search(map, pantries, leftovers)
-  timed("remove each key", () => u64(keys.sum(key => map.remove(key) else 0)))
+  timed("remove each key", () => book.recipes.sum(key => map.remove(key) else 0))
 }
-
-type Goal = subsets | supersets
 
 fn search_near(
   map: SetTrie<Text, Int>,
@@ -159,89 +158,61 @@ fn scan_near(
   matches
 }
 
-fn with_match(checksum: u64, found: Match<Text, Int>) -> u64 {
-  checksum *% 31 +% u64(found.value + found.gap.sum(element => Int(element.size)))
-}
-
 fn time_near(map: SetTrie<Text, Int>, goal: Goal, queries: [List<Text>]) {
   for allowance in 1..=2 {
-    timed("{goal} within {allowance}", () => {
-      var checksum: u64 = 0
-      for query in queries {
-        for found in search_near(map, goal, query, allowance) {
-          checksum = with_match(checksum, found)
-        }
-      }
-
-      checksum
+    time_each("{goal} within {allowance}", queries, (query, edit checksum) => {
+      for found in search_near(map, goal, query, allowance) { checksum.add_match(found) }
     })
 
-    timed("  by a scan", () => {
-      var checksum: u64 = 0
-      for query in queries {
-        for found in scan_near(map, goal, query, allowance) {
-          checksum = with_match(checksum, found)
-        }
-      }
-
-      checksum
+    time_each("  by a scan", queries, (query, edit checksum) => {
+      for found in scan_near(map, goal, query, allowance) { checksum.add_match(found) }
     })
   }
 
-  timed("the nearest ten", () => checksum_of_nearest(map, goal, queries, 10))
-  timed("all, for 5 queries", () => checksum_of_nearest(map, goal, queries[..5], map.size))
+  time_nearest("the nearest ten", map, goal, queries, 10)
+  time_nearest("all, for 5 queries", map, goal, queries[..5], map.size)
 }
 
-fn checksum_of_nearest(
+fn time_nearest(
+  label: Str,
   map: SetTrie<Text, Int>,
   goal: Goal,
   queries: [List<Text>],
   count: Int,
-) -> u64 {
-  var checksum: u64 = 0
-  for query in queries {
+) {
+  time_each(label, queries, (query, edit checksum) => {
     var search = search_near(map, goal, query, Int.max_value())
-    for _ in 0..count { checksum = with_match(checksum, search.next() else break) }
-  }
-
-  checksum
+    for _ in 0..count { checksum.add_match(search.next() else break) }
+  })
 }
 
 fn find_near_recipes() {
   Console.print("The same recipes, for 100 pantries of 10 to 20, and 100 lists of 5 leftovers")
-  var rng = random.new(1)
-  names = random_names(edit rng, 5000)
-  skewed = Skewed.new(edit rng, names.size)
-  keys = sets(edit rng, 300_000, 4, 14, (edit from) => copy names[skewed.draw(edit from)])
-  pantries = sets(edit rng, 100, 10, 20, (edit from) => copy names[skewed.draw(edit from)])
-  leftovers = sets(edit rng, 100, 5, 5, (edit from) => copy names[skewed.draw(edit from)])
+  var book = Cookbook.new()
+  pantries = book.draw(100, 10, 20)
+  leftovers = book.draw(100, 5, 5)
 
-  var map = SetTrie<Text, Int>.new()
-  store(edit map, keys)
+  map = store(book.recipes)
   time_near(map, :subsets, pantries)
   time_near(map, :supersets, leftovers)
 }
 
 fn rename_ingredients() {
   Console.print("The same recipes, with ingredients renamed. A rename's checksum counts its keys")
-  var rng = random.new(1)
-  names = random_names(edit rng, 5000)
-  skewed = Skewed.new(edit rng, names.size)
-  keys = sets(edit rng, 300_000, 4, 14, (edit from) => copy names[skewed.draw(edit from)])
-  pantries = sets(edit rng, 1000, 30, 150, (edit from) => copy names[skewed.draw(edit from)])
-  leftovers = sets(edit rng, 1000, 1, 3, (edit from) => copy names[skewed.draw(edit from)])
+  var book = Cookbook.new()
+  pantries = book.draw(1000, 30, 150)
+  leftovers = book.draw(1000, 1, 3)
 
-  var map = SetTrie<Text, Int>.new()
-  store(edit map, keys)
+  var map = store(book.recipes)
   for nth in [5000, 500, 50, 1] {
-    name = names[skewed.numbers[nth - 1]]
-    timed("number {nth} by use", () => u64(map.rename(name, "new {name}") catch _ {
+    name = book.nth_by_use(nth)
+    timed("number {nth} by use", () => map.rename(name, "new {name}") catch _ {
       panic("the name is new")
-    }))
+    })
   }
 
   // These should take no longer than they do in the recipe finder.
-  name = names[skewed.numbers[0]]
+  name = book.nth_by_use(1)
   search(map, pantries.map(key => renamed(key, name)), leftovers.map(key => renamed(key, name)))
 }
 
@@ -265,7 +236,7 @@ fn learn_conflicts() {
       map.put(conflict, value)
     }
 
-    u64(map.size)
+    map.size
   })
 }
 
@@ -276,9 +247,7 @@ fn search_dense_family() {
   large = sets(edit rng, 2000, 20, 30, (edit from) => from.below(40))
   small = sets(edit rng, 2000, 10, 20, (edit from) => from.below(40))
 
-  var map = SetTrie<Int, Int>.new()
-  store(edit map, keys)
-  search(map, large, small)
+  search(store(keys), large, small)
 }
 
 fn main() {

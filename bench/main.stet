@@ -1,26 +1,12 @@
 // Times the map on large inputs, beside a scan of a list of the same keys.
 import random
 import ../settrie { SetTrie }
-
-fn timed(label: Str, work: fn() -> Int) {
-  start = Clock.monotonic()
-  count = work()
-  Console.print(
-    "  {label.pad_end(32)}{"{(Clock.monotonic() - start).ms()} ms".pad_start(10)}  ({count})"
-  )
-}
+import ./harness { sets, timed }
 
 // Each set has from `least` to `most` elements, in ascending order, which are below `universe`.
 fn random_sets(seed: u64, count: Size, universe: Size, least: Size, most: Size) -> List<List<Int>> {
-  var rng = random.new(seed), sets = List<List<Int>>()
-  for _ in 0..count {
-    size = least + rng.below(most - least + 1)
-    var set = Set<Int>()
-    while set.size < size { set.add(rng.below(universe)) }
-    sets.push(set.keys().sorted())
-  }
-
-  sets
+  var rng = random.new(seed)
+  sets(edit rng, count, least, most, (edit from) => from.below(universe)).map(set => set.sorted())
 }
 
 // Both lists are in ascending order.
