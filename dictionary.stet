@@ -193,7 +193,7 @@ fn Dictionary.add(edit self, element: T) -> Id {
 
   id = @elements.size
   spec first_ranks = @ranks
-  rank = @rank_for(page, at)
+  rank = @make_rank(page, at)
   prove every other, known in @elements {
     (known < element) == (@ranks[other] <= rank_below(@pages, @ranks, page, at))
   }
@@ -281,7 +281,7 @@ pub fn Dictionary.renumbered(self, uses: [Int]) -> (Dictionary<T>, List<Int>) {
 
 // Returns a rank for an element that's about to go in at this place, and makes room if there's
 // none.
-fn Dictionary.rank_for(edit self, page: Size, at: Size) -> Int {
+fn Dictionary.make_rank(edit self, page: Size, at: Size) -> Int {
   proved require is_slot(@pages, page, at)
   claim identical(self, Dictionary { ..old self, ranks: @ranks })
   claim rank_below(@pages, @ranks, page, at) < result < rank_above(@pages, @ranks, page, at)

@@ -1,15 +1,15 @@
-// Finds the queries whose mask is disjoint from some candidate's, without trying every pair.
+// Finds the masks that are disjoint from some candidate's, without trying every pair.
 //
-// It divides the queries by one bit at a time, as a trie would. Those that have the bit go on with
-// only the candidates that lack it.
+// A mask that's looking for a candidate is a *seeker*. The seekers are divided by one bit at a
+// time, as in a trie. Those that have the bit go on with only the candidates that lack it.
 
 import masks
 import parallel
 import ./loops
 import ./rivals { Judge }
 
-// A query only looks at candidates whose numbers are below its limit.
-pub data Query { mask: u64, number: Size, limit: Size }
+// A seeker only looks at candidates whose numbers are below its limit.
+pub data Seeker { mask: u64, number: Size, limit: Size }
 
 // In ascending order of number.
 pub data Candidates { masks: [u64], numbers: [Size] }
@@ -17,52 +17,52 @@ pub data Candidates { masks: [u64], numbers: [Size] }
 const first_round = 2048  // How many candidates the first round tries.
 const sample_size = 32
 
-// A division has to save as much as this many queries' scans, to pay for itself.
+// A division has to save as much as this many seekers' scans, to pay for itself.
 const division_cost = 32
 const fewest_to_divide = 128  // Candidates.
 const pairs_for_threads = 1 << 22
 
-// Returns the numbers of the queries that have a disjoint candidate which the judge confirms.
+// Returns the numbers of the seekers that have a disjoint candidate which the judge confirms.
 // They're in no particular order.
-pub fn matched(take queries: List<Query>, candidates: Candidates, judge: Judge) -> List<Size> {
-  spec given = old queries
+pub fn matched(take seekers: List<Seeker>, candidates: Candidates, judge: Judge) -> List<Size> {
+  spec given = old seekers
   spec is_ready = candidates.is_ready(judge)
 
   claim if is_ready {
     every number in result {
-      any query in given { query.number == number and query.is_met(candidates, judge) }
+      any seeker in given { seeker.number == number and seeker.is_met(candidates, judge) }
     }
   }
 
   claim if is_ready {
-    every query in given {
-      result.has(query.number) or not query.is_met(candidates, judge)
+    every seeker in given {
+      result.has(seeker.number) or not seeker.is_met(candidates, judge)
     }
   }
 
-  // Most queries that match do so early, so each round takes more candidates and fewer queries.
-  var found = List<Size>(), rest = take queries, start = 0
+  // Most seekers that match do so early, so each round takes more candidates and fewer seekers.
+  var found = List<Size>(), rest = take seekers, start = 0
   while start < candidates.masks.size {
     invariant 0 <= start <= candidates.masks.size
     invariant if is_ready {
-      every query in rest { query.limit == 0 or given.has(query) }
+      every seeker in rest { seeker.limit == 0 or given.has(seeker) }
     }
 
     invariant if is_ready {
       every number in found {
-        any query in given { query.number == number and query.is_met(candidates, judge) }
+        any seeker in given { seeker.number == number and seeker.is_met(candidates, judge) }
       }
     }
 
     invariant if is_ready {
-      every query in given {
-        found.has(query.number)
-          or not query.is_met(candidates, judge)
-          or (rest.has(query) and not query.is_met_in(candidates, 0, start, judge))
+      every seeker in given {
+        found.has(seeker.number)
+          or not seeker.is_met(candidates, judge)
+          or (rest.has(seeker) and not seeker.is_met_in(candidates, 0, start, judge))
       }
     }
 
-    rest.retain(query => query.limit > candidates.numbers[start])
+    rest.retain(seeker => seeker.limit > candidates.numbers[start])
     stop = min(max(start * 4, first_round), candidates.masks.size)
     round = Candidates {
       masks: candidates.masks[start..stop],
@@ -70,14 +70,14 @@ pub fn matched(take queries: List<Query>, candidates: Candidates, judge: Judge) 
     }
 
     prove if is_ready {
-      round.is_ready(judge) and every query in given {
-        query.is_met(round, judge) == query.is_met_in(candidates, start, stop, judge)
+      round.is_ready(judge) and every seeker in given {
+        seeker.is_met(round, judge) == seeker.is_met_in(candidates, start, stop, judge)
       }
     }
 
     spec found_before = found
     match_within(edit rest, round, judge)
-    for at, query in rest {
+    for at, seeker in rest {
       invariant every number in found {
         found_before.has(number) or any done in rest { done.limit == 0 and done.number == number }
       }
@@ -85,7 +85,7 @@ pub fn matched(take queries: List<Query>, candidates: Candidates, judge: Judge) 
       invariant every number in found_before { found.has(number) }
       invariant every n in 0..at { rest[n].limit > 0 or found.has(rest[n].number) }
 
-      if query.limit == 0 { found.push(query.number) }
+      if seeker.limit == 0 { found.push(seeker.number) }
     }
 
     start = stop
@@ -94,28 +94,28 @@ pub fn matched(take queries: List<Query>, candidates: Candidates, judge: Judge) 
   found
 }
 
-// Sets the limit of each query that matches to 0. This reorders the queries.
-fn match_within(edit queries: [Query], candidates: Candidates, judge: Judge) {
+// Sets the limit of each seeker that matches to 0. This reorders the seekers.
+fn match_within(edit seekers: [Seeker], candidates: Candidates, judge: Judge) {
   spec is_ready = candidates.is_ready(judge)
 
-  claim if is_ready { are_settled(queries, old queries, candidates, judge) }
+  claim if is_ready { are_settled(seekers, old seekers, candidates, judge) }
 
-  bit = best_bit(queries, candidates.masks) else return scan(edit queries, candidates, judge)
-  middle = partition(edit queries, bit)
-  spec parted = queries
-  if queries.size < pairs_for_threads / candidates.masks.size {
-    match_side(edit queries[..middle], 0, bit, candidates, judge)
-    match_side(edit queries[middle..], 1, bit, candidates, judge)
+  bit = best_bit(seekers, candidates.masks) else return scan(edit seekers, candidates, judge)
+  middle = partition(edit seekers, bit)
+  spec parted = seekers
+  if seekers.size < pairs_for_threads / candidates.masks.size {
+    match_side(edit seekers[..middle], 0, bit, candidates, judge)
+    match_side(edit seekers[middle..], 1, bit, candidates, judge)
   } else {
-    parallel.parts(edit queries, [0, middle, queries.size], (side, edit part) => {
-      invariant side > 0 or queries[..middle] == parted[..middle]
-      invariant side > 1 or queries[middle..] == parted[middle..]
+    parallel.parts(edit seekers, [0, middle, seekers.size], (side, edit part) => {
+      invariant side > 0 or seekers[..middle] == parted[..middle]
+      invariant side > 1 or seekers[middle..] == parted[middle..]
       invariant if is_ready and side > 0 {
-        are_settled(queries[..middle], parted[..middle], candidates, judge)
+        are_settled(seekers[..middle], parted[..middle], candidates, judge)
       }
 
       invariant if is_ready and side > 1 {
-        are_settled(queries[middle..], parted[middle..], candidates, judge)
+        are_settled(seekers[middle..], parted[middle..], candidates, judge)
       }
 
       // allow(may-not-terminate): neither side can be divided by this bit again.
@@ -124,19 +124,19 @@ fn match_within(edit queries: [Query], candidates: Candidates, judge: Judge) {
   }
 
   proof if is_ready {
-    halves_settle_all(queries, parted, middle, candidates, judge)
+    halves_settle_all(seekers, parted, middle, candidates, judge)
   }
 }
 
 // Side 0 has the bit, and side 1 doesn't.
-fn match_side(edit queries: [Query], side: Int, bit: u64, candidates: Candidates, judge: Judge) {
+fn match_side(edit seekers: [Seeker], side: Int, bit: u64, candidates: Candidates, judge: Judge) {
   spec is_ready = candidates.is_ready(judge)
 
-  claim if is_ready and (side == 1 or every query in old queries { query.mask & bit == bit }) {
-    are_settled(queries, old queries, candidates, judge)
+  claim if is_ready and (side == 1 or every seeker in old seekers { seeker.mask & bit == bit }) {
+    are_settled(seekers, old seekers, candidates, judge)
   }
 
-  if side == 1 { return match_within(edit queries, candidates, judge) }
+  if side == 1 { return match_within(edit seekers, candidates, judge) }
 
   var masks = List<u64>.filled(candidates.masks.size, 0)
   var numbers = List<Size>.filled(masks.size, 0), count = 0
@@ -172,33 +172,33 @@ fn match_side(edit queries: [Query], side: Int, bit: u64, candidates: Candidates
   }
 
   lacking = Candidates { masks: masks[..count], numbers: numbers[..count] }
-  prove every query in queries {
+  prove every seeker in seekers {
     every mask in candidates.masks {
-      query.mask & bit != bit or mask & query.mask != 0 or mask & bit == 0
+      seeker.mask & bit != bit or mask & seeker.mask != 0 or mask & bit == 0
     }
   }
 
-  prove every query in queries {
-    if is_ready and query.mask & bit == bit {
-      query.is_met(lacking, judge) == query.is_met(candidates, judge)
+  prove every seeker in seekers {
+    if is_ready and seeker.mask & bit == bit {
+      seeker.is_met(lacking, judge) == seeker.is_met(candidates, judge)
     }
   }
 
-  match_within(edit queries, lacking, judge)
+  match_within(edit seekers, lacking, judge)
 }
 
-// Moves the queries that have the bit to the front, and returns how many there are.
-fn partition(edit queries: [Query], bit: u64) -> Int {
-  claim 0 <= result <= queries.size and is_permutation(queries, old queries)
-  claim every at in 0..result { queries[at].mask & bit == bit }
+// Moves the seekers that have the bit to the front, and returns how many there are.
+fn partition(edit seekers: [Seeker], bit: u64) -> Int {
+  claim 0 <= result <= seekers.size and is_permutation(seekers, old seekers)
+  claim every at in 0..result { seekers[at].mask & bit == bit }
 
   var count = 0
-  for at in 0..queries.size {
-    invariant 0 <= count <= at and is_permutation(queries, old queries)
-    invariant every n in 0..count { queries[n].mask & bit == bit }
+  for at in 0..seekers.size {
+    invariant 0 <= count <= at and is_permutation(seekers, old seekers)
+    invariant every n in 0..count { seekers[n].mask & bit == bit }
 
-    has_the_bit = queries[at].mask & bit == bit
-    queries.swap(count, at)
+    has_the_bit = seekers[at].mask & bit == bit
+    seekers.swap(count, at)
     count += Int(has_the_bit)
   }
 
@@ -206,24 +206,24 @@ fn partition(edit queries: [Query], bit: u64) -> Int {
 }
 
 // Returns the bit that rules out the most pairs in a sample, unless that's too few.
-fn best_bit(queries: [Query], candidates: [u64]) -> u64? {
-  if queries.size < division_cost or candidates.size < fewest_to_divide { return none }
+fn best_bit(seekers: [Seeker], candidates: [u64]) -> u64? {
+  if seekers.size < division_cost or candidates.size < fewest_to_divide { return none }
 
   var asked = [u64(0); sample_size], offered = [u64(0); sample_size]
   for n in 0..sample_size {
-    asked[n] = queries[n * queries.size / sample_size].mask
+    asked[n] = seekers[n * seekers.size / sample_size].mask
     offered[n] = candidates[n * candidates.size / sample_size]
   }
 
-  in_queries = count_bits(asked)
+  in_seekers = count_bits(asked)
   in_candidates = count_bits(offered)
   var best = 0, most = 0
   for bit in 0..64 {
-    pairs = Int(in_queries[bit]) * Int(in_candidates[bit])
+    pairs = Int(in_seekers[bit]) * Int(in_candidates[bit])
     if pairs > most { (best, most) = (bit, pairs) }
   }
 
-  if most * queries.size < division_cost * sample_size * sample_size {
+  if most * seekers.size < division_cost * sample_size * sample_size {
     none
   } else {
     u64(1) << best
@@ -242,46 +242,46 @@ fn count_bits(words: [u64; sample_size]) -> [u8; 64] {
   counts
 }
 
-simd fn scan(edit queries: [Query], candidates: Candidates, judge: Judge) {
+simd fn scan(edit seekers: [Seeker], candidates: Candidates, judge: Judge) {
   spec is_ready = candidates.is_ready(judge)
 
-  claim if is_ready { are_settled(queries, old queries, candidates, judge) }
+  claim if is_ready { are_settled(seekers, old seekers, candidates, judge) }
 
-  for at, edit query in queries {
+  for at, edit seeker in seekers {
     invariant if is_ready {
-      every n in 0..at { queries[n] == (old queries)[n].settled(candidates, judge) }
+      every n in 0..at { seekers[n] == (old seekers)[n].settled(candidates, judge) }
     }
 
-    if has_match(query, candidates, judge) { query.limit = 0 }
+    if has_match(seeker, candidates, judge) { seeker.limit = 0 }
   }
 }
 
-inline fn has_match(query: Query, candidates: Candidates, judge: Judge) -> Bool {
+inline fn has_match(seeker: Seeker, candidates: Candidates, judge: Judge) -> Bool {
   spec is_ready = candidates.is_ready(judge)
 
-  claim if is_ready { result == query.is_met(candidates, judge) }
+  claim if is_ready { result == seeker.is_met(candidates, judge) }
 
   Candidates { masks: all, numbers } = candidates
   var start = 0
-  while start < all.size and numbers[start] < query.limit {
-    invariant start >= 0 and if is_ready { not query.is_met_in(candidates, 0, start, judge) }
+  while start < all.size and numbers[start] < seeker.limit {
+    invariant start >= 0 and if is_ready { not seeker.is_met_in(candidates, 0, start, judge) }
 
-    var hits = disjoint_bits(all, start, query.mask)
+    var hits = disjoint_bits(all, start, seeker.mask)
     while hits != 0 {
       invariant every k in 0..64 {
         not has_bit(hits, k)
-          or (k < 32 and start + k < all.size and all[start + k] & query.mask == 0)
+          or (k < 32 and start + k < all.size and all[start + k] & seeker.mask == 0)
       }
 
       invariant if is_ready {
         every at in start..start + 32 {
-          has_bit(hits, at - start) or not query.meets(candidates, at, judge)
+          has_bit(hits, at - start) or not seeker.meets(candidates, at, judge)
         }
       }
 
       number = numbers[start + masks.first_set_bit(hits)]
-      if number >= query.limit { return false }
-      if judge.confirms(query.number, number) { return true }
+      if number >= seeker.limit { return false }
+      if judge.confirms(seeker.number, number) { return true }
       hits = masks.clear_first_set_bit(hits)
     }
 
@@ -320,37 +320,43 @@ internal spec fn Candidates.is_ready(self, judge: Judge) -> Bool {
   }
 }
 
-internal spec fn Query.meets(self, candidates: Candidates, at: Int, judge: Judge) -> Bool {
+internal spec fn Seeker.meets(self, candidates: Candidates, at: Int, judge: Judge) -> Bool {
   0 <= at < min(candidates.masks.size, candidates.numbers.size)
     and candidates.numbers[at] < @limit
     and candidates.masks[at] & @mask == 0
     and judge.accepts(@number, candidates.numbers[at])
 }
 
-spec fn Query.is_met_in(self, candidates: Candidates, from: Int, to: Int, judge: Judge) -> Bool {
+spec fn Seeker.is_met_in(self, candidates: Candidates, from: Int, to: Int, judge: Judge) -> Bool {
   any at in from..to { @meets(candidates, at, judge) }
 }
 
-internal spec fn Query.is_met(self, candidates: Candidates, judge: Judge) -> Bool {
+internal spec fn Seeker.is_met(self, candidates: Candidates, judge: Judge) -> Bool {
   @is_met_in(candidates, 0, candidates.masks.size, judge)
 }
 
-spec fn Query.settled(self, candidates: Candidates, judge: Judge) -> Query {
+spec fn Seeker.settled(self, candidates: Candidates, judge: Judge) -> Seeker {
   opaque
 
-  if @is_met(candidates, judge) { Query { ..self, limit: 0 } } else { self }
+  if @is_met(candidates, judge) { Seeker { ..self, limit: 0 } } else { self }
 }
 
-// They're the same queries in some order, with a limit of 0 for each that matches.
-spec fn are_settled(after: [Query], before: [Query], candidates: Candidates, judge: Judge) -> Bool {
-  (every query in before { after.has(query.settled(candidates, judge)) }) and every query in after {
-    any was in before { query == was.settled(candidates, judge) }
-  }
+// They're the same seekers in some order, with a limit of 0 for each that matches.
+spec fn are_settled(
+  after: [Seeker],
+  before: [Seeker],
+  candidates: Candidates,
+  judge: Judge,
+) -> Bool {
+  (every seeker in before { after.has(seeker.settled(candidates, judge)) })
+    and every seeker in after {
+      any was in before { seeker == was.settled(candidates, judge) }
+    }
 }
 
 proof fn halves_settle_all(
-  after: [Query],
-  before: [Query],
+  after: [Seeker],
+  before: [Seeker],
   middle: Int,
   candidates: Candidates,
   judge: Judge,

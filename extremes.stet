@@ -9,7 +9,7 @@ part proofs/extremes
 
 import parallel
 import ./codes
-import ./disjoint { Candidates, Query }
+import ./disjoint { Candidates, Seeker }
 import ./groups { Groups, are_runs, is_in_order }
 import ./keys { Ids, common_count, no_rare_bits, signatures_tell }
 import ./leaf { capacity }
@@ -479,29 +479,29 @@ fn Family.beaten(
   is_minimal = @extreme is :minimal
   (losers, winners) = if is_minimal { (outer, inner) } else { (inner, outer) }
   flip = if is_minimal { u64.max_value() } else { 0 }
-  queries = losers.map(number => {
+  seekers = losers.map(number => {
     key = @keys[number]
-    Query { mask: @mask(key, masking) ^ flip, number, limit: @starts[key.span.size] }
+    Seeker { mask: @mask(key, masking) ^ flip, number, limit: @starts[key.span.size] }
   })
 
   masks = winners.map(number => @mask(@keys[number], masking) ^ ~flip)
   candidates = Candidates { masks, numbers: winners }
   judge = Judge { keys: @keys, ids: @ids, ranks: @ranks, is_for_minimal: is_minimal, trusts_masks }
-  prove every i, query in queries {
+  prove every i, seeker in seekers {
     every j, winner in winners {
       if is_ready {
-        query.number == losers[i]
-          and query.meets(candidates, j, judge) == beats(@keys, @extreme, winner, losers[i])
+        seeker.number == losers[i]
+          and seeker.meets(candidates, j, judge) == beats(@keys, @extreme, winner, losers[i])
       }
     }
   } by {
-    prove query.number == losers[i] and query.limit == @starts[@keys[losers[i]].span.size]
-    prove query.mask == mask_by(@keys[losers[i]], masking) ^ flip
+    prove seeker.number == losers[i] and seeker.limit == @starts[@keys[losers[i]].span.size]
+    prove seeker.mask == mask_by(@keys[losers[i]], masking) ^ flip
     prove masks[j] == mask_by(@keys[winner], masking) ^ ~flip
-    pair_is_judged(self, judge, losers[i], winner, masking, query.mask, masks[j])
+    pair_is_judged(self, judge, losers[i], winner, masking, seeker.mask, masks[j])
   }
 
-  disjoint.matched(queries, candidates, judge)
+  disjoint.matched(seekers, candidates, judge)
 }
 
 inline fn Family.mask(self, key: Key, masking: Masking) -> u64 {

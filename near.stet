@@ -8,7 +8,7 @@ part proofs/near
 
 import ./gaps { Query }
 import ./leaf { Row }
-import ./near_walk { Walk, nearest_first, within }
+import ./near_walk { NearWalk, nearest_first, within }
 import ./search { Goal, entry_of, key_in }
 import ./sets { difference, is_set, outside }
 import ./trie { Trie }
@@ -28,7 +28,7 @@ pub type NearSearch<T: Ordered + Copy + Owned, V> {
 
 // The rows whose gaps are within an allowance, nearest first.
 type Nearest<V> {
-  walk: Walk<V>,
+  walk: NearWalk<V>,
   allowance: Int,
   // How many keys haven't been given. A huge allowance would otherwise keep it looking for more.
   left: Size,
@@ -87,7 +87,7 @@ fn Nearest.new(trie: Trie<V>, size: Size, take query: Query, allowance: Int) -> 
 
   proof nearest_are_among_the_rows(query, trie.rows(), 0, allowance)
   proof least_comes_first(query, trie.rows(), 0, allowance)
-  Nearest { walk: Walk.new(trie, query, 0), allowance, left: size }
+  Nearest { walk: NearWalk.new(trie, query, 0), allowance, left: size }
 }
 
 fn Nearest.next(edit self) -> read Row<V>? {

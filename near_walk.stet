@@ -14,12 +14,12 @@ import ./trie {
   own_key_is_first, root, rows_are_in_leaves, rows_are_led_to,
 }
 
-internal type Walk<V> {
+internal type NearWalk<V> {
   internal readonly trie: read Trie<V>,
   internal readonly query: Query,
   internal readonly least: Int,
   internal readonly most: Int,
-  pending: List<Visit>,  // With the next one last.
+  pending: List<NearVisit>,  // With the next one last.
   // The rows of the latest leaf, and a bit for each of those that's still to be measured.
   rows: [Row<V>],
   likely: u64 = 0,
@@ -28,9 +28,9 @@ internal type Walk<V> {
 
 // A fork's branches, from `branch` on. Its path has `shared` of the query's ids, and the keys there
 // have gone past the query's first `used`.
-data Visit { fork: Size, branch: Size = 0, used: Size = 0, shared: Size = 0 }
+data NearVisit { fork: Size, branch: Size = 0, used: Size = 0, shared: Size = 0 }
 
-internal fn Walk.new(trie: Trie<V>, take query: Query, most: Int) -> Walk<V> {
+internal fn NearWalk.new(trie: Trie<V>, take query: Query, most: Int) -> NearWalk<V> {
   from trie, query
 
   proved require trie.is_valid(query.all_ranks)
@@ -38,25 +38,25 @@ internal fn Walk.new(trie: Trie<V>, take query: Query, most: Int) -> Walk<V> {
   claim result.least == 0 and result.most == most
   claim identical(result.remaining(), within((old query), trie.rows(), 0, most))
 
-  Walk { trie, query, least: 0, most, pending: [Visit { fork: root }], rows: [] }
+  NearWalk { trie, query, least: 0, most, pending: [NearVisit { fork: root }], rows: [] }
 }
 
 // Starts a walk that has ended again, for another range.
-internal fn Walk.start_again(edit self, least: Int, most: Int) {
+internal fn NearWalk.start_again(edit self, least: Int, most: Int) {
   proved require @is_valid() and @has_ended()
   claim @is_valid() and @is_for(old self) and @least == least and @most == most
   claim identical(@remaining(), within(@query, @trie.rows(), least, most))
 
   proof first_bit_comes_first(@rows, 0)
   (@least, @most) = (least, most)
-  @pending.push(Visit { fork: root })
+  @pending.push(NearVisit { fork: root })
 }
 
 // Whether it has done as much work as reading every key would take.
-internal fn Walk.has_cost_a_scan(self) -> Bool { @work > @trie.ids.size() }
+internal fn NearWalk.has_cost_a_scan(self) -> Bool { @work > @trie.ids.size() }
 
 // Walks to the end, and returns the rows with the smaller gaps first.
-internal fn Walk.sort_the_rest(edit self) -> List<read Row<V>> {
+internal fn NearWalk.sort_the_rest(edit self) -> List<read Row<V>> {
   proved require @is_valid() and 0 <= @least <= @most
   claim @is_valid() and @is_like(old self) and @has_ended() and @remaining().size == 0
   claim identical(result, nearest_first(@query, (old self).remaining(), @least, @most))
@@ -79,7 +79,7 @@ internal fn Walk.sort_the_rest(edit self) -> List<read Row<V>> {
 }
 
 // Returns the next row, and its gap.
-internal fn Walk.next(edit self) -> (read Row<V>, Int)? {
+internal fn NearWalk.next(edit self) -> (read Row<V>, Int)? {
   proved require @is_valid()
   claim @is_valid() and @is_like(old self)
   claim if result is some((row, gap)) {
@@ -110,7 +110,7 @@ internal fn Walk.next(edit self) -> (read Row<V>, Int)? {
 }
 
 // Goes into the visit's first branch, and schedules the others.
-inline fn Walk.take_branch(edit self, visit: Visit) {
+inline fn NearWalk.take_branch(edit self, visit: NearVisit) {
   proved require @is_valid() and @likely == 0 and @may_visit(visit)
   claim @is_valid() and @is_like(old self)
   claim identical(@remaining(), (old self).matches_for(visit) + (old self).to_come())
@@ -123,11 +123,11 @@ inline fn Walk.take_branch(edit self, visit: Visit) {
   branch = fork.branches.get(visit.branch) else return
   used = @query.count_through(branch.label, visit.used)
   proof branch_comes_first(self, visit)
-  @schedule(Visit { ..visit, branch: visit.branch + 1, used }, fork.depth)
+  @schedule(NearVisit { ..visit, branch: visit.branch + 1, used }, fork.depth)
   match branch.node {
     :fork(below) => {
       shared = visit.shared + Int(@query.has(branch.label))
-      @schedule(Visit { fork: below, used, shared }, fork.depth + 1)
+      @schedule(NearVisit { fork: below, used, shared }, fork.depth + 1)
     }
     :leaf(leaf) => {
       // If each key goes on with an element that isn't the query's, that's one more to count.
@@ -139,16 +139,16 @@ inline fn Walk.take_branch(edit self, visit: Visit) {
   }
 }
 
-inline fn Walk.schedule(edit self, visit: Visit, depth: Int) {
+inline fn NearWalk.schedule(edit self, visit: NearVisit, depth: Int) {
   proved require @is_valid() and @may_visit(visit) and depth == @trie.forks[visit.fork].depth
-  claim @is_valid() and identical(self, Walk { ..old self, pending: @pending })
+  claim @is_valid() and identical(self, NearWalk { ..old self, pending: @pending })
   claim identical(@to_come(), @matches_for(visit) + (old self).to_come())
 
   proof visit_is_no_nearer(self, visit)
   if @query.gap_so_far(depth, visit.used, visit.shared) <= @most { @pending.push(visit) }
 }
 
-fn Walk.open(edit self, number: Size) {
+fn NearWalk.open(edit self, number: Size) {
   proved require @is_valid() and number < @trie.leaves.size
   claim @is_valid() and @is_like(old self) and @pending == old @pending
   claim identical(@in_leaf(), @matches_among(@trie.rows_of(number)))
@@ -164,9 +164,9 @@ fn Walk.open(edit self, number: Size) {
 // These definitions are for claims, and are never compiled.
 
 // The rows that it has yet to give.
-internal spec fn Walk.remaining(self) -> [Row<V>] { @in_leaf() + @to_come() }
+internal spec fn NearWalk.remaining(self) -> [Row<V>] { @in_leaf() + @to_come() }
 
-internal spec fn Walk.has_ended(self) -> Bool { @likely == 0 and @pending.size == 0 }
+internal spec fn NearWalk.has_ended(self) -> Bool { @likely == 0 and @pending.size == 0 }
 
 internal spec fn within<V>(query: Query, rows: [Row<V>], least: Int, most: Int) -> [Row<V>] {
   rows.filter(row => least <= query.gap_of(row.key.ids) <= most)

@@ -17,7 +17,7 @@ import ./gaps { Query, known_among }
 import ./keys { Ids, Span, common_count, count_shared }
 import ./leaf { Row }
 import ./near { gap_between, matches_of }
-import ./near_walk { Walk, nearest_first, within }
+import ./near_walk { NearWalk, nearest_first, within }
 import ./order { is_key }
 import ./probe { Probe }
 import ./search
@@ -463,7 +463,7 @@ fn SetTrie.rebuild(edit self) {
     @dictionary.renumbered(count_uses(rows, old_ids, @dictionary.elements.size))
   @dictionary = dictionary
 
-  prove every row in rows { is_key(renamed(row.key.ids, new_ids), @dictionary.ranks) }
+  prove every row in rows { is_key(renumbered(row.key.ids, new_ids), @dictionary.ranks) }
   proof trie.validity_survives(@trie, [], @dictionary.ranks)
   spec moved = rows
   kept = put_all(edit @trie, edit @elements, rows, old_ids, new_ids, @dictionary)
@@ -473,11 +473,11 @@ fn SetTrie.rebuild(edit self) {
   @next_review = max(kept * 4, first_review)
   prove every row in moved {
     every key: List<T> {
-      names(renamed(row.key.ids, new_ids), key, @dictionary.elements)
+      names(renumbered(row.key.ids, new_ids), key, @dictionary.elements)
         == names(row.key.ids, key, was.elements)
     }
   } by {
-    names_are_renamed(row.key.ids, new_ids, was.elements, @dictionary.elements)
+    renumbering_keeps_names(row.key.ids, new_ids, was.elements, @dictionary.elements)
   }
 }
 
@@ -538,23 +538,23 @@ inline fn put_all<T: Ordered + Copy + Owned, V>(
   proved require are_in_line(rows) and elements.size == old_ids.list().size
   proved require every row in rows {
     old_ids.holds(row.key)
-      and is_key(renamed(row.key.ids, new_ids), dictionary.ranks)
+      and is_key(renumbered(row.key.ids, new_ids), dictionary.ranks)
       and spells(
         elements[row.key.start..row.key.start + row.key.size],
-        renamed(row.key.ids, new_ids),
+        renumbered(row.key.ids, new_ids),
         dictionary.elements,
       )
   }
 
   proved require every j in 0..rows.size {
     every i in 0..j {
-      renamed(rows[i].key.ids, new_ids) != renamed(rows[j].key.ids, new_ids)
+      renumbered(rows[i].key.ids, new_ids) != renumbered(rows[j].key.ids, new_ids)
     }
   }
 
   claim trie.is_valid(dictionary.ranks)
     and keys_are_apart(trie)
-    and has_renamed(trie, given, given.size, new_ids)
+    and has_renumbered(trie, given, given.size, new_ids)
   claim result <= elements.size and spells(elements[..result], trie.ids.list(), dictionary.elements)
   claim trie.rows().size == given.size and total_size(trie.rows()) == result
 
@@ -563,13 +563,13 @@ inline fn put_all<T: Ordered + Copy + Owned, V>(
   for n, row in take rows {
     invariant trie.is_valid(dictionary.ranks)
       and keys_are_apart(trie)
-      and has_renamed(trie, given, n, new_ids)
+      and has_renumbered(trie, given, n, new_ids)
     invariant key.size == 0 and kept <= reached <= elements.size and are_past(given, n, reached)
     invariant spells(elements[..kept], trie.ids.list(), dictionary.elements)
     invariant every at in reached..elements.size { identical(elements[at], (old elements)[at]) }
     invariant trie.rows().size == n and total_size(trie.rows()) == kept
 
-    move_key(row.key, old_ids, new_ids, edit key, edit elements, kept)
+    renumber_and_pack(row.key, old_ids, new_ids, edit key, edit elements, kept)
     kept += row.key.size
     spec reached = if row.key.size > 0 { row.key.start + row.key.size } else { reached }
     prove not trie.has_key(key)
@@ -581,7 +581,7 @@ inline fn put_all<T: Ordered + Copy + Owned, V>(
 }
 
 // Lists a key's new ids, and moves its elements back so that they start at `to`.
-inline fn move_key<T>(
+inline fn renumber_and_pack<T>(
   span: Span,
   old_ids: Ids,
   new_ids: [Int],
@@ -591,8 +591,8 @@ inline fn move_key<T>(
 ) {
   proved require old_ids.holds(span) and elements.size == old_ids.list().size and key.size == 0
   proved require (span.size == 0 or to <= span.start)
-    and every id in renamed(span.ids, new_ids) { id >= 0 }
-  claim key == renamed(span.ids, new_ids)
+    and every id in renumbered(span.ids, new_ids) { id >= 0 }
+  claim key == renumbered(span.ids, new_ids)
   claim every at in 0..span.size {
     identical(elements[to + at], (old elements)[span.start + at])
   }
@@ -604,7 +604,7 @@ inline fn move_key<T>(
   }
 
   for depth in 0..span.size {
-    invariant key == renamed(span.ids, new_ids)[..depth]
+    invariant key == renumbered(span.ids, new_ids)[..depth]
     invariant every at in 0..depth {
       identical(elements[to + at], (old elements)[span.start + at])
     }
@@ -729,7 +729,7 @@ fn SetTrie.has_near(self, goal: Goal, query: [T], allowance: Int) -> Bool {
   set = set_of(query)
   measure = @measure_from(goal, set)
   proof some_row_is_within(self, measure, set, query, allowance)
-  var walk = Walk.new(@trie, measure, allowance)
+  var walk = NearWalk.new(@trie, measure, allowance)
   walk.next() is not none
 }
 

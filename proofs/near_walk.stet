@@ -3,18 +3,24 @@ part of near_walk
 // A walk is described by the rows that it has yet to give: those in its latest leaf, and then those
 // below its pending visits.
 
-spec fn Walk.matches_among(self, rows: [Row<V>]) -> [Row<V>] { within(@query, rows, @least, @most) }
-spec fn Walk.in_leaf(self) -> [Row<V>] { @matches_among(rows_among(@rows, @likely)) }
-spec fn Walk.to_come(self) -> [Row<V>] { matches_to_come(@trie, @query, @pending, @least, @most) }
+spec fn NearWalk.matches_among(self, rows: [Row<V>]) -> [Row<V>] {
+  within(@query, rows, @least, @most)
+}
 
-spec fn Walk.matches_for(self, visit: Visit) -> [Row<V>] {
+spec fn NearWalk.in_leaf(self) -> [Row<V>] { @matches_among(rows_among(@rows, @likely)) }
+
+spec fn NearWalk.to_come(self) -> [Row<V>] {
+  matches_to_come(@trie, @query, @pending, @least, @most)
+}
+
+spec fn NearWalk.matches_for(self, visit: NearVisit) -> [Row<V>] {
   @matches_among(@trie.rows_below(:fork(visit.fork), visit.branch))
 }
 
 spec fn matches_to_come<V>(
   trie: Trie<V>,
   query: Query,
-  pending: [Visit],
+  pending: [NearVisit],
   least: Int,
   most: Int,
 ) -> [Row<V>] {
@@ -23,7 +29,7 @@ spec fn matches_to_come<V>(
     + matches_to_come(trie, query, pending[..pending.size - 1], least, most)
 }
 
-internal spec fn Walk.is_valid(self) -> Bool {
+internal spec fn NearWalk.is_valid(self) -> Bool {
   @trie.is_valid(@query.all_ranks)
     and (every visit in @pending { @may_visit(visit) })
     and (every row in @rows {
@@ -32,20 +38,20 @@ internal spec fn Walk.is_valid(self) -> Bool {
     and every at in 0..capacity { at < @rows.size or not has_bit(@likely, at) }
 }
 
-internal spec fn Walk.is_for(self, other: Walk<V>) -> Bool {
+internal spec fn NearWalk.is_for(self, other: NearWalk<V>) -> Bool {
   identical(@trie, other.trie) and identical(@query, other.query)
 }
 
-internal spec fn Walk.is_like(self, other: Walk<V>) -> Bool {
+internal spec fn NearWalk.is_like(self, other: NearWalk<V>) -> Bool {
   @is_for(other) and @least == other.least and @most == other.most
 }
 
-spec fn Walk.may_visit(self, visit: Visit) -> Bool {
+spec fn NearWalk.may_visit(self, visit: NearVisit) -> Bool {
   visit.fork < @trie.forks.size and is_visit_to(@trie.forks[visit.fork], @query, visit)
 }
 
 // The ids that it has used come no later than one of the path's, or than the label before.
-spec fn is_visit_to(fork: trie.Fork, query: Query, visit: Visit) -> Bool {
+spec fn is_visit_to(fork: trie.Fork, query: Query, visit: NearVisit) -> Bool {
   last = query.rank_used(visit.used)
   visit.branch <= fork.branches.size
     and visit.shared == count_shared(fork.path, query.ids)
@@ -56,7 +62,7 @@ spec fn is_visit_to(fork: trie.Fork, query: Query, visit: Visit) -> Bool {
         and last <= rank_for(fork.branches[visit.branch - 1].label, query.all_ranks)))
 }
 
-proof fn first_row_comes_first<V>(walk: Walk<V>) {
+proof fn first_row_comes_first<V>(walk: NearWalk<V>) {
   spec first = walk.rows[masks.first_set_bit(walk.likely)]
   spec rest = rows_among(walk.rows, masks.clear_first_set_bit(walk.likely))
 
@@ -93,7 +99,7 @@ proof fn unlikely_rows_add_nothing<V>(
   }
 }
 
-proof fn branch_comes_first<V>(walk: Walk<V>, visit: Visit) {
+proof fn branch_comes_first<V>(walk: NearWalk<V>, visit: NearVisit) {
   spec first = walk.trie.rows_below(walk.trie.forks[visit.fork].branches[visit.branch].node, 0)
   spec rest = walk.trie.rows_below(:fork(visit.fork), visit.branch + 1)
 
@@ -105,7 +111,7 @@ proof fn branch_comes_first<V>(walk: Walk<V>, visit: Visit) {
 }
 
 // A key that's led into one of a visit's branches is at least as far as the visit says.
-proof fn key_is_no_nearer(fork: trie.Fork, query: Query, visit: Visit, at: Int, key: [Int]) {
+proof fn key_is_no_nearer(fork: trie.Fork, query: Query, visit: NearVisit, at: Int, key: [Int]) {
   require fork.is_sorted(query.all_ranks), is_visit_to(fork, query, visit), at >= visit.branch
   require is_key(key, query.all_ranks), fork.leads(at, key, query.all_ranks)
   claim key[..fork.depth] == fork.path
@@ -116,11 +122,11 @@ proof fn key_is_no_nearer(fork: trie.Fork, query: Query, visit: Visit, at: Int, 
   the_rest_shares_little(query, key, fork.depth, visit.used)
 }
 
-spec fn gap_for(query: Query, depth: Int, visit: Visit) -> Int {
+spec fn gap_for(query: Query, depth: Int, visit: NearVisit) -> Int {
   (if query.goal is :subsets { depth } else { query.unknowns + visit.used }) - visit.shared
 }
 
-proof fn visit_is_no_nearer<V>(walk: Walk<V>, visit: Visit) {
+proof fn visit_is_no_nearer<V>(walk: NearWalk<V>, visit: NearVisit) {
   spec fork = walk.trie.forks[visit.fork]
   spec ranks = walk.query.all_ranks
 
@@ -140,7 +146,7 @@ proof fn visit_is_no_nearer<V>(walk: Walk<V>, visit: Visit) {
 }
 
 // `used` counts the query's ids through the branch's label.
-proof fn leaf_is_no_nearer<V>(walk: Walk<V>, visit: Visit, used: Int, depth: Int) {
+proof fn leaf_is_no_nearer<V>(walk: NearWalk<V>, visit: NearVisit, used: Int, depth: Int) {
   spec fork = walk.trie.forks[visit.fork]
   spec branch = fork.branches[visit.branch]
   spec query = walk.query

@@ -75,17 +75,17 @@ spec fn are_past<V>(rows: [Row<V>], from: Int, reached: Int) -> Bool {
   every at, row in rows { at < from or row.key.size == 0 or reached <= row.key.start }
 }
 
-spec fn renamed(ids: [Int], new_ids: [Int]) -> [Int] { ids.map(id => new_ids.get(id) else -1) }
+spec fn renumbered(ids: [Int], new_ids: [Int]) -> [Int] { ids.map(id => new_ids.get(id) else -1) }
 
 // The trie has just the first `count` rows, under their new ids.
-spec fn has_renamed<V>(trie: Trie<V>, rows: [Row<V>], count: Int, new_ids: [Int]) -> Bool {
+spec fn has_renumbered<V>(trie: Trie<V>, rows: [Row<V>], count: Int, new_ids: [Int]) -> Bool {
   (every at, row in rows {
-    at >= count or stores(trie, renamed(row.key.ids, new_ids), row.value)
+    at >= count or stores(trie, renumbered(row.key.ids, new_ids), row.value)
   })
     and every stored: Row<V> {
       not trie.holds(stored) or any at, row in rows {
         at < count
-          and stored.key.ids == renamed(row.key.ids, new_ids)
+          and stored.key.ids == renumbered(row.key.ids, new_ids)
           and identical(stored.value, row.value)
       }
     }
@@ -284,13 +284,13 @@ proof fn probe_equals_its_name<T: Ordered>(probe: Probe<T>, set: [T], ids: [Int]
   }
 }
 
-proof fn names_are_renamed<T: Ordered>(ids: [Int], new_ids: [Int], before: [T], after: [T]) {
+proof fn renumbering_keeps_names<T: Ordered>(ids: [Int], new_ids: [Int], before: [T], after: [T]) {
   require every id in ids {
     0 <= id < min(before.size, new_ids.size) and stands_for(new_ids[id], before[id], after)
   }
 
   claim every key: List<T> {
-    names(renamed(ids, new_ids), key, after) == names(ids, key, before)
+    names(renumbered(ids, new_ids), key, after) == names(ids, key, before)
   }
 }
 

@@ -1,7 +1,7 @@
 // A near search that prunes nothing, or that finds every match before it gives the first, still
 // gives the right answers. So these count the work that a call does.
 import ../keys { Ids }
-import ../near_walk { Walk }
+import ../near_walk { NearWalk }
 import ../search { Goal }
 import ../settrie { SetTrie }
 import ./helpers { huge, map_of, numbers, power_set }
@@ -21,8 +21,8 @@ fn count_matches(map: SetTrie<Int, ()>, ask: Ask) -> Int {
 }
 
 fn count_opening(most_leaves: Int, map: SetTrie<Int, ()>, ask: Ask) -> Int {
-  tested claim Walk.open.calls.size <= most_leaves
-  tested claim if result > 0 { Walk.open called }
+  tested claim NearWalk.open.calls.size <= most_leaves
+  tested claim if result > 0 { NearWalk.open called }
 
   count_matches(map, ask)
 }
@@ -49,7 +49,7 @@ test "the nearest matches cost no more with a huge allowance" {
 }
 
 fn count_walking(most_walks: Int, map: SetTrie<Int, ()>, ask: Ask) -> Int {
-  tested claim 1 + Walk.start_again.calls.size <= most_walks
+  tested claim 1 + NearWalk.start_again.calls.size <= most_walks
 
   count_matches(map, ask)
 }
@@ -67,7 +67,7 @@ test "a near search doesn't walk the trie for each of many sizes of gap" {
 }
 
 fn has_near_in_one_leaf(map: SetTrie<Int, ()>, goal: Goal, query: [Int], allowance: Int) -> Bool {
-  tested claim Walk.open.calls.size == 1
+  tested claim NearWalk.open.calls.size == 1
 
   match goal {
     :subsets => map.has_near_subset_of(query, allowance)
