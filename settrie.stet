@@ -6,9 +6,12 @@
 // Every query gives its keys in ascending order, compared as lists of ascending elements. So {1}
 // comes before {1, 2}, then {1, 3}, and then {2}. A near search gives the nearest keys first, and
 // uses that order for those that are equally near.
+//
+// This file has all that an importer can use. The parts that it lists do the work.
 
 pub module
 
+part settrie_store, settrie_search, settrie_rename, settrie_rebuild
 part proofs/settrie, proofs/settrie_near, proofs/settrie_rename
 
 import ./dictionary { Dictionary, are_ranked, extends, stands_for }
@@ -26,8 +29,6 @@ import ./trie {
   Place, Trie, Width, contains, have_different_keys, held_rows_are_keys, keys_are_unique,
   one_key_changes, total_size, walk_finds_every_row,
 }
-
-const first_review = 2048
 
 // A key and its value, both borrowed from the map. The key is in ascending order, with no repeats.
 pub type Entry<T, V> = search.Entry<T, V>
@@ -104,90 +105,6 @@ pub fn SetTrie.put(edit self, key: [T], take value: V) -> ignorable V? {
   replaced
 }
 
-inline fn SetTrie.store(edit self, key: [T], take value: V) -> V? {
-  claim can_order(key) and (old self).answers(key, result)
-  claim @size == old @size + Int(result is none)
-  claim every other: List<T> { @maps(other, old value) or not is_same_set(other, key) }
-  claim every other: List<T> {
-    every stored: V {
-      is_same_set(other, key) or @maps(other, stored) == (old self).maps(other, stored)
-    }
-  }
-
-  var ids = @dictionary.add_all(key)
-  @dictionary.sort(edit ids)
-  spec known = @dictionary.elements
-  prove names(ids, key, known)
-  proof trie.validity_survives(@trie, old @dictionary.ranks, @dictionary.ranks)
-  proof names_survive(@trie, old @dictionary.elements, known, old @dictionary.ranks)
-  proof only_one_key_is_named(@trie, ids, key, known, @dictionary.ranks)
-  replaced = put_in(edit @trie, ids, value, @dictionary.ranks)
-  if replaced is none {
-    for at, id in ids {
-      invariant spells(@elements, old @trie.ids.list() + ids[..at], known)
-
-      @elements.push(@dictionary.elements[id])
-    }
-
-    @size += 1
-  }
-
-  proof same_sets_have_one_name(ids, key, known)
-  replaced
-}
-
-// This is `Trie.put`, with what it does to the totals and the spans.
-inline fn put_in<V>(edit trie: Trie<V>, key: [Int], take value: V, ranks: [Int]) -> V? {
-  spec before = old trie
-
-  proved require trie.is_valid(ranks) and is_key(key, ranks) and keys_are_apart(trie)
-  claim trie.is_valid(ranks) and keys_are_apart(trie)
-  claim if result is some(replaced) {
-    stores(before, key, replaced)
-  } else {
-    not before.has_key(key)
-  }
-
-  claim stores(trie, key, old value)
-  claim every row: Row<V> {
-    if row.key.ids == key {
-      not trie.holds(row) or identical(row.value, old value)
-    } else {
-      trie.holds(row) == before.holds(row)
-    }
-  }
-
-  claim trie.ids.list() == if result is none { before.ids.list() + key } else { before.ids.list() }
-  claim trie.rows().size == before.rows().size + Int(result is none)
-  claim total_size(trie.rows()) - total_size(before.rows())
-    == trie.ids.list().size - before.ids.list().size
-
-  proof held_rows_are_keys(trie, ranks)
-  replaced = trie.put(key, value, ranks)
-  proof one_key_changes(before, trie, key, ranks)
-  replaced
-}
-
-// Renumbers the elements, if the common ids have gone to ones that are used noticeably less than
-// the most used. That's rare once the map has a fair sample of keys.
-fn SetTrie.review_numbering(edit self) {
-  claim @has_entries_of(old self)
-
-  @next_review = @elements.size * 4
-  if @dictionary.elements.size <= common_count { return }
-
-  var uses = List.filled(@dictionary.elements.size, 0)
-  for at in 0..@elements.size {
-    invariant uses.size == @dictionary.elements.size and every count in uses { 0 <= count <= at }
-
-    uses[@trie.ids.at(at)] += 1
-  }
-
-  current = uses[..common_count].sum()
-  uses.sort_by_int(count => -count)
-  if uses[..common_count].sum() - current > @elements.size / 128 { @rebuild() }
-}
-
 // Returns the value of exactly this key, without copying it.
 pub fn SetTrie.get(self, key: [T]) -> read V? {
   from self
@@ -201,49 +118,6 @@ pub fn SetTrie.get(self, key: [T]) -> read V? {
 }
 
 pub fn SetTrie.has(self, key: [T]) -> Bool { @get(key) is not none }
-
-// Panics if there's a NaN. That equals nothing, so a key that's found has none.
-inline fn SetTrie.find_or_refuse(self, key: [T]) -> Place? {
-  place = @find(key)
-  if place is none { refuse_nans(key) }
-  place
-}
-
-fn SetTrie.find(self, key: [T]) -> Place? {
-  claim never panics
-  claim terminates
-  claim if result is some(place) {
-    @trie.is_row(place)
-      and @trie.holds(@trie.row_at(place))
-      and names(@trie.row_at(place).key.ids, key, @dictionary.elements)
-  }
-
-  claim every row: Row<V> {
-    if @trie.holds(row) and names(row.key.ids, key, @dictionary.elements) {
-      result is some(place) and @trie.row_at(place).key.ids == row.key.ids
-    }
-  }
-
-  probe = Probe.new(key, @dictionary.elements)
-  spec ids = ids_for(probe)
-  proof rows_are_spelled(self)
-  prove every row: Row<V> {
-    if @trie.holds(row) and names(row.key.ids, key, @dictionary.elements) {
-      row.key.ids == ids and probe.is_for(ids, @dictionary.ranks)
-    }
-  } by {
-    probe_is_for_its_name(probe, row.key.ids, @dictionary.ranks)
-  }
-
-  if @trie.narrow_down(probe, proof_only(ids), proof_only(@dictionary.ranks)) is some(place) {
-    prove @trie.holds(@trie.row_at(place))
-    stored = search.entry_of(@trie.row_at(place), @elements).key
-    proof probe_equals_its_name(probe, stored, @trie.row_at(place).key.ids, @dictionary.ranks)
-    if probe.equals_set(stored) { return place }
-  }
-
-  none
-}
 
 // Removes a key and returns its value, or returns none if the key isn't in the map.
 pub fn SetTrie.remove(edit self, key: [T]) -> ignorable V? {
@@ -266,34 +140,99 @@ pub fn SetTrie.remove(edit self, key: [T]) -> ignorable V? {
   removed
 }
 
-inline fn SetTrie.take_out(edit self, key: [T]) -> V? {
-  claim can_order(key) and (old self).answers(key, result)
-  claim @size == old @size - Int(result is not none)
-  claim every other: List<T> {
-    every value: V {
-      @maps(other, value) == ((old self).maps(other, value) and not is_same_set(other, key))
-    }
-  }
+// Iterates over all the entries.
+pub fn SetTrie.entries(self) -> Search<T, V> {
+  claim identical(result.remaining(), @contents())
 
-  prove every held: Row<V> {
-    every other: List<T> {
-      if names(held.key.ids, other, @dictionary.elements) and is_same_set(other, key) {
-        names(held.key.ids, key, @dictionary.elements)
-      }
-    }
-  } by {
-    // Without this step, the proof only just passes for a list of floats.
-    same_sets_have_one_name(held.key.ids, other, @dictionary.elements)
-  }
+  @search(:supersets, [])
+}
 
-  row = @trie.remove(try @find_or_refuse(key), proof_only(@dictionary.ranks))
-  proof held_rows_are_keys(old @trie, @dictionary.ranks)
-  proof one_key_changes(old @trie, @trie, row.key.ids, @dictionary.ranks)
-  proof same_sets_have_one_name(row.key.ids, key, @dictionary.elements)
-  proof sum_bounds(@trie.rows(), other => Int(other.key.size), 0, 1 << 56)
-  @size -= 1
-  @unused += row.key.size
-  some(take row.value)
+// Finds the keys that have no element outside the query, including the query itself.
+pub fn SetTrie.subsets_of(self, query: [T]) -> Search<T, V> {
+  from self
+
+  claim identical(result.remaining(), @contents().filter(entry => is_subset(entry.key, query)))
+
+  @search(:subsets, query)
+}
+
+// Stops at the first match.
+pub fn SetTrie.has_subset_of(self, query: [T]) -> Bool {
+  claim result == any entry in @contents() { is_subset(entry.key, query) }
+  claim search.Walk.next_matches.calls.size <= 1
+
+  @subsets_of(query).first() is not none
+}
+
+// Finds the keys that have every element of the query, including the query itself.
+pub fn SetTrie.supersets_of(self, query: [T]) -> Search<T, V> {
+  from self
+
+  claim identical(result.remaining(), @contents().filter(entry => is_subset(query, entry.key)))
+
+  @search(:supersets, query)
+}
+
+// Stops at the first match.
+pub fn SetTrie.has_superset_of(self, query: [T]) -> Bool {
+  claim result == any entry in @contents() { is_subset(query, entry.key) }
+  claim search.Walk.next_matches.calls.size <= 1
+
+  @supersets_of(query).first() is not none
+}
+
+// Finds the keys that have at most `allowance` elements outside the query, nearest first. Those
+// elements are a match's gap.
+pub fn SetTrie.near_subsets_of(self, query: [T], allowance: Int) -> NearSearch<T, V> {
+  from self
+
+  require allowance >= 0
+  claim @are_nearest(result.remaining(), :subsets, query, allowance)
+
+  @search_near(:subsets, query, allowance)
+}
+
+// Whether a key has at most `allowance` elements outside the query. Stops at the first that it
+// finds, which needn't be the nearest.
+pub fn SetTrie.has_near_subset_of(self, query: [T], allowance: Int) -> Bool {
+  require allowance >= 0
+  claim result == any entry in @contents() { gap_size(:subsets, entry.key, query) <= allowance }
+
+  @has_near(:subsets, query, allowance)
+}
+
+// Finds the keys that lack at most `allowance` of the query's elements, nearest first. Those
+// elements are a match's gap.
+pub fn SetTrie.near_supersets_of(self, query: [T], allowance: Int) -> NearSearch<T, V> {
+  from self
+
+  require allowance >= 0
+  claim @are_nearest(result.remaining(), :supersets, query, allowance)
+
+  @search_near(:supersets, query, allowance)
+}
+
+// Whether a key lacks at most `allowance` of the query's elements. Stops at the first that it
+// finds, which needn't be the nearest.
+pub fn SetTrie.has_near_superset_of(self, query: [T], allowance: Int) -> Bool {
+  require allowance >= 0
+  claim result == any entry in @contents() { gap_size(:supersets, entry.key, query) <= allowance }
+
+  @has_near(:supersets, query, allowance)
+}
+
+// Returns the entries whose keys contain no other key.
+pub fn SetTrie.minimal(self) -> List<Entry<T, V>> {
+  claim identical(result, @contents().filter(entry => @is_minimal(entry.key)))
+
+  @extreme_entries(:minimal)
+}
+
+// Returns the entries whose keys no other key contains.
+pub fn SetTrie.maximal(self) -> List<Entry<T, V>> {
+  claim identical(result, @contents().filter(entry => @is_maximal(entry.key)))
+
+  @extreme_entries(:maximal)
 }
 
 // Puts one element in place of another in every key, and returns how many keys changed. Each keeps
@@ -348,50 +287,6 @@ pub fn SetTrie.rename(edit self, old_name: T, new_name: T) -> ignorable Int fail
   keys.size
 }
 
-fn SetTrie.keys_with(self, element: T) -> List<List<T>> {
-  claim @are_keys_with(result, element)
-  claim result.size == @contents().count(entry => entry.key.has(element))
-
-  keys = @entries_with(element).map(entry => entry.key.list())
-  proof chosen_keys_are_listed(self, keys, element)
-  keys
-}
-
-fn SetTrie.move_all(edit self, keys: [List<T>], old_name: T, new_name: T) {
-  spec before = old self
-
-  proved require @can_move(keys, old_name, new_name)
-  claim @has_moved(before, keys, keys.size, old_name, new_name) and @size == before.size
-  claim keys.size > 0 or identical(self, before)
-
-  for at, key in keys {
-    // The earlier keys have moved, and the rest of the map is as it was.
-    invariant @has_moved(before, keys, at, old_name, new_name) and @size == before.size
-    invariant at > 0 or identical(self, before)
-
-    spec was = self
-    new_key = with_new_name(key, old_name, new_name)
-    @move(key, new_key)
-    proof one_more_has_moved(self, was, before, keys, at, new_key, old_name, new_name)
-  }
-
-  // A new name starts out as a rare element, which slows searches if many keys have it. A review
-  // reads the whole map, so it's only made after a rename that has moved a fair part of it.
-  if keys.sum(key => key.size) > @elements.size / 8 {
-    spec was = self
-    @review_numbering()
-    proof renumbering_moves_nothing(self, was, before, keys, old_name, new_name)
-  }
-}
-
-fn SetTrie.move(edit self, key: [T], new_key: [T]) {
-  claim @is_after_move(old self, key, new_key)
-  claim if (old self).value_of(new_key) is none { @size == old @size }
-
-  value = @remove(key) else panic("a key that a search found is in the map")
-  _ = @put(new_key, value)
-}
-
 // Returns the entries that have to be removed before this rename can be done.
 pub fn SetTrie.clashes(self, old_name: T, new_name: T) -> List<Entry<T, V>> {
   from self
@@ -405,391 +300,9 @@ pub fn SetTrie.clashes(self, old_name: T, new_name: T) -> List<Entry<T, V>> {
   @clashes_among(@entries_with(old_name), old_name, new_name)
 }
 
-fn SetTrie.entries_with(self, element: T) -> List<Entry<T, V>> {
-  from self
+// The rest of this file is for claims, including an importer's, and is never compiled.
 
-  claim identical(result, @contents().filter(entry => is_subset([element], entry.key)))
-
-  @supersets_of([element]).list()
-}
-
-fn SetTrie.clashes_among(
-  self,
-  take entries: List<Entry<T, V>>,
-  old_name: T,
-  new_name: T,
-) -> List<Entry<T, V>> {
-  from entries
-
-  claim identical(
-    result,
-    (old entries).filter(entry => @finds_a_clash(entry.key, old_name, new_name)),
-  )
-
-  var clashes = List<Entry<T, V>>()
-  for entry in take entries {
-    if @would_clash(entry.key, old_name, new_name) { clashes.push(entry) }
-  }
-
-  clashes
-}
-
-// Whether a key that has the old name would become the same as one that already has the new name.
-// That one may have the old name too.
-fn SetTrie.would_clash(self, key: [T], old_name: T, new_name: T) -> Bool {
-  claim result == @finds_a_clash(key, old_name, new_name)
-
-  @has(with_new_name(key, old_name, new_name)) or (not key.has(new_name) and @has(key + [new_name]))
-}
-
-fn with_new_name<T: Ordered + Copy + Owned>(key: [T], old_name: T, new_name: T) -> List<T> {
-  claim identical(result, renamed_key(key, old_name, new_name))
-
-  if key.has(old_name) { key.filter(element => element != old_name) + [new_name] } else { key }
-}
-
-// Stores the keys afresh, without what removed ones left behind, and with the most used elements
-// numbered first. That takes time in proportion to all of their elements, so it's seldom done.
-fn SetTrie.rebuild(edit self) {
-  claim @has_entries_of(old self)
-
-  spec was = old @dictionary
-  proof rows_are_spelled(self)
-  proof walk_finds_every_row(@trie, was.ranks)
-  (old_ids, rows) = replace(edit @trie, Trie.new(@trie.width)).into_rows(proof_only(was.ranks))
-  prove every row in rows { (old @trie).holds(row) }
-  proof trie.only_one_key_counts(rows, (old @trie).rows(), [])
-  (dictionary, new_ids) =
-    @dictionary.renumbered(count_uses(rows, old_ids, @dictionary.elements.size))
-  @dictionary = dictionary
-
-  prove every row in rows { is_key(renumbered(row.key.ids, new_ids), @dictionary.ranks) }
-  proof trie.validity_survives(@trie, [], @dictionary.ranks)
-  spec moved = rows
-  kept = put_all(edit @trie, edit @elements, rows, old_ids, new_ids, @dictionary)
-  @elements.truncate(kept)
-  if @unused > kept { @elements.shrink_to_fit() }
-  @unused = 0
-  @next_review = max(kept * 4, first_review)
-  prove every row in moved {
-    every key: List<T> {
-      names(renumbered(row.key.ids, new_ids), key, @dictionary.elements)
-        == names(row.key.ids, key, was.elements)
-    }
-  } by {
-    renumbering_keeps_names(row.key.ids, new_ids, was.elements, @dictionary.elements)
-  }
-}
-
-// Returns how many of the keys have each id.
-inline fn count_uses<V>(rows: [Row<V>], ids: Ids, id_count: Size) -> List<Int> {
-  proved require every row in rows {
-    ids.holds(row.key) and every id in row.key.ids { 0 <= id < id_count }
-  }
-
-  proved require are_in_line(rows)
-  claim result.size == id_count and every count in result { count >= 0 }
-  claim every row in rows {
-    every id in row.key.ids { result[id] > 0 }
-  }
-
-  var uses = List.filled(id_count, 0)
-  spec var reached = 0
-  for n, row in rows {
-    invariant uses.size == id_count and every count in uses { 0 <= count <= reached }
-    invariant 0 <= reached and are_past(rows, n, reached)
-    invariant every done in 0..n {
-      every id in rows[done].key.ids { uses[id] > 0 }
-    }
-
-    for depth in 0..row.key.size {
-      invariant uses.size == id_count and every count in uses { 0 <= count <= reached + depth }
-      invariant every done in 0..n {
-        every id in rows[done].key.ids { uses[id] > 0 }
-      }
-
-      invariant every at in 0..depth { uses[row.key.ids[at]] > 0 }
-
-      uses[ids.after(row.key, depth)] += 1
-    }
-
-    spec reached += row.key.size
-  }
-
-  uses
-}
-
-// Puts the rows in an empty trie under their new ids, and moves their elements up to close the
-// gaps. Returns how many elements they have.
-inline fn put_all<T: Ordered + Copy + Owned, V>(
-  edit trie: Trie<V>,
-  edit elements: [T],
-  take rows: List<Row<V>>,
-  old_ids: Ids,
-  new_ids: [Int],
-  dictionary: Dictionary<T>,
-) -> Size {
-  spec given = old rows
-
-  proved require trie.is_valid(dictionary.ranks)
-    and trie.ids.list().size == 0
-    and trie.rows().size == 0
-  proved require every row: Row<V> { not trie.holds(row) }
-  proved require are_in_line(rows) and elements.size == old_ids.list().size
-  proved require every row in rows {
-    old_ids.holds(row.key)
-      and is_key(renumbered(row.key.ids, new_ids), dictionary.ranks)
-      and spells(
-        elements[row.key.start..row.key.start + row.key.size],
-        renumbered(row.key.ids, new_ids),
-        dictionary.elements,
-      )
-  }
-
-  proved require every j in 0..rows.size {
-    every i in 0..j {
-      renumbered(rows[i].key.ids, new_ids) != renumbered(rows[j].key.ids, new_ids)
-    }
-  }
-
-  claim trie.is_valid(dictionary.ranks)
-    and keys_are_apart(trie)
-    and has_renumbered(trie, given, given.size, new_ids)
-  claim result <= elements.size and spells(elements[..result], trie.ids.list(), dictionary.elements)
-  claim trie.rows().size == given.size and total_size(trie.rows()) == result
-
-  var key = List<Int>(), kept: Size = 0
-  spec var reached = 0
-  for n, row in take rows {
-    invariant trie.is_valid(dictionary.ranks)
-      and keys_are_apart(trie)
-      and has_renumbered(trie, given, n, new_ids)
-    invariant key.size == 0 and kept <= reached <= elements.size and are_past(given, n, reached)
-    invariant spells(elements[..kept], trie.ids.list(), dictionary.elements)
-    invariant every at in reached..elements.size { identical(elements[at], (old elements)[at]) }
-    invariant trie.rows().size == n and total_size(trie.rows()) == kept
-
-    renumber_and_pack(row.key, old_ids, new_ids, edit key, edit elements, kept)
-    kept += row.key.size
-    spec reached = if row.key.size > 0 { row.key.start + row.key.size } else { reached }
-    prove not trie.has_key(key)
-    _ = put_in(edit trie, key, take row.value, dictionary.ranks)
-    key.clear()
-  }
-
-  kept
-}
-
-// Lists a key's new ids, and moves its elements back so that they start at `to`.
-inline fn renumber_and_pack<T>(
-  span: Span,
-  old_ids: Ids,
-  new_ids: [Int],
-  edit key: List<Int>,
-  edit elements: [T],
-  to: Size,
-) {
-  proved require old_ids.holds(span) and elements.size == old_ids.list().size and key.size == 0
-  proved require (span.size == 0 or to <= span.start)
-    and every id in renumbered(span.ids, new_ids) { id >= 0 }
-  claim key == renumbered(span.ids, new_ids)
-  claim every at in 0..span.size {
-    identical(elements[to + at], (old elements)[span.start + at])
-  }
-
-  claim every at, element in old elements {
-    if at < to or at >= span.start + span.size or span.size == 0 {
-      identical(elements[at], element)
-    }
-  }
-
-  for depth in 0..span.size {
-    invariant key == renumbered(span.ids, new_ids)[..depth]
-    invariant every at in 0..depth {
-      identical(elements[to + at], (old elements)[span.start + at])
-    }
-
-    invariant every at, element in old elements {
-      if at < to or at >= span.start + depth or depth == 0 { identical(elements[at], element) }
-    }
-
-    key.push(new_ids[old_ids.at(span.start + depth)])
-    elements.swap(to + depth, span.start + depth)
-  }
-}
-
-pub fn SetTrie.entries(self) -> Search<T, V> {
-  claim identical(result.remaining(), @contents())
-
-  @search(:supersets, [])
-}
-
-// Finds the keys that have no element outside the query, including the query itself.
-pub fn SetTrie.subsets_of(self, query: [T]) -> Search<T, V> {
-  from self
-
-  claim identical(result.remaining(), @contents().filter(entry => is_subset(entry.key, query)))
-
-  @search(:subsets, query)
-}
-
-// Stops at the first match.
-pub fn SetTrie.has_subset_of(self, query: [T]) -> Bool {
-  claim result == any entry in @contents() { is_subset(entry.key, query) }
-  claim search.Walk.next_matches.calls.size <= 1
-
-  @subsets_of(query).first() is not none
-}
-
-// Finds the keys that have every element of the query, including the query itself.
-pub fn SetTrie.supersets_of(self, query: [T]) -> Search<T, V> {
-  from self
-
-  claim identical(result.remaining(), @contents().filter(entry => is_subset(query, entry.key)))
-
-  @search(:supersets, query)
-}
-
-// Stops at the first match.
-pub fn SetTrie.has_superset_of(self, query: [T]) -> Bool {
-  claim result == any entry in @contents() { is_subset(query, entry.key) }
-  claim search.Walk.next_matches.calls.size <= 1
-
-  @supersets_of(query).first() is not none
-}
-
-fn SetTrie.search(self, goal: Goal, query: [T]) -> Search<T, V> {
-  from self
-
-  claim identical(
-    result.remaining(),
-    @contents().filter(entry => is_wanted(goal, entry.key, query)),
-  )
-
-  proof filters_agree(self, goal, query, @size)
-  Search.new(@trie, @elements, @dictionary, goal, query)
-}
-
-// Finds the keys that have at most `allowance` elements outside the query, nearest first. Those
-// elements are a match's gap.
-pub fn SetTrie.near_subsets_of(self, query: [T], allowance: Int) -> NearSearch<T, V> {
-  from self
-
-  require allowance >= 0
-  claim @are_nearest(result.remaining(), :subsets, query, allowance)
-
-  @search_near(:subsets, query, allowance)
-}
-
-// Whether a key has at most `allowance` elements outside the query. Stops at the first that it
-// finds, which needn't be the nearest.
-pub fn SetTrie.has_near_subset_of(self, query: [T], allowance: Int) -> Bool {
-  require allowance >= 0
-  claim result == any entry in @contents() { gap_size(:subsets, entry.key, query) <= allowance }
-
-  @has_near(:subsets, query, allowance)
-}
-
-// Finds the keys that lack at most `allowance` of the query's elements, nearest first. Those
-// elements are a match's gap.
-pub fn SetTrie.near_supersets_of(self, query: [T], allowance: Int) -> NearSearch<T, V> {
-  from self
-
-  require allowance >= 0
-  claim @are_nearest(result.remaining(), :supersets, query, allowance)
-
-  @search_near(:supersets, query, allowance)
-}
-
-// Whether a key lacks at most `allowance` of the query's elements. Stops at the first that it
-// finds, which needn't be the nearest.
-pub fn SetTrie.has_near_superset_of(self, query: [T], allowance: Int) -> Bool {
-  require allowance >= 0
-  claim result == any entry in @contents() { gap_size(:supersets, entry.key, query) <= allowance }
-
-  @has_near(:supersets, query, allowance)
-}
-
-fn SetTrie.search_near(self, goal: Goal, query: [T], allowance: Int) -> NearSearch<T, V> {
-  from self
-
-  proved require allowance >= 0
-  claim @are_nearest(result.remaining(), goal, query, allowance)
-
-  set = set_of(query)
-  measure = @measure_from(goal, set)
-  proof keys_are_sets(self)
-  proof matches_are_the_nearest(self, measure, set, query, allowance)
-  NearSearch.new(@trie, @size, @elements, set, measure, allowance)
-}
-
-fn SetTrie.has_near(self, goal: Goal, query: [T], allowance: Int) -> Bool {
-  claim result == any entry in @contents() { gap_size(goal, entry.key, query) <= allowance }
-
-  set = set_of(query)
-  measure = @measure_from(goal, set)
-  proof some_row_is_within(self, measure, set, query, allowance)
-  var walk = NearWalk.new(@trie, measure, allowance)
-  walk.next() is not none
-}
-
-fn SetTrie.measure_from(self, goal: Goal, set: [T]) -> Query {
-  from self
-
-  proved require is_set(set)
-  claim result.goal == goal and @is_measured_by(result, set)
-
-  found = @dictionary.find_all(set)
-  proof known_ids_are_a_key(set, found, @dictionary.elements, @dictionary.ranks)
-  measure = Query.new(goal, found, @dictionary.ranks)
-  proof gaps_agree(self, measure, set, found)
-  measure
-}
-
-// Returns the entries whose keys contain no other key.
-pub fn SetTrie.minimal(self) -> List<Entry<T, V>> {
-  claim identical(result, @contents().filter(entry => @is_minimal(entry.key)))
-
-  @extreme_entries(:minimal)
-}
-
-// Returns the entries whose keys no other key contains.
-pub fn SetTrie.maximal(self) -> List<Entry<T, V>> {
-  claim identical(result, @contents().filter(entry => @is_maximal(entry.key)))
-
-  @extreme_entries(:maximal)
-}
-
-fn SetTrie.extreme_entries(self, extreme: Extreme) -> List<Entry<T, V>> {
-  claim identical(result, @contents().filter(entry => @is_extreme(extreme, entry.key)))
-
-  beaten = extremes.beaten_rows(@trie, @dictionary.ranks, extreme)
-  var entries = List<Entry<T, V>>()
-  entries.reserve_exact(@size - beaten.sum(rows => rows.count_ones()))
-  leaves = @trie.leaves_in_order(proof_only(@dictionary.ranks))
-  spec var done = List<Entry<T, V>>()
-  for n, number in leaves {
-    invariant identical(done, search.entries_of(@trie.rows_in(leaves[..n]), @elements))
-    invariant identical(entries, done.filter(entry => @is_extreme(extreme, entry.key)))
-
-    spec before = done
-    for at, row in @trie.leaves[number].rows {
-      invariant identical(
-        done,
-        before + search.entries_of(@trie.leaves[number].rows[..at], @elements),
-      )
-      invariant identical(entries, done.filter(entry => @is_extreme(extreme, entry.key)))
-
-      proof extremes_agree(self, extreme, number, at)
-      if (beaten[number] >> at) & 1 == 0 { entries.push(search.entry_of(row, @elements)) }
-      spec done = done + [Entry { key: search.key_in(row.key, @elements), value: row.value }]
-    }
-  }
-
-  entries
-}
-
-// Every entry, as an exhaustive scan finds them. It's for claims, and is never compiled.
+// Every entry, as an exhaustive scan finds them.
 pub spec fn SetTrie.contents(self) -> [Entry<T, V>] { search.entries_of(@trie.rows(), @elements) }
 
 // The value that a scan finds under a key, which is what `get` returns. The map's claims use this
