@@ -100,7 +100,7 @@ pub fn SetTrie.put(edit self, key: [T], take value: V) -> ignorable V? {
 
   proof values_are_mapped(self)
   replaced = @store(key, value)
-  if @elements.size > @next_review { @review_numbering() }
+  @rebuild_if_due(:put)
   proof values_are_mapped(self)
   replaced
 }
@@ -135,7 +135,7 @@ pub fn SetTrie.remove(edit self, key: [T]) -> ignorable V? {
 
   proof values_are_mapped(self)
   removed = @take_out(key)
-  if @unused > (@elements.size - @unused) * 3 + 256 { @rebuild() }
+  @rebuild_if_due(:removal)
   proof values_are_mapped(self)
   removed
 }

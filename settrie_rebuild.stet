@@ -3,15 +3,46 @@
 
 part of settrie
 
+// Removed keys may leave behind this many elements for each that's still stored, and a few more.
+const unused_per_stored = 3
+const extra_unused = 256
+
+// A *review* asks whether a rebuild would number the elements better. It reads the whole map, so
+// the first waits for this many elements, and each later one for this many times as many.
 const first_review = 2048
+const growth_between_reviews = 4
 
-// Renumbers the elements, if the common ids have gone to ones that are used noticeably less than
-// the most used. That's rare once the map has a fair sample of keys.
-fn SetTrie.review_numbering(edit self) {
-  claim @has_entries_of(old self)
+// A new name starts out as a rare element, which slows searches if many keys have it. So there's
+// also a review after a rename that has moved more than one in this many of the stored elements.
+const large_rename_ratio = 8
 
-  @next_review = @elements.size * 4
-  if @dictionary.elements.size <= common_count { return }
+// A review calls for a rebuild if that would make more than one in this many elements common.
+const worthwhile_gain_ratio = 128
+
+// What has just been done to the map. A rename holds how many elements its keys have.
+type Change = put | removal | rename(Int)
+
+// This alone decides when to rebuild.
+inline fn SetTrie.rebuild_if_due(edit self, change: Change) {
+  claim @has_entries_of(old self) and @size == old @size
+  claim if change == :rename(0) { identical(self, old self) }
+
+  is_due = match change {
+    :put => @elements.size > @next_review and @review_numbering()
+    :removal => @unused > (@elements.size - @unused) * unused_per_stored + extra_unused
+    :rename(moved) => moved > @elements.size / large_rename_ratio and @review_numbering()
+  }
+
+  if is_due { @rebuild() }
+}
+
+// Sets the next review, and returns whether the common ids have gone to elements that are used
+// noticeably less than the most used. That's rare once the map has a fair sample of keys.
+fn SetTrie.review_numbering(edit self) -> Bool {
+  claim identical(self, SetTrie { ..old self, next_review: @next_review })
+
+  @next_review = @elements.size * growth_between_reviews
+  if @dictionary.elements.size <= common_count { return false }
 
   var uses = List.filled(@dictionary.elements.size, 0)
   for at in 0..@elements.size {
@@ -22,7 +53,7 @@ fn SetTrie.review_numbering(edit self) {
 
   current = uses[..common_count].sum()
   uses.sort_by_int(count => -count)
-  if uses[..common_count].sum() - current > @elements.size / 128 { @rebuild() }
+  uses[..common_count].sum() - current > @elements.size / worthwhile_gain_ratio
 }
 
 // Stores the keys afresh, without what removed ones left behind, and with the most used elements
@@ -47,7 +78,7 @@ fn SetTrie.rebuild(edit self) {
   @elements.truncate(kept)
   if @unused > kept { @elements.shrink_to_fit() }
   @unused = 0
-  @next_review = max(kept * 4, first_review)
+  @next_review = max(kept * growth_between_reviews, first_review)
   prove every row in moved {
     every key: List<T> {
       names(renumbered(row.key.ids, new_ids), key, @dictionary.elements)

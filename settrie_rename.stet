@@ -72,13 +72,9 @@ fn SetTrie.move_all(edit self, keys: [List<T>], old_name: T, new_name: T) {
     proof one_more_has_moved(self, was, before, keys, at, new_key, old_name, new_name)
   }
 
-  // A new name starts out as a rare element, which slows searches if many keys have it. A review
-  // reads the whole map, so it's only made after a rename that has moved a fair part of it.
-  if keys.sum(key => key.size) > @elements.size / 8 {
-    spec was = self
-    @review_numbering()
-    proof renumbering_moves_nothing(self, was, before, keys, old_name, new_name)
-  }
+  spec moved = self
+  @rebuild_if_due(:rename(keys.sum(key => key.size)))
+  proof renumbering_moves_nothing(self, moved, before, keys, old_name, new_name)
 }
 
 fn SetTrie.move(edit self, key: [T], new_key: [T]) {
