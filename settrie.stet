@@ -271,15 +271,15 @@ pub fn SetTrie.rename(edit self, old_name: T, new_name: T) -> ignorable Int fail
     key.has(old_name) or key.has(new_name) or identical(@value_of(key), before.value_of(key))
   }
 
-  is_refused = not @clashes(old_name, new_name).is_empty()
-  proof merging_keys_clash(self, old_name, new_name)
-  if is_refused { fail Clash {} }
+  refuse_nans([old_name, new_name])
   if old_name == new_name {
+    proof clashes_are_found(self, old_name, new_name)
+    proof merging_keys_clash(self, old_name, new_name)
     proof equal_names_change_nothing(self, old_name, new_name)
     return 0
   }
 
-  keys = @keys_with(old_name)
+  keys = @keys_to_rename(old_name, new_name) else fail Clash {}
   proof keys_can_move(self, keys, old_name, new_name)
   @move_all(keys, old_name, new_name)
   proof lookups_are_renamed(self, before, keys, old_name, new_name)

@@ -2,12 +2,24 @@
 
 part of settrie
 
-fn SetTrie.keys_with(self, element: T) -> List<List<T>> {
-  claim @are_keys_with(result, element)
-  claim result.size == @contents().count(entry => entry.key.has(element))
+// Returns copies of the keys that have the old name, or none if any of them would clash.
+fn SetTrie.keys_to_rename(self, old_name: T, new_name: T) -> List<List<T>>? {
+  proved require old_name != new_name and new_name == new_name
+  claim (result is none) == @has_keys_that_merge(old_name, new_name)
+  claim if result is some(keys) {
+    @are_keys_with(keys, old_name)
+      and keys.size == @contents().count(entry => entry.key.has(old_name))
+  }
 
-  keys = @entries_with(element).map(entry => entry.key.list())
-  proof chosen_keys_are_listed(self, keys, element)
+  entries = @entries_with(old_name)
+  proof clashes_are_found(self, old_name, new_name)
+  proof merging_keys_clash(self, old_name, new_name)
+  for entry in entries {
+    if @would_clash(entry.key, old_name, new_name) { return none }
+  }
+
+  keys = entries.map(entry => entry.key.list())
+  proof chosen_keys_are_listed(self, keys, old_name)
   keys
 }
 

@@ -60,3 +60,14 @@ test "checking the few leaves that have a rare element stops at the first batch 
   map = map_of<Int>(List.filled_by(48_000, n => if n >= 43_000 { [n, 100_000] } else { [n] }))
   expect matches(map, :has_superset, [100_000], 95 + first_batch) == 1
 }
+
+fn rename_by_one_search(edit map: SetTrie<Int, ()>, old_name: Int, new_name: Int) -> Int {
+  tested claim search.Search.new.calls.size == 1
+
+  map.rename(old_name, new_name)
+}
+
+test "a rename searches for the old name once" {
+  var map = map_of(power_set(6))
+  expect rename_by_one_search(edit map, 5, 6) == 32
+}
