@@ -3,15 +3,14 @@
 
 part proofs/gaps
 
+import ./bit_sets { is_in_words }
 import ./dictionary { Id, unknown }
 import ./keys {
   Ids, Signature, Span, count_shared, fewest_ids_for, rank_of, search_ratio, sharing_is_mutual,
   signatures_undercount,
 }
 import ./leaf { Leaf, capacity }
-import ./loops { with_bit_if }
 import ./order { are_ranks, is_key, rank_at, rank_for }
-import ./presence { is_in_words }
 import ./search { Goal, count_up_to }
 
 internal type Query {
@@ -50,8 +49,8 @@ fn bits_for(ids: [Int]) -> List<u64> {
   proved require every id in ids { id >= 0 }
   claim every id: Id { is_in_words(result, id) == ids.has(id) }
 
-  var words = List.filled((ids.max() else 0) / 64 + 1, u64(0))
-  for id in ids { words[id / 64] = with_bit_if(words[id / 64], id % 64, true) }
+  var words = bit_sets.with_room_for(ids.max() else 0)
+  for id in ids { bit_sets.add(edit words, id) }
 
   words
 }
@@ -76,7 +75,7 @@ internal inline fn Query.gap_so_far(self, depth: Int, used: Int, shared: Int) ->
 internal inline fn Query.has(self, id: Id) -> Bool {
   claim result == @ids.has(id)
 
-  ((@members.get(id / 64) else 0) >> (id % 64)) & 1 == 1
+  bit_sets.has(@members, id)
 }
 
 // Returns the rows whose signatures allow a gap of at most `most`.

@@ -1,6 +1,7 @@
 // Records which leaves may have each rare element, so that a search for supersets can pass the
 // others by unopened. It never misses one that does, but may name one that doesn't.
 
+import ./bit_sets { is_in_words, word_in }
 import ./keys { Ids, Span, common_count }
 
 // Ids that differ by a multiple of this share a word, which bounds the memory for each leaf.
@@ -125,10 +126,6 @@ pub fn Presence.leaves_with_all(self, ids: [Int]) -> List<u64> {
 
 // These definitions are for claims, and are never compiled.
 
-internal spec fn is_in_words(leaves: [u64], leaf: Int) -> Bool {
-  leaf >= 0 and has_bit(word_in(leaves, leaf / 64), leaf % 64)
-}
-
 // `add` has been called for this key, and nothing has erased it.
 internal spec fn Presence.records(self, leaf: Int, key: [Int]) -> Bool {
   every at in 0..key.size { @marks(leaf, word_at(key, at)) }
@@ -180,10 +177,6 @@ spec fn word_of(id: Int) -> Int {
 // The word that stands for one of a key's ids.
 spec fn word_at(key: [Int], at: Int) -> Int {
   if key.size <= longest_key and 0 <= at < key.size { word_of(key[at]) } else { word_for_long_keys }
-}
-
-spec fn word_in(words: [u64], at: Int) -> u64 {
-  if 0 <= at < words.size { words[at] } else { 0 }
 }
 
 spec fn has_all(tile: [u64], ids: [Int], bit: Int) -> Bool {

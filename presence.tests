@@ -1,6 +1,6 @@
 fn leaves_with(presence: Presence, ids: [Int]) -> List<Int> {
   words = presence.leaves_with_all(ids)
-  List.filled_by(words.size * 64, n => n).filter(n => (words[n / 64] >> (n % 64)) & 1 == 1)
+  List.filled_by(words.size * 64, n => n).filter(n => bit_sets.has(words, n))
 }
 
 test "it names the leaves that have every rare id, however many leaves there come to be" {

@@ -3,15 +3,15 @@
 part proofs/search
 
 import masks
+import ./bit_sets { is_in_words }
 import ./dictionary { Dictionary, Id, are_ranked, has_the_known, is_id_of, stands_for, unknown }
 import ./keys {
-  Ids, Signature, Span, common_count, crowded, no_rare_bits, rank_of, search_ratio, short_for,
+  Ids, Signature, Span, common_count, crowded, end, no_rare_bits, rank_of, search_ratio, short_for,
   short_id, signatures_tell,
 }
 import ./leaf { Leaf, Row, Sieve, capacity, is_in_sieve, is_short_in }
 import ./loops { each_bit, keep, push_if, with_bit_if }
 import ./order { are_ranks, is_key, rank_at, rank_for, subset_is_no_longer }
-import ./presence { is_in_words }
 import ./sets { is_set, is_subset }
 import ./trie {
   Fork, Node, Trie, branch_leads_to_its_rows, fork_is_valid, held_rows_are_keys, leaf_is_summarized,
@@ -501,7 +501,7 @@ inline fn Walk.may_open(self, leaf: Size) -> Bool {
   claim result or @query.matches_in(@trie, leaf).size == 0
 
   leaves = @leaves_to_open else return true
-  ((leaves.get(leaf / 64) else 0) >> (leaf % 64)) & 1 == 1
+  bit_sets.has(leaves, leaf)
 }
 
 fn Query.new(goal: Goal, take ids: List<Int>, all_ranks: [Int]) -> Query {
@@ -514,14 +514,15 @@ fn Query.new(goal: Goal, take ids: List<Int>, all_ranks: [Int]) -> Query {
   var shorts = List<u64>(), sieve = [u8(0); 64]
   if goal is :subsets and signature.rare != 0 {
     largest = ids.map(id => Int(short_id(id)) % crowded).max() else 0
-    shorts.grow_to(largest / 64 + 1, 0)
-    (shorts[0], sieve[0]) = (1, 1)
+    shorts = bit_sets.with_room_for(largest)
+    bit_sets.add(edit shorts, short_id(end))
+    add_to_sieve(edit sieve, short_id(end))
     for at, id in ids {
       invariant shorts.size == largest / 64 + 1 and are_shorts(shorts, sieve, ids[..at])
 
       short = short_id(id)
       add_to_sieve(edit sieve, short)
-      if short != crowded { add_to_shorts(edit shorts, short) }
+      if short != crowded { bit_sets.add(edit shorts, short) }
     }
   }
 
@@ -529,6 +530,7 @@ fn Query.new(goal: Goal, take ids: List<Int>, all_ranks: [Int]) -> Query {
   Query { goal, ids, ranks, all_ranks, signature, shorts, sieve }
 }
 
+// A sieve isn't one of bit_sets.stet's, since vector instructions look it up a byte at a time.
 inline fn add_to_sieve(edit sieve: Sieve, short: u16) {
   claim every other: u16 {
     is_in_sieve(other, sieve) or (other != short and not is_in_sieve(other, old sieve))
@@ -537,21 +539,13 @@ inline fn add_to_sieve(edit sieve: Sieve, short: u16) {
   sieve[short / 8 % 64] |= u8(1) << (short % 8)
 }
 
-inline fn add_to_shorts(edit shorts: [u64], short: u16) {
-  claim every other: u16 {
-    is_in_words(shorts, other) == (other == short or is_in_words(old shorts, other))
-  }
-
-  shorts[short / 64] = with_bit_if(shorts[short / 64], short % 64, true)
-}
-
 inline fn Query.rank_of(self, label: Int) -> Int { rank_of(label, @all_ranks) }
 
 // It can't tell crowded ids apart, so it allows for them all.
 inline fn Query.may_have(self, short: u16) -> Bool {
   claim result == (short == crowded or is_in_words(@shorts, short))
 
-  (short == crowded) | (((@shorts.get(Int(short) / 64) else 0) >> (Int(short) % 64)) & 1 == 1)
+  (short == crowded) | bit_sets.has(@shorts, short)
 }
 
 inline fn Query.has(self, id: Id) -> Bool {
