@@ -113,6 +113,8 @@ internal inline fn Query.measure(self, key: Span, ids: Ids, most: Int, edit work
   if @gap_so_far(key.size, @ids.size, min(key.size, @ids.size)) > most { return none }
   if @goal is :subsets { return @count_extra(key, ids, most, edit work) }
 
+  // This is the choice that `Ids.has_all` makes. That can't serve here, since it stops at the first
+  // id that's missing, and is quicker for it.
   known = if key.size > @ids.size * search_ratio {
     @count_missing_by_search(key, ids, most - @unknowns, edit work)
   } else {

@@ -72,6 +72,53 @@ pub fn Ids.has(self, key: Span, id: Int, ranks: [Int]) -> Bool {
   @after(key, first_where_not(0, key.size, depth => ranks[@after(key, depth)] < ranks[id])) == id
 }
 
+// Whether a key has all of `count` ids, which proofs know as `wanted`. They're in ascending order
+// of rank, and `nth` gives one with its rank.
+internal inline fn Ids.has_all(
+  self,
+  key: Span,
+  count: Size,
+  wanted: ProofOnly<List<Int>>,
+  ranks: [Int],
+  nth: fn(Int) -> (Int, Int),
+) -> Bool {
+  spec is_ready = @holds(key)
+    and are_ranks(ranks)
+    and is_key(key.ids, ranks)
+    and is_key(wanted, ranks)
+    and wanted.size == count
+    and every n, id in wanted { nth(n) == (id, ranks[id]) }
+
+  claim if is_ready { result == is_subset(wanted, key.ids) }
+
+  // A key that's far longer is searched, and any other is read until it's past an id that's needed.
+  if key.size > count * search_ratio {
+    for n in 0..count {
+      invariant if is_ready {
+        every at in 0..n { key.ids.has(wanted[at]) }
+      }
+
+      if not @has(key, nth(n).0, ranks) { return false }
+    }
+
+    return true
+  }
+
+  var shared = 0
+  for depth in 0..key.size {
+    invariant 0 <= shared <= count
+    invariant if is_ready { has_merged(wanted, shared, key.ids, depth, ranks) }
+
+    if shared == count { return true }
+    id = @at(key.start + depth)
+    (needed, rank) = nth(shared)
+    if ranks[id] > rank { return false }
+    shared += Int(id == needed)
+  }
+
+  shared == count
+}
+
 pub inline fn Ids.prefetch(self, key: Span) {
   if @wide.is_empty() { @narrow.prefetch(key.start) } else { @wide.prefetch(key.start) }
 }
@@ -190,13 +237,7 @@ internal spec fn count_shared(a: [Int], b: [Int]) -> Int { a.count(id => b.has(i
 internal spec fn short_for(id: Int) -> Int { min(id + 1, crowded) }
 
 // A merge has read `depth` ids of the outer key, and found the inner key's first `shared` there.
-internal spec fn has_merged(
-  inner: [Int],
-  shared: Int,
-  outer: [Int],
-  depth: Int,
-  ranks: [Int],
-) -> Bool {
+spec fn has_merged(inner: [Int], shared: Int, outer: [Int], depth: Int, ranks: [Int]) -> Bool {
   0 <= shared <= inner.size
     and (every at in 0..shared { outer.has(inner[at]) })
     and if shared < inner.size and is_subset(inner, outer) {

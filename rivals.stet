@@ -1,6 +1,6 @@
 // Says whether one key is inside another, for `minimal` and `maximal`.
 
-import ./keys { Ids, Span, common_of, has_merged, rank_of, rare_of, search_ratio, signatures_tell }
+import ./keys { Ids, Span, common_of, rare_of, signatures_tell }
 import ./order { are_ranks, is_key }
 import ./sets { is_subset }
 
@@ -37,32 +37,10 @@ fn Judge.is_inside(self, inner: Key, outer: Key) -> Bool {
   proof if is_valid { signatures_tell(inner.span.ids, outer.span.ids) }
   if (inner.common & ~outer.common) | (inner.rare & ~outer.rare) != 0 { return false }
 
-  // A key that's far longer is searched, and any other is read until it's past an id that's needed.
-  if outer.span.size > inner.span.size * search_ratio {
-    for depth in 0..inner.span.size {
-      invariant if is_valid {
-        every at in 0..depth { outer.span.ids.has(inner.span.ids[at]) }
-      }
-
-      if not @ids.has(outer.span, @ids.after(inner.span, depth), @ranks) { return false }
-    }
-
-    return true
-  }
-
-  var shared = 0
-  for depth in 0..outer.span.size {
-    invariant if is_valid {
-      has_merged(inner.span.ids, shared, outer.span.ids, depth, @ranks)
-    }
-
-    id = @ids.at(outer.span.start + depth)
-    needed = @ids.after(inner.span, shared)
-    if @ranks[id] > rank_of(needed, @ranks) { break }
-    shared += Int(id == needed)
-  }
-
-  shared == inner.span.size
+  @ids.has_all(outer.span, inner.span.size, inner.span.ids, @ranks, depth => {
+    id = @ids.at(inner.span.start + depth)
+    (id, @ranks[id])
+  })
 }
 
 // These definitions are for claims, and are never compiled.

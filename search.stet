@@ -6,8 +6,8 @@ import masks
 import ./bit_sets { is_in_words }
 import ./dictionary { Dictionary, Id, are_ranked, has_the_known, is_id_of, stands_for, unknown }
 import ./keys {
-  Ids, Signature, Span, common_count, crowded, end, no_rare_bits, rank_of, search_ratio, short_for,
-  short_id, signatures_tell,
+  Ids, Signature, Span, common_count, crowded, end, no_rare_bits, rank_of, short_for, short_id,
+  signatures_tell,
 }
 import ./leaf { Leaf, Row, Sieve, capacity, is_in_sieve, is_short_in }
 import ./loops { each_bit, keep, push_if, with_bit_if }
@@ -627,25 +627,7 @@ inline fn Query.matches(self, key: Span, ids: Ids) -> Bool {
     return true
   }
 
-  if key.size > @ids.size * search_ratio {
-    for id in @ids {
-      if not ids.has(key, id, @all_ranks) { return false }
-    }
-
-    return true
-  }
-
-  var shared = 0
-  for depth in 0..key.size {
-    invariant keys.has_merged(@ids, shared, key.ids, depth, @all_ranks)
-
-    rank = @all_ranks[ids.at(key.start + depth)]
-    needed = @ranks.get(shared) else return true
-    if rank > needed { return false }
-    shared += Int(rank == needed)
-  }
-
-  shared == @ids.size
+  ids.has_all(key, @ids.size, proof_only(@ids), @all_ranks, n => (@ids[n], @ranks[n]))
 }
 
 // These definitions are for claims, and are never compiled.
