@@ -109,7 +109,7 @@ internal inline fn Ids.has_all(
     invariant 0 <= shared <= count
     invariant if is_ready { has_merged(wanted, shared, key.ids, depth, ranks) }
 
-    if shared == count { return true }
+    if shared >= count { return true }
     id = @at(key.start + depth)
     (needed, rank) = nth(shared)
     if ranks[id] > rank { return false }

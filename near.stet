@@ -6,10 +6,11 @@
 
 part proofs/near
 
-import ./gaps { Query }
+import ./gaps { Measure }
 import ./leaf { Row }
 import ./near_walk { NearWalk, nearest_first, within }
-import ./search { Goal, entry_of, key_in }
+import ./queries { Goal }
+import ./search { entry_of, key_in }
 import ./sets { difference, is_set, outside }
 import ./trie { Trie }
 
@@ -40,26 +41,28 @@ internal fn NearSearch.new(
   size: Size,
   elements: [T],
   take set: List<T>,
-  take query: Query,
+  take measure: Measure,
   allowance: Int,
 ) -> NearSearch<T, V> {
-  from trie, elements, query
+  from trie, elements, measure
 
-  proved require trie.is_valid(query.all_ranks) and size == trie.rows().size and allowance >= 0
+  proved require trie.is_valid(measure.query.all_ranks)
+    and size == trie.rows().size
+    and allowance >= 0
   proved require is_set(set) and every row in trie.rows() { is_set(key_in(row.key, elements)) }
   claim identical(
     result.remaining(),
     matches_of(
-      nearest_first(old query, trie.rows(), 0, allowance),
+      nearest_first(old measure, trie.rows(), 0, allowance),
       elements,
-      (old query).goal,
+      (old measure).query.goal,
       old set,
     ),
   )
 
-  goal = query.goal
-  proof nearest_are_among_the_rows(query, trie.rows(), 0, allowance)
-  NearSearch { rows: Nearest.new(trie, size, query, allowance), elements, goal, set }
+  goal = measure.query.goal
+  proof nearest_are_among_the_rows(measure, trie.rows(), 0, allowance)
+  NearSearch { rows: Nearest.new(trie, size, measure, allowance), elements, goal, set }
 }
 
 pub NearSearch<T, V> is Iterator {
@@ -78,16 +81,18 @@ pub NearSearch<T, V> is Iterator {
   }
 }
 
-fn Nearest.new(trie: Trie<V>, size: Size, take query: Query, allowance: Int) -> Nearest<V> {
-  from trie, query
+fn Nearest.new(trie: Trie<V>, size: Size, take measure: Measure, allowance: Int) -> Nearest<V> {
+  from trie, measure
 
-  proved require trie.is_valid(query.all_ranks) and size == trie.rows().size and allowance >= 0
+  proved require trie.is_valid(measure.query.all_ranks)
+    and size == trie.rows().size
+    and allowance >= 0
   claim result.is_valid()
-  claim identical(result.remaining(), nearest_first(old query, trie.rows(), 0, allowance))
+  claim identical(result.remaining(), nearest_first(old measure, trie.rows(), 0, allowance))
 
-  proof nearest_are_among_the_rows(query, trie.rows(), 0, allowance)
-  proof least_comes_first(query, trie.rows(), 0, allowance)
-  Nearest { walk: NearWalk.new(trie, query, 0), allowance, left: size }
+  proof nearest_are_among_the_rows(measure, trie.rows(), 0, allowance)
+  proof least_comes_first(measure, trie.rows(), 0, allowance)
+  Nearest { walk: NearWalk.new(trie, measure, 0), allowance, left: size }
 }
 
 fn Nearest.next(edit self) -> read Row<V>? {
@@ -120,11 +125,11 @@ fn Nearest.look_farther(edit self) {
   claim @is_valid() and identical(@remaining(), (old self).remaining())
 
   gap = @walk.most + 1
-  proof least_comes_first(@walk.query, @walk.trie.rows(), gap, @allowance)
+  proof least_comes_first(@walk.measure, @walk.trie.rows(), gap, @allowance)
   if not @walk.has_cost_a_scan() { return @walk.start_again(gap, gap) }
 
   @walk.start_again(gap, @allowance)
-  proof narrowing_keeps_the_nearest(@walk.query, @walk.trie.rows(), gap, @allowance, @allowance)
+  proof narrowing_keeps_the_nearest(@walk.measure, @walk.trie.rows(), gap, @allowance, @allowance)
   @sorted = @walk.sort_the_rest()
   @sorted.reverse()
 }

@@ -4,7 +4,7 @@
 part proofs/near_walk
 
 import masks
-import ./gaps { Query, the_rest_shares_little }
+import ./gaps { Measure, the_rest_shares_little }
 import ./keys { count_shared }
 import ./leaf { Row, capacity }
 import ./order { is_key, rank_at, rank_for }
@@ -16,7 +16,7 @@ import ./trie {
 
 internal type NearWalk<V> {
   internal readonly trie: read Trie<V>,
-  internal readonly query: Query,
+  internal readonly measure: Measure,
   internal readonly least: Int,
   internal readonly most: Int,
   pending: List<NearVisit>,  // With the next one last.
@@ -30,22 +30,24 @@ internal type NearWalk<V> {
 // have gone past the query's first `used`.
 data NearVisit { fork: Size, branch: Size = 0, used: Size = 0, shared: Size = 0 }
 
-internal fn NearWalk.new(trie: Trie<V>, take query: Query, most: Int) -> NearWalk<V> {
-  from trie, query
+internal fn NearWalk.new(trie: Trie<V>, take measure: Measure, most: Int) -> NearWalk<V> {
+  from trie, measure
 
-  proved require trie.is_valid(query.all_ranks)
-  claim result.is_valid() and identical(result.trie, trie) and identical(result.query, old query)
+  proved require trie.is_valid(measure.query.all_ranks)
+  claim result.is_valid()
+    and identical(result.trie, trie)
+    and identical(result.measure, old measure)
   claim result.least == 0 and result.most == most
-  claim identical(result.remaining(), within((old query), trie.rows(), 0, most))
+  claim identical(result.remaining(), within((old measure), trie.rows(), 0, most))
 
-  NearWalk { trie, query, least: 0, most, pending: [NearVisit { fork: root }], rows: [] }
+  NearWalk { trie, measure, least: 0, most, pending: [NearVisit { fork: root }], rows: [] }
 }
 
 // Starts a walk that has ended again, for another range.
 internal fn NearWalk.start_again(edit self, least: Int, most: Int) {
   proved require @is_valid() and @has_ended()
   claim @is_valid() and @is_for(old self) and @least == least and @most == most
-  claim identical(@remaining(), within(@query, @trie.rows(), least, most))
+  claim identical(@remaining(), within(@measure, @trie.rows(), least, most))
 
   proof first_bit_comes_first(@rows, 0)
   (@least, @most) = (least, most)
@@ -59,22 +61,22 @@ internal fn NearWalk.has_cost_a_scan(self) -> Bool { @work > @trie.ids.size() }
 internal fn NearWalk.sort_the_rest(edit self) -> List<read Row<V>> {
   proved require @is_valid() and 0 <= @least <= @most
   claim @is_valid() and @is_like(old self) and @has_ended() and @remaining().size == 0
-  claim identical(result, nearest_first(@query, (old self).remaining(), @least, @most))
+  claim identical(result, nearest_first(@measure, (old self).remaining(), @least, @most))
 
   var by_gap = List<List<read Row<V>>>()
   spec var done = List<Row<V>>()
   while @next() is some((row, gap)) {
     invariant identical(done + @remaining(), (old self).remaining())
-    invariant are_by_gap(by_gap, @query, done, @least) and @least + by_gap.size <= @most + 1
+    invariant are_by_gap(by_gap, @measure, done, @least) and @least + by_gap.size <= @most + 1
 
     spec before = by_gap
     by_gap.grow_to(gap - @least + 1, [])
     by_gap[gap - @least].push(row)
-    proof a_row_joins_its_gap(before, by_gap, @query, done, row, @least)
+    proof a_row_joins_its_gap(before, by_gap, @measure, done, row, @least)
     spec done = done + [row]
   }
 
-  proof gaps_are_flattened(by_gap, @query, done, @least, @most)
+  proof gaps_are_flattened(by_gap, @measure, done, @least, @most)
   by_gap.flatten()
 }
 
@@ -84,7 +86,7 @@ internal fn NearWalk.next(edit self) -> (read Row<V>, Int)? {
   claim @is_valid() and @is_like(old self)
   claim if result is some((row, gap)) {
     identical((old self).remaining(), [row] + @remaining())
-      and gap == @query.gap_of(row.key.ids)
+      and gap == @measure.gap_of(row.key.ids)
       and @least <= gap <= @most
   } else {
     (old self).remaining().size == 0 and @remaining().size == 0 and @has_ended()
@@ -103,7 +105,7 @@ internal fn NearWalk.next(edit self) -> (read Row<V>, Int)? {
     rows = @rows
     row = rows[masks.first_set_bit(@likely)]
     @likely = masks.clear_first_set_bit(@likely)
-    if @query.measure(row.key, @trie.ids, @most, edit @work) is some(gap) and gap >= @least {
+    if @measure.gap_up_to(row.key, @trie.ids, @most, edit @work) is some(gap) and gap >= @least {
       return (row, gap)
     }
   }
@@ -117,16 +119,16 @@ inline fn NearWalk.take_branch(edit self, visit: NearVisit) {
 
   trie = @trie
   proof first_bit_comes_first(@rows, 0)
-  proof fork_is_valid(trie, visit.fork, @query.all_ranks)
+  proof fork_is_valid(trie, visit.fork, @measure.query.all_ranks)
   @work += 1
   fork = trie.forks[visit.fork]
   branch = fork.branches.get(visit.branch) else return
-  used = @query.count_through(branch.label, visit.used)
+  used = @measure.count_through(branch.label, visit.used)
   proof branch_comes_first(self, visit)
   @schedule(NearVisit { ..visit, branch: visit.branch + 1, used }, fork.depth)
   match branch.node {
     :fork(below) => {
-      shared = visit.shared + Int(@query.has(branch.label))
+      shared = visit.shared + Int(@measure.has(branch.label))
       @schedule(NearVisit { fork: below, used, shared }, fork.depth + 1)
     }
     :leaf(leaf) => {
@@ -134,7 +136,7 @@ inline fn NearWalk.take_branch(edit self, visit: NearVisit) {
       goes_astray = used == visit.used and not (visit.branch == 0 and fork.has_key)
       depth = fork.depth + Int(goes_astray)
       proof leaf_is_no_nearer(self, visit, used, depth)
-      if @query.gap_so_far(depth, visit.used, visit.shared) <= @most { @open(leaf) }
+      if @measure.gap_so_far(depth, visit.used, visit.shared) <= @most { @open(leaf) }
     }
   }
 }
@@ -145,7 +147,7 @@ inline fn NearWalk.schedule(edit self, visit: NearVisit, depth: Int) {
   claim identical(@to_come(), @matches_for(visit) + (old self).to_come())
 
   proof visit_is_no_nearer(self, visit)
-  if @query.gap_so_far(depth, visit.used, visit.shared) <= @most { @pending.push(visit) }
+  if @measure.gap_so_far(depth, visit.used, visit.shared) <= @most { @pending.push(visit) }
 }
 
 fn NearWalk.open(edit self, number: Size) {
@@ -155,8 +157,8 @@ fn NearWalk.open(edit self, number: Size) {
 
   trie = @trie
   leaf = trie.leaves[number]
-  (@rows, @likely) = (leaf.rows[..], @query.likely_rows(leaf, @most))
-  proof unlikely_rows_add_nothing(@query, @rows, @likely, @least, @most)
+  (@rows, @likely) = (leaf.rows[..], @measure.likely_rows(leaf, @most))
+  proof unlikely_rows_add_nothing(@measure, @rows, @likely, @least, @most)
   leaf.prefetch_rows(@likely)
   @work += leaf.rows.size
 }
@@ -168,14 +170,19 @@ internal spec fn NearWalk.remaining(self) -> [Row<V>] { @in_leaf() + @to_come() 
 
 internal spec fn NearWalk.has_ended(self) -> Bool { @likely == 0 and @pending.size == 0 }
 
-internal spec fn within<V>(query: Query, rows: [Row<V>], least: Int, most: Int) -> [Row<V>] {
-  rows.filter(row => least <= query.gap_of(row.key.ids) <= most)
+internal spec fn within<V>(measure: Measure, rows: [Row<V>], least: Int, most: Int) -> [Row<V>] {
+  rows.filter(row => least <= measure.gap_of(row.key.ids) <= most)
 }
 
 // The same rows, with the smaller gaps first.
-internal spec fn nearest_first<V>(query: Query, rows: [Row<V>], least: Int, most: Int) -> [Row<V>] {
+internal spec fn nearest_first<V>(
+  measure: Measure,
+  rows: [Row<V>],
+  least: Int,
+  most: Int,
+) -> [Row<V>] {
   decreases most - least + 1
 
   if most < least { return [] }
-  nearest_first(query, rows, least, most - 1) + within(query, rows, most, most)
+  nearest_first(measure, rows, least, most - 1) + within(measure, rows, most, most)
 }

@@ -12,7 +12,8 @@ import ./keys {
 import ./leaf { Leaf, Row, Sieve, capacity, is_in_sieve, is_short_in }
 import ./loops { each_bit, keep, push_if, with_bit_if }
 import ./order { are_ranks, is_key, rank_at, rank_for, subset_is_no_longer }
-import ./sets { is_set, is_subset }
+import ./queries { Goal, Query, are_ids_of, count_up_to }
+import ./sets { is_subset }
 import ./trie {
   Fork, Node, Trie, branch_leads_to_its_rows, fork_is_valid, held_rows_are_keys, leaf_is_summarized,
   own_key_is_first, root, rows_are_in_leaves, rows_are_led_to, walk_finds_every_row,
@@ -25,9 +26,6 @@ const largest_batch = 32
 
 // A key and its value, both borrowed from the map. The key is in ascending order, with no repeats.
 pub data Entry<T, V> { key: [T], value: read V }
-
-// The keys that a search is for, in relation to its query.
-pub type Goal = subsets | supersets
 
 // An iterator over the entries that match a query. It opens more leaves only when it needs
 // another match, so a caller stops a search just by asking for no more.
@@ -44,7 +42,7 @@ pub type Search<T: Ordered + Copy + Owned, V> {
 
 type Walk<V> {
   trie: read Trie<V>,
-  query: Query,
+  matcher: Matcher,
   pending: List<Visit> = [],  // With the next one last.
   batch: List<Opened> = [],   // Likewise.
   batch_size: Size = first_batch,
@@ -58,19 +56,17 @@ data Visit { node: Node, used: Size, branch: Size = 0 }
 // A leaf, and the rows that may match.
 data Opened { leaf: Size, rows: u64 = 0 }
 
-type Query {
-  goal: Goal,
-  ids: List<Int>,    // In ascending order of element, without those that no key has.
-  ranks: List<Int>,  // Theirs.
-  all_ranks: [Int],  // The dictionary's.
-  signature: Signature,
-  // For subsets of a query that has rare ids: its short ids, and that of `end`.
+// Tells which of a leaf's rows match a query.
+type Matcher {
+  query: Query,
+  // For subsets of a query that has rare ids: its short ids, and that of `end`. A near search keeps
+  // a bit for each whole id instead. That would slow a quick search in a map of many elements.
   shorts: List<u64>,
   sieve: Sieve,
 }
-  claim are_ranks(@all_ranks) and is_key(@ids, @all_ranks) and @signature.describes(@ids)
-  claim @ranks.size == @ids.size and every at, id in @ids { @ranks[at] == rank_for(id, @all_ranks) }
-  claim if @goal is :subsets and @signature.rare != 0 { are_shorts(@shorts, @sieve, @ids) }
+  claim if @query.goal is :subsets and @query.signature.rare != 0 {
+    are_shorts(@shorts, @sieve, @query.ids)
+  }
 
 internal fn Search.new(
   trie: Trie<V>,
@@ -90,21 +86,16 @@ internal fn Search.new(
     ),
   )
 
-  var ids = dictionary.find_all(query)
-  spec found = ids
-  is_hopeless = goal is :supersets and ids.has(unknown)
-  dictionary.sort(edit ids)
-  var walk = Walk { trie, query: Query.new(goal, ids, dictionary.ranks) }
+  var walk = Walk { trie, matcher: Matcher.new(Query.new(goal, query, dictionary)) }
+  is_hopeless = goal is :supersets and walk.matcher.query.unknowns > 0
   proof walk_finds_every_row(trie, dictionary.ranks)
   proof held_rows_are_keys(trie, dictionary.ranks)
   prove every row in trie.rows() {
     is_match(goal, row.key.ids, dictionary.elements, query)
-      == (not is_hopeless and walk.query.accepts(row.key.ids))
+      == (not is_hopeless and walk.matcher.accepts(row.key.ids))
   } by {
     prove trie.holds(row)
-    ids_match_as_elements_do(
-      goal, row.key.ids, dictionary.elements, dictionary.ranks, query, found, walk.query.ids,
-    )
+    ids_match_as_elements_do(walk.matcher.query, row.key.ids, dictionary.elements, query)
   }
 
   if not is_hopeless { walk.start() }
@@ -114,23 +105,23 @@ internal fn Search.new(
 fn Walk.start(edit self) {
   proved require @is_valid() and @batch.size == 0 and @pending.size == 0
   claim @is_valid() and @is_for(old self) and @batch.size == 0
-  claim identical(@to_come(), @query.matches_among(@trie.rows()))
+  claim identical(@to_come(), @matcher.matches_among(@trie.rows()))
 
-  proof rows_are_in_leaves(@trie, @query.all_ranks)
+  proof rows_are_in_leaves(@trie, @matcher.query.all_ranks)
   @batch.reserve(largest_batch)
-  if @query.goal is :supersets and @query.signature.rare != 0 {
-    leaves = @trie.presence.leaves_with_all(@query.ids)
-    proof no_rare_bits(@query.ids)
+  if @matcher.query.goal is :supersets and @matcher.query.signature.rare != 0 {
+    leaves = @trie.presence.leaves_with_all(@matcher.query.ids)
+    proof no_rare_bits(@matcher.query.ids)
     prove every leaf: Size {
-      is_in_words(leaves, leaf) or @query.matches_in(@trie, leaf).size == 0
+      is_in_words(leaves, leaf) or @matcher.matches_in(@trie, leaf).size == 0
     } by {
-      leaf_with_a_match_is_recorded(@trie, @query, leaf)
+      leaf_with_a_match_is_recorded(@trie, @matcher, leaf)
     }
 
     // If there are only a few, it's quicker to see that none has a match than to walk to them.
     is_few = leaves.sum(word => word.count_ones()) <= @trie.leaves.size / 8
     if is_few and not @has_match_in(leaves) {
-      proof no_leaf_has_a_match(@trie, @query)
+      proof no_leaf_has_a_match(@trie, @matcher)
       return
     }
 
@@ -146,7 +137,7 @@ fn Walk.has_match_in(edit self, leaves: [u64]) -> Bool {
   proved require every leaf: Size { leaf < @trie.leaves.size or not is_in_words(leaves, leaf) }
   claim identical(self, Walk { ..old self, batch: @batch }) and @batch.size == 0
   claim result or every leaf: Size {
-    not is_in_words(leaves, leaf) or @query.matches_in(@trie, leaf).size == 0
+    not is_in_words(leaves, leaf) or @matcher.matches_in(@trie, leaf).size == 0
   }
 
   for at, word in leaves {
@@ -154,7 +145,9 @@ fn Walk.has_match_in(edit self, leaves: [u64]) -> Bool {
     invariant at < leaves.size or @batch.size == 0
     invariant if @in_batch().size == 0 {
       every leaf: Size {
-        leaf >= at * 64 or not is_in_words(leaves, leaf) or @query.matches_in(@trie, leaf).size == 0
+        leaf >= at * 64
+          or not is_in_words(leaves, leaf)
+          or @matcher.matches_in(@trie, leaf).size == 0
       }
     }
 
@@ -166,7 +159,7 @@ fn Walk.has_match_in(edit self, leaves: [u64]) -> Bool {
         every leaf: Size {
           if is_in_words(leaves, leaf)
               and (leaf / 64 < at or (leaf / 64 == at and not has_bit(rest, leaf % 64))) {
-            @query.matches_in(@trie, leaf).size == 0
+            @matcher.matches_in(@trie, leaf).size == 0
           }
         }
       }
@@ -234,15 +227,15 @@ fn Walk.next_matches(edit self) -> ([Row<V>], u64)? {
 
     @fill_batch()
     @sift_batch()
-    proof reversing_keeps_matches(@trie, @query, @batch)
+    proof reversing_keeps_matches(@trie, @matcher, @batch)
     @batch.reverse()
     @batch_size = min(@batch_size * 2, largest_batch)
   }
 
   trie = @trie
   opened = try @batch.pop()
-  proof leaf_is_summarized(trie, opened.leaf, @query.all_ranks)
-  proof bits_choose_the_matches(@query, trie.rows_of(opened.leaf), opened.rows)
+  proof leaf_is_summarized(trie, opened.leaf, @matcher.query.all_ranks)
+  proof bits_choose_the_matches(@matcher, trie.rows_of(opened.leaf), opened.rows)
   (trie.leaves[opened.leaf].rows[..], opened.rows)
 }
 
@@ -263,7 +256,7 @@ fn Walk.fill_batch(edit self) {
     decreases @steps_left()
 
     match visit.node {
-      :fork(fork) if @query.goal is :subsets => @enter_for_subsets(fork, visit.used)
+      :fork(fork) if @matcher.query.goal is :subsets => @enter_for_subsets(fork, visit.used)
       :fork(fork) => @enter_for_supersets(fork, visit)
       :leaf(leaf) => @add_to_batch(leaf)
     }
@@ -273,9 +266,9 @@ fn Walk.fill_batch(edit self) {
 inline fn Walk.add_to_batch(edit self, leaf: Size) {
   claim identical(self, Walk { ..old self, batch: @batch })
     and @batch == old @batch + [Opened { leaf }]
-  claim identical(@in_batch(), (old self).in_batch() + @query.matches_in(@trie, leaf))
+  claim identical(@in_batch(), (old self).in_batch() + @matcher.matches_in(@trie, leaf))
 
-  @trie.leaves[leaf].prefetch_signatures(@query.goal is :subsets, @query.signature)
+  @trie.leaves[leaf].prefetch_signatures(@matcher.query.goal is :subsets, @matcher.query.signature)
   @batch.push(Opened { leaf })
 }
 
@@ -289,18 +282,19 @@ simd fn Walk.sift_batch(edit self) {
 
   leaves = @trie.leaves[..]
   ids = @trie.ids
-  query = @query
+  matcher = @matcher
+  query = matcher.query
   spec trie = @trie
   if query.goal is :subsets and query.signature.rare != 0 {
     for at, edit opened in @batch {
       invariant have_same_leaves(@batch, was)
       invariant every n in 0..at {
-        query.has_every_match(trie.rows_of(was[n].leaf), @batch[n].rows)
+        matcher.has_every_match(trie.rows_of(was[n].leaf), @batch[n].rows)
       }
 
       leaf = leaves[opened.leaf]
       proof leaf_is_summarized(trie, opened.leaf, query.all_ranks)
-      opened.rows = query.rows_whose_rarest_it_may_have(leaf)
+      opened.rows = matcher.rows_whose_rarest_it_may_have(leaf)
       each_bit(opened.rows, row => leaf.prefetch_signature(row))
     }
   }
@@ -309,18 +303,18 @@ simd fn Walk.sift_batch(edit self) {
     invariant have_same_leaves(@batch, was)
     invariant every n, other in @batch {
       if n < at or (query.goal is :subsets and query.signature.rare != 0) {
-        query.has_every_match(trie.rows_of(other.leaf), other.rows)
+        matcher.has_every_match(trie.rows_of(other.leaf), other.rows)
       }
     }
 
     invariant every n in 0..at {
       query.signature.rare != 0
-        or query.has_just_the_matches(trie.rows_of(was[n].leaf), @batch[n].rows)
+        or matcher.has_just_the_matches(trie.rows_of(was[n].leaf), @batch[n].rows)
     }
 
     leaf = leaves[opened.leaf]
     proof leaf_is_summarized(trie, opened.leaf, query.all_ranks)
-    opened.rows = query.likely_rows(leaf, opened.rows)
+    opened.rows = matcher.likely_rows(leaf, opened.rows)
     leaf.prefetch_rows(opened.rows)
   }
 
@@ -331,19 +325,19 @@ simd fn Walk.sift_batch(edit self) {
     for at, edit opened in @batch {
       invariant have_same_leaves(@batch, was)
       invariant every n in 0..at {
-        query.has_just_the_matches(trie.rows_of(was[n].leaf), @batch[n].rows)
+        matcher.has_just_the_matches(trie.rows_of(was[n].leaf), @batch[n].rows)
       }
 
       invariant every n in at..was.size {
-        query.has_every_match(trie.rows_of(was[n].leaf), @batch[n].rows)
+        matcher.has_every_match(trie.rows_of(was[n].leaf), @batch[n].rows)
       }
 
       proof leaf_is_summarized(trie, opened.leaf, query.all_ranks)
-      opened.rows = query.matching_rows(leaves[opened.leaf].rows, opened.rows, ids)
+      opened.rows = matcher.matching_rows(leaves[opened.leaf].rows, opened.rows, ids)
     }
   }
 
-  proof sifting_keeps_matches(trie, query, was, @batch)
+  proof sifting_keeps_matches(trie, matcher, was, @batch)
   @batch.retain(opened => opened.rows != 0)
 }
 
@@ -357,20 +351,21 @@ inline fn prefetch_keys<V>(rows: [Row<V>], chosen: u64, ids: Ids) {
 // key. It looks the shorter list up in the longer, by searches that don't wait for each other.
 fn Walk.enter_for_subsets(edit self, fork: Size, used: Size) {
   proved require @is_valid()
-    and @query.goal is :subsets
-    and @query.may_visit(@trie, Visit { node: :fork(fork), used })
+    and @matcher.query.goal is :subsets
+    and @matcher.may_visit(@trie, Visit { node: :fork(fork), used })
   claim @has_scheduled(old self, fork, 0)
 
   trie = @trie
   branches = trie.forks[fork].branches[..]
-  query = @query
+  matcher = @matcher
+  query = matcher.query
   ranks = query.ranks[used..]
   spec here = trie.forks[fork]
   proof fork_is_valid(trie, fork, query.all_ranks)
   prove every at in 0..branches.size {
-    query.is_barren(trie, fork, at) or (at == 0 and here.has_key) or query.needs(here, at, used)
+    matcher.is_barren(trie, fork, at) or (at == 0 and here.has_key) or matcher.needs(here, at, used)
   } by {
-    subsets_are_in_needed_branches(trie, query, fork, at, used)
+    subsets_are_in_needed_branches(trie, matcher, fork, at, used)
   }
 
   var first = branches.size  // The first that's been scheduled.
@@ -379,7 +374,7 @@ fn Walk.enter_for_subsets(edit self, fork: Size, used: Size) {
     if branches.last() is some(last) { stop += count_up_to(ranks, query.rank_of(last.label)) }
     for at, branch in reverse branches {
       invariant at <= first <= branches.size and @has_scheduled(old self, fork, first)
-      invariant every skipped in at..first { not query.needs(here, skipped, used) }
+      invariant every skipped in at..first { not matcher.needs(here, skipped, used) }
       invariant used <= stop <= query.ids.size
         and if at > 0 {
           every n in used..query.ids.size {
@@ -390,7 +385,7 @@ fn Walk.enter_for_subsets(edit self, fork: Size, used: Size) {
       start = used
         + if at == 0 { 0 } else { count_up_to(ranks, query.rank_of(branches[at - 1].label)) }
       is_wanted = (start < stop) & branch.takes(query.ids[max(stop - 1, 0)])
-      prove is_wanted or not query.needs(here, at, used)
+      prove is_wanted or not matcher.needs(here, at, used)
       proof if is_wanted { schedule(old self, self, fork, at, first, stop) }
       push_if(is_wanted, Visit { node: branch.node, used: stop }, edit @pending)
       first = if is_wanted { at } else { first }
@@ -399,7 +394,7 @@ fn Walk.enter_for_subsets(edit self, fork: Size, used: Size) {
   } else {
     for n, rank in reverse ranks {
       invariant 0 <= first <= branches.size and @has_scheduled(old self, fork, first)
-      invariant every skipped in 0..first { not query.needs(here, skipped, used + n) }
+      invariant every skipped in 0..first { not matcher.needs(here, skipped, used + n) }
 
       at = branches.partition_point(branch => query.rank_of(branch.label) < rank)
       prove every other, link in branches {
@@ -408,7 +403,7 @@ fn Walk.enter_for_subsets(edit self, fork: Size, used: Size) {
 
       branch = branches[min(at, branches.size - 1)]
       is_wanted = (at < first) & branch.takes(query.ids[used + n])
-      prove every skipped in at + 1..first { not query.needs(here, skipped, used) }
+      prove every skipped in at + 1..first { not matcher.needs(here, skipped, used) }
       proof if is_wanted {
         schedule(old self, self, fork, at, first, Size(used + n + 1))
       }
@@ -418,51 +413,47 @@ fn Walk.enter_for_subsets(edit self, fork: Size, used: Size) {
     }
   }
 
-  prove every skipped in 0..first { not query.needs(here, skipped, used) }
+  prove every skipped in 0..first { not matcher.needs(here, skipped, used) }
   if trie.forks[fork].has_key and first > 0 {
     proof schedule(old self, self, fork, 0, first, 0)
     @pending.push(Visit { node: branches[0].node, used: 0 })
   } else {
-    proof barren_branches_add_nothing(trie, query, fork, 0, first)
+    proof barren_branches_add_nothing(trie, matcher, fork, 0, first)
   }
-}
-
-internal inline fn count_up_to(ranks: [Int], limit: Int) -> Size {
-  proved require is_set(ranks)
-  claim result <= ranks.size and every at, rank in ranks { (rank <= limit) == (at < result) }
-
-  ranks.partition_point(rank => rank <= limit)
 }
 
 // Takes a fork's branches in order, until one is a fork too or the batch is full. A branch can't
 // hold a superset if it goes past the next element that's needed.
 fn Walk.enter_for_supersets(edit self, fork: Size, visit: Visit) {
   spec all = (old self).in_batch()
-    + (old @query).matches_below(old @trie, visit.node, visit.branch)
+    + (old @matcher).matches_below(old @trie, visit.node, visit.branch)
     + (old self).to_come()
 
   proved require @is_valid()
-    and @query.goal is :supersets
+    and @matcher.query.goal is :supersets
     and visit.node == :fork(fork)
-    and @query.may_visit(@trie, visit)
+    and @matcher.may_visit(@trie, visit)
   claim @is_valid() and @is_for(old self) and identical(@in_batch() + @to_come(), all)
   claim @steps_left() < (old self).steps_left() + @trie.steps_below(visit.node, visit.branch)
 
   trie = @trie
   branches = trie.forks[fork].branches[..]
-  needed = @query.ranks.get(visit.used) else Int.max_value()
-  proof fork_is_valid(trie, fork, @query.all_ranks)
+  needed = @matcher.query.ranks.get(visit.used) else Int.max_value()
+  proof fork_is_valid(trie, fork, @matcher.query.all_ranks)
   for at in visit.branch..branches.size {
     invariant identical(self, Walk { ..old self, batch: @batch }) and @is_valid()
-    invariant identical(@in_batch() + @query.matches_below(trie, visit.node, at) + @to_come(), all)
+    invariant identical(
+      @in_batch() + @matcher.matches_below(trie, visit.node, at) + @to_come(),
+      all,
+    )
     invariant trie.steps_below(visit.node, at) <= trie.steps_below(visit.node, visit.branch)
 
     branch = branches[at]
-    rank = @query.rank_of(branch.label)
+    rank = @matcher.query.rank_of(branch.label)
     has_more = (rank < needed) & (at + 1 < branches.size)
-    proof branch_comes_first(trie, @query, fork, at)
-    proof supersets_are_not_past(trie, @query, fork, at, visit.used)
-    prove has_more or @query.matches_below(trie, visit.node, at + 1).size == 0
+    proof branch_comes_first(trie, @matcher, fork, at)
+    proof supersets_are_not_past(trie, @matcher, fork, at, visit.used)
+    prove has_more or @matcher.matches_below(trie, visit.node, at + 1).size == 0
     match branch.node {
       :leaf(leaf) => {
         if @may_open(leaf) { @add_to_batch(leaf) }
@@ -481,15 +472,15 @@ fn Walk.enter_for_supersets(edit self, fork: Size, visit: Visit) {
 inline fn Walk.visit_if(edit self, is_wanted: Bool, visit: Visit) {
   proved require @is_valid()
     and if is_wanted {
-      @query.may_visit(@trie, visit)
+      @matcher.may_visit(@trie, visit)
     } else {
-      @query.matches_below(@trie, visit.node, visit.branch).size == 0
+      @matcher.matches_below(@trie, visit.node, visit.branch).size == 0
     }
 
   claim identical(self, Walk { ..old self, pending: @pending }) and @is_valid()
   claim identical(
     @to_come(),
-    @query.matches_below(@trie, visit.node, visit.branch) + (old self).to_come(),
+    @matcher.matches_below(@trie, visit.node, visit.branch) + (old self).to_come(),
   )
   claim @steps_left() <= (old self).steps_left() + @trie.steps_below(visit.node, visit.branch)
 
@@ -498,27 +489,25 @@ inline fn Walk.visit_if(edit self, is_wanted: Bool, visit: Visit) {
 
 inline fn Walk.may_open(self, leaf: Size) -> Bool {
   proved require @is_valid()
-  claim result or @query.matches_in(@trie, leaf).size == 0
+  claim result or @matcher.matches_in(@trie, leaf).size == 0
 
   leaves = @leaves_to_open else return true
   bit_sets.has(leaves, leaf)
 }
 
-fn Query.new(goal: Goal, take ids: List<Int>, all_ranks: [Int]) -> Query {
-  from all_ranks
+fn Matcher.new(take query: Query) -> Matcher {
+  from query
 
-  proved require are_ranks(all_ranks) and is_key(ids, all_ranks)
-  claim result.goal == goal and result.ids == old ids and result.all_ranks == all_ranks
+  claim identical(result.query, old query)
 
-  signature = Signature.of(ids)
   var shorts = List<u64>(), sieve = [u8(0); 64]
-  if goal is :subsets and signature.rare != 0 {
-    largest = ids.map(id => Int(short_id(id)) % crowded).max() else 0
+  if query.goal is :subsets and query.signature.rare != 0 {
+    largest = query.ids.map(id => Int(short_id(id)) % crowded).max() else 0
     shorts = bit_sets.with_room_for(largest)
     bit_sets.add(edit shorts, short_id(end))
     add_to_sieve(edit sieve, short_id(end))
-    for at, id in ids {
-      invariant shorts.size == largest / 64 + 1 and are_shorts(shorts, sieve, ids[..at])
+    for at, id in query.ids {
+      invariant shorts.size == largest / 64 + 1 and are_shorts(shorts, sieve, query.ids[..at])
 
       short = short_id(id)
       add_to_sieve(edit sieve, short)
@@ -526,8 +515,7 @@ fn Query.new(goal: Goal, take ids: List<Int>, all_ranks: [Int]) -> Query {
     }
   }
 
-  ranks = ids.map(id => all_ranks[id])
-  Query { goal, ids, ranks, all_ranks, signature, shorts, sieve }
+  Matcher { query, shorts, sieve }
 }
 
 // A sieve isn't one of bit_sets.stet's, since vector instructions look it up a byte at a time.
@@ -539,25 +527,25 @@ inline fn add_to_sieve(edit sieve: Sieve, short: u16) {
   sieve[short / 8 % 64] |= u8(1) << (short % 8)
 }
 
-inline fn Query.rank_of(self, label: Int) -> Int { rank_of(label, @all_ranks) }
-
 // It can't tell crowded ids apart, so it allows for them all.
-inline fn Query.may_have(self, short: u16) -> Bool {
+inline fn Matcher.may_have(self, short: u16) -> Bool {
   claim result == (short == crowded or is_in_words(@shorts, short))
 
   (short == crowded) | bit_sets.has(@shorts, short)
 }
 
-inline fn Query.has(self, id: Id) -> Bool {
-  proved require @goal is :subsets and @signature.rare != 0 and id < @all_ranks.size
-  claim result == @ids.has(id)
+inline fn Matcher.has(self, id: Id) -> Bool {
+  proved require @query.goal is :subsets
+    and @query.signature.rare != 0
+    and id < @query.all_ranks.size
+  claim result == @query.ids.has(id)
 
   if short_id(id) != crowded { return @may_have(short_id(id)) }
-  @ids.get(count_up_to(@ranks, @all_ranks[id]) - 1) == id
+  @query.ids.get(count_up_to(@query.ranks, @query.all_ranks[id]) - 1) == id
 }
 
-inline fn Query.rows_whose_rarest_it_may_have<V>(self, leaf: Leaf<V>) -> u64 {
-  proved require @goal is :subsets and @signature.rare != 0 and leaf.has_summaries()
+inline fn Matcher.rows_whose_rarest_it_may_have<V>(self, leaf: Leaf<V>) -> u64 {
+  proved require @query.goal is :subsets and @query.signature.rare != 0 and leaf.has_summaries()
   claim @has_every_match(leaf.rows, result)
 
   keep(leaf.rows_whose_rarest_is_in(@sieve), row => @may_have(leaf.rarest_short(row)))
@@ -565,33 +553,38 @@ inline fn Query.rows_whose_rarest_it_may_have<V>(self, leaf: Leaf<V>) -> u64 {
 
 // Returns the rows whose signatures allow a match. If the goal is subsets of a query that has rare
 // ids, they're chosen from `rows`.
-inline fn Query.likely_rows<V>(self, leaf: Leaf<V>, rows: u64) -> u64 {
-  proved require leaf.has_summaries() and every row in leaf.rows { is_key(row.key.ids, @all_ranks) }
-  proved require if @goal is :subsets and @signature.rare != 0 { @has_every_match(leaf.rows, rows) }
+inline fn Matcher.likely_rows<V>(self, leaf: Leaf<V>, rows: u64) -> u64 {
+  proved require leaf.has_summaries()
+    and every row in leaf.rows { is_key(row.key.ids, @query.all_ranks) }
+  proved require if @query.goal is :subsets and @query.signature.rare != 0 {
+    @has_every_match(leaf.rows, rows)
+  }
+
   claim @has_every_match(leaf.rows, result)
-  claim if @signature.rare == 0 { @has_just_the_matches(leaf.rows, result) }
+  claim if @query.signature.rare == 0 { @has_just_the_matches(leaf.rows, result) }
 
   prove every at, row in leaf.rows {
     @may_accept(leaf.common_bits(at), leaf.rare_bits(at)) == @accepts(row.key.ids)
-      or (@signature.rare != 0 and not @accepts(row.key.ids))
+      or (@query.signature.rare != 0 and not @accepts(row.key.ids))
   } by {
-    signatures_tell(row.key.ids, @ids)
-    signatures_tell(@ids, row.key.ids)
+    signatures_tell(row.key.ids, @query.ids)
+    signatures_tell(@query.ids, row.key.ids)
   }
 
-  if @goal is :supersets { return leaf.rows_that_may_hold(@signature) }
-  fitting = if @signature.rare == 0 { leaf.rows_that_may_fit(@signature) } else { rows }
+  if @query.goal is :supersets { return leaf.rows_that_may_hold(@query.signature) }
+  fitting = if @query.signature.rare == 0 { leaf.rows_that_may_fit(@query.signature) } else { rows }
   keep(
     fitting,
-    row => (leaf.common_bits(row) & ~@signature.common) | (leaf.rare_bits(row) & ~@signature.rare)
+    row => (leaf.common_bits(row) & ~@query.signature.common)
+        | (leaf.rare_bits(row) & ~@query.signature.rare)
       == 0,
   )
 }
 
 // Returns the matches, out of some rows that include them all.
-inline fn Query.matching_rows<V>(self, rows: [Row<V>], likely: u64, ids: Ids) -> u64 {
-  proved require @signature.rare != 0 and @has_every_match(rows, likely)
-  proved require every row in rows { ids.holds(row.key) and is_key(row.key.ids, @all_ranks) }
+inline fn Matcher.matching_rows<V>(self, rows: [Row<V>], likely: u64, ids: Ids) -> u64 {
+  proved require @query.signature.rare != 0 and @has_every_match(rows, likely)
+  proved require every row in rows { ids.holds(row.key) and is_key(row.key.ids, @query.all_ranks) }
   claim @has_just_the_matches(rows, result)
 
   var kept: u64 = 0, rest = likely
@@ -611,15 +604,15 @@ inline fn Query.matching_rows<V>(self, rows: [Row<V>], likely: u64, ids: Ids) ->
   kept
 }
 
-inline fn Query.matches(self, key: Span, ids: Ids) -> Bool {
-  proved require @signature.rare != 0 and ids.holds(key) and is_key(key.ids, @all_ranks)
+inline fn Matcher.matches(self, key: Span, ids: Ids) -> Bool {
+  proved require @query.signature.rare != 0 and ids.holds(key) and is_key(key.ids, @query.all_ranks)
   claim result == @accepts(key.ids)
 
-  if @goal is :subsets {
-    proof if @accepts(key.ids) { subset_is_no_longer(key.ids, @ids, @all_ranks) }
-    if key.size > @ids.size { return false }
+  if @query.goal is :subsets {
+    proof if @accepts(key.ids) { subset_is_no_longer(key.ids, @query.ids, @query.all_ranks) }
+    if key.size > @query.ids.size { return false }
     for depth in 0..key.size {
-      invariant every at in 0..depth { @ids.has(key.ids[at]) }
+      invariant every at in 0..depth { @query.ids.has(key.ids[at]) }
 
       if not @has(ids.at(key.start + depth)) { return false }
     }
@@ -627,7 +620,8 @@ inline fn Query.matches(self, key: Span, ids: Ids) -> Bool {
     return true
   }
 
-  ids.has_all(key, @ids.size, proof_only(@ids), @all_ranks, n => (@ids[n], @ranks[n]))
+  (wanted, ranks) = (@query.ids[..], @query.ranks[..@query.ids.size])
+  ids.has_all(key, wanted.size, proof_only(wanted), @query.all_ranks, n => (wanted[n], ranks[n]))
 }
 
 // These definitions are for claims, and are never compiled.

@@ -16,13 +16,14 @@ part proofs/settrie, proofs/settrie_near, proofs/settrie_rename
 
 import ./dictionary { Dictionary, are_ranked, extends, stands_for }
 import ./extremes { Extreme }
-import ./gaps { Query, known_among }
+import ./gaps { Measure, known_among }
 import ./keys { Ids, Span, common_count, count_shared }
 import ./leaf { Row }
 import ./near { gap_between, matches_of }
 import ./near_walk { NearWalk, nearest_first, within }
 import ./order { is_key }
 import ./probe { Probe }
+import ./queries { Query, are_ids_of }
 import ./search
 import ./sets { can_order, is_proper_subset, is_same_set, is_set, is_subset, refuse_nans, set_of }
 import ./trie {
@@ -41,7 +42,7 @@ pub type Search<T: Ordered + Copy + Owned, V> = search.Search<T, V>
 pub type Match<T, V> = near.Match<T, V>
 
 // Which kind of key a claim is about: `:subsets` or `:supersets`.
-pub type Goal = search.Goal
+pub type Goal = queries.Goal
 
 // An iterator over matches, nearest first. It too borrows the map, and searches as it's asked to.
 pub type NearSearch<T: Ordered + Copy + Owned, V> = near.NearSearch<T, V>

@@ -38,16 +38,14 @@ fn SetTrie.has_near(self, goal: Goal, query: [T], allowance: Int) -> Bool {
   walk.next() is not none
 }
 
-fn SetTrie.measure_from(self, goal: Goal, set: [T]) -> Query {
+fn SetTrie.measure_from(self, goal: Goal, set: [T]) -> Measure {
   from self
 
   proved require is_set(set)
-  claim result.goal == goal and @is_measured_by(result, set)
+  claim result.query.goal == goal and @is_measured_by(result, set)
 
-  found = @dictionary.find_all(set)
-  proof known_ids_are_a_key(set, found, @dictionary.elements, @dictionary.ranks)
-  measure = Query.new(goal, found, @dictionary.ranks)
-  proof gaps_agree(self, measure, set, found)
+  measure = Measure.new(Query.new(goal, set, @dictionary))
+  proof gaps_agree(self, measure, set)
   measure
 }
 

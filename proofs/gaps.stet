@@ -1,23 +1,28 @@
 part of gaps
 
-spec fn Query.fewest_by_signature(self, common: u64, rare: u64) -> Int {
-  if @goal is :subsets {
-    fewest_ids_for(common & ~@signature.common, rare & ~@signature.rare)
+spec fn Measure.fewest_by_signature(self, common: u64, rare: u64) -> Int {
+  if @query.goal is :subsets {
+    fewest_ids_for(common & ~@query.signature.common, rare & ~@query.signature.rare)
   } else {
-    @unknowns + fewest_ids_for(@signature.common & ~common, @signature.rare & ~rare)
+    @query.unknowns
+      + fewest_ids_for(@query.signature.common & ~common, @query.signature.rare & ~rare)
   }
 }
 
 // If the rest of a key comes after the query's first `used` ids, it can only share the others.
-internal proof fn the_rest_shares_little(query: Query, key: [Int], depth: Int, used: Int) {
-  require is_key(key, query.all_ranks), 0 <= depth <= key.size, 0 <= used <= query.ids.size
-  require depth == key.size or query.rank_used(used) < rank_at(key, depth, query.all_ranks)
-  claim count_shared(key, query.ids)
-    <= count_shared(key[..depth], query.ids) + min(key.size - depth, query.ids.size - used)
+internal proof fn the_rest_shares_little(measure: Measure, key: [Int], depth: Int, used: Int) {
+  require is_key(key, measure.query.all_ranks),
+    0 <= depth <= key.size,
+    0 <= used <= measure.query.ids.size
+  require depth == key.size
+    or measure.rank_used(used) < rank_at(key, depth, measure.query.all_ranks)
+  claim count_shared(key, measure.query.ids)
+    <= count_shared(key[..depth], measure.query.ids)
+      + min(key.size - depth, measure.query.ids.size - used)
 
-  spec later = query.ids[used..]
-  count_same(key[depth..], id => query.ids.has(id), id => later.has(id))
-  sharing_is_mutual(key[depth..], later, query.all_ranks)
+  spec later = measure.query.ids[used..]
+  count_same(key[depth..], id => measure.query.ids.has(id), id => later.has(id))
+  sharing_is_mutual(key[depth..], later, measure.query.all_ranks)
 }
 
 internal proof fn dropping_unknowns_leaves_a_key(found: [Int], ranks: [Int]) {
@@ -43,4 +48,14 @@ internal proof fn unknowns_are_not_shared(key: [Int], found: [Int], ranks: [Int]
   claim count_shared(key, found) == count_shared(key, known) == count_shared(found, key)
 
   sharing_is_mutual(key, known, ranks)
+}
+
+// Sorting changes nothing if the ids were found in order.
+internal proof fn found_ids_are_kept(query: Query) {
+  require is_key(known_among(query.found), query.all_ranks)
+  claim query.ids == known_among(query.found)
+  claim query.unknowns + query.ids.size == query.found.size
+
+  order.subset_is_no_longer(query.ids, known_among(query.found), query.all_ranks)
+  order.subset_is_no_longer(known_among(query.found), query.ids, query.all_ranks)
 }

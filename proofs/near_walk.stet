@@ -4,13 +4,13 @@ part of near_walk
 // below its pending visits.
 
 spec fn NearWalk.matches_among(self, rows: [Row<V>]) -> [Row<V>] {
-  within(@query, rows, @least, @most)
+  within(@measure, rows, @least, @most)
 }
 
 spec fn NearWalk.in_leaf(self) -> [Row<V>] { @matches_among(rows_among(@rows, @likely)) }
 
 spec fn NearWalk.to_come(self) -> [Row<V>] {
-  matches_to_come(@trie, @query, @pending, @least, @most)
+  matches_to_come(@trie, @measure, @pending, @least, @most)
 }
 
 spec fn NearWalk.matches_for(self, visit: NearVisit) -> [Row<V>] {
@@ -19,27 +19,27 @@ spec fn NearWalk.matches_for(self, visit: NearVisit) -> [Row<V>] {
 
 spec fn matches_to_come<V>(
   trie: Trie<V>,
-  query: Query,
+  measure: Measure,
   pending: [NearVisit],
   least: Int,
   most: Int,
 ) -> [Row<V>] {
   last = pending.last() else return []
-  within(query, trie.rows_below(:fork(last.fork), last.branch), least, most)
-    + matches_to_come(trie, query, pending[..pending.size - 1], least, most)
+  within(measure, trie.rows_below(:fork(last.fork), last.branch), least, most)
+    + matches_to_come(trie, measure, pending[..pending.size - 1], least, most)
 }
 
 internal spec fn NearWalk.is_valid(self) -> Bool {
-  @trie.is_valid(@query.all_ranks)
+  @trie.is_valid(@measure.query.all_ranks)
     and (every visit in @pending { @may_visit(visit) })
     and (every row in @rows {
-      @trie.ids.holds(row.key) and is_key(row.key.ids, @query.all_ranks)
+      @trie.ids.holds(row.key) and is_key(row.key.ids, @measure.query.all_ranks)
     })
     and every at in 0..capacity { at < @rows.size or not has_bit(@likely, at) }
 }
 
 internal spec fn NearWalk.is_for(self, other: NearWalk<V>) -> Bool {
-  identical(@trie, other.trie) and identical(@query, other.query)
+  identical(@trie, other.trie) and identical(@measure, other.measure)
 }
 
 internal spec fn NearWalk.is_like(self, other: NearWalk<V>) -> Bool {
@@ -47,19 +47,19 @@ internal spec fn NearWalk.is_like(self, other: NearWalk<V>) -> Bool {
 }
 
 spec fn NearWalk.may_visit(self, visit: NearVisit) -> Bool {
-  visit.fork < @trie.forks.size and is_visit_to(@trie.forks[visit.fork], @query, visit)
+  visit.fork < @trie.forks.size and is_visit_to(@trie.forks[visit.fork], @measure, visit)
 }
 
 // The ids that it has used come no later than one of the path's, or than the label before.
-spec fn is_visit_to(fork: trie.Fork, query: Query, visit: NearVisit) -> Bool {
-  last = query.rank_used(visit.used)
+spec fn is_visit_to(fork: trie.Fork, measure: Measure, visit: NearVisit) -> Bool {
+  last = measure.rank_used(visit.used)
   visit.branch <= fork.branches.size
-    and visit.shared == count_shared(fork.path, query.ids)
-    and visit.used <= query.ids.size
+    and visit.shared == count_shared(fork.path, measure.query.ids)
+    and visit.used <= measure.query.ids.size
     and (visit.used == 0
-      or (any id in fork.path { last <= rank_for(id, query.all_ranks) })
+      or (any id in fork.path { last <= rank_for(id, measure.query.all_ranks) })
       or (visit.branch > 0
-        and last <= rank_for(fork.branches[visit.branch - 1].label, query.all_ranks)))
+        and last <= rank_for(fork.branches[visit.branch - 1].label, measure.query.all_ranks)))
 }
 
 proof fn first_row_comes_first<V>(walk: NearWalk<V>) {
@@ -71,31 +71,31 @@ proof fn first_row_comes_first<V>(walk: NearWalk<V>) {
   claim identical(walk.in_leaf(), walk.matches_among([first]) + walk.matches_among(rest))
 
   first_bit_comes_first(walk.rows, walk.likely)
-  ranges_join(walk.query, [first], rest, walk.least, walk.most)
+  ranges_join(walk.measure, [first], rest, walk.least, walk.most)
 }
 
-proof fn ranges_join<V>(query: Query, a: [Row<V>], b: [Row<V>], least: Int, most: Int) {
+proof fn ranges_join<V>(measure: Measure, a: [Row<V>], b: [Row<V>], least: Int, most: Int) {
   claim identical(
-    within(query, a + b, least, most),
-    within(query, a, least, most) + within(query, b, least, most),
+    within(measure, a + b, least, most),
+    within(measure, a, least, most) + within(measure, b, least, most),
   )
 }
 
 proof fn unlikely_rows_add_nothing<V>(
-  query: Query,
+  measure: Measure,
   rows: [Row<V>],
   likely: u64,
   least: Int,
   most: Int,
 ) {
-  require every at, row in rows { has_bit(likely, at) or query.gap_of(row.key.ids) > most }
+  require every at, row in rows { has_bit(likely, at) or measure.gap_of(row.key.ids) > most }
   claim identical(
-    within(query, rows_among(rows, likely), least, most),
-    within(query, rows, least, most),
+    within(measure, rows_among(rows, likely), least, most),
+    within(measure, rows, least, most),
   )
 
   if rows.size > 0 {
-    unlikely_rows_add_nothing(query, rows[..rows.size - 1], likely, least, most)
+    unlikely_rows_add_nothing(measure, rows[..rows.size - 1], likely, least, most)
   }
 }
 
@@ -111,36 +111,47 @@ proof fn branch_comes_first<V>(walk: NearWalk<V>, visit: NearVisit) {
 }
 
 // A key that's led into one of a visit's branches is at least as far as the visit says.
-proof fn key_is_no_nearer(fork: trie.Fork, query: Query, visit: NearVisit, at: Int, key: [Int]) {
-  require fork.is_sorted(query.all_ranks), is_visit_to(fork, query, visit), at >= visit.branch
-  require is_key(key, query.all_ranks), fork.leads(at, key, query.all_ranks)
+proof fn key_is_no_nearer(
+  fork: trie.Fork,
+  measure: Measure,
+  visit: NearVisit,
+  at: Int,
+  key: [Int],
+) {
+  require fork.is_sorted(measure.query.all_ranks),
+    is_visit_to(fork, measure, visit),
+    at >= visit.branch
+  require is_key(key, measure.query.all_ranks), fork.leads(at, key, measure.query.all_ranks)
   claim key[..fork.depth] == fork.path
   claim fork.depth == key.size
-    or query.rank_used(visit.used) < rank_at(key, fork.depth, query.all_ranks)
-  claim query.gap_of(key) >= gap_for(query, fork.depth, visit)
+    or measure.rank_used(visit.used) < rank_at(key, fork.depth, measure.query.all_ranks)
+  claim measure.gap_of(key) >= gap_for(measure, fork.depth, visit)
 
-  the_rest_shares_little(query, key, fork.depth, visit.used)
+  the_rest_shares_little(measure, key, fork.depth, visit.used)
 }
 
-spec fn gap_for(query: Query, depth: Int, visit: NearVisit) -> Int {
-  (if query.goal is :subsets { depth } else { query.unknowns + visit.used }) - visit.shared
+spec fn gap_for(measure: Measure, depth: Int, visit: NearVisit) -> Int {
+  (if measure.query.goal is :subsets { depth } else { measure.query.unknowns + visit.used })
+    - visit.shared
 }
 
 proof fn visit_is_no_nearer<V>(walk: NearWalk<V>, visit: NearVisit) {
   spec fork = walk.trie.forks[visit.fork]
-  spec ranks = walk.query.all_ranks
+  spec ranks = walk.measure.query.all_ranks
 
   require walk.is_valid(), walk.may_visit(visit)
 
-  claim gap_for(walk.query, fork.depth, visit) <= walk.most or walk.matches_for(visit).size == 0
+  claim gap_for(walk.measure, fork.depth, visit) <= walk.most or walk.matches_for(visit).size == 0
 
   if walk.matches_for(visit).first() is some(row) {
     rows_are_led_to(walk.trie, visit.fork, visit.branch, ranks)
-    prove walk.trie.holds(row) and walk.query.gap_of(row.key.ids) <= walk.most
+    prove walk.trie.holds(row) and walk.measure.gap_of(row.key.ids) <= walk.most
     prove every at in visit.branch..fork.branches.size {
-      if fork.leads(at, row.key.ids, ranks) { gap_for(walk.query, fork.depth, visit) <= walk.most }
+      if fork.leads(at, row.key.ids, ranks) {
+        gap_for(walk.measure, fork.depth, visit) <= walk.most
+      }
     } by {
-      key_is_no_nearer(fork, walk.query, visit, at, row.key.ids)
+      key_is_no_nearer(fork, walk.measure, visit, at, row.key.ids)
     }
   }
 }
@@ -149,28 +160,29 @@ proof fn visit_is_no_nearer<V>(walk: NearWalk<V>, visit: NearVisit) {
 proof fn leaf_is_no_nearer<V>(walk: NearWalk<V>, visit: NearVisit, used: Int, depth: Int) {
   spec fork = walk.trie.forks[visit.fork]
   spec branch = fork.branches[visit.branch]
-  spec query = walk.query
+  spec measure = walk.measure
   spec matches = walk.matches_among(walk.trie.rows_below(branch.node, 0))
 
   require walk.is_valid(), walk.may_visit(visit), visit.branch < fork.branches.size
-  require every at in visit.used..query.ids.size {
+  require every at in visit.used..measure.query.ids.size {
     (at < used)
-      == (rank_at(query.ids, at, query.all_ranks) <= rank_for(branch.label, query.all_ranks))
+      == (rank_at(measure.query.ids, at, measure.query.all_ranks)
+        <= rank_for(branch.label, measure.query.all_ranks))
   }
 
   require depth == fork.depth + Int(used == visit.used and not (visit.branch == 0 and fork.has_key))
 
-  claim gap_for(query, depth, visit) <= walk.most or matches.size == 0
+  claim gap_for(measure, depth, visit) <= walk.most or matches.size == 0
 
   if matches.first() is some(row) {
-    fork_is_valid(walk.trie, visit.fork, query.all_ranks)
-    branch_leads_to_its_rows(walk.trie, visit.fork, visit.branch, query.all_ranks)
-    prove walk.trie.holds(row) and query.gap_of(row.key.ids) <= walk.most
-    key_is_no_nearer(fork, query, visit, visit.branch, row.key.ids)
+    fork_is_valid(walk.trie, visit.fork, measure.query.all_ranks)
+    branch_leads_to_its_rows(walk.trie, visit.fork, visit.branch, measure.query.all_ranks)
+    prove walk.trie.holds(row) and measure.gap_of(row.key.ids) <= walk.most
+    key_is_no_nearer(fork, measure, visit, visit.branch, row.key.ids)
     if depth > fork.depth {
       // The key isn't the fork's own, so it has a next id, and that adds one to its gap.
-      own_key_is_first(walk.trie, visit.fork, visit.branch, query.all_ranks)
-      prove not query.ids.has(row.key.ids[fork.depth])
+      own_key_is_first(walk.trie, visit.fork, visit.branch, measure.query.all_ranks)
+      prove not measure.query.ids.has(row.key.ids[fork.depth])
     }
   }
 }
@@ -178,25 +190,27 @@ proof fn leaf_is_no_nearer<V>(walk: NearWalk<V>, visit: NearVisit, used: Int, de
 // There's a list for each gap from `least` on, up to the largest that the rows have.
 spec fn are_by_gap<V>(
   by_gap: [List<read Row<V>>],
-  query: Query,
+  measure: Measure,
   rows: [Row<V>],
   least: Int,
 ) -> Bool {
-  (every row in rows { query.gap_of(row.key.ids) < least + by_gap.size })
-    and every at, same in by_gap { identical(same, within(query, rows, least + at, least + at)) }
+  (every row in rows { measure.gap_of(row.key.ids) < least + by_gap.size })
+    and every at, same in by_gap {
+      identical(same, within(measure, rows, least + at, least + at))
+    }
 }
 
 proof fn a_row_joins_its_gap<V>(
   before: [List<read Row<V>>],
   after: [List<read Row<V>>],
-  query: Query,
+  measure: Measure,
   rows: [Row<V>],
   row: Row<V>,
   least: Int,
 ) {
-  spec place = query.gap_of(row.key.ids) - least
+  spec place = measure.gap_of(row.key.ids) - least
 
-  require are_by_gap(before, query, rows, least),
+  require are_by_gap(before, measure, rows, least),
     place >= 0,
     after.size == max(before.size, place + 1)
   require every at, same in after {
@@ -206,23 +220,23 @@ proof fn a_row_joins_its_gap<V>(
     )
   }
 
-  claim are_by_gap(after, query, rows + [row], least)
+  claim are_by_gap(after, measure, rows + [row], least)
 }
 
 proof fn gaps_are_flattened<V>(
   by_gap: [List<read Row<V>>],
-  query: Query,
+  measure: Measure,
   rows: [Row<V>],
   least: Int,
   most: Int,
 ) {
   spec count = min(most - least + 1, by_gap.size)
 
-  require are_by_gap(by_gap, query, rows, least), least <= most + 1
+  require are_by_gap(by_gap, measure, rows, least), least <= most + 1
 
-  claim identical(by_gap[..count].flat_map(same => same), nearest_first(query, rows, least, most))
+  claim identical(by_gap[..count].flat_map(same => same), nearest_first(measure, rows, least, most))
 
   decreases most - least + 1
 
-  if least <= most { gaps_are_flattened(by_gap, query, rows, least, most - 1) }
+  if least <= most { gaps_are_flattened(by_gap, measure, rows, least, most - 1) }
 }

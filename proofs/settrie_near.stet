@@ -5,22 +5,19 @@ part of settrie
 // package's own types can do without.
 
 // It gives each row the size of its key's gap from this set.
-spec fn SetTrie.is_measured_by(self, measure: Query, set: [T]) -> Bool {
-  measure.all_ranks == @dictionary.ranks and every row in @trie.rows() {
+spec fn SetTrie.is_measured_by(self, measure: Measure, set: [T]) -> Bool {
+  measure.query.all_ranks == @dictionary.ranks and every row in @trie.rows() {
     measure.gap_of(row.key.ids)
-      == gap_between(measure.goal, search.key_in(row.key, @elements), set).size
+      == gap_between(measure.query.goal, search.key_in(row.key, @elements), set).size
   }
 }
 
 // It gives each row the size of its key's gap from this query, which needn't be a set.
-spec fn SetTrie.is_counted_by(self, measure: Query, query: [T]) -> Bool {
+spec fn SetTrie.is_counted_by(self, measure: Measure, query: [T]) -> Bool {
   every row in @trie.rows() {
-    measure.gap_of(row.key.ids) == gap_size(measure.goal, search.key_in(row.key, @elements), query)
+    measure.gap_of(row.key.ids)
+      == gap_size(measure.query.goal, search.key_in(row.key, @elements), query)
   }
-}
-
-spec fn are_ids_of<T: Ordered>(found: [Int], set: [T], known: [T]) -> Bool {
-  found.size == set.size and every at, id in found { dictionary.is_id_of(id, set[at], known) }
 }
 
 proof fn keys_are_sets<T: Ordered + Copy + Owned, V>(map: SetTrie<T, V>) {
@@ -103,21 +100,21 @@ proof fn elements_meet_as_ids_do<T: Ordered>(
   }
 }
 
-proof fn gaps_agree<T: Ordered + Copy + Owned, V>(
-  map: SetTrie<T, V>,
-  measure: Query,
-  set: [T],
-  found: [Int],
-) {
-  require are_ids_of(found, set, map.dictionary.elements),
-    measure.is_made_from(found, map.dictionary.ranks)
+proof fn gaps_agree<T: Ordered + Copy + Owned, V>(map: SetTrie<T, V>, measure: Measure, set: [T]) {
+  spec found = measure.query.found
+
+  require is_set(set), are_ids_of(found, set, map.dictionary.elements)
+  require measure.query.all_ranks == map.dictionary.ranks
+
   claim map.is_measured_by(measure, set)
 
+  known_ids_are_a_key(set, found, map.dictionary.elements, map.dictionary.ranks)
+  gaps.found_ids_are_kept(measure.query)
   walk_finds_every_row(map.trie, map.dictionary.ranks)
   rows_are_spelled(map)
   prove every row in map.trie.rows() {
     measure.gap_of(row.key.ids)
-      == gap_between(measure.goal, search.key_in(row.key, map.elements), set).size
+      == gap_between(measure.query.goal, search.key_in(row.key, map.elements), set).size
   } by {
     spec key = search.key_in(row.key, map.elements)
     prove map.trie.holds(row)
@@ -155,7 +152,7 @@ spec fn has_exact_gap<T: Ordered>(goal: Goal, key: [T], set: [T], query: [T]) ->
 // Choosing among the first rows is the same as choosing among their entries.
 proof fn sizes_of_gap_agree<T: Ordered + Copy + Owned, V>(
   map: SetTrie<T, V>,
-  measure: Query,
+  measure: Measure,
   query: [T],
   size: Int,
   count: Int,
@@ -163,26 +160,26 @@ proof fn sizes_of_gap_agree<T: Ordered + Copy + Owned, V>(
   require map.is_counted_by(measure, query), 0 <= count <= map.trie.rows().size
   claim identical(
     search.entries_of(within(measure, map.trie.rows()[..count], size, size), map.elements),
-    map.contents()[..count].filter(entry => gap_size(measure.goal, entry.key, query) == size),
+    map.contents()[..count].filter(entry => gap_size(measure.query.goal, entry.key, query) == size),
   )
 
   if count > 0 {
     prove measure.gap_of(map.trie.rows()[count - 1].key.ids)
-      == gap_size(measure.goal, map.contents()[count - 1].key, query)
+      == gap_size(measure.query.goal, map.contents()[count - 1].key, query)
     sizes_of_gap_agree(map, measure, query, size, count - 1)
   }
 }
 
 proof fn nearest_agree<T: Ordered + Copy + Owned, V>(
   map: SetTrie<T, V>,
-  measure: Query,
+  measure: Measure,
   query: [T],
   allowance: Int,
 ) {
   require map.is_counted_by(measure, query)
   claim identical(
     search.entries_of(nearest_first(measure, map.trie.rows(), 0, allowance), map.elements),
-    map.nearest(measure.goal, query, allowance),
+    map.nearest(measure.query.goal, query, allowance),
   )
   decreases allowance + 1
 
@@ -194,7 +191,7 @@ proof fn nearest_agree<T: Ordered + Copy + Owned, V>(
 
 proof fn matches_are_the_nearest<T: Ordered + Copy + Owned, V>(
   map: SetTrie<T, V>,
-  measure: Query,
+  measure: Measure,
   set: [T],
   query: [T],
   allowance: Int,
@@ -205,41 +202,41 @@ proof fn matches_are_the_nearest<T: Ordered + Copy + Owned, V>(
   require set.size <= Size.max_items()
 
   claim map.are_nearest(
-    matches_of(rows, map.elements, measure.goal, set),
-    measure.goal,
+    matches_of(rows, map.elements, measure.query.goal, set),
+    measure.query.goal,
     query,
     allowance,
   )
 
-  gaps_are_exact(map, measure.goal, set, query)
+  gaps_are_exact(map, measure.query.goal, set, query)
   nearest_agree(map, measure, query, allowance)
   near.nearest_are_among_the_rows(measure, map.trie.rows(), 0, allowance)
   prove every row in rows {
-    has_exact_gap(measure.goal, search.key_in(row.key, map.elements), set, query)
+    has_exact_gap(measure.query.goal, search.key_in(row.key, map.elements), set, query)
   }
 
   // Without this step, an importer's proof for some types doesn't find that the gaps fit.
   prove every row in rows {
     search.key_in(row.key, map.elements).size <= Size.max_items()
-      and gap_between(measure.goal, search.key_in(row.key, map.elements), set).size
+      and gap_between(measure.query.goal, search.key_in(row.key, map.elements), set).size
         <= Size.max_items()
   }
 }
 
 proof fn some_row_is_within<T: Ordered + Copy + Owned, V>(
   map: SetTrie<T, V>,
-  measure: Query,
+  measure: Measure,
   set: [T],
   query: [T],
   allowance: Int,
 ) {
   require is_set(set), is_same_set(set, query), map.is_measured_by(measure, set)
   claim (within(measure, map.trie.rows(), 0, allowance).size > 0)
-    == any entry in map.contents() { gap_size(measure.goal, entry.key, query) <= allowance }
+    == any entry in map.contents() { gap_size(measure.query.goal, entry.key, query) <= allowance }
 
-  gaps_are_exact(map, measure.goal, set, query)
+  gaps_are_exact(map, measure.query.goal, set, query)
   prove every at, row in map.trie.rows() {
-    0 <= measure.gap_of(row.key.ids) == gap_size(measure.goal, map.contents()[at].key, query)
+    0 <= measure.gap_of(row.key.ids) == gap_size(measure.query.goal, map.contents()[at].key, query)
   }
 }
 

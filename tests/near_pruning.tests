@@ -2,7 +2,7 @@
 // gives the right answers. So these count the work that a call does.
 import ../keys { Ids }
 import ../near_walk { NearWalk }
-import ../search { Goal }
+import ../queries { Goal }
 import ../settrie { SetTrie }
 import ./helpers { huge, map_of, numbers, power_set }
 
