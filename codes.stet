@@ -8,7 +8,7 @@
 part proofs/codes
 
 import ./dictionary { Id }
-import ./keys { Ids, Signature, Span }
+import ./keys { Ids, Span }
 import ./order { are_ranks, is_key }
 import ./rivals { Key }
 import ./sets { is_subset }
@@ -116,7 +116,7 @@ internal fn Codes.encode(self, take keys: List<Key>, ids: Ids, ranks: [Int]) -> 
   for n in 0..keys.size {
     invariant every done in 0..n {
       keys[done].is_valid(coded, coded_ranks)
-        and keys[done].row == given[done].row
+        and keys[done].address == given[done].address
         and @spell(keys[done].span.ids, given[done].span.ids)
     }
 
@@ -125,9 +125,7 @@ internal fn Codes.encode(self, take keys: List<Key>, ids: Ids, ranks: [Int]) -> 
       return none
     }
 
-    Signature { common, rare, .. } = Signature.of(written)
-    span = coded.add(written)
-    keys[n] = Key { span, common, rare, row: keys[n].row }
+    keys[n] = Key.add_to(edit coded, written, keys[n].address)
   }
 
   proof codes_keep_subsets(self, keys, given, ranks)
@@ -233,7 +231,7 @@ inline fn hash_of(number: Int) -> u64 {
 // They're for the same rows, and one is inside another in just the same cases.
 internal spec fn nest_alike(keys: [Key], others: [Key]) -> Bool {
   keys.size == others.size and every a, inner in keys {
-    inner.row == others[a].row and every b, outer in keys {
+    inner.address == others[a].address and every b, outer in keys {
       is_subset(inner.span.ids, outer.span.ids) == is_subset(others[a].span.ids, others[b].span.ids)
     }
   }

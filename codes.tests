@@ -1,3 +1,5 @@
+import ./rivals { Address }
+
 type Element = Int where 0 <= it < 12
 type Elements = List<Element> where it.size <= 12
 type Family = List<Elements> where it.size <= 8
@@ -7,8 +9,7 @@ fn stored(family: [List<Int>], id_count: Size, first: Int = 0) -> Coded {
   var ids = Ids.new()
   keys = family.map(elements => {
     key = Set.of(elements).keys().sorted().map(element => (element - first).floor_mod(id_count))
-    Signature { common, rare, .. } = Signature.of(key)
-    Key { span: ids.add(key), common, rare, row: 0 }
+    Key.add_to(edit ids, key, Address.new(0, 0))
   })
 
   Coded { keys, ids, ranks: List.filled_by(id_count, id => (id + first) % id_count + 1) }

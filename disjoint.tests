@@ -1,6 +1,6 @@
 import random
-import ./keys { Ids, Signature }
-import ./rivals { Key }
+import ./keys { Ids }
+import ./rivals { Address, Key }
 
 // Each bit is set with a chance of one half, one quarter or one eighth.
 fn random_mask(edit rng: random.Rng, halvings: Int, bits: Int) -> u64 {
@@ -35,11 +35,7 @@ fn expect_as_plain(seed: u64, seeker_count: Size, candidate_count: Size, halving
   })
 
   var ids = Ids.new()
-  kinds = List.filled_by(3, n => {
-    signature = Signature.of(key_for(n))
-    Key { span: ids.add(key_for(n)), common: signature.common, rare: signature.rare, row: 0 }
-  })
-
+  kinds = List.filled_by(3, n => Key.add_to(edit ids, key_for(n), Address.new(0, 0)))
   keys = List.filled_by(max(seeker_count, candidate_count * 2), n => kinds[n % 3])
   ranks = [1, 2]
   judge = Judge { keys, ids, ranks, is_for_minimal: true, trusts_masks: false }

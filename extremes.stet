@@ -16,7 +16,7 @@ import ./leaf { capacity }
 import ./loops { push_if, with_bit_if }
 import ./order { are_ranks, subset_is_no_longer }
 import ./quotas { Quotas, quotas_met, quotas_tell }
-import ./rivals { Judge, Key, lies_inside }
+import ./rivals { Address, Judge, Key, lies_inside }
 import ./sets { is_proper_subset }
 import ./trie { Trie, leaf_is_summarized }
 
@@ -83,7 +83,7 @@ fn rows_beaten_among<V>(
   proof all_ids_may_be_common(family)
   if ranks.size > common_count { family.match_rare_groups() }
   prove every number, key in family.keys {
-    family.is_beaten[number] == is_beaten_in(trie, extreme, ids_in_row(trie, key.row))
+    family.is_beaten[number] == is_beaten_in(trie, extreme, ids_at(trie, key.address))
   } by {
     losers_are_beaten(family, number, number)
     family_loses_as_trie_does(family, trie, number)
@@ -93,14 +93,13 @@ fn rows_beaten_among<V>(
   for number, key in family.keys {
     invariant rows.size == trie.leaves.size and every leaf, bits in rows {
       every at in 0..capacity {
-        has_bit(bits, at) == any n in 0..number {
-          family.keys[n].row == leaf * capacity + at and family.is_beaten[n]
-        }
+        has_bit(bits, at)
+          == any n in 0..number { family.keys[n].is_at(leaf, at) and family.is_beaten[n] }
       }
     }
 
-    rows[key.row / capacity] =
-      with_bit_if(rows[key.row / capacity], key.row % capacity, family.is_beaten[number])
+    leaf = key.address.leaf()
+    rows[leaf] = with_bit_if(rows[leaf], key.address.row(), family.is_beaten[number])
   }
 
   prove every number, leaf in trie.leaves {
@@ -109,8 +108,9 @@ fn rows_beaten_among<V>(
     }
   } by {
     prove has_rows(family.keys, number, leaf.rows.size)
-    prove any key in family.keys { key.row == number * capacity + at }
-    prove ids_in_row(trie, number * capacity + at) == row.key.ids
+    prove any key in family.keys {
+      key.is_at(number, at) and ids_at(trie, key.address) == row.key.ids
+    }
   }
 
   rows
@@ -168,7 +168,7 @@ inline fn keys_of<V>(trie: Trie<V>, ranks: ProofOnly<List<Int>>) -> List<Key> {
         span: row.key,
         common: leaf.common_bits(at),
         rare: leaf.rare_bits(at),
-        row: number * capacity + at,
+        address: Address.new(number, at),
       })
     }
   }

@@ -1,11 +1,30 @@
 // Says whether one key is inside another, for `minimal` and `maximal`.
 
-import ./keys { Ids, Span, common_of, rare_of, signatures_tell }
+import ./keys { Ids, Signature, Span, common_of, rare_of, signatures_tell }
+import ./leaf { capacity }
 import ./order { are_ranks, is_key }
 import ./sets { is_subset }
 
-// `row` counts a leaf's capacity for each leaf before its own.
-pub data Key { span: Span, common: u64, rare: u64, row: Size }
+// A key's leaf, and its row there. They share a word, since keys are sorted and are read at random.
+pub type Address { packed: Size }
+
+pub inline fn Address.new(leaf: Size, row: Size) -> Address {
+  claim if row < capacity { result.leaf() == leaf and result.row() == row }
+
+  Address { packed: leaf * capacity + row }
+}
+
+pub inline fn Address.leaf(self) -> Size { @packed / capacity }
+pub inline fn Address.row(self) -> Size { @packed % capacity }
+
+// A key, with its signature, and the place in the trie that it stands for.
+pub data Key { span: Span, common: u64, rare: u64, address: Address }
+
+// Adds a key's ids to a list, and returns the key.
+internal inline fn Key.add_to(edit ids: Ids, key: [Int], address: Address) -> Key {
+  Signature { common, rare, .. } = Signature.of(key)
+  Key { span: ids.add(key), common, rare, address }
+}
 
 // Has the last word on a pair of keys whose masks allow one to beat the other. A key's number is
 // its place in `keys`.
@@ -50,6 +69,10 @@ internal spec fn Key.is_valid(self, ids: Ids, ranks: [Int]) -> Bool {
     and is_key(@span.ids, ranks)
     and @common == common_of(@span.ids)
     and @rare == rare_of(@span.ids)
+}
+
+internal spec fn Key.is_at(self, leaf: Int, row: Int) -> Bool {
+  @address.leaf() == leaf and @address.row() == row
 }
 
 internal spec fn Judge.is_valid(self) -> Bool {

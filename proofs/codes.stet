@@ -41,7 +41,7 @@ proof fn equal_counts_have_the_same_keys(keys: [Key], id: Int, leader: Int) {
 proof fn codes_keep_subsets(codes: Codes, coded: [Key], given: [Key], ranks: [Int]) {
   require codes.suit(given, ranks), coded.size == given.size
   require every n, key in coded {
-    key.row == given[n].row and codes.spell(key.span.ids, given[n].span.ids)
+    key.address == given[n].address and codes.spell(key.span.ids, given[n].span.ids)
   }
 
   claim nest_alike(coded, given)

@@ -26,29 +26,29 @@ spec fn are_starts(starts: [Size], keys: [Key], extreme: Extreme) -> Bool {
 }
 
 spec fn is_key_of<V>(key: Key, trie: Trie<V>) -> Bool {
-  rows = trie.rows_of(key.row / capacity)
-  key.row % capacity < rows.size and identical(rows[key.row % capacity].key, key.span)
+  rows = trie.rows_of(key.address.leaf())
+  key.address.row() < rows.size and identical(rows[key.address.row()].key, key.span)
 }
 
 spec fn has_rows(keys: [Key], leaf: Int, count: Int) -> Bool {
   count <= capacity and every at in 0..count {
-    any key in keys { key.row == leaf * capacity + at }
+    any key in keys { key.is_at(leaf, at) }
   }
 }
 
-spec fn ids_in_row<V>(trie: Trie<V>, row: Int) -> [Int] {
-  rows = trie.rows_of(row / capacity)
-  if 0 <= row % capacity < rows.size { rows[row % capacity].key.ids } else { [] }
+spec fn ids_at<V>(trie: Trie<V>, address: Address) -> [Int] {
+  rows = trie.rows_of(address.leaf())
+  if address.row() < rows.size { rows[address.row()].key.ids } else { [] }
 }
 
 // The keys are for just the trie's rows, and one is inside another just when its row's key is.
 spec fn stand_for<V>(keys: [Key], trie: Trie<V>) -> Bool {
-  (every key in keys { key.row % capacity < trie.rows_of(key.row / capacity).size })
+  (every key in keys { key.address.row() < trie.rows_of(key.address.leaf()).size })
     and (every number, leaf in trie.leaves { has_rows(keys, number, leaf.rows.size) })
     and every a in keys {
       every b in keys {
         sets.is_subset(a.span.ids, b.span.ids)
-          == sets.is_subset(ids_in_row(trie, a.row), ids_in_row(trie, b.row))
+          == sets.is_subset(ids_at(trie, a.address), ids_at(trie, b.address))
       }
     }
 }
@@ -276,16 +276,16 @@ proof fn order_makes_no_difference<V>(keys: [Key], sorted: [Key], trie: Trie<V>)
 
 proof fn family_loses_as_trie_does<V>(family: Family, trie: Trie<V>, number: Int) {
   spec ids = family.keys[number].span.ids
-  spec stored = ids_in_row(trie, family.keys[number].row)
+  spec stored = ids_at(trie, family.keys[number].address)
 
   require stand_for(family.keys, trie), 0 <= number < family.keys.size
 
   claim can_lose(family.keys, family.extreme, number) == is_beaten_in(trie, family.extreme, stored)
 
   prove every other, key in family.keys {
-    is_within(family.keys, other, number) == is_proper_subset(ids_in_row(trie, key.row), stored)
+    is_within(family.keys, other, number) == is_proper_subset(ids_at(trie, key.address), stored)
       and is_within(family.keys, number, other)
-        == is_proper_subset(stored, ids_in_row(trie, key.row))
+        == is_proper_subset(stored, ids_at(trie, key.address))
   } by {
     if sets.is_subset(key.span.ids, ids) { subset_is_no_longer(key.span.ids, ids, family.ranks) }
     if sets.is_subset(ids, key.span.ids) { subset_is_no_longer(ids, key.span.ids, family.ranks) }
@@ -294,7 +294,7 @@ proof fn family_loses_as_trie_does<V>(family: Family, trie: Trie<V>, number: Int
   prove every n, leaf in trie.leaves {
     every at, row in leaf.rows {
       any key in family.keys {
-        key.row == n * capacity + at and ids_in_row(trie, key.row) == row.key.ids
+        key.is_at(n, at) and ids_at(trie, key.address) == row.key.ids
       }
     }
   }

@@ -1,8 +1,8 @@
 // A comparison of two sets would still be right if it read on once its answer was known. So these
 // count the ids that one reads.
 import random
-import ../keys { Ids, Signature, common_count }
-import ../rivals
+import ../keys { Ids, common_count }
+import ../rivals { Address, Judge, Key }
 import ../settrie { SetTrie }
 import ./helpers { map_of, numbers }
 
@@ -49,13 +49,9 @@ fn is_confirmed(seed: u64) -> Bool {
 
   pair = pair_for(seed)
   var ids = Ids.new()
-  keys = [pair.large, pair.small].map(key => {
-    signature = Signature.of(key)
-    rivals.Key { span: ids.add(key), common: signature.common, rare: signature.rare, row: 0 }
-  })
-
+  keys = [pair.large, pair.small].map(key => Key.add_to(edit ids, key, Address.new(0, 0)))
   ranks = numbers(pair.limit).map(n => n + 1)
-  rivals.Judge { keys, ids, ranks, is_for_minimal: true, trusts_masks: false }.confirms(0, 1)
+  Judge { keys, ids, ranks, is_for_minimal: true, trusts_masks: false }.confirms(0, 1)
 }
 
 test "comparing two sets stops at the first element that one of them lacks" (seed: u64) {
