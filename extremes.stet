@@ -29,8 +29,10 @@ const sample_size = 32
 // Giving a key a mask by quotas takes about as long as judging this many pairs.
 const quota_cost = 8
 
-// A key's mask is some bits of its common and rare signatures, or else the quotas that it meets.
-type Masking = signature(u64, u64) | quotas(Quotas)
+// A key's mask is its common signature, or some bits of both signatures, or the quotas that it
+// meets. `exact` is for inner keys that have no rare id, whose masks leave nothing for the judge to
+// do.
+type Masking = exact | signature(u64, u64) | quotas(Quotas)
 
 type Family {
   extreme: Extreme,
@@ -183,7 +185,7 @@ fn Family.match_common_group(edit self) {
   inner = all.filter(number => @keys[number].rare == 0)
   prove is_in_order(inner, 0, @keys.size)
     and every number, key in @keys { key.rare != 0 or inner.has(all[number]) }
-  @strike_out(@beaten(inner, all, :signature(u64.max_value(), 0), true))
+  @strike_out(@beaten(inner, all, :exact))
 }
 
 inline fn Family.strike_out(edit self, numbers: [Size]) {
@@ -250,6 +252,8 @@ fn Family.match_wave(edit self, wave: [Size], parts: [Index]) {
 // The keys from `from` up to `to`, listed under their rarest ids, and under each of their rare
 // ones.
 data Index { from: Size, to: Size, by_rarest: Groups, by_each: Groups }
+
+type Listing = by_rarest | by_each
 
 fn Family.index_in_parts(self) -> List<Index> {
   claim @is_indexed_by(result)
@@ -351,7 +355,7 @@ fn Family.beaten_in_rare_group(self, rarest: Size, parts: [Index]) -> List<Size>
 
   claim if is_ready { @are_losers_of_group(result, parts, rarest) }
 
-  inner = @unbeaten(parts, rarest, true)
+  inner = @unbeaten(parts, rarest, :by_rarest)
   prove every number in 0..@keys.size {
     if is_ready and @is_in_group(parts, rarest, number) and not @is_beaten[number] {
       any other in inner { other == number }
@@ -359,7 +363,7 @@ fn Family.beaten_in_rare_group(self, rarest: Size, parts: [Index]) -> List<Size>
   }
 
   if inner.is_empty() { return [] }
-  outer = @unbeaten(parts, rarest, false)
+  outer = @unbeaten(parts, rarest, :by_each)
   prove every number, key in @keys {
     if is_ready and key.span.ids.has(rarest) and not @is_beaten[number] {
       any other in outer { other == number }
@@ -370,7 +374,7 @@ fn Family.beaten_in_rare_group(self, rarest: Size, parts: [Index]) -> List<Size>
   }
 
   for number in outer { @keys.prefetch(number) }
-  @beaten(inner, outer, @masking_for(inner, outer), false)
+  @beaten(inner, outer, @masking_for(inner, outer))
 }
 
 // Signatures are at hand, so they're used unless a sample shows that they let too many pairs by.
@@ -406,20 +410,20 @@ fn telling_bits(typical: Key) -> (u64, u64) {
   (common, rare)
 }
 
-inline fn Index.groups(self, is_by_rarest: Bool) -> read Groups {
-  if is_by_rarest { @by_rarest } else { @by_each }
+inline fn Index.groups(self, listing: Listing) -> read Groups {
+  if listing is :by_rarest { @by_rarest } else { @by_each }
 }
 
-inline fn Family.unbeaten(self, parts: [Index], id: Size, is_by_rarest: Bool) -> List<Size> {
+inline fn Family.unbeaten(self, parts: [Index], id: Size, listing: Listing) -> List<Size> {
   spec is_ready = @is_indexed_by(parts) and id < @ranks.size
 
   claim if is_ready {
     is_in_order(result, 0, @keys.size)
-      and every part in parts { @has_unbeaten(result, part.groups(is_by_rarest).members(id)) }
+      and every part in parts { @has_unbeaten(result, part.groups(listing).members(id)) }
   }
 
   var numbers = List<Size>()
-  numbers.reserve_exact(parts.sum(part => Int(part.groups(is_by_rarest).of(id).size)))
+  numbers.reserve_exact(parts.sum(part => Int(part.groups(listing).of(id).size)))
   for n, part in parts {
     invariant if is_ready {
       is_in_order(numbers, 0, if n == 0 { 0 } else { parts[n - 1].to })
@@ -427,12 +431,12 @@ inline fn Family.unbeaten(self, parts: [Index], id: Size, is_by_rarest: Bool) ->
 
     invariant if is_ready {
       every done in 0..n {
-        @has_unbeaten(numbers, parts[done].groups(is_by_rarest).members(id))
+        @has_unbeaten(numbers, parts[done].groups(listing).members(id))
       }
     }
 
     spec was = numbers
-    members = part.groups(is_by_rarest).of(id)
+    members = part.groups(listing).of(id)
     for at, number in members {
       invariant was.is_prefix_of(numbers) and @has_unbeaten(numbers, members[..at])
       invariant if is_ready {
@@ -447,18 +451,11 @@ inline fn Family.unbeaten(self, parts: [Index], id: Size, is_by_rarest: Bool) ->
 }
 
 // Looks for inner keys inside outer ones, and returns the side of each such pair that loses.
-fn Family.beaten(
-  self,
-  inner: [Size],
-  outer: [Size],
-  masking: Masking,
-  trusts_masks: Bool,
-) -> List<Size> {
+fn Family.beaten(self, inner: [Size], outer: [Size], masking: Masking) -> List<Size> {
   spec is_ready = is_in_order(inner, 0, @keys.size)
     and is_in_order(outer, 0, @keys.size)
-    and if trusts_masks {
-      masking == :signature(u64.max_value(), 0)
-        and every number in inner { @keys[number].rare == 0 }
+    and if masking is :exact {
+      every number in inner { @keys[number].rare == 0 }
     }
 
   claim if is_ready {
@@ -486,6 +483,7 @@ fn Family.beaten(
 
   masks = winners.map(number => @mask(@keys[number], masking) ^ ~flip)
   candidates = Candidates { masks, numbers: winners }
+  trusts_masks = masking is :exact
   judge = Judge { keys: @keys, ids: @ids, ranks: @ranks, is_for_minimal: is_minimal, trusts_masks }
   prove every i, seeker in seekers {
     every j, winner in winners {
@@ -508,6 +506,7 @@ inline fn Family.mask(self, key: Key, masking: Masking) -> u64 {
   claim if @ids.holds(key.span) { result == mask_by(key, masking) }
 
   match masking {
+    :exact => key.common
     :signature(common, rare) => mask_of(key, common, rare)
     :quotas(chosen) => quotas.mask_for(key.span, @ids, chosen)
   }

@@ -145,6 +145,7 @@ spec fn is_gathered(key: [Int], rare_ids: [Size], from: Int, to: Int, largest: I
 
 spec fn mask_by(key: Key, masking: Masking) -> u64 {
   match masking {
+    :exact => key.common
     :signature(common, rare) => mask_of(key, common, rare)
     :quotas(chosen) => quotas_met(key.span.ids, chosen, quotas.pile_count)
   }
@@ -156,7 +157,7 @@ proof fn masks_tell(inner: Key, outer: Key, masking: Masking, ids: Ids, ranks: [
   require inner.is_valid(ids, ranks), outer.is_valid(ids, ranks)
 
   claim if sets.is_subset(inner.span.ids, outer.span.ids) { is_disjoint }
-  claim if masking == :signature(u64.max_value(), 0) and inner.rare == 0 and is_disjoint {
+  claim if masking is :exact and inner.rare == 0 and is_disjoint {
     sets.is_subset(inner.span.ids, outer.span.ids)
   }
 
@@ -188,9 +189,7 @@ proof fn pair_is_judged(
     judge.is_for_minimal == is_minimal
   require asked == mask_by(keys[loser], masking) ^ flip,
     offered == mask_by(keys[winner], masking) ^ ~flip
-  require if judge.trusts_masks {
-    masking == :signature(u64.max_value(), 0) and keys[inner].rare == 0
-  }
+  require if judge.trusts_masks { masking is :exact and keys[inner].rare == 0 }
 
   claim beats(keys, family.extreme, winner, loser)
     == (winner < family.starts[keys[loser].span.size]
