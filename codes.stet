@@ -8,9 +8,9 @@
 part proofs/codes
 
 import ./dictionary { Id }
-import ./keys { Ids, Span }
+import ./keys { Ids, Span, common_count }
 import ./order { are_ranks, is_key }
-import ./rivals { Key }
+import ./rivals { Key, Roster }
 import ./sets { is_subset }
 
 // With more ids than this, codes are slow to look up, and take eight bytes each. Writing a key in
@@ -23,25 +23,46 @@ const coding_cost = 64
 const fewest_alike = 3
 
 // A bundle's *leader* is the id that comes first in a key.
-pub type Codes { by_id: List<Size>, leaders: List<Id> }
+type Codes { by_id: List<Size>, leaders: List<Id> }
 
-// Keys that are written in codes, with the list that holds those, and their ranks.
+// Keys that are written in codes. It owns the two lists that a roster of them borrows.
 pub data Coded { keys: List<Key>, ids: Ids, ranks: List<Int> }
 
 // How many keys have an id, and a hash of which ones.
 data Holders { count: Int, hash: u64 }
 
-// Returns none if codes wouldn't pay, or if two hashes collide.
-internal fn choose(keys: [Key], ids: Ids, ranks: [Int]) -> Codes? {
-  proved require every key in keys { key.is_valid(ids, ranks) }
-  claim if result is some(codes) { codes.suit(keys, ranks) }
+// Each id's holders, and about how many pairs would be matched if the keys stayed in ids.
+pub type Census { holders: List<Holders>, pairs: Int }
 
-  (holders, largest_ids) = find_holders(keys, ids, ranks)
-  pairs = largest_ids.sum(id => holders[id].count)
-  if ranks.size > many_ids and pairs <= coding_cost * keys.size { return none }
+// Returns what `encode` needs to know, or none if codes wouldn't pay.
+internal fn census_if_worthwhile(roster: Roster) -> Census? {
+  proved require roster.is_valid()
+  claim if result is some(census) { census.is_of(roster) }
 
-  codes = propose(holders, sample_holders(keys, ids, ranks.size), ranks)
-  if codes.agree_with(holders) { codes } else { none }
+  // If every id is common, signatures say all that there is to know, however the ids are numbered.
+  if roster.ranks.size <= common_count { return none }
+
+  census = Census.of(roster)
+  is_dear = roster.ranks.size > many_ids and census.pairs <= coding_cost * roster.keys.size
+  if is_dear { none } else { census }
+}
+
+// One key is inside another afterward just when it was before. Returns none if two hashes collide.
+internal fn encode(roster: Roster, take census: Census) -> Coded? {
+  proved require roster.is_valid() and census.is_of(roster)
+  claim if result is some(coded) { coded.stands_for(roster) }
+
+  codes = try choose(roster, census)
+  codes.encode(roster)
+}
+
+// Returns none if two ids have one hash, but are in different numbers of keys.
+fn choose(roster: Roster, take census: Census) -> Codes? {
+  proved require census.is_of(roster)
+  claim if result is some(codes) { codes.suit(roster.keys, roster.ranks) }
+
+  codes = propose(census.holders, sample_holders(roster), roster.ranks)
+  if codes.agree_with(census.holders) { codes } else { none }
 }
 
 // Takes the ids with one hash for a bundle. Ties go by rank, since ids depend on the map's history.
@@ -98,34 +119,29 @@ fn Codes.agree_with(self, holders: [Holders]) -> Bool {
   @by_id.size == holders.size
 }
 
-// One key is inside another afterward just when it was before. Returns none if a key has an id
-// without its leader, which only a collision of hashes can cause.
-internal fn Codes.encode(self, take keys: List<Key>, ids: Ids, ranks: [Int]) -> Coded? {
-  spec given = old keys
+// Returns none if a key has an id without its leader, which only a collision of hashes can cause.
+fn Codes.encode(self, roster: Roster) -> Coded? {
+  proved require roster.is_valid() and @suit(roster.keys, roster.ranks)
+  claim if result is some(coded) { coded.stands_for(roster) }
 
-  proved require are_ranks(ranks) and @suit(keys, ranks)
-  proved require every key in keys { key.is_valid(ids, ranks) }
-  claim if result is some(coded) {
-    are_ranks(coded.ranks)
-      and (every key in coded.keys { key.is_valid(coded.ids, coded.ranks) })
-      and nest_alike(coded.keys, given)
-  }
-
+  Roster { keys: given, ids, ranks } = roster
   coded_ranks = @leaders.map(id => ranks[id])
-  var coded = Ids.new(), written = List<Int>(), last_holder = List.filled(@leaders.size, -1)
-  for n in 0..keys.size {
-    invariant every done in 0..n {
+  var keys = List<Key>(), coded = Ids.new()
+  var written = List<Int>(), last_holder = List.filled(@leaders.size, -1)
+  keys.reserve_exact(given.size)
+  for n, key in given {
+    invariant keys.size == n and every done in 0..n {
       keys[done].is_valid(coded, coded_ranks)
         and keys[done].address == given[done].address
         and @spell(keys[done].span.ids, given[done].span.ids)
     }
 
-    if keys.get(n + 16) is some(later) { ids.prefetch(later.span) }
-    if not @write(keys[n].span, n, ids, edit written, edit last_holder, proof_only(ranks)) {
+    if given.get(n + 16) is some(later) { ids.prefetch(later.span) }
+    if not @write(key.span, n, ids, edit written, edit last_holder, proof_only(ranks)) {
       return none
     }
 
-    keys[n] = Key.add_to(edit coded, written, keys[n].address)
+    keys.push(Key.add_to(edit coded, written, key.address))
   }
 
   proof codes_keep_subsets(self, keys, given, ranks)
@@ -176,12 +192,11 @@ inline fn Codes.write(
   is_whole
 }
 
-// Returns each id's holders, and each key's largest id.
-fn find_holders(keys: [Key], ids: Ids, ranks: [Int]) -> (List<Holders>, List<Id>) {
-  proved require every key in keys { key.is_valid(ids, ranks) }
-  claim result.0.size == ranks.size
-  claim every id, holding in result.0 { holding.count == count_holders(keys, id) }
+fn Census.of(roster: Roster) -> Census {
+  proved require roster.is_valid()
+  claim result.is_of(roster)
 
+  Roster { keys, ids, ranks } = roster
   var holders = List.filled(ranks.size, Holders { count: 0, hash: 0 }), largest_ids = List<Id>()
   for n, key in keys {
     invariant holders.size == ranks.size
@@ -204,12 +219,14 @@ fn find_holders(keys: [Key], ids: Ids, ranks: [Int]) -> (List<Holders>, List<Id>
     largest_ids.push(largest)
   }
 
-  (holders, largest_ids)
+  pairs = largest_ids.sum(id => holders[id].count)
+  Census { holders, pairs }
 }
 
 // Returns, for each id, a bit for each of up to 64 keys that says whether it has the id.
-fn sample_holders(keys: [Key], ids: Ids, id_count: Size) -> List<u64> {
-  var sampled = List<u64>.filled(id_count, 0)
+fn sample_holders(roster: Roster) -> List<u64> {
+  Roster { keys, ids, ranks } = roster
+  var sampled = List<u64>.filled(ranks.size, 0)
   count = min(keys.size, 64)
   for n in 0..count {
     ids.each(keys[n * keys.size / count].span, (_, id) => { sampled[id] |= u64(1) << n })
@@ -228,8 +245,19 @@ inline fn hash_of(number: Int) -> u64 {
 
 // These definitions are for claims, and are never compiled.
 
+internal spec fn Census.is_of(self, roster: Roster) -> Bool {
+  @holders.size == roster.ranks.size
+    and every id, holding in @holders { holding.count == count_holders(roster.keys, id) }
+}
+
+internal spec fn Coded.stands_for(self, roster: Roster) -> Bool {
+  are_ranks(@ranks)
+    and (every key in @keys { key.is_valid(@ids, @ranks) })
+    and nest_alike(@keys, roster.keys)
+}
+
 // They're for the same rows, and one is inside another in just the same cases.
-internal spec fn nest_alike(keys: [Key], others: [Key]) -> Bool {
+spec fn nest_alike(keys: [Key], others: [Key]) -> Bool {
   keys.size == others.size and every a, inner in keys {
     inner.address == others[a].address and every b, outer in keys {
       is_subset(inner.span.ids, outer.span.ids) == is_subset(others[a].span.ids, others[b].span.ids)
@@ -238,7 +266,7 @@ internal spec fn nest_alike(keys: [Key], others: [Key]) -> Bool {
 }
 
 // Each id is in as many of the keys as its leader is.
-internal spec fn Codes.suit(self, keys: [Key], ranks: [Int]) -> Bool {
+spec fn Codes.suit(self, keys: [Key], ranks: [Int]) -> Bool {
   @are_for(ranks.size) and every id, code in @by_id {
     count_holders(keys, id) == count_holders(keys, @leaders[code])
   }

@@ -15,16 +15,15 @@ fn stored(family: [List<Int>], id_count: Size, first: Int = 0) -> Coded {
   Coded { keys, ids, ranks: List.filled_by(id_count, id => (id + first) % id_count + 1) }
 }
 
-fn codes_for(map: Coded) -> Codes? { choose(map.keys, map.ids, map.ranks) }
+fn Coded.roster(self) -> Roster { Roster { keys: @keys, ids: @ids, ranks: @ranks } }
 
-fn written(map: Coded, codes: Codes) -> List<List<Int>>? {
-  coded = try codes.encode(map.keys, map.ids, map.ranks)
+fn written(coded: Coded) -> List<List<Int>> {
   coded.keys.map(key => List.filled_by(key.span.size, depth => coded.ids.after(key.span, depth)))
 }
 
 fn in_codes(family: [List<Int>], id_count: Size, first: Int = 0) -> List<List<Int>>? {
   map = stored(family, id_count, first)
-  written(map, try codes_for(map))
+  written(try encode(map.roster(), Census.of(map.roster())))
 }
 
 fn as_ints(family: Family) -> List<List<Int>> {
@@ -60,11 +59,21 @@ test "ids whose hashes collide aren't taken for a bundle" {
   expect not propose(holders, [0, 0], [1, 2]).agree_with(holders)
 
   // These are each in one key, so it takes a look at the keys to tell.
-  expect written(stored([[0], [1]], 2), Codes { by_id: [0, 0], leaders: [0] }) is none
+  map = stored([[0], [1]], 2)
+  expect Codes { by_id: [0, 0], leaders: [0] }.encode(map.roster()) is none
 }
 
 test "a great many ids only get codes if many keys share their largest" {
   (shared, is_worth_it) = each((0, false), (many_ids, true))
   family = List.filled_by(2 * coding_cost, n => [shared, n + 1].list())
-  expect (codes_for(stored(family, many_ids + 1)) is not none) == is_worth_it
+  map = stored(family, many_ids + 1)
+  census = census_if_worthwhile(map.roster())
+  expect (census is not none) == is_worth_it
+  if census is some(taken) { expect encode(map.roster(), taken) is not none }
+}
+
+test "ids that are all common get no codes" {
+  id_count = each(common_count, common_count + 1)
+  map = stored([[0, 1], [1]], id_count)
+  expect (census_if_worthwhile(map.roster()) is none) == (id_count == common_count)
 }

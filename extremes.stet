@@ -4,6 +4,14 @@
 // element, and each group is matched against the keys that have it. The keys that have no rare
 // element are one more group, which is matched against every key. A key's largest id is taken for
 // its rarest, so the keys are usually first written in codes, for which that's so.
+//
+// A call goes through these modules in turn:
+// 1. codes.stet writes the keys in codes. If that wouldn't pay, or fails, they stay in their ids.
+// 2. groups.stet lists the keys under their rare ids, which gives each group and its rivals.
+// 3. Each of those keys gets a 64-bit mask. It comes from the key's signature, or from quotas.stet
+//    if signatures can't tell the group's keys apart.
+// 4. disjoint.stet finds the pairs whose masks allow one key to be inside the other.
+// 5. The judge in rivals.stet compares the two keys of each such pair, and has the last word.
 
 part proofs/extremes
 
@@ -16,7 +24,7 @@ import ./leaf { capacity }
 import ./loops { push_if, with_bit_if }
 import ./order { are_ranks, subset_is_no_longer }
 import ./quotas { Quotas, quotas_met, quotas_tell }
-import ./rivals { Address, Judge, Key, lies_inside }
+import ./rivals { Address, Judge, Key, Roster, lies_inside }
 import ./sets { is_proper_subset }
 import ./trie { Trie, leaf_is_summarized }
 
@@ -53,37 +61,27 @@ internal fn beaten_rows<V>(trie: Trie<V>, ranks: [Int], extreme: Extreme) -> Lis
   proved require trie.is_valid(ranks)
   claim are_beaten_rows(result, trie, extreme)
 
-  var keys = keys_of(trie, proof_only(ranks))
-
-  // If every id is common, signatures say all that there is to know, however the ids are numbered.
-  if ranks.size > common_count and codes.choose(keys, trie.ids, ranks) is some(chosen) {
-    if chosen.encode(keys, trie.ids, ranks) is some(coded) {
-      return rows_beaten_among(take coded.keys, coded.ids, coded.ranks, trie, extreme)
-    }
-
-    keys = keys_of(trie, proof_only(ranks))  // Hashes collided, after `encode` took the keys.
+  stored = roster_of(trie, ranks)
+  if codes.census_if_worthwhile(stored) is some(census)
+      and codes.encode(stored, take census) is some(coded) {
+    _ = take stored  // The matching needs its memory.
+    in_codes = Roster { keys: take coded.keys, ids: coded.ids, ranks: coded.ranks }
+    return rows_beaten_among(in_codes, trie, extreme)
   }
 
-  rows_beaten_among(keys, trie.ids, ranks, trie, extreme)
+  rows_beaten_among(stored, trie, extreme)
 }
 
-// The keys stand for the trie's, but may be written in other ids.
-fn rows_beaten_among<V>(
-  take keys: List<Key>,
-  ids: Ids,
-  ranks: [Int],
-  trie: Trie<V>,
-  extreme: Extreme,
-) -> List<u64> {
-  proved require are_ranks(ranks) and every key in keys { key.is_valid(ids, ranks) }
-  proved require stand_for(keys, trie)
+// The roster's keys stand for the trie's, but may be written in other ids.
+fn rows_beaten_among<V>(take roster: Roster, trie: Trie<V>, extreme: Extreme) -> List<u64> {
+  proved require roster.is_valid() and stand_for(roster.keys, trie)
   claim are_beaten_rows(result, trie, extreme)
 
-  var family = Family.new(keys, ids, ranks, extreme)
-  proof order_makes_no_difference(old keys, family.keys, trie)
+  var family = Family.new(roster, extreme)
+  proof order_makes_no_difference((old roster).keys, family.keys, trie)
   family.match_common_group()
   proof all_ids_may_be_common(family)
-  if ranks.size > common_count { family.match_rare_groups() }
+  if family.ranks.size > common_count { family.match_rare_groups() }
   prove every number, key in family.keys {
     family.is_beaten[number] == is_beaten_in(trie, extreme, ids_at(trie, key.address))
   } by {
@@ -118,14 +116,15 @@ fn rows_beaten_among<V>(
   rows
 }
 
-fn Family.new(take keys: List<Key>, ids: Ids, ranks: [Int], extreme: Extreme) -> Family {
-  from ids, ranks
+fn Family.new(take roster: Roster, extreme: Extreme) -> Family {
+  from roster
 
-  proved require are_ranks(ranks) and every key in keys { key.is_valid(ids, ranks) }
+  proved require roster.is_valid()
   claim result.extreme == extreme
-    and result.ranks == ranks
-    and is_permutation(result.keys, old keys)
+    and result.ranks == (old roster).ranks
+    and is_permutation(result.keys, (old roster).keys)
 
+  var Roster { keys, ids, ranks } = take roster
   keys.sort_by_int(key => distance(extreme, key.span.size))
 
   var starts = List<Size>()
@@ -149,9 +148,11 @@ inline fn distance(extreme: Extreme, size: Size) -> Int {
   if extreme is :minimal { size } else { -size }
 }
 
-inline fn keys_of<V>(trie: Trie<V>, ranks: ProofOnly<List<Int>>) -> List<Key> {
+inline fn roster_of<V>(trie: Trie<V>, ranks: [Int]) -> Roster {
+  from trie, ranks
+
   proved require trie.is_valid(ranks)
-  claim stand_for(result, trie) and every key in result { key.is_valid(trie.ids, ranks) }
+  claim result.is_valid() and stand_for(result.keys, trie)
 
   var keys = List<Key>()
   keys.reserve_exact(trie.leaves.sum(leaf => Int(leaf.rows.size)))
@@ -175,7 +176,7 @@ inline fn keys_of<V>(trie: Trie<V>, ranks: ProofOnly<List<Int>>) -> List<Key> {
     }
   }
 
-  keys
+  Roster { keys, ids: trie.ids, ranks }
 }
 
 fn Family.match_common_group(edit self) {

@@ -1,4 +1,4 @@
-// Says whether one key is inside another, for `minimal` and `maximal`.
+// The keys as `minimal` and `maximal` see them, and the judge of whether one is inside another.
 
 import ./keys { Ids, Signature, Span, common_of, rare_of, signatures_tell }
 import ./leaf { capacity }
@@ -26,8 +26,11 @@ internal inline fn Key.add_to(edit ids: Ids, key: [Int], address: Address) -> Ke
   Key { span: ids.add(key), common, rare, address }
 }
 
+// Some keys, with the list that holds their ids, and those ids' ranks.
+pub data Roster { keys: List<Key>, ids: read Ids, ranks: [Int] }
+
 // Has the last word on a pair of keys whose masks allow one to beat the other. A key's number is
-// its place in `keys`.
+// its place in `keys`. It borrows a roster's three parts one by one, since it reads them so often.
 pub data Judge {
   keys: [Key],
   ids: read Ids,
@@ -73,6 +76,10 @@ internal spec fn Key.is_valid(self, ids: Ids, ranks: [Int]) -> Bool {
 
 internal spec fn Key.is_at(self, leaf: Int, row: Int) -> Bool {
   @address.leaf() == leaf and @address.row() == row
+}
+
+internal spec fn Roster.is_valid(self) -> Bool {
+  are_ranks(@ranks) and every key in @keys { key.is_valid(@ids, @ranks) }
 }
 
 internal spec fn Judge.is_valid(self) -> Bool {
