@@ -4,14 +4,14 @@
 part proofs/gaps
 
 import ./bit_sets { is_in_words }
-import ./dictionary { Id, unknown }
+import ./dictionary { Id }
 import ./keys {
   Ids, Signature, Span, count_shared, fewest_ids_for, rank_of, search_ratio, sharing_is_mutual,
   signatures_undercount,
 }
 import ./leaf { Leaf, capacity }
 import ./order { are_ranks, is_key, rank_at, rank_for }
-import ./queries { Query, count_up_to }
+import ./queries { Query, count_up_to, known_among }
 
 // Measures gaps from one query, whose elements were all different.
 internal type Measure {
@@ -173,8 +173,6 @@ internal spec fn Measure.gap_of(self, key: [Int]) -> Int {
   (if @query.goal is :subsets { key.size } else { @query.unknowns + @query.ids.size })
     - count_shared(key, @query.ids)
 }
-
-internal spec fn known_among(found: [Int]) -> [Int] { found.filter(id => id != unknown) }
 
 // The rank of the last of its first `used` ids, or 0 if there are none.
 internal spec fn Measure.rank_used(self, used: Int) -> Int {

@@ -16,7 +16,7 @@ part proofs/settrie, proofs/settrie_near, proofs/settrie_rename
 
 import ./dictionary { Dictionary, are_ranked, extends, stands_for }
 import ./extremes { Extreme }
-import ./gaps { Measure, known_among }
+import ./gaps { Measure }
 import ./keys { Ids, Span, common_count, count_shared }
 import ./leaf { Row }
 import ./near { gap_between, matches_of }

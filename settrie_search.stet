@@ -44,7 +44,7 @@ fn SetTrie.measure_from(self, goal: Goal, set: [T]) -> Measure {
   proved require is_set(set)
   claim result.query.goal == goal and @is_measured_by(result, set)
 
-  measure = Measure.new(Query.new(goal, set, @dictionary))
+  measure = Measure.new(Query.new(goal, set, @dictionary, is_sorted: true))
   proof gaps_agree(self, measure, set)
   measure
 }

@@ -25,21 +25,6 @@ internal proof fn the_rest_shares_little(measure: Measure, key: [Int], depth: In
   sharing_is_mutual(key[depth..], later, measure.query.all_ranks)
 }
 
-internal proof fn dropping_unknowns_leaves_a_key(found: [Int], ranks: [Int]) {
-  require every id in found { unknown <= id < ranks.size }
-  require every j in 0..found.size {
-    every i in 0..j {
-      found[i] == unknown or found[j] == unknown or ranks[found[i]] < ranks[found[j]]
-    }
-  }
-
-  claim is_key(known_among(found), ranks)
-
-  if found.size > 0 {
-    dropping_unknowns_leaves_a_key(found[..found.size - 1], ranks)
-  }
-}
-
 internal proof fn unknowns_are_not_shared(key: [Int], found: [Int], ranks: [Int]) {
   spec known = known_among(found)
 
@@ -48,14 +33,4 @@ internal proof fn unknowns_are_not_shared(key: [Int], found: [Int], ranks: [Int]
   claim count_shared(key, found) == count_shared(key, known) == count_shared(found, key)
 
   sharing_is_mutual(key, known, ranks)
-}
-
-// Sorting changes nothing if the ids were found in order.
-internal proof fn found_ids_are_kept(query: Query) {
-  require is_key(known_among(query.found), query.all_ranks)
-  claim query.ids == known_among(query.found)
-  claim query.unknowns + query.ids.size == query.found.size
-
-  order.subset_is_no_longer(query.ids, known_among(query.found), query.all_ranks)
-  order.subset_is_no_longer(known_among(query.found), query.ids, query.all_ranks)
 }

@@ -53,22 +53,6 @@ proof fn spelling_makes_a_set<T: Ordered>(key: [T], ids: [Int], known: [T], rank
   }
 }
 
-proof fn known_ids_are_a_key<T: Ordered>(set: [T], found: [Int], known: [T], ranks: [Int]) {
-  require are_ranked(known, ranks), is_set(set), are_ids_of(found, set, known)
-  claim is_key(known_among(found), ranks)
-
-  prove every j in 0..found.size {
-    every i in 0..j {
-      if found[i] >= 0 and found[j] >= 0 { ranks[found[i]] < ranks[found[j]] }
-    }
-  } by {
-    sets.order_laws(known[found[i]], set[i], set[j])
-    sets.order_laws(known[found[j]], set[j], known[found[i]])
-  }
-
-  gaps.dropping_unknowns_leaves_a_key(found, ranks)
-}
-
 proof fn outside_is_counted_by_ids<T: Ordered>(a: [T], b: [T], a_ids: [Int], b_ids: [Int]) {
   require a.size == a_ids.size, every at, element in a { b.has(element) == b_ids.has(a_ids[at]) }
   claim sets.outside(a, b).size == a_ids.size - count_shared(a_ids, b_ids)
@@ -103,13 +87,11 @@ proof fn elements_meet_as_ids_do<T: Ordered>(
 proof fn gaps_agree<T: Ordered + Copy + Owned, V>(map: SetTrie<T, V>, measure: Measure, set: [T]) {
   spec found = measure.query.found
 
-  require is_set(set), are_ids_of(found, set, map.dictionary.elements)
+  require are_ids_of(found, set, map.dictionary.elements), measure.query.keeps_the_order()
   require measure.query.all_ranks == map.dictionary.ranks
 
   claim map.is_measured_by(measure, set)
 
-  known_ids_are_a_key(set, found, map.dictionary.elements, map.dictionary.ranks)
-  gaps.found_ids_are_kept(measure.query)
   walk_finds_every_row(map.trie, map.dictionary.ranks)
   rows_are_spelled(map)
   prove every row in map.trie.rows() {
