@@ -88,6 +88,8 @@ internal fn Search.new(
 
   var walk = Walk { trie, matcher: Matcher.new(Query.new(goal, query, dictionary)) }
   is_hopeless = goal is :supersets and walk.matcher.query.unknowns > 0
+  spec found = walk.matcher.query.found
+  prove is_hopeless == (goal is :supersets and found.has(unknown))
   proof walk_finds_every_row(trie, dictionary.ranks)
   proof held_rows_are_keys(trie, dictionary.ranks)
   prove every row in trie.rows() {
@@ -95,7 +97,10 @@ internal fn Search.new(
       == (not is_hopeless and walk.matcher.accepts(row.key.ids))
   } by {
     prove trie.holds(row)
-    ids_match_as_elements_do(walk.matcher.query, row.key.ids, dictionary.elements, query)
+    ids_match_as_elements_do(
+      goal, row.key.ids, dictionary.elements, dictionary.ranks, query, found,
+      walk.matcher.query.ids,
+    )
   }
 
   if not is_hopeless { walk.start() }

@@ -154,17 +154,27 @@ spec fn Matcher.needs(self, fork: Fork, at: Int, used: Int) -> Bool {
   }
 }
 
-proof fn ids_match_as_elements_do<T: Ordered>(query: Query, key: [Int], known: [T], given: [T]) {
-  require are_ranked(known, query.all_ranks), is_key(key, query.all_ranks)
-  require are_ids_of(query.found, given, known)
-  claim is_match(query.goal, key, known, given)
-    == if query.goal is :subsets {
-      is_subset(key, query.ids)
+// This takes a query's parts, since an importer can't prove it of a whole one for a list of floats.
+proof fn ids_match_as_elements_do<T: Ordered>(
+  goal: Goal,
+  key: [Int],
+  known: [T],
+  ranks: [Int],
+  query: [T],
+  found: [Int],
+  ids: [Int],
+) {
+  require are_ranked(known, ranks),
+    is_key(key, ranks),
+    is_key(ids, ranks),
+    has_the_known(ids, found)
+  require found.size == query.size, every at, id in found { is_id_of(id, query[at], known) }
+  claim is_match(goal, key, known, query)
+    == if goal is :subsets {
+      is_subset(key, ids)
     } else {
-      query.unknowns == 0 and is_subset(query.ids, key)
+      not found.has(unknown) and is_subset(ids, key)
     }
-
-  prove (query.unknowns > 0) == query.found.has(unknown)
 }
 
 proof fn leaf_with_a_match_is_recorded<V>(trie: Trie<V>, matcher: Matcher, leaf: Size) {
