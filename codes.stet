@@ -43,8 +43,8 @@ internal fn census_if_worthwhile(roster: Roster) -> Census? {
   if roster.ranks.size <= common_count { return none }
 
   census = Census.of(roster)
-  is_dear = roster.ranks.size > many_ids and census.pairs <= coding_cost * roster.keys.size
-  if is_dear { none } else { census }
+  costs_too_much = roster.ranks.size > many_ids and census.pairs <= coding_cost * roster.keys.size
+  if costs_too_much { none } else { census }
 }
 
 // One key is inside another afterward just when it was before. Returns none if two hashes collide.

@@ -6,18 +6,17 @@ part proofs/gaps
 import ./bit_sets { is_in_words }
 import ./dictionary { Id }
 import ./keys {
-  Ids, Signature, Span, count_shared, fewest_ids_for, rank_of, search_ratio, sharing_is_mutual,
-  signatures_undercount,
+  Ids, Span, count_shared, fewest_ids_for, search_ratio, sharing_is_mutual, signatures_undercount,
 }
 import ./leaf { Leaf, capacity }
-import ./order { are_ranks, is_key, rank_at, rank_for }
+import ./order { is_key, rank_at, rank_for }
 import ./queries { Query, count_up_to, known_among }
 
 // Measures gaps from one query, whose elements were all different.
 internal type Measure {
   internal readonly query: Query,
-  // A bit for each of its ids. A near search reads more keys than a plain one, so this pays for
-  // itself where the plain one's short ids wouldn't.
+  // A bit for each of its ids. A plain search keeps short ids instead, which are quicker to set up.
+  // But a near one reads far more keys, and would have to search for each id that has no short one.
   members: List<u64>,
 }
   claim every id: Id { is_in_words(@members, id) == @query.ids.has(id) }

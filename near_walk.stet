@@ -10,8 +10,7 @@ import ./leaf { Row, capacity }
 import ./order { is_key, rank_at, rank_for }
 import ./search { first_bit_comes_first, rows_among }
 import ./trie {
-  Trie, branch_leads_to_its_rows, fork_is_valid, held_rows_are_keys, leaf_is_summarized,
-  own_key_is_first, root, rows_are_in_leaves, rows_are_led_to,
+  Trie, branch_leads_to_its_rows, fork_is_valid, own_key_is_first, root, rows_are_led_to,
 }
 
 internal type NearWalk<V> {

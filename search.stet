@@ -5,14 +5,11 @@ part proofs/search
 import masks
 import ./bit_sets { is_in_words }
 import ./dictionary { Dictionary, Id, are_ranked, has_the_known, is_id_of, stands_for, unknown }
-import ./keys {
-  Ids, Signature, Span, common_count, crowded, end, no_rare_bits, rank_of, short_for, short_id,
-  signatures_tell,
-}
+import ./keys { Ids, Span, crowded, end, no_rare_bits, short_id, signatures_tell }
 import ./leaf { Leaf, Row, Sieve, capacity, is_in_sieve, is_short_in }
 import ./loops { each_bit, keep, push_if, with_bit_if }
-import ./order { are_ranks, is_key, rank_at, rank_for, subset_is_no_longer }
-import ./queries { Goal, Query, are_ids_of, count_up_to }
+import ./order { is_key, rank_at, rank_for, subset_is_no_longer }
+import ./queries { Goal, Query, count_up_to }
 import ./sets { is_subset }
 import ./trie {
   Fork, Node, Trie, branch_leads_to_its_rows, fork_is_valid, held_rows_are_keys, leaf_is_summarized,
@@ -576,14 +573,12 @@ inline fn Matcher.likely_rows<V>(self, leaf: Leaf<V>, rows: u64) -> u64 {
     signatures_tell(@query.ids, row.key.ids)
   }
 
-  if @query.goal is :supersets { return leaf.rows_that_may_hold(@query.signature) }
-  fitting = if @query.signature.rare == 0 { leaf.rows_that_may_fit(@query.signature) } else { rows }
-  keep(
-    fitting,
-    row => (leaf.common_bits(row) & ~@query.signature.common)
-        | (leaf.rare_bits(row) & ~@query.signature.rare)
-      == 0,
-  )
+  signature = @query.signature
+  if @query.goal is :supersets { return leaf.rows_that_may_hold(signature) }
+  fitting = if signature.rare == 0 { leaf.rows_that_may_fit(signature) } else { rows }
+  keep(fitting, row => {
+    (leaf.common_bits(row) & ~signature.common) | (leaf.rare_bits(row) & ~signature.rare) == 0
+  })
 }
 
 // Returns the matches, out of some rows that include them all.
@@ -625,6 +620,7 @@ inline fn Matcher.matches(self, key: Span, ids: Ids) -> Bool {
     return true
   }
 
+  // Slices of one size spare the merge from checking its indexes.
   (wanted, ranks) = (@query.ids[..], @query.ranks[..@query.ids.size])
   ids.has_all(key, wanted.size, proof_only(wanted), @query.all_ranks, n => (wanted[n], ranks[n]))
 }

@@ -27,8 +27,8 @@ import ./queries { Query, are_ids_of }
 import ./search
 import ./sets { can_order, is_proper_subset, is_same_set, is_set, is_subset, refuse_nans, set_of }
 import ./trie {
-  Place, Trie, Width, contains, have_different_keys, held_rows_are_keys, keys_are_unique,
-  one_key_changes, total_size, walk_finds_every_row,
+  Place, Trie, Width, contains, held_rows_are_keys, keys_are_unique, one_key_changes, total_size,
+  walk_finds_every_row,
 }
 
 // A key and its value, both borrowed from the map. The key is in ascending order, with no repeats.
