@@ -86,6 +86,8 @@ internal fn Search.new(
   var walk = Walk { trie, matcher: Matcher.new(Query.new(goal, query, dictionary)) }
   is_hopeless = goal is :supersets and walk.matcher.query.unknowns > 0
   spec found = walk.matcher.query.found
+
+  // The lemma below speaks of the ids that were found, and not of how many were unknown.
   prove is_hopeless == (goal is :supersets and found.has(unknown))
   proof walk_finds_every_row(trie, dictionary.ranks)
   proof held_rows_are_keys(trie, dictionary.ranks)
